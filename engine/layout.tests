@@ -1,0 +1,19 @@
+fn edges_of(pairs: [(Size, Size)]) -> List<Edge> {
+  pairs.map(((from, to)) => Edge { from, to, demand: 0 })
+}
+
+test "the lowest node that's free to go is next" {
+  tree = Tree.of([none, none, none])
+  expect lay_out(tree, []).nodes == [0, 1, 2]
+  expect lay_out(tree, edges_of([(2, 0)])) == Layout { nodes: [1, 2, 0], positions: [2, 0, 1] }
+}
+
+test "a group is finished before its next sibling starts" {
+  tree = Tree.of([none, none, 0, 1, 0, 2, 1])
+  expect lay_out(tree, []).nodes == [0, 2, 5, 4, 1, 3, 6]
+  expect lay_out(tree, edges_of([(1, 0), (4, 2)])).nodes == [1, 3, 6, 0, 4, 2, 5]
+}
+
+test "an edge may be given twice" {
+  expect lay_out(Tree.of([none, none]), edges_of([(1, 0), (1, 0)])).nodes == [1, 0]
+}
