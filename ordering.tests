@@ -1,0 +1,119 @@
+fn link(owner: Str, request: Request, earlier: Str, later: Str) -> Link {
+  Link { owner, request, earlier, later }
+}
+
+fn problem_with(entries: [Entry]) -> Problem {
+  _ = arrange(entries) catch problem { return problem }
+  panic("the entries were accepted")
+}
+
+test "no entries give an empty order" {
+  expect arrange([]) == Arrangement { order: [], indexes: [], dropped: [] }
+}
+
+test "items are ordered within and between groups" {
+  arrangement = arrange([
+    item("router"),
+    group("security", [before("router", :firm)]),
+    item("auth", [after("session", :priority(5))], inside: "security"),
+    item("session", inside: "security"),
+  ])
+
+  expect arrangement.order == ["session", "auth", "router"]
+  expect arrangement.indexes == [3, 2, 0] and arrangement.dropped.is_empty()
+}
+
+test "a request about one member moves all the groups around it" {
+  entries = [
+    item("a", inside: "inner"),
+    item("b", [after("z", :firm)], inside: "inner"),
+    item("c", inside: "outer"),
+    group("inner", inside: "outer"),
+    group("outer"),
+    item("z"),
+  ]
+
+  expect arrange(entries).order == ["z", "c", "a", "b"]
+}
+
+test "the weakest request in a cycle is dropped, with the chain that contradicts it" {
+  weak = before("b", :priority(-1))
+  strong = before("c", :priority(9))
+  firm = after("c", :firm)
+  arrangement = arrange([item("a", [weak, firm]), item("b", [strong]), item("c")])
+  chain = [link("b", strong, "b", "c"), link("a", firm, "c", "a")]
+  expect arrangement.order == ["b", "c", "a"]
+  expect arrangement.dropped == [Conflict { owner: "a", request: weak, cause: :chain(chain) }]
+}
+
+test "of two equal priorities, the one that's listed first wins" {
+  priority = each(Int.min_value(), 0, Int.max_value())
+  entries = [
+    item("a", [after("b", :priority(priority))]),
+    item("b", [after("a", :priority(priority))]),
+  ]
+  expect arrange(entries).order == ["b", "a"]
+}
+
+test "a firm request beats the highest priority" {
+  entries = [item("a", [before("b", :priority(Int.max_value())), after("b", :firm)]), item("b")]
+  expect arrange(entries).order == ["b", "a"]
+}
+
+test "an outsider can't come between two members, and the chain names their group" {
+  first = after("a", :priority(2))
+  second = before("b", :priority(1))
+  arrangement = arrange([
+    item("x", [first, second]),
+    group("g"),
+    item("a", inside: "g"),
+    item("b", inside: "g"),
+  ])
+  expect arrangement.order == ["a", "b", "x"]
+  expect arrangement.dropped
+    == [Conflict { owner: "x", request: second, cause: :chain([link("x", first, "g", "x")]) }]
+}
+
+test "a request about oneself, one's group or one's member conflicts with the grouping" {
+  (own, outward, inward) =
+    (before("a", :priority(1)), after("g", :priority(2)), before("a", :priority(3)))
+  expect arrange([group("g", [inward]), item("a", [own, outward], inside: "g")]).dropped == [
+    Conflict { owner: "g", request: inward, cause: :grouping },
+    Conflict { owner: "a", request: outward, cause: :grouping },
+    Conflict { owner: "a", request: own, cause: :grouping },
+  ]
+}
+
+test "an empty group still keeps its neighbors in order" {
+  entries = [
+    item("late", [after("phase", :firm)]),
+    group("phase", [after("early", :firm)]),
+    item("early"),
+  ]
+  expect arrange(entries).order == ["early", "late"]
+}
+
+test "firm requests that contradict each other fail the call" {
+  (ab, ba) = (before("b", :firm), before("a", :firm))
+  conflict = Conflict { owner: "b", request: ba, cause: :chain([link("a", ab, "a", "b")]) }
+  expect problem_with([item("a", [ab]), item("b", [ba])]) == :firm_conflict(conflict)
+  expect arrange([item("a", [ba])]) fails :firm_conflict(Conflict { cause: :grouping, .. })
+}
+
+test "entries that make no sense are refused" {
+  expect arrange([item("a"), group("a")]) fails :duplicate_name("a")
+  expect arrange([item("a", inside: "g")]) fails :unknown_group(Membership {
+    member: "a",
+    group: "g",
+  })
+
+  expect arrange([item("a", inside: "b"), item("b")]) fails :not_a_group(Membership {
+    member: "a",
+    group: "b",
+  })
+
+  expect arrange([group("g", inside: "h"), group("h", inside: "g")]) fails :group_loop(["g", "h"])
+
+  request = before("b", each(Strength.firm, :priority(1)))
+  expect arrange([item("a", [request])]) fails :unknown_target(UnknownTarget { owner: "a", .. })
+}
