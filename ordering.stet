@@ -110,3 +110,48 @@ fn conflict_of(entries: [Entry], known: Catalog, refusal: Refusal) -> Conflict {
 
   Conflict { owner: entries[source.owner].name, request: source.request, cause }
 }
+
+// As in "before router (firm)".
+Request is Shown {
+  fn text(self) -> Text {
+    match @strength {
+      :firm => "{@side.name} {@target} (firm)"
+      :priority(priority) => "{@side.name} {@target} (priority {priority})"
+    }
+  }
+}
+
+// As in "auth before router (firm), which puts security before router".
+Link is Shown {
+  fn text(self) -> Text {
+    named = [@owner, @request.target]
+    if named.has(@earlier) and named.has(@later) { return "{@owner} {@request}" }
+    "{@owner} {@request}, which puts {@earlier} before {@later}"
+  }
+}
+
+Conflict is Shown {
+  fn text(self) -> Text {
+    reason = match @cause {
+      :chain(links) => links.map(link => "{link}").join("; ")
+      :grouping if @owner == @request.target => "the grouping, since they're the same entry"
+      :grouping => "the grouping, since one is inside the other"
+    }
+
+    "{@owner} {@request} conflicts with {reason}"
+  }
+}
+
+Problem is Shown {
+  fn text(self) -> Text {
+    match self {
+      :firm_conflict(conflict) => "{conflict}"
+      :duplicate_name(name) => "two entries are named {name}"
+      :unknown_target(asked) => "{asked.owner} {asked.request} names no item or group"
+      :unknown_group(place) => "{place.member} is inside {place.group}, which isn't listed"
+      :not_a_group(place) => "{place.member} is inside {place.group}, which isn't a group"
+      :group_loop(groups) =>
+        "a group is inside itself: {(groups + groups.first_items(1)).join(" inside ")}"
+    }
+  }
+}

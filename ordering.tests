@@ -117,3 +117,31 @@ test "entries that make no sense are refused" {
   request = before("b", each(Strength.firm, :priority(1)))
   expect arrange([item("a", [request])]) fails :unknown_target(UnknownTarget { owner: "a", .. })
 }
+
+test "a conflict reads as a sentence, which names a group only if a request was lifted to it" {
+  entries = [
+    group("g"),
+    item("a", [before("x", :firm), before("g", :priority(0))], inside: "g"),
+    item("x", [before("y", :priority(7))]),
+    item("y", [before("g", :priority(2)), after("y", :priority(-1))]),
+  ]
+
+  expect arrange(entries).dropped.map(conflict => "{conflict}") == [
+    "y before g (priority 2) conflicts with a before x (firm), which puts g before x; x before y (priority 7)",
+    "a before g (priority 0) conflicts with the grouping, since one is inside the other",
+    "y after y (priority -1) conflicts with the grouping, since they're the same entry",
+  ]
+}
+
+fn message_for(entries: [Entry]) -> Text { "{problem_with(entries)}" }
+
+test "each problem says what's wrong" {
+  expect message_for([item("a", [after("b", :firm)]), item("b", [after("a", :firm)])])
+    == "b after a (firm) conflicts with a after b (firm)"
+  expect message_for([item("a"), item("a")]) == "two entries are named a"
+  expect message_for([item("a", [after("b", :firm)])]) == "a after b (firm) names no item or group"
+  expect message_for([item("a", inside: "g")]) == "a is inside g, which isn't listed"
+  expect message_for([item("a", inside: "a")]) == "a is inside a, which isn't a group"
+  expect message_for([group("g", inside: "h"), group("h", inside: "g")])
+    == "a group is inside itself: g inside h inside g"
+}
