@@ -22,7 +22,7 @@ pub type Kind = item | group
 
 // Asks that the entry that makes it come somewhere before or after the target, which is an item or
 // a whole group.
-pub data Request { side: Side, target: Text, strength: Strength }
+pub data Request { side: Side, target: Text, strength: Strength, needs_target: Bool = true }
 pub type Side = before | after
 
 // A request with a priority is optional. A higher priority is stronger.
@@ -78,6 +78,10 @@ pub fn before(target: Str, strength: Strength) -> Request {
 pub fn after(target: Str, strength: Strength) -> Request {
   Request { side: :after, target, strength }
 }
+
+// Returns the same request, except that it asks for nothing if its target isn't listed. It suits a
+// plugin that may not be installed.
+pub fn Request.if_present(self) -> Request { Request { ..self, needs_target: false } }
 
 // Puts the items in one order. Firm requests are admitted first, and then optional ones from the
 // strongest to the weakest. Ties of any kind go to whatever is listed first.

@@ -118,6 +118,12 @@ test "entries that make no sense are refused" {
   expect arrange([item("a", [request])]) fails :unknown_target(UnknownTarget { owner: "a", .. })
 }
 
+test "a request that's marked if_present holds only when its target is listed" {
+  asking = item("a", [after("cache", each(Strength.firm, :priority(1))).if_present()])
+  expect arrange([asking]) == Arrangement { order: ["a"], indexes: [0], dropped: [] }
+  expect arrange([asking, item("cache")]).order == ["cache", "a"]
+}
+
 test "a conflict reads as a sentence, which names a group only if a request was lifted to it" {
   entries = [
     group("g"),

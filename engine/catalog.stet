@@ -45,10 +45,11 @@ fn find_targets(entries: [Entry], nodes: Map<Text, Size>) -> List<Source> fails 
   var sources = List<Source>()
   for owner, entry in entries {
     for request in entry.requests {
-      target = nodes.get(request.target)
-        else fail :unknown_target(UnknownTarget { owner: entry.name, request })
-
-      sources.push(Source { owner, target, request })
+      if nodes.get(request.target) is some(target) {
+        sources.push(Source { owner, target, request })
+      } else if request.needs_target {
+        fail :unknown_target(UnknownTarget { owner: entry.name, request })
+      }
     }
   }
 
