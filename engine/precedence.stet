@@ -1,4 +1,4 @@
-// The requests that have been accepted so far, as edges between siblings.
+// Accepted requests as edges between siblings, and the search for a chain of them.
 
 // Says that `from` comes before `to`, because of the demand with this number.
 pub data Edge { from: Size, to: Size, demand: Size }
