@@ -1,7 +1,7 @@
 // Decides which requests are accepted.
 
 import graph
-import ./precedence { Edge, Precedence }
+import ./precedence { Edge, Precedence, is_path }
 import ./tree { Tree }
 
 // A request whose names have been looked up. It asks that `first` come before `second`.
@@ -16,11 +16,24 @@ pub data Admission { accepted: List<Edge>, refusals: List<Refusal> }
 // Goes through the demands in order, and accepts each one that agrees with the grouping and with
 // those that it has accepted. It fails at the first firm one that doesn't.
 pub fn admit(tree: Tree, demands: [Demand]) -> Admission fails Refusal {
+  claim if succeeds {
+    is_settled(tree, demands, result.accepted, result.refusals, demands.size)
+  }
+
+  claim if fails refusal {
+    is_justified(tree, demands, refusal) and demands[refusal.demand].is_firm
+  }
+
   lifted = demands.map(demand => tree.lift(demand.first, demand.second))
   components = components_of(tree.node_count(), lifted)
   var precedence = Precedence.new(tree.node_count())
   var accepted = List<Edge>(), refusals = List<Refusal>()
   for number, demand in demands {
+    invariant is_settled(tree, demands, accepted, refusals, number)
+    invariant every edge: Edge {
+      if precedence.has(edge) { accepted.has(edge) }
+    }
+
     var chain: List<Edge>? = none
     if lifted[number] is some((from, to)) {
       // An edge between two components is on no cycle, so it needs no search and is in no chain.
@@ -51,4 +64,46 @@ fn components_of(node_count: Size, lifted: [(Size, Size)?]) -> List<u32> {
   }
 
   graph.Graph.of_lists(successors).strongly_connected_components().labels
+}
+
+// Each of the first `count` demands has been accepted, or is optional and was refused for a reason
+// that rests on accepted ones alone.
+pub spec fn is_settled(
+  tree: Tree,
+  demands: [Demand],
+  accepted: [Edge],
+  refusals: [Refusal],
+  count: Int,
+) -> Bool {
+  (every number in 0..count {
+    (any edge in accepted { edge.demand == number })
+      or any refusal in refusals { refusal.demand == number }
+  })
+    and (every edge in accepted { edge.demand < count and is_lifted(tree, demands, edge) })
+    and every refusal in refusals {
+      is_justified(tree, demands, refusal)
+        and not demands[refusal.demand].is_firm
+        and (if refusal.chain is some(chain) {
+          every edge in chain { accepted.has(edge) }
+        })
+    }
+}
+
+pub spec fn is_lifted(tree: Tree, demands: [Demand], edge: Edge) -> Bool {
+  edge.demand < demands.size
+    and tree.lifts_to(demands[edge.demand].first, demands[edge.demand].second, edge.from, edge.to)
+}
+
+// One of the demand's nodes is within the other, or a chain of earlier demands leads back from
+// one's sibling to the other's.
+pub spec fn is_justified(tree: Tree, demands: [Demand], refusal: Refusal) -> Bool {
+  if refusal.demand >= demands.size { return false }
+  Demand { first, second, .. } = demands[refusal.demand]
+  chain = refusal.chain else return tree.is_within(first, second) or tree.is_within(second, first)
+  chain.size > 0
+    and is_path(chain, chain[0].from, chain[chain.size - 1].to)
+    and tree.lifts_to(first, second, chain[chain.size - 1].to, chain[0].from)
+    and every edge in chain {
+      edge.demand < refusal.demand and is_lifted(tree, demands, edge)
+    }
 }
