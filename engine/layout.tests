@@ -17,3 +17,16 @@ test "a group is finished before its next sibling starts" {
 test "an edge may be given twice" {
   expect lay_out(Tree.of([none, none]), edges_of([(1, 0), (1, 0)])).nodes == [1, 0]
 }
+
+fn is_accepted(nodes: [Size], pairs: [(Size, Size)]) -> Bool {
+  positions = List.filled_by(3, node => Size(nodes.find(node) else 0))
+  Layout { nodes, positions }.is_sound(Tree.of([none, 0, none]), edges_of(pairs))
+}
+
+test "the check refuses a lost node, a repeated one, a split group and a broken edge" {
+  expect is_accepted([0, 1, 2], [(0, 2)]) and is_accepted([2, 0, 1], [])
+  expect not is_accepted([0, 1], [])
+  expect not is_accepted([0, 1, 1], [])
+  expect not is_accepted([0, 2, 1], [])
+  expect not is_accepted([0, 1, 2], [(2, 0)])
+}

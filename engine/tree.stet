@@ -40,6 +40,22 @@ pub fn Tree.of(parents: [Size?]) -> Tree fails NestingLoop {
 
 pub fn Tree.node_count(self) -> Size { @parents.size }
 
+// Whether `node` is `group`, or is inside it at any depth.
+pub fn Tree.holds(self, group: Size, node: Size) -> Bool {
+  require node < @node_count()
+
+  claim result == @is_within(node, group)
+
+  var outer = node
+  while outer != group {
+    invariant outer < @parents.size and @is_within(outer, group) == @is_within(node, group)
+
+    outer = @parents[outer] else return false
+  }
+
+  true
+}
+
 // Returns the two siblings that hold `first` and `second`, or are them. Groups stay together, so
 // one node comes before another exactly when its sibling does. There are no such siblings if one
 // node is within the other.

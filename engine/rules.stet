@@ -1,0 +1,27 @@
+// What it means for an order of nodes to keep groups together, and to put one node before another.
+
+part proofs/rules
+
+import ./tree { Tree, siblings_share_nothing, within_is_transitive }
+
+// Whatever lies between two of a group's members is a member too.
+pub spec fn keeps_groups_together(tree: Tree, order: [Size]) -> Bool {
+  every group in 0..tree.parents.size {
+    every low in 0..order.size {
+      every high in low..order.size {
+        if tree.is_within(order[low], group) and tree.is_within(order[high], group) {
+          every at in low..high { tree.is_within(order[at], group) }
+        }
+      }
+    }
+  }
+}
+
+// All that's within `first` comes before all that's within `second`.
+pub spec fn puts_before(tree: Tree, order: [Size], first: Int, second: Int) -> Bool {
+  every i in 0..order.size {
+    every j in 0..order.size {
+      if tree.is_within(order[i], first) and tree.is_within(order[j], second) { i < j }
+    }
+  }
+}
