@@ -1,7 +1,10 @@
 // Decides which requests are accepted.
 
+part proofs/admission
+
 import graph
 import ./precedence { Edge, Precedence, is_path }
+import ./rules { keeps_groups_together, lists_every_node, one_pair_orders_siblings, puts_before }
 import ./tree { Tree }
 
 // A request whose names have been looked up. It asks that `first` come before `second`.
@@ -106,4 +109,9 @@ pub spec fn is_justified(tree: Tree, demands: [Demand], refusal: Refusal) -> Boo
     and every edge in chain {
       edge.demand < refusal.demand and is_lifted(tree, demands, edge)
     }
+}
+
+pub spec fn meets(tree: Tree, order: [Size], demands: [Demand], number: Int) -> Bool {
+  0 <= number < demands.size
+    and puts_before(tree, order, demands[number].first, demands[number].second)
 }

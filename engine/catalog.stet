@@ -1,6 +1,7 @@
 // Looks up the entries' names. An entry's node is its position in the list.
 
 import ../ordering { Entry, Membership, Problem, Request, Strength, UnknownTarget }
+import ./promises { has_unique_names, is_at_least, nests_as_listed }
 import ./admission { Demand }
 import ./tree { Tree }
 
@@ -10,6 +11,9 @@ pub data Catalog { tree: Tree, demands: List<Demand>, sources: List<Source> }
 pub data Source { owner: Size, target: Size, request: Request }
 
 pub fn Catalog.of(entries: [Entry]) -> Catalog fails Problem {
+  claim if succeeds { result.describes(entries) }
+  claim never fails :firm_conflict(_)
+
   nodes = nodes_by_name(entries)
   parents = find_parents(entries, nodes)
   nesting = Tree.of(parents) catch e { fail :group_loop(e.nodes.map(node => entries[node].name)) }
@@ -21,8 +25,13 @@ pub fn Catalog.of(entries: [Entry]) -> Catalog fails Problem {
 }
 
 fn nodes_by_name(entries: [Entry]) -> Map<Text, Size> fails Problem {
+  claim if succeeds { is_index(entries, result) }
+  claim if fails { fails :duplicate_name(_) }
+
   var nodes = Map<Text, Size>()
   for node, entry in entries {
+    invariant is_index(entries[..node], nodes)
+
     if nodes.has(entry.name) { fail :duplicate_name(entry.name) }
     nodes[entry.name] = node
   }
@@ -42,9 +51,31 @@ fn find_parent(entries: [Entry], nodes: Map<Text, Size>, entry: Entry) -> Size? 
 }
 
 fn find_targets(entries: [Entry], nodes: Map<Text, Size>) -> List<Source> fails Problem {
+  proved require is_index(entries, nodes)
+
+  claim if succeeds {
+    every source in result { is_source(entries, source) }
+  }
+
+  claim if succeeds {
+    every owner, entry in entries { has_sources(entries, result, owner, entry.requests) }
+  }
+
+  claim if fails { fails :unknown_target(_) }
+
   var sources = List<Source>()
   for owner, entry in entries {
-    for request in entry.requests {
+    invariant every source in sources { is_source(entries, source) }
+    invariant every done in 0..owner { has_sources(entries, sources, done, entries[done].requests) }
+
+    for at, request in entry.requests {
+      invariant every source in sources { is_source(entries, source) }
+      invariant every done in 0..owner {
+        has_sources(entries, sources, done, entries[done].requests)
+      }
+
+      invariant has_sources(entries, sources, owner, entry.requests[..at])
+
       if nodes.get(request.target) is some(target) {
         sources.push(Source { owner, target, request })
       } else if request.needs_target {
@@ -67,5 +98,51 @@ fn demand_of(source: Source) -> Demand {
   match source.request.side {
     :before => Demand { first: source.owner, second: source.target, is_firm }
     :after => Demand { first: source.target, second: source.owner, is_firm }
+  }
+}
+
+// The catalog has the entries' nesting, and all of their requests whose targets are listed, from
+// the strongest to the weakest.
+pub spec fn Catalog.describes(self, entries: [Entry]) -> Bool {
+  has_unique_names(entries)
+    and nests_as_listed(entries, @tree)
+    and @demands.size == @sources.size
+    and (every number, source in @sources {
+      is_source(entries, source) and asks_the_same(@demands[number], source)
+    })
+    and (every owner, entry in entries { has_sources(entries, @sources, owner, entry.requests) })
+    and every later in 0..@sources.size {
+      every earlier in 0..later {
+        is_at_least(@sources[earlier].request.strength, @sources[later].request.strength)
+      }
+    }
+}
+
+spec fn is_index(entries: [Entry], nodes: Map<Text, Size>) -> Bool {
+  (every node, entry in entries { nodes.get(entry.name) is some(found) and found == node })
+    and every name, node in nodes { node < entries.size and entries[node].name == name }
+}
+
+spec fn is_source(entries: [Entry], source: Source) -> Bool {
+  source.owner < entries.size
+    and source.target < entries.size
+    and entries[source.owner].requests.has(source.request)
+    and entries[source.target].name == source.request.target
+}
+
+spec fn has_sources(entries: [Entry], sources: [Source], owner: Int, requests: [Request]) -> Bool {
+  every request in requests {
+    every target in entries {
+      if target.name == request.target {
+        any source in sources { source.owner == owner and source.request == request }
+      }
+    }
+  }
+}
+
+spec fn asks_the_same(demand: Demand, source: Source) -> Bool {
+  demand.is_firm == (source.request.strength is :firm) and match source.request.side {
+    :before => demand.first == source.owner and demand.second == source.target
+    :after => demand.first == source.target and demand.second == source.owner
   }
 }

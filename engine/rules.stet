@@ -4,6 +4,12 @@ part proofs/rules
 
 import ./tree { Tree, siblings_share_nothing, within_is_transitive }
 
+pub spec fn lists_every_node(tree: Tree, order: [Size]) -> Bool {
+  every node in 0..tree.parents.size {
+    any listed in order { listed == node }
+  }
+}
+
 // Whatever lies between two of a group's members is a member too.
 pub spec fn keeps_groups_together(tree: Tree, order: [Size]) -> Bool {
   every group in 0..tree.parents.size {
