@@ -11,9 +11,17 @@
 
 pub module
 
-import ./engine/admission { Refusal }
+part engine/proofs/ordering
+
+import ./engine/admission { Admission, Refusal, is_justified, is_settled, meets }
 import ./engine/catalog { Catalog }
-import ./engine/layout
+import ./engine/layout { Layout }
+import ./engine/precedence { Edge }
+import ./engine/promises {
+  escapes, honors, is_real, links_of, lists_each_item_once, nests_as_listed,
+}
+import ./engine/rules { keeps_groups_together }
+import ./engine/tree { Tree }
 
 // An item or a group. The two share one set of names. `inside` names the group that it's directly
 // in, which may be anywhere in the list.
@@ -86,21 +94,74 @@ pub fn Request.if_present(self) -> Request { Request { ..self, needs_target: fal
 // Puts the items in one order. Firm requests are admitted first, and then optional ones from the
 // strongest to the weakest. Ties of any kind go to whatever is listed first.
 pub fn arrange(entries: [Entry]) -> Arrangement fails Problem {
-  known = Catalog.of(entries)
-  admitted = admission.admit(known.tree, known.demands) catch refusal {
-    fail :firm_conflict(conflict_of(entries, known, refusal))
+  // The groups, as the entries describe them.
+  spec nesting = Catalog.of(entries).tree
+
+  claim if succeeds or fails :firm_conflict(_) { nests_as_listed(entries, nesting) }
+
+  // Every item is in the order exactly once, and nothing else is.
+  claim if succeeds {
+    lists_each_item_once(entries, result.indexes)
+      and result.order == result.indexes.map(index => entries[index].name)
   }
 
-  nodes = layout.lay_out(known.tree, admitted.accepted).nodes
-  indexes = nodes.filter(node => entries[node].kind == :item)
-  Arrangement {
-    order: indexes.map(index => entries[index].name),
-    indexes,
-    dropped: admitted.refusals.map(refusal => conflict_of(entries, known, refusal)),
+  // A group's members sit together.
+  claim if succeeds { keeps_groups_together(nesting, result.indexes) }
+
+  // Every request is honored or reported as dropped.
+  claim if succeeds {
+    every entry in entries {
+      every request in entry.requests {
+        honors(entries, nesting, result.indexes, entry.name, request)
+          or any conflict in result.dropped {
+            conflict.owner == entry.name and conflict.request == request
+          }
+      }
+    }
   }
+
+  // Only an optional request is dropped, and only for a real conflict with honored requests.
+  claim if succeeds {
+    every conflict in result.dropped {
+      conflict.request.strength is not :firm
+        and is_real(entries, nesting, conflict)
+        and every link in links_of(conflict) {
+          honors(entries, nesting, result.indexes, link.owner, link.request)
+        }
+    }
+  }
+
+  // A conflict fails the call only if it's a real one among firm requests.
+  claim if fails :firm_conflict(conflict) {
+    conflict.request.strength is :firm and is_real(entries, nesting, conflict)
+  }
+
+  known = Catalog.of(entries)
+  admitted = admission.admit(known.tree, known.demands) catch refusal {
+    conflict = conflict_of(entries, known, refusal)
+    proof reported_conflict_is_real(entries, known, refusal, conflict)
+    fail :firm_conflict(conflict)
+  }
+
+  placed = layout.lay_out(known.tree, admitted.accepted)
+  indexes = placed.nodes.filter(node => entries[node].kind == :item)
+  dropped = admitted.refusals.map(refusal => conflict_of(entries, known, refusal))
+
+  proof items_keep_their_order(entries, known.tree, placed, indexes)
+  prove every edge in admitted.accepted { honors_demand(entries, known, indexes, edge.demand) } by {
+    accepted_is_honored(entries, known, placed, indexes, edge)
+  }
+
+  prove every at, refusal in admitted.refusals { reports(entries, known, refusal, dropped[at]) }
+  proof no_request_is_lost(entries, known, admitted, indexes, dropped)
+  proof each_drop_is_explained(entries, known, admitted, indexes, dropped)
+
+  Arrangement { order: indexes.map(index => entries[index].name), indexes, dropped }
 }
 
 fn conflict_of(entries: [Entry], known: Catalog, refusal: Refusal) -> Conflict {
+  claim reports(entries, known, refusal, result)
+
   source = known.sources[refusal.demand]
   cause: Cause = match refusal.chain {
     none => :grouping

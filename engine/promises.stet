@@ -1,7 +1,8 @@
 // The terms that the claims on `arrange` are written in. An order here is a list of positions in
 // `entries`.
 
-import ../ordering { Entry, Strength }
+import ../ordering { Conflict, Entry, Link, Request, Strength }
+import ./rules { keeps_groups_together, lists_every_node, puts_before }
 import ./tree { Tree }
 
 pub spec fn has_unique_names(entries: [Entry]) -> Bool {
@@ -27,4 +28,62 @@ pub spec fn is_at_least(strength: Strength, other: Strength) -> Bool {
     :firm => true
     :priority(priority) => other is :priority(lower) and lower <= priority
   }
+}
+
+pub spec fn lists_each_item_once(entries: [Entry], order: [Size]) -> Bool {
+  (every index in order { index < entries.size and entries[index].kind is :item })
+    and (every index, entry in entries {
+      if entry.kind is :item {
+        any listed in order { listed == index }
+      }
+    })
+    and every j in 0..order.size {
+      every i in 0..j { order[i] != order[j] }
+    }
+}
+
+// All that's within the owner is on the requested side of all that's within the target.
+pub spec fn honors(
+  entries: [Entry],
+  tree: Tree,
+  order: [Size],
+  owner: Text,
+  request: Request,
+) -> Bool {
+  every asking in 0..entries.size {
+    every target in 0..entries.size {
+      if entries[asking].name == owner and entries[target].name == request.target {
+        match request.side {
+          :before => puts_before(tree, order, asking, target)
+          :after => puts_before(tree, order, target, asking)
+        }
+      }
+    }
+  }
+}
+
+pub spec fn was_requested(entries: [Entry], owner: Text, request: Request) -> Bool {
+  any entry in entries { entry.name == owner and entry.requests.has(request) }
+}
+
+pub spec fn links_of(conflict: Conflict) -> [Link] {
+  if conflict.cause is :chain(links) { links } else { [] }
+}
+
+// The request and those in its chain were all made, none of those is weaker than it, and no order
+// of the entries that keeps groups together honors them all.
+pub spec fn is_real(entries: [Entry], tree: Tree, conflict: Conflict) -> Bool {
+  was_requested(entries, conflict.owner, conflict.request)
+    and (every link in links_of(conflict) {
+      was_requested(entries, link.owner, link.request)
+        and is_at_least(link.request.strength, conflict.request.strength)
+    })
+    and every order: List<Size> { not escapes(entries, tree, conflict, order) }
+}
+
+pub spec fn escapes(entries: [Entry], tree: Tree, conflict: Conflict, order: [Size]) -> Bool {
+  lists_every_node(tree, order)
+    and keeps_groups_together(tree, order)
+    and honors(entries, tree, order, conflict.owner, conflict.request)
+    and every link in links_of(conflict) { honors(entries, tree, order, link.owner, link.request) }
 }

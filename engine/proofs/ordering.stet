@@ -1,0 +1,210 @@
+// Carries what's proved about numbered nodes and demands over to names and requests.
+
+part of ordering
+
+spec fn names_demand(
+  entries: [Entry],
+  known: Catalog,
+  number: Int,
+  owner: Text,
+  request: Request,
+) -> Bool {
+  0 <= number < known.sources.size
+    and known.sources[number].owner < entries.size
+    and owner == entries[known.sources[number].owner].name
+    and request == known.sources[number].request
+}
+
+spec fn reports(entries: [Entry], known: Catalog, refusal: Refusal, conflict: Conflict) -> Bool {
+  names_demand(entries, known, refusal.demand, conflict.owner, conflict.request)
+    and match refusal.chain {
+      none => conflict.cause is :grouping
+      some(edges) => conflict.cause is :chain(links)
+        and links.size == edges.size
+        and every at, edge in edges {
+          names_demand(entries, known, edge.demand, links[at].owner, links[at].request)
+        }
+    }
+}
+
+spec fn honors_demand(entries: [Entry], known: Catalog, order: [Size], number: Int) -> Bool {
+  0 <= number < known.sources.size
+    and known.sources[number].owner < entries.size
+    and honors(
+      entries,
+      known.tree,
+      order,
+      entries[known.sources[number].owner].name,
+      known.sources[number].request,
+    )
+}
+
+// The order has some of the layout's nodes, as the layout orders them.
+spec fn is_drawn_from(placed: Layout, order: [Size]) -> Bool {
+  (every node in order { node < placed.positions.size }) and every j in 0..order.size {
+    every i in 0..j { placed.positions[order[i]] < placed.positions[order[j]] }
+  }
+}
+
+proof fn honoring_is_meeting(entries: [Entry], known: Catalog, order: [Size], number: Int) {
+  require known.describes(entries) and 0 <= number < known.demands.size
+
+  claim honors_demand(entries, known, order, number)
+    == meets(known.tree, order, known.demands, number)
+}
+
+proof fn reported_conflict_is_real(
+  entries: [Entry],
+  known: Catalog,
+  refusal: Refusal,
+  conflict: Conflict,
+) {
+  require known.describes(entries) and is_justified(known.tree, known.demands, refusal)
+  require reports(entries, known, refusal, conflict)
+
+  claim is_real(entries, known.tree, conflict)
+
+  prove every order: List<Size> { not escapes(entries, known.tree, conflict, order) } by {
+    order_does_not_escape(entries, known, refusal, conflict, order)
+  }
+}
+
+proof fn order_does_not_escape(
+  entries: [Entry],
+  known: Catalog,
+  refusal: Refusal,
+  conflict: Conflict,
+  order: [Size],
+) {
+  require known.describes(entries) and is_justified(known.tree, known.demands, refusal)
+  require reports(entries, known, refusal, conflict)
+
+  claim not escapes(entries, known.tree, conflict, order)
+
+  if escapes(entries, known.tree, conflict, order) {
+    if refusal.chain is some(chain) {
+      prove every at, edge in chain { meets(known.tree, order, known.demands, edge.demand) } by {
+        prove honors(
+          entries,
+          known.tree,
+          order,
+          links_of(conflict)[at].owner,
+          links_of(conflict)[at].request,
+        )
+        honoring_is_meeting(entries, known, order, edge.demand)
+      }
+    }
+
+    honoring_is_meeting(entries, known, order, refusal.demand)
+    admission.refusal_is_unavoidable(known.tree, known.demands, refusal, order)
+  }
+}
+
+proof fn items_keep_their_order(entries: [Entry], nesting: Tree, placed: Layout, indexes: [Size]) {
+  require nesting.parents.size == entries.size and placed.has_each_node_once(nesting)
+  require keeps_groups_together(nesting, placed.nodes)
+  require indexes
+    == placed.nodes.filter(node => node < entries.size and entries[node].kind == :item)
+
+  claim is_drawn_from(placed, indexes)
+  claim lists_each_item_once(entries, indexes)
+  claim keeps_groups_together(nesting, indexes)
+
+  prove every node in indexes {
+    node < placed.positions.size and placed.nodes[placed.positions[node]] == node
+  }
+
+  prove is_drawn_from(placed, indexes)
+}
+
+proof fn accepted_is_honored(
+  entries: [Entry],
+  known: Catalog,
+  placed: Layout,
+  indexes: [Size],
+  edge: Edge,
+) {
+  require known.describes(entries) and admission.is_lifted(known.tree, known.demands, edge)
+  require placed.has_each_node_once(known.tree) and keeps_groups_together(known.tree, placed.nodes)
+  require placed.follows(edge) and is_drawn_from(placed, indexes)
+
+  claim honors_demand(entries, known, indexes, edge.demand)
+
+  demand = known.demands[edge.demand]
+  rules.one_pair_orders_siblings(
+    known.tree,
+    placed.nodes,
+    edge.from,
+    edge.to,
+    placed.positions[edge.from],
+    placed.positions[edge.to],
+  )
+  rules.members_follow_their_groups(
+    known.tree, placed.nodes, demand.first, demand.second, edge.from, edge.to,
+  )
+  prove every node in indexes { placed.nodes[placed.positions[node]] == node }
+  prove meets(known.tree, indexes, known.demands, edge.demand)
+  honoring_is_meeting(entries, known, indexes, edge.demand)
+}
+
+// Every demand is settled, the order honors the accepted ones, and the others are reported.
+spec fn is_outcome(
+  entries: [Entry],
+  known: Catalog,
+  admitted: Admission,
+  order: [Size],
+  dropped: [Conflict],
+) -> Bool {
+  known.describes(entries)
+    and is_settled(
+      known.tree, known.demands, admitted.accepted, admitted.refusals, known.demands.size,
+    )
+    and (every edge in admitted.accepted { honors_demand(entries, known, order, edge.demand) })
+    and dropped.size == admitted.refusals.size
+    and every at, refusal in admitted.refusals { reports(entries, known, refusal, dropped[at]) }
+}
+
+proof fn no_request_is_lost(
+  entries: [Entry],
+  known: Catalog,
+  admitted: Admission,
+  order: [Size],
+  dropped: [Conflict],
+) {
+  require is_outcome(entries, known, admitted, order, dropped)
+
+  claim every entry in entries {
+    every request in entry.requests {
+      honors(entries, known.tree, order, entry.name, request)
+        or any conflict in dropped { conflict.owner == entry.name and conflict.request == request }
+    }
+  }
+
+  prove every number, source in known.sources {
+    honors_demand(entries, known, order, number) or any conflict in dropped {
+      conflict.owner == entries[source.owner].name and conflict.request == source.request
+    }
+  }
+}
+
+proof fn each_drop_is_explained(
+  entries: [Entry],
+  known: Catalog,
+  admitted: Admission,
+  order: [Size],
+  dropped: [Conflict],
+) {
+  require is_outcome(entries, known, admitted, order, dropped)
+
+  claim every conflict in dropped {
+    conflict.request.strength is not :firm
+      and is_real(entries, known.tree, conflict)
+      and every link in links_of(conflict) {
+        honors(entries, known.tree, order, link.owner, link.request)
+      }
+  }
+
+  prove every at, conflict in dropped { is_real(entries, known.tree, conflict) } by {
+    reported_conflict_is_real(entries, known, admitted.refusals[at], conflict)
+  }
+}
