@@ -152,7 +152,6 @@ pub fn arrange(entries: [Entry]) -> Arrangement fails Problem {
     accepted_is_honored(entries, known, placed, indexes, edge)
   }
 
-  prove every at, refusal in admitted.refusals { reports(entries, known, refusal, dropped[at]) }
   proof no_request_is_lost(entries, known, admitted, indexes, dropped)
   proof each_drop_is_explained(entries, known, admitted, indexes, dropped)
 

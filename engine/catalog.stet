@@ -30,8 +30,6 @@ fn nodes_by_name(entries: [Entry]) -> Map<Text, Size> fails Problem {
 
   var nodes = Map<Text, Size>()
   for node, entry in entries {
-    invariant is_index(entries[..node], nodes)
-
     if nodes.has(entry.name) { fail :duplicate_name(entry.name) }
     nodes[entry.name] = node
   }
@@ -65,9 +63,6 @@ fn find_targets(entries: [Entry], nodes: Map<Text, Size>) -> List<Source> fails 
 
   var sources = List<Source>()
   for owner, entry in entries {
-    invariant every source in sources { is_source(entries, source) }
-    invariant every done in 0..owner { has_sources(entries, sources, done, entries[done].requests) }
-
     for at, request in entry.requests {
       invariant every source in sources { is_source(entries, source) }
       invariant every done in 0..owner {

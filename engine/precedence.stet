@@ -40,10 +40,8 @@ pub fn Precedence.find_chain(edit self, start: Size, goal: Size) -> List<Edge>? 
   var queue = List<Step>(), node = start, previous: Size? = none, next: Size = 0
   loop {
     invariant is_search(queue, start) and every step in queue { @has(step.edge) }
-    invariant leads_to(queue, start, previous, node)
 
     for edge in @outgoing[node] {
-      invariant is_search(queue, start) and every step in queue { @has(step.edge) }
       invariant leads_to(queue, start, previous, node)
 
       if @last_search[edge.to] == @search_count { continue }
@@ -68,12 +66,8 @@ fn path_to_last(queue: [Step], start: ProofOnly<Size>) -> List<Edge> {
 
   var at: Size = queue.size - 1, path: List<Edge> = [queue[at].edge]
   while queue[at].previous is some(previous) {
-    invariant at < queue.size and path.size > 0
     invariant path[0] == queue[queue.size - 1].edge and path[path.size - 1] == queue[at].edge
     invariant every i in 1..path.size { path[i].to == path[i - 1].from }
-    invariant every edge in path {
-      any step in queue { step.edge == edge }
-    }
 
     at = previous
     path.push(queue[at].edge)

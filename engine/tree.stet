@@ -29,7 +29,6 @@ pub fn Tree.of(parents: [Size?]) -> Tree fails NestingLoop {
 
   var depths = List<Size>.filled(parents.size, 0)
   for at, node in outermost_first {
-    invariant depths.size == parents.size
     invariant every done in 0..at { has_right_depth(parents, depths, outermost_first[done]) }
 
     depths[node] = if parents[node] is some(group) { depths[group] + 1 } else { 0 }
@@ -47,11 +46,7 @@ pub fn Tree.holds(self, group: Size, node: Size) -> Bool {
   claim result == @is_within(node, group)
 
   var outer = node
-  while outer != group {
-    invariant outer < @parents.size and @is_within(outer, group) == @is_within(node, group)
-
-    outer = @parents[outer] else return false
-  }
+  while outer != group { outer = @parents[outer] else return false }
 
   true
 }
@@ -69,8 +64,9 @@ pub fn Tree.lift(self, first: Size, second: Size) -> (Size, Size)? {
 
   var left = first, right = second
   while @parents[left] != @parents[right] {
-    invariant left < @parents.size and right < @parents.size
     invariant @is_within(first, left) and @is_within(second, right)
+
+    // Neither side climbs past the other, so they can only meet where one of them started.
     invariant right == second
       or (@depths[right] >= @depths[left] and (left == first or left != right))
     invariant left == first or (@depths[left] + 1 >= @depths[right] and @parents[right] != left)
@@ -79,6 +75,7 @@ pub fn Tree.lift(self, first: Size, second: Size) -> (Size, Size)? {
       proof within_is_transitive(self, first, left, @parents[left] else 0)
       left = @parent(left)
     } else {
+      // The same goes for the other side.
       proof within_is_transitive(self, second, right, @parents[right] else 0)
       right = @parent(right)
     }

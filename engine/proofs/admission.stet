@@ -18,6 +18,7 @@ pub proof fn refusal_is_unavoidable(
   Demand { first, second, .. } = demands[refusal.demand]
   prove order[place(order, first)] == first and order[place(order, second)] == second
   if refusal.chain is some(chain) {
+    // Each edge of the chain goes forward, so the refused edge, which leads back, can't.
     prove every edge in chain { place(order, edge.from) < place(order, edge.to) } by {
       edge_goes_forward(tree, demands, edge, order)
     }
@@ -47,10 +48,7 @@ proof fn edge_goes_forward(tree: Tree, demands: [Demand], edge: Edge, order: [Si
   }
 
   Demand { first, second, .. } = demands[edge.demand]
-  prove order.has(first) and order.has(second) and order.has(edge.from) and order.has(edge.to)
   if meets(tree, order, demands, edge.demand) {
-    prove tree.is_within(order[place(order, first)], first)
-      and tree.is_within(order[place(order, second)], second)
     one_pair_orders_siblings(
       tree,
       order,
@@ -59,8 +57,6 @@ proof fn edge_goes_forward(tree: Tree, demands: [Demand], edge: Edge, order: [Si
       place(order, first),
       place(order, second),
     )
-    prove tree.is_within(order[place(order, edge.from)], edge.from)
-      and tree.is_within(order[place(order, edge.to)], edge.to)
   }
 }
 

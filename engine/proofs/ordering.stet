@@ -46,13 +46,6 @@ spec fn is_drawn_from(placed: Layout, order: [Size]) -> Bool {
   }
 }
 
-proof fn honoring_is_meeting(entries: [Entry], known: Catalog, order: [Size], number: Int) {
-  require known.describes(entries) and 0 <= number < known.demands.size
-
-  claim honors_demand(entries, known, order, number)
-    == meets(known.tree, order, known.demands, number)
-}
-
 proof fn reported_conflict_is_real(
   entries: [Entry],
   known: Catalog,
@@ -82,20 +75,6 @@ proof fn order_does_not_escape(
   claim not escapes(entries, known.tree, conflict, order)
 
   if escapes(entries, known.tree, conflict, order) {
-    if refusal.chain is some(chain) {
-      prove every at, edge in chain { meets(known.tree, order, known.demands, edge.demand) } by {
-        prove honors(
-          entries,
-          known.tree,
-          order,
-          links_of(conflict)[at].owner,
-          links_of(conflict)[at].request,
-        )
-        honoring_is_meeting(entries, known, order, edge.demand)
-      }
-    }
-
-    honoring_is_meeting(entries, known, order, refusal.demand)
     admission.refusal_is_unavoidable(known.tree, known.demands, refusal, order)
   }
 }
@@ -109,12 +88,6 @@ proof fn items_keep_their_order(entries: [Entry], nesting: Tree, placed: Layout,
   claim is_drawn_from(placed, indexes)
   claim lists_each_item_once(entries, indexes)
   claim keeps_groups_together(nesting, indexes)
-
-  prove every node in indexes {
-    node < placed.positions.size and placed.nodes[placed.positions[node]] == node
-  }
-
-  prove is_drawn_from(placed, indexes)
 }
 
 proof fn accepted_is_honored(
@@ -142,9 +115,6 @@ proof fn accepted_is_honored(
   rules.members_follow_their_groups(
     known.tree, placed.nodes, demand.first, demand.second, edge.from, edge.to,
   )
-  prove every node in indexes { placed.nodes[placed.positions[node]] == node }
-  prove meets(known.tree, indexes, known.demands, edge.demand)
-  honoring_is_meeting(entries, known, indexes, edge.demand)
 }
 
 // Every demand is settled, the order honors the accepted ones, and the others are reported.

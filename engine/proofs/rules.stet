@@ -41,6 +41,8 @@ pub proof fn members_follow_their_groups(
       and (if tree.is_within(node, second) { tree.is_within(node, right) })
   } by {
     within_is_transitive(tree, node, first, left)
+
+    // The same goes for the other side.
     within_is_transitive(tree, node, second, right)
   }
 }
