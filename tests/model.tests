@@ -2,13 +2,52 @@
 // nothing. It lists every order that keeps the groups together, and each request that it accepts
 // crosses some of them out.
 
-import ordering { Conflict, Entry, Link, Request }
+import ordering { Conflict, Entry, Link, Membership, Problem, Request, UnknownTarget }
 import random
 
 // An order of all the entries, in which a group is a marker just ahead of its members.
 type Order = List<Text>
 
 data Ask { owner: Text, request: Request }
+
+fn is_listed(entries: [Entry], name: Str) -> Bool { entries.any(entry => entry.name == name) }
+
+// Everything that's wrong with the entries. A loop is listed once from each of its groups.
+fn mistakes(entries: [Entry]) -> List<Problem> {
+  var found = List<Problem>()
+  for entry in entries {
+    name = entry.name
+    if entries.count(other => other.name == name) > 1 { found.push(:duplicate_name(name)) }
+    for request in entry.requests {
+      if request.needs_target and not is_listed(entries, request.target) {
+        found.push(:unknown_target(UnknownTarget { owner: name, request }))
+      }
+    }
+
+    group = entry.inside else continue
+    place = Membership { member: name, group }
+    if not is_listed(entries, group) { found.push(:unknown_group(place)) }
+    if entries.any(other => other.name == group and other.kind == :item) {
+      found.push(:not_a_group(place))
+    }
+
+    if loop_from(entries, name) is some(groups) { found.push(:group_loop(groups)) }
+  }
+
+  found
+}
+
+fn loop_from(entries: [Entry], start: Str) -> List<Text>? {
+  var names: List<Text> = [start]
+  for _ in entries {
+    inner = try entries.first_where(entry => entry.name == names[names.size - 1])
+    outer = try inner.inside
+    if outer == start { return names }
+    names.push(outer)
+  }
+
+  none
+}
 
 // The entry and the groups around it, from the inside out.
 fn lineage(entries: [Entry], name: Str) -> List<Text> {
@@ -55,9 +94,10 @@ fn honors(entries: [Entry], order: [Text], ask: Ask) -> Bool {
 fn strongest_first(entries: [Entry]) -> List<Ask> {
   asks =
     entries.flat_map(entry => entry.requests.map(request => Ask { owner: entry.name, request }))
-  asks.sorted_by(ask => match ask.request.strength {
-    :firm => (0, 0)
-    :priority(priority) => (1, -priority)
+  present = asks.filter(ask => is_listed(entries, ask.request.target))
+  present.sorted_by(ask => match ask.request.strength {
+    :firm => (0, i128(0))
+    :priority(priority) => (1, -i128(priority))
   })
 }
 
@@ -70,7 +110,17 @@ fn check_link(entries: [Entry], link: Link, accepted: [Ask]) {
   expect lineage(entries, link.earlier)[1..] == lineage(entries, link.later)[1..]
 }
 
-// The report has to be about this request, and be enough on its own to rule it out.
+// Whether `count` of these requests are enough to cross out all the orders.
+fn can_cross_out(entries: [Entry], orders: [Order], asks: [Ask], count: Int) -> Bool {
+  order = orders.first() else return true
+  count > 0 and asks.any(ask => {
+    if honors(entries, order, ask) { return false }
+    can_cross_out(entries, orders.filter(each => honors(entries, each, ask)), asks, count - 1)
+  })
+}
+
+// The report has to be about this request, and be enough on its own to rule it out. No fewer
+// requests may be.
 fn check_conflict(
   entries: [Entry],
   orders: [Order],
@@ -86,11 +136,25 @@ fn check_conflict(
 
   for link in links { check_link(entries, link, accepted) }
   for at in 1..links.size { expect links[at - 1].later == links[at].earlier }
+  expect lineage(entries, ends(ask).1).has(links[0].earlier)
+  expect lineage(entries, ends(ask).0).has(links[links.size - 1].later)
+
   chain = links.map(link => Ask { owner: link.owner, request: link.request })
   expect not honoring.any(order => chain.all(each => honors(entries, order, each)))
+  expect not can_cross_out(entries, honoring, accepted, links.size - 1)
 }
 
 fn check_against_model(entries: [Entry]) {
+  wrong = mistakes(entries)
+  if not wrong.is_empty() {
+    _ = ordering.arrange(entries) catch problem {
+      expect wrong.has(problem)
+      return
+    }
+
+    panic("accepted in spite of this: {wrong[0]}")
+  }
+
   outermost = entries.filter(entry => entry.inside is none).map(entry => entry.name)
   orders = all_orders(entries, outermost)
 
@@ -124,6 +188,8 @@ fn check_against_model(entries: [Entry]) {
   }
 }
 
+const priorities: List<Int> = [Int.min_value(), -1, 0, 1, Int.max_value()]
+
 fn random_entries(edit rng: random.Rng) -> List<Entry> {
   var entries = List<Entry>(), groups = List<Text>()
   for number in 0..1 + rng.below(7) {
@@ -139,20 +205,74 @@ fn random_entries(edit rng: random.Rng) -> List<Entry> {
     request = Request {
       side: if rng.below(2) == 0 { :before } else { :after },
       target: entries[rng.below(entries.size)].name,
-      strength: if rng.below(8) == 0 { :firm } else { :priority(rng.below(4) - 1) },
+      strength: if rng.below(8) == 0 { :firm } else { :priority(priorities[rng.below(5)]) },
+      needs_target: rng.below(4) > 0,
     }
 
     owner = rng.below(entries.size)
     entries[owner].requests.push(request)
   }
 
+  // These ask for nothing.
+  for _ in 0..rng.below(3) {
+    edit requests = entries[rng.below(entries.size)].requests
+    strength: ordering.Strength = if rng.below(2) == 0 { :firm } else { :priority(0) }
+    requests.insert(rng.below(requests.size + 1), ordering.after("absent", strength).if_present())
+  }
+
   rng.shuffle(edit entries)
   entries
+}
+
+// Makes one slip of the kind that a user could, which may happen to do no harm.
+fn damage(edit entries: List<Entry>, edit rng: random.Rng) {
+  other = entries[rng.below(entries.size)].name
+  edit entry = entries[rng.below(entries.size)]
+  match rng.below(6) {
+    0 => entry.name = other
+    1 => entry.name = ""
+    2 => entry.kind = :item
+    3 => entry.requests.push(ordering.before("absent", :priority(0)))
+    4 => entry.inside = "absent"
+    else => entry.inside = other
+  }
 }
 
 test "random entries get the model's answer" (seed: u64) {
   var rng = random.new(seed)
   for _ in 0..5 { check_against_model(random_entries(edit rng)) }
+}
+
+test "random entries with slips in them get the model's answer" (seed: u64) {
+  var rng = random.new(seed)
+  for _ in 0..5 {
+    var entries = random_entries(edit rng)
+    for _ in 0..=rng.below(2) { damage(edit entries, edit rng) }
+    check_against_model(entries)
+  }
+}
+
+test "every way to nest four entries, soundly or not, gets the model's answer" {
+  names: List<Text> = ["a", "b", "c", "d", "absent"]
+  for choice in 0..12 * 12 * 12 * 12 {
+    check_against_model(List.filled_by(4, at => {
+      digit = choice / 12.pow(at) % 12
+      kind: ordering.Kind = if digit < 6 { :group } else { :item }
+      Entry { name: names[at], kind, inside: names.get(digit % 6) }
+    }))
+  }
+}
+
+test "a chain is the shorter way round, whichever was accepted first" {
+  (long, short) = each((1, 2), (2, 1), (1, 1))
+  (slow, quick) = (ordering.Strength.priority(long), ordering.Strength.priority(short))
+  check_against_model([
+    ordering.item("a", [ordering.before("b", slow), ordering.before("d", quick)]),
+    ordering.item("b", [ordering.before("c", slow)]),
+    ordering.item("c", [ordering.before("e", slow)]),
+    ordering.item("d", [ordering.before("e", quick)]),
+    ordering.item("e", [ordering.before("a", :priority(0))]),
+  ])
 }
 
 test "every three requests among two nested groups get the model's answer" {
