@@ -1,13 +1,15 @@
-// Arranges large inputs of several shapes, checks each answer and prints how long it took.
+// Arranges large inputs of several shapes, audits all of each answer and prints how long it took.
 
 import ordering { Arrangement, Entry, after, before, group, item }
 import random
+import ../tests/audit
 
 fn timed(shape: Str, entries: [Entry]) -> Arrangement {
   start = Clock.monotonic()
   arrangement = ordering.arrange(entries)
   elapsed = Clock.monotonic() - start
   Console.print("{shape}: {entries.size} entries, {arrangement.dropped.size} dropped, {elapsed}")
+  audit.check_arrangement(entries, arrangement) catch flaw { panic("{shape}: {flaw.what}") }
   arrangement
 }
 
@@ -65,10 +67,58 @@ fn nested(depth: Size) {
   check(timed("deep nesting", entries).order == ["outside", "inside"], "the outsider first")
 }
 
+// Groups side by side, whose members are listed in turn. Each member asks to be before one of its
+// own group, and one of another. The groups' numbers put all those requests in order, except that
+// one in `stray_odds` names any member at all.
+fn side_by_side(group_count: Size, member_count: Size, stray_odds: Size?) {
+  var rng = random.new(3)
+  var entries = List.filled_by(group_count, at => group("g{at}"))
+  for member in 0..member_count {
+    for at in 0..group_count {
+      var targets = List<Text>()
+      if member > 0 { targets.push("{at}.{rng.below(member)}") }
+      if at > 0 {
+        targets.push("{at - 1 - rng.below(min(at, 20))}.{rng.below(member_count)}")
+      }
+
+      if stray_odds is some(odds) and rng.below(odds) == 0 {
+        targets.push("{rng.below(group_count)}.{rng.below(member_count)}")
+      }
+
+      requests = targets.map(target => before(target, :priority(rng.below(100))))
+      entries.push(item("{at}.{member}", requests, inside: "g{at}"))
+    }
+  }
+
+  shape = if stray_odds is none { "groups that agree" } else { "groups that conflict" }
+  check(timed(shape, entries).dropped.is_empty() == (stray_odds is none), "drops only for strays")
+}
+
+// Each group holds ten entries, a third of which are groups in turn, and some of those are empty.
+// Requests are between any two entries.
+fn branching(size: Size) {
+  var rng = random.new(4)
+  var entries = List.filled_by(size, at => Entry {
+    name: "{at}",
+    kind: if at % 3 == 0 { :group } else { :item },
+    inside: if at < 10 { none } else { "{(at / 10 - 1) * 3}" },
+    requests: List.filled_by(3, _ => {
+      near = (at + rng.below(21) - 10).clamp(0, size - 1)
+      after("{if rng.below(4) == 0 { rng.below(size) } else { near }}", :priority(rng.below(100)))
+    }),
+  })
+
+  rng.shuffle(edit entries)
+  check(not timed("groups within groups", entries).dropped.is_empty(), "some drops")
+}
+
 fn main() {
   ring(100_000)
   reversed_ring(10_000)
   agreeing(100_000)
   tangled(5_000)
   nested(100_000)
+  side_by_side(10_000, 10, none)
+  side_by_side(1_000, 20, 10)
+  branching(50_000)
 }

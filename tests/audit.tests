@@ -1,0 +1,81 @@
+import ordering { after, before, group, item }
+import random
+
+// Up to 80 entries. Each draw has its own share of groups, of nesting and of firm requests, so that
+// some are flat, some deep, some quiet and some tangled.
+fn random_entries(edit rng: random.Rng) -> List<Entry> {
+  (group_odds, nesting_odds, firm_odds) = (2 + rng.below(12), 1 + rng.below(4), 2 + rng.below(60))
+  var entries = List<Entry>(), groups = List<Text>()
+  for number in 0..8 + rng.below(73) {
+    inside: Text? = if rng.below(nesting_odds + 1) > 0 { rng.choice(groups) } else { none }
+    is_group = rng.below(group_odds) == 0
+    entries.push(Entry { name: "e{number}", kind: if is_group { :group } else { :item }, inside })
+    if is_group { groups.push("e{number}") }
+  }
+
+  for _ in 0..rng.below(4 * entries.size) {
+    // A few of the targets are absent.
+    target = rng.below(entries.size + 2)
+    request = Request {
+      side: if rng.below(2) == 0 { :before } else { :after },
+      target: "e{target}",
+      strength: if rng.below(firm_odds) == 0 { :firm } else { :priority(rng.below(7) - 3) },
+      needs_target: target < entries.size and rng.below(4) > 0,
+    }
+
+    owner = rng.below(entries.size)
+    entries[owner].requests.push(request)
+  }
+
+  rng.shuffle(edit entries)
+  entries
+}
+
+fn arrange_and_check(entries: [Entry]) {
+  arrangement = ordering.arrange(entries) catch problem {
+    :firm_conflict(conflict) = problem else panic("the entries are well formed")
+    check_firm_conflict(entries, conflict)
+    return
+  }
+
+  check_arrangement(entries, arrangement)
+}
+
+test "the answers for dozens of random entries pass the audit" (seed: u64) {
+  var rng = random.new(seed)
+  for _ in 0..10 { arrange_and_check(random_entries(edit rng)) }
+}
+
+fn flaw_in(entries: [Entry], arrangement: Arrangement) -> Text {
+  check_arrangement(entries, arrangement) catch flaw { return flaw.what }
+  "none"
+}
+
+test "the audit refuses an order that ignores an empty group" {
+  entries = [item("b"), group("empty", [after("a", :firm), before("b", :firm)]), item("a")]
+  expect flaw_in(entries, Arrangement { order: ["b", "a"], indexes: [0, 2], dropped: [] })
+    == "the order is wrong"
+}
+
+test "the audit refuses a missing drop, and a wrong, jumbled or roundabout chain" {
+  (to_b, to_c, to_a) = (before("b", :firm), before("c", :firm), before("a", :priority(1)))
+  entries = [item("a", [to_b, to_c]), item("b", [to_c]), item("c", [to_a])]
+  ab = Link { owner: "a", request: to_b, earlier: "a", later: "b" }
+  bc = Link { owner: "b", request: to_c, earlier: "b", later: "c" }
+  right = ordering.arrange(entries)
+  expect flaw_in(entries, right) == "none"
+  expect flaw_in(entries, Arrangement { ..right, dropped: [] })
+    == "the requests that were kept contradict each other"
+
+  wrong: List<(ordering.Cause, Text)> = [
+    (:grouping, "the kind of cause is wrong"),
+    (:chain([ab]), "the chain ends in the wrong place"),
+    (:chain([bc, ab]), "a link isn't an accepted request from where the last one ended"),
+    (:chain([ab, bc]), "there's a shorter chain"),
+  ]
+
+  for (cause, flaw) in wrong {
+    dropped: List<Conflict> = [Conflict { owner: "c", request: to_a, cause }]
+    expect flaw_in(entries, Arrangement { ..right, dropped }) == flaw
+  }
+}
