@@ -18,7 +18,8 @@ import ./engine/catalog { Catalog }
 import ./engine/layout { Layout }
 import ./engine/precedence { Edge }
 import ./engine/promises {
-  escapes, honors, is_real, links_of, lists_each_item_once, nests_as_listed,
+  escapes, firm_requests_agree, has_mistake, honors, is_well_formed, is_real, links_of,
+  lists_each_item_once, nests_as_listed,
 }
 import ./engine/rules { keeps_groups_together }
 import ./engine/tree { Tree }
@@ -98,6 +99,15 @@ pub fn arrange(entries: [Entry]) -> Arrangement fails Problem {
   spec nesting = Catalog.of(entries).tree
 
   claim if succeeds or fails :firm_conflict(_) { nests_as_listed(entries, nesting) }
+
+  // A mistake in the entries fails the call, and the one that's reported is really there.
+  claim if succeeds or fails :firm_conflict(_) { is_well_formed(entries) }
+  claim if fails problem {
+    problem is :firm_conflict(_) or has_mistake(entries, problem)
+  }
+
+  // Well-formed entries whose firm requests agree are never refused.
+  claim if is_well_formed(entries) and firm_requests_agree(entries, nesting) { succeeds }
 
   // Every item is in the order exactly once, and nothing else is.
   claim if succeeds {

@@ -1,9 +1,14 @@
 // Looks up the entries' names. An entry's node is its position in the list.
 
+part proofs/catalog
+
 import ../ordering { Entry, Membership, Problem, Request, Strength, UnknownTarget }
-import ./promises { has_unique_names, is_at_least, nests_as_listed }
+import ./promises {
+  has_mistake, has_unique_names, is_listed, is_well_formed, says_inside, is_at_least,
+  nests_as_listed,
+}
 import ./admission { Demand }
-import ./tree { Tree }
+import ./tree { Tree, are_nodes }
 
 // The demands are in the order of admission, and each has its source at the same position.
 pub data Catalog { tree: Tree, demands: List<Demand>, sources: List<Source> }
@@ -12,7 +17,8 @@ pub data Source { owner: Size, target: Size, request: Request }
 
 pub fn Catalog.of(entries: [Entry]) -> Catalog fails Problem {
   claim if succeeds { result.describes(entries) }
-  claim never fails :firm_conflict(_)
+  claim if succeeds { is_well_formed(entries) }
+  claim if fails problem { has_mistake(entries, problem) }
 
   nodes = nodes_by_name(entries)
   parents = find_parents(entries, nodes)
@@ -20,13 +26,14 @@ pub fn Catalog.of(entries: [Entry]) -> Catalog fails Problem {
 
   // The sort is stable, so requests of equal strength stay as they were listed.
   var sources = find_targets(entries, nodes)
+  proof nothing_is_wrong(entries, nesting)
   sources.sort_with((a, b) => is_stronger(a.request.strength, b.request.strength))
   Catalog { tree: nesting, demands: sources.map(demand_of), sources }
 }
 
 fn nodes_by_name(entries: [Entry]) -> Map<Text, Size> fails Problem {
   claim if succeeds { is_index(entries, result) }
-  claim if fails { fails :duplicate_name(_) }
+  claim if fails problem { has_mistake(entries, problem) }
 
   var nodes = Map<Text, Size>()
   for node, entry in entries {
@@ -59,7 +66,11 @@ fn find_targets(entries: [Entry], nodes: Map<Text, Size>) -> List<Source> fails 
     every owner, entry in entries { has_sources(entries, result, owner, entry.requests) }
   }
 
-  claim if fails { fails :unknown_target(_) }
+  claim if succeeds {
+    every entry in entries { has_targets(entries, entry.requests) }
+  }
+
+  claim if fails problem { has_mistake(entries, problem) }
 
   var sources = List<Source>()
   for owner, entry in entries {
@@ -70,6 +81,8 @@ fn find_targets(entries: [Entry], nodes: Map<Text, Size>) -> List<Source> fails 
       }
 
       invariant has_sources(entries, sources, owner, entry.requests[..at])
+      invariant every done in 0..owner { has_targets(entries, entries[done].requests) }
+      invariant has_targets(entries, entry.requests[..at])
 
       if nodes.get(request.target) is some(target) {
         sources.push(Source { owner, target, request })
@@ -132,6 +145,12 @@ spec fn has_sources(entries: [Entry], sources: [Source], owner: Int, requests: [
         any source in sources { source.owner == owner and source.request == request }
       }
     }
+  }
+}
+
+spec fn has_targets(entries: [Entry], requests: [Request]) -> Bool {
+  every request in requests {
+    if request.needs_target { is_listed(entries, request.target) }
   }
 }
 

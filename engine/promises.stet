@@ -1,13 +1,58 @@
 // The terms that the claims on `arrange` are written in. An order here is a list of positions in
 // `entries`.
 
-import ../ordering { Conflict, Entry, Link, Request, Strength }
+import ../ordering { Conflict, Entry, Link, Problem, Request, Strength }
 import ./rules { keeps_groups_together, lists_every_node, puts_before }
 import ./tree { Tree }
 
 pub spec fn has_unique_names(entries: [Entry]) -> Bool {
   every j in 0..entries.size {
     every i in 0..j { entries[i].name != entries[j].name }
+  }
+}
+
+pub spec fn is_listed(entries: [Entry], name: Text) -> Bool {
+  any entry in entries { entry.name == name }
+}
+
+pub spec fn says_inside(entries: [Entry], member: Text, group: Text) -> Bool {
+  any entry in entries { entry.name == member and entry.inside == group }
+}
+
+// The entries really have this mistake in them.
+pub spec fn has_mistake(entries: [Entry], problem: Problem) -> Bool {
+  match problem {
+    :firm_conflict(_) => false
+    :duplicate_name(name) => any j in 0..entries.size {
+      any i in 0..j { entries[i].name == name and entries[j].name == name }
+    }
+    :unknown_target(asked) => was_requested(entries, asked.owner, asked.request)
+      and asked.request.needs_target
+      and not is_listed(entries, asked.request.target)
+    :unknown_group(place) =>
+      says_inside(entries, place.member, place.group) and not is_listed(entries, place.group)
+    :not_a_group(place) => says_inside(entries, place.member, place.group)
+      and any entry in entries { entry.name == place.group and entry.kind is :item }
+    :group_loop(groups) => groups.size > 0
+      and says_inside(entries, groups[groups.size - 1], groups[0])
+      and every at in 1..groups.size { says_inside(entries, groups[at - 1], groups[at]) }
+  }
+}
+
+pub spec fn is_well_formed(entries: [Entry]) -> Bool {
+  every problem: Problem { not has_mistake(entries, problem) }
+}
+
+// Some order of the items and groups keeps the groups together and honors every firm request.
+pub spec fn firm_requests_agree(entries: [Entry], tree: Tree) -> Bool {
+  any order: List<Size> {
+    lists_every_node(tree, order)
+      and keeps_groups_together(tree, order)
+      and every entry in entries {
+        every request in entry.requests {
+          if request.strength is :firm { honors(entries, tree, order, entry.name, request) }
+        }
+      }
   }
 }
 

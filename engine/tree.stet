@@ -1,7 +1,5 @@
 // How items and groups nest. Both are nodes here, numbered from 0.
 
-import graph
-
 // A node's parent is the group that it's directly in. Nodes with no parent are siblings too.
 pub type Tree { pub readonly parents: List<Size?>, pub readonly depths: List<Size> }
   claim @depths.size == @parents.size
@@ -10,28 +8,51 @@ pub type Tree { pub readonly parents: List<Size?>, pub readonly depths: List<Siz
 // Each of these nodes is directly inside the next, and the last is inside the first.
 pub data NestingLoop { nodes: List<Size> }
 
-pub fn Tree.of(parents: [Size?]) -> Tree fails NestingLoop {
-  claim if succeeds { result.parents == parents }
+type Visit = unseen | on_path | done
 
-  var memberships = List<(Int, Int)>()
-  for node, parent in parents {
-    invariant every done in 0..node {
-      if parents[done] is some(group) { memberships.has((done, group)) }
+pub fn Tree.of(parents: [Size?]) -> Tree fails NestingLoop {
+  proved require are_nodes(parents)
+
+  claim if succeeds { result.parents == parents }
+  claim if fails found { is_loop(parents, found.nodes) }
+
+  var depths = List<Size>.filled(parents.size, 0), visits = List.filled(parents.size, Visit.unseen)
+  var path = List<Size>()
+  for start in 0..parents.size {
+    invariant path.is_empty() and is_walk(parents, depths, visits, path)
+    invariant every node in 0..start { visits[node] is :done }
+
+    // Climbs to a node whose depth is known, and then fills in the depths on the way back.
+    var next: Size? = start
+    while next is some(node) and visits[node] is not :done {
+      invariant is_walk(parents, depths, visits, path)
+      invariant every earlier in 0..start { visits[earlier] is :done }
+      invariant if path.last() is some(top) {
+        path[0] == start and next == parents[top]
+      } else {
+        next == start
+      }
+
+      if visits[node] is :on_path {
+        fail NestingLoop { nodes: path[(path.find(node) else panic("it's on the path"))..] }
+      }
+
+      visits[node] = :on_path
+      path.push(node)
+      next = parents[node]
     }
 
-    if parent is some(group) { memberships.push((node, group)) }
-  }
+    while path.pop() is some(node) {
+      invariant is_walk(parents, depths, visits, path)
+      invariant every earlier in 0..start { visits[earlier] is :done }
+      invariant visits[start] is not :unseen
+      invariant if path.last() is some(top) and parents[top] is some(group) {
+        visits[group] is :done
+      }
 
-  containers = graph.Graph.from_edges(parents.size, memberships) else panic("a parent is a node")
-  outermost_first = containers.reverse_toposort() catch cycle {
-    fail NestingLoop { nodes: cycle.nodes.map(node => Size(node)) }
-  }
-
-  var depths = List<Size>.filled(parents.size, 0)
-  for at, node in outermost_first {
-    invariant every done in 0..at { has_right_depth(parents, depths, outermost_first[done]) }
-
-    depths[node] = if parents[node] is some(group) { depths[group] + 1 } else { 0 }
+      depths[node] = if parents[node] is some(group) { depths[group] + 1 } else { 0 }
+      visits[node] = :done
+    }
   }
 
   Tree { parents, depths }
@@ -108,6 +129,39 @@ pub spec fn Tree.are_siblings(self, left: Int, right: Int) -> Bool {
 
 pub spec fn Tree.lifts_to(self, first: Int, second: Int, left: Int, right: Int) -> Bool {
   @are_siblings(left, right) and @is_within(first, left) and @is_within(second, right)
+}
+
+pub spec fn are_nodes(parents: [Size?]) -> Bool {
+  every parent in parents {
+    if parent is some(group) { group < parents.size }
+  }
+}
+
+// The path leads outward through the nodes that are marked as on it, and the depths of the nodes
+// that are done are right.
+spec fn is_walk(parents: [Size?], depths: [Size], visits: [Visit], path: [Size]) -> Bool {
+  visits.size == parents.size
+    and depths.size == parents.size
+    and (every node in path { node < parents.size and visits[node] is :on_path })
+    and (every at in 1..path.size { parents[path[at - 1]] == path[at] })
+    and (every j in 0..path.size {
+      every i in 0..j { path[i] != path[j] }
+    })
+    and (every node, visit in visits {
+      if visit is :on_path { path.has(node) }
+    })
+    and every node, visit in visits {
+      if visit is :done {
+        has_right_depth(parents, depths, node)
+          and if parents[node] is some(group) { visits[group] is :done }
+      }
+    }
+}
+
+pub spec fn is_loop(parents: [Size?], nodes: [Size]) -> Bool {
+  nodes.size > 0 and every at, node in nodes {
+    node < parents.size and parents[node] == nodes[if at + 1 < nodes.size { at + 1 } else { 0 }]
+  }
 }
 
 spec fn has_right_depth(parents: [Size?], depths: [Size], node: Int) -> Bool {
