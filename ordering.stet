@@ -18,8 +18,8 @@ import ./engine/catalog { Catalog }
 import ./engine/layout { Layout }
 import ./engine/precedence { Edge }
 import ./engine/promises {
-  escapes, firm_requests_agree, has_mistake, honors, is_well_formed, is_real, links_of,
-  lists_each_item_once, nests_as_listed,
+  escapes, firm_requests_agree, has_mistake, honors, honors_the_rest, is_full_order, items_in,
+  is_well_formed, is_real, links_of, lists_each_item_once, nests_as_listed,
 }
 import ./engine/rules { keeps_groups_together }
 import ./engine/tree { Tree }
@@ -141,6 +141,16 @@ pub fn arrange(entries: [Entry]) -> Arrangement fails Problem {
     }
   }
 
+  // The items alone can't show where an empty group is. So the same holds of one full order, which
+  // has these items in it.
+  claim if succeeds {
+    any full: List<Size> {
+      is_full_order(nesting, full)
+        and result.indexes == items_in(entries, full)
+        and honors_the_rest(entries, nesting, full, result.dropped)
+    }
+  }
+
   // A conflict fails the call only if it's a real one among firm requests.
   claim if fails :firm_conflict(conflict) {
     conflict.request.strength is :firm and is_real(entries, nesting, conflict)
@@ -164,6 +174,7 @@ pub fn arrange(entries: [Entry]) -> Arrangement fails Problem {
 
   proof no_request_is_lost(entries, known, admitted, indexes, dropped)
   proof each_drop_is_explained(entries, known, admitted, indexes, dropped)
+  proof full_order_honors_the_rest(entries, known, admitted, placed, dropped)
 
   Arrangement { order: indexes.map(index => entries[index].name), indexes, dropped }
 }

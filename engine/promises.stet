@@ -87,6 +87,18 @@ pub spec fn lists_each_item_once(entries: [Entry], order: [Size]) -> Bool {
     }
 }
 
+// A full order has the groups in it as well as the items, so even an empty group has a place. It
+// has every entry exactly once, and keeps each group together with its members.
+pub spec fn is_full_order(tree: Tree, order: [Size]) -> Bool {
+  order.size == tree.parents.size
+    and lists_every_node(tree, order)
+    and keeps_groups_together(tree, order)
+}
+
+pub spec fn items_in(entries: [Entry], order: [Size]) -> [Size] {
+  order.filter(index => index < entries.size and entries[index].kind == :item)
+}
+
 // All that's within the owner is on the requested side of all that's within the target.
 pub spec fn honors(
   entries: [Entry],
@@ -105,6 +117,24 @@ pub spec fn honors(
       }
     }
   }
+}
+
+// The order honors every request that isn't reported as dropped, and every one in a chain.
+pub spec fn honors_the_rest(
+  entries: [Entry],
+  tree: Tree,
+  order: [Size],
+  dropped: [Conflict],
+) -> Bool {
+  (every entry in entries {
+    every request in entry.requests {
+      honors(entries, tree, order, entry.name, request)
+        or any conflict in dropped { conflict.owner == entry.name and conflict.request == request }
+    }
+  })
+    and every conflict in dropped {
+      every link in links_of(conflict) { honors(entries, tree, order, link.owner, link.request) }
+    }
 }
 
 pub spec fn was_requested(entries: [Entry], owner: Text, request: Request) -> Bool {

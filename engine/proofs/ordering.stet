@@ -178,3 +178,33 @@ proof fn each_drop_is_explained(
     reported_conflict_is_real(entries, known, admitted.refusals[at], conflict)
   }
 }
+
+proof fn full_order_honors_the_rest(
+  entries: [Entry],
+  known: Catalog,
+  admitted: Admission,
+  placed: Layout,
+  dropped: [Conflict],
+) {
+  require known.describes(entries)
+  require is_settled(
+    known.tree, known.demands, admitted.accepted, admitted.refusals, known.demands.size,
+  )
+  require placed.has_each_node_once(known.tree) and keeps_groups_together(known.tree, placed.nodes)
+  require every edge in admitted.accepted { placed.follows(edge) }
+  require dropped.size == admitted.refusals.size
+  require every at, refusal in admitted.refusals { reports(entries, known, refusal, dropped[at]) }
+
+  claim is_full_order(known.tree, placed.nodes)
+  claim honors_the_rest(entries, known.tree, placed.nodes, dropped)
+
+  prove is_drawn_from(placed, placed.nodes)
+  prove every edge in admitted.accepted {
+    honors_demand(entries, known, placed.nodes, edge.demand)
+  } by {
+    accepted_is_honored(entries, known, placed, placed.nodes, edge)
+  }
+
+  no_request_is_lost(entries, known, admitted, placed.nodes, dropped)
+  each_drop_is_explained(entries, known, admitted, placed.nodes, dropped)
+}
