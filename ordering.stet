@@ -13,7 +13,7 @@ pub module
 
 part engine/proofs/ordering
 
-import ./engine/admission { Admission, Refusal, is_justified, is_settled, meets }
+import ./engine/admission { Admission, Refusal, are_in_turn, is_justified, is_settled, meets }
 import ./engine/catalog { Catalog }
 import ./engine/layout { Layout }
 import ./engine/precedence { Edge }
@@ -21,6 +21,7 @@ import ./engine/promises {
   escapes, firm_requests_agree, has_mistake, honors, honors_the_rest, is_full_order, items_in,
   is_well_formed, is_real, links_of, lists_each_item_once, nests_as_listed,
 }
+import ./engine/reports { explains, has_right_drops, reports }
 import ./engine/rules { keeps_groups_together }
 import ./engine/tree { Tree }
 
@@ -95,10 +96,13 @@ pub fn Request.if_present(self) -> Request { Request { ..self, needs_target: fal
 // Puts the items in one order. Firm requests are admitted first, and then optional ones from the
 // strongest to the weakest. Ties of any kind go to whatever is listed first.
 pub fn arrange(entries: [Entry]) -> Arrangement fails Problem {
-  // The groups, as the entries describe them.
+  // The groups as the entries describe them, and the requests in the order of their turns.
+  spec listed = Catalog.of(entries)
   spec nesting = Catalog.of(entries).tree
 
-  claim if succeeds or fails :firm_conflict(_) { nests_as_listed(entries, nesting) }
+  claim if succeeds or fails :firm_conflict(_) {
+    nests_as_listed(entries, nesting) and listed.describes(entries)
+  }
 
   // A mistake in the entries fails the call, and the one that's reported is really there.
   claim if succeeds or fails :firm_conflict(_) { is_well_formed(entries) }
@@ -142,12 +146,14 @@ pub fn arrange(entries: [Entry]) -> Arrangement fails Problem {
   }
 
   // The items alone can't show where an empty group is. So the same holds of one full order, which
-  // has these items in it.
+  // has these items in it. Just the requests that it doesn't honor are reported, each with a chain
+  // of honored ones that had earlier turns.
   claim if succeeds {
     any full: List<Size> {
       is_full_order(nesting, full)
         and result.indexes == items_in(entries, full)
         and honors_the_rest(entries, nesting, full, result.dropped)
+        and has_right_drops(entries, listed, full, result.dropped)
     }
   }
 
@@ -156,10 +162,16 @@ pub fn arrange(entries: [Entry]) -> Arrangement fails Problem {
     conflict.request.strength is :firm and is_real(entries, nesting, conflict)
   }
 
+  claim if fails :firm_conflict(conflict) {
+    any refusal: Refusal { explains(entries, listed, [], refusal, conflict) }
+  }
+
   known = Catalog.of(entries)
   admitted = admission.admit(known.tree, known.demands) catch refusal {
     conflict = conflict_of(entries, known, refusal)
     proof reported_conflict_is_real(entries, known, refusal, conflict)
+    proof admission.chain_rules_out_nesting(known.tree, known.demands, refusal)
+    prove explains(entries, known, [], refusal, conflict)
     fail :firm_conflict(conflict)
   }
 
@@ -174,7 +186,7 @@ pub fn arrange(entries: [Entry]) -> Arrangement fails Problem {
 
   proof no_request_is_lost(entries, known, admitted, indexes, dropped)
   proof each_drop_is_explained(entries, known, admitted, indexes, dropped)
-  proof full_order_honors_the_rest(entries, known, admitted, placed, dropped)
+  proof full_order_bears_it_out(entries, known, admitted, placed, dropped)
 
   Arrangement { order: indexes.map(index => entries[index].name), indexes, dropped }
 }

@@ -5,7 +5,7 @@ part proofs/admission
 import graph
 import ./precedence { Edge, Precedence, is_path }
 import ./rules { keeps_groups_together, lists_every_node, one_pair_orders_siblings, puts_before }
-import ./tree { Tree }
+import ./tree { Tree, lifted_nodes_are_apart }
 
 // A request whose names have been looked up. It asks that `first` come before `second`.
 pub data Demand { first: Size, second: Size, is_firm: Bool }
@@ -23,6 +23,8 @@ pub fn admit(tree: Tree, demands: [Demand]) -> Admission fails Refusal {
     is_settled(tree, demands, result.accepted, result.refusals, demands.size)
   }
 
+  claim if succeeds { are_in_turn(result.refusals) }
+
   claim if fails refusal {
     is_justified(tree, demands, refusal) and demands[refusal.demand].is_firm
   }
@@ -33,6 +35,7 @@ pub fn admit(tree: Tree, demands: [Demand]) -> Admission fails Refusal {
   var accepted = List<Edge>(), refusals = List<Refusal>()
   for number, demand in demands {
     invariant is_settled(tree, demands, accepted, refusals, number)
+    invariant are_in_turn(refusals) and every refusal in refusals { refusal.demand < number }
     invariant every edge: Edge {
       if precedence.has(edge) { accepted.has(edge) }
     }
@@ -79,8 +82,7 @@ pub spec fn is_settled(
   count: Int,
 ) -> Bool {
   (every number in 0..count {
-    (any edge in accepted { edge.demand == number })
-      or any refusal in refusals { refusal.demand == number }
+    (any edge in accepted { edge.demand == number }) or is_refused(refusals, number)
   })
     and (every edge in accepted { edge.demand < count and is_lifted(tree, demands, edge) })
     and every refusal in refusals {
@@ -90,6 +92,16 @@ pub spec fn is_settled(
           every edge in chain { accepted.has(edge) }
         })
     }
+}
+
+pub spec fn are_in_turn(refusals: [Refusal]) -> Bool {
+  every j in 0..refusals.size {
+    every i in 0..j { refusals[i].demand < refusals[j].demand }
+  }
+}
+
+pub spec fn is_refused(refusals: [Refusal], number: Int) -> Bool {
+  any refusal in refusals { refusal.demand == number }
 }
 
 pub spec fn is_lifted(tree: Tree, demands: [Demand], edge: Edge) -> Bool {

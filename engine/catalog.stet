@@ -13,7 +13,8 @@ import ./tree { Tree, are_nodes }
 // The demands are in the order of admission, and each has its source at the same position.
 pub data Catalog { tree: Tree, demands: List<Demand>, sources: List<Source> }
 
-pub data Source { owner: Size, target: Size, request: Request }
+// `position` is where the request is among its owner's.
+pub data Source { owner: Size, position: ProofOnly<Size>, target: Size, request: Request }
 
 pub fn Catalog.of(entries: [Entry]) -> Catalog fails Problem {
   claim if succeeds { result.describes(entries) }
@@ -26,8 +27,21 @@ pub fn Catalog.of(entries: [Entry]) -> Catalog fails Problem {
 
   // The sort is stable, so requests of equal strength stay as they were listed.
   var sources = find_targets(entries, nodes)
-  proof nothing_is_wrong(entries, nesting)
+  spec listed = sources
   sources.sort_with((a, b) => is_stronger(a.request.strength, b.request.strength))
+  prove every j in 0..sources.size {
+    every i in 0..j { has_earlier_turn(sources[i], sources[j]) }
+  } by {
+    tied_items_kept_order(
+      sources,
+      listed,
+      i,
+      j,
+      (a, b) => is_stronger(a.request.strength, b.request.strength),
+    )
+  }
+
+  proof nothing_is_wrong(entries, nesting)
   Catalog { tree: nesting, demands: sources.map(demand_of), sources }
 }
 
@@ -62,6 +76,7 @@ fn find_targets(entries: [Entry], nodes: Map<Text, Size>) -> List<Source> fails 
     every source in result { is_source(entries, source) }
   }
 
+  claim if succeeds { are_as_listed(result) }
   claim if succeeds {
     every owner, entry in entries { has_sources(entries, result, owner, entry.requests) }
   }
@@ -74,8 +89,15 @@ fn find_targets(entries: [Entry], nodes: Map<Text, Size>) -> List<Source> fails 
 
   var sources = List<Source>()
   for owner, entry in entries {
+    invariant every source in sources { source.owner < owner }
+
     for at, request in entry.requests {
       invariant every source in sources { is_source(entries, source) }
+      invariant are_as_listed(sources)
+      invariant every source in sources {
+        source.owner < owner or (source.owner == owner and source.position < at)
+      }
+
       invariant every done in 0..owner {
         has_sources(entries, sources, done, entries[done].requests)
       }
@@ -85,7 +107,7 @@ fn find_targets(entries: [Entry], nodes: Map<Text, Size>) -> List<Source> fails 
       invariant has_targets(entries, entry.requests[..at])
 
       if nodes.get(request.target) is some(target) {
-        sources.push(Source { owner, target, request })
+        sources.push(Source { owner, position: proof_only(at), target, request })
       } else if request.needs_target {
         fail :unknown_target(UnknownTarget { owner: entry.name, request })
       }
@@ -109,8 +131,8 @@ fn demand_of(source: Source) -> Demand {
   }
 }
 
-// The catalog has the entries' nesting, and all of their requests whose targets are listed, from
-// the strongest to the weakest.
+// The catalog has the entries' nesting, and all of their requests whose targets are listed, once
+// each and in the order of their turns.
 pub spec fn Catalog.describes(self, entries: [Entry]) -> Bool {
   has_unique_names(entries)
     and nests_as_listed(entries, @tree)
@@ -120,10 +142,24 @@ pub spec fn Catalog.describes(self, entries: [Entry]) -> Bool {
     })
     and (every owner, entry in entries { has_sources(entries, @sources, owner, entry.requests) })
     and every later in 0..@sources.size {
-      every earlier in 0..later {
-        is_at_least(@sources[earlier].request.strength, @sources[later].request.strength)
-      }
+      every earlier in 0..later { has_earlier_turn(@sources[earlier], @sources[later]) }
     }
+}
+
+// The stronger request has the earlier turn. Of two that are as strong, the first listed does.
+spec fn has_earlier_turn(a: Source, b: Source) -> Bool {
+  is_at_least(a.request.strength, b.request.strength)
+    and if a.request.strength == b.request.strength { is_listed_first(a, b) }
+}
+
+spec fn is_listed_first(a: Source, b: Source) -> Bool {
+  a.owner < b.owner or (a.owner == b.owner and a.position < b.position)
+}
+
+spec fn are_as_listed(sources: [Source]) -> Bool {
+  every j in 0..sources.size {
+    every i in 0..j { is_listed_first(sources[i], sources[j]) }
+  }
 }
 
 spec fn is_index(entries: [Entry], nodes: Map<Text, Size>) -> Bool {
@@ -134,16 +170,15 @@ spec fn is_index(entries: [Entry], nodes: Map<Text, Size>) -> Bool {
 spec fn is_source(entries: [Entry], source: Source) -> Bool {
   source.owner < entries.size
     and source.target < entries.size
-    and entries[source.owner].requests.has(source.request)
+    and source.position < entries[source.owner].requests.size
+    and entries[source.owner].requests[source.position] == source.request
     and entries[source.target].name == source.request.target
 }
 
 spec fn has_sources(entries: [Entry], sources: [Source], owner: Int, requests: [Request]) -> Bool {
-  every request in requests {
-    every target in entries {
-      if target.name == request.target {
-        any source in sources { source.owner == owner and source.request == request }
-      }
+  every at, request in requests {
+    if is_listed(entries, request.target) {
+      any source in sources { source.owner == owner and source.position == at }
     }
   }
 }

@@ -183,3 +183,14 @@ pub proof fn siblings_share_nothing(tree: Tree, node: Int, left: Int, right: Int
 
   claim not (tree.is_within(node, left) and tree.is_within(node, right))
 }
+
+pub proof fn lifted_nodes_are_apart(tree: Tree, first: Int, second: Int, left: Int, right: Int) {
+  require tree.lifts_to(first, second, left, right)
+
+  claim not tree.is_within(first, second) and not tree.is_within(second, first)
+
+  within_is_transitive(tree, first, second, right)
+  within_is_transitive(tree, second, first, left)
+  siblings_share_nothing(tree, first, left, right)
+  siblings_share_nothing(tree, second, left, right)
+}

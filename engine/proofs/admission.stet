@@ -69,3 +69,24 @@ proof fn path_goes_forward(order: [Size], path: [Edge], last: Int) {
 
   if last > 0 { path_goes_forward(order, path, last - 1) }
 }
+
+pub proof fn chain_rules_out_nesting(tree: Tree, demands: [Demand], refusal: Refusal) {
+  require is_justified(tree, demands, refusal)
+
+  spec demand = demands[refusal.demand]
+
+  claim if refusal.chain is not none {
+    not tree.is_within(demand.first, demand.second)
+      and not tree.is_within(demand.second, demand.first)
+  }
+
+  if refusal.chain is some(chain) {
+    lifted_nodes_are_apart(
+      tree,
+      demand.first,
+      demand.second,
+      chain[chain.size - 1].to,
+      chain[0].from,
+    )
+  }
+}

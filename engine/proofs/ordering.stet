@@ -2,31 +2,6 @@
 
 part of ordering
 
-spec fn names_demand(
-  entries: [Entry],
-  known: Catalog,
-  number: Int,
-  owner: Text,
-  request: Request,
-) -> Bool {
-  0 <= number < known.sources.size
-    and known.sources[number].owner < entries.size
-    and owner == entries[known.sources[number].owner].name
-    and request == known.sources[number].request
-}
-
-spec fn reports(entries: [Entry], known: Catalog, refusal: Refusal, conflict: Conflict) -> Bool {
-  names_demand(entries, known, refusal.demand, conflict.owner, conflict.request)
-    and match refusal.chain {
-      none => conflict.cause is :grouping
-      some(edges) => conflict.cause is :chain(links)
-        and links.size == edges.size
-        and every at, edge in edges {
-          names_demand(entries, known, edge.demand, links[at].owner, links[at].request)
-        }
-    }
-}
-
 spec fn honors_demand(entries: [Entry], known: Catalog, order: [Size], number: Int) -> Bool {
   0 <= number < known.sources.size
     and known.sources[number].owner < entries.size
@@ -179,7 +154,7 @@ proof fn each_drop_is_explained(
   }
 }
 
-proof fn full_order_honors_the_rest(
+proof fn full_order_bears_it_out(
   entries: [Entry],
   known: Catalog,
   admitted: Admission,
@@ -192,11 +167,13 @@ proof fn full_order_honors_the_rest(
   )
   require placed.has_each_node_once(known.tree) and keeps_groups_together(known.tree, placed.nodes)
   require every edge in admitted.accepted { placed.follows(edge) }
+  require are_in_turn(admitted.refusals)
   require dropped.size == admitted.refusals.size
   require every at, refusal in admitted.refusals { reports(entries, known, refusal, dropped[at]) }
 
   claim is_full_order(known.tree, placed.nodes)
   claim honors_the_rest(entries, known.tree, placed.nodes, dropped)
+  claim has_right_drops(entries, known, placed.nodes, dropped)
 
   prove is_drawn_from(placed, placed.nodes)
   prove every edge in admitted.accepted {
@@ -207,4 +184,31 @@ proof fn full_order_honors_the_rest(
 
   no_request_is_lost(entries, known, admitted, placed.nodes, dropped)
   each_drop_is_explained(entries, known, admitted, placed.nodes, dropped)
+  drops_are_right(entries, known, admitted, placed.nodes, dropped)
+}
+
+proof fn drops_are_right(
+  entries: [Entry],
+  known: Catalog,
+  admitted: Admission,
+  full: [Size],
+  dropped: [Conflict],
+) {
+  require is_outcome(entries, known, admitted, full, dropped) and is_full_order(known.tree, full)
+  require are_in_turn(admitted.refusals)
+
+  claim has_right_drops(entries, known, full, dropped)
+
+  prove every edge in admitted.accepted { meets(known.tree, full, known.demands, edge.demand) }
+  prove every refusal in admitted.refusals {
+    not meets(known.tree, full, known.demands, refusal.demand)
+  } by {
+    admission.refusal_is_unavoidable(known.tree, known.demands, refusal, full)
+  }
+
+  prove every at, refusal in admitted.refusals {
+    explains(entries, known, admitted.refusals, refusal, dropped[at])
+  } by {
+    admission.chain_rules_out_nesting(known.tree, known.demands, refusal)
+  }
 }

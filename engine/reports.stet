@@ -1,0 +1,81 @@
+// What the claims on `arrange` say of the conflicts that it reports. An entry may make the same
+// request twice, so a request here is its turn: its number among the catalog's demands.
+
+import ../ordering { Conflict, Entry, Request }
+import ./admission { Refusal, are_in_turn, is_justified, is_refused, meets }
+import ./catalog { Catalog }
+
+// `dropped` has just the requests that the full order doesn't honor, once each and in turn. Each is
+// explained by requests that the order does honor.
+pub spec fn has_right_drops(
+  entries: [Entry],
+  known: Catalog,
+  full: [Size],
+  dropped: [Conflict],
+) -> Bool {
+  any refusals: List<Refusal> {
+    are_in_turn(refusals)
+      and (every turn in 0..known.demands.size {
+        is_refused(refusals, turn) != meets(known.tree, full, known.demands, turn)
+      })
+      and dropped.size == refusals.size
+      and every at, refusal in refusals { explains(entries, known, refusals, refusal, dropped[at]) }
+  }
+}
+
+// The conflict is about this refusal, and its cause is the grouping just if one end of the request
+// is within the other. Otherwise its links lead, end to end, from one's sibling back to the
+// other's. Each is a request that had an earlier turn, and wasn't among the refusals.
+pub spec fn explains(
+  entries: [Entry],
+  known: Catalog,
+  refusals: [Refusal],
+  refusal: Refusal,
+  conflict: Conflict,
+) -> Bool {
+  if not is_justified(known.tree, known.demands, refusal) { return false }
+  demand = known.demands[refusal.demand]
+  is_nested = known.tree.is_within(demand.first, demand.second)
+    or known.tree.is_within(demand.second, demand.first)
+  reports(entries, known, refusal, conflict)
+    and (conflict.cause is :grouping) == is_nested
+    and if refusal.chain is some(chain) {
+      every edge in chain { not is_refused(refusals, edge.demand) }
+    }
+}
+
+// The conflict is the refusal, with names in place of numbers.
+pub spec fn reports(
+  entries: [Entry],
+  known: Catalog,
+  refusal: Refusal,
+  conflict: Conflict,
+) -> Bool {
+  names_demand(entries, known, refusal.demand, conflict.owner, conflict.request)
+    and match refusal.chain {
+      none => conflict.cause is :grouping
+      some(edges) => conflict.cause is :chain(links)
+        and links.size == edges.size
+        and every at, edge in edges {
+          names_demand(entries, known, edge.demand, links[at].owner, links[at].request)
+            and names_node(entries, edge.from, links[at].earlier)
+            and names_node(entries, edge.to, links[at].later)
+        }
+    }
+}
+
+spec fn names_demand(
+  entries: [Entry],
+  known: Catalog,
+  number: Int,
+  owner: Text,
+  request: Request,
+) -> Bool {
+  0 <= number < known.sources.size
+    and names_node(entries, known.sources[number].owner, owner)
+    and request == known.sources[number].request
+}
+
+spec fn names_node(entries: [Entry], node: Int, name: Text) -> Bool {
+  0 <= node < entries.size and name == entries[node].name
+}
