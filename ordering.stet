@@ -13,7 +13,9 @@ pub module
 
 part engine/proofs/ordering
 
-import ./engine/admission { Admission, Refusal, are_in_turn, is_justified, is_settled, meets }
+import ./engine/admission {
+  Admission, Refusal, are_in_turn, is_justified, is_settled, is_shortest, meets,
+}
 import ./engine/catalog { Catalog }
 import ./engine/layout { Layout }
 import ./engine/precedence { Edge }

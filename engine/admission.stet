@@ -5,7 +5,7 @@ part proofs/admission
 import graph
 import ./precedence { Edge, Precedence, is_path }
 import ./rules { keeps_groups_together, lists_every_node, one_pair_orders_siblings, puts_before }
-import ./tree { Tree, lifted_nodes_are_apart }
+import ./tree { Tree, lifted_nodes_are_apart, lifting_is_unique }
 
 // A request whose names have been looked up. It asks that `first` come before `second`.
 pub data Demand { first: Size, second: Size, is_firm: Bool }
@@ -24,10 +24,15 @@ pub fn admit(tree: Tree, demands: [Demand]) -> Admission fails Refusal {
   }
 
   claim if succeeds { are_in_turn(result.refusals) }
+  claim if succeeds {
+    every refusal in result.refusals { is_shortest(tree, demands, result.refusals, refusal) }
+  }
 
   claim if fails refusal {
     is_justified(tree, demands, refusal) and demands[refusal.demand].is_firm
   }
+
+  claim if fails refusal and has_firm_first(demands) { is_shortest(tree, demands, [], refusal) }
 
   lifted = demands.map(demand => tree.lift(demand.first, demand.second))
   components = components_of(tree.node_count(), lifted)
@@ -36,9 +41,8 @@ pub fn admit(tree: Tree, demands: [Demand]) -> Admission fails Refusal {
   for number, demand in demands {
     invariant is_settled(tree, demands, accepted, refusals, number)
     invariant are_in_turn(refusals) and every refusal in refusals { refusal.demand < number }
-    invariant every edge: Edge {
-      if precedence.has(edge) { accepted.has(edge) }
-    }
+    invariant every refusal in refusals { is_shortest(tree, demands, refusals, refusal) }
+    invariant holds_inner_edges(precedence, components, accepted)
 
     var chain: List<Edge>? = none
     if lifted[number] is some((from, to)) {
@@ -54,6 +58,7 @@ pub fn admit(tree: Tree, demands: [Demand]) -> Admission fails Refusal {
     }
 
     refusal = Refusal { demand: number, chain }
+    proof chain_is_shortest(tree, demands, accepted, refusals, components, precedence, refusal)
     if demand.is_firm { fail refusal }
     refusals.push(refusal)
   }
@@ -64,12 +69,49 @@ pub fn admit(tree: Tree, demands: [Demand]) -> Admission fails Refusal {
 // Labels each node with the strongly connected component that it would be in if every demand were
 // accepted.
 fn components_of(node_count: Size, lifted: [(Size, Size)?]) -> List<u32> {
+  proved require are_pairs_below(lifted, node_count)
+
+  claim result.size == node_count and never_climbs(result, lifted)
+
   var successors = List<List<Int>>.filled(node_count, [])
   for pair in lifted {
     if pair is some((from, to)) { successors[from].push(to) }
   }
 
-  graph.Graph.of_lists(successors).strongly_connected_components().labels
+  checked_labels(graph.Graph.of_lists(successors).strongly_connected_components().labels, lifted)
+}
+
+// The graph package doesn't prove its labels. They only save time, so if they could hide a cycle,
+// every node gets the same one.
+fn checked_labels(take labels: List<u32>, lifted: [(Size, Size)?]) -> List<u32> {
+  proved require are_pairs_below(lifted, labels.size)
+
+  claim result.size == (old labels).size and never_climbs(result, lifted)
+
+  if lifted.any(pair => pair is some((from, to)) and labels[from] < labels[to]) {
+    return List.filled(labels.size, 0)
+  }
+
+  labels
+}
+
+spec fn are_pairs_below(lifted: [(Size, Size)?], limit: Int) -> Bool {
+  every pair in lifted {
+    if pair is some((from, to)) { from < limit and to < limit }
+  }
+}
+
+// No pair leads to a higher label, so the nodes of a cycle all have the same one.
+spec fn never_climbs(labels: [u32], lifted: [(Size, Size)?]) -> Bool {
+  are_pairs_below(lifted, labels.size) and every pair in lifted {
+    if pair is some((from, to)) { labels[from] >= labels[to] }
+  }
+}
+
+pub spec fn has_firm_first(demands: [Demand]) -> Bool {
+  every j in 0..demands.size {
+    every i in 0..j { demands[i].is_firm or not demands[j].is_firm }
+  }
 }
 
 // Each of the first `count` demands has been accepted, or is optional and was refused for a reason
@@ -115,12 +157,39 @@ pub spec fn is_justified(tree: Tree, demands: [Demand], refusal: Refusal) -> Boo
   if refusal.demand >= demands.size { return false }
   Demand { first, second, .. } = demands[refusal.demand]
   chain = refusal.chain else return tree.is_within(first, second) or tree.is_within(second, first)
-  chain.size > 0
+  contradicts(tree, demands, refusal.demand, chain)
+}
+
+pub spec fn contradicts(tree: Tree, demands: [Demand], number: Int, chain: [Edge]) -> Bool {
+  0 <= number < demands.size
+    and chain.size > 0
     and is_path(chain, chain[0].from, chain[chain.size - 1].to)
-    and tree.lifts_to(first, second, chain[chain.size - 1].to, chain[0].from)
-    and every edge in chain {
-      edge.demand < refusal.demand and is_lifted(tree, demands, edge)
+    and tree.lifts_to(
+      demands[number].first,
+      demands[number].second,
+      chain[chain.size - 1].to,
+      chain[0].from,
+    )
+    and every edge in chain { edge.demand < number and is_lifted(tree, demands, edge) }
+}
+
+pub spec fn has_none_refused(refusals: [Refusal], chain: [Edge]) -> Bool {
+  every edge in chain { not is_refused(refusals, edge.demand) }
+}
+
+// No shorter chain of demands that weren't refused would do.
+pub spec fn is_shortest(
+  tree: Tree,
+  demands: [Demand],
+  refusals: [Refusal],
+  refusal: Refusal,
+) -> Bool {
+  chain = refusal.chain else return true
+  every other: List<Edge> {
+    if contradicts(tree, demands, refusal.demand, other) and has_none_refused(refusals, other) {
+      chain.size <= other.size
     }
+  }
 }
 
 pub spec fn meets(tree: Tree, order: [Size], demands: [Demand], number: Int) -> Bool {

@@ -1,5 +1,7 @@
 // Accepted requests as edges between siblings, and the search for a chain of them.
 
+part proofs/precedence
+
 // Says that `from` comes before `to`, because of the demand with this number.
 pub data Edge { from: Size, to: Size, demand: Size }
 
@@ -7,23 +9,29 @@ pub type Precedence {
   pub readonly outgoing: List<List<Edge>>,
 
   // The last search that reached each node, so that a search needn't clear what the last one left.
-  last_search: List<Size>,
-  search_count: Size = 0,
+  pub readonly last_search: List<Size>,
+  pub readonly search_count: Size = 0,
 }
   claim every node, edges in @outgoing {
-    every edge in edges { edge.from == node }
+    every edge in edges { edge.from == node and edge.to < @outgoing.size }
   }
+  claim @last_search.size == @outgoing.size
+  claim every search in @last_search { search <= @search_count }
 
 // A step of a search. `previous` is where the step before it is in the search's queue.
 data Step { edge: Edge, previous: Size? }
 
 pub fn Precedence.new(node_count: Size) -> Precedence {
+  claim result.outgoing.size == node_count
   claim every edge: Edge { not result.has(edge) }
 
   Precedence { outgoing: List.filled(node_count, []), last_search: List.filled(node_count, 0) }
 }
 
 pub fn Precedence.add(edit self, edge: Edge) {
+  proved require edge.from < @outgoing.size and edge.to < @outgoing.size
+
+  claim @outgoing.size == old @outgoing.size
   claim every other: Edge { @has(other) == (other == edge or (old self).has(other)) }
 
   @outgoing[edge.from].push(edge)
@@ -31,23 +39,57 @@ pub fn Precedence.add(edit self, edge: Edge) {
 
 // Returns a path with the fewest edges from `start` to `goal`, if there's any.
 pub fn Precedence.find_chain(edit self, start: Size, goal: Size) -> List<Edge>? {
+  proved require start < @outgoing.size and goal < @outgoing.size and start != goal
+
   claim @outgoing == old @outgoing
   claim if result is some(chain) {
-    is_path(chain, start, goal) and every edge in chain { @has(edge) }
+    @has_path(chain, start, goal) and every other: List<Edge> {
+      if @has_path(other, start, goal) { chain.size <= other.size }
+    }
+  }
+
+  // If there's none, the search has reached all that `start` leads to, and not the goal.
+  claim if result is none {
+    @was_reached(start) and not @was_reached(goal) and every edge: Edge {
+      if @has(edge) and @was_reached(edge.from) { @was_reached(edge.to) }
+    }
   }
 
   @search_count += 1
+  @last_search[start] = @search_count
   var queue = List<Step>(), node = start, previous: Size? = none, next: Size = 0
-  loop {
-    invariant is_search(queue, start) and every step in queue { @has(step.edge) }
 
-    for edge in @outgoing[node] {
+  // For each node that's been reached: how many were before it, and how far it is from the start.
+  spec var turns = List.filled(@outgoing.size, 0)
+  spec var distances = List.filled(@outgoing.size, 0)
+  loop {
+    for at, edge in @outgoing[node] {
+      invariant is_search(queue, start) and every step in queue { @has(step.edge) }
       invariant leads_to(queue, start, previous, node)
+      invariant @was_reached(node) and not @was_reached(goal) and turns[node] == next
+      invariant @has_reached_just(queue, start, turns)
+      invariant counts_steps(queue, start, distances)
+      invariant @is_breadth_first(turns, distances, node)
+      invariant every done in 0..at { @was_reached(@outgoing[node][done].to) }
 
       if @last_search[edge.to] == @search_count { continue }
+      prove every other: List<Edge> {
+        if @has_path(other, start, edge.to) { other.size > distances[node] }
+      } by {
+        if other.size <= distances[node] {
+          near_nodes_are_reached(self, turns, distances, node, other, other.size - 1)
+        }
+      }
+
       @last_search[edge.to] = @search_count
       queue.push(Step { edge, previous })
-      if edge.to == goal { return path_to_last(queue, proof_only(start)) }
+      spec turns[edge.to] = queue.size
+      spec distances[edge.to] = distances[node] + 1
+      if edge.to == goal {
+        chain = path_to_last(queue, proof_only(start))
+        proof distance_is_length(distances, chain, chain.size - 1)
+        return chain
+      }
     }
 
     if next == queue.size { return none }
@@ -78,6 +120,15 @@ fn path_to_last(queue: [Step], start: ProofOnly<Size>) -> List<Edge> {
 
 pub spec fn Precedence.has(self, edge: Edge) -> Bool {
   edge.from < @outgoing.size and @outgoing[edge.from].has(edge)
+}
+
+pub spec fn Precedence.has_path(self, edges: [Edge], start: Int, goal: Int) -> Bool {
+  is_path(edges, start, goal) and every edge in edges { @has(edge) }
+}
+
+// Whether the latest search got to this node.
+pub spec fn Precedence.was_reached(self, node: Int) -> Bool {
+  0 <= node < @last_search.size and @last_search[node] == @search_count
 }
 
 pub spec fn is_path(edges: [Edge], start: Int, goal: Int) -> Bool {

@@ -2,7 +2,9 @@
 // request twice, so a request here is its turn: its number among the catalog's demands.
 
 import ../ordering { Conflict, Entry, Request }
-import ./admission { Refusal, are_in_turn, is_justified, is_refused, meets }
+import ./admission {
+  Refusal, are_in_turn, has_none_refused, is_justified, is_refused, is_shortest, meets,
+}
 import ./catalog { Catalog }
 
 // `dropped` has just the requests that the full order doesn't honor, once each and in turn. Each is
@@ -25,7 +27,8 @@ pub spec fn has_right_drops(
 
 // The conflict is about this refusal, and its cause is the grouping just if one end of the request
 // is within the other. Otherwise its links lead, end to end, from one's sibling back to the
-// other's. Each is a request that had an earlier turn, and wasn't among the refusals.
+// other's. Each is a request that had an earlier turn, and wasn't among the refusals. No such
+// chain is shorter.
 pub spec fn explains(
   entries: [Entry],
   known: Catalog,
@@ -39,9 +42,8 @@ pub spec fn explains(
     or known.tree.is_within(demand.second, demand.first)
   reports(entries, known, refusal, conflict)
     and (conflict.cause is :grouping) == is_nested
-    and if refusal.chain is some(chain) {
-      every edge in chain { not is_refused(refusals, edge.demand) }
-    }
+    and (if refusal.chain is some(chain) { has_none_refused(refusals, chain) })
+    and is_shortest(known.tree, known.demands, refusals, refusal)
 }
 
 // The conflict is the refusal, with names in place of numbers.

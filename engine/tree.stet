@@ -194,3 +194,38 @@ pub proof fn lifted_nodes_are_apart(tree: Tree, first: Int, second: Int, left: I
   siblings_share_nothing(tree, first, left, right)
   siblings_share_nothing(tree, second, left, right)
 }
+
+// Of two nodes that hold the same one, one holds the other.
+proof fn holders_nest(tree: Tree, node: Int, inner: Int, outer: Int) {
+  require tree.is_within(node, inner) and tree.is_within(node, outer)
+  require tree.depths[inner] >= tree.depths[outer]
+
+  claim tree.is_within(inner, outer)
+}
+
+pub proof fn lifting_is_unique(
+  tree: Tree,
+  first: Int,
+  second: Int,
+  left: Int,
+  right: Int,
+  other_left: Int,
+  other_right: Int,
+) {
+  require tree.lifts_to(first, second, left, right)
+    and tree.lifts_to(first, second, other_left, other_right)
+
+  claim left == other_left and right == other_right
+
+  if tree.depths[left] >= tree.depths[other_left] {
+    holders_nest(tree, first, left, other_left)
+    holders_nest(tree, second, right, other_right)
+    if tree.parents[left] is some(group) {
+      siblings_share_nothing(tree, group, other_left, other_right)
+    }
+  } else {
+    holders_nest(tree, first, other_left, left)
+    holders_nest(tree, second, other_right, right)
+    if tree.parents[other_left] is some(group) { siblings_share_nothing(tree, group, left, right) }
+  }
+}

@@ -90,3 +90,127 @@ pub proof fn chain_rules_out_nesting(tree: Tree, demands: [Demand], refusal: Ref
     )
   }
 }
+
+// No accepted edge leads to a higher component, and the search has just those that stay in one.
+spec fn holds_inner_edges(precedence: Precedence, components: [u32], accepted: [Edge]) -> Bool {
+  precedence.outgoing.size == components.size
+    and (every edge in accepted {
+      edge.from < components.size
+        and edge.to < components.size
+        and components[edge.from] >= components[edge.to]
+        and if components[edge.from] == components[edge.to] { precedence.has(edge) }
+    })
+    and every edge: Edge {
+      if precedence.has(edge) {
+        accepted.has(edge) and components[edge.from] == components[edge.to]
+      }
+    }
+}
+
+proof fn chain_is_shortest(
+  tree: Tree,
+  demands: [Demand],
+  accepted: [Edge],
+  refusals: [Refusal],
+  components: [u32],
+  precedence: Precedence,
+  refusal: Refusal,
+) {
+  require is_settled(tree, demands, accepted, refusals, refusal.demand)
+    and is_justified(tree, demands, refusal)
+  require holds_inner_edges(precedence, components, accepted)
+  require if refusal.chain is some(chain) {
+    chain[0].from < components.size
+      and chain[chain.size - 1].to < components.size
+      and components[chain[0].from] == components[chain[chain.size - 1].to]
+      and every other: List<Edge> {
+        if precedence.has_path(other, chain[0].from, chain[chain.size - 1].to) {
+          chain.size <= other.size
+        }
+      }
+  }
+
+  claim is_shortest(tree, demands, refusals, refusal)
+
+  if refusal.chain is some(chain) {
+    demand = demands[refusal.demand]
+    (start, goal) = (chain[0].from, chain[chain.size - 1].to)
+    prove every other: List<Edge> {
+      if contradicts(tree, demands, refusal.demand, other) and has_none_refused(refusals, other) {
+        precedence.has_path(other, start, goal)
+      }
+    } by {
+      lifting_is_unique(
+        tree,
+        demand.first,
+        demand.second,
+        goal,
+        start,
+        other[other.size - 1].to,
+        other[0].from,
+      )
+      prove every edge in other { accepted.has(edge) } by {
+        edge_was_accepted(tree, demands, accepted, refusals, refusal.demand, edge)
+      }
+
+      cycle_stays_inside(precedence, components, accepted, other)
+    }
+  }
+}
+
+proof fn edge_was_accepted(
+  tree: Tree,
+  demands: [Demand],
+  accepted: [Edge],
+  refusals: [Refusal],
+  count: Int,
+  edge: Edge,
+) {
+  require is_settled(tree, demands, accepted, refusals, count)
+  require edge.demand < count
+    and is_lifted(tree, demands, edge)
+    and not is_refused(refusals, edge.demand)
+
+  claim accepted.has(edge)
+
+  if accepted.first_where(each => each.demand == edge.demand) is some(same) {
+    demand = demands[edge.demand]
+    lifting_is_unique(tree, demand.first, demand.second, edge.from, edge.to, same.from, same.to)
+  }
+}
+
+// A path that ends in the component where it began has never left it.
+proof fn cycle_stays_inside(
+  precedence: Precedence,
+  components: [u32],
+  accepted: [Edge],
+  path: [Edge],
+) {
+  require holds_inner_edges(precedence, components, accepted)
+  require path.size > 0 and is_path(path, path[0].from, path[path.size - 1].to)
+  require every edge in path { accepted.has(edge) }
+  require components[path[0].from] == components[path[path.size - 1].to]
+
+  claim every edge in path { precedence.has(edge) }
+
+  prove every at, edge in path { components[edge.from] == components[edge.to] } by {
+    path_never_climbs(components, path, 0, at)
+    path_never_climbs(components, path, at, path.size - 1)
+  }
+}
+
+proof fn path_never_climbs(components: [u32], path: [Edge], low: Int, high: Int) {
+  require 0 <= low <= high < path.size and is_path(path, path[0].from, path[path.size - 1].to)
+  require every edge in path {
+    edge.from < components.size
+      and edge.to < components.size
+      and components[edge.from] >= components[edge.to]
+  }
+
+  decreases high
+
+  claim components[path[low].from] >= components[path[high].from]
+  claim components[path[low].to] >= components[path[high].to]
+
+  if low < high { path_never_climbs(components, path, low, high - 1) }
+}

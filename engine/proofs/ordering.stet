@@ -168,6 +168,10 @@ proof fn full_order_bears_it_out(
   require placed.has_each_node_once(known.tree) and keeps_groups_together(known.tree, placed.nodes)
   require every edge in admitted.accepted { placed.follows(edge) }
   require are_in_turn(admitted.refusals)
+  require every refusal in admitted.refusals {
+    is_shortest(known.tree, known.demands, admitted.refusals, refusal)
+  }
+
   require dropped.size == admitted.refusals.size
   require every at, refusal in admitted.refusals { reports(entries, known, refusal, dropped[at]) }
 
@@ -196,6 +200,9 @@ proof fn drops_are_right(
 ) {
   require is_outcome(entries, known, admitted, full, dropped) and is_full_order(known.tree, full)
   require are_in_turn(admitted.refusals)
+  require every refusal in admitted.refusals {
+    is_shortest(known.tree, known.demands, admitted.refusals, refusal)
+  }
 
   claim has_right_drops(entries, known, full, dropped)
 

@@ -1,0 +1,85 @@
+part of precedence
+
+// The nodes that have been reached are the start, whose turn is 0, and the ends of the steps.
+spec fn Precedence.has_reached_just(self, queue: [Step], start: Int, turns: [Int]) -> Bool {
+  turns.size == @outgoing.size
+    and @was_reached(start)
+    and turns[start] == 0
+    and (every at, step in queue {
+      @was_reached(step.edge.from) and @was_reached(step.edge.to) and turns[step.edge.to] == at + 1
+    })
+    and every node, turn in turns {
+      if @was_reached(node) and node != start {
+        0 < turn <= queue.size and queue[turn - 1].edge.to == node
+      }
+    }
+}
+
+spec fn counts_steps(queue: [Step], start: Int, distances: [Int]) -> Bool {
+  0 <= start < distances.size
+    and distances[start] == 0
+    and every step in queue { adds_one(distances, step.edge) }
+}
+
+spec fn adds_one(distances: [Int], edge: Edge) -> Bool {
+  edge.from < distances.size
+    and edge.to < distances.size
+    and distances[edge.to] == distances[edge.from] + 1
+}
+
+// Nearer nodes are reached first, and every edge has been followed from those that are ahead of the
+// current one.
+spec fn Precedence.is_breadth_first(self, turns: [Int], distances: [Int], current: Int) -> Bool {
+  turns.size == @outgoing.size
+    and distances.size == @outgoing.size
+    and @was_reached(current)
+    and (every a in 0..turns.size {
+      every b in 0..turns.size {
+        if @was_reached(a) and @was_reached(b) and turns[a] <= turns[b] {
+          distances[a] <= distances[b]
+        }
+      }
+    })
+    and (every node, distance in distances {
+      if @was_reached(node) { distance <= distances[current] + 1 }
+    })
+    and every node, edges in @outgoing {
+      if @was_reached(node) and turns[node] < turns[current] {
+        every edge in edges {
+          @was_reached(edge.to) and distances[edge.to] <= distances[node] + 1
+        }
+      }
+    }
+}
+
+// A path from the start that's no longer than the way to the current node stays among the reached.
+proof fn near_nodes_are_reached(
+  precedence: Precedence,
+  turns: [Int],
+  distances: [Int],
+  current: Int,
+  path: [Edge],
+  last: Int,
+) {
+  require precedence.is_breadth_first(turns, distances, current)
+  require 0 <= last < path.size and last < distances[current]
+  require precedence.has_path(path, path[0].from, path[path.size - 1].to)
+  require precedence.was_reached(path[0].from) and distances[path[0].from] == 0
+  decreases last
+
+  claim precedence.was_reached(path[last].to) and distances[path[last].to] <= last + 1
+
+  if last > 0 {
+    near_nodes_are_reached(precedence, turns, distances, current, path, last - 1)
+  }
+}
+
+proof fn distance_is_length(distances: [Int], path: [Edge], last: Int) {
+  require 0 <= last < path.size and is_path(path, path[0].from, path[path.size - 1].to)
+  require every edge in path { adds_one(distances, edge) }
+  decreases last
+
+  claim distances[path[last].to] == distances[path[0].from] + last + 1
+
+  if last > 0 { distance_is_length(distances, path, last - 1) }
+}
