@@ -14,7 +14,7 @@ pub module
 part engine/proofs/ordering
 
 import ./engine/admission {
-  Admission, Refusal, are_in_turn, is_justified, is_settled, is_shortest, meets,
+  Admission, Refusal, are_in_turn, is_first, is_justified, is_settled, is_shortest, meets,
 }
 import ./engine/catalog { Catalog }
 import ./engine/layout { Layout }
@@ -164,8 +164,12 @@ pub fn arrange(entries: [Entry]) -> Arrangement fails Problem {
     conflict.request.strength is :firm and is_real(entries, nesting, conflict)
   }
 
+  // It's the first request that can't hold, with a shortest chain of those before it.
   claim if fails :firm_conflict(conflict) {
-    any refusal: Refusal { explains(entries, listed, [], refusal, conflict) }
+    any refusal: Refusal {
+      explains(entries, listed, [], refusal, conflict)
+        and is_first(nesting, listed.demands, refusal)
+    }
   }
 
   known = Catalog.of(entries)

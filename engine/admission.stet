@@ -3,7 +3,7 @@
 part proofs/admission
 
 import graph
-import ./precedence { Edge, Precedence, is_path }
+import ./precedence { Edge, Precedence, Ranking, has_no_cycle, is_path }
 import ./rules { keeps_groups_together, lists_every_node, one_pair_orders_siblings, puts_before }
 import ./tree { Tree, lifted_nodes_are_apart, lifting_is_unique }
 
@@ -23,6 +23,7 @@ pub fn admit(tree: Tree, demands: [Demand]) -> Admission fails Refusal {
     is_settled(tree, demands, result.accepted, result.refusals, demands.size)
   }
 
+  claim if succeeds { has_no_cycle(tree.parents.size, result.accepted) }
   claim if succeeds { are_in_turn(result.refusals) }
   claim if succeeds {
     every refusal in result.refusals { is_shortest(tree, demands, result.refusals, refusal) }
@@ -32,13 +33,17 @@ pub fn admit(tree: Tree, demands: [Demand]) -> Admission fails Refusal {
     is_justified(tree, demands, refusal) and demands[refusal.demand].is_firm
   }
 
-  claim if fails refusal and has_firm_first(demands) { is_shortest(tree, demands, [], refusal) }
+  claim if fails refusal and has_firm_first(demands) {
+    is_shortest(tree, demands, [], refusal) and is_first(tree, demands, refusal)
+  }
 
   lifted = demands.map(demand => tree.lift(demand.first, demand.second))
   components = components_of(tree.node_count(), lifted)
   var precedence = Precedence.new(tree.node_count())
   var accepted = List<Edge>(), refusals = List<Refusal>()
+  spec var ranking = Ranking { ranks: range_list(0, tree.parents.size) }
   for number, demand in demands {
+    invariant ranking.fits(tree.parents.size, accepted)
     invariant is_settled(tree, demands, accepted, refusals, number)
     invariant are_in_turn(refusals) and every refusal in refusals { refusal.demand < number }
     invariant every refusal in refusals { is_shortest(tree, demands, refusals, refusal) }
@@ -51,6 +56,7 @@ pub fn admit(tree: Tree, demands: [Demand]) -> Admission fails Refusal {
       if may_conflict { chain = precedence.find_chain(to, from) }
       if chain is none {
         edge = Edge { from, to, demand: number }
+        spec ranking = ranking_with(ranking, precedence, components, accepted, edge)
         if may_conflict { precedence.add(edge) }
         accepted.push(edge)
         continue
@@ -59,7 +65,11 @@ pub fn admit(tree: Tree, demands: [Demand]) -> Admission fails Refusal {
 
     refusal = Refusal { demand: number, chain }
     proof chain_is_shortest(tree, demands, accepted, refusals, components, precedence, refusal)
-    if demand.is_firm { fail refusal }
+    if demand.is_firm {
+      proof first_refusal_is_first(tree, demands, accepted, refusals, ranking, refusal)
+      fail refusal
+    }
+
     refusals.push(refusal)
   }
 
@@ -189,6 +199,13 @@ pub spec fn is_shortest(
     if contradicts(tree, demands, refusal.demand, other) and has_none_refused(refusals, other) {
       chain.size <= other.size
     }
+  }
+}
+
+// No demand with an earlier turn could have been refused.
+pub spec fn is_first(tree: Tree, demands: [Demand], refusal: Refusal) -> Bool {
+  every other: Refusal {
+    if is_justified(tree, demands, other) { other.demand >= refusal.demand }
   }
 }
 

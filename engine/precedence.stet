@@ -48,12 +48,7 @@ pub fn Precedence.find_chain(edit self, start: Size, goal: Size) -> List<Edge>? 
     }
   }
 
-  // If there's none, the search has reached all that `start` leads to, and not the goal.
-  claim if result is none {
-    @was_reached(start) and not @was_reached(goal) and every edge: Edge {
-      if @has(edge) and @was_reached(edge.from) { @was_reached(edge.to) }
-    }
-  }
+  claim if result is none { @has_cut_off(start, goal) }
 
   @search_count += 1
   @last_search[start] = @search_count
@@ -129,6 +124,26 @@ pub spec fn Precedence.has_path(self, edges: [Edge], start: Int, goal: Int) -> B
 // Whether the latest search got to this node.
 pub spec fn Precedence.was_reached(self, node: Int) -> Bool {
   0 <= node < @last_search.size and @last_search[node] == @search_count
+}
+
+// The latest search has reached all that `start` leads to, and not the goal.
+pub spec fn Precedence.has_cut_off(self, start: Int, goal: Int) -> Bool {
+  @was_reached(start) and not @was_reached(goal) and every edge: Edge {
+    if @has(edge) and @was_reached(edge.from) { @was_reached(edge.to) }
+  }
+}
+
+// Edges form no cycle just if the nodes can be ranked so that every edge leads upward.
+pub spec data Ranking { ranks: List<Int> }
+
+pub spec fn has_no_cycle(node_count: Int, edges: [Edge]) -> Bool {
+  any ranking: Ranking { ranking.fits(node_count, edges) }
+}
+
+pub spec fn Ranking.fits(self, node_count: Int, edges: [Edge]) -> Bool {
+  @ranks.size == node_count and (every rank in @ranks { rank >= 0 }) and every edge in edges {
+    edge.from < node_count and edge.to < node_count and @ranks[edge.from] < @ranks[edge.to]
+  }
 }
 
 pub spec fn is_path(edges: [Edge], start: Int, goal: Int) -> Bool {

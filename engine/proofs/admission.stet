@@ -214,3 +214,100 @@ proof fn path_never_climbs(components: [u32], path: [Edge], low: Int, high: Int)
 
   if low < high { path_never_climbs(components, path, low, high - 1) }
 }
+
+// Makes room for a new edge, by raising a set of nodes that has its end and not its start, and that
+// no accepted edge leaves. Those are the lower components, and whatever the search reached.
+spec fn ranking_with(
+  ranking: Ranking,
+  precedence: Precedence,
+  components: [u32],
+  accepted: [Edge],
+  edge: Edge,
+) -> Ranking {
+  require ranking.fits(components.size, accepted)
+    and holds_inner_edges(precedence, components, accepted)
+  require edge.from < components.size and edge.to < components.size
+  require components[edge.from] > components[edge.to]
+    or (components[edge.from] == components[edge.to] and precedence.has_cut_off(edge.to, edge.from))
+
+  claim result.fits(components.size, accepted + [edge])
+
+  own = components[edge.from]
+  was_searched = components[edge.to] == own
+  Ranking {
+    ranks: range_list(0, components.size).map(node => {
+      is_raised = components[node] < own
+        or (was_searched and components[node] == own and precedence.was_reached(node))
+      ranking.ranks[node] + if is_raised { ranking.ranks[edge.from] + 1 } else { 0 }
+    }),
+  }
+}
+
+proof fn first_refusal_is_first(
+  tree: Tree,
+  demands: [Demand],
+  accepted: [Edge],
+  refusals: [Refusal],
+  ranking: Ranking,
+  refusal: Refusal,
+) {
+  require is_settled(tree, demands, accepted, refusals, refusal.demand)
+    and ranking.fits(tree.parents.size, accepted)
+
+  claim if refusals.is_empty() { is_first(tree, demands, refusal) }
+
+  if refusals.is_empty() {
+    prove every other: Refusal {
+      if other.demand < refusal.demand { not is_justified(tree, demands, other) }
+    } by {
+      accepted_has_no_refusal(tree, demands, accepted, ranking, refusal.demand, other)
+    }
+  }
+}
+
+proof fn accepted_has_no_refusal(
+  tree: Tree,
+  demands: [Demand],
+  accepted: [Edge],
+  ranking: Ranking,
+  count: Int,
+  other: Refusal,
+) {
+  require is_settled(tree, demands, accepted, [], count)
+    and ranking.fits(tree.parents.size, accepted)
+  require other.demand < count
+
+  claim not is_justified(tree, demands, other)
+
+  if is_justified(tree, demands, other)
+      and accepted.first_where(edge => edge.demand == other.demand) is some(own) {
+    Demand { first, second, .. } = demands[other.demand]
+    lifted_nodes_are_apart(tree, first, second, own.from, own.to)
+    if other.chain is some(chain) {
+      lifting_is_unique(
+        tree,
+        first,
+        second,
+        own.from,
+        own.to,
+        chain[chain.size - 1].to,
+        chain[0].from,
+      )
+      prove every edge in chain { accepted.has(edge) } by {
+        edge_was_accepted(tree, demands, accepted, [], count, edge)
+      }
+
+      path_leads_upward(ranking, chain, chain.size - 1)
+    }
+  }
+}
+
+proof fn path_leads_upward(ranking: Ranking, path: [Edge], last: Int) {
+  require 0 <= last < path.size and is_path(path, path[0].from, path[path.size - 1].to)
+  require ranking.fits(ranking.ranks.size, path)
+  decreases last
+
+  claim ranking.ranks[path[0].from] < ranking.ranks[path[last].to]
+
+  if last > 0 { path_leads_upward(ranking, path, last - 1) }
+}
