@@ -23,7 +23,7 @@ import ./engine/promises {
   escapes, firm_requests_agree, has_mistake, honors, honors_the_rest, is_full_order, items_in,
   is_well_formed, is_real, links_of, lists_each_item_once, nests_as_listed,
 }
-import ./engine/reports { explains, has_right_drops, reports }
+import ./engine/reports { explains, follows_the_list, has_right_drops, reports }
 import ./engine/rules { keeps_groups_together }
 import ./engine/tree { Tree }
 
@@ -156,6 +156,7 @@ pub fn arrange(entries: [Entry]) -> Arrangement fails Problem {
         and result.indexes == items_in(entries, full)
         and honors_the_rest(entries, nesting, full, result.dropped)
         and has_right_drops(entries, listed, full, result.dropped)
+        and follows_the_list(listed, full)
     }
   }
 

@@ -1,11 +1,28 @@
-// What the claims on `arrange` say of the conflicts that it reports. An entry may make the same
-// request twice, so a request here is its turn: its number among the catalog's demands.
+// What the claims on `arrange` say of the conflicts that it reports and the order that it chooses.
+// An entry may make the same request twice, so a request here is its turn: its number among the
+// catalog's demands.
 
 import ../ordering { Conflict, Entry, Request }
 import ./admission {
   Refusal, are_in_turn, has_none_refused, is_justified, is_refused, is_shortest, meets,
 }
 import ./catalog { Catalog }
+
+// An entry only goes ahead of a sibling that's listed before it if that sibling isn't free to go:
+// an honored request puts it after something that hasn't been placed yet.
+pub spec fn follows_the_list(known: Catalog, full: [Size]) -> Bool {
+  every j in 0..full.size {
+    every i in 0..j {
+      if known.tree.are_siblings(full[i], full[j]) and full[j] < full[i] {
+        any turn, demand in known.demands {
+          meets(known.tree, full, known.demands, turn) and any k in i..j {
+            known.tree.lifts_to(demand.first, demand.second, full[k], full[j])
+          }
+        }
+      }
+    }
+  }
+}
 
 // `dropped` has just the requests that the full order doesn't honor, once each and in turn. Each is
 // explained by requests that the order does honor.

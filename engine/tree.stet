@@ -196,7 +196,7 @@ pub proof fn lifted_nodes_are_apart(tree: Tree, first: Int, second: Int, left: I
 }
 
 // Of two nodes that hold the same one, one holds the other.
-proof fn holders_nest(tree: Tree, node: Int, inner: Int, outer: Int) {
+pub proof fn holders_nest(tree: Tree, node: Int, inner: Int, outer: Int) {
   require tree.is_within(node, inner) and tree.is_within(node, outer)
   require tree.depths[inner] >= tree.depths[outer]
 

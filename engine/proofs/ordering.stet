@@ -167,6 +167,7 @@ proof fn full_order_bears_it_out(
   )
   require placed.has_each_node_once(known.tree) and keeps_groups_together(known.tree, placed.nodes)
   require every edge in admitted.accepted { placed.follows(edge) }
+  require layout.takes_lowest_first(known.tree, admitted.accepted, placed.nodes)
   require are_in_turn(admitted.refusals)
   require every refusal in admitted.refusals {
     is_shortest(known.tree, known.demands, admitted.refusals, refusal)
@@ -178,12 +179,17 @@ proof fn full_order_bears_it_out(
   claim is_full_order(known.tree, placed.nodes)
   claim honors_the_rest(entries, known.tree, placed.nodes, dropped)
   claim has_right_drops(entries, known, placed.nodes, dropped)
+  claim follows_the_list(known, placed.nodes)
 
   prove is_drawn_from(placed, placed.nodes)
   prove every edge in admitted.accepted {
     honors_demand(entries, known, placed.nodes, edge.demand)
   } by {
     accepted_is_honored(entries, known, placed, placed.nodes, edge)
+  }
+
+  prove every edge in admitted.accepted {
+    meets(known.tree, placed.nodes, known.demands, edge.demand)
   }
 
   no_request_is_lost(entries, known, admitted, placed.nodes, dropped)
