@@ -98,6 +98,8 @@ pub fn Request.if_present(self) -> Request { Request { ..self, needs_target: fal
 // Puts the items in one order. Firm requests are admitted first, and then optional ones from the
 // strongest to the weakest. Ties of any kind go to whatever is listed first.
 pub fn arrange(entries: [Entry]) -> Arrangement fails Problem {
+  claim terminates
+
   // The groups as the entries describe them, and the requests in the order of their turns.
   spec listed = Catalog.of(entries)
   spec nesting = Catalog.of(entries).tree
@@ -183,6 +185,7 @@ pub fn arrange(entries: [Entry]) -> Arrangement fails Problem {
   }
 
   placed = layout.lay_out(known.tree, admitted.accepted)
+  prove every node in placed.nodes { node < entries.size }
   indexes = placed.nodes.filter(node => entries[node].kind == :item)
   dropped = admitted.refusals.map(refusal => conflict_of(entries, known, refusal))
 
@@ -195,10 +198,14 @@ pub fn arrange(entries: [Entry]) -> Arrangement fails Problem {
   proof each_drop_is_explained(entries, known, admitted, indexes, dropped)
   proof full_order_bears_it_out(entries, known, admitted, placed, dropped)
 
+  prove every index in indexes { index < entries.size }
   Arrangement { order: indexes.map(index => entries[index].name), indexes, dropped }
 }
 
 fn conflict_of(entries: [Entry], known: Catalog, refusal: Refusal) -> Conflict {
+  proved require known.describes(entries) and is_justified(known.tree, known.demands, refusal)
+
+  claim never panics
   claim reports(entries, known, refusal, result)
 
   source = known.sources[refusal.demand]

@@ -19,6 +19,10 @@ pub data Admission { accepted: List<Edge>, refusals: List<Refusal> }
 // Goes through the demands in order, and accepts each one that agrees with the grouping and with
 // those that it has accepted. It fails at the first firm one that doesn't.
 pub fn admit(tree: Tree, demands: [Demand]) -> Admission fails Refusal {
+  proved require every demand in demands {
+    demand.first < tree.parents.size and demand.second < tree.parents.size
+  }
+
   claim if succeeds {
     is_settled(tree, demands, result.accepted, result.refusals, demands.size)
   }
@@ -43,6 +47,7 @@ pub fn admit(tree: Tree, demands: [Demand]) -> Admission fails Refusal {
   var accepted = List<Edge>(), refusals = List<Refusal>()
   spec var ranking = Ranking { ranks: range_list(0, tree.parents.size) }
   for number, demand in demands {
+    invariant precedence.search_count <= number
     invariant ranking.fits(tree.parents.size, accepted)
     invariant is_settled(tree, demands, accepted, refusals, number)
     invariant are_in_turn(refusals) and every refusal in refusals { refusal.demand < number }

@@ -17,6 +17,7 @@ pub data Catalog { tree: Tree, demands: List<Demand>, sources: List<Source> }
 pub data Source { owner: Size, position: ProofOnly<Size>, target: Size, request: Request }
 
 pub fn Catalog.of(entries: [Entry]) -> Catalog fails Problem {
+  claim never panics
   claim if succeeds { result.describes(entries) }
   claim if succeeds { is_well_formed(entries) }
   claim if fails problem { has_mistake(entries, problem) }
@@ -59,10 +60,16 @@ fn nodes_by_name(entries: [Entry]) -> Map<Text, Size> fails Problem {
 }
 
 fn find_parents(entries: [Entry], nodes: Map<Text, Size>) -> List<Size?> fails Problem {
+  proved require is_index(entries, nodes)
+
   entries.map(entry => find_parent(entries, nodes, entry))
 }
 
 fn find_parent(entries: [Entry], nodes: Map<Text, Size>, entry: Entry) -> Size? fails Problem {
+  proved require is_index(entries, nodes)
+
+  claim never panics
+
   group = try entry.inside
   parent = nodes.get(group) else fail :unknown_group(Membership { member: entry.name, group })
   if entries[parent].kind != :group { fail :not_a_group(Membership { member: entry.name, group }) }

@@ -14,6 +14,7 @@ pub data Layout { nodes: List<Size>, positions: List<Size> }
 pub fn lay_out(tree: Tree, edges: [Edge]) -> Layout {
   proved require can_be_sorted(tree, edges)
 
+  claim never panics
   claim result.has_each_node_once(tree)
   claim takes_lowest_first(tree, edges, result.nodes)
   claim keeps_groups_together(tree, result.nodes)
@@ -21,7 +22,11 @@ pub fn lay_out(tree: Tree, edges: [Edge]) -> Layout {
 
   nodes = sort_nodes(tree, edges)
   var positions = List<Size>.filled(tree.node_count(), 0)
-  for position, node in nodes { positions[node] = position }
+  for position, node in nodes {
+    invariant every done in 0..position { positions[nodes[done]] == done }
+
+    positions[node] = position
+  }
 
   // This check is proved to pass. It takes linear time, and doesn't rely on the heap's claims.
   layout = Layout { nodes, positions }
@@ -31,6 +36,11 @@ pub fn lay_out(tree: Tree, edges: [Edge]) -> Layout {
 }
 
 fn Layout.is_sound(self, tree: Tree, edges: [Edge]) -> Bool {
+  proved require every edge in edges {
+    edge.from < tree.parents.size and edge.to < tree.parents.size
+  }
+
+  claim never panics
   claim result
     == (@has_each_node_once(tree)
       and is_outline(tree, @nodes)
@@ -78,6 +88,7 @@ fn sort_nodes(tree: Tree, edges: [Edge]) -> List<Size> {
   spec var places = List.filled(tree.parents.size, Int(tree.parents.size))
   spec var waiting = followers
   while ready.pop((a, b) => goes_first(tree, a, b)) is some(node) {
+    decreases tree.parents.size - nodes.size
     invariant is_begun(tree, edges, nodes, places)
     invariant are_waiting(followers, places, waiting)
     invariant counts_waits(waiting, [], wait_counts)

@@ -22,7 +22,7 @@ pub type Precedence {
 data Step { edge: Edge, previous: Size? }
 
 pub fn Precedence.new(node_count: Size) -> Precedence {
-  claim result.outgoing.size == node_count
+  claim result.outgoing.size == node_count and result.search_count == 0
   claim every edge: Edge { not result.has(edge) }
 
   Precedence { outgoing: List.filled(node_count, []), last_search: List.filled(node_count, 0) }
@@ -31,7 +31,7 @@ pub fn Precedence.new(node_count: Size) -> Precedence {
 pub fn Precedence.add(edit self, edge: Edge) {
   proved require edge.from < @outgoing.size and edge.to < @outgoing.size
 
-  claim @outgoing.size == old @outgoing.size
+  claim @outgoing.size == old @outgoing.size and @search_count == old @search_count
   claim every other: Edge { @has(other) == (other == edge or (old self).has(other)) }
 
   @outgoing[edge.from].push(edge)
@@ -40,8 +40,10 @@ pub fn Precedence.add(edit self, edge: Edge) {
 // Returns a path with the fewest edges from `start` to `goal`, if there's any.
 pub fn Precedence.find_chain(edit self, start: Size, goal: Size) -> List<Edge>? {
   proved require start < @outgoing.size and goal < @outgoing.size and start != goal
+  proved require @search_count < Size.largest()
 
-  claim @outgoing == old @outgoing
+  claim never panics
+  claim @outgoing == old @outgoing and @search_count == old @search_count + 1
   claim if result is some(chain) {
     @has_path(chain, start, goal) and every other: List<Edge> {
       if @has_path(other, start, goal) { chain.size <= other.size }
@@ -58,7 +60,11 @@ pub fn Precedence.find_chain(edit self, start: Size, goal: Size) -> List<Edge>? 
   spec var turns = List.filled(@outgoing.size, 0)
   spec var distances = List.filled(@outgoing.size, 0)
   loop {
+    decreases @outgoing.size - next
+    invariant queue.size + @last_search.count(search => search != @search_count) < @outgoing.size
+
     for at, edge in @outgoing[node] {
+      invariant queue.size + @last_search.count(search => search != @search_count) < @outgoing.size
       invariant is_search(queue, start) and every step in queue { @has(step.edge) }
       invariant leads_to(queue, start, previous, node)
       invariant @was_reached(node) and not @was_reached(goal) and turns[node] == next
@@ -103,6 +109,7 @@ fn path_to_last(queue: [Step], start: ProofOnly<Size>) -> List<Edge> {
 
   var at: Size = queue.size - 1, path: List<Edge> = [queue[at].edge]
   while queue[at].previous is some(previous) {
+    decreases at
     invariant path[0] == queue[queue.size - 1].edge and path[path.size - 1] == queue[at].edge
     invariant every i in 1..path.size { path[i].to == path[i - 1].from }
 
@@ -155,7 +162,10 @@ pub spec fn is_path(edges: [Edge], start: Int, goal: Int) -> Bool {
 
 // Each step sets out from where an earlier one arrived, or from the start.
 spec fn is_search(queue: [Step], start: Int) -> Bool {
-  every step in queue { leads_to(queue, start, step.previous, step.edge.from) }
+  every at, step in queue {
+    leads_to(queue, start, step.previous, step.edge.from)
+      and if step.previous is some(previous) { previous < at }
+  }
 }
 
 spec fn leads_to(queue: [Step], start: Int, step: Size?, node: Int) -> Bool {

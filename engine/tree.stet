@@ -13,6 +13,7 @@ type Visit = unseen | on_path | done
 pub fn Tree.of(parents: [Size?]) -> Tree fails NestingLoop {
   proved require are_nodes(parents)
 
+  claim never panics
   claim if succeeds { result.parents == parents }
   claim if fails found { is_loop(parents, found.nodes) }
 
@@ -25,6 +26,7 @@ pub fn Tree.of(parents: [Size?]) -> Tree fails NestingLoop {
     // Climbs to a node whose depth is known, and then fills in the depths on the way back.
     var next: Size? = start
     while next is some(node) and visits[node] is not :done {
+      decreases visits.count(visit => visit is :unseen)
       invariant is_walk(parents, depths, visits, path)
       invariant every earlier in 0..start { visits[earlier] is :done }
       invariant if path.last() is some(top) {
@@ -67,7 +69,11 @@ pub fn Tree.holds(self, group: Size, node: Size) -> Bool {
   claim result == @is_within(node, group)
 
   var outer = node
-  while outer != group { outer = @parents[outer] else return false }
+  while outer != group {
+    decreases @depths[outer]
+
+    outer = @parents[outer] else return false
+  }
 
   true
 }
@@ -85,6 +91,7 @@ pub fn Tree.lift(self, first: Size, second: Size) -> (Size, Size)? {
 
   var left = first, right = second
   while @parents[left] != @parents[right] {
+    decreases @depths[left] + @depths[right]
     invariant @is_within(first, left) and @is_within(second, right)
 
     // Neither side climbs past the other, so they can only meet where one of them started.
@@ -143,6 +150,7 @@ spec fn is_walk(parents: [Size?], depths: [Size], visits: [Visit], path: [Size])
   visits.size == parents.size
     and depths.size == parents.size
     and (every node in path { node < parents.size and visits[node] is :on_path })
+    and (every depth in depths { depth <= visits.count(visit => visit is :done) })
     and (every at in 1..path.size { parents[path[at - 1]] == path[at] })
     and (every j in 0..path.size {
       every i in 0..j { path[i] != path[j] }
