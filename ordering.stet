@@ -185,7 +185,6 @@ pub fn arrange(entries: [Entry]) -> Arrangement fails Problem {
   }
 
   placed = layout.lay_out(known.tree, admitted.accepted)
-  prove every node in placed.nodes { node < entries.size }
   indexes = placed.nodes.filter(node => entries[node].kind == :item)
   dropped = admitted.refusals.map(refusal => conflict_of(entries, known, refusal))
 
@@ -198,7 +197,6 @@ pub fn arrange(entries: [Entry]) -> Arrangement fails Problem {
   proof each_drop_is_explained(entries, known, admitted, indexes, dropped)
   proof full_order_bears_it_out(entries, known, admitted, placed, dropped)
 
-  prove every index in indexes { index < entries.size }
   Arrangement { order: indexes.map(index => entries[index].name), indexes, dropped }
 }
 

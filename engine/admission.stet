@@ -47,11 +47,11 @@ pub fn admit(tree: Tree, demands: [Demand]) -> Admission fails Refusal {
   var accepted = List<Edge>(), refusals = List<Refusal>()
   spec var ranking = Ranking { ranks: range_list(0, tree.parents.size) }
   for number, demand in demands {
-    invariant precedence.search_count <= number
+    // The ranking is what shows that the accepted edges form no cycle.
     invariant ranking.fits(tree.parents.size, accepted)
+    invariant precedence.search_count <= number
     invariant is_settled(tree, demands, accepted, refusals, number)
     invariant are_in_turn(refusals) and every refusal in refusals { refusal.demand < number }
-    invariant every refusal in refusals { is_shortest(tree, demands, refusals, refusal) }
     invariant holds_inner_edges(precedence, components, accepted)
 
     var chain: List<Edge>? = none

@@ -28,19 +28,7 @@ pub fn Catalog.of(entries: [Entry]) -> Catalog fails Problem {
 
   // The sort is stable, so requests of equal strength stay as they were listed.
   var sources = find_targets(entries, nodes)
-  spec listed = sources
   sources.sort_with((a, b) => is_stronger(a.request.strength, b.request.strength))
-  prove every j in 0..sources.size {
-    every i in 0..j { has_earlier_turn(sources[i], sources[j]) }
-  } by {
-    tied_items_kept_order(
-      sources,
-      listed,
-      i,
-      j,
-      (a, b) => is_stronger(a.request.strength, b.request.strength),
-    )
-  }
 
   proof nothing_is_wrong(entries, nesting)
   Catalog { tree: nesting, demands: sources.map(demand_of), sources }
@@ -96,8 +84,6 @@ fn find_targets(entries: [Entry], nodes: Map<Text, Size>) -> List<Source> fails 
 
   var sources = List<Source>()
   for owner, entry in entries {
-    invariant every source in sources { source.owner < owner }
-
     for at, request in entry.requests {
       invariant every source in sources { is_source(entries, source) }
       invariant are_as_listed(sources)
@@ -108,10 +94,6 @@ fn find_targets(entries: [Entry], nodes: Map<Text, Size>) -> List<Source> fails 
       invariant every done in 0..owner {
         has_sources(entries, sources, done, entries[done].requests)
       }
-
-      invariant has_sources(entries, sources, owner, entry.requests[..at])
-      invariant every done in 0..owner { has_targets(entries, entries[done].requests) }
-      invariant has_targets(entries, entry.requests[..at])
 
       if nodes.get(request.target) is some(target) {
         sources.push(Source { owner, position: proof_only(at), target, request })

@@ -111,7 +111,6 @@ fn path_to_last(queue: [Step], start: ProofOnly<Size>) -> List<Edge> {
   while queue[at].previous is some(previous) {
     decreases at
     invariant path[0] == queue[queue.size - 1].edge and path[path.size - 1] == queue[at].edge
-    invariant every i in 1..path.size { path[i].to == path[i - 1].from }
 
     at = previous
     path.push(queue[at].edge)

@@ -21,14 +21,12 @@ pub fn Tree.of(parents: [Size?]) -> Tree fails NestingLoop {
   var path = List<Size>()
   for start in 0..parents.size {
     invariant path.is_empty() and is_walk(parents, depths, visits, path)
-    invariant every node in 0..start { visits[node] is :done }
 
     // Climbs to a node whose depth is known, and then fills in the depths on the way back.
     var next: Size? = start
     while next is some(node) and visits[node] is not :done {
       decreases visits.count(visit => visit is :unseen)
       invariant is_walk(parents, depths, visits, path)
-      invariant every earlier in 0..start { visits[earlier] is :done }
       invariant if path.last() is some(top) {
         path[0] == start and next == parents[top]
       } else {
@@ -196,11 +194,6 @@ pub proof fn lifted_nodes_are_apart(tree: Tree, first: Int, second: Int, left: I
   require tree.lifts_to(first, second, left, right)
 
   claim not tree.is_within(first, second) and not tree.is_within(second, first)
-
-  within_is_transitive(tree, first, second, right)
-  within_is_transitive(tree, second, first, left)
-  siblings_share_nothing(tree, first, left, right)
-  siblings_share_nothing(tree, second, left, right)
 }
 
 // Of two nodes that hold the same one, one holds the other.

@@ -20,6 +20,7 @@ pub proof fn refusal_is_unavoidable(
   if refusal.chain is some(chain) {
     // Each edge of the chain goes forward, so the refused edge, which leads back, can't.
     prove every edge in chain { place(order, edge.from) < place(order, edge.to) } by {
+      // Its demand is met, and that puts its siblings in order too.
       edge_goes_forward(tree, demands, edge, order)
     }
 

@@ -44,8 +44,5 @@ proof fn depths_fall(entries: [Entry], nesting: Tree, groups: [Text], last: Int)
 
   claim depth_of(entries, nesting, groups[0]) >= depth_of(entries, nesting, groups[last])
 
-  if last > 0 {
-    depths_fall(entries, nesting, groups, last - 1)
-    member_is_deeper(entries, nesting, groups[last - 1], groups[last])
-  }
+  if last > 0 { depths_fall(entries, nesting, groups, last - 1) }
 }

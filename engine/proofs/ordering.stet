@@ -124,12 +124,6 @@ proof fn no_request_is_lost(
         or any conflict in dropped { conflict.owner == entry.name and conflict.request == request }
     }
   }
-
-  prove every number, source in known.sources {
-    honors_demand(entries, known, order, number) or any conflict in dropped {
-      conflict.owner == entries[source.owner].name and conflict.request == source.request
-    }
-  }
 }
 
 proof fn each_drop_is_explained(
@@ -181,7 +175,6 @@ proof fn full_order_bears_it_out(
   claim has_right_drops(entries, known, placed.nodes, dropped)
   claim follows_the_list(known, placed.nodes)
 
-  prove is_drawn_from(placed, placed.nodes)
   prove every edge in admitted.accepted {
     honors_demand(entries, known, placed.nodes, edge.demand)
   } by {

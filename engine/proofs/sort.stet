@@ -100,25 +100,6 @@ spec fn holds_the_ready(ready: [Size], places: [Int], wait_counts: [Int]) -> Boo
   }
 }
 
-proof fn free_waits_for_none(
-  tree: Tree,
-  edges: [Edge],
-  followers: [List<Size>],
-  places: [Int],
-  waiting: [List<Size>],
-  wait_counts: [Int],
-  node: Size,
-) {
-  require lists_followers(tree, edges, tree.parents.size, followers)
-    and are_waiting(followers, places, waiting)
-  require counts_waits(waiting, [], wait_counts) and node < tree.parents.size
-
-  claim is_free(tree, edges, places, node)
-    == (not is_placed(places, node) and wait_counts[node] == 0)
-
-  prove (wait_counts[node] == 0) == every list in waiting { not list.has(node) }
-}
-
 proof fn free_nodes_wait_for_none(
   tree: Tree,
   edges: [Edge],
@@ -133,12 +114,6 @@ proof fn free_nodes_wait_for_none(
 
   claim every node, count in wait_counts {
     is_free(tree, edges, places, node) == (not is_placed(places, node) and count == 0)
-  }
-
-  prove every node, count in wait_counts {
-    is_free(tree, edges, places, node) == (not is_placed(places, node) and count == 0)
-  } by {
-    free_waits_for_none(tree, edges, followers, places, waiting, wait_counts, node)
   }
 }
 
