@@ -93,6 +93,24 @@ test "an empty group still keeps its neighbors in order" {
   expect arrange(entries).order == ["early", "late"]
 }
 
+test "a chain can pass through an empty group" {
+  (into, onward, back) = (before("g", :firm), before("b", :firm), before("a", :priority(1)))
+  arrangement = arrange([item("b", [back]), group("g", [onward]), item("a", [into])])
+  chain = [link("a", into, "a", "g"), link("g", onward, "g", "b")]
+  expect arrangement.order == ["a", "b"]
+  expect arrangement.dropped == [Conflict { owner: "b", request: back, cause: :chain(chain) }]
+}
+
+test "a request that's made twice is dropped twice, each time with what was accepted by then" {
+  (to_b, to_c, back) = (before("b", :firm), before("c", :firm), before("a", :priority(1)))
+  shortcut = after("a", :priority(1))
+  arrangement = arrange([item("a", [to_b]), item("b", [to_c]), item("c", [back, shortcut, back])])
+  expect arrangement.dropped.map(conflict => conflict.cause) == [
+    :chain([link("a", to_b, "a", "b"), link("b", to_c, "b", "c")]),
+    :chain([link("c", shortcut, "a", "c")]),
+  ]
+}
+
 test "firm requests that contradict each other fail the call" {
   (ab, ba) = (before("b", :firm), before("a", :firm))
   conflict = Conflict { owner: "b", request: ba, cause: :chain([link("a", ab, "a", "b")]) }

@@ -112,6 +112,21 @@ fn branching(size: Size) {
   check(not timed("groups within groups", entries).dropped.is_empty(), "some drops")
 }
 
+// A ring of firm requests fails the call, and so does a ring of groups.
+fn impossible(size: Size) {
+  items = List.filled_by(size, at => item("{at}", [after("{(at + size - 1) % size}", :firm)]))
+  :firm_conflict(conflict) = problem_with(items) else panic("expected a firm conflict")
+  audit.check_firm_conflict(items, conflict) catch flaw { panic("a firm ring: {flaw.what}") }
+
+  groups = List.filled_by(size, at => group("{at}", inside: "{(at + 1) % size}"))
+  check(problem_with(groups) == :group_loop(groups.map(entry => entry.name)), "the whole loop")
+}
+
+fn problem_with(entries: [Entry]) -> ordering.Problem {
+  _ = ordering.arrange(entries) catch problem { return problem }
+  panic("expected a failure")
+}
+
 fn main() {
   ring(100_000)
   reversed_ring(10_000)
@@ -121,4 +136,5 @@ fn main() {
   side_by_side(10_000, 10, none)
   side_by_side(1_000, 20, 10)
   branching(50_000)
+  impossible(100_000)
 }
