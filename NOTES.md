@@ -12,5 +12,10 @@ SPEC.md is silent on these. Each has the answer that the package gives today.
 2. Every firm request is honored, or the call fails and shows firm requests that can't all hold.
 3. A group's members sit together, at every level of nesting.
 4. Every optional request is either honored or reported as dropped.
-5. An optional request is dropped only if it conflicts with the grouping, or with a chain of accepted requests. That chain is reported, and nothing in it is weaker than the dropped request.
+5. An optional request is dropped only if it conflicts with the grouping, or with a chain of requests that were accepted before it. That chain is reported. Each request in it is stronger than the dropped one, or as strong and listed earlier.
 6. The same input always gives the same answer.
+7. Well-formed entries whose firm requests agree get an order. Any failure names something that's really wrong with the entries.
+
+## Other rules
+- A mistake in the entries, such as an unknown name, is reported ahead of any firm conflict.
+- A request that's made twice is considered twice, and if it's dropped, it's reported twice.

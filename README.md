@@ -54,12 +54,28 @@ Requests that agree cost little: 100,000 items with 500,000 requests take about 
 
 ## What's proved
 
-The claims are on `arrange`, in ordering.stet. They hold for every input, and count an empty group as having a place in the order.
+The claims are on `arrange`, in ordering.stet and proved.stet, and hold for every input. Where they speak of an order, an empty group has a place in it too.
 
-- A firm request is never dropped.
-- A request is dropped only for a real conflict. The requests in its chain were made and accepted, none is weaker than it, and no order that keeps groups together honors both them and it.
-- `:firm_conflict` shows firm requests that no such order honors.
+**Whether you get an order**
+- Well-formed entries get one, unless no order that keeps groups together honors all their firm requests. Then `:firm_conflict` shows the first that can't hold.
+- Entries with a repeated name, a missing target that isn't `if_present`, a missing group, an item used as a group or a loop of groups are refused. The mistake that's reported is really there.
+- A call always ends, and this package's own code never panics.
 
-**Checked on every call.** The final sort isn't proved, so its answer is checked, and a wrong one would panic. It's proved that an order which passes has every item exactly once, keeps each group's members together, and honors every request that wasn't dropped.
+**The order**
+- It has every item exactly once, and each group's members sit together.
+- It honors every request that isn't in `dropped`, and a firm request is never dropped.
+- Where there's a choice, the next sibling is the first listed one that's free to go.
 
-**Only tested:** that a call ends without a panic, how ties are broken, the order of `dropped`, that a chain is shortest, the `earlier` and `later` names in its links, when the other five failures happen, and the wording of messages. tests/model.tests compares the package with a model that tries every order, and test/large.stet runs large inputs.
+**The conflicts**
+- `dropped` has just the requests that the order doesn't honor, strongest first, and as listed where they're equally strong.
+- The cause is `:grouping` exactly when the owner and the target are the same entry, or one is inside the other.
+- Otherwise no order that keeps groups together honors both the request and its chain. Each link was accepted before the request, so it's stronger, or as strong and listed earlier. The links run end to end, `earlier` and `later` name the right siblings, and no such chain is shorter.
+
+**Where the proofs stop**
+- To save time, `arrange` asks Stet's `graph` package which requests could form a cycle. That answer is checked on every call, and a wrong one would only make the call slower. But that package isn't proved not to panic, and it can't hold more than 2^30 entries.
+- The proofs rely on the claims of Stet's own sort, heap and map. They don't cover time, or running out of memory.
+- They don't say which mistake is reported if there are several, or which of two equally short chains. `arrange` uses no port, such as a clock or random numbers, so that depends only on the entries.
+
+**Only tested:** the wording of messages, and that `item`, `group`, `before`, `after` and `if_present` build what they say. The times above were measured by hand.
+
+The tests also check what's proved, without using the claims. tests/model.tests compares small inputs, some of them malformed, with a model that tries every order. tests/audit.stet checks all of a larger answer: the order, each drop and each chain. It's run on random inputs of up to 80 entries, and by test/large.stet on inputs of up to 110,000.

@@ -97,7 +97,7 @@ pub fn Request.if_present(self) -> Request { Request { ..self, needs_target: fal
 
 // Puts the items in one order. Firm requests are admitted first, and then optional ones from the
 // strongest to the weakest. Ties of any kind go to whatever is listed first.
-pub fn arrange(entries: [Entry]) -> Arrangement fails Problem {
+pub fn arrange(entries: [Entry]) -> Arrangement fails Problem uses nothing {
   claim terminates
 
   // The groups as the entries describe them, and the requests in the order of their turns.
@@ -150,8 +150,8 @@ pub fn arrange(entries: [Entry]) -> Arrangement fails Problem {
   }
 
   // The items alone can't show where an empty group is. So the same holds of one full order, which
-  // has these items in it. Just the requests that it doesn't honor are reported, each with a chain
-  // of honored ones that had earlier turns.
+  // has these items in it. Just the requests that it doesn't honor are reported, each with a
+  // shortest chain of honored ones that had earlier turns. Any choice that's left follows the list.
   claim if succeeds {
     any full: List<Size> {
       is_full_order(nesting, full)

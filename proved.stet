@@ -1,4 +1,4 @@
-// What's claimed of `arrange` apart from ordering.stet.
+// One more claim on `arrange`. The others are in ordering.stet.
 
 import graph
 import ./ordering { Arrangement, Entry, Problem }
