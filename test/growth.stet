@@ -5,6 +5,8 @@ import random
 import tasks
 import ../tests/audit
 
+const request_count = 200_000
+
 // This is over ten times what any of these inputs should take.
 const cpu_limit = 10s
 
@@ -35,4 +37,52 @@ fn one_stray(size: Size) -> List<Entry> {
   entries
 }
 
-fn main() { check_is_quick("one stray request", one_stray(40_000)) }
+// Whether the items that belong first make the strongest requests, or the weakest.
+type Turns = forward | backward | shuffled
+
+// The items belong in the order of their names. Each asks to be before the next, and before others
+// that are up to `span` further on. The last asks to be before the first. If `is_firm`, that's
+// dropped ahead of all the other optional requests' turns, and otherwise after them.
+fn drawn(size: Size, span: Size, turns: Turns, is_firm: Bool) -> List<Entry> {
+  var rng = random.new(2)
+  var entries = List.filled_by(size - 1, at => {
+    item("{at}", List.filled_by(request_count / size, number => {
+      priority = match turns {
+        :forward => size - at
+        :backward => at
+        :shuffled => rng.below(size)
+      }
+
+      if number == 0 {
+        return before("{at + 1}", if is_firm { :firm } else { :priority(priority) })
+      }
+
+      before("{at + 1 + rng.below(min(span, size - 1 - at))}", :priority(priority))
+    }))
+  })
+
+  entries.push(item("{size - 1}", [before("0", :priority(if is_firm { size + 1 } else { -1 }))]))
+  if turns is :backward { entries.reverse() }
+  entries
+}
+
+// From one long chain, through narrow and wide webs, to three items that repeat themselves.
+const sizes_and_spans: List<(Size, Size)> = [
+  (request_count, 1),
+  (40_000, 3),
+  (40_000, 40_000),
+  (600, 600),
+  (3, 1),
+]
+
+fn main() {
+  check_is_quick("one stray request", one_stray(request_count / 5))
+  for (size, span) in sizes_and_spans {
+    for turns in Turns.all {
+      for is_firm in [false, true] {
+        shape = "{size} items, span {span}, {turns.name}, firm {is_firm}"
+        check_is_quick(shape, drawn(size, span, turns, is_firm))
+      }
+    }
+  }
+}
