@@ -50,7 +50,7 @@ A `Conflict` has the request, its `owner` and a `cause`:
 2. Firm requests are admitted first, and then optional ones from the strongest to the weakest. Of two that are equally strong, the one that's listed first goes first.
 3. Where that leaves a choice, the next sibling is the first one in your list that's free to go. A group counts from where it's listed itself, and keeps a place even if it's empty.
 
-Requests that agree cost little: 100,000 items with 500,000 requests take about 0.4 s. Lifting a request takes a step for each level of nesting. Among entries whose requests form cycles, time can grow with the square of their number, as can the total length of the chains. 5,000 items with 25,000 random requests take about 0.7 s.
+Requests that agree cost little: 100,000 items with 500,000 requests take about 0.4 s. Lifting a request takes a step for each level of nesting. Each dropped request needs a search, so with many drops, time can grow with the square of the input, as can the total length of the chains.
 
 ## What's proved
 

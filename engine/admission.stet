@@ -56,13 +56,12 @@ pub fn admit(tree: Tree, demands: [Demand]) -> Admission fails Refusal {
 
     var chain: List<Edge>? = none
     if lifted[number] is some((from, to)) {
+      edge = Edge { from, to, demand: number }
+
       // An edge between two components is on no cycle, so it needs no search and is in no chain.
-      may_conflict = components[from] == components[to]
-      if may_conflict { chain = precedence.find_chain(to, from) }
+      if components[from] == components[to] { chain = precedence.add_or_find_chain(edge) }
       if chain is none {
-        edge = Edge { from, to, demand: number }
         spec ranking = ranking_with(ranking, precedence, components, accepted, edge)
-        if may_conflict { precedence.add(edge) }
         accepted.push(edge)
         continue
       }

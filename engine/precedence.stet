@@ -1,58 +1,153 @@
 // Accepted requests as edges between siblings, and the search for a chain of them.
+//
+// Each node has a level, and no edge leads down. So an edge that leads up can't close a cycle, and
+// any other needs only a search of the nodes that are low enough to lead back. If that finds no
+// chain, those nodes are raised. With m edges, levels stay near the square root of m, which limits
+// how often a node is searched in vain. This is Bender, Fineman, Gilbert and Tarjan's method, from
+// "A New Approach to Incremental Cycle Detection and Related Problems".
 
 part proofs/precedence
+
+// A look back may follow one edge for every so many levels. This only affects the speed.
+const levels_per_edge = 16
 
 // Says that `from` comes before `to`, because of the demand with this number.
 pub data Edge { from: Size, to: Size, demand: Size }
 
 pub type Precedence {
   pub readonly outgoing: List<List<Edge>>,
+  incoming: List<List<Size>>,
+  levels: List<Size>,
 
-  // The last search that reached each node, so that a search needn't clear what the last one left.
-  pub readonly last_search: List<Size>,
+  // The last search that reached each node, and the last that saw it by looking back from its goal.
+  // So a search needn't clear what the last one left.
+  last_search: List<Size>,
+  last_look: List<Size>,
   pub readonly search_count: Size = 0,
 }
+  claim @incoming.size == @outgoing.size and @levels.size == @outgoing.size
+  claim @last_search.size == @outgoing.size and @last_look.size == @outgoing.size
   claim every node, edges in @outgoing {
-    every edge in edges { edge.from == node and edge.to < @outgoing.size }
+    every edge in edges {
+      edge.from == node
+        and edge.to < @outgoing.size
+        and @incoming[edge.to].has(node)
+        and @levels[node] <= @levels[edge.to]
+    }
   }
-  claim @last_search.size == @outgoing.size
+  claim every nodes in @incoming {
+    every node in nodes { node < @outgoing.size }
+  }
+  claim every level in @levels { level <= @search_count }
   claim every search in @last_search { search <= @search_count }
+  claim every search in @last_look { search <= @search_count }
 
 // A step of a search. `previous` is where the step before it is in the search's queue.
 data Step { edge: Edge, previous: Size? }
+
+// A search ends with a chain to its goal, or else with all the nodes that it reached.
+type Outcome = found(List<Edge>) | cut_off(List<Size>)
 
 pub fn Precedence.new(node_count: Size) -> Precedence {
   claim result.outgoing.size == node_count and result.search_count == 0
   claim every edge: Edge { not result.has(edge) }
 
-  Precedence { outgoing: List.filled(node_count, []), last_search: List.filled(node_count, 0) }
+  Precedence {
+    outgoing: List.filled(node_count, []),
+    incoming: List.filled(node_count, []),
+    levels: List.filled(node_count, 0),
+    last_search: List.filled(node_count, 0),
+    last_look: List.filled(node_count, 0),
+  }
 }
 
-pub fn Precedence.add(edit self, edge: Edge) {
-  proved require edge.from < @outgoing.size and edge.to < @outgoing.size
+// Adds the edge, unless a path leads back from its end to its start. Then it returns such a path,
+// with the fewest edges.
+pub fn Precedence.add_or_find_chain(edit self, edge: Edge) -> List<Edge>? {
+  proved require edge.from < @outgoing.size and edge.to < @outgoing.size and edge.from != edge.to
+  proved require @search_count < Size.largest()
 
-  claim @outgoing.size == old @outgoing.size and @search_count == old @search_count
-  claim every other: Edge { @has(other) == (other == edge or (old self).has(other)) }
+  claim never panics
+  claim @outgoing.size == old @outgoing.size and @search_count == old @search_count + 1
+  claim every other: Edge {
+    @has(other) == ((old self).has(other) or (result is none and other == edge))
+  }
 
-  @outgoing[edge.from].push(edge)
+  claim if result is some(chain) { @has_shortest_path(chain, edge.to, edge.from) }
+  claim if result is none { @has_cut_off(edge) }
+
+  ceiling = @look_back(edge.to, edge.from)
+  if @is_open(edge.to, ceiling) {
+    match take @search(edge.to, edge.from, ceiling) {
+      :found(chain) => return chain
+      :cut_off(nodes) => @raise(nodes, ceiling)
+    }
+  }
+
+  @add(edge)
+  none
 }
 
-// Returns a path with the fewest edges from `start` to `goal`, if there's any.
-pub fn Precedence.find_chain(edit self, start: Size, goal: Size) -> List<Edge>? {
-  proved require start < @outgoing.size and goal < @outgoing.size and start != goal
+// Begins a search, by narrowing down which nodes could be on the way to its goal. If it can soon
+// mark all those on the goal's own level, it returns that level, and otherwise the one above.
+fn Precedence.look_back(edit self, start: Size, goal: Size) -> Size {
+  proved require start < @outgoing.size and goal < @outgoing.size
   proved require @search_count < Size.largest()
 
   claim never panics
   claim @outgoing == old @outgoing and @search_count == old @search_count + 1
-  claim if result is some(chain) {
-    @has_path(chain, start, goal) and every other: List<Edge> {
-      if @has_path(other, start, goal) { chain.size <= other.size }
-    }
-  }
-
-  claim if result is none { @has_cut_off(start, goal) }
+  claim every search in @last_search { search < @search_count }
+  claim @levels[goal] <= result <= @levels[goal] + 1 and result <= @search_count
+  claim @is_open(goal, result) and @is_fenced(result)
 
   @search_count += 1
+  level = @levels[goal]
+  if @levels[start] > level { return level + 1 }
+
+  @last_look[goal] = @search_count
+  var seen: List<Size> = [goal], next: Size = 0, edges_left = level / levels_per_edge
+  while next < seen.size {
+    decreases edges_left + seen.size - next
+    invariant @has_looked_behind(seen, next, level)
+
+    node = seen[next]
+    for at, earlier in @incoming[node] {
+      invariant @has_looked_behind(seen, next, level)
+      invariant @has_marked(@incoming[node][..at], level)
+
+      if edges_left == 0 { return level + 1 }
+      edges_left -= 1
+      if @levels[earlier] == level and @last_look[earlier] != @search_count {
+        @last_look[earlier] = @search_count
+        seen.push(earlier)
+      }
+    }
+
+    next += 1
+  }
+
+  level
+}
+
+// Whether the latest look back leaves it open that this node leads to the goal.
+fn Precedence.is_open(self, node: Size, ceiling: Size) -> Bool {
+  @levels[node] < ceiling or @last_look[node] == @search_count
+}
+
+// Goes through the open nodes breadth first.
+fn Precedence.search(edit self, start: Size, goal: Size, ceiling: Size) -> Outcome {
+  proved require start < @outgoing.size and goal < @outgoing.size and start != goal
+  proved require every search in @last_search { search < @search_count }
+  proved require @is_open(start, ceiling) and @is_fenced(ceiling)
+
+  claim never panics
+  claim @outgoing == old @outgoing and @search_count == old @search_count
+  claim @levels == old @levels and @last_look == old @last_look
+  claim if result is :found(chain) { @has_shortest_path(chain, start, goal) }
+  claim if result is :cut_off(nodes) {
+    @was_reached(start) and not @was_reached(goal) and @has_run_out(nodes, ceiling)
+  }
+
   @last_search[start] = @search_count
   var queue = List<Step>(), node = start, previous: Size? = none, next: Size = 0
 
@@ -65,20 +160,23 @@ pub fn Precedence.find_chain(edit self, start: Size, goal: Size) -> List<Edge>? 
 
     for at, edge in @outgoing[node] {
       invariant queue.size + @last_search.count(search => search != @search_count) < @outgoing.size
-      invariant is_search(queue, start) and every step in queue { @has(step.edge) }
+      invariant is_search(queue, start)
+        and every step in queue { @has(step.edge) and @is_open(step.edge.to, ceiling) }
       invariant leads_to(queue, start, previous, node)
       invariant @was_reached(node) and not @was_reached(goal) and turns[node] == next
       invariant @has_reached_just(queue, start, turns)
       invariant counts_steps(queue, start, distances)
-      invariant @is_breadth_first(turns, distances, node)
-      invariant every done in 0..at { @was_reached(@outgoing[node][done].to) }
+      invariant @is_breadth_first(ceiling, turns, distances, node)
+      invariant every done in 0..at {
+        if @is_open(@outgoing[node][done].to, ceiling) { @was_reached(@outgoing[node][done].to) }
+      }
 
-      if @last_search[edge.to] == @search_count { continue }
+      if @last_search[edge.to] == @search_count or not @is_open(edge.to, ceiling) { continue }
       prove every other: List<Edge> {
         if @has_path(other, start, edge.to) { other.size > distances[node] }
       } by {
         if other.size <= distances[node] {
-          near_nodes_are_reached(self, turns, distances, node, other, other.size - 1)
+          near_nodes_are_reached(self, ceiling, turns, distances, node, other, other.size - 1)
         }
       }
 
@@ -89,14 +187,41 @@ pub fn Precedence.find_chain(edit self, start: Size, goal: Size) -> List<Edge>? 
       if edge.to == goal {
         chain = path_to_last(queue, proof_only(start))
         proof distance_is_length(distances, chain, chain.size - 1)
-        return chain
+        return :found(chain)
       }
     }
 
-    if next == queue.size { return none }
+    if next == queue.size { return :cut_off([start] + queue.map(step => step.edge.to)) }
     (node, previous) = (queue[next].edge.to, next)
     next += 1
   }
+}
+
+fn Precedence.raise(edit self, nodes: [Size], ceiling: Size) {
+  proved require @is_fenced(ceiling) and @has_run_out(nodes, ceiling) and ceiling <= @search_count
+
+  claim every node, level in @levels {
+    level == if @was_reached(node) { ceiling } else { (old @levels)[node] }
+  }
+
+  for at, node in nodes {
+    invariant every each, level in @levels {
+      level == if nodes[..at].has(each) { ceiling } else { (old @levels)[each] }
+    }
+
+    @levels[node] = ceiling
+  }
+}
+
+fn Precedence.add(edit self, edge: Edge) {
+  proved require edge.from < @outgoing.size and edge.to < @outgoing.size
+  proved require @levels[edge.from] <= @levels[edge.to]
+
+  claim @outgoing.size == old @outgoing.size
+  claim every other: Edge { @has(other) == (other == edge or (old self).has(other)) }
+
+  @outgoing[edge.from].push(edge)
+  @incoming[edge.to].push(edge.from)
 }
 
 fn path_to_last(queue: [Step], start: ProofOnly<Size>) -> List<Edge> {
@@ -127,16 +252,30 @@ pub spec fn Precedence.has_path(self, edges: [Edge], start: Int, goal: Int) -> B
   is_path(edges, start, goal) and every edge in edges { @has(edge) }
 }
 
-// Whether the latest search got to this node.
-pub spec fn Precedence.was_reached(self, node: Int) -> Bool {
-  0 <= node < @last_search.size and @last_search[node] == @search_count
+pub spec fn Precedence.has_shortest_path(self, edges: [Edge], start: Int, goal: Int) -> Bool {
+  @has_path(edges, start, goal) and every other: List<Edge> {
+    if @has_path(other, start, goal) { edges.size <= other.size }
+  }
 }
 
-// The latest search has reached all that `start` leads to, and not the goal.
-pub spec fn Precedence.has_cut_off(self, start: Int, goal: Int) -> Bool {
-  @was_reached(start) and not @was_reached(goal) and every edge: Edge {
-    if @has(edge) and @was_reached(edge.from) { @was_reached(edge.to) }
+// The edge that was just added leads into a set of nodes that no edge leaves.
+pub spec fn Precedence.has_cut_off(self, added: Edge) -> Bool {
+  @is_beyond(added, added.to) and not @is_beyond(added, added.from) and every edge: Edge {
+    if @has(edge) and @is_beyond(added, edge.from) { @is_beyond(added, edge.to) }
   }
+}
+
+// Whether the latest search showed that this node doesn't lead to the edge's start.
+pub spec fn Precedence.is_beyond(self, added: Edge, node: Int) -> Bool {
+  if not (0 <= node < @levels.size and added.from < @levels.size and added.to < @levels.size) {
+    return false
+  }
+
+  level = @levels[added.from]
+  @levels[node] > level
+    or (@levels[node] == level
+      and @levels[added.to] == level
+      and (@was_reached(node) or @last_look[node] != @search_count))
 }
 
 // Edges form no cycle just if the nodes can be ranked so that every edge leads upward.

@@ -1,11 +1,18 @@
+import random
+
 fn with_edges(node_count: Size, pairs: [(Size, Size)]) -> Precedence {
   var precedence = Precedence.new(node_count)
-  for demand, (from, to) in pairs { precedence.add(Edge { from, to, demand }) }
+  for demand, (from, to) in pairs {
+    expect precedence.add_or_find_chain(Edge { from, to, demand }) is none
+  }
+
   precedence
 }
 
+// The chain that refuses an edge from `goal` to `start`. If there's none, that edge is added.
 fn demands_between(edit precedence: Precedence, start: Size, goal: Size) -> List<Size>? {
-  (try precedence.find_chain(start, goal)).map(edge => edge.demand)
+  chain = try precedence.add_or_find_chain(Edge { from: goal, to: start, demand: 99 })
+  chain.map(edge => edge.demand)
 }
 
 test "the shortest chain is found, though a longer one was added first" {
@@ -15,7 +22,39 @@ test "the shortest chain is found, though a longer one was added first" {
 
 test "a search follows edges forward only, and doesn't disturb the next one" {
   var precedence = with_edges(4, [(0, 1), (1, 2)])
-  expect demands_between(edit precedence, 2, 0) is none
   expect demands_between(edit precedence, 0, 3) is none
   expect demands_between(edit precedence, 0, 2) == [0, 1]
+  expect demands_between(edit precedence, 2, 0) is none
+  expect demands_between(edit precedence, 0, 2) == [99]
+}
+
+// The fewest edges that lead from `start` to `goal`.
+fn distance(edges: [Edge], start: Size, goal: Size) -> Int? {
+  var frontier = Set<Size>.of([start]), count = 0
+  while not frontier.has(goal) {
+    if frontier.is_empty() { return none }
+    frontier = Set.of(edges.filter(edge => frontier.has(edge.from)).map(edge => edge.to))
+    count += 1
+  }
+
+  count
+}
+
+// Only a large input climbs high enough to look back far, so these start on a higher level.
+test "on any level, an edge is refused just if a path leads back" (seed: u64, reach: u8) {
+  var rng = random.new(seed), added = List<Edge>()
+  (size, level) = (2 + rng.below(20), Size(reach % 12) * levels_per_edge)
+  var precedence = Precedence {
+    ..Precedence.new(size),
+    levels: List.filled(size, level),
+    search_count: level,
+  }
+
+  for demand in 0..4 * size {
+    from = rng.below(size)
+    edge = Edge { from, to: (from + 1 + rng.below(size - 1)) % size, demand }
+    chain = precedence.add_or_find_chain(edge)
+    expect chain.map(edges => Int(edges.size)) == distance(added, edge.to, edge.from)
+    if chain is none { added.push(edge) }
+  }
 }

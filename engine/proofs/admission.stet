@@ -217,7 +217,7 @@ proof fn path_never_climbs(components: [u32], path: [Edge], low: Int, high: Int)
 }
 
 // Makes room for a new edge, by raising a set of nodes that has its end and not its start, and that
-// no accepted edge leaves. Those are the lower components, and whatever the search reached.
+// no accepted edge leaves. Those are the lower components, and whatever the search cut off.
 spec fn ranking_with(
   ranking: Ranking,
   precedence: Precedence,
@@ -226,10 +226,10 @@ spec fn ranking_with(
   edge: Edge,
 ) -> Ranking {
   require ranking.fits(components.size, accepted)
-    and holds_inner_edges(precedence, components, accepted)
+    and holds_inner_edges(precedence, components, accepted + [edge])
   require edge.from < components.size and edge.to < components.size
   require components[edge.from] > components[edge.to]
-    or (components[edge.from] == components[edge.to] and precedence.has_cut_off(edge.to, edge.from))
+    or (components[edge.from] == components[edge.to] and precedence.has_cut_off(edge))
 
   claim result.fits(components.size, accepted + [edge])
 
@@ -238,7 +238,7 @@ spec fn ranking_with(
   Ranking {
     ranks: range_list(0, components.size).map(node => {
       is_raised = components[node] < own
-        or (was_searched and components[node] == own and precedence.was_reached(node))
+        or (was_searched and components[node] == own and precedence.is_beyond(edge, node))
       ranking.ranks[node] + if is_raised { ranking.ranks[edge.from] + 1 } else { 0 }
     }),
   }

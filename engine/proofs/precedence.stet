@@ -1,5 +1,50 @@
 part of precedence
 
+// The marked nodes are those that have been seen, and the first `count` have been looked behind.
+spec fn Precedence.has_looked_behind(self, seen: [Size], count: Int, level: Int) -> Bool {
+  (every at, node in seen {
+    node < @outgoing.size and if at < count { @has_marked(@incoming[node], level) }
+  })
+    and every node, search in @last_look {
+      if search == @search_count { @levels[node] == level and seen.has(node) }
+    }
+}
+
+spec fn Precedence.has_marked(self, nodes: [Size], level: Int) -> Bool {
+  every node in nodes {
+    if node < @outgoing.size and @levels[node] == level { @last_look[node] == @search_count }
+  }
+}
+
+// No open node is above the ceiling, and only an open node leads to one.
+spec fn Precedence.is_fenced(self, ceiling: Size) -> Bool {
+  (every node, level in @levels {
+    if @is_open(node, ceiling) { level <= ceiling }
+  })
+    and every node, edges in @outgoing {
+      every edge in edges {
+        if @is_open(edge.to, ceiling) { @is_open(node, ceiling) }
+      }
+    }
+}
+
+// Whether the latest search got to this node.
+spec fn Precedence.was_reached(self, node: Int) -> Bool {
+  0 <= node < @last_search.size and @last_search[node] == @search_count
+}
+
+// The latest search reached just these nodes, which are open and lead to no other that is.
+spec fn Precedence.has_run_out(self, nodes: [Size], ceiling: Size) -> Bool {
+  (every node in nodes { @was_reached(node) and @is_open(node, ceiling) })
+    and every node, edges in @outgoing {
+      if @was_reached(node) {
+        nodes.has(node) and every edge in edges {
+          if @is_open(edge.to, ceiling) { @was_reached(edge.to) }
+        }
+      }
+    }
+}
+
 // The nodes that have been reached are the start, whose turn is 0, and the ends of the steps.
 spec fn Precedence.has_reached_just(self, queue: [Step], start: Int, turns: [Int]) -> Bool {
   turns.size == @outgoing.size
@@ -27,9 +72,15 @@ spec fn adds_one(distances: [Int], edge: Edge) -> Bool {
     and distances[edge.to] == distances[edge.from] + 1
 }
 
-// Nearer nodes are reached first, and every edge has been followed from those that are ahead of the
-// current one.
-spec fn Precedence.is_breadth_first(self, turns: [Int], distances: [Int], current: Int) -> Bool {
+// Nearer nodes are reached first, and every edge to an open node has been followed from those that
+// are ahead of the current one.
+spec fn Precedence.is_breadth_first(
+  self,
+  ceiling: Size,
+  turns: [Int],
+  distances: [Int],
+  current: Int,
+) -> Bool {
   turns.size == @outgoing.size
     and distances.size == @outgoing.size
     and @was_reached(current)
@@ -46,31 +97,36 @@ spec fn Precedence.is_breadth_first(self, turns: [Int], distances: [Int], curren
     and every node, edges in @outgoing {
       if @was_reached(node) and turns[node] < turns[current] {
         every edge in edges {
-          @was_reached(edge.to) and distances[edge.to] <= distances[node] + 1
+          if @is_open(edge.to, ceiling) {
+            @was_reached(edge.to) and distances[edge.to] <= distances[node] + 1
+          }
         }
       }
     }
 }
 
-// A path from the start that's no longer than the way to the current node stays among the reached.
+// A path from the start to an open node stays among the reached, if it's no longer than the way to
+// the current node.
 proof fn near_nodes_are_reached(
   precedence: Precedence,
+  ceiling: Size,
   turns: [Int],
   distances: [Int],
   current: Int,
   path: [Edge],
   last: Int,
 ) {
-  require precedence.is_breadth_first(turns, distances, current)
+  require precedence.is_breadth_first(ceiling, turns, distances, current)
   require 0 <= last < path.size and last < distances[current]
   require precedence.has_path(path, path[0].from, path[path.size - 1].to)
+  require precedence.is_fenced(ceiling) and precedence.is_open(path[last].to, ceiling)
   require precedence.was_reached(path[0].from) and distances[path[0].from] == 0
   decreases last
 
   claim precedence.was_reached(path[last].to) and distances[path[last].to] <= last + 1
 
   if last > 0 {
-    near_nodes_are_reached(precedence, turns, distances, current, path, last - 1)
+    near_nodes_are_reached(precedence, ceiling, turns, distances, current, path, last - 1)
   }
 }
 
