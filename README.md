@@ -50,16 +50,16 @@ A `Conflict` has the request, its `owner` and a `cause`:
 2. Firm requests are admitted first, and then optional ones from the strongest to the weakest. Of two that are equally strong, the one that's listed first goes first.
 3. Where that leaves a choice, the next sibling is the first one in your list that's free to go. A group counts from where it's listed itself, and keeps a place even if it's empty.
 
-Requests that agree cost little: 100,000 items with 500,000 requests take about 0.4 s. Lifting a request takes a step for each level of nesting. Each dropped request needs a search, so with many drops, time can grow with the square of the input, as can the total length of the chains.
+Requests that agree cost little: 100,000 items with 500,000 requests take about 1 s. Lifting a request takes a step for each level of nesting. Each dropped request needs a search, so with many drops, time can grow with the square of the input, as can the total length of the chains.
 
 ## What's proved
 
-The claims are on `arrange`, in ordering.stet and proved.stet, and hold for every input. Where they speak of an order, an empty group has a place in it too.
+The claims are on `arrange`, in ordering.stet, and hold for every input. Where they speak of an order, an empty group has a place in it too.
 
 **Whether you get an order**
 - Well-formed entries get one, unless no order that keeps groups together honors all their firm requests. Then `:firm_conflict` shows the first that can't hold.
 - Entries with a repeated name, a missing target that isn't `if_present`, a missing group, an item used as a group or a loop of groups are refused. The mistake that's reported is really there.
-- A call always ends, and this package's own code never panics.
+- A call always ends, and never panics.
 
 **The order**
 - It has every item exactly once, and each group's members sit together.
@@ -72,7 +72,6 @@ The claims are on `arrange`, in ordering.stet and proved.stet, and hold for ever
 - Otherwise no order that keeps groups together honors both the request and its chain. Each link was accepted before the request, so it's stronger, or as strong and listed earlier. The links run end to end, `earlier` and `later` name the right siblings, and no such chain is shorter.
 
 **Where the proofs stop**
-- To save time, `arrange` asks Stet's `graph` package which requests could form a cycle. That answer is checked on every call, and a wrong one would only make the call slower. But that package isn't proved not to panic, and it can't hold more than 2^30 entries.
 - The proofs rely on the claims of Stet's own sort, heap and map. They don't cover time, or running out of memory.
 - They don't say which mistake is reported if there are several, or which of two equally short chains. `arrange` uses no port, such as a clock or random numbers, so that depends only on the entries.
 

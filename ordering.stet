@@ -99,6 +99,7 @@ pub fn Request.if_present(self) -> Request { Request { ..self, needs_target: fal
 // strongest to the weakest. Ties of any kind go to whatever is listed first.
 pub fn arrange(entries: [Entry]) -> Arrangement fails Problem uses nothing {
   claim terminates
+  claim never panics
 
   // The groups as the entries describe them, and the requests in the order of their turns.
   spec listed = Catalog.of(entries)

@@ -2,7 +2,6 @@
 
 part proofs/admission
 
-import graph
 import ./precedence { Edge, Precedence, Ranking, has_no_cycle, is_path }
 import ./rules { keeps_groups_together, lists_every_node, one_pair_orders_siblings, puts_before }
 import ./tree { Tree, lifted_nodes_are_apart, lifting_is_unique }
@@ -23,6 +22,7 @@ pub fn admit(tree: Tree, demands: [Demand]) -> Admission fails Refusal {
     demand.first < tree.parents.size and demand.second < tree.parents.size
   }
 
+  claim never panics
   claim if succeeds {
     is_settled(tree, demands, result.accepted, result.refusals, demands.size)
   }
@@ -41,8 +41,6 @@ pub fn admit(tree: Tree, demands: [Demand]) -> Admission fails Refusal {
     is_shortest(tree, demands, [], refusal) and is_first(tree, demands, refusal)
   }
 
-  lifted = demands.map(demand => tree.lift(demand.first, demand.second))
-  components = components_of(tree.node_count(), lifted)
   var precedence = Precedence.new(tree.node_count())
   var accepted = List<Edge>(), refusals = List<Refusal>()
   spec var ranking = Ranking { ranks: range_list(0, tree.parents.size) }
@@ -52,23 +50,21 @@ pub fn admit(tree: Tree, demands: [Demand]) -> Admission fails Refusal {
     invariant precedence.search_count <= number
     invariant is_settled(tree, demands, accepted, refusals, number)
     invariant are_in_turn(refusals) and every refusal in refusals { refusal.demand < number }
-    invariant holds_inner_edges(precedence, components, accepted)
+    invariant precedence.outgoing.size == tree.parents.size and holds_just(precedence, accepted)
 
     var chain: List<Edge>? = none
-    if lifted[number] is some((from, to)) {
+    if tree.lift(demand.first, demand.second) is some((from, to)) {
       edge = Edge { from, to, demand: number }
-
-      // An edge between two components is on no cycle, so it needs no search and is in no chain.
-      if components[from] == components[to] { chain = precedence.add_or_find_chain(edge) }
+      chain = precedence.add_or_find_chain(edge)
       if chain is none {
-        spec ranking = ranking_with(ranking, precedence, components, accepted, edge)
+        spec ranking = ranking_with(ranking, precedence, accepted, edge)
         accepted.push(edge)
         continue
       }
     }
 
     refusal = Refusal { demand: number, chain }
-    proof chain_is_shortest(tree, demands, accepted, refusals, components, precedence, refusal)
+    proof chain_is_shortest(tree, demands, accepted, refusals, precedence, refusal)
     if demand.is_firm {
       proof first_refusal_is_first(tree, demands, accepted, refusals, ranking, refusal)
       fail refusal
@@ -78,48 +74,6 @@ pub fn admit(tree: Tree, demands: [Demand]) -> Admission fails Refusal {
   }
 
   Admission { accepted, refusals }
-}
-
-// Labels each node with the strongly connected component that it would be in if every demand were
-// accepted.
-fn components_of(node_count: Size, lifted: [(Size, Size)?]) -> List<u32> {
-  proved require are_pairs_below(lifted, node_count)
-
-  claim result.size == node_count and never_climbs(result, lifted)
-
-  var successors = List<List<Int>>.filled(node_count, [])
-  for pair in lifted {
-    if pair is some((from, to)) { successors[from].push(to) }
-  }
-
-  checked_labels(graph.Graph.of_lists(successors).strongly_connected_components().labels, lifted)
-}
-
-// The graph package doesn't prove its labels. They only save time, so if they could hide a cycle,
-// every node gets the same one.
-fn checked_labels(take labels: List<u32>, lifted: [(Size, Size)?]) -> List<u32> {
-  proved require are_pairs_below(lifted, labels.size)
-
-  claim result.size == (old labels).size and never_climbs(result, lifted)
-
-  if lifted.any(pair => pair is some((from, to)) and labels[from] < labels[to]) {
-    return List.filled(labels.size, 0)
-  }
-
-  labels
-}
-
-spec fn are_pairs_below(lifted: [(Size, Size)?], limit: Int) -> Bool {
-  every pair in lifted {
-    if pair is some((from, to)) { from < limit and to < limit }
-  }
-}
-
-// No pair leads to a higher label, so the nodes of a cycle all have the same one.
-spec fn never_climbs(labels: [u32], lifted: [(Size, Size)?]) -> Bool {
-  are_pairs_below(lifted, labels.size) and every pair in lifted {
-    if pair is some((from, to)) { labels[from] >= labels[to] }
-  }
 }
 
 pub spec fn has_firm_first(demands: [Demand]) -> Bool {

@@ -29,12 +29,3 @@ test "a firm demand that can't be met fails the call" {
   expect admit(sample(), [firm(3, 4), firm(4, 3)]) fails Refusal { demand: 1, chain: some(_) }
   expect admit(sample(), [firm(3, 3)]) fails Refusal { demand: 0, chain: none }
 }
-
-test "the graph package's components are used, so an edge that's on no cycle needs no search" {
-  labels = components_of(3, [(0, 1), (1, 0), none, (1, 2)])
-  expect labels[0] == labels[1] and labels[1] > labels[2]
-}
-
-test "labels that would hide a cycle are thrown away" {
-  expect checked_labels([1, 0], [(0, 1), (1, 0)]) == [0, 0]
-}

@@ -92,20 +92,10 @@ pub proof fn chain_rules_out_nesting(tree: Tree, demands: [Demand], refusal: Ref
   }
 }
 
-// No accepted edge leads to a higher component, and the search has just those that stay in one.
-spec fn holds_inner_edges(precedence: Precedence, components: [u32], accepted: [Edge]) -> Bool {
-  precedence.outgoing.size == components.size
-    and (every edge in accepted {
-      edge.from < components.size
-        and edge.to < components.size
-        and components[edge.from] >= components[edge.to]
-        and if components[edge.from] == components[edge.to] { precedence.has(edge) }
-    })
-    and every edge: Edge {
-      if precedence.has(edge) {
-        accepted.has(edge) and components[edge.from] == components[edge.to]
-      }
-    }
+spec fn holds_just(precedence: Precedence, accepted: [Edge]) -> Bool {
+  (every edge in accepted { precedence.has(edge) }) and every edge: Edge {
+    if precedence.has(edge) { accepted.has(edge) }
+  }
 }
 
 proof fn chain_is_shortest(
@@ -113,22 +103,14 @@ proof fn chain_is_shortest(
   demands: [Demand],
   accepted: [Edge],
   refusals: [Refusal],
-  components: [u32],
   precedence: Precedence,
   refusal: Refusal,
 ) {
   require is_settled(tree, demands, accepted, refusals, refusal.demand)
     and is_justified(tree, demands, refusal)
-  require holds_inner_edges(precedence, components, accepted)
+  require holds_just(precedence, accepted)
   require if refusal.chain is some(chain) {
-    chain[0].from < components.size
-      and chain[chain.size - 1].to < components.size
-      and components[chain[0].from] == components[chain[chain.size - 1].to]
-      and every other: List<Edge> {
-        if precedence.has_path(other, chain[0].from, chain[chain.size - 1].to) {
-          chain.size <= other.size
-        }
-      }
+    precedence.has_shortest_path(chain, chain[0].from, chain[chain.size - 1].to)
   }
 
   claim is_shortest(tree, demands, refusals, refusal)
@@ -153,8 +135,6 @@ proof fn chain_is_shortest(
       prove every edge in other { accepted.has(edge) } by {
         edge_was_accepted(tree, demands, accepted, refusals, refusal.demand, edge)
       }
-
-      cycle_stays_inside(precedence, components, accepted, other)
     }
   }
 }
@@ -180,66 +160,22 @@ proof fn edge_was_accepted(
   }
 }
 
-// A path that ends in the component where it began has never left it.
-proof fn cycle_stays_inside(
-  precedence: Precedence,
-  components: [u32],
-  accepted: [Edge],
-  path: [Edge],
-) {
-  require holds_inner_edges(precedence, components, accepted)
-  require path.size > 0 and is_path(path, path[0].from, path[path.size - 1].to)
-  require every edge in path { accepted.has(edge) }
-  require components[path[0].from] == components[path[path.size - 1].to]
-
-  claim every edge in path { precedence.has(edge) }
-
-  prove every at, edge in path { components[edge.from] == components[edge.to] } by {
-    path_never_climbs(components, path, 0, at)
-    path_never_climbs(components, path, at, path.size - 1)
-  }
-}
-
-proof fn path_never_climbs(components: [u32], path: [Edge], low: Int, high: Int) {
-  require 0 <= low <= high < path.size and is_path(path, path[0].from, path[path.size - 1].to)
-  require every edge in path {
-    edge.from < components.size
-      and edge.to < components.size
-      and components[edge.from] >= components[edge.to]
-  }
-
-  decreases high
-
-  claim components[path[low].from] >= components[path[high].from]
-  claim components[path[low].to] >= components[path[high].to]
-
-  if low < high { path_never_climbs(components, path, low, high - 1) }
-}
-
-// Makes room for a new edge, by raising a set of nodes that has its end and not its start, and that
-// no accepted edge leaves. Those are the lower components, and whatever the search cut off.
+// Makes room for a new edge, by raising the ranks of the nodes that its search cut off.
 spec fn ranking_with(
   ranking: Ranking,
   precedence: Precedence,
-  components: [u32],
   accepted: [Edge],
   edge: Edge,
 ) -> Ranking {
-  require ranking.fits(components.size, accepted)
-    and holds_inner_edges(precedence, components, accepted + [edge])
-  require edge.from < components.size and edge.to < components.size
-  require components[edge.from] > components[edge.to]
-    or (components[edge.from] == components[edge.to] and precedence.has_cut_off(edge))
+  require ranking.fits(precedence.outgoing.size, accepted)
+  require holds_just(precedence, accepted + [edge]) and precedence.has_cut_off(edge)
 
-  claim result.fits(components.size, accepted + [edge])
+  claim result.fits(precedence.outgoing.size, accepted + [edge])
 
-  own = components[edge.from]
-  was_searched = components[edge.to] == own
+  rise = ranking.ranks[edge.from] + 1
   Ranking {
-    ranks: range_list(0, components.size).map(node => {
-      is_raised = components[node] < own
-        or (was_searched and components[node] == own and precedence.is_beyond(edge, node))
-      ranking.ranks[node] + if is_raised { ranking.ranks[edge.from] + 1 } else { 0 }
+    ranks: range_list(0, ranking.ranks.size).map(node => {
+      ranking.ranks[node] + if precedence.is_beyond(edge, node) { rise } else { 0 }
     }),
   }
 }
