@@ -142,6 +142,17 @@ test "a request that's marked if_present holds only when its target is listed" {
   expect arrange([asking, item("cache")]).order == ["cache", "a"]
 }
 
+test "if_present changes nothing else about a request" (request: Request) {
+  marked = request.if_present()
+  expect not marked.needs_target
+  expect Request { ..marked, needs_target: request.needs_target } == request
+}
+
+test "a firm request that's marked if_present is still firm" {
+  entries = [item("a", [after("b", :firm)]), item("b", [after("a", :firm).if_present()])]
+  expect arrange(entries) fails :firm_conflict(_)
+}
+
 test "a conflict reads as a sentence, which names a group only if a request was lifted to it" {
   entries = [
     group("g"),
@@ -166,6 +177,9 @@ test "each problem says what's wrong" {
   expect message_for([item("a", [after("b", :firm)])]) == "a after b (firm) names no item or group"
   expect message_for([item("a", inside: "g")]) == "a is inside g, which isn't listed"
   expect message_for([item("a", inside: "a")]) == "a is inside a, which isn't a group"
+  expect message_for([item("a", inside: "b"), item("b")]) == "a is inside b, which isn't a group"
   expect message_for([group("g", inside: "h"), group("h", inside: "g")])
     == "a group is inside itself: g inside h inside g"
+  expect message_for([group("g", inside: "i"), group("h", inside: "g"), group("i", inside: "h")])
+    == "a group is inside itself: g inside i inside h inside g"
 }
