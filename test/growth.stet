@@ -1,6 +1,6 @@
 // Checks that one request that's dropped doesn't make all those that agree slow.
 
-import ordering { Entry, before, item }
+import ordering { Entry, Request, before, item }
 import random
 import tasks
 import ../tests/audit
@@ -66,6 +66,18 @@ fn drawn(size: Size, span: Size, turns: Turns, is_firm: Bool) -> List<Entry> {
   entries
 }
 
+// Two chains, and each item of the first asks in turn to be before all of the second. That would
+// search the second every time, if its level went up too readily.
+fn comb(length: Size) -> List<Entry> {
+  List.filled_by(2 * length, at => {
+    var requests = List<Request>()
+    if (at + 1) % length > 0 { requests.push(before("{at + 1}", :firm)) }
+    if at < length { requests.push(before("{length}", :priority(0))) }
+    if at == 2 * length - 1 { requests.push(before("0", :priority(-1))) }
+    item("{at}", requests)
+  })
+}
+
 // From one long chain, through narrow and wide webs, to three items that repeat themselves.
 const sizes_and_spans: List<(Size, Size)> = [
   (request_count, 1),
@@ -77,6 +89,7 @@ const sizes_and_spans: List<(Size, Size)> = [
 
 fn main() {
   check_is_quick("one stray request", one_stray(request_count / 5))
+  check_is_quick("a comb", comb(request_count / 3))
   for (size, span) in sizes_and_spans {
     for turns in Turns.all {
       for is_firm in [false, true] {
