@@ -50,7 +50,14 @@ A `Conflict` has the request, its `owner` and a `cause`:
 2. Firm requests are admitted first, and then optional ones from the strongest to the weakest. Of two that are equally strong, the one that's listed first goes first.
 3. Where that leaves a choice, the next sibling is the first one in your list that's free to go. A group counts from where it's listed itself, and keeps a place even if it's empty.
 
-Requests that agree cost little: 100,000 items with 500,000 requests take about 1 s. Lifting a request takes a step for each level of nesting. Each dropped request needs a search, so with many drops, time can grow with the square of the input, as can the total length of the chains.
+## Time and memory
+
+100,000 items with 500,000 requests take about 1 s if few are dropped. At worst, four times as many accepted requests take about eight times as long. 5,000 items with 25,000 random requests, of which 7,000 are dropped, take about 0.15 s.
+
+Three things can grow with the square of the input, so limit its size if it comes from someone you don't trust:
+- **Many long chains.** Each drop has its own copy of its chain. 4,000 items in a firm row that each ask to be before the first give 8 million links, which take 2 s and 1.6 GB.
+- **Many drops.** Each needs a search. 50,000 that all conflict with the same item take about 7 s.
+- **Deep nesting.** Lifting a request takes a step for each level. 50,000 requests from groups that are nested up to 50,000 deep take about 3 s.
 
 ## What's proved
 
@@ -73,8 +80,9 @@ The claims are on `arrange`, in ordering.stet, and hold for every input. Where t
 
 **Where the proofs stop**
 - The proofs rely on the claims of Stet's own sort, heap and map. They don't cover time, or running out of memory.
-- They don't say which mistake is reported if there are several, or which of two equally short chains. `arrange` uses no port, such as a clock or random numbers, so that depends only on the entries.
+- A program that says `must not panic` can't call `arrange` yet, since Stet doesn't carry the proof over to it. One that says `must only panic explicitly` can.
+- The claims don't say which mistake is reported if there are several, or which of two equally short chains. `arrange` uses no port, such as a clock or random numbers, so that depends only on the entries.
 
-**Only tested:** the wording of messages, and that `item`, `group`, `before`, `after` and `if_present` build what they say. The times above were measured by hand.
+**Only tested:** the wording of messages, and that `item`, `group`, `before`, `after` and `if_present` build what they say. test/growth.stet limits the time for large inputs with one drop, and the times above were measured by hand.
 
 The tests also check what's proved, without using the claims. tests/model.tests compares small inputs, some of them malformed, with a model that tries every order. tests/audit.stet checks all of a larger answer: the order, each drop and each chain. It's run on random inputs of up to 80 entries, and by test/large.stet on inputs of up to 110,000.

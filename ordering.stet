@@ -96,7 +96,7 @@ pub fn after(target: Str, strength: Strength) -> Request {
 pub fn Request.if_present(self) -> Request { Request { ..self, needs_target: false } }
 
 // Puts the items in one order. Firm requests are admitted first, and then optional ones from the
-// strongest to the weakest. Ties of any kind go to whatever is listed first.
+// strongest to the weakest. A tie between two requests or two siblings goes to the first listed.
 pub fn arrange(entries: [Entry]) -> Arrangement fails Problem uses nothing {
   claim terminates
   claim never panics

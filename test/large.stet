@@ -29,7 +29,7 @@ fn ring(size: Size) {
   check(arrangement.dropped[0].cause is :chain(links) and links.size == size - 1, "the whole ring")
 }
 
-// The same with every request turned around, so that each search goes through all before it.
+// The same with every request turned around, so that each item leads to all those before it.
 fn reversed_ring(size: Size) {
   entries = List.filled_by(size, at => {
     if at == 0 { return item("0", [before("{size - 1}", :priority(0))]) }
@@ -129,7 +129,7 @@ fn problem_with(entries: [Entry]) -> ordering.Problem {
 
 fn main() {
   ring(100_000)
-  reversed_ring(10_000)
+  reversed_ring(100_000)
   agreeing(100_000)
   tangled(5_000)
   nested(100_000)
