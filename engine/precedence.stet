@@ -14,9 +14,17 @@ const levels_per_edge = 16
 // Says that `from` comes before `to`, because of the demand with this number.
 pub data Edge { from: Size, to: Size, demand: Size }
 
+// A way to go along the order: against the edges, or with them.
+pub type Direction = earlier | later
+
+// Where the edge leads, if it's followed in this direction.
+pub fn Edge.far_end(self, direction: Direction) -> Size {
+  if direction is :earlier { @from } else { @to }
+}
+
 pub type Precedence {
   pub readonly outgoing: List<List<Edge>>,
-  incoming: List<List<Size>>,
+  incoming: List<List<Edge>>,
   levels: List<Size>,
 
   // The last search that reached each node, and the last that saw it by looking back from its goal.
@@ -31,12 +39,14 @@ pub type Precedence {
     every edge in edges {
       edge.from == node
         and edge.to < @outgoing.size
-        and @incoming[edge.to].has(node)
+        and @incoming[edge.to].has(edge)
         and @levels[node] <= @levels[edge.to]
     }
   }
-  claim every nodes in @incoming {
-    every node in nodes { node < @outgoing.size }
+  claim every node, edges in @incoming {
+    every edge in edges {
+      edge.to == node and edge.from < @outgoing.size and @outgoing[edge.from].has(edge)
+    }
   }
   claim every level in @levels { level <= @search_count }
   claim every search in @last_search { search <= @search_count }
@@ -88,6 +98,35 @@ pub fn Precedence.add_or_find_chain(edit self, edge: Edge) -> List<Edge>? {
   none
 }
 
+// The edges that put another node on that side of this one, in the order that they were added.
+pub fn Precedence.edges_at(self, node: Size, direction: Direction) -> [Edge] {
+  if direction is :earlier { @incoming[node] } else { @outgoing[node] }
+}
+
+// Marks and returns `start`, and every node that a path puts on that side of it. The caller clears
+// the marks and keeps the list, so that a short walk is quick however many nodes there are.
+pub fn Precedence.walk(
+  self,
+  start: Size,
+  direction: Direction,
+  edit is_marked: List<Bool>,
+) -> List<Size> {
+  is_marked[start] = true
+  var seen: List<Size> = [start], next: Size = 0
+  while next < seen.size {
+    for edge in @edges_at(seen[next], direction) {
+      node = edge.far_end(direction)
+      if is_marked[node] { continue }
+      is_marked[node] = true
+      seen.push(node)
+    }
+
+    next += 1
+  }
+
+  seen
+}
+
 // Begins a search, by narrowing down which nodes could be on the way to its goal. If it can soon
 // mark all those on the goal's own level, it returns that level, and otherwise the one above.
 fn Precedence.look_back(edit self, start: Size, goal: Size) -> Size {
@@ -111,15 +150,15 @@ fn Precedence.look_back(edit self, start: Size, goal: Size) -> Size {
     invariant @has_looked_behind(seen, next, level)
 
     node = seen[next]
-    for at, earlier in @incoming[node] {
+    for at, edge in @incoming[node] {
       invariant @has_looked_behind(seen, next, level)
       invariant @has_marked(@incoming[node][..at], level)
 
       if edges_left == 0 { return level + 1 }
       edges_left -= 1
-      if @levels[earlier] == level and @last_look[earlier] != @search_count {
-        @last_look[earlier] = @search_count
-        seen.push(earlier)
+      if @levels[edge.from] == level and @last_look[edge.from] != @search_count {
+        @last_look[edge.from] = @search_count
+        seen.push(edge.from)
       }
     }
 
@@ -221,7 +260,7 @@ fn Precedence.add(edit self, edge: Edge) {
   claim every other: Edge { @has(other) == (other == edge or (old self).has(other)) }
 
   @outgoing[edge.from].push(edge)
-  @incoming[edge.to].push(edge.from)
+  @incoming[edge.to].push(edge)
 }
 
 fn path_to_last(queue: [Step], start: ProofOnly<Size>) -> List<Edge> {

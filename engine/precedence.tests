@@ -28,6 +28,16 @@ test "a search follows edges forward only, and doesn't disturb the next one" {
   expect demands_between(edit precedence, 0, 2) == [99]
 }
 
+test "a walk finds each node on one side of its start, once" {
+  precedence = with_edges(6, [(0, 1), (0, 2), (1, 3), (2, 3), (3, 4), (0, 5)])
+  var is_marked = List.filled(6, false)
+  expect precedence.walk(3, :earlier, edit is_marked) == [3, 1, 2, 0]
+  expect is_marked == [true, true, true, true, false, false]
+
+  is_marked = List.filled(6, false)
+  expect precedence.walk(1, :later, edit is_marked) == [1, 3, 4]
+}
+
 // The fewest edges that lead from `start` to `goal`.
 fn distance(edges: [Edge], start: Size, goal: Size) -> Int? {
   var frontier = Set<Size>.of([start]), count = 0
