@@ -2,6 +2,7 @@
 
 part proofs/admission
 
+import ./ledger { Ledger, holds_just }
 import ./precedence { Edge, Precedence, Ranking, has_no_cycle, is_path }
 import ./rules { keeps_groups_together, lists_every_node, one_pair_orders_siblings, puts_before }
 import ./tree { Tree, lifted_nodes_are_apart, lifting_is_unique }
@@ -41,39 +42,32 @@ pub fn admit(tree: Tree, demands: [Demand]) -> Admission fails Refusal {
     is_shortest(tree, demands, [], refusal) and is_first(tree, demands, refusal)
   }
 
-  var precedence = Precedence.new(tree.node_count())
-  var accepted = List<Edge>(), refusals = List<Refusal>()
-  spec var ranking = Ranking { ranks: range_list(0, tree.parents.size) }
+  var accepted = Ledger.new(tree.node_count()), refusals = List<Refusal>()
   for number, demand in demands {
-    // The ranking is what shows that the accepted edges form no cycle.
-    invariant ranking.fits(tree.parents.size, accepted)
-    invariant precedence.search_count <= number
-    invariant is_settled(tree, demands, accepted, refusals, number)
+    invariant accepted.precedence.search_count <= number
+    invariant accepted.precedence.outgoing.size == tree.parents.size
+    invariant is_settled(tree, demands, accepted.edges, refusals, number)
     invariant are_in_turn(refusals) and every refusal in refusals { refusal.demand < number }
-    invariant precedence.outgoing.size == tree.parents.size and holds_just(precedence, accepted)
 
     var chain: List<Edge>? = none
     if tree.lift(demand.first, demand.second) is some((from, to)) {
-      edge = Edge { from, to, demand: number }
-      chain = precedence.add_or_find_chain(edge)
-      if chain is none {
-        spec ranking = ranking_with(ranking, precedence, accepted, edge)
-        accepted.push(edge)
-        continue
-      }
+      chain = accepted.accept_or_find_chain(Edge { from, to, demand: number })
+      if chain is none { continue }
     }
 
     refusal = Refusal { demand: number, chain }
-    proof chain_is_shortest(tree, demands, accepted, refusals, precedence, refusal)
+    proof chain_is_shortest(tree, demands, accepted.edges, refusals, accepted.precedence, refusal)
     if demand.is_firm {
-      proof first_refusal_is_first(tree, demands, accepted, refusals, ranking, refusal)
+      proof first_refusal_is_first(
+        tree, demands, accepted.edges, refusals, accepted.ranking, refusal,
+      )
       fail refusal
     }
 
     refusals.push(refusal)
   }
 
-  Admission { accepted, refusals }
+  Admission { accepted: accepted.into_edges(), refusals }
 }
 
 pub spec fn has_firm_first(demands: [Demand]) -> Bool {

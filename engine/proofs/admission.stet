@@ -92,12 +92,6 @@ pub proof fn chain_rules_out_nesting(tree: Tree, demands: [Demand], refusal: Ref
   }
 }
 
-spec fn holds_just(precedence: Precedence, accepted: [Edge]) -> Bool {
-  (every edge in accepted { precedence.has(edge) }) and every edge: Edge {
-    if precedence.has(edge) { accepted.has(edge) }
-  }
-}
-
 proof fn chain_is_shortest(
   tree: Tree,
   demands: [Demand],
@@ -157,26 +151,6 @@ proof fn edge_was_accepted(
   if accepted.first_where(each => each.demand == edge.demand) is some(same) {
     demand = demands[edge.demand]
     lifting_is_unique(tree, demand.first, demand.second, edge.from, edge.to, same.from, same.to)
-  }
-}
-
-// Makes room for a new edge, by raising the ranks of the nodes that its search cut off.
-spec fn ranking_with(
-  ranking: Ranking,
-  precedence: Precedence,
-  accepted: [Edge],
-  edge: Edge,
-) -> Ranking {
-  require ranking.fits(precedence.outgoing.size, accepted)
-  require holds_just(precedence, accepted + [edge]) and precedence.has_cut_off(edge)
-
-  claim result.fits(precedence.outgoing.size, accepted + [edge])
-
-  rise = ranking.ranks[edge.from] + 1
-  Ranking {
-    ranks: range_list(0, ranking.ranks.size).map(node => {
-      ranking.ranks[node] + if precedence.is_beyond(edge, node) { rise } else { 0 }
-    }),
   }
 }
 

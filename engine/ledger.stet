@@ -1,0 +1,72 @@
+// The edges that have been accepted so far.
+
+import ./precedence { Edge, Precedence, Ranking }
+
+pub type Ledger {
+  pub readonly edges: List<Edge>,
+  pub readonly precedence: Precedence,
+  pub readonly ranking: ProofOnly<Ranking>,
+}
+  claim holds_just(@precedence, @edges)
+  // The ranking is what shows that the edges form no cycle.
+  claim @ranking.fits(@precedence.outgoing.size, @edges)
+
+pub fn Ledger.new(node_count: Size) -> Ledger {
+  claim result.edges.is_empty()
+  claim result.precedence.outgoing.size == node_count and result.precedence.search_count == 0
+
+  Ledger {
+    edges: [],
+    precedence: Precedence.new(node_count),
+    ranking: proof_only(Ranking { ranks: range_list(0, node_count) }),
+  }
+}
+
+// Accepts the edge, unless a path leads back from its end to its start. Then it returns such a
+// path, with the fewest edges.
+pub fn Ledger.accept_or_find_chain(edit self, edge: Edge) -> List<Edge>? {
+  proved require edge.from < @precedence.outgoing.size and edge.to < @precedence.outgoing.size
+  proved require edge.from != edge.to and @precedence.search_count < Size.largest()
+
+  claim never panics
+  claim @precedence.outgoing.size == old @precedence.outgoing.size
+  claim @precedence.search_count == old @precedence.search_count + 1
+  claim @edges == if result is none { old @edges + [edge] } else { old @edges }
+  claim if result is some(chain) { @precedence.has_shortest_path(chain, edge.to, edge.from) }
+
+  chain = @precedence.add_or_find_chain(edge)
+  if chain is none {
+    @ranking = proof_only(ranking_with(@ranking, @precedence, @edges, edge))
+    @edges.push(edge)
+  }
+
+  chain
+}
+
+pub fn Ledger.into_edges(take self) -> List<Edge> { @edges }
+
+pub spec fn holds_just(precedence: Precedence, accepted: [Edge]) -> Bool {
+  (every edge in accepted { precedence.has(edge) }) and every edge: Edge {
+    if precedence.has(edge) { accepted.has(edge) }
+  }
+}
+
+// Makes room for a new edge, by raising the ranks of the nodes that its search cut off.
+spec fn ranking_with(
+  ranking: Ranking,
+  precedence: Precedence,
+  accepted: [Edge],
+  edge: Edge,
+) -> Ranking {
+  require ranking.fits(precedence.outgoing.size, accepted)
+  require holds_just(precedence, accepted + [edge]) and precedence.has_cut_off(edge)
+
+  claim result.fits(precedence.outgoing.size, accepted + [edge])
+
+  rise = ranking.ranks[edge.from] + 1
+  Ranking {
+    ranks: range_list(0, ranking.ranks.size).map(node => {
+      ranking.ranks[node] + if precedence.is_beyond(edge, node) { rise } else { 0 }
+    }),
+  }
+}
