@@ -14,7 +14,7 @@ pub module
 part engine/proofs/ordering
 
 import ./engine/admission {
-  Admission, Refusal, are_in_turn, is_first, is_justified, is_settled, is_shortest, meets,
+  Admission, Refusal, are_in_turn, is_first, is_justified, is_settled, is_shortest_among, meets,
 }
 import ./engine/catalog { Catalog }
 import ./engine/layout { Layout }

@@ -2,26 +2,30 @@
 
 part proofs/admission
 
-import ./ledger { Ledger, holds_just }
+import ./ends { End, Mover }
+import ./ledger { Ledger, holds_just, is_blocked }
 import ./precedence { Edge, Precedence, Ranking, has_no_cycle, is_path }
 import ./rules { keeps_groups_together, lists_every_node, one_pair_orders_siblings, puts_before }
-import ./tree { Tree, lifted_nodes_are_apart, lifting_is_unique }
+import ./tree { Tree, lifted_nodes_are_apart, lifting_is_unique, within_is_transitive }
 
-// A request whose names have been looked up. It asks that `first` come before `second`.
-pub data Demand { first: Size, second: Size, is_firm: Bool }
+// A request whose names have been looked up.
+pub data Demand { goal: Goal, is_firm: Bool }
+pub type Goal = pair(Pair) | end(End)
 
-// A demand that can't be met. The chain leads from its second node's sibling back to its first's.
-// There's no chain if one of its nodes is within the other.
+// Asks that `first` come before `second`.
+pub data Pair { first: Size, second: Size }
+
+// A demand that can't be met in full. It asks for two siblings in one order, and the chain puts
+// them in the other. There's no chain if it conflicts with the grouping.
 pub data Refusal { demand: Size, chain: List<Edge>? }
 
 pub data Admission { accepted: List<Edge>, refusals: List<Refusal> }
 
 // Goes through the demands in order, and accepts each one that agrees with the grouping and with
-// those that it has accepted. It fails at the first firm one that doesn't.
+// those that it has accepted. It fails at the first firm one that doesn't. An end that's refused
+// keeps the edges that it gained.
 pub fn admit(tree: Tree, demands: [Demand]) -> Admission fails Refusal {
-  proved require every demand in demands {
-    demand.first < tree.parents.size and demand.second < tree.parents.size
-  }
+  proved require every demand in demands { demand.is_about(tree) }
 
   claim never panics
   claim if succeeds {
@@ -31,7 +35,7 @@ pub fn admit(tree: Tree, demands: [Demand]) -> Admission fails Refusal {
   claim if succeeds { has_no_cycle(tree.parents.size, result.accepted) }
   claim if succeeds { are_in_turn(result.refusals) }
   claim if succeeds {
-    every refusal in result.refusals { is_shortest(tree, demands, result.refusals, refusal) }
+    every refusal in result.refusals { is_shortest_among(tree, demands, result.accepted, refusal) }
   }
 
   claim if fails refusal {
@@ -42,32 +46,60 @@ pub fn admit(tree: Tree, demands: [Demand]) -> Admission fails Refusal {
     is_shortest(tree, demands, [], refusal) and is_first(tree, demands, refusal)
   }
 
-  var accepted = Ledger.new(tree.node_count()), refusals = List<Refusal>()
+  var accepted = Ledger.new(tree.node_count()), mover = Mover.new(tree), refusals = List<Refusal>()
   for number, demand in demands {
-    invariant accepted.precedence.search_count <= number
-    invariant accepted.precedence.outgoing.size == tree.parents.size
-    invariant is_settled(tree, demands, accepted.edges, refusals, number)
-    invariant are_in_turn(refusals) and every refusal in refusals { refusal.demand < number }
-
-    var chain: List<Edge>? = none
-    if tree.lift(demand.first, demand.second) is some((from, to)) {
-      chain = accepted.accept_or_find_chain(Edge { from, to, demand: number })
-      if chain is none { continue }
-    }
-
-    refusal = Refusal { demand: number, chain }
-    proof chain_is_shortest(tree, demands, accepted.edges, refusals, accepted.precedence, refusal)
-    if demand.is_firm {
-      proof first_refusal_is_first(
-        tree, demands, accepted.edges, refusals, accepted.ranking, refusal,
-      )
-      fail refusal
-    }
-
+    refusal = take_turn(tree, demands, number, edit mover, edit accepted) else continue
+    if demand.is_firm { fail refusal }
     refusals.push(refusal)
   }
 
   Admission { accepted: accepted.into_edges(), refusals }
+}
+
+// Accepts all that it can of one demand, and returns a refusal unless that's the whole of it.
+fn take_turn(
+  tree: Tree,
+  demands: [Demand],
+  number: Size,
+  edit mover: Mover,
+  edit accepted: Ledger,
+) -> Refusal? {
+  match demands[number].goal {
+    :pair(pair) => {
+      (from, to) = tree.lift(pair.first, pair.second)
+        else return Refusal { demand: number, chain: none }
+      chain = try accepted.accept_or_find_chain(Edge { from, to, demand: number })
+      Refusal { demand: number, chain }
+    }
+    :end(end) => {
+      if not end.is_held(tree) { return Refusal { demand: number, chain: none } }
+      obstacle = try mover.move(tree, end, number, edit accepted)
+      Refusal { demand: number, chain: [obstacle] }
+    }
+  }
+}
+
+pub spec fn Demand.is_about(self, tree: Tree) -> Bool {
+  match @goal {
+    :pair(pair) => pair.first < tree.parents.size and pair.second < tree.parents.size
+    :end(end) => end.node < tree.parents.size
+  }
+}
+
+// Whether the demand asks for these two siblings in this order.
+pub spec fn Demand.asks_for(self, tree: Tree, from: Int, to: Int) -> Bool {
+  match @goal {
+    :pair(pair) => tree.lifts_to(pair.first, pair.second, from, to)
+    :end(end) => end.asks_for(tree, from, to)
+  }
+}
+
+pub spec fn Demand.defies_grouping(self, tree: Tree) -> Bool {
+  match @goal {
+    :pair(pair) =>
+      tree.is_within(pair.first, pair.second) or tree.is_within(pair.second, pair.first)
+    :end(end) => not end.moves(tree, end.node)
+  }
 }
 
 pub spec fn has_firm_first(demands: [Demand]) -> Bool {
@@ -77,7 +109,7 @@ pub spec fn has_firm_first(demands: [Demand]) -> Bool {
 }
 
 // Each of the first `count` demands has been accepted, or is optional and was refused for a reason
-// that rests on accepted ones alone.
+// that rests on accepted edges alone. Even then it has every edge that earlier ones allow.
 pub spec fn is_settled(
   tree: Tree,
   demands: [Demand],
@@ -86,8 +118,13 @@ pub spec fn is_settled(
   count: Int,
 ) -> Bool {
   (every number in 0..count {
-    (any edge in accepted { edge.demand == number }) or is_refused(refusals, number)
+    is_taken_up(tree, demands, accepted, number) or is_refused(refusals, number)
   })
+    and (every edge: Edge {
+      if edge.demand < count and is_lifted(tree, demands, edge) and not accepted.has(edge) {
+        is_refused(refusals, edge.demand) and is_blocked(accepted, edge)
+      }
+    })
     and (every edge in accepted { edge.demand < count and is_lifted(tree, demands, edge) })
     and every refusal in refusals {
       is_justified(tree, demands, refusal)
@@ -96,6 +133,14 @@ pub spec fn is_settled(
           every edge in chain { accepted.has(edge) }
         })
     }
+}
+
+// A pair has its edge. An end needs none if its node has no siblings, but it has to be held.
+pub spec fn is_taken_up(tree: Tree, demands: [Demand], accepted: [Edge], number: Int) -> Bool {
+  0 <= number < demands.size and match demands[number].goal {
+    :pair(_) => any edge in accepted { edge.demand == number }
+    :end(end) => end.moves(tree, end.node)
+  }
 }
 
 pub spec fn are_in_turn(refusals: [Refusal]) -> Bool {
@@ -109,46 +154,52 @@ pub spec fn is_refused(refusals: [Refusal], number: Int) -> Bool {
 }
 
 pub spec fn is_lifted(tree: Tree, demands: [Demand], edge: Edge) -> Bool {
-  edge.demand < demands.size
-    and tree.lifts_to(demands[edge.demand].first, demands[edge.demand].second, edge.from, edge.to)
+  edge.demand < demands.size and demands[edge.demand].asks_for(tree, edge.from, edge.to)
 }
 
-// One of the demand's nodes is within the other, or a chain of earlier demands leads back from
-// one's sibling to the other's.
+// The demand conflicts with the grouping, or a chain of earlier demands reverses two siblings that
+// it asks for. An end's chain has one edge.
 pub spec fn is_justified(tree: Tree, demands: [Demand], refusal: Refusal) -> Bool {
   if refusal.demand >= demands.size { return false }
-  Demand { first, second, .. } = demands[refusal.demand]
-  chain = refusal.chain else return tree.is_within(first, second) or tree.is_within(second, first)
+  demand = demands[refusal.demand]
+  chain = refusal.chain else return demand.defies_grouping(tree)
   contradicts(tree, demands, refusal.demand, chain)
+    and if demand.goal is :end(_) { chain.size == 1 }
 }
 
 pub spec fn contradicts(tree: Tree, demands: [Demand], number: Int, chain: [Edge]) -> Bool {
   0 <= number < demands.size
     and chain.size > 0
     and is_path(chain, chain[0].from, chain[chain.size - 1].to)
-    and tree.lifts_to(
-      demands[number].first,
-      demands[number].second,
-      chain[chain.size - 1].to,
-      chain[0].from,
-    )
+    and demands[number].asks_for(tree, chain[chain.size - 1].to, chain[0].from)
     and every edge in chain { edge.demand < number and is_lifted(tree, demands, edge) }
 }
 
-pub spec fn has_none_refused(refusals: [Refusal], chain: [Edge]) -> Bool {
-  every edge in chain { not is_refused(refusals, edge.demand) }
+pub spec fn follows_chain(tree: Tree, order: [Size], chain: [Edge]) -> Bool {
+  every edge in chain { puts_before(tree, order, edge.from, edge.to) }
 }
 
-// No shorter chain of demands that weren't refused would do.
-pub spec fn is_shortest(
+// No shorter chain that the order follows would do. The empty order follows them all.
+pub spec fn is_shortest(tree: Tree, demands: [Demand], order: [Size], refusal: Refusal) -> Bool {
+  chain = refusal.chain else return true
+  every other: List<Edge> {
+    if contradicts(tree, demands, refusal.demand, other) and follows_chain(tree, order, other) {
+      chain.size <= other.size
+    }
+  }
+}
+
+// No shorter chain of accepted edges would do.
+pub spec fn is_shortest_among(
   tree: Tree,
   demands: [Demand],
-  refusals: [Refusal],
+  accepted: [Edge],
   refusal: Refusal,
 ) -> Bool {
   chain = refusal.chain else return true
   every other: List<Edge> {
-    if contradicts(tree, demands, refusal.demand, other) and has_none_refused(refusals, other) {
+    if contradicts(tree, demands, refusal.demand, other)
+        and (every edge in other { accepted.has(edge) }) {
       chain.size <= other.size
     }
   }
@@ -162,6 +213,8 @@ pub spec fn is_first(tree: Tree, demands: [Demand], refusal: Refusal) -> Bool {
 }
 
 pub spec fn meets(tree: Tree, order: [Size], demands: [Demand], number: Int) -> Bool {
-  0 <= number < demands.size
-    and puts_before(tree, order, demands[number].first, demands[number].second)
+  0 <= number < demands.size and match demands[number].goal {
+    :pair(pair) => puts_before(tree, order, pair.first, pair.second)
+    :end(end) => end.is_met(tree, order)
+  }
 }

@@ -1,5 +1,11 @@
-fn firm(first: Size, second: Size) -> Demand { Demand { first, second, is_firm: true } }
-fn optional(first: Size, second: Size) -> Demand { Demand { first, second, is_firm: false } }
+fn firm(first: Size, second: Size) -> Demand {
+  Demand { goal: :pair(Pair { first, second }), is_firm: true }
+}
+
+fn optional(first: Size, second: Size) -> Demand {
+  Demand { ..firm(first, second), is_firm: false }
+}
+
 fn edge(from: Size, to: Size, demand: Size) -> Edge { Edge { from, to, demand } }
 
 // 0 holds 1 and 2, and 3 and 4 are beside it.
@@ -28,4 +34,27 @@ test "a demand about one's own group is refused without a chain" {
 test "a firm demand that can't be met fails the call" {
   expect admit(sample(), [firm(3, 4), firm(4, 3)]) fails Refusal { demand: 1, chain: some(_) }
   expect admit(sample(), [firm(3, 3)]) fails Refusal { demand: 0, chain: none }
+}
+
+fn to_front(node: Size, group: Size? = none, is_firm: Bool = false) -> Demand {
+  Demand { goal: :end(End { node, group, direction: :earlier }), is_firm }
+}
+
+test "an end that's refused keeps its gains, which count against later demands" {
+  admission = admit(sample(), [firm(4, 3), to_front(3), optional(1, 4)])
+  expect admission.accepted == [edge(4, 3, 0), edge(3, 0, 1)]
+  expect admission.refusals == [
+    Refusal { demand: 1, chain: [edge(4, 3, 0)] },
+    Refusal { demand: 2, chain: [edge(4, 3, 0), edge(3, 0, 1)] },
+  ]
+}
+
+test "an end of a group that doesn't hold its node gains nothing" {
+  expect admit(sample(), [to_front(3, 0)])
+    == Admission { accepted: [], refusals: [Refusal { demand: 0, chain: none }] }
+}
+
+test "a firm end that can't be met in full fails the call" {
+  demands = [firm(4, 3), to_front(3, is_firm: true)]
+  expect admit(sample(), demands) fails Refusal { demand: 1, chain: some(_) }
 }

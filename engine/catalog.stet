@@ -7,7 +7,7 @@ import ./promises {
   has_mistake, has_unique_names, is_listed, is_well_formed, says_inside, is_at_least,
   nests_as_listed,
 }
-import ./admission { Demand }
+import ./admission { Demand, Pair }
 import ./tree { Tree, are_nodes }
 
 // The demands are in the order of admission, and each has its source at the same position.
@@ -113,11 +113,12 @@ table is_stronger(a: Strength, b: Strength) -> Bool {
 }
 
 fn demand_of(source: Source) -> Demand {
-  is_firm = source.request.strength == :firm
-  match source.request.side {
-    :before => Demand { first: source.owner, second: source.target, is_firm }
-    :after => Demand { first: source.target, second: source.owner, is_firm }
+  pair = match source.request.side {
+    :before => Pair { first: source.owner, second: source.target }
+    :after => Pair { first: source.target, second: source.owner }
   }
+
+  Demand { goal: :pair(pair), is_firm: source.request.strength == :firm }
 }
 
 // The catalog has the entries' nesting, and all of their requests whose targets are listed, once
@@ -179,8 +180,10 @@ spec fn has_targets(entries: [Entry], requests: [Request]) -> Bool {
 }
 
 spec fn asks_the_same(demand: Demand, source: Source) -> Bool {
-  demand.is_firm == (source.request.strength is :firm) and match source.request.side {
-    :before => demand.first == source.owner and demand.second == source.target
-    :after => demand.first == source.target and demand.second == source.owner
-  }
+  demand.is_firm == (source.request.strength is :firm)
+    and demand.goal is :pair(pair)
+    and match source.request.side {
+      :before => pair.first == source.owner and pair.second == source.target
+      :after => pair.first == source.target and pair.second == source.owner
+    }
 }

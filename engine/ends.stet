@@ -2,6 +2,7 @@
 
 import ./ledger { Ledger }
 import ./precedence { Direction, Edge }
+import ./rules { puts_before }
 import ./tree { Tree }
 
 // Asks that `node` be as far in this direction as it can be within `group`, or within the whole
@@ -76,4 +77,12 @@ pub spec fn End.moves(self, tree: Tree, node: Int) -> Bool {
 
 pub spec fn End.asks_for(self, tree: Tree, from: Int, to: Int) -> Bool {
   tree.are_siblings(from, to) and @moves(tree, if @direction is :earlier { from } else { to })
+}
+
+pub spec fn End.is_met(self, tree: Tree, order: [Size]) -> Bool {
+  @moves(tree, @node) and every from in 0..tree.parents.size {
+    every to in 0..tree.parents.size {
+      if @asks_for(tree, from, to) { puts_before(tree, order, from, to) }
+    }
+  }
 }

@@ -1,6 +1,6 @@
 // The edges that have been accepted so far.
 
-import ./precedence { Edge, Precedence, Ranking }
+import ./precedence { Edge, Precedence, Ranking, Route, is_path }
 
 pub type Ledger {
   pub readonly edges: List<Edge>,
@@ -49,6 +49,16 @@ pub spec fn holds_just(precedence: Precedence, accepted: [Edge]) -> Bool {
   (every edge in accepted { precedence.has(edge) }) and every edge: Edge {
     if precedence.has(edge) { accepted.has(edge) }
   }
+}
+
+// Accepted edges of earlier demands lead back from the edge's end to its start.
+pub spec fn is_blocked(accepted: [Edge], edge: Edge) -> Bool {
+  any route: Route { blocks(accepted, route, edge) }
+}
+
+pub spec fn blocks(accepted: [Edge], route: Route, edge: Edge) -> Bool {
+  is_path(route.edges, edge.to, edge.from)
+    and every step in route.edges { step.demand < edge.demand and accepted.has(step) }
 }
 
 // Makes room for a new edge, by raising the ranks of the nodes that its search cut off.

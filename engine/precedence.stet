@@ -330,6 +330,8 @@ pub spec fn Ranking.fits(self, node_count: Int, edges: [Edge]) -> Bool {
   }
 }
 
+pub spec data Route { edges: List<Edge> }
+
 pub spec fn is_path(edges: [Edge], start: Int, goal: Int) -> Bool {
   edges.size > 0
     and edges[0].from == start

@@ -4,20 +4,19 @@
 
 import ../ordering { Conflict, Entry, Request }
 import ./admission {
-  Refusal, are_in_turn, has_none_refused, is_justified, is_refused, is_shortest, meets,
+  Refusal, are_in_turn, follows_chain, is_justified, is_refused, is_shortest, meets,
 }
 import ./catalog { Catalog }
 
 // An entry only goes ahead of a sibling that's listed before it if that sibling isn't free to go:
-// an honored request puts it after something that hasn't been placed yet.
+// an honored request, or a gain of a first or last, puts it after something that isn't placed yet.
 pub spec fn follows_the_list(known: Catalog, full: [Size]) -> Bool {
   every j in 0..full.size {
     every i in 0..j {
       if known.tree.are_siblings(full[i], full[j]) and full[j] < full[i] {
         any turn, demand in known.demands {
-          meets(known.tree, full, known.demands, turn) and any k in i..j {
-            known.tree.lifts_to(demand.first, demand.second, full[k], full[j])
-          }
+          (demand.goal is :end(_) or meets(known.tree, full, known.demands, turn))
+            and any k in i..j { demand.asks_for(known.tree, full[k], full[j]) }
         }
       }
     }
@@ -25,7 +24,7 @@ pub spec fn follows_the_list(known: Catalog, full: [Size]) -> Bool {
 }
 
 // `dropped` has just the requests that the full order doesn't honor, once each and in turn. Each is
-// explained by requests that the order does honor.
+// explained by links that the order does follow.
 pub spec fn has_right_drops(
   entries: [Entry],
   known: Catalog,
@@ -38,29 +37,25 @@ pub spec fn has_right_drops(
         is_refused(refusals, turn) != meets(known.tree, full, known.demands, turn)
       })
       and dropped.size == refusals.size
-      and every at, refusal in refusals { explains(entries, known, refusals, refusal, dropped[at]) }
+      and every at, refusal in refusals { explains(entries, known, full, refusal, dropped[at]) }
   }
 }
 
-// The conflict is about this refusal, and its cause is the grouping just if one end of the request
-// is within the other. Otherwise its links lead, end to end, from one's sibling back to the
-// other's. Each is a request that had an earlier turn, and wasn't among the refusals. No such
-// chain is shorter.
+// The conflict is about this refusal, and its cause is the grouping just if the request defies
+// that. Otherwise its links lead, end to end, back between two siblings that it asks for. Each is
+// of a request that had an earlier turn, and the order follows it. No such chain is shorter.
 pub spec fn explains(
   entries: [Entry],
   known: Catalog,
-  refusals: [Refusal],
+  order: [Size],
   refusal: Refusal,
   conflict: Conflict,
 ) -> Bool {
-  if not is_justified(known.tree, known.demands, refusal) { return false }
-  demand = known.demands[refusal.demand]
-  is_nested = known.tree.is_within(demand.first, demand.second)
-    or known.tree.is_within(demand.second, demand.first)
-  reports(entries, known, refusal, conflict)
-    and (conflict.cause is :grouping) == is_nested
-    and (if refusal.chain is some(chain) { has_none_refused(refusals, chain) })
-    and is_shortest(known.tree, known.demands, refusals, refusal)
+  is_justified(known.tree, known.demands, refusal)
+    and reports(entries, known, refusal, conflict)
+    and (conflict.cause is :grouping) == known.demands[refusal.demand].defies_grouping(known.tree)
+    and (if refusal.chain is some(chain) { follows_chain(known.tree, order, chain) })
+    and is_shortest(known.tree, known.demands, order, refusal)
 }
 
 // The conflict is the refusal, with names in place of numbers.

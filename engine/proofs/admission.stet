@@ -1,6 +1,6 @@
 part of admission
 
-// No order that keeps groups together meets both a refused demand and the demands in its chain.
+// No order that keeps groups together both meets a refused demand and bears out its chain.
 pub proof fn refusal_is_unavoidable(
   tree: Tree,
   demands: [Demand],
@@ -10,17 +10,19 @@ pub proof fn refusal_is_unavoidable(
   require is_justified(tree, demands, refusal)
   require lists_every_node(tree, order) and keeps_groups_together(tree, order)
   require if refusal.chain is some(chain) {
-    every edge in chain { meets(tree, order, demands, edge.demand) }
+    every edge in chain { bears_out(tree, order, demands, edge) }
   }
 
   claim not meets(tree, order, demands, refusal.demand)
 
-  Demand { first, second, .. } = demands[refusal.demand]
-  prove order[place(order, first)] == first and order[place(order, second)] == second
+  if demands[refusal.demand].goal is :pair(Pair { first, second }) {
+    prove order[place(order, first)] == first and order[place(order, second)] == second
+  }
+
   if refusal.chain is some(chain) {
     // Each edge of the chain goes forward, so the refused edge, which leads back, can't.
     prove every edge in chain { place(order, edge.from) < place(order, edge.to) } by {
-      // Its demand is met, and that puts its siblings in order too.
+      // If its demand is met, that puts its siblings in order too.
       edge_goes_forward(tree, demands, edge, order)
     }
 
@@ -34,6 +36,10 @@ pub proof fn refusal_is_unavoidable(
   }
 }
 
+pub spec fn bears_out(tree: Tree, order: [Size], demands: [Demand], edge: Edge) -> Bool {
+  meets(tree, order, demands, edge.demand) or puts_before(tree, order, edge.from, edge.to)
+}
+
 spec fn place(order: [Size], node: Size) -> Int {
   claim if order.has(node) { 0 <= result < order.size and order[result] == node }
 
@@ -44,12 +50,10 @@ proof fn edge_goes_forward(tree: Tree, demands: [Demand], edge: Edge, order: [Si
   require is_lifted(tree, demands, edge)
   require lists_every_node(tree, order) and keeps_groups_together(tree, order)
 
-  claim if meets(tree, order, demands, edge.demand) {
-    place(order, edge.from) < place(order, edge.to)
-  }
+  claim if bears_out(tree, order, demands, edge) { place(order, edge.from) < place(order, edge.to) }
 
-  Demand { first, second, .. } = demands[edge.demand]
-  if meets(tree, order, demands, edge.demand) {
+  if demands[edge.demand].goal is :pair(Pair { first, second })
+      and meets(tree, order, demands, edge.demand) {
     one_pair_orders_siblings(
       tree,
       order,
@@ -74,21 +78,24 @@ proof fn path_goes_forward(order: [Size], path: [Edge], last: Int) {
 pub proof fn chain_rules_out_nesting(tree: Tree, demands: [Demand], refusal: Refusal) {
   require is_justified(tree, demands, refusal)
 
-  spec demand = demands[refusal.demand]
-
-  claim if refusal.chain is not none {
-    not tree.is_within(demand.first, demand.second)
-      and not tree.is_within(demand.second, demand.first)
-  }
+  claim if refusal.chain is not none { not demands[refusal.demand].defies_grouping(tree) }
 
   if refusal.chain is some(chain) {
-    lifted_nodes_are_apart(
-      tree,
-      demand.first,
-      demand.second,
-      chain[chain.size - 1].to,
-      chain[0].from,
-    )
+    asking_fits_grouping(tree, demands[refusal.demand], chain[chain.size - 1].to, chain[0].from)
+  }
+}
+
+proof fn asking_fits_grouping(tree: Tree, demand: Demand, from: Size, to: Size) {
+  require demand.asks_for(tree, from, to)
+
+  claim not demand.defies_grouping(tree)
+
+  if demand.goal is :pair(pair) {
+    lifted_nodes_are_apart(tree, pair.first, pair.second, from, to)
+  }
+
+  if demand.goal is :end(end) and end.group is some(group) {
+    within_is_transitive(tree, end.node, if end.direction is :earlier { from } else { to }, group)
   }
 }
 
@@ -96,61 +103,34 @@ proof fn chain_is_shortest(
   tree: Tree,
   demands: [Demand],
   accepted: [Edge],
-  refusals: [Refusal],
   precedence: Precedence,
   refusal: Refusal,
 ) {
-  require is_settled(tree, demands, accepted, refusals, refusal.demand)
-    and is_justified(tree, demands, refusal)
-  require holds_just(precedence, accepted)
+  require is_justified(tree, demands, refusal) and holds_just(precedence, accepted)
   require if refusal.chain is some(chain) {
     precedence.has_shortest_path(chain, chain[0].from, chain[chain.size - 1].to)
   }
 
-  claim is_shortest(tree, demands, refusals, refusal)
+  claim is_shortest_among(tree, demands, accepted, refusal)
 
-  if refusal.chain is some(chain) {
-    demand = demands[refusal.demand]
+  if refusal.chain is some(chain) and demands[refusal.demand].goal is :pair(pair) {
     (start, goal) = (chain[0].from, chain[chain.size - 1].to)
     prove every other: List<Edge> {
-      if contradicts(tree, demands, refusal.demand, other) and has_none_refused(refusals, other) {
+      if contradicts(tree, demands, refusal.demand, other)
+          and (every edge in other { accepted.has(edge) }) {
         precedence.has_path(other, start, goal)
       }
     } by {
       lifting_is_unique(
         tree,
-        demand.first,
-        demand.second,
+        pair.first,
+        pair.second,
         goal,
         start,
         other[other.size - 1].to,
         other[0].from,
       )
-      prove every edge in other { accepted.has(edge) } by {
-        edge_was_accepted(tree, demands, accepted, refusals, refusal.demand, edge)
-      }
     }
-  }
-}
-
-proof fn edge_was_accepted(
-  tree: Tree,
-  demands: [Demand],
-  accepted: [Edge],
-  refusals: [Refusal],
-  count: Int,
-  edge: Edge,
-) {
-  require is_settled(tree, demands, accepted, refusals, count)
-  require edge.demand < count
-    and is_lifted(tree, demands, edge)
-    and not is_refused(refusals, edge.demand)
-
-  claim accepted.has(edge)
-
-  if accepted.first_where(each => each.demand == edge.demand) is some(same) {
-    demand = demands[edge.demand]
-    lifting_is_unique(tree, demand.first, demand.second, edge.from, edge.to, same.from, same.to)
   }
 }
 
@@ -190,24 +170,15 @@ proof fn accepted_has_no_refusal(
 
   claim not is_justified(tree, demands, other)
 
-  if is_justified(tree, demands, other)
-      and accepted.first_where(edge => edge.demand == other.demand) is some(own) {
-    Demand { first, second, .. } = demands[other.demand]
-    lifted_nodes_are_apart(tree, first, second, own.from, own.to)
-    if other.chain is some(chain) {
-      lifting_is_unique(
-        tree,
-        first,
-        second,
-        own.from,
-        own.to,
-        chain[chain.size - 1].to,
-        chain[0].from,
-      )
-      prove every edge in chain { accepted.has(edge) } by {
-        edge_was_accepted(tree, demands, accepted, [], count, edge)
-      }
+  if is_justified(tree, demands, other) {
+    if accepted.first_where(edge => edge.demand == other.demand) is some(own) {
+      asking_fits_grouping(tree, demands[other.demand], own.from, own.to)
+    }
 
+    if other.chain is some(chain) {
+      back = Edge { from: chain[chain.size - 1].to, to: chain[0].from, demand: other.demand }
+      prove is_lifted(tree, demands, back) and accepted.has(back)
+      prove every edge in chain { accepted.has(edge) }
       path_leads_upward(ranking, chain, chain.size - 1)
     }
   }

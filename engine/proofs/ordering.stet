@@ -87,9 +87,11 @@ proof fn accepted_is_honored(
     placed.positions[edge.from],
     placed.positions[edge.to],
   )
-  rules.members_follow_their_groups(
-    known.tree, placed.nodes, demand.first, demand.second, edge.from, edge.to,
-  )
+  if demand.goal is :pair(pair) {
+    rules.members_follow_their_groups(
+      known.tree, placed.nodes, pair.first, pair.second, edge.from, edge.to,
+    )
+  }
 }
 
 // Every demand is settled, the order honors the accepted ones, and the others are reported.
@@ -164,7 +166,7 @@ proof fn full_order_bears_it_out(
   require layout.takes_lowest_first(known.tree, admitted.accepted, placed.nodes)
   require are_in_turn(admitted.refusals)
   require every refusal in admitted.refusals {
-    is_shortest(known.tree, known.demands, admitted.refusals, refusal)
+    is_shortest_among(known.tree, known.demands, admitted.accepted, refusal)
   }
 
   require dropped.size == admitted.refusals.size
@@ -200,7 +202,7 @@ proof fn drops_are_right(
   require is_outcome(entries, known, admitted, full, dropped) and is_full_order(known.tree, full)
   require are_in_turn(admitted.refusals)
   require every refusal in admitted.refusals {
-    is_shortest(known.tree, known.demands, admitted.refusals, refusal)
+    is_shortest_among(known.tree, known.demands, admitted.accepted, refusal)
   }
 
   claim has_right_drops(entries, known, full, dropped)
@@ -213,7 +215,7 @@ proof fn drops_are_right(
   }
 
   prove every at, refusal in admitted.refusals {
-    explains(entries, known, admitted.refusals, refusal, dropped[at])
+    explains(entries, known, full, refusal, dropped[at])
   } by {
     admission.chain_rules_out_nesting(known.tree, known.demands, refusal)
   }
