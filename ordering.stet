@@ -1,5 +1,5 @@
-// Orders items from firm and optional before-and-after requests. It keeps nested groups together,
-// and reports each optional request that it had to drop.
+// Orders items from firm and optional requests to be before, after, first or last. It keeps nested
+// groups together, and reports each optional request that it had to drop.
 //
 //     arrangement = ordering.arrange([
 //       item("router"),
@@ -20,8 +20,8 @@ import ./engine/catalog { Catalog }
 import ./engine/layout { Layout }
 import ./engine/precedence { Edge }
 import ./engine/promises {
-  escapes, firm_requests_agree, has_mistake, honors, honors_the_rest, is_full_order, items_in,
-  is_well_formed, is_real, links_of, lists_each_item_once, nests_as_listed,
+  escapes, firm_requests_agree, has_mistake, honors, honors_link, honors_the_rest, is_full_order,
+  items_in, is_well_formed, is_real, links_of, lists_each_item_once, nests_as_listed,
 }
 import ./engine/reports { explains, follows_the_list, has_right_drops, reports }
 import ./engine/rules { keeps_groups_together }
@@ -32,10 +32,21 @@ import ./engine/tree { Tree }
 pub data Entry { name: Text, kind: Kind, requests: List<Request> = [], inside: Text? = none }
 pub type Kind = item | group
 
-// Asks that the entry that makes it come somewhere before or after the target, which is an item or
-// a whole group.
-pub data Request { side: Side, target: Text, strength: Strength, needs_target: Bool = true }
+// Asks that the entry that makes it come somewhere before or after all that's in its scope.
+pub data Request {
+  side: Side,
+  target: Text,
+  strength: Strength,
+  needs_target: Bool = true,
+  scope: Scope = :target,
+}
+
 pub type Side = before | after
+
+// The scope of a before or after request is its target, which is an item or a whole group. To be
+// first or last is to be before or after the rest of the group that the target names, or the rest
+// of the whole order. That needs no target, and ignores it.
+pub type Scope = target | rest_of_group | rest_of_order
 
 // A request with a priority is optional. A higher priority is stronger.
 pub type Strength = firm | priority(Int)
@@ -47,20 +58,24 @@ pub data Arrangement {
   // The same order, as positions in the list of entries.
   indexes: List<Size>,
 
-  // The optional requests that couldn't be honored, strongest first.
+  // The optional requests that couldn't be honored in full, strongest first.
   dropped: List<Conflict>,
 }
 
-// A request that can't be honored. `owner` is the entry that made it.
+// A request that can't be honored in full. `owner` is the entry that made it.
 pub data Conflict { owner: Text, request: Request, cause: Cause }
 
 // With `grouping`, the owner and the target are the same entry, or one is inside the other. A
 // `chain` has accepted requests that put them the other way around. Each link's `later` is the next
 // one's `earlier`.
+//
+// For first or last, `grouping` means that the target doesn't hold the owner. A `chain` has one
+// link, which puts a sibling in the way of the owner or of a group around it.
 pub type Cause = grouping | chain(List<Link>)
 
 // An accepted request, and the two siblings that it puts in order. Those are its owner and its
-// target, or groups that hold them.
+// target, or groups that hold them. For first or last, any sibling that it passed takes the
+// target's place.
 pub data Link { owner: Text, request: Request, earlier: Text, later: Text }
 
 // In a `group_loop`, each group is inside the next, and the last is inside the first.
@@ -89,6 +104,20 @@ pub fn before(target: Str, strength: Strength) -> Request {
 
 pub fn after(target: Str, strength: Strength) -> Request {
   Request { side: :after, target, strength }
+}
+
+// Asks to be first in the whole order, or in a group that holds the owner at any depth. An optional
+// request that can't be met in full is reported, and still gets as near as it can.
+pub fn first(strength: Strength, inside: Str? = none) -> Request {
+  at_end(:before, strength, inside)
+}
+
+// The mirror image of `first`.
+pub fn last(strength: Strength, inside: Str? = none) -> Request { at_end(:after, strength, inside) }
+
+fn at_end(side: Side, strength: Strength, inside: Str?) -> Request {
+  target = inside else return Request { side, target: "", strength, scope: :rest_of_order }
+  Request { side, target, strength, scope: :rest_of_group }
 }
 
 // Returns the same request, except that it asks for nothing if its target isn't listed. It suits a
@@ -221,12 +250,19 @@ fn conflict_of(entries: [Entry], known: Catalog, refusal: Refusal) -> Conflict {
   Conflict { owner: entries[source.owner].name, request: source.request, cause }
 }
 
-// As in "before router (firm)".
+// As in "before router (firm)" or "first in security (priority 5)".
 Request is Shown {
   fn text(self) -> Text {
+    end = if @side is :before { "first" } else { "last" }
+    place = match @scope {
+      :target => "{@side.name} {@target}"
+      :rest_of_group => "{end} in {@target}"
+      :rest_of_order => "{end}"
+    }
+
     match @strength {
-      :firm => "{@side.name} {@target} (firm)"
-      :priority(priority) => "{@side.name} {@target} (priority {priority})"
+      :firm => "{place} (firm)"
+      :priority(priority) => "{place} (priority {priority})"
     }
   }
 }
@@ -235,7 +271,10 @@ Request is Shown {
 Link is Shown {
   fn text(self) -> Text {
     named = [@owner, @request.target]
-    if named.has(@earlier) and named.has(@later) { return "{@owner} {@request}" }
+    if @request.scope is :target and named.has(@earlier) and named.has(@later) {
+      return "{@owner} {@request}"
+    }
+
     "{@owner} {@request}, which puts {@earlier} before {@later}"
   }
 }
@@ -244,6 +283,8 @@ Conflict is Shown {
   fn text(self) -> Text {
     reason = match @cause {
       :chain(links) => links.map(link => "{link}").join("; ")
+      :grouping if @request.scope is :rest_of_group =>
+        "the grouping, since {@request.target} doesn't hold {@owner}"
       :grouping if @owner == @request.target => "the grouping, since they're the same entry"
       :grouping => "the grouping, since one is inside the other"
     }

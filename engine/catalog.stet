@@ -4,17 +4,18 @@ part proofs/catalog
 
 import ../ordering { Entry, Membership, Problem, Request, Strength, UnknownTarget }
 import ./promises {
-  has_mistake, has_unique_names, is_listed, is_well_formed, says_inside, is_at_least,
+  has_mistake, has_unique_names, is_listed, is_well_formed, says_inside, is_at_least, is_target,
   nests_as_listed,
 }
-import ./admission { Demand, Pair }
+import ./admission { Demand, Goal, Pair }
+import ./ends { End }
 import ./tree { Tree, are_nodes }
 
 // The demands are in the order of admission, and each has its source at the same position.
 pub data Catalog { tree: Tree, demands: List<Demand>, sources: List<Source> }
 
-// `position` is where the request is among its owner's.
-pub data Source { owner: Size, position: ProofOnly<Size>, target: Size, request: Request }
+// `position` is where the request is among its owner's. One about the whole order has no target.
+pub data Source { owner: Size, position: ProofOnly<Size>, target: Size?, request: Request }
 
 pub fn Catalog.of(entries: [Entry]) -> Catalog fails Problem {
   claim never panics
@@ -95,7 +96,9 @@ fn find_targets(entries: [Entry], nodes: Map<Text, Size>) -> List<Source> fails 
         has_sources(entries, sources, done, entries[done].requests)
       }
 
-      if nodes.get(request.target) is some(target) {
+      if request.scope is :rest_of_order {
+        sources.push(Source { owner, position: proof_only(at), target: none, request })
+      } else if nodes.get(request.target) is some(target) {
         sources.push(Source { owner, position: proof_only(at), target, request })
       } else if request.needs_target {
         fail :unknown_target(UnknownTarget { owner: entry.name, request })
@@ -113,16 +116,25 @@ table is_stronger(a: Strength, b: Strength) -> Bool {
 }
 
 fn demand_of(source: Source) -> Demand {
-  pair = match source.request.side {
-    :before => Pair { first: source.owner, second: source.target }
-    :after => Pair { first: source.target, second: source.owner }
-  }
-
-  Demand { goal: :pair(pair), is_firm: source.request.strength == :firm }
+  Demand { goal: goal_of(source), is_firm: source.request.strength == :firm }
 }
 
-// The catalog has the entries' nesting, and all of their requests whose targets are listed, once
-// each and in the order of their turns.
+fn goal_of(source: Source) -> Goal {
+  if source.request.scope is :target and source.target is some(target) {
+    return match source.request.side {
+      :before => :pair(Pair { first: source.owner, second: target })
+      :after => :pair(Pair { first: target, second: source.owner })
+    }
+  }
+
+  match source.request.side {
+    :before => :end(End { node: source.owner, group: source.target, direction: :earlier })
+    :after => :end(End { node: source.owner, group: source.target, direction: :later })
+  }
+}
+
+// The catalog has the entries' nesting, and all of their requests but those whose targets are
+// absent, once each and in the order of their turns.
 pub spec fn Catalog.describes(self, entries: [Entry]) -> Bool {
   has_unique_names(entries)
     and nests_as_listed(entries, @tree)
@@ -159,15 +171,14 @@ spec fn is_index(entries: [Entry], nodes: Map<Text, Size>) -> Bool {
 
 spec fn is_source(entries: [Entry], source: Source) -> Bool {
   source.owner < entries.size
-    and source.target < entries.size
     and source.position < entries[source.owner].requests.size
     and entries[source.owner].requests[source.position] == source.request
-    and entries[source.target].name == source.request.target
+    and is_target(entries, source.request, source.target)
 }
 
 spec fn has_sources(entries: [Entry], sources: [Source], owner: Int, requests: [Request]) -> Bool {
   every at, request in requests {
-    if is_listed(entries, request.target) {
+    if request.scope is :rest_of_order or is_listed(entries, request.target) {
       any source in sources { source.owner == owner and source.position == at }
     }
   }
@@ -175,15 +186,21 @@ spec fn has_sources(entries: [Entry], sources: [Source], owner: Int, requests: [
 
 spec fn has_targets(entries: [Entry], requests: [Request]) -> Bool {
   every request in requests {
-    if request.needs_target { is_listed(entries, request.target) }
+    if request.needs_target and request.scope is not :rest_of_order {
+      is_listed(entries, request.target)
+    }
   }
 }
 
 spec fn asks_the_same(demand: Demand, source: Source) -> Bool {
-  demand.is_firm == (source.request.strength is :firm)
-    and demand.goal is :pair(pair)
-    and match source.request.side {
-      :before => pair.first == source.owner and pair.second == source.target
-      :after => pair.first == source.target and pair.second == source.owner
+  demand.is_firm == (source.request.strength is :firm) and match demand.goal {
+    :pair(pair) => source.request.scope is :target and match source.request.side {
+      :before => source.owner == pair.first and source.target == pair.second
+      :after => source.target == pair.first and source.owner == pair.second
     }
+    :end(end) => source.request.scope is not :target
+      and end.node == source.owner
+      and end.group == source.target
+      and (end.direction is :earlier) == (source.request.side is :before)
+  }
 }

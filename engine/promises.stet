@@ -2,6 +2,7 @@
 // `entries`.
 
 import ../ordering { Conflict, Entry, Link, Problem, Request, Strength }
+import ./ends { End }
 import ./rules { keeps_groups_together, lists_every_node, puts_before }
 import ./tree { Tree }
 
@@ -13,6 +14,14 @@ pub spec fn has_unique_names(entries: [Entry]) -> Bool {
 
 pub spec fn is_listed(entries: [Entry], name: Text) -> Bool {
   any entry in entries { entry.name == name }
+}
+
+// The request names this entry, or it's about the whole order and there's none.
+pub spec fn is_target(entries: [Entry], request: Request, target: Size?) -> Bool {
+  node = target else return request.scope is :rest_of_order
+  request.scope is not :rest_of_order
+    and node < entries.size
+    and entries[node].name == request.target
 }
 
 pub spec fn says_inside(entries: [Entry], member: Text, group: Text) -> Bool {
@@ -28,6 +37,7 @@ pub spec fn has_mistake(entries: [Entry], problem: Problem) -> Bool {
     }
     :unknown_target(asked) => was_requested(entries, asked.owner, asked.request)
       and asked.request.needs_target
+      and asked.request.scope is not :rest_of_order
       and not is_listed(entries, asked.request.target)
     :unknown_group(place) =>
       says_inside(entries, place.member, place.group) and not is_listed(entries, place.group)
@@ -99,7 +109,9 @@ pub spec fn items_in(entries: [Entry], order: [Size]) -> [Size] {
   order.filter(index => index < entries.size and entries[index].kind == :item)
 }
 
-// All that's within the owner is on the requested side of all that's within the target.
+// All that's within the owner is on the requested side of all that's within the target. For
+// first or last, the owner and each group around it, up to the named one, is on that side of each
+// of its siblings.
 pub spec fn honors(
   entries: [Entry],
   tree: Tree,
@@ -107,6 +119,12 @@ pub spec fn honors(
   owner: Text,
   request: Request,
 ) -> Bool {
+  if request.scope is not :target {
+    return every end: End {
+      if is_end_of(entries, owner, request, end) { end.is_met(tree, order) }
+    }
+  }
+
   every asking in 0..entries.size {
     every target in 0..entries.size {
       if entries[asking].name == owner and entries[target].name == request.target {
@@ -119,7 +137,29 @@ pub spec fn honors(
   }
 }
 
-// The order honors every request that isn't reported as dropped, and every one in a chain.
+// The request is to be first or last, and the end is the same with numbers in place of names.
+pub spec fn is_end_of(entries: [Entry], owner: Text, request: Request, end: End) -> Bool {
+  request.scope is not :target
+    and end.node < entries.size
+    and entries[end.node].name == owner
+    and is_target(entries, request, end.group)
+    and (end.direction is :earlier) == (request.side is :before)
+}
+
+// The order honors the link's request. A first or last request that wasn't met in full can be a
+// link too, and then the order has the link's two siblings as it says.
+pub spec fn honors_link(entries: [Entry], tree: Tree, order: [Size], link: Link) -> Bool {
+  if honors(entries, tree, order, link.owner, link.request) { return true }
+  link.request.scope is not :target and every earlier in 0..entries.size {
+    every later in 0..entries.size {
+      if entries[earlier].name == link.earlier and entries[later].name == link.later {
+        puts_before(tree, order, earlier, later)
+      }
+    }
+  }
+}
+
+// The order honors every request that isn't reported as dropped, and every link in a chain.
 pub spec fn honors_the_rest(
   entries: [Entry],
   tree: Tree,
@@ -133,7 +173,7 @@ pub spec fn honors_the_rest(
     }
   })
     and every conflict in dropped {
-      every link in links_of(conflict) { honors(entries, tree, order, link.owner, link.request) }
+      every link in links_of(conflict) { honors_link(entries, tree, order, link) }
     }
 }
 
@@ -160,5 +200,5 @@ pub spec fn escapes(entries: [Entry], tree: Tree, conflict: Conflict, order: [Si
   lists_every_node(tree, order)
     and keeps_groups_together(tree, order)
     and honors(entries, tree, order, conflict.owner, conflict.request)
-    and every link in links_of(conflict) { honors(entries, tree, order, link.owner, link.request) }
+    and every link in links_of(conflict) { honors_link(entries, tree, order, link) }
 }

@@ -140,9 +140,7 @@ proof fn each_drop_is_explained(
   claim every conflict in dropped {
     conflict.request.strength is not :firm
       and is_real(entries, known.tree, conflict)
-      and every link in links_of(conflict) {
-        honors(entries, known.tree, order, link.owner, link.request)
-      }
+      and every link in links_of(conflict) { honors_link(entries, known.tree, order, link) }
   }
 
   prove every at, conflict in dropped { is_real(entries, known.tree, conflict) } by {
