@@ -1,6 +1,6 @@
 // Compares the package with a model that's written from SPEC.md. The model has no graph and lifts
 // nothing. It lists every order that keeps the groups together, and each request that it accepts
-// crosses some of them out.
+// crosses some of them out. First or last asks for many pairs, and gets each that's still possible.
 
 import ordering { Conflict, Entry, Link, Membership, Problem, Request, UnknownTarget }
 import random
@@ -10,7 +10,14 @@ type Order = List<Text>
 
 data Ask { owner: Text, request: Request }
 
+// Two entries that a request asks for in this order.
+data Pair { ask: Ask, first: Text, second: Text }
+
 fn is_listed(entries: [Entry], name: Str) -> Bool { entries.any(entry => entry.name == name) }
+
+fn is_absent(entries: [Entry], request: Request) -> Bool {
+  request.scope != :rest_of_order and not is_listed(entries, request.target)
+}
 
 // Everything that's wrong with the entries. A loop is listed once from each of its groups.
 fn mistakes(entries: [Entry]) -> List<Problem> {
@@ -19,7 +26,7 @@ fn mistakes(entries: [Entry]) -> List<Problem> {
     name = entry.name
     if entries.count(other => other.name == name) > 1 { found.push(:duplicate_name(name)) }
     for request in entry.requests {
-      if request.needs_target and not is_listed(entries, request.target) {
+      if request.needs_target and is_absent(entries, request) {
         found.push(:unknown_target(UnknownTarget { owner: name, request }))
       }
     }
@@ -78,68 +85,96 @@ fn all_orders(entries: [Entry], siblings: [Text]) -> List<Order> {
   orders
 }
 
-fn ends(ask: Ask) -> (Text, Text) {
+// Returns none if it asks to be first or last in something that doesn't hold the owner.
+fn pairs_of(entries: [Entry], ask: Ask) -> List<Pair>? {
+  if ask.request.scope == :target { return [pair_of(ask, ask.owner, ask.request.target)] }
+
+  var movers = lineage(entries, ask.owner), pairs = List<Pair>()
+  if ask.request.scope == :rest_of_group {
+    movers.truncate(1 + try movers[1..].find(ask.request.target))
+  }
+
+  for mover in movers {
+    for entry in entries {
+      if are_siblings(entries, mover, entry.name) { pairs.push(pair_of(ask, mover, entry.name)) }
+    }
+  }
+
+  pairs
+}
+
+fn pair_of(ask: Ask, own: Str, other: Str) -> Pair {
   match ask.request.side {
-    :before => (ask.owner, ask.request.target)
-    :after => (ask.request.target, ask.owner)
+    :before => Pair { ask, first: own, second: other }
+    :after => Pair { ask, first: other, second: own }
   }
 }
 
-fn honors(entries: [Entry], order: [Text], ask: Ask) -> Bool {
-  (first, second) = ends(ask)
-  later = places(entries, order, second)
-  places(entries, order, first).all(a => later.all(b => a < b))
+fn are_siblings(entries: [Entry], one: Str, other: Str) -> Bool {
+  one != other and lineage(entries, one)[1..] == lineage(entries, other)[1..]
+}
+
+fn honors(entries: [Entry], order: [Text], pair: Pair) -> Bool {
+  later = places(entries, order, pair.second)
+  places(entries, order, pair.first).all(a => later.all(b => a < b))
 }
 
 fn strongest_first(entries: [Entry]) -> List<Ask> {
   asks =
     entries.flat_map(entry => entry.requests.map(request => Ask { owner: entry.name, request }))
-  present = asks.filter(ask => is_listed(entries, ask.request.target))
+  present = asks.filter(ask => not is_absent(entries, ask.request))
   present.sorted_by(ask => match ask.request.strength {
     :firm => (0, i128(0))
     :priority(priority) => (1, -i128(priority))
   })
 }
 
-fn check_link(entries: [Entry], link: Link, accepted: [Ask]) {
-  ask = Ask { owner: link.owner, request: link.request }
-  expect accepted.has(ask)
-
-  (first, second) = ends(ask)
-  expect lineage(entries, first).has(link.earlier) and lineage(entries, second).has(link.later)
-  expect lineage(entries, link.earlier)[1..] == lineage(entries, link.later)[1..]
+// Whether the pair's two entries are in these two siblings.
+fn spans(entries: [Entry], pair: Pair, earlier: Str, later: Str) -> Bool {
+  lineage(entries, pair.first).has(earlier)
+    and lineage(entries, pair.second).has(later)
+    and are_siblings(entries, earlier, later)
 }
 
-// Whether `count` of these requests are enough to cross out all the orders.
-fn can_cross_out(entries: [Entry], orders: [Order], asks: [Ask], count: Int) -> Bool {
+fn pair_behind(entries: [Entry], link: Link, accepted: [Pair]) -> Pair {
+  ask = Ask { owner: link.owner, request: link.request }
+  accepted.first_where(pair => pair.ask == ask and spans(entries, pair, link.earlier, link.later))
+    else panic("this wasn't accepted: {link}")
+}
+
+// Whether `count` of these pairs are enough to cross out all the orders.
+fn can_cross_out(entries: [Entry], orders: [Order], pairs: [Pair], count: Int) -> Bool {
   order = orders.first() else return true
-  count > 0 and asks.any(ask => {
-    if honors(entries, order, ask) { return false }
-    can_cross_out(entries, orders.filter(each => honors(entries, each, ask)), asks, count - 1)
+  count > 0 and pairs.any(pair => {
+    if honors(entries, order, pair) { return false }
+    can_cross_out(entries, orders.filter(each => honors(entries, each, pair)), pairs, count - 1)
   })
 }
 
 // The report has to be about this request, and be enough on its own to rule it out. No fewer
-// requests may be.
+// links may be.
 fn check_conflict(
   entries: [Entry],
   orders: [Order],
   conflict: Conflict,
   ask: Ask,
-  accepted: [Ask],
+  accepted: [Pair],
 ) {
   expect conflict.owner == ask.owner and conflict.request == ask.request
 
-  honoring = orders.filter(order => honors(entries, order, ask))
+  asked = pairs_of(entries, ask) else {
+    expect conflict.cause is :grouping
+    return
+  }
+
+  honoring = orders.filter(order => asked.all(pair => honors(entries, order, pair)))
   expect (conflict.cause is :grouping) == honoring.is_empty()
   :chain(links) = conflict.cause else return
 
-  for link in links { check_link(entries, link, accepted) }
   for at in 1..links.size { expect links[at - 1].later == links[at].earlier }
-  expect lineage(entries, ends(ask).1).has(links[0].earlier)
-  expect lineage(entries, ends(ask).0).has(links[links.size - 1].later)
+  expect asked.any(pair => spans(entries, pair, links[links.size - 1].later, links[0].earlier))
 
-  chain = links.map(link => Ask { owner: link.owner, request: link.request })
+  chain = links.map(link => pair_behind(entries, link, accepted))
   expect not honoring.any(order => chain.all(each => honors(entries, order, each)))
   expect not can_cross_out(entries, honoring, accepted, links.size - 1)
 }
@@ -158,16 +193,18 @@ fn check_against_model(entries: [Entry]) {
   outermost = entries.filter(entry => entry.inside is none).map(entry => entry.name)
   orders = all_orders(entries, outermost)
 
-  // Each refusal is kept with the requests that had been accepted by then.
-  var possible = copy orders, accepted = List<Ask>(), refused = List<(Ask, List<Ask>)>()
+  // Each refusal is kept with the pairs that had been accepted by then.
+  var possible = copy orders, accepted = List<Pair>(), refused = List<(Ask, List<Pair>)>()
   for ask in strongest_first(entries) {
-    remaining = possible.filter(order => honors(entries, order, ask))
-    if remaining.is_empty() {
+    asked = pairs_of(entries, ask) else {
       refused.push((ask, accepted))
-    } else {
-      possible = remaining
-      accepted.push(ask)
+      continue
     }
+
+    gained = asked.filter(pair => possible.any(order => honors(entries, order, pair)))
+    if gained != asked { refused.push((ask, accepted)) }
+    possible.retain(order => gained.all(pair => honors(entries, order, pair)))
+    accepted.append(gained)
   }
 
   is_impossible = refused.any(((ask, _)) => ask.request.strength == :firm)
@@ -224,6 +261,37 @@ fn random_entries(edit rng: random.Rng) -> List<Entry> {
   entries
 }
 
+// Adds a few requests to be first or last. Most are in the whole order or a group around the owner.
+fn add_ends(edit entries: List<Entry>, edit rng: random.Rng) {
+  for _ in 0..=rng.below(4) {
+    owner = rng.below(entries.size)
+    inside: Text? = match rng.below(10) {
+      0 => "absent"
+      1 => entries[rng.below(entries.size)].name
+      2..=5 => rng.choice(lineage(entries, entries[owner].name)[1..])
+      else => none
+    }
+
+    strength: ordering.Strength = if rng.below(8) == 0 {
+      :firm
+    } else {
+      :priority(priorities[rng.below(5)])
+    }
+
+    request = if rng.below(2) == 0 {
+      ordering.first(strength, inside)
+    } else {
+      ordering.last(strength, inside)
+    }
+
+    edit requests = entries[owner].requests
+    requests.insert(
+      rng.below(requests.size + 1),
+      if rng.below(2) == 0 { request.if_present() } else { request },
+    )
+  }
+}
+
 // Makes one slip of the kind that a user could, which may happen to do no harm.
 fn damage(edit entries: List<Entry>, edit rng: random.Rng) {
   other = entries[rng.below(entries.size)].name
@@ -241,6 +309,15 @@ fn damage(edit entries: List<Entry>, edit rng: random.Rng) {
 test "random entries get the model's answer" (seed: u64) {
   var rng = random.new(seed)
   for _ in 0..5 { check_against_model(random_entries(edit rng)) }
+}
+
+test "random entries that ask to be first or last get the model's answer" (seed: u64) {
+  var rng = random.new(seed)
+  for _ in 0..5 {
+    var entries = random_entries(edit rng)
+    add_ends(edit entries, edit rng)
+    check_against_model(entries)
+  }
 }
 
 test "random entries with slips in them get the model's answer" (seed: u64) {
