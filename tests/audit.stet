@@ -3,7 +3,7 @@
 //
 // It takes the answer's word for which requests were dropped, and checks that each of those has a
 // shortest chain of earlier ones against it, and that the others allow an order. Only the right
-// choice of drops passes both.
+// choice of drops passes both. For first and last, it works out for itself who stays in the way.
 
 import ordering { Arrangement, Conflict, Entry, Link, Request }
 
@@ -15,7 +15,15 @@ data Ask { owner: Size, request: Request }
 // An accepted request, as a link from one sibling to `later`.
 data Arrow { later: Size, link: Link }
 
-type Audit { entries: [Entry], nodes: Map<Text, Size>, arrows: List<List<Arrow>> }
+// `members` has each group's direct members, and then the outermost entries. `earlier` has the
+// start of each arrow that leads to an entry.
+type Audit {
+  entries: [Entry],
+  nodes: Map<Text, Size>,
+  members: List<List<Size>>,
+  arrows: List<List<Arrow>>,
+  earlier: List<List<Size>>,
+}
 
 pub fn check_arrangement(entries: [Entry], arrangement: Arrangement) {
   var audit = Audit.new(entries), dropped_count = 0
@@ -23,6 +31,7 @@ pub fn check_arrangement(entries: [Entry], arrangement: Arrangement) {
     if arrangement.dropped.get(dropped_count) is some(conflict) and audit.is_about(conflict, ask) {
       check(ask.request.strength != :firm, "a firm request was dropped")
       audit.check_cause(conflict, ask)
+      if ask.request.scope != :target { _ = audit.gain(ask) }
       dropped_count += 1
     } else {
       audit.accept(ask)
@@ -58,14 +67,29 @@ fn check(holds: Bool, what: Str) {
 fn Audit.new(entries: [Entry]) -> Audit {
   var nodes = Map<Text, Size>()
   for node, entry in entries { nodes[entry.name] = node }
-  Audit { entries, nodes, arrows: List.filled(entries.size, []) }
+  var audit = Audit {
+    entries,
+    nodes,
+    members: List.filled(entries.size + 1, []),
+    arrows: List.filled(entries.size, []),
+    earlier: List.filled(entries.size, []),
+  }
+
+  for node in 0..entries.size { audit.members[audit.holder(node)].push(node) }
+  audit
+}
+
+fn Audit.holder(self, node: Size) -> Size {
+  if @entries[node].inside is some(group) { @nodes[group] } else { @entries.size }
 }
 
 fn Audit.strongest_first(self) -> List<Ask> {
   var asks = List<Ask>()
   for owner, entry in @entries {
     for request in entry.requests {
-      if @nodes.has(request.target) { asks.push(Ask { owner, request }) }
+      if request.scope == :rest_of_order or @nodes.has(request.target) {
+        asks.push(Ask { owner, request })
+      }
     }
   }
 
@@ -97,8 +121,59 @@ fn Audit.siblings(self, ask: Ask) -> (Size, Size)? {
   none
 }
 
+// The owner of a first or last request, and the groups that it takes along. There are none if the
+// target doesn't hold it.
+fn Audit.movers(self, ask: Ask) -> List<Size> {
+  nodes = @lineage(ask.owner)
+  if ask.request.scope == :rest_of_order { return nodes }
+  at = nodes.find(@nodes[ask.request.target]) else return []
+  nodes[at + 1..]
+}
+
+// The entry, and all that the arrows put on that side of it.
+fn Audit.beyond(self, node: Size, side: ordering.Side) -> Set<Size> {
+  var found = Set<Size>(), stack: List<Size> = [node]
+  while stack.pop() is some(next) {
+    if found.has(next) { continue }
+    found.add(next)
+    match side {
+      :before => stack.extend(@earlier[next])
+      :after => stack.append(@arrows[next].map(arrow => arrow.later))
+    }
+  }
+
+  found
+}
+
+// Gives a first or last request all that it can get, and says whether that's all it asked for.
+fn Audit.gain(edit self, ask: Ask) -> Bool {
+  movers = @movers(ask)
+  var is_met = not movers.is_empty()
+  for mover in movers {
+    beyond = @beyond(mover, ask.request.side)
+    if beyond.size > 1 { is_met = false }
+    for other in @members[@holder(mover)].filter(node => not beyond.has(node)) {
+      match ask.request.side {
+        :before => @add_arrow(ask, mover, other)
+        :after => @add_arrow(ask, other, mover)
+      }
+    }
+  }
+
+  is_met
+}
+
 fn Audit.accept(edit self, ask: Ask) {
+  if ask.request.scope != :target {
+    check(@gain(ask), "a first or last that can't be met wasn't reported")
+    return
+  }
+
   (earlier, later) = @siblings(ask) else fail Flaw { what: "a grouping conflict wasn't reported" }
+  @add_arrow(ask, earlier, later)
+}
+
+fn Audit.add_arrow(edit self, ask: Ask, earlier: Size, later: Size) {
   link = Link {
     owner: @entries[ask.owner].name,
     request: ask.request,
@@ -107,9 +182,29 @@ fn Audit.accept(edit self, ask: Ask) {
   }
 
   @arrows[earlier].push(Arrow { later, link })
+  @earlier[later].push(earlier)
+}
+
+fn Audit.check_obstacle(self, conflict: Conflict, ask: Ask) {
+  movers = @movers(ask)
+  check((conflict.cause is :grouping) == movers.is_empty(), "the kind of cause is wrong")
+  :chain(links) = conflict.cause else return
+  [link] = links else fail Flaw { what: "a first or last doesn't have one link" }
+
+  (earlier, later) = (@nodes[link.earlier], @nodes[link.later])
+  check(@arrows[earlier].any(arrow => arrow.link == link), "the link wasn't accepted")
+  check(
+    movers.has(if ask.request.side == :before { later } else { earlier }),
+    "the link isn't in the way",
+  )
 }
 
 fn Audit.check_cause(self, conflict: Conflict, ask: Ask) {
+  if ask.request.scope != :target {
+    @check_obstacle(conflict, ask)
+    return
+  }
+
   siblings = @siblings(ask)
   check((conflict.cause is :grouping) == (siblings is none), "the kind of cause is wrong")
   (earlier, later) = siblings else return
@@ -149,19 +244,10 @@ fn Audit.order(self) -> List<Size> {
     for arrow in arrows { waits[arrow.later] += 1 }
   }
 
-  var outermost = List<Size>(), members = List<List<Size>>.filled(@entries.size, [])
-  for node, entry in @entries {
-    if entry.inside is some(group) {
-      members[@nodes[group]].push(node)
-    } else {
-      outermost.push(node)
-    }
-  }
-
-  var order = List<Size>(), stack = @sort_siblings(outermost, edit waits).reversed()
+  var order = List<Size>(), stack = @sort_siblings(@members[@entries.size], edit waits).reversed()
   while stack.pop() is some(node) {
     order.push(node)
-    stack.append(@sort_siblings(members[node], edit waits).reversed())
+    stack.append(@sort_siblings(@members[node], edit waits).reversed())
   }
 
   check(order.size == @entries.size, "the requests that were kept contradict each other")

@@ -1,4 +1,4 @@
-import ordering { after, before, group, item }
+import ordering { after, before, first, group, item, last }
 import random
 
 // Up to 80 entries. Each draw has its own share of groups, of nesting and of firm requests, so that
@@ -46,6 +46,39 @@ test "the answers for dozens of random entries pass the audit" (seed: u64) {
   for _ in 0..10 { arrange_and_check(random_entries(edit rng)) }
 }
 
+// Up to twelve requests to be first or last, in the whole order or some way out from the owner. A
+// few name any entry at all.
+fn add_ends(edit entries: List<Entry>, edit rng: random.Rng) {
+  holders = Map.of(entries, entry => (entry.name, entry.inside))
+  for _ in 0..=rng.below(12) {
+    owner = rng.below(entries.size)
+    var inside: Text? = entries[owner].name
+    for _ in 0..=rng.below(4) {
+      if inside is some(name) { inside = holders[name] }
+    }
+
+    if rng.below(10) == 0 { inside = entries[rng.below(entries.size)].name }
+    strength: ordering.Strength = if rng.below(20) == 0 {
+      :firm
+    } else {
+      :priority(rng.below(9) - 4)
+    }
+
+    entries[owner].requests.push(
+      if rng.below(2) == 0 { first(strength, inside) } else { last(strength, inside) }
+    )
+  }
+}
+
+test "so do the answers when some ask to be first or last" (seed: u64) {
+  var rng = random.new(seed)
+  for _ in 0..10 {
+    var entries = random_entries(edit rng)
+    add_ends(edit entries, edit rng)
+    arrange_and_check(entries)
+  }
+}
+
 fn flaw_in(entries: [Entry], arrangement: Arrangement) -> Text {
   check_arrangement(entries, arrangement) catch flaw { return flaw.what }
   "none"
@@ -78,4 +111,18 @@ test "the audit refuses a missing drop, and a wrong, jumbled or roundabout chain
     dropped: List<Conflict> = [Conflict { owner: "c", request: to_a, cause }]
     expect flaw_in(entries, Arrangement { ..right, dropped }) == flaw
   }
+}
+
+test "the audit refuses a first that falls back, isn't reported or has the wrong link" {
+  (firm, weak) = (first(:firm), first(:priority(1)))
+  entries = [item("a"), item("b", [weak]), item("c", [firm])]
+  right = ordering.arrange(entries)
+  expect flaw_in(entries, right) == "none"
+  expect flaw_in(entries, Arrangement { ..right, indexes: [2, 0, 1] }) == "the order is wrong"
+  expect flaw_in(entries, Arrangement { ..right, dropped: [] })
+    == "a first or last that can't be met wasn't reported"
+
+  link = Link { owner: "c", request: firm, earlier: "c", later: "a" }
+  dropped: List<Conflict> = [Conflict { owner: "b", request: weak, cause: :chain([link]) }]
+  expect flaw_in(entries, Arrangement { ..right, dropped }) == "the link isn't in the way"
 }
