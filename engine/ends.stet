@@ -48,7 +48,7 @@ fn Mover.pass_siblings(
   demand: Size,
   edit accepted: Ledger,
 ) -> Edge? {
-  obstacle = accepted.precedence.edges_at(node, direction).first()
+  obstacle = accepted.precedence.first_edge(node, direction)
 
   // One walk finds all the siblings that can't be passed, which saves a search for each.
   marked = accepted.precedence.walk(node, direction, edit @is_marked)

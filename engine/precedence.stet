@@ -17,15 +17,13 @@ pub data Edge { from: Size, to: Size, demand: Size }
 // A way to go along the order: against the edges, or with them.
 pub type Direction = earlier | later
 
-// Where the edge leads, if it's followed in this direction.
-pub fn Edge.far_end(self, direction: Direction) -> Size {
-  if direction is :earlier { @from } else { @to }
-}
-
 pub type Precedence {
   pub readonly outgoing: List<List<Edge>>,
-  incoming: List<List<Edge>>,
+  incoming: List<List<Size>>,
   levels: List<Size>,
+
+  // The last demand that gave each node several edges in a row, as a request to be first does.
+  fans: List<Size?>,
 
   // The last search that reached each node, and the last that saw it by looking back from its goal.
   // So a search needn't clear what the last one left.
@@ -34,18 +32,19 @@ pub type Precedence {
   pub readonly search_count: Size = 0,
 }
   claim @incoming.size == @outgoing.size and @levels.size == @outgoing.size
+  claim @fans.size == @outgoing.size
   claim @last_search.size == @outgoing.size and @last_look.size == @outgoing.size
   claim every node, edges in @outgoing {
     every edge in edges {
       edge.from == node
         and edge.to < @outgoing.size
-        and @incoming[edge.to].has(edge)
+        and @incoming[edge.to].has(node)
         and @levels[node] <= @levels[edge.to]
     }
   }
-  claim every node, edges in @incoming {
-    every edge in edges {
-      edge.to == node and edge.from < @outgoing.size and @outgoing[edge.from].has(edge)
+  claim every node, sources in @incoming {
+    every source in sources {
+      source < @outgoing.size and any edge in @outgoing[source] { edge.to == node }
     }
   }
   claim every level in @levels { level <= @search_count }
@@ -66,6 +65,7 @@ pub fn Precedence.new(node_count: Size) -> Precedence {
     outgoing: List.filled(node_count, []),
     incoming: List.filled(node_count, []),
     levels: List.filled(node_count, 0),
+    fans: List.filled(node_count, none),
     last_search: List.filled(node_count, 0),
     last_look: List.filled(node_count, 0),
   }
@@ -98,9 +98,12 @@ pub fn Precedence.add_or_find_chain(edit self, edge: Edge) -> List<Edge>? {
   none
 }
 
-// The edges that put another node on that side of this one, in the order that they were added.
-pub fn Precedence.edges_at(self, node: Size, direction: Direction) -> [Edge] {
-  if direction is :earlier { @incoming[node] } else { @outgoing[node] }
+// The first edge that put another node on that side of this one.
+pub fn Precedence.first_edge(self, node: Size, direction: Direction) -> Edge? {
+  match direction {
+    :earlier => @outgoing[try @incoming[node].first()].first_where(edge => edge.to == node)
+    :later => @outgoing[node].first()
+  }
 }
 
 // Marks and returns `start`, and every node that a path puts on that side of it. The caller clears
@@ -114,8 +117,7 @@ pub fn Precedence.walk(
   is_marked[start] = true
   var seen: List<Size> = [start], next: Size = 0
   while next < seen.size {
-    for edge in @edges_at(seen[next], direction) {
-      node = edge.far_end(direction)
+    for node in @neighbors(seen[next], direction) {
       if is_marked[node] { continue }
       is_marked[node] = true
       seen.push(node)
@@ -125,6 +127,13 @@ pub fn Precedence.walk(
   }
 
   seen
+}
+
+fn Precedence.neighbors(self, node: Size, direction: Direction) -> List<Size> {
+  match direction {
+    :earlier => @incoming[node]
+    :later => @outgoing[node].map(edge => edge.to)
+  }
 }
 
 // Begins a search, by narrowing down which nodes could be on the way to its goal. If it can soon
@@ -150,15 +159,15 @@ fn Precedence.look_back(edit self, start: Size, goal: Size) -> Size {
     invariant @has_looked_behind(seen, next, level)
 
     node = seen[next]
-    for at, edge in @incoming[node] {
+    for at, earlier in @incoming[node] {
       invariant @has_looked_behind(seen, next, level)
       invariant @has_marked(@incoming[node][..at], level)
 
       if edges_left == 0 { return level + 1 }
       edges_left -= 1
-      if @levels[edge.from] == level and @last_look[edge.from] != @search_count {
-        @last_look[edge.from] = @search_count
-        seen.push(edge.from)
+      if @levels[earlier] == level and @last_look[earlier] != @search_count {
+        @last_look[earlier] = @search_count
+        seen.push(earlier)
       }
     }
 
@@ -177,7 +186,7 @@ fn Precedence.is_open(self, node: Size, ceiling: Size) -> Bool {
 fn Precedence.search(edit self, start: Size, goal: Size, ceiling: Size) -> Outcome {
   proved require start < @outgoing.size and goal < @outgoing.size and start != goal
   proved require every search in @last_search { search < @search_count }
-  proved require @is_open(start, ceiling) and @is_fenced(ceiling)
+  proved require @is_open(start, ceiling) and @is_open(goal, ceiling) and @is_fenced(ceiling)
 
   claim never panics
   claim @outgoing == old @outgoing and @search_count == old @search_count
@@ -196,6 +205,11 @@ fn Precedence.search(edit self, start: Size, goal: Size, ceiling: Size) -> Outco
   loop {
     decreases @outgoing.size - next
     invariant queue.size + @last_search.count(search => search != @search_count) < @outgoing.size
+
+    if @shortcut(node, goal) is some(edge) {
+      queue.push(Step { edge, previous })
+      return :found(path_to_last(queue, proof_only(start)))
+    }
 
     for at, edge in @outgoing[node] {
       invariant queue.size + @last_search.count(search => search != @search_count) < @outgoing.size
@@ -236,6 +250,15 @@ fn Precedence.search(edit self, start: Size, goal: Size, ceiling: Size) -> Outco
   }
 }
 
+// A node that's first has an edge to every sibling, and each drop against it would go through them
+// all. They're in order, so this bisects them. If it misses one, that only affects the speed.
+fn Precedence.shortcut(self, node: Size, goal: Size) -> Edge? {
+  demand = try @fans[node]
+  at = @outgoing[node].partition_point(edge => (edge.demand, edge.to) < (demand, goal))
+  found = try @outgoing[node].get(at)
+  if found.to == goal { found } else { none }
+}
+
 fn Precedence.raise(edit self, nodes: [Size], ceiling: Size) {
   proved require @is_fenced(ceiling) and @has_run_out(nodes, ceiling) and ceiling <= @search_count
 
@@ -259,8 +282,9 @@ fn Precedence.add(edit self, edge: Edge) {
   claim @outgoing.size == old @outgoing.size
   claim every other: Edge { @has(other) == (other == edge or (old self).has(other)) }
 
+  if @outgoing[edge.from].last()?.demand == edge.demand { @fans[edge.from] = edge.demand }
   @outgoing[edge.from].push(edge)
-  @incoming[edge.to].push(edge)
+  @incoming[edge.to].push(edge.from)
 }
 
 fn path_to_last(queue: [Step], start: ProofOnly<Size>) -> List<Edge> {

@@ -28,6 +28,17 @@ test "a search follows edges forward only, and doesn't disturb the next one" {
   expect demands_between(edit precedence, 0, 2) == [99]
 }
 
+test "a chain can pass through one demand's many edges, whether or not they're in order" {
+  var precedence = with_edges(7, [(0, 1), (5, 6)])
+  ends: List<Size> = each([2, 3, 4, 5], [5, 4, 2, 3])
+  for to in ends {
+    expect precedence.add_or_find_chain(Edge { from: 1, to, demand: 2 }) is none
+  }
+
+  for to in ends { expect demands_between(edit precedence, 0, to) == [0, 2] }
+  expect demands_between(edit precedence, 0, 6) == [0, 2, 1]
+}
+
 test "a walk finds each node on one side of its start, once" {
   precedence = with_edges(6, [(0, 1), (0, 2), (1, 3), (2, 3), (3, 4), (0, 5)])
   var is_marked = List.filled(6, false)

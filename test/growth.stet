@@ -1,6 +1,7 @@
-// Checks that one request that's dropped doesn't make all those that agree slow.
+// Checks that one request that's dropped doesn't make all those that agree slow, and nor do
+// requests to be first or last.
 
-import ordering { Entry, Request, before, item }
+import ordering { Entry, Request, after, before, first, item, last }
 import random
 import tasks
 import ../tests/audit
@@ -10,7 +11,13 @@ const request_count = 200_000
 // This is over ten times what any of these inputs should take.
 const cpu_limit = 10s
 
-fn check_is_quick(shape: Str, entries: [Entry]) {
+fn check_is_quick(shape: Str, entries: [Entry], drop_count: Int = 1) {
+  arrangement = timed(shape, entries)
+  audit.check_arrangement(entries, arrangement) catch flaw { panic("{shape}: {flaw.what}") }
+  if arrangement.dropped.size != drop_count { panic("{shape}: expected {drop_count} dropped") }
+}
+
+fn timed(shape: Str, entries: [Entry]) -> ordering.Arrangement {
   start = Clock.monotonic()
   limits = tasks.Limits { cpu: :total(cpu_limit) }
   arrangement = tasks.isolated(
@@ -21,8 +28,7 @@ fn check_is_quick(shape: Str, entries: [Entry]) {
   }
 
   Console.print("{shape}: {Clock.monotonic() - start}")
-  audit.check_arrangement(entries, arrangement) catch flaw { panic("{shape}: {flaw.what}") }
-  if arrangement.dropped.size != 1 { panic("{shape}: expected one drop") }
+  arrangement
 }
 
 // Each item asks to be before five of those that are listed just ahead of it. The first one asks,
@@ -87,7 +93,36 @@ const sizes_and_spans: List<(Size, Size)> = [
   (3, 1),
 ]
 
+// Ten of the entries, spread through the list, ask by turns to be first and last.
+fn with_ten_ends(entries: [Entry], priority: Int) -> List<Entry> {
+  var asking = copy entries
+  for number in 0..10 {
+    request = if number % 2 == 0 { first(:priority(priority)) } else { last(:priority(priority)) }
+    asking[(2 * number + 1) * entries.size / 20].requests.push(request)
+  }
+
+  asking
+}
+
+fn check_ends_are_quick() {
+  size = 100_000
+  check_is_quick("300 firsts", List.filled_by(300, at => item("{at}", [first(:priority(at))])), 299)
+  check_is_quick("ten ends", with_ten_ends(List.filled_by(size, at => item("{at}")), 0), 8)
+
+  row = List.filled_by(size, at => item("{at}", [after("{at - 1}", :firm).if_present()]))
+  check_is_quick("ten ends in a firm row", with_ten_ends(row, 0), 10)
+
+  // Each asks to pass those that won first and last. The audit would be slow on so many drops.
+  rivals = List.filled_by(size, at => {
+    item("{at}", [before("{size / 20}", :priority(0)), after("{3 * size / 20}", :priority(0))])
+  })
+
+  dropped = timed("ten ends that every item defies", with_ten_ends(rivals, 1)).dropped
+  if dropped.size != 2 * size + 8 { panic("expected every rival to be dropped") }
+}
+
 fn main() {
+  check_ends_are_quick()
   check_is_quick("one stray request", one_stray(request_count / 5))
   check_is_quick("a comb", comb(request_count / 3))
   for (size, span) in sizes_and_spans {

@@ -1,6 +1,6 @@
 // Arranges large inputs of several shapes, audits all of each answer and prints how long it took.
 
-import ordering { Arrangement, Entry, after, before, group, item }
+import ordering { Arrangement, Entry, after, before, first, group, item, last }
 import random
 import ../tests/audit
 
@@ -65,6 +65,27 @@ fn nested(depth: Size) {
   for at in 1..depth { entries.push(group("{at}", inside: "{at - 1}")) }
   entries.push(item("inside", [after("outside", :firm)], inside: "{depth - 1}"))
   check(timed("deep nesting", entries).order == ["outside", "inside"], "the outsider first")
+}
+
+// The same, but each group has an item beside it, and the innermost item asks to pass them all.
+fn nested_last(depth: Size) {
+  var entries: List<Entry> = [group("0"), item("inside", [last(:firm)], inside: "{depth - 1}")]
+  for at in 1..depth {
+    entries.extend([group("{at}", inside: "{at - 1}"), item("beside {at}", inside: "{at - 1}")])
+  }
+
+  check(timed("last from deep inside", entries).order.last() == "inside", "the innermost last")
+}
+
+// Many small groups, each with a member that asks to be first in it.
+fn many_firsts(group_count: Size) {
+  entries = List.filled_by(group_count, at => "g{at}").flat_map(name => [
+    group(name),
+    item("{name}.b", inside: name),
+    item("{name}.a", [first(:firm, inside: name)], inside: name),
+  ])
+
+  check(timed("a first in each group", entries).order[0] == "g0.a", "the asker first")
 }
 
 // Groups side by side, whose members are listed in turn. Each member asks to be before one of its
@@ -133,6 +154,8 @@ fn main() {
   agreeing(100_000)
   tangled(5_000)
   nested(100_000)
+  nested_last(50_000)
+  many_firsts(35_000)
   side_by_side(10_000, 10, none)
   side_by_side(1_000, 20, 10)
   branching(50_000)

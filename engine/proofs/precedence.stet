@@ -10,11 +10,9 @@ spec fn Precedence.has_looked_behind(self, seen: [Size], count: Int, level: Int)
     }
 }
 
-spec fn Precedence.has_marked(self, edges: [Edge], level: Int) -> Bool {
-  every edge in edges {
-    if edge.from < @outgoing.size and @levels[edge.from] == level {
-      @last_look[edge.from] == @search_count
-    }
+spec fn Precedence.has_marked(self, nodes: [Size], level: Int) -> Bool {
+  every node in nodes {
+    if node < @outgoing.size and @levels[node] == level { @last_look[node] == @search_count }
   }
 }
 
