@@ -14,14 +14,16 @@ pub module
 part engine/proofs/ordering
 
 import ./engine/admission {
-  Admission, Refusal, are_in_turn, is_first, is_justified, is_settled, is_shortest_among, meets,
+  Admission, Refusal, are_in_turn, follows_chain, is_first, is_justified, is_refused, is_settled,
+  is_shortest_among, meets,
 }
 import ./engine/catalog { Catalog }
+import ./engine/ends { End }
 import ./engine/layout { Layout }
 import ./engine/precedence { Edge }
 import ./engine/promises {
-  escapes, firm_requests_agree, has_mistake, honors, honors_link, honors_the_rest, is_full_order,
-  items_in, is_well_formed, is_real, links_of, lists_each_item_once, nests_as_listed,
+  escapes, firm_requests_agree, has_mistake, honors, honors_link, honors_the_rest, is_end_of,
+  is_full_order, items_in, is_well_formed, is_real, links_of, lists_each_item_once, nests_as_listed,
 }
 import ./engine/reports { explains, follows_the_list, has_right_drops, reports }
 import ./engine/rules { keeps_groups_together }
@@ -173,9 +175,7 @@ pub fn arrange(entries: [Entry]) -> Arrangement fails Problem uses nothing {
     every conflict in result.dropped {
       conflict.request.strength is not :firm
         and is_real(entries, nesting, conflict)
-        and every link in links_of(conflict) {
-          honors(entries, nesting, result.indexes, link.owner, link.request)
-        }
+        and every link in links_of(conflict) { honors_link(entries, nesting, result.indexes, link) }
     }
   }
 
@@ -219,10 +219,7 @@ pub fn arrange(entries: [Entry]) -> Arrangement fails Problem uses nothing {
   dropped = admitted.refusals.map(refusal => conflict_of(entries, known, refusal))
 
   proof items_keep_their_order(entries, known.tree, placed, indexes)
-  prove every edge in admitted.accepted { honors_demand(entries, known, indexes, edge.demand) } by {
-    accepted_is_honored(entries, known, placed, indexes, edge)
-  }
-
+  proof accepted_are_followed(known.tree, placed, indexes, admitted.accepted)
   proof no_request_is_lost(entries, known, admitted, indexes, dropped)
   proof each_drop_is_explained(entries, known, admitted, indexes, dropped)
   proof full_order_bears_it_out(entries, known, admitted, placed, dropped)

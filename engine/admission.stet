@@ -2,9 +2,9 @@
 
 part proofs/admission
 
-import ./ends { End, Mover }
-import ./ledger { Ledger, holds_just, is_blocked }
-import ./precedence { Edge, Precedence, Ranking, has_no_cycle, is_path }
+import ./ends { End, Mover, has_moved }
+import ./ledger { Ledger, holds_just, is_blocked, is_part_of, stays_blocked }
+import ./precedence { Edge, Precedence, Ranking, Route, has_no_cycle, is_path }
 import ./rules { keeps_groups_together, lists_every_node, one_pair_orders_siblings, puts_before }
 import ./tree { Tree, lifted_nodes_are_apart, lifting_is_unique, within_is_transitive }
 
@@ -48,8 +48,18 @@ pub fn admit(tree: Tree, demands: [Demand]) -> Admission fails Refusal {
 
   var accepted = Ledger.new(tree.node_count()), mover = Mover.new(tree), refusals = List<Refusal>()
   for number, demand in demands {
-    refusal = take_turn(tree, demands, number, edit mover, edit accepted) else continue
-    if demand.is_firm { fail refusal }
+    invariant mover.is_ready(tree) and accepted.suits(tree, number)
+    invariant has_admitted(tree, demands, accepted.edges, refusals, number)
+
+    spec before = accepted
+    outcome = take_turn(tree, demands, number, edit mover, edit accepted)
+    proof turn_is_admitted(tree, demands, number, before.edges, accepted.edges, refusals, outcome)
+    refusal = outcome else continue
+    if demand.is_firm {
+      proof first_refusal_is_first(tree, demands, before.edges, refusals, before.ranking, refusal)
+      fail refusal
+    }
+
     refusals.push(refusal)
   }
 
@@ -64,12 +74,25 @@ fn take_turn(
   edit mover: Mover,
   edit accepted: Ledger,
 ) -> Refusal? {
+  proved require number < demands.size and demands[number].is_about(tree)
+  proved require mover.is_ready(tree) and accepted.suits(tree, number)
+  proved require every edge in accepted.edges {
+    edge.demand < number and is_lifted(tree, demands, edge)
+  }
+
+  claim never panics
+  claim mover.is_ready(tree) and accepted.suits(tree, number + 1)
+  claim is_turn(tree, demands, number, old accepted.edges, accepted.edges, result)
+
+  proof defiance_asks_for_nothing(tree, demands[number])
   match demands[number].goal {
     :pair(pair) => {
       (from, to) = tree.lift(pair.first, pair.second)
         else return Refusal { demand: number, chain: none }
-      chain = try accepted.accept_or_find_chain(Edge { from, to, demand: number })
-      Refusal { demand: number, chain }
+      edge = Edge { from, to, demand: number }
+      chain = accepted.accept_or_find_chain(edge)
+      proof pair_had_its_turn(tree, demands, edge, old accepted.edges, accepted, chain)
+      Refusal { demand: number, chain: try chain }
     }
     :end(end) => {
       if not end.is_held(tree) { return Refusal { demand: number, chain: none } }
@@ -198,8 +221,7 @@ pub spec fn is_shortest_among(
 ) -> Bool {
   chain = refusal.chain else return true
   every other: List<Edge> {
-    if contradicts(tree, demands, refusal.demand, other)
-        and (every edge in other { accepted.has(edge) }) {
+    if contradicts(tree, demands, refusal.demand, other) and is_part_of(other, accepted) {
       chain.size <= other.size
     }
   }

@@ -1,9 +1,11 @@
 // Moves a node as near to the front or the back as the accepted edges allow.
 
-import ./ledger { Ledger }
-import ./precedence { Direction, Edge }
+part proofs/ends
+
+import ./ledger { Ledger, blocks, is_blocked, is_part_of, stays_blocked }
+import ./precedence { Direction, Edge, Precedence, Route, is_path }
 import ./rules { puts_before }
-import ./tree { Tree }
+import ./tree { Tree, holders_nest, within_is_transitive }
 
 // Asks that `node` be as far in this direction as it can be within `group`, or within the whole
 // order if that's none.
@@ -11,6 +13,11 @@ pub data End { node: Size, group: Size?, direction: Direction }
 
 // Whether the node is inside the group, at any depth.
 pub fn End.is_held(self, tree: Tree) -> Bool {
+  proved require @node < tree.parents.size
+
+  claim never panics
+  claim result == @moves(tree, @node)
+
   group = @group else return true
   group != @node and tree.holds(group, @node)
 }
@@ -19,8 +26,16 @@ pub fn End.is_held(self, tree: Tree) -> Bool {
 pub type Mover { families: List<List<Size>>, is_marked: List<Bool> }
 
 pub fn Mover.new(tree: Tree) -> Mover {
+  claim never panics
+  claim result.is_ready(tree)
+
   var families = List<List<Size>>.filled(tree.node_count() + 1, [])
-  for node in 0..tree.node_count() { families[family_of(tree, node)].push(node) }
+  for node in 0..tree.node_count() {
+    invariant are_families(tree, families, node)
+
+    families[family_of(tree, node)].push(node)
+  }
+
   Mover { families, is_marked: List.filled(tree.node_count(), false) }
 }
 
@@ -31,9 +46,41 @@ fn family_of(tree: Tree, node: Size) -> Size { tree.parents[node] else tree.node
 // Has the node, and each group around it inside the named one, pass all the siblings that it can.
 // If any can't be passed, it returns one of the edges that are in the way.
 pub fn Mover.move(edit self, tree: Tree, end: End, demand: Size, edit accepted: Ledger) -> Edge? {
+  proved require @is_ready(tree) and end.moves(tree, end.node) and accepted.suits(tree, demand)
+  proved require every edge in accepted.edges { edge.demand < demand }
+
+  claim never panics
+  claim @is_ready(tree) and accepted.suits(tree, demand)
+  claim has_moved(tree, end, demand, -1, old accepted.edges, accepted.edges, result)
+
   var node = end.node, obstacle: Edge? = none
   loop {
+    decreases tree.depths[node]
+    invariant @is_ready(tree) and end.moves(tree, node) and accepted.suits(tree, demand)
+    invariant has_moved(
+      tree,
+      end,
+      demand,
+      tree.depths[node],
+      old accepted.edges,
+      accepted.edges,
+      obstacle,
+    )
+
+    spec so_far = accepted.edges
     found = @pass_siblings(tree, node, end.direction, demand, edit accepted)
+    proof one_more_level(
+      tree,
+      end,
+      demand,
+      node,
+      old accepted.edges,
+      so_far,
+      accepted.edges,
+      obstacle,
+      found,
+    )
+    proof next_level(tree, end, node)
     obstacle = obstacle else found
     if tree.parents[node] == end.group { return obstacle }
     node = tree.parents[node] else panic("the named group holds the node")
@@ -48,17 +95,44 @@ fn Mover.pass_siblings(
   demand: Size,
   edit accepted: Ledger,
 ) -> Edge? {
+  proved require @is_ready(tree) and node < tree.parents.size and accepted.suits(tree, demand)
+  proved require is_untouched(tree, node, demand, accepted.edges)
+
+  claim never panics
+  claim @is_ready(tree) and accepted.suits(tree, demand)
+  claim has_passed(tree, node, direction, demand, old accepted.edges, accepted.edges, result)
+
   obstacle = accepted.precedence.first_edge(node, direction)
 
   // One walk finds all the siblings that can't be passed, which saves a search for each.
   marked = accepted.precedence.walk(node, direction, edit @is_marked)
-  for sibling in @families[family_of(tree, node)] {
+  spec family = @families[family_of(tree, node)]
+  spec marks = @is_marked
+  proof marked_are_in_the_way(tree, node, direction, demand, accepted, marked, marks)
+  for at, sibling in @families[family_of(tree, node)] {
+    invariant accepted.suits(tree, demand) and is_closed(accepted.edges, direction, marks)
+    invariant has_gained(tree, node, direction, demand, old accepted.edges, accepted.edges)
+    invariant every done in 0..at {
+      marks[family[done]] or accepted.edges.has(edge_past(node, family[done], direction, demand))
+    }
+
     if @is_marked[sibling] { continue }
     chain = accepted.accept_or_find_chain(edge_past(node, sibling, direction, demand))
-    if chain is not none { panic("only a marked sibling has a chain") }
+    if chain is some(edges) {
+      proof path_stays_marked(edges, direction, marks, edges.size - 1)
+      panic("only a marked sibling has a chain")
+    }
   }
 
-  for each in marked { @is_marked[each] = false }
+  for at, each in marked {
+    invariant @is_marked.size == marks.size
+    invariant every other, mark in @is_marked {
+      if mark { marks[other] and not marked[..at].has(other) }
+    }
+
+    @is_marked[each] = false
+  }
+
   obstacle
 }
 
@@ -85,4 +159,38 @@ pub spec fn End.is_met(self, tree: Tree, order: [Size]) -> Bool {
       if @asks_for(tree, from, to) { puts_before(tree, order, from, to) }
     }
   }
+}
+
+pub spec fn Mover.is_ready(self, tree: Tree) -> Bool {
+  are_families(tree, @families, tree.parents.size)
+    and @is_marked.size == tree.parents.size
+    and every mark in @is_marked { not mark }
+}
+
+// At each level deeper than `depth`, the end has gained just the edges that it asks for and that
+// aren't blocked. If any is blocked, there's an obstacle.
+pub spec fn has_moved(
+  tree: Tree,
+  end: End,
+  demand: Size,
+  depth: Int,
+  before: [Edge],
+  after: [Edge],
+  obstacle: Edge?,
+) -> Bool {
+  is_part_of(before, after)
+    and (every edge in after {
+      before.has(edge)
+        or (edge.demand == demand
+          and end.asks_for(tree, edge.from, edge.to)
+          and tree.depths[edge.from] > depth)
+    })
+    and (every edge: Edge {
+      if edge.demand == demand
+          and end.asks_for(tree, edge.from, edge.to)
+          and tree.depths[edge.from] > depth {
+        after.has(edge) or (obstacle is not none and is_blocked(before, edge))
+      }
+    })
+    and if obstacle is some(edge) { before.has(edge) and end.asks_for(tree, edge.to, edge.from) }
 }

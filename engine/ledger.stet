@@ -1,6 +1,7 @@
 // The edges that have been accepted so far.
 
 import ./precedence { Edge, Precedence, Ranking, Route, is_path }
+import ./tree { Tree }
 
 pub type Ledger {
   pub readonly edges: List<Edge>,
@@ -45,6 +46,19 @@ pub fn Ledger.accept_or_find_chain(edit self, edge: Edge) -> List<Edge>? {
 
 pub fn Ledger.into_edges(take self) -> List<Edge> { @edges }
 
+// The edges join siblings. Each search either added an edge or was the last of one of the first
+// `count` demands, which is why the searches can be counted without overflow.
+pub spec fn Ledger.suits(self, tree: Tree, count: Int) -> Bool {
+  @precedence.outgoing.size == tree.parents.size
+    and @precedence.search_count <= @edges.size + count
+    and count <= 1 << 48
+    and every edge in @edges { tree.are_siblings(edge.from, edge.to) }
+}
+
+pub spec fn is_part_of(edges: [Edge], accepted: [Edge]) -> Bool {
+  every edge in edges { accepted.has(edge) }
+}
+
 pub spec fn holds_just(precedence: Precedence, accepted: [Edge]) -> Bool {
   (every edge in accepted { precedence.has(edge) }) and every edge: Edge {
     if precedence.has(edge) { accepted.has(edge) }
@@ -59,6 +73,19 @@ pub spec fn is_blocked(accepted: [Edge], edge: Edge) -> Bool {
 pub spec fn blocks(accepted: [Edge], route: Route, edge: Edge) -> Bool {
   is_path(route.edges, edge.to, edge.from)
     and every step in route.edges { step.demand < edge.demand and accepted.has(step) }
+}
+
+pub proof fn stays_blocked(accepted: [Edge], others: [Edge], edge: Edge) {
+  require is_blocked(accepted, edge)
+  require every each in accepted {
+    if each.demand < edge.demand { others.has(each) }
+  }
+
+  claim is_blocked(others, edge)
+
+  prove every route: Route {
+    if blocks(accepted, route, edge) { blocks(others, route, edge) }
+  }
 }
 
 // Makes room for a new edge, by raising the ranks of the nodes that its search cut off.

@@ -100,6 +100,14 @@ pub fn Precedence.add_or_find_chain(edit self, edge: Edge) -> List<Edge>? {
 
 // The first edge that put another node on that side of this one.
 pub fn Precedence.first_edge(self, node: Size, direction: Direction) -> Edge? {
+  proved require node < @outgoing.size
+
+  claim never panics
+  claim match result {
+    some(edge) => @has(edge) and edge.near_end(direction) == node
+    none => every edge: Edge { not (@has(edge) and edge.near_end(direction) == node) }
+  }
+
   match direction {
     :earlier => @outgoing[try @incoming[node].first()].first_where(edge => edge.to == node)
     :later => @outgoing[node].first()
@@ -114,11 +122,29 @@ pub fn Precedence.walk(
   direction: Direction,
   edit is_marked: List<Bool>,
 ) -> List<Size> {
+  proved require start < @outgoing.size and is_marked.size == @outgoing.size
+  proved require every mark in is_marked { not mark }
+
+  claim never panics
+  claim @has_walked(start, direction, result, result.size, is_marked)
+
   is_marked[start] = true
   var seen: List<Size> = [start], next: Size = 0
   while next < seen.size {
-    for node in @neighbors(seen[next], direction) {
+    decreases @outgoing.size - next
+    invariant seen.size + is_marked.count(mark => not mark) <= @outgoing.size
+    invariant @has_walked(start, direction, seen, next, is_marked)
+
+    neighbors = @neighbors(seen[next], direction)
+    spec current = seen[next]
+    for at, node in neighbors {
+      invariant seen.size + is_marked.count(mark => not mark) <= @outgoing.size
+      invariant next < seen.size and seen[next] == current
+      invariant @has_walked(start, direction, seen, next, is_marked)
+      invariant every done in 0..at { is_marked[neighbors[done]] }
+
       if is_marked[node] { continue }
+      proof neighbor_is_reached(self, start, direction, current, node)
       is_marked[node] = true
       seen.push(node)
     }
@@ -130,6 +156,14 @@ pub fn Precedence.walk(
 }
 
 fn Precedence.neighbors(self, node: Size, direction: Direction) -> List<Size> {
+  proved require node < @outgoing.size
+
+  claim never panics
+  claim every other in result { other < @outgoing.size and @has_step(node, direction, other) }
+  claim every edge: Edge {
+    if @has(edge) and edge.near_end(direction) == node { result.has(edge.far_end(direction)) }
+  }
+
   match direction {
     :earlier => @incoming[node]
     :later => @outgoing[node].map(edge => edge.to)
@@ -205,10 +239,21 @@ fn Precedence.search(edit self, start: Size, goal: Size, ceiling: Size) -> Outco
   loop {
     decreases @outgoing.size - next
     invariant queue.size + @last_search.count(search => search != @search_count) < @outgoing.size
+    invariant is_search(queue, start)
+      and every step in queue { @has(step.edge) and @is_open(step.edge.to, ceiling) }
+    invariant leads_to(queue, start, previous, node)
+    invariant @was_reached(node) and not @was_reached(goal) and turns[node] == next
+    invariant @has_reached_just(queue, start, turns)
+    invariant counts_steps(queue, start, distances)
+    invariant @is_breadth_first(ceiling, turns, distances, node)
 
     if @shortcut(node, goal) is some(edge) {
+      proof unreached_is_further(self, ceiling, turns, distances, start, node, goal)
       queue.push(Step { edge, previous })
-      return :found(path_to_last(queue, proof_only(start)))
+      spec distances[goal] = distances[node] + 1
+      chain = path_to_last(queue, proof_only(start))
+      proof distance_is_length(distances, chain, chain.size - 1)
+      return :found(chain)
     }
 
     for at, edge in @outgoing[node] {
@@ -225,14 +270,7 @@ fn Precedence.search(edit self, start: Size, goal: Size, ceiling: Size) -> Outco
       }
 
       if @last_search[edge.to] == @search_count or not @is_open(edge.to, ceiling) { continue }
-      prove every other: List<Edge> {
-        if @has_path(other, start, edge.to) { other.size > distances[node] }
-      } by {
-        if other.size <= distances[node] {
-          near_nodes_are_reached(self, ceiling, turns, distances, node, other, other.size - 1)
-        }
-      }
-
+      proof unreached_is_further(self, ceiling, turns, distances, start, node, edge.to)
       @last_search[edge.to] = @search_count
       queue.push(Step { edge, previous })
       spec turns[edge.to] = queue.size
@@ -253,6 +291,11 @@ fn Precedence.search(edit self, start: Size, goal: Size, ceiling: Size) -> Outco
 // A node that's first has an edge to every sibling, and each drop against it would go through them
 // all. They're in order, so this bisects them. If it misses one, that only affects the speed.
 fn Precedence.shortcut(self, node: Size, goal: Size) -> Edge? {
+  proved require node < @outgoing.size
+
+  claim never panics
+  claim if result is some(edge) { @has(edge) and edge.from == node and edge.to == goal }
+
   demand = try @fans[node]
   at = @outgoing[node].partition_point(edge => (edge.demand, edge.to) < (demand, goal))
   found = try @outgoing[node].get(at)
@@ -319,6 +362,64 @@ pub spec fn Precedence.has_shortest_path(self, edges: [Edge], start: Int, goal: 
   @has_path(edges, start, goal) and every other: List<Edge> {
     if @has_path(other, start, goal) { edges.size <= other.size }
   }
+}
+
+// Where an edge starts and ends, if it's followed in this direction.
+pub spec fn Edge.near_end(self, direction: Direction) -> Size {
+  if direction is :earlier { @to } else { @from }
+}
+
+pub spec fn Edge.far_end(self, direction: Direction) -> Size {
+  if direction is :earlier { @from } else { @to }
+}
+
+// The route puts `node` on that side of `start`.
+pub spec fn Precedence.has_route(
+  self,
+  route: Route,
+  start: Int,
+  direction: Direction,
+  node: Int,
+) -> Bool {
+  if direction is :earlier {
+    @has_path(route.edges, node, start)
+  } else {
+    @has_path(route.edges, start, node)
+  }
+}
+
+pub spec fn Precedence.reaches(self, start: Int, direction: Direction, node: Int) -> Bool {
+  any route: Route { @has_route(route, start, direction, node) }
+}
+
+// The marked nodes are those that have been seen, and the start reaches them. Every edge from the
+// first `count` of them has been followed.
+pub spec fn Precedence.has_walked(
+  self,
+  start: Size,
+  direction: Direction,
+  seen: [Size],
+  count: Int,
+  is_marked: [Bool],
+) -> Bool {
+  is_marked.size == @outgoing.size
+    and start < is_marked.size
+    and is_marked[start]
+    and (every node, mark in is_marked {
+      if mark { seen.has(node) }
+    })
+    and (every node in seen {
+      node < is_marked.size
+        and is_marked[node]
+        and (node == start or @reaches(start, direction, node))
+    })
+    and every at, node in seen {
+      every edge: Edge {
+        if at < count and @has(edge) and edge.near_end(direction) == node {
+          is_marked[edge.far_end(direction)]
+        }
+      }
+    }
 }
 
 // The edge that was just added leads into a set of nodes that no edge leaves.

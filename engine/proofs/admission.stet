@@ -75,6 +75,59 @@ proof fn path_goes_forward(order: [Size], path: [Edge], last: Int) {
   if last > 0 { path_goes_forward(order, path, last - 1) }
 }
 
+pub proof fn followed_pair_is_met(tree: Tree, demands: [Demand], order: [Size], edge: Edge) {
+  require is_lifted(tree, demands, edge) and puts_before(tree, order, edge.from, edge.to)
+
+  claim demands[edge.demand].goal is :end(_) or meets(tree, order, demands, edge.demand)
+
+  if demands[edge.demand].goal is :pair(pair) {
+    rules.members_follow_their_groups(tree, order, pair.first, pair.second, edge.from, edge.to)
+  }
+}
+
+pub proof fn unrefused_is_met(
+  tree: Tree,
+  demands: [Demand],
+  admitted: Admission,
+  order: [Size],
+  number: Size,
+) {
+  require is_settled(tree, demands, admitted.accepted, admitted.refusals, demands.size)
+  require follows_chain(tree, order, admitted.accepted)
+  require number < demands.size and not is_refused(admitted.refusals, number)
+
+  claim meets(tree, order, demands, number)
+
+  if demands[number].goal is :end(end) {
+    prove every from in 0..tree.parents.size {
+      every to in 0..tree.parents.size {
+        if end.asks_for(tree, from, to) { puts_before(tree, order, from, to) }
+      }
+    } by {
+      edge = Edge { from, to, demand: number }
+      prove is_lifted(tree, demands, edge) and admitted.accepted.has(edge)
+    }
+  } else if admitted.accepted.first_where(each => each.demand == number) is some(edge) {
+    followed_pair_is_met(tree, demands, order, edge)
+  }
+}
+
+// An order of all the nodes can't follow an edge as well as the route that blocks it.
+pub proof fn blocked_is_not_followed(tree: Tree, accepted: [Edge], order: [Size], edge: Edge) {
+  require lists_every_node(tree, order) and follows_chain(tree, order, accepted)
+  require every each in accepted { tree.are_siblings(each.from, each.to) }
+  require is_blocked(accepted, edge) and tree.are_siblings(edge.from, edge.to)
+
+  claim not puts_before(tree, order, edge.from, edge.to)
+
+  prove every each in accepted { place(order, each.from) < place(order, each.to) }
+  prove every route: Route {
+    if ledger.blocks(accepted, route, edge) { place(order, edge.to) < place(order, edge.from) }
+  } by {
+    path_goes_forward(order, route.edges, route.edges.size - 1)
+  }
+}
+
 pub proof fn chain_rules_out_nesting(tree: Tree, demands: [Demand], refusal: Refusal) {
   require is_justified(tree, demands, refusal)
 
@@ -99,6 +152,126 @@ proof fn asking_fits_grouping(tree: Tree, demand: Demand, from: Size, to: Size) 
   }
 }
 
+proof fn defiance_asks_for_nothing(tree: Tree, demand: Demand) {
+  claim every edge: Edge {
+    if demand.asks_for(tree, edge.from, edge.to) { not demand.defies_grouping(tree) }
+  } by {
+    asking_fits_grouping(tree, demand, edge.from, edge.to)
+  }
+}
+
+// What's true once the first `count` demands have had their turns.
+spec fn has_admitted(
+  tree: Tree,
+  demands: [Demand],
+  accepted: [Edge],
+  refusals: [Refusal],
+  count: Int,
+) -> Bool {
+  is_settled(tree, demands, accepted, refusals, count)
+    and are_in_turn(refusals)
+    and every refusal in refusals {
+      refusal.demand < count and is_shortest_among(tree, demands, accepted, refusal)
+    }
+}
+
+// What one demand's turn does to the accepted edges.
+spec fn is_turn(
+  tree: Tree,
+  demands: [Demand],
+  number: Int,
+  before: [Edge],
+  after: [Edge],
+  outcome: Refusal?,
+) -> Bool {
+  is_part_of(before, after)
+    and (every edge in after {
+      before.has(edge) or (edge.demand == number and is_lifted(tree, demands, edge))
+    })
+    and (every edge: Edge {
+      if edge.demand == number and is_lifted(tree, demands, edge) {
+        after.has(edge) or (outcome is not none and is_blocked(before, edge))
+      }
+    })
+    and match outcome {
+      none => is_taken_up(tree, demands, after, number)
+      some(refusal) => refusal.demand == number
+        and is_justified(tree, demands, refusal)
+        and is_shortest_among(tree, demands, before, refusal)
+        and if refusal.chain is some(chain) { is_part_of(chain, before) }
+    }
+}
+
+proof fn pair_had_its_turn(
+  tree: Tree,
+  demands: [Demand],
+  edge: Edge,
+  before: [Edge],
+  after: Ledger,
+  chain: List<Edge>?,
+) {
+  require is_lifted(tree, demands, edge) and demands[edge.demand].goal is :pair(_)
+  require every each in before { each.demand < edge.demand and is_lifted(tree, demands, each) }
+  require after.edges == if chain is none { before + [edge] } else { before }
+  require if chain is some(edges) {
+    after.precedence.has_shortest_path(edges, edge.to, edge.from)
+  }
+
+  spec refusal = Refusal { demand: edge.demand, chain }
+
+  claim is_turn(
+    tree,
+    demands,
+    edge.demand,
+    before,
+    after.edges,
+    if chain is none { none } else { refusal },
+  )
+
+  prove every other: Edge {
+    if other.demand == edge.demand and is_lifted(tree, demands, other) { other == edge }
+  } by {
+    if demands[edge.demand].goal is :pair(pair) {
+      lifting_is_unique(tree, pair.first, pair.second, edge.from, edge.to, other.from, other.to)
+    }
+  }
+
+  if chain is some(edges) {
+    prove ledger.blocks(before, Route { edges }, edge)
+    chain_is_shortest(tree, demands, before, after.precedence, refusal)
+  }
+}
+
+proof fn turn_is_admitted(
+  tree: Tree,
+  demands: [Demand],
+  number: Size,
+  before: [Edge],
+  after: [Edge],
+  refusals: [Refusal],
+  outcome: Refusal?,
+) {
+  require has_admitted(tree, demands, before, refusals, number)
+  require is_turn(tree, demands, number, before, after, outcome)
+
+  claim if outcome is none { has_admitted(tree, demands, after, refusals, number + 1) }
+  claim if outcome is some(refusal) and not demands[number].is_firm {
+    has_admitted(tree, demands, after, refusals + [refusal], number + 1)
+  }
+
+  prove every edge: Edge {
+    if is_blocked(before, edge) { is_blocked(after, edge) }
+  } by {
+    stays_blocked(before, after, edge)
+  }
+
+  prove every refusal: Refusal {
+    if refusal.demand <= number and is_shortest_among(tree, demands, before, refusal) {
+      is_shortest_among(tree, demands, after, refusal)
+    }
+  }
+}
+
 proof fn chain_is_shortest(
   tree: Tree,
   demands: [Demand],
@@ -116,8 +289,7 @@ proof fn chain_is_shortest(
   if refusal.chain is some(chain) and demands[refusal.demand].goal is :pair(pair) {
     (start, goal) = (chain[0].from, chain[chain.size - 1].to)
     prove every other: List<Edge> {
-      if contradicts(tree, demands, refusal.demand, other)
-          and (every edge in other { accepted.has(edge) }) {
+      if contradicts(tree, demands, refusal.demand, other) and is_part_of(other, accepted) {
         precedence.has_path(other, start, goal)
       }
     } by {
@@ -144,8 +316,10 @@ proof fn first_refusal_is_first(
 ) {
   require is_settled(tree, demands, accepted, refusals, refusal.demand)
     and ranking.fits(tree.parents.size, accepted)
+  require is_shortest_among(tree, demands, accepted, refusal)
 
   claim if refusals.is_empty() { is_first(tree, demands, refusal) }
+  claim if refusals.is_empty() { is_shortest(tree, demands, [], refusal) }
 
   if refusals.is_empty() {
     prove every other: Refusal {

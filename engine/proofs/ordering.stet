@@ -14,6 +14,21 @@ spec fn honors_demand(entries: [Entry], known: Catalog, order: [Size], number: I
     )
 }
 
+proof fn honoring_is_meeting(entries: [Entry], known: Catalog, order: [Size], number: Int) {
+  require known.describes(entries) and 0 <= number < known.demands.size
+
+  claim honors_demand(entries, known, order, number)
+    == meets(known.tree, order, known.demands, number)
+
+  source = known.sources[number]
+  if known.demands[number].goal is :end(own) {
+    prove is_end_of(entries, entries[source.owner].name, source.request, own)
+    prove every end: End {
+      if is_end_of(entries, entries[source.owner].name, source.request, end) { end == own }
+    }
+  }
+}
+
 // The order has some of the layout's nodes, as the layout orders them.
 spec fn is_drawn_from(placed: Layout, order: [Size]) -> Bool {
   (every node in order { node < placed.positions.size }) and every j in 0..order.size {
@@ -50,6 +65,13 @@ proof fn order_does_not_escape(
   claim not escapes(entries, known.tree, conflict, order)
 
   if escapes(entries, known.tree, conflict, order) {
+    honoring_is_meeting(entries, known, order, refusal.demand)
+    if refusal.chain is some(chain) {
+      prove every edge in chain { admission.bears_out(known.tree, order, known.demands, edge) } by {
+        honoring_is_meeting(entries, known, order, edge.demand)
+      }
+    }
+
     admission.refusal_is_unavoidable(known.tree, known.demands, refusal, order)
   }
 }
@@ -65,36 +87,29 @@ proof fn items_keep_their_order(entries: [Entry], nesting: Tree, placed: Layout,
   claim keeps_groups_together(nesting, indexes)
 }
 
-proof fn accepted_is_honored(
-  entries: [Entry],
-  known: Catalog,
-  placed: Layout,
-  indexes: [Size],
-  edge: Edge,
-) {
-  require known.describes(entries) and admission.is_lifted(known.tree, known.demands, edge)
-  require placed.has_each_node_once(known.tree) and keeps_groups_together(known.tree, placed.nodes)
-  require placed.follows(edge) and is_drawn_from(placed, indexes)
+proof fn accepted_are_followed(nesting: Tree, placed: Layout, order: [Size], accepted: [Edge]) {
+  require placed.has_each_node_once(nesting) and keeps_groups_together(nesting, placed.nodes)
+  require every edge in accepted {
+    nesting.are_siblings(edge.from, edge.to) and placed.follows(edge)
+  }
 
-  claim honors_demand(entries, known, indexes, edge.demand)
+  require is_drawn_from(placed, order)
 
-  demand = known.demands[edge.demand]
-  rules.one_pair_orders_siblings(
-    known.tree,
-    placed.nodes,
-    edge.from,
-    edge.to,
-    placed.positions[edge.from],
-    placed.positions[edge.to],
-  )
-  if demand.goal is :pair(pair) {
-    rules.members_follow_their_groups(
-      known.tree, placed.nodes, pair.first, pair.second, edge.from, edge.to,
+  claim follows_chain(nesting, order, accepted)
+
+  prove every edge in accepted { rules.puts_before(nesting, order, edge.from, edge.to) } by {
+    rules.one_pair_orders_siblings(
+      nesting,
+      placed.nodes,
+      edge.from,
+      edge.to,
+      placed.positions[edge.from],
+      placed.positions[edge.to],
     )
   }
 }
 
-// Every demand is settled, the order honors the accepted ones, and the others are reported.
+// Every demand is settled, the order follows the accepted edges, and the refusals are reported.
 spec fn is_outcome(
   entries: [Entry],
   known: Catalog,
@@ -106,7 +121,7 @@ spec fn is_outcome(
     and is_settled(
       known.tree, known.demands, admitted.accepted, admitted.refusals, known.demands.size,
     )
-    and (every edge in admitted.accepted { honors_demand(entries, known, order, edge.demand) })
+    and follows_chain(known.tree, order, admitted.accepted)
     and dropped.size == admitted.refusals.size
     and every at, refusal in admitted.refusals { reports(entries, known, refusal, dropped[at]) }
 }
@@ -125,6 +140,13 @@ proof fn no_request_is_lost(
       honors(entries, known.tree, order, entry.name, request)
         or any conflict in dropped { conflict.owner == entry.name and conflict.request == request }
     }
+  }
+
+  prove every number in 0..known.demands.size {
+    if not is_refused(admitted.refusals, number) { honors_demand(entries, known, order, number) }
+  } by {
+    admission.unrefused_is_met(known.tree, known.demands, admitted, order, number)
+    honoring_is_meeting(entries, known, order, number)
   }
 }
 
@@ -145,6 +167,32 @@ proof fn each_drop_is_explained(
 
   prove every at, conflict in dropped { is_real(entries, known.tree, conflict) } by {
     reported_conflict_is_real(entries, known, admitted.refusals[at], conflict)
+  }
+
+  prove every at, conflict in dropped {
+    every step, link in links_of(conflict) { honors_link(entries, known.tree, order, link) }
+  } by {
+    link_is_honored(entries, known, order, admitted.refusals[at], conflict, step)
+  }
+}
+
+proof fn link_is_honored(
+  entries: [Entry],
+  known: Catalog,
+  order: [Size],
+  refusal: Refusal,
+  conflict: Conflict,
+  step: Int,
+) {
+  require known.describes(entries) and is_justified(known.tree, known.demands, refusal)
+  require reports(entries, known, refusal, conflict) and 0 <= step < links_of(conflict).size
+  require if refusal.chain is some(chain) { follows_chain(known.tree, order, chain) }
+
+  claim honors_link(entries, known.tree, order, links_of(conflict)[step])
+
+  if refusal.chain is some(chain) {
+    admission.followed_pair_is_met(known.tree, known.demands, order, chain[step])
+    honoring_is_meeting(entries, known, order, chain[step].demand)
   }
 }
 
@@ -175,14 +223,12 @@ proof fn full_order_bears_it_out(
   claim has_right_drops(entries, known, placed.nodes, dropped)
   claim follows_the_list(known, placed.nodes)
 
+  accepted_are_followed(known.tree, placed, placed.nodes, admitted.accepted)
   prove every edge in admitted.accepted {
-    honors_demand(entries, known, placed.nodes, edge.demand)
+    known.demands[edge.demand].goal is :end(_)
+      or meets(known.tree, placed.nodes, known.demands, edge.demand)
   } by {
-    accepted_is_honored(entries, known, placed, placed.nodes, edge)
-  }
-
-  prove every edge in admitted.accepted {
-    meets(known.tree, placed.nodes, known.demands, edge.demand)
+    admission.followed_pair_is_met(known.tree, known.demands, placed.nodes, edge)
   }
 
   no_request_is_lost(entries, known, admitted, placed.nodes, dropped)
@@ -205,7 +251,20 @@ proof fn drops_are_right(
 
   claim has_right_drops(entries, known, full, dropped)
 
-  prove every edge in admitted.accepted { meets(known.tree, full, known.demands, edge.demand) }
+  prove every turn in 0..known.demands.size {
+    if not is_refused(admitted.refusals, turn) { meets(known.tree, full, known.demands, turn) }
+  } by {
+    admission.unrefused_is_met(known.tree, known.demands, admitted, full, turn)
+  }
+
+  prove every edge: Edge {
+    if admission.is_lifted(known.tree, known.demands, edge) and not admitted.accepted.has(edge) {
+      not rules.puts_before(known.tree, full, edge.from, edge.to)
+    }
+  } by {
+    admission.blocked_is_not_followed(known.tree, admitted.accepted, full, edge)
+  }
+
   prove every refusal in admitted.refusals {
     not meets(known.tree, full, known.demands, refusal.demand)
   } by {

@@ -139,3 +139,66 @@ proof fn distance_is_length(distances: [Int], path: [Edge], last: Int) {
 
   if last > 0 { distance_is_length(distances, path, last - 1) }
 }
+
+proof fn unreached_is_further(
+  precedence: Precedence,
+  ceiling: Size,
+  turns: [Int],
+  distances: [Int],
+  start: Int,
+  current: Int,
+  node: Size,
+) {
+  require precedence.is_breadth_first(ceiling, turns, distances, current)
+  require node < precedence.outgoing.size and not precedence.was_reached(node)
+  require precedence.is_fenced(ceiling) and precedence.is_open(node, ceiling)
+  require precedence.was_reached(start) and distances[start] == 0
+
+  claim every other: List<Edge> {
+    if precedence.has_path(other, start, node) { other.size > distances[current] }
+  } by {
+    if other.size <= distances[current] {
+      near_nodes_are_reached(precedence, ceiling, turns, distances, current, other, other.size - 1)
+    }
+  }
+}
+
+spec fn Precedence.has_step(self, node: Int, direction: Direction, other: Int) -> Bool {
+  any edge: Edge {
+    @has(edge) and edge.near_end(direction) == node and edge.far_end(direction) == other
+  }
+}
+
+proof fn neighbor_is_reached(
+  precedence: Precedence,
+  start: Size,
+  direction: Direction,
+  node: Size,
+  other: Size,
+) {
+  require node == start or precedence.reaches(start, direction, node)
+  require precedence.has_step(node, direction, other)
+
+  claim precedence.reaches(start, direction, other)
+
+  prove every edge: Edge {
+    if precedence.has(edge)
+        and edge.near_end(direction) == node
+        and edge.far_end(direction) == other {
+      precedence.reaches(start, direction, other)
+    }
+  } by {
+    prove precedence.has_route(Route { edges: [edge] }, node, direction, other)
+    prove every route: Route {
+      if precedence.has_route(route, start, direction, node) {
+        precedence.reaches(start, direction, other)
+      }
+    } by {
+      longer = Route {
+        edges: if direction is :earlier { [edge] + route.edges } else { route.edges + [edge] },
+      }
+
+      prove precedence.has_route(longer, start, direction, other)
+    }
+  }
+}

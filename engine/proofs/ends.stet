@@ -1,0 +1,174 @@
+part of ends
+
+// The families have the first `count` nodes in them.
+spec fn are_families(tree: Tree, families: [List<Size>], count: Int) -> Bool {
+  families.size == tree.parents.size + 1
+    and (every node, parent in tree.parents {
+      if node < count { families[parent else tree.parents.size].has(node) }
+    })
+    and every number, family in families {
+      every node in family {
+        node < tree.parents.size and (tree.parents[node] else tree.parents.size) == number
+      }
+    }
+}
+
+// The demand has no edges yet at this node's level.
+spec fn is_untouched(tree: Tree, node: Size, demand: Size, accepted: [Edge]) -> Bool {
+  node < tree.parents.size and every edge in accepted {
+    tree.are_siblings(edge.from, edge.to)
+      and (edge.demand < demand or tree.parents[edge.from] != tree.parents[node])
+  }
+}
+
+// The edge is this demand's, and has the node pass a sibling.
+spec fn is_pass(tree: Tree, node: Size, direction: Direction, demand: Size, edge: Edge) -> Bool {
+  edge.demand == demand
+    and tree.are_siblings(edge.from, edge.to)
+    and edge.far_end(direction) == node
+}
+
+spec fn has_gained(
+  tree: Tree,
+  node: Size,
+  direction: Direction,
+  demand: Size,
+  before: [Edge],
+  after: [Edge],
+) -> Bool {
+  is_part_of(before, after) and every edge in after {
+    before.has(edge) or is_pass(tree, node, direction, demand, edge)
+  }
+}
+
+// What `has_moved` says, of one level.
+spec fn has_passed(
+  tree: Tree,
+  node: Size,
+  direction: Direction,
+  demand: Size,
+  before: [Edge],
+  after: [Edge],
+  obstacle: Edge?,
+) -> Bool {
+  has_gained(tree, node, direction, demand, before, after)
+    and (every edge: Edge {
+      if is_pass(tree, node, direction, demand, edge) {
+        after.has(edge) or (obstacle is not none and is_blocked(before, edge))
+      }
+    })
+    and if obstacle is some(edge) { before.has(edge) and edge.near_end(direction) == node }
+}
+
+// No edge leads in this direction from a marked node to one that isn't.
+spec fn is_closed(edges: [Edge], direction: Direction, marks: [Bool]) -> Bool {
+  every edge in edges {
+    edge.from < marks.size
+      and edge.to < marks.size
+      and if marks[edge.near_end(direction)] { marks[edge.far_end(direction)] }
+  }
+}
+
+proof fn path_stays_marked(path: [Edge], direction: Direction, marks: [Bool], last: Int) {
+  require 0 <= last < path.size and is_path(path, path[0].from, path[path.size - 1].to)
+  require is_closed(path, direction, marks)
+  decreases last
+
+  claim if direction is :earlier and marks[path[last].to] { marks[path[0].from] }
+  claim if direction is :later and marks[path[0].from] { marks[path[last].to] }
+
+  if last > 0 { path_stays_marked(path, direction, marks, last - 1) }
+}
+
+proof fn path_stays_in_family(tree: Tree, path: [Edge], last: Int) {
+  require 0 <= last < path.size and is_path(path, path[0].from, path[path.size - 1].to)
+  require every edge in path { tree.are_siblings(edge.from, edge.to) }
+  decreases last
+
+  claim every at in 0..=last { tree.parents[path[at].from] == tree.parents[path[0].from] }
+
+  if last > 0 { path_stays_in_family(tree, path, last - 1) }
+}
+
+proof fn marked_are_in_the_way(
+  tree: Tree,
+  node: Size,
+  direction: Direction,
+  demand: Size,
+  accepted: Ledger,
+  marked: [Size],
+  marks: [Bool],
+) {
+  require is_untouched(tree, node, demand, accepted.edges) and marks.size == tree.parents.size
+  require accepted.precedence.has_walked(node, direction, marked, marked.size, marks)
+
+  claim is_closed(accepted.edges, direction, marks)
+  claim every edge: Edge {
+    if is_pass(tree, node, direction, demand, edge) and marks[edge.near_end(direction)] {
+      is_blocked(accepted.edges, edge) and has_obstacle(accepted.edges, node, direction)
+    }
+  } by {
+    prove accepted.precedence.reaches(node, direction, edge.near_end(direction))
+    prove every route: Route {
+      if accepted.precedence.has_route(route, node, direction, edge.near_end(direction)) {
+        is_blocked(accepted.edges, edge) and has_obstacle(accepted.edges, node, direction)
+      }
+    } by {
+      prove is_part_of(route.edges, accepted.edges)
+      path_stays_in_family(tree, route.edges, route.edges.size - 1)
+      prove blocks(accepted.edges, route, edge)
+    }
+  }
+}
+
+spec fn has_obstacle(accepted: [Edge], node: Size, direction: Direction) -> Bool {
+  any edge in accepted { edge.near_end(direction) == node }
+}
+
+// The end moves one node at each level, from its own out to the named group's members.
+proof fn next_level(tree: Tree, end: End, node: Size) {
+  require end.moves(tree, node)
+
+  claim every other, depth in tree.depths {
+    if end.moves(tree, other) {
+      (if depth == tree.depths[node] { other == node })
+        and if tree.parents[node] == end.group { depth >= tree.depths[node] }
+    }
+  } by {
+    if depth == tree.depths[node] { holders_nest(tree, end.node, node, other) }
+  }
+
+  claim if tree.parents[node] != end.group {
+    tree.parents[node] is some(group) and end.moves(tree, group)
+  }
+
+  if tree.parents[node] is some(group) { within_is_transitive(tree, end.node, node, group) }
+}
+
+proof fn one_more_level(
+  tree: Tree,
+  end: End,
+  demand: Size,
+  node: Size,
+  before: [Edge],
+  so_far: [Edge],
+  after: [Edge],
+  obstacle: Edge?,
+  found: Edge?,
+) {
+  require end.moves(tree, node) and is_untouched(tree, node, demand, so_far)
+  require has_moved(tree, end, demand, tree.depths[node], before, so_far, obstacle)
+  require has_passed(tree, node, end.direction, demand, so_far, after, found)
+
+  claim has_moved(tree, end, demand, tree.depths[node] - 1, before, after, obstacle else found)
+  claim if tree.parents[node] == end.group {
+    has_moved(tree, end, demand, -1, before, after, obstacle else found)
+  }
+
+  next_level(tree, end, node)
+  prove every edge: Edge {
+    if edge.demand == demand and is_blocked(so_far, edge) { is_blocked(before, edge) }
+  } by {
+    stays_blocked(so_far, before, edge)
+  }
+}
