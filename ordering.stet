@@ -20,12 +20,16 @@ import ./engine/admission {
 import ./engine/catalog { Catalog }
 import ./engine/ends { End }
 import ./engine/layout { Layout }
-import ./engine/precedence { Edge }
+import ./engine/ledger { blocks }
+import ./engine/precedence { Edge, Route }
 import ./engine/promises {
   escapes, firm_requests_agree, has_mistake, honors, honors_link, honors_the_rest, is_end_of,
-  is_full_order, items_in, is_well_formed, is_real, links_of, lists_each_item_once, nests_as_listed,
+  is_full_order, items_in, is_well_formed, is_real, is_clear, keeps_ends_clear, links_of,
+  lists_each_item_once, nests_as_listed,
 }
-import ./engine/reports { explains, follows_the_list, has_right_drops, reports }
+import ./engine/reports {
+  explains, follows_the_list, has_right_drops, is_in_the_way, reports, yields_only_to_earlier,
+}
 import ./engine/rules { keeps_groups_together }
 import ./engine/tree { Tree }
 
@@ -170,7 +174,12 @@ pub fn arrange(entries: [Entry]) -> Arrangement fails Problem uses nothing {
     }
   }
 
-  // Only an optional request is dropped, and only for a real conflict with honored requests.
+  // Unless a first or last request is reported, no other item in its scope gets past its owner.
+  claim if succeeds {
+    keeps_ends_clear(entries, nesting, result.indexes, result.dropped)
+  }
+
+  // Only an optional request is dropped, and only for a real conflict with honored links.
   claim if succeeds {
     every conflict in result.dropped {
       conflict.request.strength is not :firm
@@ -181,13 +190,15 @@ pub fn arrange(entries: [Entry]) -> Arrangement fails Problem uses nothing {
 
   // The items alone can't show where an empty group is. So the same holds of one full order, which
   // has these items in it. Just the requests that it doesn't honor are reported, each with a
-  // shortest chain of honored ones that had earlier turns. Any choice that's left follows the list.
+  // shortest chain of honored ones that had earlier turns. A first or last request is passed only
+  // where earlier ones put a sibling in its way. Any choice that's left follows the list.
   claim if succeeds {
     any full: List<Size> {
       is_full_order(nesting, full)
         and result.indexes == items_in(entries, full)
         and honors_the_rest(entries, nesting, full, result.dropped)
         and has_right_drops(entries, listed, full, result.dropped)
+        and yields_only_to_earlier(listed, full)
         and follows_the_list(listed, full)
     }
   }
@@ -221,6 +232,7 @@ pub fn arrange(entries: [Entry]) -> Arrangement fails Problem uses nothing {
   proof items_keep_their_order(entries, known.tree, placed, indexes)
   proof accepted_are_followed(known.tree, placed, indexes, admitted.accepted)
   proof no_request_is_lost(entries, known, admitted, indexes, dropped)
+  proof ends_are_clear(entries, known.tree, indexes, dropped)
   proof each_drop_is_explained(entries, known, admitted, indexes, dropped)
   proof full_order_bears_it_out(entries, known, admitted, placed, dropped)
 

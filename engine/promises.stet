@@ -177,6 +177,39 @@ pub spec fn honors_the_rest(
     }
 }
 
+// This says what first and last are for, without a word about siblings or levels.
+pub spec fn keeps_ends_clear(
+  entries: [Entry],
+  tree: Tree,
+  items: [Size],
+  dropped: [Conflict],
+) -> Bool {
+  every entry in entries {
+    every request in entry.requests {
+      every end: End {
+        if is_end_of(entries, entry.name, request, end) {
+          is_clear(tree, items, end) or any conflict in dropped {
+            conflict.owner == entry.name and conflict.request == request
+          }
+        }
+      }
+    }
+  }
+}
+
+// The items within the end's node are on its side of all the others in its group, or in the order.
+pub spec fn is_clear(tree: Tree, items: [Size], end: End) -> Bool {
+  every i, own in items {
+    every j, other in items {
+      if tree.is_within(own, end.node)
+          and not tree.is_within(other, end.node)
+          and (if end.group is some(group) { tree.is_within(other, group) }) {
+        if end.direction is :earlier { i < j } else { i > j }
+      }
+    }
+  }
+}
+
 pub spec fn was_requested(entries: [Entry], owner: Text, request: Request) -> Bool {
   any entry in entries { entry.name == owner and entry.requests.has(request) }
 }

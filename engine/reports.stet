@@ -4,9 +4,12 @@
 
 import ../ordering { Conflict, Entry, Request }
 import ./admission {
-  Refusal, are_in_turn, follows_chain, is_justified, is_refused, is_shortest, meets,
+  Refusal, are_in_turn, contradicts, follows_chain, is_justified, is_lifted, is_refused,
+  is_shortest, meets,
 }
 import ./catalog { Catalog }
+import ./precedence { Edge, Route }
+import ./rules { puts_before }
 
 // An entry only goes ahead of a sibling that's listed before it if that sibling isn't free to go:
 // an honored request, or a gain of a first or last, puts it after something that isn't placed yet.
@@ -21,6 +24,24 @@ pub spec fn follows_the_list(known: Catalog, full: [Size]) -> Bool {
       }
     }
   }
+}
+
+// Every two siblings that a request asks for are in that order, even if it's reported, unless
+// requests with earlier turns put them the other way around.
+pub spec fn yields_only_to_earlier(known: Catalog, full: [Size]) -> Bool {
+  every edge: Edge {
+    if is_lifted(known.tree, known.demands, edge) {
+      puts_before(known.tree, full, edge.from, edge.to)
+        or any route: Route { is_in_the_way(known, full, route.edges, edge) }
+    }
+  }
+}
+
+pub spec fn is_in_the_way(known: Catalog, full: [Size], chain: [Edge], edge: Edge) -> Bool {
+  contradicts(known.tree, known.demands, edge.demand, chain)
+    and chain[0].from == edge.to
+    and chain[chain.size - 1].to == edge.from
+    and follows_chain(known.tree, full, chain)
 }
 
 // `dropped` has just the requests that the full order doesn't honor, once each and in turn. Each is

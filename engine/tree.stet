@@ -136,6 +136,25 @@ pub spec fn Tree.lifts_to(self, first: Int, second: Int, left: Int, right: Int) 
   @are_siblings(left, right) and @is_within(first, left) and @is_within(second, right)
 }
 
+pub spec fn Tree.is_leaf(self, node: Size) -> Bool {
+  node < @parents.size and every parent in @parents { parent != node }
+}
+
+// The direct member of the group, or the outermost node, that `node` is within.
+pub spec fn Tree.member_around(self, node: Size, group: Size?) -> Size {
+  require node < @parents.size
+    and if group is some(outer) { node != outer and @is_within(node, outer) }
+  decreases @depths[node]
+
+  claim @is_within(node, result) and @parents[result] == group
+
+  if @parents[node] != group and @parents[node] is some(parent) {
+    @member_around(parent, group)
+  } else {
+    node
+  }
+}
+
 pub spec fn are_nodes(parents: [Size?]) -> Bool {
   every parent in parents {
     if parent is some(group) { group < parents.size }

@@ -172,3 +172,27 @@ proof fn one_more_level(
     stays_blocked(so_far, before, edge)
   }
 }
+
+// Going outward from `node`, some level has a sibling that the other leaf is within.
+pub proof fn passes_outsider(tree: Tree, order: [Size], end: End, node: Size, i: Int, j: Int) {
+  require end.is_met(tree, order) and end.moves(tree, node)
+  require 0 <= i < order.size and tree.is_within(order[i], node)
+  require 0 <= j < order.size and tree.is_leaf(order[j]) and not tree.is_within(order[j], node)
+  require if end.group is some(group) { tree.is_within(order[j], group) }
+  decreases tree.depths[node]
+
+  claim if end.direction is :earlier { i < j } else { i > j }
+
+  if tree.parents[node] is some(group) and not tree.is_within(order[j], group) {
+    next_level(tree, end, node)
+    within_is_transitive(tree, order[i], node, group)
+    passes_outsider(tree, order, end, group, i, j)
+  } else {
+    sibling = tree.member_around(order[j], tree.parents[node])
+    prove if end.direction is :earlier {
+      end.asks_for(tree, node, sibling)
+    } else {
+      end.asks_for(tree, sibling, node)
+    }
+  }
+}

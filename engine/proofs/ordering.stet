@@ -150,6 +150,42 @@ proof fn no_request_is_lost(
   }
 }
 
+proof fn ends_are_clear(entries: [Entry], nesting: Tree, items: [Size], dropped: [Conflict]) {
+  require nests_as_listed(entries, nesting) and lists_each_item_once(entries, items)
+  require every entry in entries {
+    every request in entry.requests {
+      honors(entries, nesting, items, entry.name, request)
+        or any conflict in dropped { conflict.owner == entry.name and conflict.request == request }
+    }
+  }
+
+  claim keeps_ends_clear(entries, nesting, items, dropped)
+
+  prove every end: End {
+    if end.is_met(nesting, items) { is_clear(nesting, items, end) }
+  } by {
+    met_end_is_clear(nesting, items, end)
+  }
+}
+
+proof fn met_end_is_clear(nesting: Tree, items: [Size], end: End) {
+  require end.is_met(nesting, items) and every node in items { nesting.is_leaf(node) }
+
+  claim is_clear(nesting, items, end)
+
+  prove every i, own in items {
+    every j, other in items {
+      if nesting.is_within(own, end.node)
+          and not nesting.is_within(other, end.node)
+          and (if end.group is some(group) { nesting.is_within(other, group) }) {
+        if end.direction is :earlier { i < j } else { i > j }
+      }
+    }
+  } by {
+    ends.passes_outsider(nesting, items, end, end.node, i, j)
+  }
+}
+
 proof fn each_drop_is_explained(
   entries: [Entry],
   known: Catalog,
@@ -222,6 +258,7 @@ proof fn full_order_bears_it_out(
   claim honors_the_rest(entries, known.tree, placed.nodes, dropped)
   claim has_right_drops(entries, known, placed.nodes, dropped)
   claim follows_the_list(known, placed.nodes)
+  claim yields_only_to_earlier(known, placed.nodes)
 
   accepted_are_followed(known.tree, placed, placed.nodes, admitted.accepted)
   prove every edge in admitted.accepted {
@@ -234,6 +271,25 @@ proof fn full_order_bears_it_out(
   no_request_is_lost(entries, known, admitted, placed.nodes, dropped)
   each_drop_is_explained(entries, known, admitted, placed.nodes, dropped)
   drops_are_right(entries, known, admitted, placed.nodes, dropped)
+  gains_are_kept(known, admitted, placed.nodes)
+}
+
+proof fn gains_are_kept(known: Catalog, admitted: Admission, full: [Size]) {
+  require is_settled(
+    known.tree, known.demands, admitted.accepted, admitted.refusals, known.demands.size,
+  )
+  require follows_chain(known.tree, full, admitted.accepted)
+
+  claim yields_only_to_earlier(known, full)
+
+  prove every edge: Edge {
+    every route: Route {
+      if admission.is_lifted(known.tree, known.demands, edge)
+          and blocks(admitted.accepted, route, edge) {
+        is_in_the_way(known, full, route.edges, edge)
+      }
+    }
+  }
 }
 
 proof fn drops_are_right(
