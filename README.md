@@ -1,6 +1,6 @@
 # ordering
 
-Puts plugins, middleware or startup steps in one order, when each knows only a little about where it belongs. An item asks to come before or after other items or whole groups, either firmly or with a priority. Groups stay together, and each optional request that had to be dropped comes back with the reason.
+Puts plugins, middleware or startup steps in one order, when each knows only a little about where it belongs. An item asks to come before or after other items or whole groups, or to be first or last, either firmly or with a priority. Groups stay together, and each optional request that had to be dropped comes back with the reason.
 
 Add this folder to a Stet project, where DIR is its path:
 
@@ -28,6 +28,38 @@ Logging can't sit between two members of `security`, so its weaker request is dr
     logging, session, auth, router
     dropped: logging after auth (priority 1) conflicts with logging before session (priority 10), which puts logging before security
 
+## First and last
+
+An item or a group can ask to be first or last, in the whole order or in a group that holds it at any depth.
+
+```stet
+import local/ordering { first, group, item, last }
+
+fn main() {
+  arrangement = ordering.arrange([
+    item("errors", [last(:firm)]),
+    group("web"),
+    item("router", inside: "web"),
+    item("auth", [first(:firm, inside: "web")], inside: "web"),
+    item("metrics", [first(:priority(5))]),
+    item("tracing", [first(:priority(9))]),
+  ])
+
+  Console.print(arrangement.order.join(", "))
+  for conflict in arrangement.dropped { Console.print("dropped: {conflict}") }
+}
+```
+
+Only one can be first, so the weaker request is reported, and comes second. demo/first_and_last.stet is the same program.
+
+    tracing, metrics, auth, router, errors
+    dropped: metrics first (priority 5) conflicts with tracing first (priority 9), which puts tracing before metrics
+
+These rules speak of first, and last is the mirror image:
+- First asks that the owner come before each of its siblings, empty groups included. It asks the same for each group around the owner that's inside the named one, or for all of them if none is named.
+- It takes its turn like any other request. If those accepted before it put a sibling ahead, directly or through a chain, a firm one fails the call.
+- An optional one is then reported, once, but still goes before all the other siblings at every level. No later request can undo that, and it can be a link in a later chain.
+
 ## Calls
 
 | Call | What it gives |
@@ -35,12 +67,15 @@ Logging can't sit between two members of `security`, so its weaker request is dr
 | `item(name, requests, inside: group)` | Something to put in order. Only the name is required. |
 | `group(name, requests, inside: group)` | A group, which can make requests and be inside another. Items and groups share one set of names, and can be listed in any order. |
 | `before(target, strength)`, `after(target, strength)` | A request. Its strength is `:firm` or `:priority(n)`, for any Int. Higher is stronger. |
-| `request.if_present()` | The same request, which asks for nothing if its target isn't listed. |
+| `first(strength, inside: group)`, `last(strength, inside: group)` | A request to be first or last in that group, or in the whole order if you leave out `inside`. |
+| `request.if_present()` | The same request, which asks for nothing if its target or its named group isn't listed. |
 | `arrange(entries)` | `order` has the items' names, and `indexes` has their positions in `entries`, for finding your own values. `dropped` has a `Conflict` for each dropped request, strongest first. |
 
 A `Conflict` has the request, its `owner` and a `cause`:
 - `:chain(links)` is a shortest chain of requests that were accepted before it, and that put its two ends the other way around. Each link has a request, its `owner`, and the siblings that it puts `earlier` and `later`.
 - `:grouping` means that the owner and the target are the same entry, or one is inside the other.
+
+For first or last, the chain has one link, which puts a sibling in the way, and `:grouping` means that the named entry doesn't hold the owner. You can tell such a request by its `scope`, which is `:rest_of_group` or `:rest_of_order` and not `:target`. Its `side` is `:before` for first, and its `target` is the named group, or empty.
 
 `arrange` fails with `:firm_conflict(conflict)` at the first firm request that can't hold. It also fails with `:duplicate_name`, `:unknown_target`, `:unknown_group`, `:not_a_group` or `:group_loop`. Conflicts and failures print as sentences.
 
@@ -52,11 +87,14 @@ A `Conflict` has the request, its `owner` and a `cause`:
 
 ## Time and memory
 
-100,000 items with 500,000 requests take about 1 s if few are dropped. At worst, four times as many accepted requests take about eight times as long. 5,000 items with 25,000 random requests, of which 7,000 are dropped, take about 0.15 s.
+100,000 items with 500,000 requests take about 1 s if few are dropped, or 3 s for the slowest shape that was tried. At worst, four times as many accepted requests take about eight times as long. 5,000 items with 25,000 random requests, of which 7,000 are dropped, take about 0.15 s.
 
-Three things can grow with the square of the input, so limit its size if it comes from someone you don't trust:
+100,000 items with ten first or last requests take about 0.2 s and 100 MB. Ten of them can also double the time of that slowest shape. 300 items that all ask to be first take 0.02 s.
+
+Four things can grow with the square of the input, so limit its size if it comes from someone you don't trust:
 - **Many long chains.** Each drop has its own copy of its chain. 4,000 items in a firm row that each ask to be before the first give 8 million links, which take 2 s and 1.6 GB.
 - **Many drops.** Each needs a search. 50,000 that all conflict with the same item take about 7 s.
+- **Many firsts or lasts.** Each counts as a request for every sibling that it passes. 2,000 items that all ask to be first take about 3 s, and 100 that ask among 100,000 take 2 s and 750 MB.
 - **Deep nesting.** Lifting a request takes a step for each level. 50,000 requests from groups that are nested up to 50,000 deep take about 3 s.
 
 ## What's proved
@@ -70,19 +108,22 @@ The claims are on `arrange`, in ordering.stet, and hold for every input. Where t
 
 **The order**
 - It has every item exactly once, and each group's members sit together.
-- It honors every request that isn't in `dropped`, and a firm request is never dropped.
+- It honors in full every request that isn't in `dropped`, and a firm request is never dropped.
+- If a first or last request isn't in `dropped`, no other item of the named group, or of the whole order, gets past its owner.
+- If it's there with a chain, it's passed only by siblings that requests accepted before it put there, at every level.
 - Where there's a choice, the next sibling is the first listed one that's free to go.
 
 **The conflicts**
-- `dropped` has just the requests that the order doesn't honor, strongest first, and as listed where they're equally strong.
-- The cause is `:grouping` exactly when the owner and the target are the same entry, or one is inside the other.
-- Otherwise no order that keeps groups together honors both the request and its chain. Each link was accepted before the request, so it's stronger, or as strong and listed earlier. The links run end to end, `earlier` and `later` name the right siblings, and no such chain is shorter.
+- `dropped` has just the requests that the order doesn't honor in full, strongest first, and as listed where they're equally strong.
+- The cause is `:grouping` exactly when the owner and the target are the same entry, or one is inside the other. For first or last, it's exactly when the named entry doesn't hold the owner.
+- Otherwise no order that keeps groups together honors both the request and its chain. Each link was accepted before the request, so it's stronger, or as strong and listed earlier. The links run end to end, `earlier` and `later` name the right siblings, and no such chain is shorter. The chain of a first or last request has one link.
+- Every request in a conflict or a chain is one that its owner made. The order honors each link's request, or for a first or last that was itself reported, the link's two siblings.
 
 **Where the proofs stop**
 - The proofs rely on the claims of Stet's own sort, heap and map. They don't cover time, or running out of memory.
 - A program that says `must not panic` can't call `arrange` yet, since Stet doesn't carry the proof over to it. One that says `must only panic explicitly` can.
 - The claims don't say which mistake is reported if there are several, or which of two equally short chains. `arrange` uses no port, such as a clock or random numbers, so that depends only on the entries.
 
-**Only tested:** the wording of messages, and that `item`, `group`, `before`, `after` and `if_present` build what they say. test/growth.stet limits the time for large inputs with one drop, and the times above were measured by hand.
+**Only tested:** the wording of messages, and that `item`, `group`, `before`, `after`, `first`, `last` and `if_present` build what they say. test/growth.stet limits the time for large inputs with one drop, and for some with first and last. The times above were measured by hand.
 
 The tests also check what's proved, without using the claims. tests/model.tests compares small inputs, some of them malformed, with a model that tries every order. tests/audit.stet checks all of a larger answer: the order, each drop and each chain. It's run on random inputs of up to 80 entries, and by test/large.stet on inputs of up to 110,000.
