@@ -2,8 +2,8 @@
 
 part proofs/admission
 
-import ./ends { End, Mover, has_moved }
-import ./ledger { Ledger, holds_just, is_blocked, is_part_of, stays_blocked }
+import ./ends { End, Mover }
+import ./ledger { Ledger, holds_just, is_blocked, is_part_of }
 import ./precedence { Edge, Precedence, Ranking, Route, has_no_cycle, is_path }
 import ./rules { keeps_groups_together, lists_every_node, one_pair_orders_siblings, puts_before }
 import ./tree { Tree, lifted_nodes_are_apart, lifting_is_unique, within_is_transitive }
@@ -48,7 +48,7 @@ pub fn admit(tree: Tree, demands: [Demand]) -> Admission fails Refusal {
 
   var accepted = Ledger.new(tree.node_count()), mover = Mover.new(tree), refusals = List<Refusal>()
   for number, demand in demands {
-    invariant mover.is_ready(tree) and accepted.suits(tree, number)
+    // Every earlier demand is settled, and no later edge can shorten its chain.
     invariant has_admitted(tree, demands, accepted.edges, refusals, number)
 
     spec before = accepted

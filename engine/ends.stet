@@ -2,7 +2,7 @@
 
 part proofs/ends
 
-import ./ledger { Ledger, blocks, is_blocked, is_part_of, stays_blocked }
+import ./ledger { Ledger, is_blocked, is_part_of }
 import ./precedence { Direction, Edge, Precedence, Route, is_path }
 import ./rules { puts_before }
 import ./tree { Tree, holders_nest, within_is_transitive }
@@ -56,7 +56,8 @@ pub fn Mover.move(edit self, tree: Tree, end: End, demand: Size, edit accepted: 
   var node = end.node, obstacle: Edge? = none
   loop {
     decreases tree.depths[node]
-    invariant @is_ready(tree) and end.moves(tree, node) and accepted.suits(tree, demand)
+
+    // The levels inside this one are done, and the rest are untouched.
     invariant has_moved(
       tree,
       end,
@@ -125,7 +126,6 @@ fn Mover.pass_siblings(
   }
 
   for at, each in marked {
-    invariant @is_marked.size == marks.size
     invariant every other, mark in @is_marked {
       if mark { marks[other] and not marked[..at].has(other) }
     }

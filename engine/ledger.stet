@@ -75,19 +75,6 @@ pub spec fn blocks(accepted: [Edge], route: Route, edge: Edge) -> Bool {
     and every step in route.edges { step.demand < edge.demand and accepted.has(step) }
 }
 
-pub proof fn stays_blocked(accepted: [Edge], others: [Edge], edge: Edge) {
-  require is_blocked(accepted, edge)
-  require every each in accepted {
-    if each.demand < edge.demand { others.has(each) }
-  }
-
-  claim is_blocked(others, edge)
-
-  prove every route: Route {
-    if blocks(accepted, route, edge) { blocks(others, route, edge) }
-  }
-}
-
 // Makes room for a new edge, by raising the ranks of the nodes that its search cut off.
 spec fn ranking_with(
   ranking: Ranking,

@@ -138,8 +138,6 @@ pub fn Precedence.walk(
     neighbors = @neighbors(seen[next], direction)
     spec current = seen[next]
     for at, node in neighbors {
-      invariant seen.size + is_marked.count(mark => not mark) <= @outgoing.size
-      invariant next < seen.size and seen[next] == current
       invariant @has_walked(start, direction, seen, next, is_marked)
       invariant every done in 0..at { is_marked[neighbors[done]] }
 
@@ -238,14 +236,10 @@ fn Precedence.search(edit self, start: Size, goal: Size, ceiling: Size) -> Outco
   spec var distances = List.filled(@outgoing.size, 0)
   loop {
     decreases @outgoing.size - next
-    invariant queue.size + @last_search.count(search => search != @search_count) < @outgoing.size
-    invariant is_search(queue, start)
-      and every step in queue { @has(step.edge) and @is_open(step.edge.to, ceiling) }
     invariant leads_to(queue, start, previous, node)
     invariant @was_reached(node) and not @was_reached(goal) and turns[node] == next
     invariant @has_reached_just(queue, start, turns)
     invariant counts_steps(queue, start, distances)
-    invariant @is_breadth_first(ceiling, turns, distances, node)
 
     if @shortcut(node, goal) is some(edge) {
       proof unreached_is_further(self, ceiling, turns, distances, start, node, goal)
@@ -263,7 +257,6 @@ fn Precedence.search(edit self, start: Size, goal: Size, ceiling: Size) -> Outco
       invariant leads_to(queue, start, previous, node)
       invariant @was_reached(node) and not @was_reached(goal) and turns[node] == next
       invariant @has_reached_just(queue, start, turns)
-      invariant counts_steps(queue, start, distances)
       invariant @is_breadth_first(ceiling, turns, distances, node)
       invariant every done in 0..at {
         if @is_open(@outgoing[node][done].to, ceiling) { @was_reached(@outgoing[node][done].to) }

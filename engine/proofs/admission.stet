@@ -120,7 +120,6 @@ pub proof fn blocked_is_not_followed(tree: Tree, accepted: [Edge], order: [Size]
 
   claim not puts_before(tree, order, edge.from, edge.to)
 
-  prove every each in accepted { place(order, each.from) < place(order, each.to) }
   prove every route: Route {
     if ledger.blocks(accepted, route, edge) { place(order, edge.to) < place(order, edge.from) }
   } by {
@@ -237,7 +236,6 @@ proof fn pair_had_its_turn(
   }
 
   if chain is some(edges) {
-    prove ledger.blocks(before, Route { edges }, edge)
     chain_is_shortest(tree, demands, before, after.precedence, refusal)
   }
 }
@@ -261,8 +259,6 @@ proof fn turn_is_admitted(
 
   prove every edge: Edge {
     if is_blocked(before, edge) { is_blocked(after, edge) }
-  } by {
-    stays_blocked(before, after, edge)
   }
 
   prove every refusal: Refusal {

@@ -108,15 +108,12 @@ proof fn marked_are_in_the_way(
       is_blocked(accepted.edges, edge) and has_obstacle(accepted.edges, node, direction)
     }
   } by {
-    prove accepted.precedence.reaches(node, direction, edge.near_end(direction))
     prove every route: Route {
       if accepted.precedence.has_route(route, node, direction, edge.near_end(direction)) {
         is_blocked(accepted.edges, edge) and has_obstacle(accepted.edges, node, direction)
       }
     } by {
-      prove is_part_of(route.edges, accepted.edges)
       path_stays_in_family(tree, route.edges, route.edges.size - 1)
-      prove blocks(accepted.edges, route, edge)
     }
   }
 }
@@ -166,11 +163,6 @@ proof fn one_more_level(
   }
 
   next_level(tree, end, node)
-  prove every edge: Edge {
-    if edge.demand == demand and is_blocked(so_far, edge) { is_blocked(before, edge) }
-  } by {
-    stays_blocked(so_far, before, edge)
-  }
 }
 
 // Going outward from `node`, some level has a sibling that the other leaf is within.

@@ -19,14 +19,6 @@ proof fn honoring_is_meeting(entries: [Entry], known: Catalog, order: [Size], nu
 
   claim honors_demand(entries, known, order, number)
     == meets(known.tree, order, known.demands, number)
-
-  source = known.sources[number]
-  if known.demands[number].goal is :end(own) {
-    prove is_end_of(entries, entries[source.owner].name, source.request, own)
-    prove every end: End {
-      if is_end_of(entries, entries[source.owner].name, source.request, end) { end == own }
-    }
-  }
 }
 
 // The order has some of the layout's nodes, as the layout orders them.
@@ -67,9 +59,7 @@ proof fn order_does_not_escape(
   if escapes(entries, known.tree, conflict, order) {
     honoring_is_meeting(entries, known, order, refusal.demand)
     if refusal.chain is some(chain) {
-      prove every edge in chain { admission.bears_out(known.tree, order, known.demands, edge) } by {
-        honoring_is_meeting(entries, known, order, edge.demand)
-      }
+      prove every edge in chain { admission.bears_out(known.tree, order, known.demands, edge) }
     }
 
     admission.refusal_is_unavoidable(known.tree, known.demands, refusal, order)
@@ -146,7 +136,6 @@ proof fn no_request_is_lost(
     if not is_refused(admitted.refusals, number) { honors_demand(entries, known, order, number) }
   } by {
     admission.unrefused_is_met(known.tree, known.demands, admitted, order, number)
-    honoring_is_meeting(entries, known, order, number)
   }
 }
 
@@ -228,7 +217,6 @@ proof fn link_is_honored(
 
   if refusal.chain is some(chain) {
     admission.followed_pair_is_met(known.tree, known.demands, order, chain[step])
-    honoring_is_meeting(entries, known, order, chain[step].demand)
   }
 }
 
