@@ -90,9 +90,9 @@ fn take_turn(
       (from, to) = tree.lift(pair.first, pair.second)
         else return Refusal { demand: number, chain: none }
       edge = Edge { from, to, demand: number }
-      chain = accepted.accept_or_find_chain(edge)
-      proof pair_had_its_turn(tree, demands, edge, old accepted.edges, accepted, chain)
-      Refusal { demand: number, chain: try chain }
+      refusal = Refusal { demand: number, chain: accepted.accept_or_find_chain(edge) }
+      proof pair_had_its_turn(tree, demands, edge, old accepted.edges, accepted, refusal)
+      if refusal.chain is none { none } else { refusal }
     }
     :end(end) => {
       if not end.is_held(tree) { return Refusal { demand: number, chain: none } }

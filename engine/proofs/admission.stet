@@ -207,16 +207,15 @@ proof fn pair_had_its_turn(
   edge: Edge,
   before: [Edge],
   after: Ledger,
-  chain: List<Edge>?,
+  refusal: Refusal,
 ) {
+  require refusal.demand == edge.demand
   require is_lifted(tree, demands, edge) and demands[edge.demand].goal is :pair(_)
   require every each in before { each.demand < edge.demand and is_lifted(tree, demands, each) }
-  require after.edges == if chain is none { before + [edge] } else { before }
-  require if chain is some(edges) {
+  require after.edges == if refusal.chain is none { before + [edge] } else { before }
+  require if refusal.chain is some(edges) {
     after.precedence.has_shortest_path(edges, edge.to, edge.from)
   }
-
-  spec refusal = Refusal { demand: edge.demand, chain }
 
   claim is_turn(
     tree,
@@ -224,7 +223,7 @@ proof fn pair_had_its_turn(
     edge.demand,
     before,
     after.edges,
-    if chain is none { none } else { refusal },
+    if refusal.chain is none { none } else { refusal },
   )
 
   prove every other: Edge {
@@ -235,7 +234,7 @@ proof fn pair_had_its_turn(
     }
   }
 
-  if chain is some(edges) {
+  if refusal.chain is some(edges) {
     chain_is_shortest(tree, demands, before, after.precedence, refusal)
   }
 }
