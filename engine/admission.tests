@@ -9,7 +9,7 @@ fn optional(first: Size, second: Size) -> Demand {
 fn edge(from: Size, to: Size, demand: Size) -> Edge { Edge { from, to, demand } }
 
 // 0 holds 1 and 2, and 3 and 4 are beside it.
-fn sample() -> Tree { Tree.of([none, 0, 0, none, none]) }
+fn sample() -> Tree { Tree.of([[], [0], [0], [], []]) }
 
 test "a demand that would close a cycle is refused with the rest of that cycle" {
   admission = admit(sample(), [firm(0, 3), optional(3, 4), optional(4, 0)])

@@ -25,7 +25,8 @@ pub fn Catalog.of(entries: [Entry]) -> Catalog fails Problem {
 
   nodes = nodes_by_name(entries)
   parents = find_parents(entries, nodes)
-  nesting = Tree.of(parents) catch e { fail :group_loop(e.nodes.map(node => entries[node].name)) }
+  holders = parents.map(parent => if parent is some(group) { [group] } else { List<Size>() })
+  nesting = Tree.of(holders) catch e { fail :group_loop(e.nodes.map(node => entries[node].name)) }
 
   // The sort is stable, so requests of equal strength stay as they were listed.
   var sources = find_targets(entries, nodes)

@@ -5,57 +5,68 @@ pub type Tree { pub readonly parents: List<Size?>, pub readonly depths: List<Siz
   claim @depths.size == @parents.size
   claim every node in 0..@parents.size { has_right_depth(@parents, @depths, node) }
 
-// Each of these nodes is directly inside the next, and the last is inside the first.
+// Each of these nodes is said to be inside the next, and the last inside the first.
 pub data NestingLoop { nodes: List<Size> }
 
 type Visit = unseen | on_path | done
 
-pub fn Tree.of(parents: [Size?]) -> Tree fails NestingLoop {
-  proved require are_nodes(parents)
+// `holders` has the groups that each node is said to be inside. The deepest becomes its parent, and
+// `find_stray` tells whether that puts it within the others.
+pub fn Tree.of(holders: [List<Size>]) -> Tree fails NestingLoop {
+  proved require are_nodes(holders)
 
   claim never panics
-  claim if succeeds { result.parents == parents }
-  claim if fails found { is_loop(parents, found.nodes) }
+  claim if succeeds { result.takes_deepest(holders) }
+  claim if fails found { is_loop(holders, found.nodes) }
 
-  var depths = List<Size>.filled(parents.size, 0), visits = List.filled(parents.size, Visit.unseen)
-  var path = List<Size>()
-  for start in 0..parents.size {
-    invariant path.is_empty() and is_walk(parents, depths, visits, path)
+  count = holders.size
+  var parents = List<Size?>.filled(count, none), depths = List<Size>.filled(count, 0)
+  var visits = List.filled(count, Visit.unseen), path = List<Size>()
 
-    // Climbs to a node whose depth is known, and then fills in the depths on the way back.
-    var next: Size? = start
-    while next is some(node) and visits[node] is not :done {
-      decreases visits.count(visit => visit is :unseen)
-      invariant is_walk(parents, depths, visits, path)
-      invariant if path.last() is some(top) {
-        path[0] == start and next == parents[top]
+  // How many of each node's holders are known to be done.
+  var done_counts = List<Size>.filled(count, 0)
+  for start in 0..count {
+    if visits[start] is :done { continue }
+    visits[start] = :on_path
+    path.push(start)
+
+    // Climbs to nodes whose depths are known, and fills in the depths on the way back.
+    while path.last() is some(node) {
+      while holders[node].get(done_counts[node]) is some(group) and visits[group] is :done {
+        done_counts[node] += 1
+      }
+
+      if holders[node].get(done_counts[node]) is some(group) {
+        if visits[group] is :on_path {
+          fail NestingLoop { nodes: path[(path.find(group) else panic("it's on the path"))..] }
+        }
+
+        visits[group] = :on_path
+        path.push(group)
       } else {
-        next == start
+        parents[node] = holders[node].max_by(group => depths[group])
+        depths[node] = if parents[node] is some(group) { depths[group] + 1 } else { 0 }
+        visits[node] = :done
+        _ = path.pop()
       }
-
-      if visits[node] is :on_path {
-        fail NestingLoop { nodes: path[(path.find(node) else panic("it's on the path"))..] }
-      }
-
-      visits[node] = :on_path
-      path.push(node)
-      next = parents[node]
-    }
-
-    while path.pop() is some(node) {
-      invariant is_walk(parents, depths, visits, path)
-      invariant every earlier in 0..start { visits[earlier] is :done }
-      invariant visits[start] is not :unseen
-      invariant if path.last() is some(top) and parents[top] is some(group) {
-        visits[group] is :done
-      }
-
-      depths[node] = if parents[node] is some(group) { depths[group] + 1 } else { 0 }
-      visits[node] = :done
     }
   }
 
   Tree { parents, depths }
+}
+
+// Finds a node that isn't within all of its holders. It takes an outermost one, since what's inside
+// a stray can be a stray for that reason alone.
+pub fn Tree.find_stray(self, holders: [List<Size>]) -> Size? {
+  proved require are_nodes(holders) and holders.size == @parents.size
+
+  var stray: Size? = none
+  for node, groups in holders {
+    if stray is some(found) and @depths[found] <= @depths[node] { continue }
+    if not groups.all(group => @holds(group, node)) { stray = node }
+  }
+
+  stray
 }
 
 pub fn Tree.node_count(self) -> Size { @parents.size }
@@ -155,37 +166,23 @@ pub spec fn Tree.member_around(self, node: Size, group: Size?) -> Size {
   }
 }
 
-pub spec fn are_nodes(parents: [Size?]) -> Bool {
-  every parent in parents {
-    if parent is some(group) { group < parents.size }
+pub spec fn are_nodes(holders: [List<Size>]) -> Bool {
+  every groups in holders {
+    every group in groups { group < holders.size }
   }
 }
 
-// The path leads outward through the nodes that are marked as on it, and the depths of the nodes
-// that are done are right.
-spec fn is_walk(parents: [Size?], depths: [Size], visits: [Visit], path: [Size]) -> Bool {
-  visits.size == parents.size
-    and depths.size == parents.size
-    and (every node in path { node < parents.size and visits[node] is :on_path })
-    and (every depth in depths { depth <= visits.count(visit => visit is :done) })
-    and (every at in 1..path.size { parents[path[at - 1]] == path[at] })
-    and (every j in 0..path.size {
-      every i in 0..j { path[i] != path[j] }
-    })
-    and (every node, visit in visits {
-      if visit is :on_path { path.has(node) }
-    })
-    and every node, visit in visits {
-      if visit is :done {
-        has_right_depth(parents, depths, node)
-          and if parents[node] is some(group) { visits[group] is :done }
-      }
-    }
+// Each node is deeper than all of its holders, and its parent is one of them if it has any.
+pub spec fn Tree.takes_deepest(self, holders: [List<Size>]) -> Bool {
+  @parents.size == holders.size and every node, groups in holders {
+    (if @parents[node] is some(parent) { groups.has(parent) })
+      and every group in groups { group < holders.size and @depths[group] < @depths[node] }
+  }
 }
 
-pub spec fn is_loop(parents: [Size?], nodes: [Size]) -> Bool {
+pub spec fn is_loop(holders: [List<Size>], nodes: [Size]) -> Bool {
   nodes.size > 0 and every at, node in nodes {
-    node < parents.size and parents[node] == nodes[if at + 1 < nodes.size { at + 1 } else { 0 }]
+    node < holders.size and holders[node].has(nodes[if at + 1 < nodes.size { at + 1 } else { 0 }])
   }
 }
 
