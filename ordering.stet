@@ -33,9 +33,16 @@ import ./engine/reports {
 import ./engine/rules { keeps_groups_together }
 import ./engine/tree { Tree }
 
-// An item or a group. The two share one set of names. `inside` names the group that it's directly
-// in, which may be anywhere in the list.
-pub data Entry { name: Text, kind: Kind, requests: List<Request> = [], inside: Text? = none }
+// A listing of an item or a group. The two share one set of names. `inside` names the group that
+// it's in, which may be anywhere in the list.
+pub data Entry {
+  name: Text,
+  kind: Kind,
+  requests: List<Request> = [],
+  inside: Text? = none,
+  is_shared: Bool = false,
+}
+
 pub type Kind = item | group
 
 // Asks that the entry that makes it come somewhere before or after all that's in its scope.
@@ -103,6 +110,11 @@ pub fn item(name: Str, requests: [Request] = [], inside: Str? = none) -> Entry {
 pub fn group(name: Str, requests: [Request] = [], inside: Str? = none) -> Entry {
   Entry { name, kind: :group, requests, inside }
 }
+
+// Returns the same listing, marked so that others may list its name too. At most one of them can be
+// unmarked. Together they're one entry, which counts as listed at the unmarked one, or else at the
+// first. It makes the requests of them all, and is a member of every group that they name.
+pub fn Entry.shared(take self) -> Entry { Entry { ..self, is_shared: true } }
 
 pub fn before(target: Str, strength: Strength) -> Request {
   Request { side: :before, target, strength }

@@ -137,7 +137,7 @@ fn goal_of(source: Source) -> Goal {
 // The catalog has the entries' nesting, and all of their requests but those whose targets are
 // absent, once each and in the order of their turns.
 pub spec fn Catalog.describes(self, entries: [Entry]) -> Bool {
-  has_unique_names(entries)
+  has_unique_names(entries.map(entry => entry.name))
     and nests_as_listed(entries, @tree)
     and @demands.size == @sources.size
     and (every number, source in @sources {

@@ -6,10 +6,25 @@ import ./ends { End }
 import ./rules { keeps_groups_together, lists_every_node, puts_before }
 import ./tree { Tree }
 
-pub spec fn has_unique_names(entries: [Entry]) -> Bool {
-  every j in 0..entries.size {
-    every i in 0..j { entries[i].name != entries[j].name }
+pub spec fn has_unique_names(names: [Text]) -> Bool {
+  every j in 0..names.size {
+    every i in 0..j { names[i] != names[j] }
   }
+}
+
+// The listings have one name, but they're of two kinds, or neither is marked shared.
+pub spec fn clash(a: Entry, b: Entry) -> Bool {
+  a.name == b.name and (a.kind != b.kind or not (a.is_shared or b.is_shared))
+}
+
+// The listing is unmarked, or it's the first of its name and they're all marked.
+pub spec fn is_main(entries: [Entry], at: Int) -> Bool {
+  0 <= at < entries.size
+    and if entries[at].is_shared {
+      every other, entry in entries {
+        if entry.name == entries[at].name { entry.is_shared and at <= other }
+      }
+    }
 }
 
 pub spec fn is_listed(entries: [Entry], name: Text) -> Bool {

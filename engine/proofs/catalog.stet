@@ -1,7 +1,7 @@
 part of catalog
 
 proof fn nothing_is_wrong(entries: [Entry], nesting: Tree) {
-  require has_unique_names(entries) and nests_as_listed(entries, nesting)
+  require has_unique_names(entries.map(entry => entry.name)) and nests_as_listed(entries, nesting)
   require every entry in entries { has_targets(entries, entry.requests) }
 
   claim is_well_formed(entries)
@@ -12,7 +12,7 @@ proof fn nothing_is_wrong(entries: [Entry], nesting: Tree) {
 }
 
 proof fn is_no_mistake(entries: [Entry], nesting: Tree, problem: Problem) {
-  require has_unique_names(entries) and nests_as_listed(entries, nesting)
+  require has_unique_names(entries.map(entry => entry.name)) and nests_as_listed(entries, nesting)
   require every entry in entries { has_targets(entries, entry.requests) }
 
   claim not has_mistake(entries, problem)
@@ -30,14 +30,14 @@ spec fn depth_of(entries: [Entry], nesting: Tree, name: Text) -> Int {
 }
 
 proof fn member_is_deeper(entries: [Entry], nesting: Tree, member: Text, group: Text) {
-  require has_unique_names(entries) and nests_as_listed(entries, nesting)
+  require has_unique_names(entries.map(entry => entry.name)) and nests_as_listed(entries, nesting)
   require says_inside(entries, member, group)
 
   claim depth_of(entries, nesting, member) > depth_of(entries, nesting, group)
 }
 
 proof fn depths_fall(entries: [Entry], nesting: Tree, groups: [Text], last: Int) {
-  require has_unique_names(entries) and nests_as_listed(entries, nesting)
+  require has_unique_names(entries.map(entry => entry.name)) and nests_as_listed(entries, nesting)
   require 0 <= last < groups.size
   require every at in 1..groups.size { says_inside(entries, groups[at - 1], groups[at]) }
   decreases last

@@ -1,0 +1,75 @@
+// Works out which listings are one entry, and gives each entry a number, which is its node.
+
+import ../ordering { Entry, Problem }
+import ./promises { clash, has_mistake, has_unique_names, is_main }
+
+// `mains` has the position of each node's main listing, and the nodes are in the order of those.
+// `nodes` has each listing's node, and `names` has each node's name.
+pub data Roster { mains: List<Size>, nodes: List<Size>, names: ProofOnly<List<Text>> }
+
+// The position of each name's main listing.
+pub fn mains_by_name(entries: [Entry]) -> Map<Text, Size> fails Problem {
+  claim never panics
+  claim if succeeds { is_index(entries, result) }
+  claim if fails problem { has_mistake(entries, problem) }
+
+  var mains = Map<Text, Size>()
+  for at, entry in entries {
+    edit main = mains.get_or_insert(entry.name, at)
+    if main == at { continue }
+    if not can_be_one(entries[main], entry) { fail :duplicate_name(entry.name) }
+    if not entry.is_shared { main = at }
+  }
+
+  mains
+}
+
+fn can_be_one(a: Entry, b: Entry) -> Bool { a.kind == b.kind and (a.is_shared or b.is_shared) }
+
+pub fn Roster.of(entries: [Entry], by_name: Map<Text, Size>) -> Roster {
+  proved require is_index(entries, by_name)
+
+  claim never panics
+  claim result.describes(entries)
+
+  // An unmarked listing is always the main one, which saves looking it up.
+  main_of = List<Size>.filled_by(entries.size, at => {
+    if entries[at].is_shared { by_name[entries[at].name] } else { at }
+  })
+
+  var mains = List<Size>(), numbers = List<Size>.filled(entries.size, 0)
+  for at, main in main_of {
+    if main != at { continue }
+    numbers[at] = mains.size
+    mains.push(at)
+  }
+
+  spec names = mains.map(main => entries[main].name)
+  Roster { mains, nodes: main_of.map(main => numbers[main]), names: proof_only(names) }
+}
+
+// No two listings clash, and the map leads from each of their names to its main listing.
+pub spec fn is_index(entries: [Entry], by_name: Map<Text, Size>) -> Bool {
+  has_no_clash(entries)
+    and (every entry in entries { by_name.has(entry.name) })
+    and every name, main in by_name { is_main(entries, main) and entries[main].name == name }
+}
+
+pub spec fn has_no_clash(entries: [Entry]) -> Bool {
+  every j in 0..entries.size {
+    every i in 0..j { not clash(entries[i], entries[j]) }
+  }
+}
+
+// There's one node for each name, in the order of the main listings.
+pub spec fn Roster.describes(self, entries: [Entry]) -> Bool {
+  @nodes.size == entries.size
+    and @names.size == @mains.size
+    and has_unique_names(@names)
+    and has_no_clash(entries)
+    and (every at, node in @nodes { node < @names.size and @names[node] == entries[at].name })
+    and (every node, main in @mains { is_main(entries, main) and @nodes[main] == node })
+    and every j in 0..@mains.size {
+      every i in 0..j { @mains[i] < @mains[j] }
+    }
+}
