@@ -25,7 +25,7 @@ import ./engine/precedence { Edge, Route }
 import ./engine/promises {
   escapes, firm_requests_agree, has_mistake, honors, honors_link, honors_the_rest, is_end_of,
   is_full_order, items_in, is_well_formed, is_real, is_clear, keeps_ends_clear, links_of,
-  lists_each_item_once, nests_as_listed,
+  lists_each_item_once, nests_as_listed, nodes_at,
 }
 import ./engine/reports {
   explains, follows_the_list, has_right_drops, is_in_the_way, reports, yields_only_to_earlier,
@@ -68,7 +68,7 @@ pub data Arrangement {
   // The items' names, first to last. Groups aren't listed.
   order: List<Text>,
 
-  // The same order, as positions in the list of entries.
+  // The same order, as the positions of the items' main listings in the list of entries.
   indexes: List<Size>,
 
   // The optional requests that couldn't be honored in full, strongest first.
@@ -148,12 +148,15 @@ pub fn arrange(entries: [Entry]) -> Arrangement fails Problem uses nothing {
   claim terminates
   claim never panics
 
-  // The groups as the entries describe them, and the requests in the order of their turns.
+  // The entries' names, the groups as they describe them, and the requests in the order of their
+  // turns. Each entry has one node, however often it's listed.
   spec listed = Catalog.of(entries)
+  spec names = Catalog.of(entries).roster.names
   spec nesting = Catalog.of(entries).tree
+  spec items = nodes_at(Catalog.of(entries).roster, result.indexes)
 
   claim if succeeds or fails :firm_conflict(_) {
-    nests_as_listed(entries, nesting) and listed.describes(entries)
+    nests_as_listed(entries, names, nesting) and listed.describes(entries)
   }
 
   // A mistake in the entries fails the call, and the one that's reported is really there.
@@ -163,7 +166,7 @@ pub fn arrange(entries: [Entry]) -> Arrangement fails Problem uses nothing {
   }
 
   // Well-formed entries whose firm requests agree are never refused.
-  claim if is_well_formed(entries) and firm_requests_agree(entries, nesting) { succeeds }
+  claim if is_well_formed(entries) and firm_requests_agree(entries, names, nesting) { succeeds }
 
   // Every item is in the order exactly once, and nothing else is.
   claim if succeeds {
@@ -172,31 +175,30 @@ pub fn arrange(entries: [Entry]) -> Arrangement fails Problem uses nothing {
   }
 
   // A group's members sit together.
-  claim if succeeds { keeps_groups_together(nesting, result.indexes) }
+  claim if succeeds { keeps_groups_together(nesting, items) }
 
   // Every request is honored or reported as dropped.
   claim if succeeds {
     every entry in entries {
       every request in entry.requests {
-        honors(entries, nesting, result.indexes, entry.name, request)
-          or any conflict in result.dropped {
-            conflict.owner == entry.name and conflict.request == request
-          }
+        honors(names, nesting, items, entry.name, request) or any conflict in result.dropped {
+          conflict.owner == entry.name and conflict.request == request
+        }
       }
     }
   }
 
   // Unless a first or last request is reported, no other item in its scope gets past its owner.
   claim if succeeds {
-    keeps_ends_clear(entries, nesting, result.indexes, result.dropped)
+    keeps_ends_clear(entries, names, nesting, items, result.dropped)
   }
 
   // Only an optional request is dropped, and only for a real conflict with honored links.
   claim if succeeds {
     every conflict in result.dropped {
       conflict.request.strength is not :firm
-        and is_real(entries, nesting, conflict)
-        and every link in links_of(conflict) { honors_link(entries, nesting, result.indexes, link) }
+        and is_real(entries, names, nesting, conflict)
+        and every link in links_of(conflict) { honors_link(names, nesting, items, link) }
     }
   }
 
@@ -207,9 +209,9 @@ pub fn arrange(entries: [Entry]) -> Arrangement fails Problem uses nothing {
   claim if succeeds {
     any full: List<Size> {
       is_full_order(nesting, full)
-        and result.indexes == items_in(entries, full)
-        and honors_the_rest(entries, nesting, full, result.dropped)
-        and has_right_drops(entries, listed, full, result.dropped)
+        and items == items_in(entries, listed.roster, full)
+        and honors_the_rest(entries, names, nesting, full, result.dropped)
+        and has_right_drops(listed, full, result.dropped)
         and yields_only_to_earlier(listed, full)
         and follows_the_list(listed, full)
     }
@@ -217,14 +219,13 @@ pub fn arrange(entries: [Entry]) -> Arrangement fails Problem uses nothing {
 
   // A conflict fails the call only if it's a real one among firm requests.
   claim if fails :firm_conflict(conflict) {
-    conflict.request.strength is :firm and is_real(entries, nesting, conflict)
+    conflict.request.strength is :firm and is_real(entries, names, nesting, conflict)
   }
 
   // It's the first request that can't hold, with a shortest chain of those before it.
   claim if fails :firm_conflict(conflict) {
     any refusal: Refusal {
-      explains(entries, listed, [], refusal, conflict)
-        and is_first(nesting, listed.demands, refusal)
+      explains(listed, [], refusal, conflict) and is_first(nesting, listed.demands, refusal)
     }
   }
 
@@ -233,19 +234,20 @@ pub fn arrange(entries: [Entry]) -> Arrangement fails Problem uses nothing {
     conflict = conflict_of(entries, known, refusal)
     proof reported_conflict_is_real(entries, known, refusal, conflict)
     proof admission.chain_rules_out_nesting(known.tree, known.demands, refusal)
-    prove explains(entries, known, [], refusal, conflict)
+    prove explains(known, [], refusal, conflict)
     fail :firm_conflict(conflict)
   }
 
   placed = layout.lay_out(known.tree, admitted.accepted)
-  indexes = placed.nodes.filter(node => entries[node].kind == :item)
+  nodes = placed.nodes.filter(node => known.roster.main(entries, node).kind == :item)
+  indexes = nodes.map(node => known.roster.mains[node])
   dropped = admitted.refusals.map(refusal => conflict_of(entries, known, refusal))
 
-  proof items_keep_their_order(entries, known.tree, placed, indexes)
-  proof accepted_are_followed(known.tree, placed, indexes, admitted.accepted)
-  proof no_request_is_lost(entries, known, admitted, indexes, dropped)
-  proof ends_are_clear(entries, known.tree, indexes, dropped)
-  proof each_drop_is_explained(entries, known, admitted, indexes, dropped)
+  proof items_keep_their_order(entries, known, placed, nodes)
+  proof accepted_are_followed(known.tree, placed, nodes, admitted.accepted)
+  proof no_request_is_lost(entries, known, admitted, nodes, dropped)
+  proof ends_are_clear(entries, known.roster.names, known.tree, nodes, dropped)
+  proof each_drop_is_explained(entries, known, admitted, nodes, dropped)
   proof full_order_bears_it_out(entries, known, admitted, placed, dropped)
 
   Arrangement { order: indexes.map(index => entries[index].name), indexes, dropped }
@@ -255,20 +257,20 @@ fn conflict_of(entries: [Entry], known: Catalog, refusal: Refusal) -> Conflict {
   proved require known.describes(entries) and is_justified(known.tree, known.demands, refusal)
 
   claim never panics
-  claim reports(entries, known, refusal, result)
+  claim reports(known, refusal, result)
 
   source = known.sources[refusal.demand]
   cause: Cause = match refusal.chain {
     none => :grouping
     some(edges) => :chain(edges.map(edge => Link {
-      owner: entries[known.sources[edge.demand].owner].name,
+      owner: known.roster.main(entries, known.sources[edge.demand].owner).name,
       request: known.sources[edge.demand].request,
-      earlier: entries[edge.from].name,
-      later: entries[edge.to].name,
+      earlier: known.roster.main(entries, edge.from).name,
+      later: known.roster.main(entries, edge.to).name,
     }))
   }
 
-  Conflict { owner: entries[source.owner].name, request: source.request, cause }
+  Conflict { owner: known.roster.main(entries, source.owner).name, request: source.request, cause }
 }
 
 // As in "before router (firm)" or "first in security (priority 5)".

@@ -1,4 +1,4 @@
-// Looks up the entries' names. An entry's node is its position in the list.
+// Looks up the entries' names.
 
 part proofs/catalog
 
@@ -9,13 +9,21 @@ import ./promises {
 }
 import ./admission { Demand, Goal, Pair }
 import ./ends { End }
+import ./roster { Roster, is_index, mains_by_name }
 import ./tree { Tree, are_nodes }
 
 // The demands are in the order of admission, and each has its source at the same position.
-pub data Catalog { tree: Tree, demands: List<Demand>, sources: List<Source> }
+pub data Catalog { roster: Roster, tree: Tree, demands: List<Demand>, sources: List<Source> }
 
-// `position` is where the request is among its owner's. One about the whole order has no target.
-pub data Source { owner: Size, position: ProofOnly<Size>, target: Size?, request: Request }
+// The owner and the target are nodes, and a request about the whole order has no target. It's
+// written in the listing at `listing`, where it has this `position` among the requests.
+pub data Source {
+  owner: Size,
+  listing: ProofOnly<Size>,
+  position: ProofOnly<Size>,
+  target: Size?,
+  request: Request,
+}
 
 pub fn Catalog.of(entries: [Entry]) -> Catalog fails Problem {
   claim never panics
@@ -23,59 +31,58 @@ pub fn Catalog.of(entries: [Entry]) -> Catalog fails Problem {
   claim if succeeds { is_well_formed(entries) }
   claim if fails problem { has_mistake(entries, problem) }
 
-  nodes = nodes_by_name(entries)
-  parents = find_parents(entries, nodes)
-  holders = parents.map(parent => if parent is some(group) { [group] } else { List<Size>() })
-  nesting = Tree.of(holders) catch e { fail :group_loop(e.nodes.map(node => entries[node].name)) }
+  by_name = mains_by_name(entries)
+  roster = Roster.of(entries, by_name)
+  nesting = nest(entries, roster, find_holders(entries, by_name, roster))
 
-  // The sort is stable, so requests of equal strength stay as they were listed.
-  var sources = find_targets(entries, nodes)
+  // The sort is stable, so requests of equal strength stay as they were written.
+  var sources = find_targets(entries, by_name, roster)
   sources.sort_with((a, b) => is_stronger(a.request.strength, b.request.strength))
 
-  proof nothing_is_wrong(entries, nesting)
-  Catalog { tree: nesting, demands: sources.map(demand_of), sources }
+  proof nothing_is_wrong(entries, roster, nesting)
+  Catalog { roster, tree: nesting, demands: sources.map(demand_of), sources }
 }
 
-fn nodes_by_name(entries: [Entry]) -> Map<Text, Size> fails Problem {
-  claim if succeeds { is_index(entries, result) }
-  claim if fails problem { has_mistake(entries, problem) }
+// For each node, the groups that its listings put it inside.
+fn find_holders(entries: [Entry], by_name: Map<Text, Size>, roster: Roster) -> List<List<Size>>
+    fails Problem {
+  proved require is_index(entries, by_name) and roster.describes(entries)
 
-  var nodes = Map<Text, Size>()
-  for node, entry in entries {
-    if nodes.has(entry.name) { fail :duplicate_name(entry.name) }
-    nodes[entry.name] = node
+  var holders = List<List<Size>>.filled(roster.mains.size, [])
+  for at, entry in entries {
+    group = entry.inside else continue
+    main = by_name.get(group) else fail :unknown_group(Membership { member: entry.name, group })
+    if entries[main].kind != :group { fail :not_a_group(Membership { member: entry.name, group }) }
+    holders[roster.nodes[at]].push(roster.nodes[main])
   }
 
-  nodes
+  holders
 }
 
-fn find_parents(entries: [Entry], nodes: Map<Text, Size>) -> List<Size?> fails Problem {
-  proved require is_index(entries, nodes)
+fn nest(entries: [Entry], roster: Roster, holders: [List<Size>]) -> Tree fails Problem {
+  nesting = Tree.of(holders) catch e {
+    fail :group_loop(e.nodes.map(node => roster.main(entries, node).name))
+  }
 
-  entries.map(entry => find_parent(entries, nodes, entry))
+  // Listings that put a name in two groups can only be one entry if one group is within the other.
+  if nesting.find_stray(holders) is some(node) {
+    fail :duplicate_name(roster.main(entries, node).name)
+  }
+
+  nesting
 }
 
-fn find_parent(entries: [Entry], nodes: Map<Text, Size>, entry: Entry) -> Size? fails Problem {
-  proved require is_index(entries, nodes)
-
-  claim never panics
-
-  group = try entry.inside
-  parent = nodes.get(group) else fail :unknown_group(Membership { member: entry.name, group })
-  if entries[parent].kind != :group { fail :not_a_group(Membership { member: entry.name, group }) }
-  parent
-}
-
-fn find_targets(entries: [Entry], nodes: Map<Text, Size>) -> List<Source> fails Problem {
-  proved require is_index(entries, nodes)
+fn find_targets(entries: [Entry], by_name: Map<Text, Size>, roster: Roster) -> List<Source>
+    fails Problem {
+  proved require is_index(entries, by_name) and roster.describes(entries)
 
   claim if succeeds {
-    every source in result { is_source(entries, source) }
+    every source in result { is_source(entries, roster.names, source) }
   }
 
   claim if succeeds { are_as_listed(result) }
   claim if succeeds {
-    every owner, entry in entries { has_sources(entries, result, owner, entry.requests) }
+    every listing, entry in entries { has_sources(entries, result, listing, entry.requests) }
   }
 
   claim if succeeds {
@@ -85,25 +92,35 @@ fn find_targets(entries: [Entry], nodes: Map<Text, Size>) -> List<Source> fails 
   claim if fails problem { has_mistake(entries, problem) }
 
   var sources = List<Source>()
-  for owner, entry in entries {
+  for listing, entry in entries {
     for at, request in entry.requests {
-      invariant every source in sources { is_source(entries, source) }
+      invariant every source in sources { is_source(entries, roster.names, source) }
       invariant are_as_listed(sources)
       invariant every source in sources {
-        source.owner < owner or (source.owner == owner and source.position < at)
+        source.listing < listing or (source.listing == listing and source.position < at)
       }
 
-      invariant every done in 0..owner {
+      invariant every done in 0..listing {
         has_sources(entries, sources, done, entries[done].requests)
       }
 
-      if request.scope is :rest_of_order {
-        sources.push(Source { owner, position: proof_only(at), target: none, request })
-      } else if nodes.get(request.target) is some(target) {
-        sources.push(Source { owner, position: proof_only(at), target, request })
+      target: Size? = if request.scope is :rest_of_order {
+        none
+      } else if by_name.get(request.target) is some(main) {
+        roster.nodes[main]
       } else if request.needs_target {
         fail :unknown_target(UnknownTarget { owner: entry.name, request })
+      } else {
+        continue
       }
+
+      sources.push(Source {
+        owner: roster.nodes[listing],
+        listing: proof_only(listing),
+        position: proof_only(at),
+        target,
+        request,
+      })
     }
   }
 
@@ -137,26 +154,28 @@ fn goal_of(source: Source) -> Goal {
 // The catalog has the entries' nesting, and all of their requests but those whose targets are
 // absent, once each and in the order of their turns.
 pub spec fn Catalog.describes(self, entries: [Entry]) -> Bool {
-  has_unique_names(entries.map(entry => entry.name))
-    and nests_as_listed(entries, @tree)
+  @roster.describes(entries)
+    and nests_as_listed(entries, @roster.names, @tree)
     and @demands.size == @sources.size
     and (every number, source in @sources {
-      is_source(entries, source) and asks_the_same(@demands[number], source)
+      is_source(entries, @roster.names, source) and asks_the_same(@demands[number], source)
     })
-    and (every owner, entry in entries { has_sources(entries, @sources, owner, entry.requests) })
+    and (every listing, entry in entries {
+      has_sources(entries, @sources, listing, entry.requests)
+    })
     and every later in 0..@sources.size {
       every earlier in 0..later { has_earlier_turn(@sources[earlier], @sources[later]) }
     }
 }
 
-// The stronger request has the earlier turn. Of two that are as strong, the first listed does.
+// The stronger request has the earlier turn. Of two that are as strong, the first written does.
 spec fn has_earlier_turn(a: Source, b: Source) -> Bool {
   is_at_least(a.request.strength, b.request.strength)
     and if a.request.strength == b.request.strength { is_listed_first(a, b) }
 }
 
 spec fn is_listed_first(a: Source, b: Source) -> Bool {
-  a.owner < b.owner or (a.owner == b.owner and a.position < b.position)
+  a.listing < b.listing or (a.listing == b.listing and a.position < b.position)
 }
 
 spec fn are_as_listed(sources: [Source]) -> Bool {
@@ -165,22 +184,24 @@ spec fn are_as_listed(sources: [Source]) -> Bool {
   }
 }
 
-spec fn is_index(entries: [Entry], nodes: Map<Text, Size>) -> Bool {
-  (every node, entry in entries { nodes.get(entry.name) is some(found) and found == node })
-    and every name, node in nodes { node < entries.size and entries[node].name == name }
+spec fn is_source(entries: [Entry], names: [Text], source: Source) -> Bool {
+  source.listing < entries.size
+    and source.owner < names.size
+    and names[source.owner] == entries[source.listing].name
+    and source.position < entries[source.listing].requests.size
+    and entries[source.listing].requests[source.position] == source.request
+    and is_target(names, source.request, source.target)
 }
 
-spec fn is_source(entries: [Entry], source: Source) -> Bool {
-  source.owner < entries.size
-    and source.position < entries[source.owner].requests.size
-    and entries[source.owner].requests[source.position] == source.request
-    and is_target(entries, source.request, source.target)
-}
-
-spec fn has_sources(entries: [Entry], sources: [Source], owner: Int, requests: [Request]) -> Bool {
+spec fn has_sources(
+  entries: [Entry],
+  sources: [Source],
+  listing: Int,
+  requests: [Request],
+) -> Bool {
   every at, request in requests {
     if request.scope is :rest_of_order or is_listed(entries, request.target) {
-      any source in sources { source.owner == owner and source.position == at }
+      any source in sources { source.listing == listing and source.position == at }
     }
   }
 }

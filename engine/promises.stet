@@ -1,8 +1,9 @@
-// The terms that the claims on `arrange` are written in. An order here is a list of positions in
-// `entries`.
+// The terms that the claims on `arrange` are written in. `entries` has every listing, and `names`
+// has each entry's name once, at its node. An order here is a list of nodes.
 
 import ../ordering { Conflict, Entry, Link, Problem, Request, Strength }
 import ./ends { End }
+import ./roster { Roster }
 import ./rules { keeps_groups_together, lists_every_node, puts_before }
 import ./tree { Tree }
 
@@ -32,15 +33,32 @@ pub spec fn is_listed(entries: [Entry], name: Text) -> Bool {
 }
 
 // The request names this entry, or it's about the whole order and there's none.
-pub spec fn is_target(entries: [Entry], request: Request, target: Size?) -> Bool {
+pub spec fn is_target(names: [Text], request: Request, target: Size?) -> Bool {
   node = target else return request.scope is :rest_of_order
-  request.scope is not :rest_of_order
-    and node < entries.size
-    and entries[node].name == request.target
+  request.scope is not :rest_of_order and node < names.size and names[node] == request.target
 }
 
 pub spec fn says_inside(entries: [Entry], member: Text, group: Text) -> Bool {
   any entry in entries { entry.name == member and entry.inside == group }
+}
+
+// The two are the same, or up to `steps` listings lead outward from one to the other.
+pub spec fn leads_out(entries: [Entry], inner: Text, outer: Text, steps: Int) -> Bool {
+  decreases max(steps, 0)
+
+  inner == outer
+    or (steps > 0 and any entry in entries {
+      entry.name == inner
+        and entry.inside is some(group)
+        and leads_out(entries, group, outer, steps - 1)
+    })
+}
+
+// The listings name two groups, and neither of those is within the other.
+pub spec fn are_apart(entries: [Entry], a: Entry, b: Entry) -> Bool {
+  a.inside is some(one) and b.inside is some(other) and every steps: Size {
+    not leads_out(entries, one, other, steps) and not leads_out(entries, other, one, steps)
+  }
 }
 
 // The entries really have this mistake in them.
@@ -48,7 +66,11 @@ pub spec fn has_mistake(entries: [Entry], problem: Problem) -> Bool {
   match problem {
     :firm_conflict(_) => false
     :duplicate_name(name) => any j in 0..entries.size {
-      any i in 0..j { entries[i].name == name and entries[j].name == name }
+      any i in 0..j {
+        entries[i].name == name
+          and entries[j].name == name
+          and (clash(entries[i], entries[j]) or are_apart(entries, entries[i], entries[j]))
+      }
     }
     :unknown_target(asked) => was_requested(entries, asked.owner, asked.request)
       and asked.request.needs_target
@@ -69,26 +91,45 @@ pub spec fn is_well_formed(entries: [Entry]) -> Bool {
 }
 
 // Some order of the items and groups keeps the groups together and honors every firm request.
-pub spec fn firm_requests_agree(entries: [Entry], tree: Tree) -> Bool {
+pub spec fn firm_requests_agree(entries: [Entry], names: [Text], tree: Tree) -> Bool {
   any order: List<Size> {
     lists_every_node(tree, order)
       and keeps_groups_together(tree, order)
       and every entry in entries {
         every request in entry.requests {
-          if request.strength is :firm { honors(entries, tree, order, entry.name, request) }
+          if request.strength is :firm { honors(names, tree, order, entry.name, request) }
         }
       }
   }
 }
 
-// Each entry's parent is the group that it says it's inside.
-pub spec fn nests_as_listed(entries: [Entry], tree: Tree) -> Bool {
-  tree.parents.size == entries.size and every node, entry in entries {
-    match tree.parents[node] {
-      none => entry.inside is none
-      some(group) => group < entries.size
-        and entry.inside == entries[group].name
-        and entries[group].kind is :group
+// Each entry's parent is a group that one of its listings names, and it's within all that they do.
+pub spec fn nests_as_listed(entries: [Entry], names: [Text], tree: Tree) -> Bool {
+  tree.parents.size == names.size
+    and (every node, parent in tree.parents {
+      if parent is some(group) {
+        group < names.size and says_inside(entries, names[node], names[group])
+      }
+    })
+    and every entry in entries {
+      if entry.inside is some(group) {
+        is_group(entries, group) and is_member(names, tree, entry.name, group)
+      }
+    }
+}
+
+pub spec fn is_group(entries: [Entry], name: Text) -> Bool {
+  is_listed(entries, name) and every entry in entries {
+    if entry.name == name { entry.kind is :group }
+  }
+}
+
+pub spec fn is_member(names: [Text], tree: Tree, member: Text, group: Text) -> Bool {
+  every inner in 0..names.size {
+    every outer in 0..names.size {
+      if names[inner] == member and names[outer] == group {
+        inner != outer and tree.is_within(inner, outer)
+      }
     }
   }
 }
@@ -100,15 +141,16 @@ pub spec fn is_at_least(strength: Strength, other: Strength) -> Bool {
   }
 }
 
-pub spec fn lists_each_item_once(entries: [Entry], order: [Size]) -> Bool {
-  (every index in order { index < entries.size and entries[index].kind is :item })
+// These are the positions of the items' main listings, once each.
+pub spec fn lists_each_item_once(entries: [Entry], indexes: [Size]) -> Bool {
+  (every index in indexes { is_main(entries, index) and entries[index].kind is :item })
     and (every index, entry in entries {
-      if entry.kind is :item {
-        any listed in order { listed == index }
+      if is_main(entries, index) and entry.kind is :item {
+        any listed in indexes { listed == index }
       }
     })
-    and every j in 0..order.size {
-      every i in 0..j { order[i] != order[j] }
+    and every j in 0..indexes.size {
+      every i in 0..j { indexes[i] != indexes[j] }
     }
 }
 
@@ -120,15 +162,24 @@ pub spec fn is_full_order(tree: Tree, order: [Size]) -> Bool {
     and keeps_groups_together(tree, order)
 }
 
-pub spec fn items_in(entries: [Entry], order: [Size]) -> [Size] {
-  order.filter(index => index < entries.size and entries[index].kind == :item)
+pub spec fn items_in(entries: [Entry], roster: Roster, order: [Size]) -> [Size] {
+  order.filter(node => is_item(entries, roster, node))
+}
+
+pub spec fn is_item(entries: [Entry], roster: Roster, node: Size) -> Bool {
+  roster.mains.get(node) is some(main) and main < entries.size and entries[main].kind is :item
+}
+
+// The nodes of the listings at these positions.
+pub spec fn nodes_at(roster: Roster, indexes: [Size]) -> [Size] {
+  indexes.map(index => roster.nodes.get(index) else 0)
 }
 
 // All that's within the owner is on the requested side of all that's within the target. For
 // first or last, the owner and each group around it, up to the named one, is on that side of each
 // of its siblings.
 pub spec fn honors(
-  entries: [Entry],
+  names: [Text],
   tree: Tree,
   order: [Size],
   owner: Text,
@@ -136,13 +187,13 @@ pub spec fn honors(
 ) -> Bool {
   if request.scope is not :target {
     return every end: End {
-      if is_end_of(entries, owner, request, end) { end.is_met(tree, order) }
+      if is_end_of(names, owner, request, end) { end.is_met(tree, order) }
     }
   }
 
-  every asking in 0..entries.size {
-    every target in 0..entries.size {
-      if entries[asking].name == owner and entries[target].name == request.target {
+  every asking in 0..names.size {
+    every target in 0..names.size {
+      if names[asking] == owner and names[target] == request.target {
         match request.side {
           :before => puts_before(tree, order, asking, target)
           :after => puts_before(tree, order, target, asking)
@@ -153,21 +204,21 @@ pub spec fn honors(
 }
 
 // The request is to be first or last, and the end is the same with numbers in place of names.
-pub spec fn is_end_of(entries: [Entry], owner: Text, request: Request, end: End) -> Bool {
+pub spec fn is_end_of(names: [Text], owner: Text, request: Request, end: End) -> Bool {
   request.scope is not :target
-    and end.node < entries.size
-    and entries[end.node].name == owner
-    and is_target(entries, request, end.group)
+    and end.node < names.size
+    and names[end.node] == owner
+    and is_target(names, request, end.group)
     and (end.direction is :earlier) == (request.side is :before)
 }
 
 // The order honors the link's request. A first or last request that wasn't met in full can be a
 // link too, and then the order has the link's two siblings as it says.
-pub spec fn honors_link(entries: [Entry], tree: Tree, order: [Size], link: Link) -> Bool {
-  if honors(entries, tree, order, link.owner, link.request) { return true }
-  link.request.scope is not :target and every earlier in 0..entries.size {
-    every later in 0..entries.size {
-      if entries[earlier].name == link.earlier and entries[later].name == link.later {
+pub spec fn honors_link(names: [Text], tree: Tree, order: [Size], link: Link) -> Bool {
+  if honors(names, tree, order, link.owner, link.request) { return true }
+  link.request.scope is not :target and every earlier in 0..names.size {
+    every later in 0..names.size {
+      if names[earlier] == link.earlier and names[later] == link.later {
         puts_before(tree, order, earlier, later)
       }
     }
@@ -177,24 +228,26 @@ pub spec fn honors_link(entries: [Entry], tree: Tree, order: [Size], link: Link)
 // The order honors every request that isn't reported as dropped, and every link in a chain.
 pub spec fn honors_the_rest(
   entries: [Entry],
+  names: [Text],
   tree: Tree,
   order: [Size],
   dropped: [Conflict],
 ) -> Bool {
   (every entry in entries {
     every request in entry.requests {
-      honors(entries, tree, order, entry.name, request)
+      honors(names, tree, order, entry.name, request)
         or any conflict in dropped { conflict.owner == entry.name and conflict.request == request }
     }
   })
     and every conflict in dropped {
-      every link in links_of(conflict) { honors_link(entries, tree, order, link) }
+      every link in links_of(conflict) { honors_link(names, tree, order, link) }
     }
 }
 
 // This says what first and last are for, without a word about siblings or levels.
 pub spec fn keeps_ends_clear(
   entries: [Entry],
+  names: [Text],
   tree: Tree,
   items: [Size],
   dropped: [Conflict],
@@ -202,7 +255,7 @@ pub spec fn keeps_ends_clear(
   every entry in entries {
     every request in entry.requests {
       every end: End {
-        if is_end_of(entries, entry.name, request, end) {
+        if is_end_of(names, entry.name, request, end) {
           is_clear(tree, items, end) or any conflict in dropped {
             conflict.owner == entry.name and conflict.request == request
           }
@@ -235,18 +288,18 @@ pub spec fn links_of(conflict: Conflict) -> [Link] {
 
 // The request and those in its chain were all made, none of those is weaker than it, and no order
 // of the entries that keeps groups together honors them all.
-pub spec fn is_real(entries: [Entry], tree: Tree, conflict: Conflict) -> Bool {
+pub spec fn is_real(entries: [Entry], names: [Text], tree: Tree, conflict: Conflict) -> Bool {
   was_requested(entries, conflict.owner, conflict.request)
     and (every link in links_of(conflict) {
       was_requested(entries, link.owner, link.request)
         and is_at_least(link.request.strength, conflict.request.strength)
     })
-    and every order: List<Size> { not escapes(entries, tree, conflict, order) }
+    and every order: List<Size> { not escapes(names, tree, conflict, order) }
 }
 
-pub spec fn escapes(entries: [Entry], tree: Tree, conflict: Conflict, order: [Size]) -> Bool {
+pub spec fn escapes(names: [Text], tree: Tree, conflict: Conflict, order: [Size]) -> Bool {
   lists_every_node(tree, order)
     and keeps_groups_together(tree, order)
-    and honors(entries, tree, order, conflict.owner, conflict.request)
-    and every link in links_of(conflict) { honors_link(entries, tree, order, link) }
+    and honors(names, tree, order, conflict.owner, conflict.request)
+    and every link in links_of(conflict) { honors_link(names, tree, order, link) }
 }

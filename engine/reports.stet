@@ -2,7 +2,7 @@
 // An entry may make the same request twice, so a request here is its turn: its number among the
 // catalog's demands.
 
-import ../ordering { Conflict, Entry, Request }
+import ../ordering { Conflict, Request }
 import ./admission {
   Refusal, are_in_turn, contradicts, follows_chain, is_justified, is_lifted, is_refused,
   is_shortest, meets,
@@ -46,71 +46,48 @@ pub spec fn is_in_the_way(known: Catalog, full: [Size], chain: [Edge], edge: Edg
 
 // `dropped` has just the requests that the full order doesn't honor, once each and in turn. Each is
 // explained by links that the order does follow.
-pub spec fn has_right_drops(
-  entries: [Entry],
-  known: Catalog,
-  full: [Size],
-  dropped: [Conflict],
-) -> Bool {
+pub spec fn has_right_drops(known: Catalog, full: [Size], dropped: [Conflict]) -> Bool {
   any refusals: List<Refusal> {
     are_in_turn(refusals)
       and (every turn in 0..known.demands.size {
         is_refused(refusals, turn) != meets(known.tree, full, known.demands, turn)
       })
       and dropped.size == refusals.size
-      and every at, refusal in refusals { explains(entries, known, full, refusal, dropped[at]) }
+      and every at, refusal in refusals { explains(known, full, refusal, dropped[at]) }
   }
 }
 
 // The conflict is about this refusal, and its cause is the grouping just if the request defies
 // that. Otherwise its links lead, end to end, back between two siblings that it asks for. Each is
 // of a request that had an earlier turn, and the order follows it. No such chain is shorter.
-pub spec fn explains(
-  entries: [Entry],
-  known: Catalog,
-  order: [Size],
-  refusal: Refusal,
-  conflict: Conflict,
-) -> Bool {
+pub spec fn explains(known: Catalog, order: [Size], refusal: Refusal, conflict: Conflict) -> Bool {
   is_justified(known.tree, known.demands, refusal)
-    and reports(entries, known, refusal, conflict)
+    and reports(known, refusal, conflict)
     and (conflict.cause is :grouping) == known.demands[refusal.demand].defies_grouping(known.tree)
     and (if refusal.chain is some(chain) { follows_chain(known.tree, order, chain) })
     and is_shortest(known.tree, known.demands, order, refusal)
 }
 
 // The conflict is the refusal, with names in place of numbers.
-pub spec fn reports(
-  entries: [Entry],
-  known: Catalog,
-  refusal: Refusal,
-  conflict: Conflict,
-) -> Bool {
-  names_demand(entries, known, refusal.demand, conflict.owner, conflict.request)
-    and match refusal.chain {
-      none => conflict.cause is :grouping
-      some(edges) => conflict.cause is :chain(links)
-        and links.size == edges.size
-        and every at, edge in edges {
-          names_demand(entries, known, edge.demand, links[at].owner, links[at].request)
-            and names_node(entries, edge.from, links[at].earlier)
-            and names_node(entries, edge.to, links[at].later)
-        }
-    }
+pub spec fn reports(known: Catalog, refusal: Refusal, conflict: Conflict) -> Bool {
+  names_demand(known, refusal.demand, conflict.owner, conflict.request) and match refusal.chain {
+    none => conflict.cause is :grouping
+    some(edges) => conflict.cause is :chain(links)
+      and links.size == edges.size
+      and every at, edge in edges {
+        names_demand(known, edge.demand, links[at].owner, links[at].request)
+          and names_node(known.roster.names, edge.from, links[at].earlier)
+          and names_node(known.roster.names, edge.to, links[at].later)
+      }
+  }
 }
 
-spec fn names_demand(
-  entries: [Entry],
-  known: Catalog,
-  number: Int,
-  owner: Text,
-  request: Request,
-) -> Bool {
+spec fn names_demand(known: Catalog, number: Int, owner: Text, request: Request) -> Bool {
   0 <= number < known.sources.size
-    and names_node(entries, known.sources[number].owner, owner)
+    and names_node(known.roster.names, known.sources[number].owner, owner)
     and request == known.sources[number].request
 }
 
-spec fn names_node(entries: [Entry], node: Int, name: Text) -> Bool {
-  0 <= node < entries.size and name == entries[node].name
+spec fn names_node(names: [Text], node: Int, name: Text) -> Bool {
+  0 <= node < names.size and name == names[node]
 }

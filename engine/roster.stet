@@ -48,6 +48,12 @@ pub fn Roster.of(entries: [Entry], by_name: Map<Text, Size>) -> Roster {
   Roster { mains, nodes: main_of.map(main => numbers[main]), names: proof_only(names) }
 }
 
+pub fn Roster.main(self, entries: [Entry], node: Size) -> read Entry {
+  proved require node < @mains.size and @mains[node] < entries.size
+
+  entries[@mains[node]]
+}
+
 // No two listings clash, and the map leads from each of their names to its main listing.
 pub spec fn is_index(entries: [Entry], by_name: Map<Text, Size>) -> Bool {
   has_no_clash(entries)

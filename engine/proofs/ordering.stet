@@ -2,14 +2,14 @@
 
 part of ordering
 
-spec fn honors_demand(entries: [Entry], known: Catalog, order: [Size], number: Int) -> Bool {
+spec fn honors_demand(known: Catalog, order: [Size], number: Int) -> Bool {
   0 <= number < known.sources.size
-    and known.sources[number].owner < entries.size
+    and known.sources[number].owner < known.roster.names.size
     and honors(
-      entries,
+      known.roster.names,
       known.tree,
       order,
-      entries[known.sources[number].owner].name,
+      known.roster.names[known.sources[number].owner],
       known.sources[number].request,
     )
 }
@@ -17,8 +17,7 @@ spec fn honors_demand(entries: [Entry], known: Catalog, order: [Size], number: I
 proof fn honoring_is_meeting(entries: [Entry], known: Catalog, order: [Size], number: Int) {
   require known.describes(entries) and 0 <= number < known.demands.size
 
-  claim honors_demand(entries, known, order, number)
-    == meets(known.tree, order, known.demands, number)
+  claim honors_demand(known, order, number) == meets(known.tree, order, known.demands, number)
 }
 
 // The order has some of the layout's nodes, as the layout orders them.
@@ -35,11 +34,13 @@ proof fn reported_conflict_is_real(
   conflict: Conflict,
 ) {
   require known.describes(entries) and is_justified(known.tree, known.demands, refusal)
-  require reports(entries, known, refusal, conflict)
+  require reports(known, refusal, conflict)
 
-  claim is_real(entries, known.tree, conflict)
+  claim is_real(entries, known.roster.names, known.tree, conflict)
 
-  prove every order: List<Size> { not escapes(entries, known.tree, conflict, order) } by {
+  prove every order: List<Size> {
+    not escapes(known.roster.names, known.tree, conflict, order)
+  } by {
     order_does_not_escape(entries, known, refusal, conflict, order)
   }
 }
@@ -52,11 +53,11 @@ proof fn order_does_not_escape(
   order: [Size],
 ) {
   require known.describes(entries) and is_justified(known.tree, known.demands, refusal)
-  require reports(entries, known, refusal, conflict)
+  require reports(known, refusal, conflict)
 
-  claim not escapes(entries, known.tree, conflict, order)
+  claim not escapes(known.roster.names, known.tree, conflict, order)
 
-  if escapes(entries, known.tree, conflict, order) {
+  if escapes(known.roster.names, known.tree, conflict, order) {
     honoring_is_meeting(entries, known, order, refusal.demand)
     if refusal.chain is some(chain) {
       prove every edge in chain { admission.bears_out(known.tree, order, known.demands, edge) }
@@ -66,15 +67,13 @@ proof fn order_does_not_escape(
   }
 }
 
-proof fn items_keep_their_order(entries: [Entry], nesting: Tree, placed: Layout, indexes: [Size]) {
-  require nesting.parents.size == entries.size and placed.has_each_node_once(nesting)
-  require keeps_groups_together(nesting, placed.nodes)
-  require indexes
-    == placed.nodes.filter(node => node < entries.size and entries[node].kind == :item)
+proof fn items_keep_their_order(entries: [Entry], known: Catalog, placed: Layout, items: [Size]) {
+  require known.tree.parents.size == known.roster.mains.size
+  require placed.has_each_node_once(known.tree) and keeps_groups_together(known.tree, placed.nodes)
+  require items == items_in(entries, known.roster, placed.nodes)
 
-  claim is_drawn_from(placed, indexes)
-  claim lists_each_item_once(entries, indexes)
-  claim keeps_groups_together(nesting, indexes)
+  claim is_drawn_from(placed, items)
+  claim keeps_groups_together(known.tree, items)
 }
 
 proof fn accepted_are_followed(nesting: Tree, placed: Layout, order: [Size], accepted: [Edge]) {
@@ -113,7 +112,7 @@ spec fn is_outcome(
     )
     and follows_chain(known.tree, order, admitted.accepted)
     and dropped.size == admitted.refusals.size
-    and every at, refusal in admitted.refusals { reports(entries, known, refusal, dropped[at]) }
+    and every at, refusal in admitted.refusals { reports(known, refusal, dropped[at]) }
 }
 
 proof fn no_request_is_lost(
@@ -127,28 +126,34 @@ proof fn no_request_is_lost(
 
   claim every entry in entries {
     every request in entry.requests {
-      honors(entries, known.tree, order, entry.name, request)
+      honors(known.roster.names, known.tree, order, entry.name, request)
         or any conflict in dropped { conflict.owner == entry.name and conflict.request == request }
     }
   }
 
   prove every number in 0..known.demands.size {
-    if not is_refused(admitted.refusals, number) { honors_demand(entries, known, order, number) }
+    if not is_refused(admitted.refusals, number) { honors_demand(known, order, number) }
   } by {
     admission.unrefused_is_met(known.tree, known.demands, admitted, order, number)
   }
 }
 
-proof fn ends_are_clear(entries: [Entry], nesting: Tree, items: [Size], dropped: [Conflict]) {
-  require nests_as_listed(entries, nesting) and lists_each_item_once(entries, items)
+proof fn ends_are_clear(
+  entries: [Entry],
+  names: [Text],
+  nesting: Tree,
+  items: [Size],
+  dropped: [Conflict],
+) {
+  require every node in items { nesting.is_leaf(node) }
   require every entry in entries {
     every request in entry.requests {
-      honors(entries, nesting, items, entry.name, request)
+      honors(names, nesting, items, entry.name, request)
         or any conflict in dropped { conflict.owner == entry.name and conflict.request == request }
     }
   }
 
-  claim keeps_ends_clear(entries, nesting, items, dropped)
+  claim keeps_ends_clear(entries, names, nesting, items, dropped)
 
   prove every end: End {
     if end.is_met(nesting, items) { is_clear(nesting, items, end) }
@@ -186,16 +191,22 @@ proof fn each_drop_is_explained(
 
   claim every conflict in dropped {
     conflict.request.strength is not :firm
-      and is_real(entries, known.tree, conflict)
-      and every link in links_of(conflict) { honors_link(entries, known.tree, order, link) }
+      and is_real(entries, known.roster.names, known.tree, conflict)
+      and every link in links_of(conflict) {
+        honors_link(known.roster.names, known.tree, order, link)
+      }
   }
 
-  prove every at, conflict in dropped { is_real(entries, known.tree, conflict) } by {
+  prove every at, conflict in dropped {
+    is_real(entries, known.roster.names, known.tree, conflict)
+  } by {
     reported_conflict_is_real(entries, known, admitted.refusals[at], conflict)
   }
 
   prove every at, conflict in dropped {
-    every step, link in links_of(conflict) { honors_link(entries, known.tree, order, link) }
+    every step, link in links_of(conflict) {
+      honors_link(known.roster.names, known.tree, order, link)
+    }
   } by {
     link_is_honored(entries, known, order, admitted.refusals[at], conflict, step)
   }
@@ -210,10 +221,10 @@ proof fn link_is_honored(
   step: Int,
 ) {
   require known.describes(entries) and is_justified(known.tree, known.demands, refusal)
-  require reports(entries, known, refusal, conflict) and 0 <= step < links_of(conflict).size
+  require reports(known, refusal, conflict) and 0 <= step < links_of(conflict).size
   require if refusal.chain is some(chain) { follows_chain(known.tree, order, chain) }
 
-  claim honors_link(entries, known.tree, order, links_of(conflict)[step])
+  claim honors_link(known.roster.names, known.tree, order, links_of(conflict)[step])
 
   if refusal.chain is some(chain) {
     admission.followed_pair_is_met(known.tree, known.demands, order, chain[step])
@@ -240,11 +251,11 @@ proof fn full_order_bears_it_out(
   }
 
   require dropped.size == admitted.refusals.size
-  require every at, refusal in admitted.refusals { reports(entries, known, refusal, dropped[at]) }
+  require every at, refusal in admitted.refusals { reports(known, refusal, dropped[at]) }
 
   claim is_full_order(known.tree, placed.nodes)
-  claim honors_the_rest(entries, known.tree, placed.nodes, dropped)
-  claim has_right_drops(entries, known, placed.nodes, dropped)
+  claim honors_the_rest(entries, known.roster.names, known.tree, placed.nodes, dropped)
+  claim has_right_drops(known, placed.nodes, dropped)
   claim follows_the_list(known, placed.nodes)
   claim yields_only_to_earlier(known, placed.nodes)
 
@@ -293,7 +304,7 @@ proof fn drops_are_right(
     is_shortest_among(known.tree, known.demands, admitted.accepted, refusal)
   }
 
-  claim has_right_drops(entries, known, full, dropped)
+  claim has_right_drops(known, full, dropped)
 
   prove every turn in 0..known.demands.size {
     if not is_refused(admitted.refusals, turn) { meets(known.tree, full, known.demands, turn) }
@@ -315,9 +326,7 @@ proof fn drops_are_right(
     admission.refusal_is_unavoidable(known.tree, known.demands, refusal, full)
   }
 
-  prove every at, refusal in admitted.refusals {
-    explains(entries, known, full, refusal, dropped[at])
-  } by {
+  prove every at, refusal in admitted.refusals { explains(known, full, refusal, dropped[at]) } by {
     admission.chain_rules_out_nesting(known.tree, known.demands, refusal)
   }
 }
