@@ -1,4 +1,4 @@
-// Compares the package with a model that's written from SPEC.md. The model has no graph and lifts
+// Compares the package with a model that's written from the rules. The model has no graph and lifts
 // nothing. It lists every order that keeps the groups together, and each request that it accepts
 // crosses some of them out. First or last asks for many pairs, and gets each that's still possible.
 
@@ -24,7 +24,7 @@ fn mistakes(entries: [Entry]) -> List<Problem> {
   var found = List<Problem>()
   for entry in entries {
     name = entry.name
-    if entries.count(other => other.name == name) > 1 { found.push(:duplicate_name(name)) }
+    if not can_be_one(entries, name) { found.push(:duplicate_name(name)) }
     for request in entry.requests {
       if request.needs_target and is_absent(entries, request) {
         found.push(:unknown_target(UnknownTarget { owner: name, request }))
@@ -38,22 +38,68 @@ fn mistakes(entries: [Entry]) -> List<Problem> {
       found.push(:not_a_group(place))
     }
 
-    if loop_from(entries, name) is some(groups) { found.push(:group_loop(groups)) }
+    for groups in loops_from(entries, [name]) { found.push(:group_loop(groups)) }
   }
 
   found
 }
 
-fn loop_from(entries: [Entry], start: Str) -> List<Text>? {
-  var names: List<Text> = [start]
-  for _ in entries {
-    inner = try entries.first_where(entry => entry.name == names[names.size - 1])
-    outer = try inner.inside
-    if outer == start { return names }
-    names.push(outer)
+// The groups that a name's listings put it inside.
+fn named_groups(entries: [Entry], name: Str) -> List<Text> {
+  entries.filter(entry => entry.name == name).filter_map(entry => entry.inside)
+}
+
+// Every way that the path goes on outward and comes back to its start.
+fn loops_from(entries: [Entry], path: [Text]) -> List<List<Text>> {
+  var loops = List<List<Text>>()
+  for group in named_groups(entries, path[path.size - 1]) {
+    if group == path[0] { loops.push(path) }
+    if not path.has(group) { loops.append(loops_from(entries, path + [group])) }
   }
 
-  none
+  loops
+}
+
+// Whether it's the same name, or the listings make it a member at any depth.
+fn is_within(entries: [Entry], inner: Str, outer: Str) -> Bool {
+  var found = Set.of(List<Text>.filled(1, inner))
+  for _ in entries {
+    for entry in entries {
+      if found.has(entry.name) and entry.inside is some(group) { found.add(group) }
+    }
+  }
+
+  found.has(outer)
+}
+
+// An entry can only be a member of two groups if one of them is within the other.
+fn can_be_one(entries: [Entry], name: Str) -> Bool {
+  (listings, groups) = (entries.filter(entry => entry.name == name), named_groups(entries, name))
+  listings.count(listing => not listing.is_shared) <= 1
+    and listings.all(listing => listing.kind == listings[0].kind)
+    and groups.all(a => groups.all(b => {
+      a == b or is_within(entries, a, b) or is_within(entries, b, a)
+    }))
+}
+
+fn main_listing(listings: [Entry], name: Str) -> Size {
+  listings.find_where(listing => listing.name == name and not listing.is_shared)
+    else listings.find_where(listing => listing.name == name)
+    else panic("no entry is named {name}")
+}
+
+// One entry for each name, where its main listing is, in the innermost of its groups. The requests
+// are left out, since they take their turns as they're written.
+fn merged(listings: [Entry]) -> List<Entry> {
+  var entries = List<Entry>()
+  for at, listing in listings {
+    if at != main_listing(listings, listing.name) { continue }
+    groups = named_groups(listings, listing.name)
+    inside = groups.first_where(a => groups.all(b => a == b or is_within(listings, a, b)))
+    entries.push(Entry { name: listing.name, kind: listing.kind, inside })
+  }
+
+  entries
 }
 
 // The entry and the groups around it, from the inside out.
@@ -179,10 +225,10 @@ fn check_conflict(
   expect not can_cross_out(entries, honoring, accepted, links.size - 1)
 }
 
-fn check_against_model(entries: [Entry]) {
-  wrong = mistakes(entries)
+fn check_against_model(listings: [Entry]) {
+  wrong = mistakes(listings)
   if not wrong.is_empty() {
-    _ = ordering.arrange(entries) catch problem {
+    _ = ordering.arrange(listings) catch problem {
       expect wrong.has(problem)
       return
     }
@@ -190,12 +236,13 @@ fn check_against_model(entries: [Entry]) {
     panic("accepted in spite of this: {wrong[0]}")
   }
 
+  entries = merged(listings)
   outermost = entries.filter(entry => entry.inside is none).map(entry => entry.name)
   orders = all_orders(entries, outermost)
 
   // Each refusal is kept with the pairs that had been accepted by then.
   var possible = copy orders, accepted = List<Pair>(), refused = List<(Ask, List<Pair>)>()
-  for ask in strongest_first(entries) {
+  for ask in strongest_first(listings) {
     asked = pairs_of(entries, ask) else {
       refused.push((ask, accepted))
       continue
@@ -208,7 +255,7 @@ fn check_against_model(entries: [Entry]) {
   }
 
   is_impossible = refused.any(((ask, _)) => ask.request.strength == :firm)
-  arrangement = ordering.arrange(entries) catch problem {
+  arrangement = ordering.arrange(listings) catch problem {
     expect is_impossible
     :firm_conflict(conflict) = problem else panic("the entries are well formed")
     check_conflict(entries, orders, conflict, refused[0].0, refused[0].1)
@@ -218,7 +265,7 @@ fn check_against_model(entries: [Entry]) {
   expect not is_impossible
   expect arrangement.order
     == possible[0].filter(name => entries.any(entry => entry.name == name and entry.kind == :item))
-  expect arrangement.indexes.map(index => entries[index].name) == arrangement.order
+  expect arrangement.indexes == arrangement.order.map(name => main_listing(listings, name))
   expect arrangement.dropped.size == refused.size
   for at, (ask, earlier) in refused {
     check_conflict(entries, orders, arrangement.dropped[at], ask, earlier)
@@ -292,6 +339,26 @@ fn add_ends(edit entries: List<Entry>, edit rng: random.Rng) {
   }
 }
 
+// Lists a few names again, in the same group, in one around it or in none. Each new listing takes
+// over some of the requests, and repeats others.
+fn add_repeats(edit entries: List<Entry>, edit rng: random.Rng) {
+  once = copy entries
+  for _ in 0..=rng.below(6) {
+    edit original = entries[rng.below(entries.size)]
+    var repeat = Entry { name: original.name, kind: original.kind, is_shared: true }
+    if rng.below(2) == 0 {
+      repeat.inside = rng.choice(lineage(once, original.name)[1..])
+    }
+
+    if rng.below(2) == 0 { swap(edit repeat.inside, edit original.inside) }
+    if rng.below(3) == 0 { original.is_shared = true }
+
+    repeat.requests = original.requests.split_off(rng.below(original.requests.size + 1))
+    if rng.below(3) == 0 { repeat.requests.extend(original.requests.first_items(1)) }
+    entries.insert(rng.below(entries.size + 1), repeat)
+  }
+}
+
 // Makes one slip of the kind that a user could, which may happen to do no harm.
 fn damage(edit entries: List<Entry>, edit rng: random.Rng) {
   other = entries[rng.below(entries.size)].name
@@ -326,6 +393,34 @@ test "random entries with slips in them get the model's answer" (seed: u64) {
     var entries = random_entries(edit rng)
     for _ in 0..=rng.below(2) { damage(edit entries, edit rng) }
     check_against_model(entries)
+  }
+}
+
+test "random entries that are listed several times get the model's answer" (seed: u64) {
+  var rng = random.new(seed)
+  for _ in 0..3 {
+    var entries = random_entries(edit rng)
+    if rng.below(2) == 0 { add_ends(edit entries, edit rng) }
+    add_repeats(edit entries, edit rng)
+    check_against_model(entries)
+
+    if rng.below(4) == 0 { entries[rng.below(entries.size)].is_shared = false }
+    damage(edit entries, edit rng)
+    check_against_model(entries)
+  }
+}
+
+test "every way to put four shared groups inside each other gets the model's answer" {
+  names: List<Text> = ["a", "b", "c", "d"]
+  for choice in 0..1 << 12 {
+    var entries = names.map(name => ordering.group(name).shared())
+    for bit in 0..12 {
+      (member, group) = (names[bit / 3], names[(bit / 3 + 1 + bit % 3) % 4])
+      if ((choice >> bit) & 1) == 1 { entries.push(ordering.group(member, inside: group).shared()) }
+    }
+
+    // The items show where the groups went.
+    check_against_model(entries + names.map(name => ordering.item("in {name}", inside: name)))
   }
 }
 
