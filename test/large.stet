@@ -88,6 +88,30 @@ fn many_firsts(group_count: Size) {
   check(timed("a first in each group", entries).order[0] == "g0.a", "the asker first")
 }
 
+// Each plugin lists the same group and the same helper, and an item of its own.
+fn many_plugins(plugin_count: Size) {
+  entries = List.filled_by(plugin_count, at => "p{at}").flat_map(name => [
+    group("security", inside: "web").shared(),
+    item("helper", [after(name, :firm)], inside: "web").shared(),
+    item(name, inside: "security"),
+  ])
+
+  arrangement = timed("shared by every plugin", entries + [group("web")])
+  check(arrangement.order.size == plugin_count + 1, "one helper")
+}
+
+// One item is listed inside each of many groups, which only works if they nest.
+fn in_every_group(group_count: Size) {
+  listings = List.filled_by(group_count, at => item("helper", inside: "{at}").shared())
+  apart = List.filled_by(group_count, at => group("{at}"))
+  check(problem_with(listings + apart) == :duplicate_name("helper"), "a duplicate name")
+
+  depth = group_count / 10
+  chain = List.filled_by(depth - 1, at => group("{at + 1}", inside: "{at}"))
+  entries = listings[..depth] + [group("0")] + chain
+  check(timed("inside each of many nested groups", entries).indexes == [0], "the first listing")
+}
+
 // Groups side by side, whose members are listed in turn. Each member asks to be before one of its
 // own group, and one of another. The groups' numbers put all those requests in order, except that
 // one in `stray_odds` names any member at all.
@@ -156,6 +180,8 @@ fn main() {
   nested(100_000)
   nested_last(50_000)
   many_firsts(35_000)
+  many_plugins(35_000)
+  in_every_group(50_000)
   side_by_side(10_000, 10, none)
   side_by_side(1_000, 20, 10)
   branching(50_000)

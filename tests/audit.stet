@@ -15,11 +15,12 @@ data Ask { owner: Size, request: Request }
 // An accepted request, as a link from one sibling to `later`.
 data Arrow { later: Size, link: Link }
 
-// `members` has each group's direct members, and then the outermost entries. `earlier` has the
-// start of each arrow that leads to an entry.
+// An entry's node is the position of its main listing. `members` has each group's direct members,
+// and then the outermost entries. `earlier` has the start of each arrow that leads to an entry.
 type Audit {
   entries: [Entry],
   nodes: Map<Text, Size>,
+  parents: List<Size?>,
   members: List<List<Size>>,
   arrows: List<List<Arrow>>,
   earlier: List<List<Size>>,
@@ -66,29 +67,50 @@ fn check(holds: Bool, what: Str) {
 
 fn Audit.new(entries: [Entry]) -> Audit {
   var nodes = Map<Text, Size>()
-  for node, entry in entries { nodes[entry.name] = node }
+  for at, entry in entries {
+    if not entry.is_shared or not nodes.has(entry.name) { nodes[entry.name] = at }
+  }
+
   var audit = Audit {
     entries,
     nodes,
+    parents: List.filled(entries.size, none),
     members: List.filled(entries.size + 1, []),
     arrows: List.filled(entries.size, []),
     earlier: List.filled(entries.size, []),
   }
 
-  for node in 0..entries.size { audit.members[audit.holder(node)].push(node) }
+  while audit.move_inward() {}
+  for node in audit.nodes.values().sorted() { audit.members[audit.holder(node)].push(node) }
   audit
 }
 
-fn Audit.holder(self, node: Size) -> Size {
-  if @entries[node].inside is some(group) { @nodes[group] } else { @entries.size }
+// Moves entries into the groups that their listings name, where that takes them out of none. It
+// says whether any moved.
+fn Audit.move_inward(edit self) -> Bool {
+  var has_moved = false
+  for entry in @entries {
+    name = entry.inside else continue
+    (node, group) = (@nodes[entry.name], @nodes[name])
+    if @parents[node] is some(parent) and (parent == group or not @lineage(group).has(parent)) {
+      continue
+    }
+
+    @parents[node] = group
+    has_moved = true
+  }
+
+  has_moved
 }
+
+fn Audit.holder(self, node: Size) -> Size { @parents[node] else @entries.size }
 
 fn Audit.strongest_first(self) -> List<Ask> {
   var asks = List<Ask>()
-  for owner, entry in @entries {
+  for entry in @entries {
     for request in entry.requests {
       if request.scope == :rest_of_order or @nodes.has(request.target) {
-        asks.push(Ask { owner, request })
+        asks.push(Ask { owner: @nodes[entry.name], request })
       }
     }
   }
@@ -106,7 +128,7 @@ fn Audit.is_about(self, conflict: Conflict, ask: Ask) -> Bool {
 // The groups around an entry from the outside in, and then the entry.
 fn Audit.lineage(self, node: Size) -> List<Size> {
   var nodes: List<Size> = [node]
-  while @entries[nodes[nodes.size - 1]].inside is some(group) { nodes.push(@nodes[group]) }
+  while @parents[nodes[nodes.size - 1]] is some(group) { nodes.push(group) }
   nodes.reversed()
 }
 
@@ -250,7 +272,7 @@ fn Audit.order(self) -> List<Size> {
     stack.append(@sort_siblings(@members[node], edit waits).reversed())
   }
 
-  check(order.size == @entries.size, "the requests that were kept contradict each other")
+  check(order.size == @nodes.size, "the requests that were kept contradict each other")
   order
 }
 

@@ -79,6 +79,34 @@ test "so do the answers when some ask to be first or last" (seed: u64) {
   }
 }
 
+// Spreads some entries over several listings, each in the same group, in one around it or in none.
+fn add_repeats(edit entries: List<Entry>, edit rng: random.Rng) {
+  holders = Map.of(entries, entry => (entry.name, entry.inside))
+  for _ in 0..=rng.below(entries.size) {
+    edit original = entries[rng.below(entries.size)]
+    var inside: Text? = original.name
+    for _ in 0..=rng.below(4) {
+      if inside is some(name) { inside = holders[name] }
+    }
+
+    if rng.below(2) == 0 { original.is_shared = true }
+    requests = original.requests.split_off(rng.below(original.requests.size + 1))
+    entries.push(Entry { name: original.name, kind: original.kind, requests, inside }.shared())
+  }
+
+  rng.shuffle(edit entries)
+}
+
+test "so do the answers when some are listed several times" (seed: u64) {
+  var rng = random.new(seed)
+  for _ in 0..10 {
+    var entries = random_entries(edit rng)
+    add_ends(edit entries, edit rng)
+    add_repeats(edit entries, edit rng)
+    arrange_and_check(entries)
+  }
+}
+
 fn flaw_in(entries: [Entry], arrangement: Arrangement) -> Text {
   check_arrangement(entries, arrangement) catch flaw { return flaw.what }
   "none"
@@ -87,6 +115,15 @@ fn flaw_in(entries: [Entry], arrangement: Arrangement) -> Text {
 test "the audit refuses an order that ignores an empty group" {
   entries = [item("b"), group("empty", [after("a", :firm), before("b", :firm)]), item("a")]
   expect flaw_in(entries, Arrangement { order: ["b", "a"], indexes: [0, 2], dropped: [] })
+    == "the order is wrong"
+}
+
+test "the audit refuses a shared item that's there twice, or at the wrong listing" {
+  entries = [item("a").shared(), item("a")]
+  expect flaw_in(entries, Arrangement { order: ["a"], indexes: [1], dropped: [] }) == "none"
+  expect flaw_in(entries, Arrangement { order: ["a"], indexes: [0], dropped: [] })
+    == "the order is wrong"
+  expect flaw_in(entries, Arrangement { order: ["a", "a"], indexes: [0, 1], dropped: [] })
     == "the order is wrong"
 }
 
