@@ -239,10 +239,11 @@ pub fn arrange(entries: [Entry]) -> Arrangement fails Problem uses nothing {
   }
 
   placed = layout.lay_out(known.tree, admitted.accepted)
-  nodes = placed.nodes.filter(node => known.roster.main(entries, node).kind == :item)
-  indexes = nodes.map(node => known.roster.mains[node])
+  var indexes = placed.nodes.map(node => known.roster.mains[node])
+  indexes.retain(index => entries[index].kind == :item)
   dropped = admitted.refusals.map(refusal => conflict_of(entries, known, refusal))
 
+  spec nodes = items_in(entries, known.roster, placed.nodes)
   proof items_keep_their_order(entries, known, placed, nodes)
   proof accepted_are_followed(known.tree, placed, nodes, admitted.accepted)
   proof no_request_is_lost(entries, known, admitted, nodes, dropped)

@@ -1,3 +1,5 @@
+import ./helpers { holders_of }
+
 fn firm(first: Size, second: Size) -> Demand {
   Demand { goal: :pair(Pair { first, second }), is_firm: true }
 }
@@ -9,7 +11,7 @@ fn optional(first: Size, second: Size) -> Demand {
 fn edge(from: Size, to: Size, demand: Size) -> Edge { Edge { from, to, demand } }
 
 // 0 holds 1 and 2, and 3 and 4 are beside it.
-fn sample() -> Tree { Tree.of([[], [0], [0], [], []]) }
+fn sample() -> Tree { Tree.of(holders_of([[], [0], [0], [], []])) }
 
 test "a demand that would close a cycle is refused with the rest of that cycle" {
   admission = admit(sample(), [firm(0, 3), optional(3, 4), optional(4, 0)])

@@ -9,8 +9,9 @@ import ./promises {
 }
 import ./admission { Demand, Goal, Pair }
 import ./ends { End }
+import ./holders { Holders }
 import ./roster { Roster, is_index, mains_by_name }
-import ./tree { Tree, are_nodes }
+import ./tree { Tree }
 
 // The demands are in the order of admission, and each has its source at the same position.
 pub data Catalog { roster: Roster, tree: Tree, demands: List<Demand>, sources: List<Source> }
@@ -44,22 +45,22 @@ pub fn Catalog.of(entries: [Entry]) -> Catalog fails Problem {
 }
 
 // For each node, the groups that its listings put it inside.
-fn find_holders(entries: [Entry], by_name: Map<Text, Size>, roster: Roster) -> List<List<Size>>
+fn find_holders(entries: [Entry], by_name: Map<Text, Size>, roster: Roster) -> Holders
     fails Problem {
   proved require is_index(entries, by_name) and roster.describes(entries)
 
-  var holders = List<List<Size>>.filled(roster.mains.size, [])
+  var holders = Holders.new(roster.mains.size)
   for at, entry in entries {
     group = entry.inside else continue
     main = by_name.get(group) else fail :unknown_group(Membership { member: entry.name, group })
     if entries[main].kind != :group { fail :not_a_group(Membership { member: entry.name, group }) }
-    holders[roster.nodes[at]].push(roster.nodes[main])
+    holders.add(roster.nodes[at], roster.nodes[main])
   }
 
   holders
 }
 
-fn nest(entries: [Entry], roster: Roster, holders: [List<Size>]) -> Tree fails Problem {
+fn nest(entries: [Entry], roster: Roster, holders: Holders) -> Tree fails Problem {
   nesting = Tree.of(holders) catch e {
     fail :group_loop(e.nodes.map(node => roster.main(entries, node).name))
   }

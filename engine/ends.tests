@@ -1,5 +1,7 @@
+import ./helpers { holders_of }
+
 // 0 holds 1 and 4, 1 holds 2 and 3, and 5, 6 and 7 are beside 0.
-fn sample() -> Tree { Tree.of([[], [0], [1], [1], [0], [], [], []]) }
+fn sample() -> Tree { Tree.of(holders_of([[], [0], [1], [1], [0], [], [], []])) }
 
 data Outcome { gains: List<(Size, Size)>, obstacle: (Size, Size)? = none }
 

@@ -15,10 +15,12 @@ pub fn mains_by_name(entries: [Entry]) -> Map<Text, Size> fails Problem {
 
   var mains = Map<Text, Size>()
   for at, entry in entries {
-    edit main = mains.get_or_insert(entry.name, at)
-    if main == at { continue }
-    if not can_be_one(entries[main], entry) { fail :duplicate_name(entry.name) }
-    if not entry.is_shared { main = at }
+    if mains.get(entry.name) is some(main) {
+      if not can_be_one(entries[main], entry) { fail :duplicate_name(entry.name) }
+      if entry.is_shared { continue }
+    }
+
+    mains[entry.name] = at
   }
 
   mains
@@ -32,20 +34,21 @@ pub fn Roster.of(entries: [Entry], by_name: Map<Text, Size>) -> Roster {
   claim never panics
   claim result.describes(entries)
 
-  // An unmarked listing is always the main one, which saves looking it up.
-  main_of = List<Size>.filled_by(entries.size, at => {
-    if entries[at].is_shared { by_name[entries[at].name] } else { at }
-  })
-
-  var mains = List<Size>(), numbers = List<Size>.filled(entries.size, 0)
-  for at, main in main_of {
-    if main != at { continue }
-    numbers[at] = mains.size
+  // Most lists repeat no name, and needn't be read again.
+  has_repeats = by_name.size < entries.size
+  var mains = List<Size>(), nodes = List<Size>.filled(entries.size, 0)
+  mains.reserve(by_name.size)
+  for at, entry in entries {
+    if has_repeats and by_name[entry.name] != at { continue }
+    nodes[at] = mains.size
     mains.push(at)
   }
 
-  spec names = mains.map(main => entries[main].name)
-  Roster { mains, nodes: main_of.map(main => numbers[main]), names: proof_only(names) }
+  if has_repeats {
+    for at, entry in entries { nodes[at] = nodes[by_name[entry.name]] }
+  }
+
+  Roster { mains, nodes, names: proof_only(mains.map(main => entries[main].name)) }
 }
 
 pub fn Roster.main(self, entries: [Entry], node: Size) -> read Entry {

@@ -1,5 +1,7 @@
 // How items and groups nest. Both are nodes here, numbered from 0.
 
+import ./holders { Holders }
+
 // A node's parent is the group that it's directly in. Nodes with no parent are siblings too.
 pub type Tree { pub readonly parents: List<Size?>, pub readonly depths: List<Size> }
   claim @depths.size == @parents.size
@@ -10,16 +12,14 @@ pub data NestingLoop { nodes: List<Size> }
 
 type Visit = unseen | on_path | done
 
-// `holders` has the groups that each node is said to be inside. The deepest becomes its parent, and
-// `find_stray` tells whether that puts it within the others.
-pub fn Tree.of(holders: [List<Size>]) -> Tree fails NestingLoop {
-  proved require are_nodes(holders)
-
+// Each node's deepest holder becomes its parent. `find_stray` tells whether that puts it within the
+// others.
+pub fn Tree.of(holders: Holders) -> Tree fails NestingLoop {
   claim never panics
   claim if succeeds { result.takes_deepest(holders) }
   claim if fails found { is_loop(holders, found.nodes) }
 
-  count = holders.size
+  count = holders.firsts.size
   var parents = List<Size?>.filled(count, none), depths = List<Size>.filled(count, 0)
   var visits = List.filled(count, Visit.unseen), path = List<Size>()
 
@@ -32,11 +32,15 @@ pub fn Tree.of(holders: [List<Size>]) -> Tree fails NestingLoop {
 
     // Climbs to nodes whose depths are known, and fills in the depths on the way back.
     while path.last() is some(node) {
-      while holders[node].get(done_counts[node]) is some(group) and visits[group] is :done {
+      while holders.get(node, done_counts[node]) is some(group) and visits[group] is :done {
         done_counts[node] += 1
+        if depths[group] >= depths[node] {
+          parents[node] = group
+          depths[node] = depths[group] + 1
+        }
       }
 
-      if holders[node].get(done_counts[node]) is some(group) {
+      if holders.get(node, done_counts[node]) is some(group) {
         if visits[group] is :on_path {
           fail NestingLoop { nodes: path[(path.find(group) else panic("it's on the path"))..] }
         }
@@ -44,8 +48,6 @@ pub fn Tree.of(holders: [List<Size>]) -> Tree fails NestingLoop {
         visits[group] = :on_path
         path.push(group)
       } else {
-        parents[node] = holders[node].max_by(group => depths[group])
-        depths[node] = if parents[node] is some(group) { depths[group] + 1 } else { 0 }
         visits[node] = :done
         _ = path.pop()
       }
@@ -57,13 +59,14 @@ pub fn Tree.of(holders: [List<Size>]) -> Tree fails NestingLoop {
 
 // Finds a node that isn't within all of its holders. It takes an outermost one, since what's inside
 // a stray can be a stray for that reason alone.
-pub fn Tree.find_stray(self, holders: [List<Size>]) -> Size? {
-  proved require are_nodes(holders) and holders.size == @parents.size
+pub fn Tree.find_stray(self, holders: Holders) -> Size? {
+  proved require holders.firsts.size == @parents.size
 
   var stray: Size? = none
-  for node, groups in holders {
+  for node, others in holders.others {
     if stray is some(found) and @depths[found] <= @depths[node] { continue }
-    if not groups.all(group => @holds(group, node)) { stray = node }
+    first = holders.firsts[node] else panic("a node with other holders has a first")
+    if not (@holds(first, node) and others.all(group => @holds(group, node))) { stray = node }
   }
 
   stray
@@ -166,23 +169,19 @@ pub spec fn Tree.member_around(self, node: Size, group: Size?) -> Size {
   }
 }
 
-pub spec fn are_nodes(holders: [List<Size>]) -> Bool {
-  every groups in holders {
-    every group in groups { group < holders.size }
+// Each node is deeper than all of its holders, and its parent is one of them.
+pub spec fn Tree.takes_deepest(self, holders: Holders) -> Bool {
+  @parents.size == holders.firsts.size and every node in 0..@parents.size {
+    (if @parents[node] is some(parent) { holders.has(node, parent) })
+      and every group in 0..@parents.size {
+        if holders.has(node, group) { @depths[group] < @depths[node] }
+      }
   }
 }
 
-// Each node is deeper than all of its holders, and its parent is one of them if it has any.
-pub spec fn Tree.takes_deepest(self, holders: [List<Size>]) -> Bool {
-  @parents.size == holders.size and every node, groups in holders {
-    (if @parents[node] is some(parent) { groups.has(parent) })
-      and every group in groups { group < holders.size and @depths[group] < @depths[node] }
-  }
-}
-
-pub spec fn is_loop(holders: [List<Size>], nodes: [Size]) -> Bool {
+pub spec fn is_loop(holders: Holders, nodes: [Size]) -> Bool {
   nodes.size > 0 and every at, node in nodes {
-    node < holders.size and holders[node].has(nodes[if at + 1 < nodes.size { at + 1 } else { 0 }])
+    holders.has(node, nodes[if at + 1 < nodes.size { at + 1 } else { 0 }])
   }
 }
 

@@ -1,5 +1,7 @@
+import ./helpers { holders_of }
+
 // 0 holds 1 and 4, 1 holds 2 and 3, and 6 holds 5.
-fn sample() -> Tree { Tree.of([[], [0], [1], [1], [0], [6], []]) }
+fn sample() -> Tree { Tree.of(holders_of([[], [0], [1], [1], [0], [6], []])) }
 
 test "a group may be numbered after its members" { expect sample().depths == [0, 1, 2, 2, 1, 1, 0] }
 
@@ -20,21 +22,21 @@ test "a node can't be lifted apart from itself or a group that holds it" {
 }
 
 test "groups that hold each other are refused, without the nodes that merely hang from them" {
-  expect Tree.of([[0]]) fails NestingLoop { nodes: [0] }
-  expect Tree.of([[1], [2], [3], [1]]) fails NestingLoop { nodes: [1, 2, 3] }
+  expect Tree.of(holders_of([[0]])) fails NestingLoop { nodes: [0] }
+  expect Tree.of(holders_of([[1], [2], [3], [1]])) fails NestingLoop { nodes: [1, 2, 3] }
 }
 
 test "a loop can run through any of a node's holders" {
-  expect Tree.of([[], [0, 2], [0, 1]]) fails NestingLoop { nodes: [1, 2] }
+  expect Tree.of(holders_of([[], [0, 2], [0, 1]])) fails NestingLoop { nodes: [1, 2] }
 }
 
 test "a node's parent is its deepest holder, even if that one's depth is settled the same way" {
-  holders: List<List<Size>> = [each([1, 2], [2, 1]), [3, 2], [3, 3], []]
+  holders = holders_of([each([1, 2], [2, 1]), [3, 2], [3, 3], []])
   tree = Tree.of(holders)
   expect tree.parents == [1, 2, 3, none] and tree.find_stray(holders) is none
 }
 
 test "a node whose holders are apart is a stray, and its members aren't blamed" {
-  holders: List<List<Size>> = [[1, 2, 3], [2, 3], [], []]
+  holders = holders_of([[1, 2, 3], [2, 3], [], []])
   expect Tree.of(holders).find_stray(holders) == 1
 }
