@@ -23,13 +23,14 @@ import ./engine/layout { Layout }
 import ./engine/ledger { blocks }
 import ./engine/precedence { Edge, Route }
 import ./engine/promises {
-  escapes, firm_requests_agree, has_mistake, honors, honors_link, honors_the_rest, is_end_of,
-  is_full_order, items_in, is_well_formed, is_real, is_clear, keeps_ends_clear, links_of,
-  lists_each_item_once, nests_as_listed, nodes_at,
+  escapes, firm_requests_agree, has_mistake, has_unique_names, honors, honors_link, honors_the_rest,
+  is_end_of, is_full_order, is_item, is_listed, is_main, items_in, is_well_formed, is_real,
+  is_clear, keeps_ends_clear, links_of, lists_each_item_once, nests_as_listed, nodes_at,
 }
 import ./engine/reports {
   explains, follows_the_list, has_right_drops, is_in_the_way, reports, yields_only_to_earlier,
 }
+import ./engine/roster { Roster }
 import ./engine/rules { keeps_groups_together }
 import ./engine/tree { Tree }
 
@@ -168,16 +169,22 @@ pub fn arrange(entries: [Entry]) -> Arrangement fails Problem uses nothing {
   // Well-formed entries whose firm requests agree are never refused.
   claim if is_well_formed(entries) and firm_requests_agree(entries, names, nesting) { succeeds }
 
-  // Every item is in the order exactly once, and nothing else is.
+  // Every item is in the order exactly once, with its main listing's position, and nothing else is.
   claim if succeeds {
     lists_each_item_once(entries, result.indexes)
       and result.order == result.indexes.map(index => entries[index].name)
   }
 
+  // However often a name is listed, it's never repeated, and no listing's item is left out.
+  claim if succeeds {
+    has_unique_names(result.order)
+      and every entry in entries { result.order.has(entry.name) == (entry.kind is :item) }
+  }
+
   // A group's members sit together.
   claim if succeeds { keeps_groups_together(nesting, items) }
 
-  // Every request is honored or reported as dropped.
+  // Every request of every listing is honored or reported as dropped.
   claim if succeeds {
     every entry in entries {
       every request in entry.requests {
@@ -241,17 +248,21 @@ pub fn arrange(entries: [Entry]) -> Arrangement fails Problem uses nothing {
   placed = layout.lay_out(known.tree, admitted.accepted)
   var indexes = placed.nodes.map(node => known.roster.mains[node])
   indexes.retain(index => entries[index].kind == :item)
+  order = indexes.map(index => entries[index].name)
   dropped = admitted.refusals.map(refusal => conflict_of(entries, known, refusal))
 
   spec nodes = items_in(entries, known.roster, placed.nodes)
   proof items_keep_their_order(entries, known, placed, nodes)
+  proof mains_of_items(entries, known.roster, placed.nodes)
+  proof items_are_at_their_mains(entries, known.roster, placed, nodes, indexes)
+  proof names_come_once(entries, known.roster, indexes, order)
   proof accepted_are_followed(known.tree, placed, nodes, admitted.accepted)
   proof no_request_is_lost(entries, known, admitted, nodes, dropped)
   proof ends_are_clear(entries, known.roster.names, known.tree, nodes, dropped)
   proof each_drop_is_explained(entries, known, admitted, nodes, dropped)
   proof full_order_bears_it_out(entries, known, admitted, placed, dropped)
 
-  Arrangement { order: indexes.map(index => entries[index].name), indexes, dropped }
+  Arrangement { order, indexes, dropped }
 }
 
 fn conflict_of(entries: [Entry], known: Catalog, refusal: Refusal) -> Conflict {

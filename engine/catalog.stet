@@ -4,14 +4,14 @@ part proofs/catalog
 
 import ../ordering { Entry, Membership, Problem, Request, Strength, UnknownTarget }
 import ./promises {
-  has_mistake, has_unique_names, is_listed, is_well_formed, says_inside, is_at_least, is_target,
-  nests_as_listed,
+  are_apart, has_mistake, is_group, leads_out, is_listed, is_well_formed, says_inside, is_at_least,
+  is_target, nests_as_listed,
 }
 import ./admission { Demand, Goal, Pair }
 import ./ends { End }
 import ./holders { Holders }
 import ./roster { Roster, is_index, mains_by_name }
-import ./tree { Tree }
+import ./tree { Tree, holders_nest, within_is_transitive }
 
 // The demands are in the order of admission, and each has its source at the same position.
 pub data Catalog { roster: Roster, tree: Tree, demands: List<Demand>, sources: List<Source> }
@@ -49,8 +49,14 @@ fn find_holders(entries: [Entry], by_name: Map<Text, Size>, roster: Roster) -> H
     fails Problem {
   proved require is_index(entries, by_name) and roster.describes(entries)
 
+  claim never panics
+  claim if succeeds { has_holders(entries, roster, result, entries.size) }
+  claim if fails problem { has_mistake(entries, problem) }
+
   var holders = Holders.new(roster.mains.size)
   for at, entry in entries {
+    invariant has_holders(entries, roster, holders, at)
+
     group = entry.inside else continue
     main = by_name.get(group) else fail :unknown_group(Membership { member: entry.name, group })
     if entries[main].kind != :group { fail :not_a_group(Membership { member: entry.name, group }) }
@@ -61,12 +67,19 @@ fn find_holders(entries: [Entry], by_name: Map<Text, Size>, roster: Roster) -> H
 }
 
 fn nest(entries: [Entry], roster: Roster, holders: Holders) -> Tree fails Problem {
+  proved require roster.describes(entries) and has_holders(entries, roster, holders, entries.size)
+
+  claim never panics
+  claim if succeeds { nests_as_listed(entries, roster.names, result) }
+  claim if fails problem { has_mistake(entries, problem) }
+
   nesting = Tree.of(holders) catch e {
     fail :group_loop(e.nodes.map(node => roster.main(entries, node).name))
   }
 
   // Listings that put a name in two groups can only be one entry if one group is within the other.
   if nesting.find_stray(holders) is some(node) {
+    proof stray_is_a_mistake(entries, roster, holders, nesting, node)
     fail :duplicate_name(roster.main(entries, node).name)
   }
 
@@ -104,6 +117,9 @@ fn find_targets(entries: [Entry], by_name: Map<Text, Size>, roster: Roster) -> L
       invariant every done in 0..listing {
         has_sources(entries, sources, done, entries[done].requests)
       }
+
+      invariant every done in 0..listing { has_targets(entries, entries[done].requests) }
+      invariant has_targets(entries, entry.requests[..at])
 
       target: Size? = if request.scope is :rest_of_order {
         none
@@ -183,6 +199,22 @@ spec fn are_as_listed(sources: [Source]) -> Bool {
   every j in 0..sources.size {
     every i in 0..j { is_listed_first(sources[i], sources[j]) }
   }
+}
+
+// The holders are the groups that the first `count` listings name.
+spec fn has_holders(entries: [Entry], roster: Roster, holders: Holders, count: Int) -> Bool {
+  names = roster.names
+  holders.firsts.size == names.size
+    and (every node, name in names {
+      every group in holders.of(node) { says_inside(entries, name, names[group]) }
+    })
+    and every at, entry in entries {
+      if at < count and entry.inside is some(name) {
+        is_group(entries, name)
+          and roster.nodes.get(at) is some(node)
+          and any group in holders.of(node) { names[group] == name }
+      }
+    }
 }
 
 spec fn is_source(entries: [Entry], names: [Text], source: Source) -> Bool {

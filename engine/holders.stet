@@ -12,6 +12,9 @@ pub type Holders { pub readonly firsts: List<Size?>, pub readonly others: Map<Si
   }
 
 pub fn Holders.new(node_count: Size) -> Holders {
+  claim result.firsts.size == node_count
+  claim every node in 0..node_count { result.of(node).is_empty() }
+
   Holders { firsts: List.filled(node_count, none), others: Map() }
 }
 
@@ -36,12 +39,19 @@ pub fn Holders.add(edit self, node: Size, group: Size) {
 pub fn Holders.get(self, node: Size, at: Size) -> Size? {
   proved require node < @firsts.size
 
+  claim result == @of(node).get(at)
+  claim if result is not none { at < Size.largest() }
+
   if at == 0 { return @firsts[node] }
   if @others.is_empty() { return none }  // This saves a hash for each node of most lists.
   (try @others.get(node)).get(at - 1)
 }
 
-pub spec fn Holders.has(self, node: Size, group: Size) -> Bool {
-  node < @firsts.size
-    and (@firsts[node] == group or (@others.get(node) is some(groups) and groups.has(group)))
+pub spec fn Holders.of(self, node: Int) -> [Size] {
+  claim every group in result { group < @firsts.size }
+
+  first = (@firsts.get(node) else none) else return []
+  if @others.get(node) is some(groups) { [first] + groups } else { [first] }
 }
+
+pub spec fn Holders.has(self, node: Int, group: Size) -> Bool { @of(node).has(group) }

@@ -15,6 +15,8 @@ pub fn mains_by_name(entries: [Entry]) -> Map<Text, Size> fails Problem {
 
   var mains = Map<Text, Size>()
   for at, entry in entries {
+    invariant is_index(entries[..at], mains)
+
     if mains.get(entry.name) is some(main) {
       if not can_be_one(entries[main], entry) { fail :duplicate_name(entry.name) }
       if entry.is_shared { continue }
@@ -39,13 +41,32 @@ pub fn Roster.of(entries: [Entry], by_name: Map<Text, Size>) -> Roster {
   var mains = List<Size>(), nodes = List<Size>.filled(entries.size, 0)
   mains.reserve(by_name.size)
   for at, entry in entries {
+    invariant nodes.size == entries.size and mains.size <= at and is_rising(mains)
+    invariant every node, main in mains {
+      main < at and is_main(entries, main) and nodes[main] == node
+    }
+
+    invariant every done in 0..at {
+      if is_main(entries, done) { nodes[done] < mains.size and mains[nodes[done]] == done }
+    }
+
     if has_repeats and by_name[entry.name] != at { continue }
     nodes[at] = mains.size
     mains.push(at)
   }
 
   if has_repeats {
-    for at, entry in entries { nodes[at] = nodes[by_name[entry.name]] }
+    for at, entry in entries {
+      invariant nodes.size == entries.size
+      invariant every node, main in mains { nodes[main] == node }
+      invariant every done in 0..entries.size {
+        if done < at or is_main(entries, done) {
+          nodes[done] < mains.size and entries[mains[nodes[done]]].name == entries[done].name
+        }
+      }
+
+      nodes[at] = nodes[by_name[entry.name]]
+    }
   }
 
   Roster { mains, nodes, names: proof_only(mains.map(main => entries[main].name)) }
@@ -60,7 +81,10 @@ pub fn Roster.main(self, entries: [Entry], node: Size) -> read Entry {
 // No two listings clash, and the map leads from each of their names to its main listing.
 pub spec fn is_index(entries: [Entry], by_name: Map<Text, Size>) -> Bool {
   has_no_clash(entries)
-    and (every entry in entries { by_name.has(entry.name) })
+    and by_name.size <= entries.size
+    and (every at, entry in entries {
+      by_name.get(entry.name) is some(main) and if by_name.size == entries.size { main == at }
+    })
     and every name, main in by_name { is_main(entries, main) and entries[main].name == name }
 }
 
@@ -78,7 +102,11 @@ pub spec fn Roster.describes(self, entries: [Entry]) -> Bool {
     and has_no_clash(entries)
     and (every at, node in @nodes { node < @names.size and @names[node] == entries[at].name })
     and (every node, main in @mains { is_main(entries, main) and @nodes[main] == node })
-    and every j in 0..@mains.size {
-      every i in 0..j { @mains[i] < @mains[j] }
-    }
+    and is_rising(@mains)
+}
+
+spec fn is_rising(positions: [Size]) -> Bool {
+  every j in 0..positions.size {
+    every i in 0..j { positions[i] < positions[j] }
+  }
 }

@@ -26,13 +26,26 @@ pub fn Tree.of(holders: Holders) -> Tree fails NestingLoop {
   // How many of each node's holders are known to be done.
   var done_counts = List<Size>.filled(count, 0)
   for start in 0..count {
+    invariant path.is_empty() and is_path(holders, visits, path)
+    invariant has_climbed(holders, parents, depths, visits, done_counts)
+    invariant every earlier in 0..start { visits[earlier] is :done }
+
     if visits[start] is :done { continue }
     visits[start] = :on_path
     path.push(start)
 
     // Climbs to nodes whose depths are known, and fills in the depths on the way back.
     while path.last() is some(node) {
+      decreases 2 * visits.count(visit => visit is :unseen) + path.size
+      invariant is_path(holders, visits, path)
+      invariant has_climbed(holders, parents, depths, visits, done_counts)
+      invariant every earlier in 0..start { visits[earlier] is :done }
+      invariant visits[start] is not :unseen
+
       while holders.get(node, done_counts[node]) is some(group) and visits[group] is :done {
+        decreases holders.of(node).size - done_counts[node]
+        invariant has_climbed(holders, parents, depths, visits, done_counts)
+
         done_counts[node] += 1
         if depths[group] >= depths[node] {
           parents[node] = group
@@ -60,10 +73,23 @@ pub fn Tree.of(holders: Holders) -> Tree fails NestingLoop {
 // Finds a node that isn't within all of its holders. It takes an outermost one, since what's inside
 // a stray can be a stray for that reason alone.
 pub fn Tree.find_stray(self, holders: Holders) -> Size? {
-  proved require holders.firsts.size == @parents.size
+  proved require @takes_deepest(holders)
+
+  claim never panics
+  claim if result is some(found) { found < @parents.size and @is_stray(holders, found) }
+  claim every node in 0..@parents.size {
+    if @is_stray(holders, node) { result is some(found) and @depths[found] <= @depths[node] }
+  }
 
   var stray: Size? = none
   for node, others in holders.others {
+    invariant if stray is some(found) { found < @parents.size and @is_stray(holders, found) }
+    invariant every done in 0..@parents.size {
+      if @is_stray(holders, done) and not _rest.has(done) {
+        stray is some(found) and @depths[found] <= @depths[done]
+      }
+    }
+
     if stray is some(found) and @depths[found] <= @depths[node] { continue }
     first = holders.firsts[node] else panic("a node with other holders has a first")
     if not (@holds(first, node) and others.all(group => @holds(group, node))) { stray = node }
@@ -173,10 +199,55 @@ pub spec fn Tree.member_around(self, node: Size, group: Size?) -> Size {
 pub spec fn Tree.takes_deepest(self, holders: Holders) -> Bool {
   @parents.size == holders.firsts.size and every node in 0..@parents.size {
     (if @parents[node] is some(parent) { holders.has(node, parent) })
-      and every group in 0..@parents.size {
-        if holders.has(node, group) { @depths[group] < @depths[node] }
-      }
+      and every group in holders.of(node) { @depths[group] < @depths[node] }
   }
+}
+
+pub spec fn Tree.is_stray(self, holders: Holders, node: Int) -> Bool {
+  any group in holders.of(node) { not @is_within(node, group) }
+}
+
+// The path leads outward through the nodes that are marked as on it.
+spec fn is_path(holders: Holders, visits: [Visit], path: [Size]) -> Bool {
+  visits.size == holders.firsts.size
+    and (every node in path { node < visits.size and visits[node] is :on_path })
+    and (every at in 1..path.size { holders.has(path[at - 1], path[at]) })
+    and (every j in 0..path.size {
+      every i in 0..j { path[i] != path[j] }
+    })
+    and every node, visit in visits {
+      if visit is :on_path { path.has(node) }
+    }
+}
+
+// Each node is under the deepest of the holders that it has counted. Those are done, and a node
+// that's done has counted them all.
+spec fn has_climbed(
+  holders: Holders,
+  parents: [Size?],
+  depths: [Size],
+  visits: [Visit],
+  done_counts: [Size],
+) -> Bool {
+  count = holders.firsts.size
+  parents.size == count
+    and depths.size == count
+    and visits.size == count
+    and done_counts.size == count
+    and (every node, depth in depths {
+      depth + Int(visits[node] is :done) <= visits.count(visit => visit is :done)
+    })
+    and (every node in 0..count {
+      has_right_depth(parents, depths, node)
+        and if parents[node] is some(group) { holders.has(node, group) and visits[group] is :done }
+    })
+    and every node in 0..count {
+      every at, group in holders.of(node) {
+        if at < done_counts[node] or visits[node] is :done {
+          visits[group] is :done and depths[group] < depths[node]
+        }
+      }
+    }
 }
 
 pub spec fn is_loop(holders: Holders, nodes: [Size]) -> Bool {

@@ -17,6 +17,14 @@ proof fn is_no_mistake(entries: [Entry], roster: Roster, nesting: Tree, problem:
 
   claim not has_mistake(entries, problem)
 
+  prove every a in entries {
+    every b in entries {
+      if a.name == b.name { not are_apart(entries, a, b) }
+    }
+  } by {
+    groups_are_not_apart(entries, roster, nesting, a, b)
+  }
+
   // Each group in a loop would be deeper than the next.
   if problem is :group_loop(groups) and has_mistake(entries, problem) {
     depths_fall(entries, roster, nesting, groups, groups.size - 1)
@@ -50,5 +58,114 @@ proof fn depths_fall(entries: [Entry], roster: Roster, nesting: Tree, groups: [T
 
   claim depth_of(roster.names, nesting, groups[0]) >= depth_of(roster.names, nesting, groups[last])
 
-  if last > 0 { depths_fall(entries, roster, nesting, groups, last - 1) }
+  if last > 0 {
+    depths_fall(entries, roster, nesting, groups, last - 1)
+    member_is_deeper(entries, roster, nesting, groups[last - 1], groups[last])
+  }
+}
+
+// Both groups hold the same node, so one of them holds the other.
+proof fn groups_are_not_apart(entries: [Entry], roster: Roster, nesting: Tree, a: Entry, b: Entry) {
+  require roster.describes(entries) and nests_as_listed(entries, roster.names, nesting)
+  require entries.has(a) and entries.has(b) and a.name == b.name
+
+  claim not are_apart(entries, a, b)
+
+  if a.inside is some(one) and b.inside is some(other) {
+    node = node_named(entries, roster, a.name)
+    (left, right) = (node_named(entries, roster, one), node_named(entries, roster, other))
+    if nesting.depths[left] >= nesting.depths[right] {
+      holders_nest(nesting, node, left, right)
+      listings_lead_out(entries, roster.names, nesting, left, right)
+    } else {
+      holders_nest(nesting, node, right, left)
+      listings_lead_out(entries, roster.names, nesting, right, left)
+    }
+  }
+}
+
+spec fn node_named(entries: [Entry], roster: Roster, name: Text) -> Size {
+  require roster.describes(entries) and is_listed(entries, name)
+
+  claim result < roster.names.size and roster.names[result] == name
+
+  roster.nodes[entries.find_where(entry => entry.name == name) else 0]
+}
+
+proof fn listings_lead_out(
+  entries: [Entry],
+  names: [Text],
+  nesting: Tree,
+  inner: Size,
+  outer: Size,
+) {
+  require nests_as_listed(entries, names, nesting) and nesting.is_within(inner, outer)
+  decreases nesting.depths[inner]
+
+  claim leads_out(entries, names[inner], names[outer], nesting.depths[inner])
+
+  if inner != outer and nesting.parents[inner] is some(group) {
+    listings_lead_out(entries, names, nesting, group, outer)
+  }
+}
+
+// Nothing further out is a stray, so the tree is right about which of its holders is within which.
+proof fn stray_is_a_mistake(
+  entries: [Entry],
+  roster: Roster,
+  holders: Holders,
+  nesting: Tree,
+  node: Size,
+) {
+  require roster.describes(entries) and has_holders(entries, roster, holders, entries.size)
+  require nesting.takes_deepest(holders) and node < nesting.parents.size
+  require nesting.is_stray(holders, node) and has_no_stray(nesting, holders, nesting.depths[node])
+
+  claim has_mistake(entries, :duplicate_name(roster.names[node]))
+
+  names = roster.names
+  parent = nesting.parents[node] else 0
+  missed = holders.of(node).first_where(group => not nesting.is_within(node, group)) else 0
+  prove every steps: Size {
+    not leads_out(entries, names[parent], names[missed], steps)
+      and not leads_out(entries, names[missed], names[parent], steps)
+  } by {
+    tree_follows_listings(entries, roster, holders, nesting, parent, missed, steps)
+    tree_follows_listings(entries, roster, holders, nesting, missed, parent, steps)
+  }
+}
+
+spec fn has_no_stray(nesting: Tree, holders: Holders, depth: Int) -> Bool {
+  every node in 0..nesting.parents.size {
+    if nesting.depths[node] < depth { not nesting.is_stray(holders, node) }
+  }
+}
+
+proof fn tree_follows_listings(
+  entries: [Entry],
+  roster: Roster,
+  holders: Holders,
+  nesting: Tree,
+  inner: Size,
+  outer: Size,
+  steps: Int,
+) {
+  require roster.describes(entries) and has_holders(entries, roster, holders, entries.size)
+  require nesting.takes_deepest(holders)
+  require inner < nesting.parents.size and outer < nesting.parents.size
+  require has_no_stray(nesting, holders, nesting.depths[inner] + 1)
+  decreases nesting.depths[inner]
+
+  claim if leads_out(entries, roster.names[inner], roster.names[outer], steps) {
+    nesting.is_within(inner, outer)
+  }
+
+  prove every group in holders.of(inner) {
+    if leads_out(entries, roster.names[group], roster.names[outer], steps - 1) {
+      nesting.is_within(inner, outer)
+    }
+  } by {
+    tree_follows_listings(entries, roster, holders, nesting, group, outer, steps - 1)
+    within_is_transitive(nesting, inner, group, outer)
+  }
 }

@@ -68,12 +68,66 @@ proof fn order_does_not_escape(
 }
 
 proof fn items_keep_their_order(entries: [Entry], known: Catalog, placed: Layout, items: [Size]) {
-  require known.tree.parents.size == known.roster.mains.size
+  require known.describes(entries)
   require placed.has_each_node_once(known.tree) and keeps_groups_together(known.tree, placed.nodes)
   require items == items_in(entries, known.roster, placed.nodes)
 
   claim is_drawn_from(placed, items)
   claim keeps_groups_together(known.tree, items)
+  claim every node in items {
+    is_item(entries, known.roster, node) and known.tree.is_leaf(node)
+  }
+
+  claim every node in 0..known.roster.mains.size {
+    if is_item(entries, known.roster, node) { items.has(node) }
+  }
+}
+
+spec fn mains_of(roster: Roster, nodes: [Size]) -> [Size] {
+  nodes.map(node => roster.mains.get(node) else 0)
+}
+
+// It makes no difference whether the items are picked out by their nodes or by their main listings.
+proof fn mains_of_items(entries: [Entry], roster: Roster, nodes: [Size]) {
+  require every node in nodes { node < roster.mains.size }
+  decreases nodes.size
+
+  claim mains_of(roster, items_in(entries, roster, nodes)) == mains_of(roster, nodes)
+    .filter(index => index < entries.size and entries[index].kind == :item)
+
+  if nodes.size > 0 { mains_of_items(entries, roster, nodes[..nodes.size - 1]) }
+}
+
+proof fn items_are_at_their_mains(
+  entries: [Entry],
+  roster: Roster,
+  placed: Layout,
+  items: [Size],
+  indexes: [Size],
+) {
+  require roster.describes(entries) and is_drawn_from(placed, items)
+  require every node in items { is_item(entries, roster, node) }
+  require every node in 0..roster.mains.size {
+    if is_item(entries, roster, node) { items.has(node) }
+  }
+
+  require indexes == mains_of(roster, items)
+
+  claim nodes_at(roster, indexes) == items
+  claim lists_each_item_once(entries, indexes)
+
+  prove every index, node in roster.nodes {
+    if is_main(entries, index) { roster.mains[node] == index }
+  }
+}
+
+proof fn names_come_once(entries: [Entry], roster: Roster, indexes: [Size], order: [Text]) {
+  require roster.describes(entries) and lists_each_item_once(entries, indexes)
+  require order.size == indexes.size
+    and every at, index in indexes { order[at] == entries[index].name }
+
+  claim has_unique_names(order)
+  claim every entry in entries { order.has(entry.name) == (entry.kind is :item) }
 }
 
 proof fn accepted_are_followed(nesting: Tree, placed: Layout, order: [Size], accepted: [Edge]) {
@@ -136,6 +190,8 @@ proof fn no_request_is_lost(
   } by {
     admission.unrefused_is_met(known.tree, known.demands, admitted, order, number)
   }
+
+  prove every name in known.roster.names { is_listed(entries, name) }
 }
 
 proof fn ends_are_clear(
