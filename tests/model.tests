@@ -410,6 +410,25 @@ test "random entries that are listed several times get the model's answer" (seed
   }
 }
 
+fn answer_to(entries: [Entry]) -> Text {
+  arrangement = ordering.arrange(entries) catch problem { return "failed: {problem}" }
+  "{arrangement}"
+}
+
+test "the mark changes nothing for a name that's listed once" (seed: u64) {
+  var rng = random.new(seed)
+  var entries = random_entries(edit rng)
+  add_ends(edit entries, edit rng)
+  if rng.below(2) == 0 { damage(edit entries, edit rng) }
+
+  var marked = copy entries
+  for edit entry in marked {
+    entry.is_shared = entries.count(other => other.name == entry.name) == 1 and rng.below(2) == 0
+  }
+
+  expect answer_to(marked) == answer_to(entries)
+}
+
 test "every way to put four shared groups inside each other gets the model's answer" {
   names: List<Text> = ["a", "b", "c", "d"]
   for choice in 0..1 << 12 {
