@@ -60,16 +60,47 @@ These rules speak of first, and last is the mirror image:
 - It takes its turn like any other request. If those accepted before it put a sibling ahead, directly or through a chain, a firm one fails the call.
 - An optional one is then reported, once, but still goes before all the other siblings at every level. No later request can undo that, and it can be a link in a later chain.
 
+## Shared entries
+
+If several plugins need the same group or bring the same item, each can list it and mark it `shared()`.
+
+```stet
+import local/ordering { Entry, before, group, item }
+
+fn main() {
+  auth: List<Entry> = [group("security").shared(), item("auth", inside: "security")]
+  session: List<Entry> = [
+    group("security", [before("router", :firm)]).shared(),
+    item("session", inside: "security"),
+  ]
+
+  Console.print(ordering.arrange([item("router")] + auth + session).order.join(", "))
+}
+```
+
+There's one `security`, with both members. demo/shared_group.stet is the same program.
+
+    auth, session, router
+
+A name may be listed any number of times, so long as at most one of its listings is unmarked. Together they're one entry:
+- Its main listing is the unmarked one, or the first if all are marked. It counts as listed there, both in the order and in `indexes`.
+- It makes the requests of all its listings.
+- It's a member of any group that a listing puts it inside, so the others needn't name the group. If they name several that are within one another, it goes directly in the innermost.
+- Listings that can't be one entry fail with `:duplicate_name`. Those are two unmarked ones, an item and a group, or two that are inside groups of which neither is within the other.
+
+The mark changes nothing for a name that's listed once.
+
 ## Calls
 
 | Call | What it gives |
 |-|-|
 | `item(name, requests, inside: group)` | Something to put in order. Only the name is required. |
 | `group(name, requests, inside: group)` | A group, which can make requests and be inside another. Items and groups share one set of names, and can be listed in any order. |
+| `entry.shared()` | The same item or group, marked so that its name may be listed again. |
 | `before(target, strength)`, `after(target, strength)` | A request. Its strength is `:firm` or `:priority(n)`, for any Int. Higher is stronger. |
 | `first(strength, inside: group)`, `last(strength, inside: group)` | A request to be first or last in that group, or in the whole order if you leave out `inside`. |
 | `request.if_present()` | The same request, which asks for nothing if its target or its named group isn't listed. |
-| `arrange(entries)` | `order` has the items' names, and `indexes` has their positions in `entries`, for finding your own values. `dropped` has a `Conflict` for each dropped request, strongest first. |
+| `arrange(entries)` | `order` has the items' names, and `indexes` has the positions of their main listings in `entries`, for finding your own values. `dropped` has a `Conflict` for each dropped request, strongest first. |
 
 A `Conflict` has the request, its `owner` and a `cause`:
 - `:chain(links)` is a shortest chain of requests that were accepted before it, and that put its two ends the other way around. Each link has a request, its `owner`, and the siblings that it puts `earlier` and `later`.
@@ -82,8 +113,8 @@ For first or last, the chain has one link, which puts a sibling in the way, and 
 ## How the order is chosen
 
 1. Each request is lifted to the level where its two ends are siblings. So a request about one member moves that member's whole group.
-2. Firm requests are admitted first, and then optional ones from the strongest to the weakest. Of two that are equally strong, the one that's listed first goes first.
-3. Where that leaves a choice, the next sibling is the first one in your list that's free to go. A group counts from where it's listed itself, and keeps a place even if it's empty.
+2. Firm requests are admitted first, and then optional ones from the strongest to the weakest. Of two that are equally strong, the one that's written first in the list goes first, whichever listing it's in.
+3. Where that leaves a choice, the next sibling is the first one in your list that's free to go. An entry counts from its main listing. A group counts from its own and not its members', and keeps a place even if it's empty.
 
 ## Time and memory
 
@@ -95,7 +126,7 @@ Four things can grow with the square of the input, so limit its size if it comes
 - **Many long chains.** Each drop has its own copy of its chain. 4,000 items in a firm row that each ask to be before the first give 8 million links, which take 2 s and 1.6 GB.
 - **Many drops.** Each needs a search. 50,000 that all conflict with the same item take about 7 s.
 - **Many firsts or lasts.** Each counts as a request for every sibling that it passes. 2,000 items that all ask to be first take about 3 s, and 100 that ask among 100,000 take 2 s and 750 MB.
-- **Deep nesting.** Lifting a request takes a step for each level. 50,000 requests from groups that are nested up to 50,000 deep take about 3 s.
+- **Deep nesting.** Lifting a request takes a step for each level. 50,000 requests from groups that are nested up to 50,000 deep take about 3 s. Checking a name that's listed inside several groups takes such steps too, so one item in each of those 50,000 takes about 5 s.
 
 ## What's proved
 
@@ -103,20 +134,21 @@ The claims are on `arrange`, in ordering.stet, and hold for every input. Where t
 
 **Whether you get an order**
 - Well-formed entries get one, unless no order that keeps groups together honors all their firm requests. Then `:firm_conflict` shows the first that can't hold.
-- Entries with a repeated name, a missing target that isn't `if_present`, a missing group, an item used as a group or a loop of groups are refused. The mistake that's reported is really there.
+- Entries with listings of one name that can't be one entry, a missing target that isn't `if_present`, a missing group, an item used as a group or a loop of groups are refused. The mistake that's reported is really there.
 - A call always ends, and never panics.
 
 **The order**
-- It has every item exactly once, and each group's members sit together.
-- It honors in full every request that isn't in `dropped`, and a firm request is never dropped.
+- It has every item exactly once, however often it's listed, and `indexes` has its main listing.
+- Each group's members sit together. An entry is a member of every group that a listing puts it inside, and of no others but the groups around those.
+- It honors in full every request of every listing that isn't in `dropped`, and a firm request is never dropped.
 - If a first or last request isn't in `dropped`, no other item of the named group, or of the whole order, gets past its owner.
 - If it's there with a chain, it's passed only by siblings that requests accepted before it put there, at every level.
-- Where there's a choice, the next sibling is the first listed one that's free to go.
+- Where there's a choice, the next sibling is the first listed one that's free to go, counting by main listings.
 
 **The conflicts**
-- `dropped` has just the requests that the order doesn't honor in full, strongest first, and as listed where they're equally strong.
+- `dropped` has just the requests that the order doesn't honor in full, strongest first, and as written where they're equally strong.
 - The cause is `:grouping` exactly when the owner and the target are the same entry, or one is inside the other. For first or last, it's exactly when the named entry doesn't hold the owner.
-- Otherwise no order that keeps groups together honors both the request and its chain. Each link was accepted before the request, so it's stronger, or as strong and listed earlier. The links run end to end, `earlier` and `later` name the right siblings, and no such chain is shorter. The chain of a first or last request has one link.
+- Otherwise no order that keeps groups together honors both the request and its chain. Each link was accepted before the request, so it's stronger, or as strong and written earlier. The links run end to end, `earlier` and `later` name the right siblings, and no such chain is shorter. The chain of a first or last request has one link.
 - Every request in a conflict or a chain is one that its owner made. The order honors each link's request, or for a first or last that was itself reported, the link's two siblings.
 
 **Where the proofs stop**
@@ -124,6 +156,6 @@ The claims are on `arrange`, in ordering.stet, and hold for every input. Where t
 - A program that says `must not panic` can't call `arrange` yet, since Stet doesn't carry the proof over to it. One that says `must only panic explicitly` can.
 - The claims don't say which mistake is reported if there are several, or which of two equally short chains. `arrange` uses no port, such as a clock or random numbers, so that depends only on the entries.
 
-**Only tested:** the wording of messages, and that `item`, `group`, `before`, `after`, `first`, `last` and `if_present` build what they say. test/growth.stet limits the time for large inputs with one drop, and for some with first and last. The times above were measured by hand.
+**Only tested:** the wording of messages, that `item`, `group`, `shared`, `before`, `after`, `first`, `last` and `if_present` build what they say, and that marking a name that's listed once leaves the answer exactly the same. test/growth.stet limits the time for large inputs with one drop, and for some with first and last. The times above were measured by hand.
 
-The tests also check what's proved, without using the claims. tests/model.tests compares small inputs, some of them malformed, with a model that tries every order. tests/audit.stet checks all of a larger answer: the order, each drop and each chain. It's run on random inputs of up to 80 entries, and by test/large.stet on inputs of up to 110,000.
+The tests also check what's proved, without using the claims. tests/model.tests compares small inputs, some of them malformed, with a model that tries every order. tests/audit.stet checks all of a larger answer: the order, each drop and each chain. It's run on random inputs of up to 80 names, and by test/large.stet on inputs of up to 110,000.

@@ -144,7 +144,8 @@ fn at_end(side: Side, strength: Strength, inside: Str?) -> Request {
 pub fn Request.if_present(self) -> Request { Request { ..self, needs_target: false } }
 
 // Puts the items in one order. Firm requests are admitted first, and then optional ones from the
-// strongest to the weakest. A tie between two requests or two siblings goes to the first listed.
+// strongest to the weakest. A tie between two requests goes to the first written, and one between
+// two siblings goes to the one whose main listing is first.
 pub fn arrange(entries: [Entry]) -> Arrangement fails Problem uses nothing {
   claim terminates
   claim never panics
