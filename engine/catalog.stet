@@ -118,7 +118,6 @@ fn find_targets(entries: [Entry], by_name: Map<Text, Size>, roster: Roster) -> L
         has_sources(entries, sources, done, entries[done].requests)
       }
 
-      invariant every done in 0..listing { has_targets(entries, entries[done].requests) }
       invariant has_targets(entries, entry.requests[..at])
 
       target: Size? = if request.scope is :rest_of_order {

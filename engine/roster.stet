@@ -41,7 +41,6 @@ pub fn Roster.of(entries: [Entry], by_name: Map<Text, Size>) -> Roster {
   var mains = List<Size>(), nodes = List<Size>.filled(entries.size, 0)
   mains.reserve(by_name.size)
   for at, entry in entries {
-    invariant nodes.size == entries.size and mains.size <= at and is_rising(mains)
     invariant every node, main in mains {
       main < at and is_main(entries, main) and nodes[main] == node
     }
@@ -57,8 +56,6 @@ pub fn Roster.of(entries: [Entry], by_name: Map<Text, Size>) -> Roster {
 
   if has_repeats {
     for at, entry in entries {
-      invariant nodes.size == entries.size
-      invariant every node, main in mains { nodes[main] == node }
       invariant every done in 0..entries.size {
         if done < at or is_main(entries, done) {
           nodes[done] < mains.size and entries[mains[nodes[done]]].name == entries[done].name

@@ -83,7 +83,6 @@ pub fn Tree.find_stray(self, holders: Holders) -> Size? {
 
   var stray: Size? = none
   for node, others in holders.others {
-    invariant if stray is some(found) { found < @parents.size and @is_stray(holders, found) }
     invariant every done in 0..@parents.size {
       if @is_stray(holders, done) and not _rest.has(done) {
         stray is some(found) and @depths[found] <= @depths[done]

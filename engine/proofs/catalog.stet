@@ -78,6 +78,7 @@ proof fn groups_are_not_apart(entries: [Entry], roster: Roster, nesting: Tree, a
       holders_nest(nesting, node, left, right)
       listings_lead_out(entries, roster.names, nesting, left, right)
     } else {
+      // The same goes for the other way around.
       holders_nest(nesting, node, right, left)
       listings_lead_out(entries, roster.names, nesting, right, left)
     }
