@@ -130,26 +130,29 @@ Four things can grow with the square of the input, so limit its size if it comes
 
 ## What's proved
 
-The claims are on `arrange`, in ordering.stet, and hold for every input. Where they speak of an order, an empty group has a place in it too.
+The claims are on `arrange`, in ordering.stet, and hold for every input. An empty group has a place in the order, though `order` doesn't show it. So a request can be dropped, or fail the call, when only an empty group is in its way.
 
 **Whether you get an order**
-- Well-formed entries get one, unless no order that keeps groups together honors all their firm requests. Then `:firm_conflict` shows the first that can't hold.
-- Entries with listings of one name that can't be one entry, a missing target that isn't `if_present`, a missing group, an item used as a group or a loop of groups are refused. The mistake that's reported is really there.
+- A list with a mistake is refused, and the mistake that's reported is really there. The mistakes are a repeated name whose listings can't be one entry, a missing target that isn't `if_present`, a missing group, an item used as a group, and a loop of groups.
+- Any other list gets an order, unless its firm requests can't all hold with the groups kept together. Then `:firm_conflict` shows the first that can't hold.
 - A call always ends, and never panics.
 
 **The order**
-- It has every item exactly once, however often it's listed, and `indexes` has its main listing.
+- It has every item exactly once, however often it's listed, and `indexes` has the position of its main listing.
 - Each group's members sit together. An entry is a member of every group that a listing puts it inside, and of no others but the groups around those.
-- It honors in full every request of every listing that isn't in `dropped`, and a firm request is never dropped.
+- Every request, in any listing, is either honored in full or in `dropped`. A firm one is never dropped.
 - If a first or last request isn't in `dropped`, no other item of the named group, or of the whole order, gets past its owner.
-- If it's there with a chain, it's passed only by siblings that requests accepted before it put there, at every level.
+- If a first or last request is dropped with a chain, its owner still gets as near as it can. At every level, a sibling stays in the way only if requests that were accepted earlier put it there.
 - Where there's a choice, the next sibling is the first listed one that's free to go, counting by main listings.
 
 **The conflicts**
-- `dropped` has just the requests that the order doesn't honor in full, strongest first, and as written where they're equally strong.
+- `dropped` has just the requests that the order doesn't honor in full, strongest first. Equally strong ones are in the order in which they're written.
 - The cause is `:grouping` exactly when the owner and the target are the same entry, or one is inside the other. For first or last, it's exactly when the named entry doesn't hold the owner.
-- Otherwise no order that keeps groups together honors both the request and its chain. Each link was accepted before the request, so it's stronger, or as strong and written earlier. The links run end to end, `earlier` and `later` name the right siblings, and no such chain is shorter. The chain of a first or last request has one link.
-- Every request in a conflict or a chain is one that its owner made. The order honors each link's request, or for a first or last that was itself reported, the link's two siblings.
+- Otherwise the cause is a chain, and no order that keeps groups together honors both the request and that chain.
+- Each link was accepted before the request, so it's stronger, or as strong and written earlier.
+- The links run end to end, `earlier` and `later` name the right siblings, and no such chain is shorter. The chain of a first or last request has one link.
+- Every request in a conflict or a chain is one that its owner made.
+- The order honors each link's request. If that's a first or last that was itself dropped, the order still has the link's `earlier` before its `later`.
 
 **Where the proofs stop**
 - The proofs rely on the claims of Stet's own sort, heap and map. They don't cover time, or running out of memory.
