@@ -3,32 +3,15 @@
 
 import ordering { Entry, Request, after, before, first, item, last }
 import random
-import tasks
 import ../tests/audit
+import ../tests/timing { timed }
 
 const request_count = 200_000
-
-// This is over ten times what any of these inputs should take.
-const cpu_limit = 10s
 
 fn check_is_quick(shape: Str, entries: [Entry], drop_count: Int = 1) {
   arrangement = timed(shape, entries)
   audit.check_arrangement(entries, arrangement) catch flaw { panic("{shape}: {flaw.what}") }
   if arrangement.dropped.size != drop_count { panic("{shape}: expected {drop_count} dropped") }
-}
-
-fn timed(shape: Str, entries: [Entry]) -> ordering.Arrangement {
-  start = Clock.monotonic()
-  limits = tasks.Limits { cpu: :total(cpu_limit) }
-  arrangement = tasks.isolated(
-    limits: limits,
-    () => ordering.arrange(entries),
-  ) catch tasks.StopReport(report) {
-    panic("{shape}: {report}")
-  }
-
-  Console.print("{shape}: {Clock.monotonic() - start}")
-  arrangement
 }
 
 // Each item asks to be before five of those that are listed just ahead of it. The first one asks,

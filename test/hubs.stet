@@ -1,0 +1,54 @@
+// Checks that many drops are quick when their chains pass an item that very many requests name.
+
+import ordering { Entry, after, before, first, item, last }
+import ../tests/timing { check, timed }
+
+const crowd_size = 50_000
+
+fn names(prefix: Str, count: Size) -> List<Text> { List.filled_by(count, at => "{prefix}{at}") }
+
+// Swaps before with after, and first with last.
+fn mirrored(entries: [Entry]) -> List<Entry> {
+  var mirror = copy entries
+  for edit entry in mirror {
+    for edit request in entry.requests {
+      request.side = if request.side is :before { :after } else { :before }
+    }
+  }
+
+  mirror
+}
+
+// The b's can't be before config, since tracing is after that and has gone ahead of them.
+fn one_first(tracing_at: Size, last_count: Size) {
+  (a_names, b_names) = (names("a", crowd_size), names("b", crowd_size))
+  var entries = [item("config")]
+    + a_names.map(name => item(name, [after("config", :firm)]))
+    + b_names.map(name => item(name, [before("config", :priority(1))]))
+  entries.insert(tracing_at, item("tracing", [after("config", :firm), first(:priority(9))]))
+  e_names = names("e", last_count)
+  entries.append(e_names.map(name => item(name, [last(:priority(5))])))
+
+  shape = "one first at {tracing_at} and {last_count} lasts"
+  arrangement = timed(shape, entries)
+  front: List<Text> = ["config", "tracing"]
+  check(arrangement.order == front + a_names + b_names + e_names.reversed(), "tracing second")
+
+  owners = front[1..] + e_names.filter(name => name != "e0") + b_names
+  check(arrangement.dropped.map(conflict => conflict.owner) == owners, "the drops in turn")
+  for conflict in arrangement.dropped.last_items(crowd_size) {
+    reason = "tracing after config (firm); "
+      + "tracing first (priority 9), which puts tracing before {conflict.owner}"
+    check("{conflict}".ends_with("(priority 1) conflicts with {reason}"), "a chain through tracing")
+  }
+
+  mirror = timed("{shape}, mirrored", mirrored(entries))
+  check(mirror.dropped.map(conflict => conflict.owner) == owners, "the same drops in the mirror")
+}
+
+fn main() {
+  one_first(2 * crowd_size + 1, 9)
+  one_first(2 * crowd_size + 1, 0)
+  one_first(1, 9)
+  one_first(crowd_size + 1, 9)
+}
