@@ -1,4 +1,5 @@
 import ./holders { Holders }
+import ./precedence { Edge }
 
 pub fn holders_of(lists: [List<Size>]) -> Holders {
   var holders = Holders.new(lists.size)
@@ -7,4 +8,16 @@ pub fn holders_of(lists: [List<Size>]) -> Holders {
   }
 
   holders
+}
+
+// The fewest edges that lead from `start` to `goal`.
+pub fn distance(edges: [Edge], start: Size, goal: Size) -> Int? {
+  var frontier = Set<Size>.of([start]), count = 0
+  while not frontier.has(goal) {
+    if frontier.is_empty() { return none }
+    frontier = Set.of(edges.filter(edge => frontier.has(edge.from)).map(edge => edge.to))
+    count += 1
+  }
+
+  count
 }

@@ -1,12 +1,14 @@
 // The edges that have been accepted so far.
 
 import ./precedence { Edge, Precedence, Ranking, Route, is_path }
+import ./search { Finder }
 import ./tree { Tree }
 
 pub type Ledger {
   pub readonly edges: List<Edge>,
   pub readonly precedence: Precedence,
   pub readonly ranking: ProofOnly<Ranking>,
+  finder: Finder,
 }
   claim holds_just(@precedence, @edges)
   // The ranking is what shows that the edges form no cycle.
@@ -20,6 +22,7 @@ pub fn Ledger.new(node_count: Size) -> Ledger {
     edges: [],
     precedence: Precedence.new(node_count),
     ranking: proof_only(Ranking { ranks: range_list(0, node_count) }),
+    finder: Finder.new(node_count),
   }
 }
 
@@ -35,7 +38,7 @@ pub fn Ledger.accept_or_find_chain(edit self, edge: Edge) -> List<Edge>? {
   claim @edges == if result is none { old @edges + [edge] } else { old @edges }
   claim if result is some(chain) { @precedence.has_shortest_path(chain, edge.to, edge.from) }
 
-  chain = @precedence.add_or_find_chain(edge)
+  chain = @precedence.add_or_find_chain(edge, edit @finder)
   if chain is none {
     @ranking = proof_only(ranking_with(@ranking, @precedence, @edges, edge))
     @edges.push(edge)

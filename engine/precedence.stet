@@ -1,4 +1,4 @@
-// Accepted requests as edges between siblings, and the search for a chain of them.
+// Accepted requests as edges between siblings, and the test of whether a new one closes a cycle.
 //
 // Each node has a level, and no edge leads down. So an edge that leads up can't close a cycle, and
 // any other needs only a search of the nodes that are low enough to lead back. If that finds no
@@ -7,6 +7,8 @@
 // "A New Approach to Incremental Cycle Detection and Related Problems".
 
 part proofs/precedence
+
+import ./search { Finder, Query }
 
 // A look back may follow one edge for every so many levels. This only affects the speed.
 const levels_per_edge = 16
@@ -17,45 +19,42 @@ pub data Edge { from: Size, to: Size, demand: Size }
 // A way to go along the order: against the edges, or with them.
 pub type Direction = earlier | later
 
+// An edge as one of its ends sees it. `node` is the other end.
+pub data Hop { node: Size, demand: Size }
+
 pub type Precedence {
-  pub readonly outgoing: List<List<Edge>>,
-  incoming: List<List<Size>>,
+  pub readonly outgoing: List<List<Hop>>,
+  incoming: List<List<Hop>>,
   levels: List<Size>,
 
-  // The last demand that gave each node several edges in a row, as a request to be first does.
-  fans: List<Size?>,
+  // In each direction, the last demand that gave a node several edges in a row, as a request to be
+  // first or last does.
+  fans: List<[Size?; 2]>,
 
-  // The last search that reached each node, and the last that saw it by looking back from its goal.
-  // So a search needn't clear what the last one left.
-  last_search: List<Size>,
+  // The last search that saw each node by looking back from its goal. So a search needn't clear
+  // what the last one left.
   last_look: List<Size>,
   pub readonly search_count: Size = 0,
+
+  // The nodes that the last search cut off.
+  raised: ProofOnly<List<Size>> = proof_only([]),
 }
   claim @incoming.size == @outgoing.size and @levels.size == @outgoing.size
-  claim @fans.size == @outgoing.size
-  claim @last_search.size == @outgoing.size and @last_look.size == @outgoing.size
-  claim every node, edges in @outgoing {
-    every edge in edges {
-      edge.from == node
-        and edge.to < @outgoing.size
-        and @incoming[edge.to].has(node)
-        and @levels[node] <= @levels[edge.to]
+  claim @fans.size == @outgoing.size and @last_look.size == @outgoing.size
+  claim every node, hops in @outgoing {
+    every hop in hops {
+      hop.node < @outgoing.size
+        and @incoming[hop.node].has(Hop { node, demand: hop.demand })
+        and @levels[node] <= @levels[hop.node]
     }
   }
-  claim every node, sources in @incoming {
-    every source in sources {
-      source < @outgoing.size and any edge in @outgoing[source] { edge.to == node }
+  claim every node, hops in @incoming {
+    every hop in hops {
+      hop.node < @outgoing.size and @outgoing[hop.node].has(Hop { node, demand: hop.demand })
     }
   }
   claim every level in @levels { level <= @search_count }
-  claim every search in @last_search { search <= @search_count }
   claim every search in @last_look { search <= @search_count }
-
-// A step of a search. `previous` is where the step before it is in the search's queue.
-data Step { edge: Edge, previous: Size? }
-
-// A search ends with a chain to its goal, or else with all the nodes that it reached.
-type Outcome = found(List<Edge>) | cut_off(List<Size>)
 
 pub fn Precedence.new(node_count: Size) -> Precedence {
   claim result.outgoing.size == node_count and result.search_count == 0
@@ -65,15 +64,14 @@ pub fn Precedence.new(node_count: Size) -> Precedence {
     outgoing: List.filled(node_count, []),
     incoming: List.filled(node_count, []),
     levels: List.filled(node_count, 0),
-    fans: List.filled(node_count, none),
-    last_search: List.filled(node_count, 0),
+    fans: List.filled(node_count, [none, none]),
     last_look: List.filled(node_count, 0),
   }
 }
 
 // Adds the edge, unless a path leads back from its end to its start. Then it returns such a path,
 // with the fewest edges.
-pub fn Precedence.add_or_find_chain(edit self, edge: Edge) -> List<Edge>? {
+pub fn Precedence.add_or_find_chain(edit self, edge: Edge, edit finder: Finder) -> List<Edge>? {
   proved require edge.from < @outgoing.size and edge.to < @outgoing.size and edge.from != edge.to
   proved require @search_count < Size.largest()
 
@@ -87,8 +85,9 @@ pub fn Precedence.add_or_find_chain(edit self, edge: Edge) -> List<Edge>? {
   claim if result is none { @has_cut_off(edge) }
 
   ceiling = @look_back(edge.to, edge.from)
+  @raised = proof_only([])
   if @is_open(edge.to, ceiling) {
-    match take @search(edge.to, edge.from, ceiling) {
+    match take finder.find(self, Query { start: edge.to, goal: edge.from, ceiling }) {
       :found(chain) => return chain
       :cut_off(nodes) => @raise(nodes, ceiling)
     }
@@ -108,10 +107,7 @@ pub fn Precedence.first_edge(self, node: Size, direction: Direction) -> Edge? {
     none => every edge: Edge { not (@has(edge) and edge.near_end(direction) == node) }
   }
 
-  match direction {
-    :earlier => @outgoing[try @incoming[node].first()].first_where(edge => edge.to == node)
-    :later => @outgoing[node].first()
-  }
+  edge_of(node, direction, try @hops(direction)[node].first())
 }
 
 // Marks and returns `start`, and every node that a path puts on that side of it. The caller clears
@@ -135,16 +131,16 @@ pub fn Precedence.walk(
     invariant seen.size + is_marked.count(mark => not mark) <= @outgoing.size
     invariant @has_walked(start, direction, seen, next, is_marked)
 
-    neighbors = @neighbors(seen[next], direction)
+    hops = @hops(direction)[seen[next]]
     spec current = seen[next]
-    for at, node in neighbors {
+    for at, hop in hops {
       invariant @has_walked(start, direction, seen, next, is_marked)
-      invariant every done in 0..at { is_marked[neighbors[done]] }
+      invariant every done in 0..at { is_marked[hops[done].node] }
 
-      if is_marked[node] { continue }
-      proof neighbor_is_reached(self, start, direction, current, node)
-      is_marked[node] = true
-      seen.push(node)
+      if is_marked[hop.node] { continue }
+      proof neighbor_is_reached(self, start, direction, edge_of(current, direction, hop))
+      is_marked[hop.node] = true
+      seen.push(hop.node)
     }
 
     next += 1
@@ -153,18 +149,16 @@ pub fn Precedence.walk(
   seen
 }
 
-fn Precedence.neighbors(self, node: Size, direction: Direction) -> List<Size> {
-  proved require node < @outgoing.size
+// For each node, the edges that put others on that side of it, in the order in which they were
+// added.
+pub fn Precedence.hops(self, direction: Direction) -> [List<Hop>] {
+  if direction is :earlier { @incoming } else { @outgoing }
+}
 
-  claim never panics
-  claim every other in result { other < @outgoing.size and @has_step(node, direction, other) }
-  claim every edge: Edge {
-    if @has(edge) and edge.near_end(direction) == node { result.has(edge.far_end(direction)) }
-  }
-
+pub fn edge_of(node: Size, direction: Direction, hop: Hop) -> Edge {
   match direction {
-    :earlier => @incoming[node]
-    :later => @outgoing[node].map(edge => edge.to)
+    :earlier => Edge { from: hop.node, to: node, demand: hop.demand }
+    :later => Edge { from: node, to: hop.node, demand: hop.demand }
   }
 }
 
@@ -176,7 +170,6 @@ fn Precedence.look_back(edit self, start: Size, goal: Size) -> Size {
 
   claim never panics
   claim @outgoing == old @outgoing and @search_count == old @search_count + 1
-  claim every search in @last_search { search < @search_count }
   claim @levels[goal] <= result <= @levels[goal] + 1 and result <= @search_count
   claim @is_open(goal, result) and @is_fenced(result)
 
@@ -191,15 +184,15 @@ fn Precedence.look_back(edit self, start: Size, goal: Size) -> Size {
     invariant @has_looked_behind(seen, next, level)
 
     node = seen[next]
-    for at, earlier in @incoming[node] {
+    for at, hop in @incoming[node] {
       invariant @has_looked_behind(seen, next, level)
       invariant @has_marked(@incoming[node][..at], level)
 
       if edges_left == 0 { return level + 1 }
       edges_left -= 1
-      if @levels[earlier] == level and @last_look[earlier] != @search_count {
-        @last_look[earlier] = @search_count
-        seen.push(earlier)
+      if @levels[hop.node] == level and @last_look[hop.node] != @search_count {
+        @last_look[hop.node] = @search_count
+        seen.push(hop.node)
       }
     }
 
@@ -210,96 +203,30 @@ fn Precedence.look_back(edit self, start: Size, goal: Size) -> Size {
 }
 
 // Whether the latest look back leaves it open that this node leads to the goal.
-fn Precedence.is_open(self, node: Size, ceiling: Size) -> Bool {
+pub fn Precedence.is_open(self, node: Size, ceiling: Size) -> Bool {
   @levels[node] < ceiling or @last_look[node] == @search_count
 }
 
-// Goes through the open nodes breadth first.
-fn Precedence.search(edit self, start: Size, goal: Size, ceiling: Size) -> Outcome {
-  proved require start < @outgoing.size and goal < @outgoing.size and start != goal
-  proved require every search in @last_search { search < @search_count }
-  proved require @is_open(start, ceiling) and @is_open(goal, ceiling) and @is_fenced(ceiling)
-
-  claim never panics
-  claim @outgoing == old @outgoing and @search_count == old @search_count
-  claim @levels == old @levels and @last_look == old @last_look
-  claim if result is :found(chain) { @has_shortest_path(chain, start, goal) }
-  claim if result is :cut_off(nodes) {
-    @was_reached(start) and not @was_reached(goal) and @has_run_out(nodes, ceiling)
-  }
-
-  @last_search[start] = @search_count
-  var queue = List<Step>(), node = start, previous: Size? = none, next: Size = 0
-
-  // For each node that's been reached: how many were before it, and how far it is from the start.
-  spec var turns = List.filled(@outgoing.size, 0)
-  spec var distances = List.filled(@outgoing.size, 0)
-  loop {
-    decreases @outgoing.size - next
-    invariant leads_to(queue, start, previous, node)
-    invariant @was_reached(node) and not @was_reached(goal) and turns[node] == next
-    invariant @has_reached_just(queue, start, turns)
-    invariant counts_steps(queue, start, distances)
-
-    if @shortcut(node, goal) is some(edge) {
-      proof unreached_is_further(self, ceiling, turns, distances, start, node, goal)
-      queue.push(Step { edge, previous })
-      spec distances[goal] = distances[node] + 1
-      chain = path_to_last(queue, proof_only(start))
-      proof distance_is_length(distances, chain, chain.size - 1)
-      return :found(chain)
-    }
-
-    for at, edge in @outgoing[node] {
-      invariant queue.size + @last_search.count(search => search != @search_count) < @outgoing.size
-      invariant is_search(queue, start)
-        and every step in queue { @has(step.edge) and @is_open(step.edge.to, ceiling) }
-      invariant leads_to(queue, start, previous, node)
-      invariant @was_reached(node) and not @was_reached(goal) and turns[node] == next
-      invariant @has_reached_just(queue, start, turns)
-      invariant @is_breadth_first(ceiling, turns, distances, node)
-      invariant every done in 0..at {
-        if @is_open(@outgoing[node][done].to, ceiling) { @was_reached(@outgoing[node][done].to) }
-      }
-
-      if @last_search[edge.to] == @search_count or not @is_open(edge.to, ceiling) { continue }
-      proof unreached_is_further(self, ceiling, turns, distances, start, node, edge.to)
-      @last_search[edge.to] = @search_count
-      queue.push(Step { edge, previous })
-      spec turns[edge.to] = queue.size
-      spec distances[edge.to] = distances[node] + 1
-      if edge.to == goal {
-        chain = path_to_last(queue, proof_only(start))
-        proof distance_is_length(distances, chain, chain.size - 1)
-        return :found(chain)
-      }
-    }
-
-    if next == queue.size { return :cut_off([start] + queue.map(step => step.edge.to)) }
-    (node, previous) = (queue[next].edge.to, next)
-    next += 1
-  }
-}
-
-// A node that's first has an edge to every sibling, and each drop against it would go through them
-// all. They're in order, so this bisects them. If it misses one, that only affects the speed.
-fn Precedence.shortcut(self, node: Size, goal: Size) -> Edge? {
+// A node that's first or last has an edge for every sibling, and each drop against it would go
+// through them all. They're in order, so this bisects them. If it misses one, that only affects the
+// speed.
+pub fn Precedence.shortcut(self, node: Size, direction: Direction, other: Size) -> Hop? {
   proved require node < @outgoing.size
 
   claim never panics
-  claim if result is some(edge) { @has(edge) and edge.from == node and edge.to == goal }
+  claim if result is some(hop) { @hops(direction)[node].has(hop) and hop.node == other }
 
-  demand = try @fans[node]
-  at = @outgoing[node].partition_point(edge => (edge.demand, edge.to) < (demand, goal))
-  found = try @outgoing[node].get(at)
-  if found.to == goal { found } else { none }
+  demand = try @fans[node][Int(direction)]
+  hops = @hops(direction)[node]
+  found = try hops.get(hops.partition_point(hop => (hop.demand, hop.node) < (demand, other)))
+  if found.node == other { found } else { none }
 }
 
 fn Precedence.raise(edit self, nodes: [Size], ceiling: Size) {
   proved require @is_fenced(ceiling) and @has_run_out(nodes, ceiling) and ceiling <= @search_count
 
   claim every node, level in @levels {
-    level == if @was_reached(node) { ceiling } else { (old @levels)[node] }
+    level == if nodes.has(node) { ceiling } else { (old @levels)[node] }
   }
 
   for at, node in nodes {
@@ -309,6 +236,8 @@ fn Precedence.raise(edit self, nodes: [Size], ceiling: Size) {
 
     @levels[node] = ceiling
   }
+
+  @raised = proof_only(nodes)
 }
 
 fn Precedence.add(edit self, edge: Edge) {
@@ -318,33 +247,16 @@ fn Precedence.add(edit self, edge: Edge) {
   claim @outgoing.size == old @outgoing.size
   claim every other: Edge { @has(other) == (other == edge or (old self).has(other)) }
 
-  if @outgoing[edge.from].last()?.demand == edge.demand { @fans[edge.from] = edge.demand }
-  @outgoing[edge.from].push(edge)
-  @incoming[edge.to].push(edge.from)
-}
-
-fn path_to_last(queue: [Step], start: ProofOnly<Size>) -> List<Edge> {
-  proved require queue.size > 0 and is_search(queue, start)
-
-  claim is_path(result, start, queue[queue.size - 1].edge.to)
-  claim every edge in result {
-    any step in queue { step.edge == edge }
-  }
-
-  var at: Size = queue.size - 1, path: List<Edge> = [queue[at].edge]
-  while queue[at].previous is some(previous) {
-    decreases at
-    invariant path[0] == queue[queue.size - 1].edge and path[path.size - 1] == queue[at].edge
-
-    at = previous
-    path.push(queue[at].edge)
-  }
-
-  path.reversed()
+  Edge { from, to, demand } = edge
+  if @outgoing[from].last()?.demand == demand { @fans[from][Int(Direction.later)] = demand }
+  if @incoming[to].last()?.demand == demand { @fans[to][Int(Direction.earlier)] = demand }
+  @outgoing[from].push(Hop { node: to, demand })
+  @incoming[to].push(Hop { node: from, demand })
 }
 
 pub spec fn Precedence.has(self, edge: Edge) -> Bool {
-  edge.from < @outgoing.size and @outgoing[edge.from].has(edge)
+  edge.from < @outgoing.size
+    and @outgoing[edge.from].has(Hop { node: edge.to, demand: edge.demand })
 }
 
 pub spec fn Precedence.has_path(self, edges: [Edge], start: Int, goal: Int) -> Bool {
@@ -432,7 +344,7 @@ pub spec fn Precedence.is_beyond(self, added: Edge, node: Int) -> Bool {
   @levels[node] > level
     or (@levels[node] == level
       and @levels[added.to] == level
-      and (@was_reached(node) or @last_look[node] != @search_count))
+      and (@raised.has(node) or @last_look[node] != @search_count))
 }
 
 // Edges form no cycle just if the nodes can be ranked so that every edge leads upward.
@@ -455,16 +367,4 @@ pub spec fn is_path(edges: [Edge], start: Int, goal: Int) -> Bool {
     and edges[0].from == start
     and edges[edges.size - 1].to == goal
     and every at in 1..edges.size { edges[at - 1].to == edges[at].from }
-}
-
-// Each step sets out from where an earlier one arrived, or from the start.
-spec fn is_search(queue: [Step], start: Int) -> Bool {
-  every at, step in queue {
-    leads_to(queue, start, step.previous, step.edge.from)
-      and if step.previous is some(previous) { previous < at }
-  }
-}
-
-spec fn leads_to(queue: [Step], start: Int, step: Size?, node: Int) -> Bool {
-  if step is some(at) { at < queue.size and queue[at].edge.to == node } else { node == start }
 }

@@ -1,17 +1,21 @@
 import random
+import ./helpers { distance }
+
+fn Precedence.offer(edit self, edge: Edge) -> List<Edge>? {
+  var finder = Finder.new(@outgoing.size)
+  @add_or_find_chain(edge, edit finder)
+}
 
 fn with_edges(node_count: Size, pairs: [(Size, Size)]) -> Precedence {
   var precedence = Precedence.new(node_count)
-  for demand, (from, to) in pairs {
-    expect precedence.add_or_find_chain(Edge { from, to, demand }) is none
-  }
+  for demand, (from, to) in pairs { expect precedence.offer(Edge { from, to, demand }) is none }
 
   precedence
 }
 
 // The chain that refuses an edge from `goal` to `start`. If there's none, that edge is added.
 fn demands_between(edit precedence: Precedence, start: Size, goal: Size) -> List<Size>? {
-  chain = try precedence.add_or_find_chain(Edge { from: goal, to: start, demand: 99 })
+  chain = try precedence.offer(Edge { from: goal, to: start, demand: 99 })
   chain.map(edge => edge.demand)
 }
 
@@ -32,7 +36,7 @@ test "a chain can pass through one demand's many edges, whether or not they're i
   var precedence = with_edges(7, [(0, 1), (5, 6)])
   ends: List<Size> = each([2, 3, 4, 5], [5, 4, 2, 3])
   for to in ends {
-    expect precedence.add_or_find_chain(Edge { from: 1, to, demand: 2 }) is none
+    expect precedence.offer(Edge { from: 1, to, demand: 2 }) is none
   }
 
   for to in ends { expect demands_between(edit precedence, 0, to) == [0, 2] }
@@ -49,18 +53,6 @@ test "a walk finds each node on one side of its start, once" {
   expect precedence.walk(1, :later, edit is_marked) == [1, 3, 4]
 }
 
-// The fewest edges that lead from `start` to `goal`.
-fn distance(edges: [Edge], start: Size, goal: Size) -> Int? {
-  var frontier = Set<Size>.of([start]), count = 0
-  while not frontier.has(goal) {
-    if frontier.is_empty() { return none }
-    frontier = Set.of(edges.filter(edge => frontier.has(edge.from)).map(edge => edge.to))
-    count += 1
-  }
-
-  count
-}
-
 // Only a large input climbs high enough to look back far, so these start on a higher level.
 test "on any level, an edge is refused just if a path leads back" (seed: u64, reach: u8) {
   var rng = random.new(seed), added = List<Edge>()
@@ -71,10 +63,11 @@ test "on any level, an edge is refused just if a path leads back" (seed: u64, re
     search_count: level,
   }
 
+  var finder = Finder.new(size)
   for demand in 0..4 * size {
     from = rng.below(size)
     edge = Edge { from, to: (from + 1 + rng.below(size - 1)) % size, demand }
-    chain = precedence.add_or_find_chain(edge)
+    chain = precedence.add_or_find_chain(edge, edit finder)
     expect chain.map(edges => Int(edges.size)) == distance(added, edge.to, edge.from)
     if chain is none { added.push(edge) }
   }

@@ -1,0 +1,48 @@
+import random
+import ./helpers { distance }
+
+// A few nodes whose edges lead to higher ones. Some also have more dead ends, on either side, than
+// a search follows at a time.
+fn random_edges(edit rng: random.Rng, size: Size, dead_end_count: Size) -> List<Edge> {
+  var pairs = List<(Size, Size)>()
+  for node in 0..size {
+    if node > 0 {
+      for _ in 0..rng.below(3) { pairs.push((node - 1 - rng.below(min(node, 4)), node)) }
+    }
+
+    if rng.below(3) == 0 {
+      for at in 0..dead_end_count { pairs.push((node, size + at)) }
+    }
+
+    if rng.below(6) == 0 {
+      for at in 0..dead_end_count { pairs.push((size + dead_end_count + at, node)) }
+    }
+  }
+
+  rng.shuffle(edit pairs)
+  List.filled_by(pairs.size, demand => Edge { from: pairs[demand].0, to: pairs[demand].1, demand })
+}
+
+test "whichever search arrives, the chain is a shortest one, in order" (seed: u64) {
+  var rng = random.new(seed)
+  (size, dead_end_count) = (2 + rng.below(9), forward_share + rng.below(forward_share))
+  edges = random_edges(edit rng, size, dead_end_count)
+  var precedence = Precedence.new(size + 2 * dead_end_count)
+  var finder = Finder.new(size + 2 * dead_end_count)
+  for edge in edges {
+    expect precedence.add_or_find_chain(edge, edit finder) is none
+  }
+
+  for goal in 0..size {
+    for start in 0..goal {
+      match finder.find(precedence, Query { start, goal, ceiling: Size.largest() }) {
+        :found(chain) => {
+          expect distance(edges, start, goal) == Int(chain.size)
+          expect chain.all(edge => edges[edge.demand] == edge)
+          expect [start] + chain.map(edge => edge.to) == chain.map(edge => edge.from) + [goal]
+        }
+        :cut_off(_) => expect distance(edges, start, goal) is none
+      }
+    }
+  }
+}
