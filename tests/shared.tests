@@ -78,6 +78,17 @@ test "a request that two listings make is reported twice" {
   expect outcome(entries) == ["config, cache at [1, 0]", report, report]
 }
 
+test "every plugin can ask that a shared item be last, and is told each time that it isn't" {
+  names: List<Text> = ["p0", "p1", "p2"]
+  firm = names.flat_map(name => [item(name), item("errors", [last(:firm)]).shared()])
+  expect outcome(firm) == ["p0, p1, p2, errors at [0, 2, 4, 1]"]
+
+  weak = names.flat_map(name => [item(name), item("errors", [last(:priority(1))]).shared()])
+  report = "errors last (priority 1) conflicts with flush after errors (firm)"
+  expect outcome(weak + [item("flush", [after("errors", :firm)])])
+    == ["p0, p1, p2, errors, flush at [0, 2, 4, 1, 6]", report, report, report]
+}
+
 test "the firm requests of two listings can conflict" {
   entries = [
     item("auth", [before("router", :firm)]),

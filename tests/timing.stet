@@ -6,9 +6,9 @@ import tasks
 // This is over ten times what any of their inputs should take.
 const cpu_limit = 10s
 
-pub fn timed(shape: Str, entries: [Entry]) -> Arrangement {
+pub fn timed(shape: Str, entries: [Entry], memory: Int = Size.max_items()) -> Arrangement {
   start = Clock.monotonic()
-  limits = tasks.Limits { cpu: :total(cpu_limit) }
+  limits = tasks.Limits { cpu: :total(cpu_limit), memory }
   arrangement = tasks.isolated(
     limits: limits,
     () => ordering.arrange(entries),
