@@ -1,4 +1,6 @@
+import random
 import ./helpers { holders_of }
+import ./precedence { Direction }
 
 fn firm(first: Size, second: Size) -> Demand {
   Demand { goal: :pair(Pair { first, second }), is_firm: true }
@@ -59,4 +61,22 @@ test "an end of a group that doesn't hold its node gains nothing" {
 test "a firm end that can't be met in full fails the call" {
   demands = [firm(4, 3), to_front(3, is_firm: true)]
   expect admit(sample(), demands) fails Refusal { demand: 1, chain: some(_) }
+}
+
+fn random_goal(edit rng: random.Rng) -> Goal {
+  group: Size? = if rng.below(3) == 0 { rng.below(5) } else { none }
+  :end(End { node: rng.below(5), group, direction: Direction.all[rng.below(2)] })
+}
+
+// Every edge costs memory, and time in each later search.
+test "making demands again adds no edge, and repeats their refusals" (seed: u64) {
+  var rng = random.new(seed)
+  count = 1 + rng.below(8)
+  once = List.filled_by(count, _ => Demand { goal: random_goal(edit rng), is_firm: false })
+  (single, double) = (admit(sample(), once), admit(sample(), once + once))
+  expect double.accepted == single.accepted
+
+  turns = single.refusals.map(refusal => refusal.demand)
+  expect double.refusals.map(refusal => refusal.demand)
+    == turns + turns.map(turn => Size(turn + count))
 }
