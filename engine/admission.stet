@@ -5,6 +5,7 @@ part proofs/admission
 import ./ends { End, Mover }
 import ./ledger { Ledger, holds_just, is_blocked, is_part_of }
 import ./precedence { Edge, Precedence, Ranking, Route, has_no_cycle, is_path }
+import ./repeats { Repeats }
 import ./rules { keeps_groups_together, lists_every_node, one_pair_orders_siblings, puts_before }
 import ./tree { Tree, lifted_nodes_are_apart, lifting_is_unique, within_is_transitive }
 
@@ -25,7 +26,7 @@ pub data Admission { accepted: List<Edge>, refusals: List<Refusal> }
 // those that it has accepted. It fails at the first firm one that doesn't. An end that's refused
 // keeps the edges that it gained.
 pub fn admit(tree: Tree, demands: [Demand]) -> Admission fails Refusal {
-  proved require every demand in demands { demand.is_about(tree) }
+  proved require has_firm_first(demands) and every demand in demands { demand.is_about(tree) }
 
   claim never panics
   claim if succeeds {
@@ -42,14 +43,17 @@ pub fn admit(tree: Tree, demands: [Demand]) -> Admission fails Refusal {
     is_justified(tree, demands, refusal) and demands[refusal.demand].is_firm
   }
 
-  claim if fails refusal and has_firm_first(demands) {
+  claim if fails refusal {
     is_shortest(tree, demands, [], refusal) and is_first(tree, demands, refusal)
   }
 
   var accepted = Ledger.new(tree.node_count()), mover = Mover.new(tree), refusals = List<Refusal>()
+  var repeats = Repeats.new()
   for number, demand in demands {
     // Every earlier demand is settled, and no later edge can shorten its chain.
     invariant has_admitted(tree, demands, accepted.edges, refusals, number)
+
+    if repeats.add(demand.goal) { continue }
 
     spec before = accepted
     outcome = take_turn(tree, demands, number, edit mover, edit accepted)
@@ -63,7 +67,7 @@ pub fn admit(tree: Tree, demands: [Demand]) -> Admission fails Refusal {
     refusals.push(refusal)
   }
 
-  Admission { accepted: accepted.into_edges(), refusals }
+  Admission { accepted: accepted.into_edges(), refusals: repeats.refuse_again(refusals) }
 }
 
 // Accepts all that it can of one demand, and returns a refusal unless that's the whole of it.
