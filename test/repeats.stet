@@ -1,6 +1,6 @@
 // Checks that a request that every plugin makes costs little more than if one did.
 
-import ordering { Arrangement, Entry, Request, after, first, item, last }
+import ordering { Arrangement, Entry, Request, after, before, first, group, item, last }
 import ../tests/timing { check }
 
 const plugin_count = 100_000
@@ -41,7 +41,40 @@ fn dropped_end() {
   check(reports == List<Text>.filled(plugin_count, report), "a report for each plugin")
 }
 
+// Each plugin's item is in a shared group that's before router, so it can't be after metrics.
+fn shared_group() {
+  weak = after("metrics", :priority(1))
+  entries = [item("router", [before("metrics", :firm)]), item("metrics")]
+    + plugin_names().flat_map(name => [
+      group("security", [before("router", :firm)]).shared(),
+      item(name, [weak], inside: "security"),
+    ])
+
+  arrangement = timed("a group before router", entries)
+  check(arrangement.order == plugin_names() + ["router", "metrics"], "the plugins as listed")
+
+  reason = "security before router (firm); router before metrics (firm)"
+  reports = plugin_names().map(name => "{name} {weak} conflicts with {reason}")
+  check(arrangement.dropped.map(conflict => "{conflict}") == reports, "two links for each plugin")
+}
+
+// The same, but both ends of the chain are repeated, so neither is a quick one to search from.
+fn two_shared_links() {
+  entries = [item("router")] + plugin_names().flat_map(name => [
+    group("security", [before("router", :firm)]).shared(),
+    item("metrics", [after("router", :firm)]).shared(),
+    item(name, [after("metrics", :priority(1))], inside: "security"),
+  ])
+
+  check(
+    timed("both links repeated", entries).dropped.size == plugin_count,
+    "a drop for each plugin",
+  )
+}
+
 fn main() {
   shared_end()
   dropped_end()
+  shared_group()
+  two_shared_links()
 }
