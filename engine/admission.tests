@@ -64,6 +64,10 @@ test "a firm end that can't be met in full fails the call" {
 }
 
 fn random_goal(edit rng: random.Rng) -> Goal {
+  if rng.below(3) > 0 {
+    return :pair(Pair { first: rng.below(5), second: rng.below(5) })
+  }
+
   group: Size? = if rng.below(3) == 0 { rng.below(5) } else { none }
   :end(End { node: rng.below(5), group, direction: Direction.all[rng.below(2)] })
 }
@@ -79,4 +83,11 @@ test "making demands again adds no edge, and repeats their refusals" (seed: u64)
   turns = single.refusals.map(refusal => refusal.demand)
   expect double.refusals.map(refusal => refusal.demand)
     == turns + turns.map(turn => Size(turn + count))
+}
+
+test "no two pairs that are lifted to the same siblings both have an edge" (seed: u64) {
+  var rng = random.new(seed)
+  demands = List.filled_by(rng.below(12), _ => optional(rng.below(5), rng.below(5)))
+  edges = admit(sample(), demands).accepted
+  expect Set.of(edges.map(edge => (edge.from, edge.to))).size == edges.size
 }

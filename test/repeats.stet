@@ -1,6 +1,7 @@
 // Checks that a request that every plugin makes costs little more than if one did.
 
-import ordering { Arrangement, Entry, Request, after, before, first, group, item, last }
+import ordering { Arrangement, Entry, Request, Strength, after, before, first, group, item, last }
+import random
 import ../tests/timing { check }
 
 const plugin_count = 100_000
@@ -72,7 +73,60 @@ fn two_shared_links() {
   )
 }
 
+// A firm row of shared groups, with the innermost of many nested ones in the first and the last.
+fn row_of(length: Size, depth: Size) -> List<Entry> {
+  var entries = List.filled_by(length, at => {
+    group("row{at}", [after("row{at - 1}", :firm).if_present()]).shared()
+  })
+
+  for (name, outermost) in [("head", "row0"), ("tail", "row{length - 1}")] {
+    for at in 0..depth {
+      entries.push(group("{name}{at}", inside: if at == 0 { outermost } else { "{name}{at - 1}" }))
+    }
+
+    entries.push(item(name, inside: "{name}{depth - 1}"))
+  }
+
+  entries
+}
+
+// Each request that head and tail could make about each other, and whether the row rules it out.
+fn requests_of(strength: Strength) -> List<(Entry, Bool)> {
+  [
+    (item("head", [before("tail", strength)]), false),
+    (item("tail", [after("head", strength)]), false),
+    (item("head", [first(strength)]), false),
+    (item("head", [first(strength, inside: "row0")]), false),
+    (item("head", [after("tail", strength)]), true),
+    (item("tail", [before("head", strength)]), true),
+    (item("tail", [before("tail0", strength)]), true),
+    (item("head", [last(strength, inside: "tail0")]), true),
+    (item("tail", [first(strength)]), true),
+  ]
+}
+
+// Every plugin makes the same one of those, at any priority. In between, its own items add to the
+// dead ends at both ends of the row, so that a new search would be slow from either one.
+fn check_any_repeat_is_quick(edit rng: random.Rng, kind: Size) {
+  length = 3 + rng.below(4)
+  var entries = row_of(length, 20_000 + rng.below(20_000))
+  (example, is_dropped) = requests_of(:priority(0))[kind]
+  for name in plugin_names() {
+    strength: Strength = :priority(rng.below(plugin_count))
+    entries.push(requests_of(strength)[kind].0.shared())
+    entries.push(item("{name}.a", [after("row0", strength)]))
+    entries.push(item("{name}.b", [before("row{length - 1}", strength)]))
+  }
+
+  dropped = timed("repeats of {example.name} {example.requests[0]}", entries).dropped
+  count = dropped.count(conflict => conflict.owner == example.name)
+  check(count == if is_dropped { plugin_count } else { 0 }, "the same fate for every repeat")
+}
+
 fn main() {
+  var rng = random.new(1)
+  for kind in 0..requests_of(:firm).size { check_any_repeat_is_quick(edit rng, kind) }
+
   shared_end()
   dropped_end()
   shared_group()

@@ -107,6 +107,28 @@ test "so do the answers when some are listed several times" (seed: u64) {
   }
 }
 
+// A few entries make their requests many times more, at any priority. So other requests take their
+// turns in between, and some of those shorten the chain of one that's dropped.
+fn add_echoes(edit entries: List<Entry>, edit rng: random.Rng) {
+  for _ in 0..=rng.below(10) {
+    edit requests = entries[rng.below(entries.size)].requests
+    for _ in 0..rng.below(20) {
+      request = rng.choice(requests) else break
+      requests.push(Request { ..request, strength: :priority(rng.below(9) - 4) })
+    }
+  }
+}
+
+test "so do the answers when some requests are made many times" (seed: u64) {
+  var rng = random.new(seed)
+  for _ in 0..10 {
+    var entries = random_entries(edit rng)
+    if rng.below(2) == 0 { add_ends(edit entries, edit rng) }
+    add_echoes(edit entries, edit rng)
+    arrange_and_check(entries)
+  }
+}
+
 fn flaw_in(entries: [Entry], arrangement: Arrangement) -> Text {
   check_arrangement(entries, arrangement) catch flaw { return flaw.what }
   "none"
