@@ -53,11 +53,13 @@ pub fn admit(tree: Tree, demands: [Demand]) -> Admission fails Refusal {
     // Every earlier demand is settled, and no later edge can shorten its chain.
     invariant has_admitted(tree, demands, accepted.edges, refusals, number)
 
-    if repeats.add(demand.goal) { continue }
+    lifted = repeats.lift(tree, demand.goal)
+    if repeats.add(lifted) { continue }
 
     spec before = accepted
-    outcome = take_turn(tree, demands, number, edit mover, edit accepted)
+    outcome = take_turn(tree, demands, number, lifted, edit mover, edit accepted)
     proof turn_is_admitted(tree, demands, number, before.edges, accepted.edges, refusals, outcome)
+    repeats.remember(lifted, number, accepted)
     refusal = outcome else continue
     if demand.is_firm {
       proof first_refusal_is_first(tree, demands, before.edges, refusals, before.ranking, refusal)
@@ -67,7 +69,8 @@ pub fn admit(tree: Tree, demands: [Demand]) -> Admission fails Refusal {
     refusals.push(refusal)
   }
 
-  Admission { accepted: accepted.into_edges(), refusals: repeats.refuse_again(refusals) }
+  all = repeats.refuse_again(refusals, edit accepted)
+  Admission { accepted: accepted.into_edges(), refusals: all }
 }
 
 // Accepts all that it can of one demand, and returns a refusal unless that's the whole of it.
@@ -75,6 +78,7 @@ fn take_turn(
   tree: Tree,
   demands: [Demand],
   number: Size,
+  lifted: Goal?,
   edit mover: Mover,
   edit accepted: Ledger,
 ) -> Refusal? {
@@ -89,11 +93,11 @@ fn take_turn(
   claim is_turn(tree, demands, number, old accepted.edges, accepted.edges, result)
 
   proof defiance_asks_for_nothing(tree, demands[number])
-  match demands[number].goal {
+  goal = lifted else return Refusal { demand: number, chain: none }
+  match goal {
     :pair(pair) => {
-      (from, to) = tree.lift(pair.first, pair.second)
-        else return Refusal { demand: number, chain: none }
-      edge = Edge { from, to, demand: number }
+      if accepted.precedence.has_at_hand(pair.first, pair.second) { return none }
+      edge = Edge { from: pair.first, to: pair.second, demand: number }
       refusal = Refusal { demand: number, chain: accepted.accept_or_find_chain(edge) }
       proof pair_had_its_turn(tree, demands, edge, old accepted.edges, accepted, refusal)
       if refusal.chain is none { none } else { refusal }

@@ -27,8 +27,10 @@ test "nothing can come between a group's members" {
 }
 
 test "a refused demand doesn't count against later ones" {
-  admission = admit(sample(), [optional(3, 4), optional(4, 3), optional(3, 4)])
-  expect admission.accepted == [edge(3, 4, 0), edge(3, 4, 2)]
+  expect admit(sample(), [optional(3, 4), optional(4, 3), optional(3, 4)]) == Admission {
+    accepted: [edge(3, 4, 0)],
+    refusals: [Refusal { demand: 1, chain: [edge(3, 4, 0)] }],
+  }
 }
 
 test "a demand about one's own group is refused without a chain" {
@@ -90,4 +92,19 @@ test "no two pairs that are lifted to the same siblings both have an edge" (seed
   demands = List.filled_by(rng.below(12), _ => optional(rng.below(5), rng.below(5)))
   edges = admit(sample(), demands).accepted
   expect Set.of(edges.map(edge => (edge.from, edge.to))).size == edges.size
+}
+
+test "each repeat's chain is the shortest at its own turn" {
+  tree = Tree.of(holders_of(List<List<Size>>.filled(5, [])))
+  var demands = List.filled_by(4, at => firm(at, at + 1)), sizes = List<Int>()
+  for size in reverse 1..5 {
+    if size < 4 { demands.push(optional(size - 1, 4)) }
+    count = each(0, 1, 2, 5)
+    demands.grow_by(count, optional(4, 0))
+    sizes.grow_by(count, size)
+  }
+
+  expect admit(tree, demands).refusals
+      .filter_map(refusal => refusal.chain.map(chain => Int(chain.size)))
+    == sizes
 }

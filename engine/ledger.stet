@@ -47,6 +47,11 @@ pub fn Ledger.accept_or_find_chain(edit self, edge: Edge) -> List<Edge>? {
   chain
 }
 
+// A shortest path among the edges that were accepted before this turn, given that there is one.
+pub fn Ledger.chain_before(edit self, turn: Size, start: Size, goal: Size) -> List<Edge> {
+  @precedence.chain_until(turn - 1, start, goal, edit @finder)
+}
+
 pub fn Ledger.into_edges(take self) -> List<Edge> { @edges }
 
 // The edges join siblings. Each search either added an edge or was the last of one of the first

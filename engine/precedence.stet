@@ -13,6 +13,9 @@ import ./search { Finder, Query }
 // A look back may follow one edge for every so many levels. This only affects the speed.
 const levels_per_edge = 16
 
+// How many of a node's edges count as at hand. This too only affects the speed.
+const hops_at_hand = 32
+
 // Says that `from` comes before `to`, because of the demand with this number.
 pub data Edge { from: Size, to: Size, demand: Size }
 
@@ -87,7 +90,8 @@ pub fn Precedence.add_or_find_chain(edit self, edge: Edge, edit finder: Finder) 
   ceiling = @look_back(edge.to, edge.from)
   @raised = proof_only([])
   if @is_open(edge.to, ceiling) {
-    match take finder.find(self, Query { start: edge.to, goal: edge.from, ceiling }) {
+    query = Query { start: edge.to, goal: edge.from, ceiling, last_demand: edge.demand }
+    match take finder.find(self, query) {
       :found(chain) => return chain
       :cut_off(nodes) => @raise(nodes, ceiling)
     }
@@ -95,6 +99,30 @@ pub fn Precedence.add_or_find_chain(edit self, edge: Edge, edit finder: Finder) 
 
   @add(edge)
   none
+}
+
+// A shortest path among the edges of demands up to this one, given that there is one.
+pub fn Precedence.chain_until(
+  self,
+  last_demand: Size,
+  start: Size,
+  goal: Size,
+  edit finder: Finder,
+) -> List<Edge> {
+  match take finder.find(self, Query { start, goal, ceiling: @levels[goal] + 1, last_demand }) {
+    :found(chain) => chain
+    :cut_off(_) => panic("no edge is ever removed")
+  }
+}
+
+// Whether there's an edge between the two that's among the first few of either.
+pub fn Precedence.has_at_hand(self, from: Size, to: Size) -> Bool {
+  is_among_first(@outgoing[from], to)
+    or (@outgoing[from].size > hops_at_hand and is_among_first(@incoming[to], from))
+}
+
+fn is_among_first(hops: [Hop], node: Size) -> Bool {
+  hops.first_items(hops_at_hand).find_last_where(hop => hop.node == node) is not none
 }
 
 // The first edge that put another node on that side of this one.
@@ -251,6 +279,10 @@ fn Precedence.add(edit self, edge: Edge) {
   if @outgoing[from].last()?.demand == demand { @fans[from][Int(Direction.later)] = demand }
   if @incoming[to].last()?.demand == demand { @fans[to][Int(Direction.earlier)] = demand }
   @outgoing[from].push(Hop { node: to, demand })
+
+  // Blocks of another size are allocated apart from the outgoing ones. If the two are mixed, a long
+  // search misses the cache, and takes half as long again.
+  if @incoming[to].is_empty() { @incoming[to].reserve_exact(5) }
   @incoming[to].push(Hop { node: from, demand })
 }
 

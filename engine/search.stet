@@ -11,8 +11,9 @@ import ./precedence { Direction, Edge, Hop, Precedence, edge_of }
 const forward_share = 256
 const backward_share = 16
 
-// Asks for a chain from `start` to `goal`, through the nodes that are open under the ceiling.
-pub data Query { start: Size, goal: Size, ceiling: Size }
+// Asks for a chain from `start` to `goal`, through the nodes that are open under the ceiling. The
+// edges of demands after `last_demand` don't count.
+pub data Query { start: Size, goal: Size, ceiling: Size, last_demand: Size }
 
 // If there's no chain, the outcome has all the open nodes that the start leads to.
 pub type Outcome = found(List<Edge>) | cut_off(List<Size>)
@@ -68,32 +69,37 @@ fn Search.begin(edit self, origin: Size) {
 
 fn Search.advance(edit self, precedence: Precedence, query: Query, share: Size) -> Progress {
   aim = if @direction is :later { query.goal } else { query.start }
-  all_hops = precedence.hops(@direction)
+  hops_by_node = precedence.hops(@direction)
   var next = @next, followed = @followed, hops_left = share
   while next < @steps.size {
     node = @steps[next].hop.node
-    var hops = all_hops[node][followed..]
-    if hops.size > hops_left {
-      if followed == 0 and precedence.shortcut(node, @direction, aim) is some(hop) {
+    hops = hops_by_node[node]
+    var end = hops.size
+    if end - followed > hops_left {
+      if followed == 0
+          and precedence.shortcut(node, @direction, aim) is some(hop)
+          and hop.demand <= query.last_demand {
         @reach(hop, next)
         return :arrived
       }
 
-      hops = hops[..hops_left]
+      end = followed + hops_left
     }
 
-    for hop in hops {
+    for at in followed..end {
+      hop = hops[at]
       if @is_reached[hop.node] or not precedence.is_open(hop.node, query.ceiling) { continue }
+      if hop.demand > query.last_demand { break }
       @reach(hop, next)
       if hop.node == aim { return :arrived }
     }
 
-    if followed + hops.size < all_hops[node].size {
-      (@next, @followed) = (next, followed + hops.size)
+    if end < hops.size and hops[end].demand <= query.last_demand {
+      (@next, @followed) = (next, end)
       return :paused
     }
 
-    hops_left -= hops.size
+    hops_left -= end - followed
     (next, followed) = (next + 1, 0)
   }
 

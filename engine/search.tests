@@ -35,13 +35,15 @@ test "whichever search arrives, the chain is a shortest one, in order" (seed: u6
 
   for goal in 0..size {
     for start in 0..goal {
-      match finder.find(precedence, Query { start, goal, ceiling: Size.largest() }) {
+      last_demand = if rng.below(2) == 0 { edges.size } else { rng.below(edges.size + 1) }
+      usable = edges.first_items(last_demand + 1)
+      match finder.find(precedence, Query { start, goal, ceiling: Size.largest(), last_demand }) {
         :found(chain) => {
-          expect distance(edges, start, goal) == Int(chain.size)
-          expect chain.all(edge => edges[edge.demand] == edge)
+          expect distance(usable, start, goal) == Int(chain.size)
+          expect chain.all(edge => usable[edge.demand] == edge)
           expect [start] + chain.map(edge => edge.to) == chain.map(edge => edge.from) + [goal]
         }
-        :cut_off(_) => expect distance(edges, start, goal) is none
+        :cut_off(_) => expect distance(usable, start, goal) is none
       }
     }
   }
