@@ -139,7 +139,60 @@ test "listings in groups that are apart can't be one entry" {
     group("security", inside: "jobs").shared(),
   ]
 
-  expect outcome(entries) == ["failed: two entries are named security"]
+  expect outcome(entries)
+    == ["failed: security is inside both web and jobs, and neither is within the other"]
+}
+
+fn failure(member: Str, groups: Str) -> List<Text> {
+  ["failed: {member} is inside both {groups}, and neither is within the other"]
+}
+
+test "a shared entry in two groups fails with both their names, unless it's a duplicate anyway" {
+  groups: List<Entry> = [group("web"), group("jobs")]
+  (in_web, in_jobs) = (item("cache", inside: "web"), item("cache", inside: "jobs"))
+  expect outcome(groups + [in_web.shared(), in_jobs.shared()]) == failure("cache", "web and jobs")
+
+  duplicate: List<Text> = ["failed: two entries are named cache"]
+  expect outcome(groups + [in_web, in_jobs]) == duplicate
+  expect outcome(groups + [in_web.shared(), group("cache", inside: "jobs").shared()]) == duplicate
+  expect outcome(groups + [in_web.shared(), in_jobs, in_jobs]) == duplicate
+}
+
+test "the two groups are apart, and in the order in which the listings first name them" {
+  entries = [
+    group("app"),
+    group("web", inside: "app"),
+    group("jobs", inside: "app"),
+    item("cache", inside: "app").shared(),
+    item("cache", inside: "jobs"),
+    item("cache", inside: "web").shared(),
+  ]
+
+  expect outcome(entries) == failure("cache", "jobs and web")
+}
+
+test "a group that's in two others is named, and not its member" {
+  entries = [
+    group("web"),
+    group("jobs"),
+    group("store", inside: "jobs").shared(),
+    item("cache", inside: "store"),
+    group("store", inside: "web").shared(),
+  ]
+
+  expect outcome(entries) == failure("store", "jobs and web")
+}
+
+test "two groups aren't apart if one is inside the other" {
+  entries = [
+    group("web"),
+    group("jobs", inside: "web"),
+    item("cache", inside: "web").shared(),
+    item("router", inside: "web"),
+    item("cache", inside: "jobs").shared(),
+  ]
+
+  expect outcome(entries) == ["cache, router at [2, 3]"]
 }
 
 test "a mistake in a listing that isn't the main one fails the call" {
