@@ -30,7 +30,7 @@ import ./engine/promises {
 import ./engine/reports {
   explains, follows_the_list, has_right_drops, is_in_the_way, reports, yields_only_to_earlier,
 }
-import ./engine/roster { Roster }
+import ./engine/roster { Roster, has_no_clash }
 import ./engine/rules { keeps_groups_together }
 import ./engine/tree { Tree }
 
@@ -100,9 +100,14 @@ pub type Problem =
   | unknown_group(Membership)
   | not_a_group(Membership)
   | group_loop(List<Text>)
+  | groups_apart(GroupsApart)
 
 pub data UnknownTarget { owner: Text, request: Request }
 pub data Membership { member: Text, group: Text }
+
+// The member's listings put it inside two groups, and neither is within the other. They name `first`
+// before they name `second`.
+pub data GroupsApart { member: Text, first: Text, second: Text }
 
 pub fn item(name: Str, requests: [Request] = [], inside: Str? = none) -> Entry {
   Entry { name, kind: :item, requests, inside }
@@ -166,6 +171,9 @@ pub fn arrange(entries: [Entry]) -> Arrangement fails Problem uses nothing {
   claim if fails problem {
     problem is :firm_conflict(_) or has_mistake(entries, problem)
   }
+
+  // Listings that clash are a duplicate name, whatever they're inside.
+  claim if fails :groups_apart(_) { has_no_clash(entries) }
 
   // Well-formed entries whose firm requests agree are never refused.
   claim if is_well_formed(entries) and firm_requests_agree(entries, names, nesting) { succeeds }
@@ -339,6 +347,8 @@ Problem is Shown {
       :not_a_group(place) => "{place.member} is inside {place.group}, which isn't a group"
       :group_loop(groups) =>
         "a group is inside itself: {(groups + groups.first_items(1)).join(" inside ")}"
+      :groups_apart(GroupsApart { member, first, second }) =>
+        "{member} is inside both {first} and {second}, and neither is within the other"
     }
   }
 }

@@ -2,10 +2,10 @@
 
 part proofs/catalog
 
-import ../ordering { Entry, Membership, Problem, Request, Strength, UnknownTarget }
+import ../ordering { Entry, GroupsApart, Membership, Problem, Request, Strength, UnknownTarget }
 import ./promises {
   are_apart, has_mistake, is_group, leads_out, is_listed, is_well_formed, says_inside, is_at_least,
-  is_target, nests_as_listed,
+  is_target, names_in_turn, nests_as_listed,
 }
 import ./admission { Demand, Goal, Pair }
 import ./ends { End }

@@ -1,7 +1,7 @@
 // The terms that the claims on `arrange` are written in. `entries` has every listing, and `names`
 // has each entry's name once, at its node. An order here is a list of nodes.
 
-import ../ordering { Conflict, Entry, Link, Problem, Request, Strength }
+import ../ordering { Conflict, Entry, GroupsApart, Link, Problem, Request, Strength }
 import ./ends { End }
 import ./roster { Roster }
 import ./rules { keeps_groups_together, lists_every_node, puts_before }
@@ -54,10 +54,19 @@ pub spec fn leads_out(entries: [Entry], inner: Text, outer: Text, steps: Int) ->
     })
 }
 
-// The listings name two groups, and neither of those is within the other.
-pub spec fn are_apart(entries: [Entry], a: Entry, b: Entry) -> Bool {
-  a.inside is some(one) and b.inside is some(other) and every steps: Size {
+// Neither group is within the other.
+pub spec fn are_apart(entries: [Entry], one: Text, other: Text) -> Bool {
+  every steps: Size {
     not leads_out(entries, one, other, steps) and not leads_out(entries, other, one, steps)
+  }
+}
+
+// One of the member's listings names the first group before any names the second.
+pub spec fn names_in_turn(entries: [Entry], apart: GroupsApart) -> Bool {
+  says_inside(entries, apart.member, apart.second) and any at, entry in entries {
+    entry.name == apart.member
+      and entry.inside == apart.first
+      and not says_inside(entries[..at], apart.member, apart.second)
   }
 }
 
@@ -66,11 +75,7 @@ pub spec fn has_mistake(entries: [Entry], problem: Problem) -> Bool {
   match problem {
     :firm_conflict(_) => false
     :duplicate_name(name) => any j in 0..entries.size {
-      any i in 0..j {
-        entries[i].name == name
-          and entries[j].name == name
-          and (clash(entries[i], entries[j]) or are_apart(entries, entries[i], entries[j]))
-      }
+      any i in 0..j { entries[i].name == name and clash(entries[i], entries[j]) }
     }
     :unknown_target(asked) => was_requested(entries, asked.owner, asked.request)
       and asked.request.needs_target
@@ -83,6 +88,8 @@ pub spec fn has_mistake(entries: [Entry], problem: Problem) -> Bool {
     :group_loop(groups) => groups.size > 0
       and says_inside(entries, groups[groups.size - 1], groups[0])
       and every at in 1..groups.size { says_inside(entries, groups[at - 1], groups[at]) }
+    :groups_apart(apart) =>
+      names_in_turn(entries, apart) and are_apart(entries, apart.first, apart.second)
   }
 }
 

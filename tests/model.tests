@@ -2,7 +2,7 @@
 // nothing. It lists every order that keeps the groups together, and each request that it accepts
 // crosses some of them out. First or last asks for many pairs, and gets each that's still possible.
 
-import ordering { Conflict, Entry, Link, Membership, Problem, Request, UnknownTarget }
+import ordering { Conflict, Entry, GroupsApart, Link, Membership, Problem, Request, UnknownTarget }
 import random
 
 // An order of all the entries, in which a group is a marker just ahead of its members.
@@ -25,6 +25,7 @@ fn mistakes(entries: [Entry]) -> List<Problem> {
   for entry in entries {
     name = entry.name
     if not can_be_one(entries, name) { found.push(:duplicate_name(name)) }
+    found.append(groups_apart(entries, name))
     for request in entry.requests {
       if request.needs_target and is_absent(entries, request) {
         found.push(:unknown_target(UnknownTarget { owner: name, request }))
@@ -72,14 +73,30 @@ fn is_within(entries: [Entry], inner: Str, outer: Str) -> Bool {
   found.has(outer)
 }
 
-// An entry can only be a member of two groups if one of them is within the other.
 fn can_be_one(entries: [Entry], name: Str) -> Bool {
-  (listings, groups) = (entries.filter(entry => entry.name == name), named_groups(entries, name))
+  listings = entries.filter(entry => entry.name == name)
   listings.count(listing => not listing.is_shared) <= 1
     and listings.all(listing => listing.kind == listings[0].kind)
-    and groups.all(a => groups.all(b => {
-      a == b or is_within(entries, a, b) or is_within(entries, b, a)
-    }))
+}
+
+// An entry can only be a member of two groups if one of them is within the other. A duplicate name
+// is reported as that, whatever it's inside.
+fn groups_apart(entries: [Entry], member: Str) -> List<Problem> {
+  if not can_be_one(entries, member) { return [] }
+
+  var found = List<Problem>(), earlier = List<Text>()
+  for second in named_groups(entries, member) {
+    if earlier.has(second) { continue }
+    for first in earlier {
+      if not is_within(entries, first, second) and not is_within(entries, second, first) {
+        found.push(:groups_apart(GroupsApart { member, first, second }))
+      }
+    }
+
+    earlier.push(second)
+  }
+
+  found
 }
 
 fn main_listing(listings: [Entry], name: Str) -> Size {

@@ -17,12 +17,8 @@ proof fn is_no_mistake(entries: [Entry], roster: Roster, nesting: Tree, problem:
 
   claim not has_mistake(entries, problem)
 
-  prove every a in entries {
-    every b in entries {
-      if a.name == b.name { not are_apart(entries, a, b) }
-    }
-  } by {
-    groups_are_not_apart(entries, roster, nesting, a, b)
+  if problem is :groups_apart(apart) and names_in_turn(entries, apart) {
+    groups_are_not_apart(entries, roster, nesting, apart)
   }
 
   // Each group in a loop would be deeper than the next.
@@ -65,23 +61,23 @@ proof fn depths_fall(entries: [Entry], roster: Roster, nesting: Tree, groups: [T
 }
 
 // Both groups hold the same node, so one of them holds the other.
-proof fn groups_are_not_apart(entries: [Entry], roster: Roster, nesting: Tree, a: Entry, b: Entry) {
+proof fn groups_are_not_apart(entries: [Entry], roster: Roster, nesting: Tree, named: GroupsApart) {
   require roster.describes(entries) and nests_as_listed(entries, roster.names, nesting)
-  require entries.has(a) and entries.has(b) and a.name == b.name
+  require says_inside(entries, named.member, named.first)
+  require says_inside(entries, named.member, named.second)
 
-  claim not are_apart(entries, a, b)
+  claim not are_apart(entries, named.first, named.second)
 
-  if a.inside is some(one) and b.inside is some(other) {
-    node = node_named(entries, roster, a.name)
-    (left, right) = (node_named(entries, roster, one), node_named(entries, roster, other))
-    if nesting.depths[left] >= nesting.depths[right] {
-      holders_nest(nesting, node, left, right)
-      listings_lead_out(entries, roster.names, nesting, left, right)
-    } else {
-      // The same goes for the other way around.
-      holders_nest(nesting, node, right, left)
-      listings_lead_out(entries, roster.names, nesting, right, left)
-    }
+  node = node_named(entries, roster, named.member)
+  left = node_named(entries, roster, named.first)
+  right = node_named(entries, roster, named.second)
+  if nesting.depths[left] >= nesting.depths[right] {
+    holders_nest(nesting, node, left, right)
+    listings_lead_out(entries, roster.names, nesting, left, right)
+  } else {
+    // The same goes for the other way around.
+    holders_nest(nesting, node, right, left)
+    listings_lead_out(entries, roster.names, nesting, right, left)
   }
 }
 
