@@ -1,7 +1,7 @@
 # Notes
 
 ## Open questions
-- May the listings of one name put it inside different groups? The ticket makes it a member of each, and has listings that can't be one entry fail. For now, if those groups are all within one another, it goes directly in the innermost, which makes it a member of them all. Otherwise the call fails with its name as a duplicate.
+None.
 
 ## Rules that must always hold
 1. Every item is in the order exactly once, however often it's listed, and nothing else is.
@@ -14,7 +14,8 @@
 8. The same input always gives the same answer.
 9. Well-formed entries whose firm requests agree get an order. Any failure names something that's really wrong with the entries.
 10. The listings of a name are one entry, if they're of one kind and at most one isn't marked shared. It counts as listed at the unmarked one, or else at the first.
-11. An entry makes the requests of all its listings, and is a member of every group that any of them puts it inside.
+11. An entry makes the requests of all its listings, and is a member of every group that any of them puts it inside. If two of those groups are apart, the call fails and names both.
+12. A request that's made again costs about as much as reading it and, if it's dropped, reporting it.
 
 ## Other rules
 - An empty group keeps a place in the order, and is a sibling like any other. If `a` is before an empty group and that group is before `b`, then `b` before `a` is a conflict. An item can't be both first and last beside an empty group.
@@ -25,5 +26,6 @@
 - The report's size has no limit.
 - A mistake in the entries, such as an unknown name, is reported ahead of any firm conflict.
 - Every listing is checked for mistakes, and not just the main one. A loop of groups can run through any of their listings.
-- If a group's listings put it in two groups that are apart, the duplicate name is that group's, and not that of a member whose own listings agree.
+- If a group's listings put it in two groups that are apart, the failure names that group, and not a member whose own listings agree. If several pairs of groups are apart, it may name any.
+- A duplicate name is reported ahead of groups that are apart.
 - A request that's made twice, in one listing or in two, is considered twice, and if it's dropped, it's reported twice.

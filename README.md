@@ -86,7 +86,8 @@ A name may be listed any number of times, so long as at most one of its listings
 - Its main listing is the unmarked one, or the first if all are marked. It counts as listed there, both in the order and in `indexes`.
 - It makes the requests of all its listings.
 - It's a member of any group that a listing puts it inside, so the others needn't name the group. If they name several that are within one another, it goes directly in the innermost.
-- Listings that can't be one entry fail with `:duplicate_name`. Those are two unmarked ones, an item and a group, or two that are inside groups of which neither is within the other.
+- If they name two groups of which neither is within the other, the call fails with `:groups_apart`. That has the entry's name as `member`, and the groups as `first` and `second`, in the order in which its listings first name them.
+- Two unmarked listings, or an item and a group, fail with `:duplicate_name`, whatever they're inside.
 
 The mark changes nothing for a name that's listed once.
 
@@ -108,7 +109,7 @@ A `Conflict` has the request, its `owner` and a `cause`:
 
 For first or last, the chain has one link, which puts a sibling in the way, and `:grouping` means that the named entry doesn't hold the owner. You can tell such a request by its `scope`, which is `:rest_of_group` or `:rest_of_order` and not `:target`. Its `side` is `:before` for first, and its `target` is the named group, or empty.
 
-`arrange` fails with `:firm_conflict(conflict)` at the first firm request that can't hold. It also fails with `:duplicate_name`, `:unknown_target`, `:unknown_group`, `:not_a_group` or `:group_loop`. Conflicts and failures print as sentences.
+`arrange` fails with `:firm_conflict(conflict)` at the first firm request that can't hold. It also fails with `:duplicate_name`, `:unknown_target`, `:unknown_group`, `:not_a_group`, `:group_loop` or `:groups_apart`. Conflicts and failures print as sentences.
 
 ## How the order is chosen
 
@@ -133,7 +134,7 @@ Four things can grow with the square of the input, so limit its size if it comes
 The claims are on `arrange`, in ordering.stet, and hold for every input. An empty group has a place in the order, though `order` doesn't show it. So a request can be dropped, or fail the call, when only an empty group is in its way.
 
 **Whether you get an order**
-- A list with a mistake is refused, and the mistake that's reported is really there. The mistakes are a repeated name whose listings can't be one entry, a missing target that isn't `if_present`, a missing group, an item used as a group, and a loop of groups.
+- A list with a mistake is refused, and the mistake that's reported is really there. The mistakes are a name with two unmarked listings or two kinds, an entry that's inside two groups that are apart, a missing target that isn't `if_present`, a missing group, an item used as a group, and a loop of groups.
 - Any other list gets an order, unless its firm requests can't all hold with the groups kept together. Then `:firm_conflict` shows the first that can't hold.
 - A call always ends, and never panics.
 

@@ -105,8 +105,8 @@ pub type Problem =
 pub data UnknownTarget { owner: Text, request: Request }
 pub data Membership { member: Text, group: Text }
 
-// The member's listings put it inside two groups, and neither is within the other. They name `first`
-// before they name `second`.
+// The member's listings put it inside two groups, and neither is within the other. They name
+// `first` before they name `second`.
 pub data GroupsApart { member: Text, first: Text, second: Text }
 
 pub fn item(name: Str, requests: [Request] = [], inside: Str? = none) -> Entry {

@@ -79,11 +79,30 @@ fn nest(entries: [Entry], roster: Roster, holders: Holders) -> Tree fails Proble
 
   // Listings that put a name in two groups can only be one entry if one group is within the other.
   if nesting.find_stray(holders) is some(node) {
-    proof stray_is_a_mistake(entries, roster, holders, nesting, node)
-    fail :duplicate_name(roster.main(entries, node).name)
+    parent = nesting.parents[node] else panic("a stray has holders")
+    missed = nesting.missed_holder(holders, node) else panic("a stray misses a holder")
+    proof holders_are_apart(entries, roster, holders, nesting, node, parent, missed)
+    (one, other) = (roster.main(entries, parent).name, roster.main(entries, missed).name)
+    fail :groups_apart(as_named(entries, roster.main(entries, node).name, one, other))
   }
 
   nesting
+}
+
+// Puts two of a member's groups in the order in which its listings first name them.
+fn as_named(entries: [Entry], member: Text, one: Text, other: Text) -> GroupsApart {
+  proved require says_inside(entries, member, one) and says_inside(entries, member, other)
+
+  claim never panics
+  claim names_in_turn(entries, result)
+  claim (result.first, result.second) == (one, other)
+    or (result.first, result.second) == (other, one)
+
+  at = entries.find_where(
+    entry => entry.name == member and (entry.inside == one or entry.inside == other)
+  ) else panic("a listing names each of them")
+  (first, second) = if entries[at].inside == one { (one, other) } else { (other, one) }
+  GroupsApart { member, first, second }
 }
 
 fn find_targets(entries: [Entry], by_name: Map<Text, Size>, roster: Roster) -> List<Source>

@@ -82,7 +82,7 @@ pub fn Tree.find_stray(self, holders: Holders) -> Size? {
   }
 
   var stray: Size? = none
-  for node, others in holders.others {
+  for node, _ in holders.others {
     invariant every done in 0..@parents.size {
       if @is_stray(holders, done) and not _rest.has(done) {
         stray is some(found) and @depths[found] <= @depths[done]
@@ -90,11 +90,25 @@ pub fn Tree.find_stray(self, holders: Holders) -> Size? {
     }
 
     if stray is some(found) and @depths[found] <= @depths[node] { continue }
-    first = holders.firsts[node] else panic("a node with other holders has a first")
-    if not (@holds(first, node) and others.all(group => @holds(group, node))) { stray = node }
+    if @missed_holder(holders, node) is not none { stray = node }
   }
 
   stray
+}
+
+// The first of the node's holders that it isn't within.
+pub fn Tree.missed_holder(self, holders: Holders, node: Size) -> Size? {
+  proved require node < @parents.size and @parents.size == holders.firsts.size
+
+  claim never panics
+  claim match result {
+    some(group) => holders.has(node, group) and not @is_within(node, group)
+    none => not @is_stray(holders, node)
+  }
+
+  first = try holders.firsts[node]
+  if not @holds(first, node) { return first }
+  (try holders.others.get(node)).first_where(group => not @holds(group, node))
 }
 
 pub fn Tree.node_count(self) -> Size { @parents.size }

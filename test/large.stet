@@ -104,7 +104,10 @@ fn many_plugins(plugin_count: Size) {
 fn in_every_group(group_count: Size) {
   listings = List.filled_by(group_count, at => item("helper", inside: "{at}").shared())
   apart = List.filled_by(group_count, at => group("{at}"))
-  check(problem_with(listings + apart) == :duplicate_name("helper"), "a duplicate name")
+  check(
+    problem_with(listings + apart) is :groups_apart(found) and found.member == "helper",
+    "groups that are apart",
+  )
 
   depth = group_count / 10
   chain = List.filled_by(depth - 1, at => group("{at + 1}", inside: "{at}"))

@@ -107,22 +107,24 @@ proof fn listings_lead_out(
 }
 
 // Nothing further out is a stray, so the tree is right about which of its holders is within which.
-proof fn stray_is_a_mistake(
+proof fn holders_are_apart(
   entries: [Entry],
   roster: Roster,
   holders: Holders,
   nesting: Tree,
   node: Size,
+  parent: Size,
+  missed: Size,
 ) {
   require roster.describes(entries) and has_holders(entries, roster, holders, entries.size)
   require nesting.takes_deepest(holders) and node < nesting.parents.size
-  require nesting.is_stray(holders, node) and has_no_stray(nesting, holders, nesting.depths[node])
+  require has_no_stray(nesting, holders, nesting.depths[node]) and nesting.parents[node] == parent
+  require holders.has(node, missed) and not nesting.is_within(node, missed)
 
-  claim has_mistake(entries, :duplicate_name(roster.names[node]))
+  claim are_apart(entries, roster.names[parent], roster.names[missed])
+  claim are_apart(entries, roster.names[missed], roster.names[parent])
 
   names = roster.names
-  parent = nesting.parents[node] else 0
-  missed = holders.of(node).first_where(group => not nesting.is_within(node, group)) else 0
   prove every steps: Size {
     not leads_out(entries, names[parent], names[missed], steps)
       and not leads_out(entries, names[missed], names[parent], steps)
