@@ -20,7 +20,7 @@ import ./engine/admission {
 import ./engine/catalog { Catalog }
 import ./engine/ends { End }
 import ./engine/layout { Layout }
-import ./engine/ledger { blocks }
+import ./engine/ledger { blocks, is_granted }
 import ./engine/precedence { Edge, Route }
 import ./engine/promises {
   escapes, firm_requests_agree, has_mistake, has_unique_names, honors, honors_link, honors_the_rest,

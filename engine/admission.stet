@@ -3,9 +3,11 @@
 part proofs/admission
 
 import ./ends { End, Mover }
-import ./ledger { Ledger, holds_just, is_blocked, is_part_of }
+import ./ledger { Ledger, holds_just, is_blocked, is_granted, is_part_of }
 import ./precedence { Edge, Precedence, Ranking, Route, has_no_cycle, is_path }
-import ./repeats { Repeats }
+import ./repeats {
+  Repeats, alike_ask_the_same, are_repeats, asks_for_just, is_due, is_lift_of, is_renewal,
+}
 import ./rules { keeps_groups_together, lists_every_node, one_pair_orders_siblings, puts_before }
 import ./tree { Tree, lifted_nodes_are_apart, lifting_is_unique, within_is_transitive }
 
@@ -51,25 +53,32 @@ pub fn admit(tree: Tree, demands: [Demand]) -> Admission fails Refusal {
   var repeats = Repeats.new()
   for number, demand in demands {
     // Every earlier demand is settled, and no later edge can shorten its chain.
-    invariant has_admitted(tree, demands, accepted.edges, refusals, number)
+    invariant has_admitted(tree, demands, repeats.firsts, accepted.edges, refusals)
+    invariant accepted.suits(tree, number) and mover.is_ready(tree)
+    invariant repeats.firsts.size == number and repeats.describes(tree, demands)
 
+    spec firsts = repeats.firsts
     lifted = repeats.lift(tree, demand.goal)
     if repeats.add(lifted) { continue }
 
     spec before = accepted
     outcome = take_turn(tree, demands, number, lifted, edit mover, edit accepted)
-    proof turn_is_admitted(tree, demands, number, before.edges, accepted.edges, refusals, outcome)
+    proof turn_is_admitted(tree, demands, firsts, before.edges, accepted.edges, refusals, outcome)
     repeats.remember(lifted, number, accepted)
     refusal = outcome else continue
     if demand.is_firm {
-      proof first_refusal_is_first(tree, demands, before.edges, refusals, before.ranking, refusal)
+      proof first_refusal_is_first(
+        tree, demands, firsts, before.edges, refusals, before.ranking, refusal,
+      )
       fail refusal
     }
 
     refusals.push(refusal)
   }
 
+  spec once = refusals
   all = repeats.refuse_again(refusals, edit accepted)
+  proof repeats_are_admitted(tree, demands, repeats.firsts, accepted, once, all)
   Admission { accepted: accepted.into_edges(), refusals: all }
 }
 
@@ -83,6 +92,7 @@ fn take_turn(
   edit accepted: Ledger,
 ) -> Refusal? {
   proved require number < demands.size and demands[number].is_about(tree)
+  proved require is_lift_of(tree, demands[number].goal, lifted)
   proved require mover.is_ready(tree) and accepted.suits(tree, number)
   proved require every edge in accepted.edges {
     edge.demand < number and is_lifted(tree, demands, edge)
@@ -96,8 +106,9 @@ fn take_turn(
   goal = lifted else return Refusal { demand: number, chain: none }
   match goal {
     :pair(pair) => {
-      if accepted.precedence.has_at_hand(pair.first, pair.second) { return none }
       edge = Edge { from: pair.first, to: pair.second, demand: number }
+      proof pair_has_one_edge(tree, demands, edge)
+      if accepted.precedence.edge_at_hand(pair.first, pair.second) is not none { return none }
       refusal = Refusal { demand: number, chain: accepted.accept_or_find_chain(edge) }
       proof pair_had_its_turn(tree, demands, edge, old accepted.edges, accepted, refusal)
       if refusal.chain is none { none } else { refusal }
@@ -148,28 +159,39 @@ pub spec fn is_settled(
   refusals: [Refusal],
   count: Int,
 ) -> Bool {
-  (every number in 0..count {
-    is_taken_up(tree, demands, accepted, number) or is_refused(refusals, number)
-  })
-    and (every edge: Edge {
-      if edge.demand < count and is_lifted(tree, demands, edge) and not accepted.has(edge) {
-        is_refused(refusals, edge.demand) and is_blocked(accepted, edge)
-      }
-    })
+  (every number in 0..count { had_its_turn(tree, demands, accepted, refusals, number) })
     and (every edge in accepted { edge.demand < count and is_lifted(tree, demands, edge) })
-    and every refusal in refusals {
-      is_justified(tree, demands, refusal)
-        and not demands[refusal.demand].is_firm
-        and (if refusal.chain is some(chain) {
-          every edge in chain { accepted.has(edge) }
-        })
+    and every refusal in refusals { is_upheld(tree, demands, accepted, refusal) }
+}
+
+pub spec fn had_its_turn(
+  tree: Tree,
+  demands: [Demand],
+  accepted: [Edge],
+  refusals: [Refusal],
+  number: Int,
+) -> Bool {
+  (is_taken_up(tree, demands, accepted, number) or is_refused(refusals, number))
+    and every edge: Edge {
+      if edge.demand == number
+          and is_lifted(tree, demands, edge)
+          and not is_granted(accepted, edge) {
+        is_refused(refusals, number) and is_blocked(accepted, edge)
+      }
     }
 }
 
-// A pair has its edge. An end needs none if its node has no siblings, but it has to be held.
+pub spec fn is_upheld(tree: Tree, demands: [Demand], accepted: [Edge], refusal: Refusal) -> Bool {
+  is_justified(tree, demands, refusal)
+    and not demands[refusal.demand].is_firm
+    and if refusal.chain is some(chain) { is_part_of(chain, accepted) }
+}
+
+// A pair has its edge, which may be an earlier demand's. An end needs none if its node has no
+// siblings, but it has to be held.
 pub spec fn is_taken_up(tree: Tree, demands: [Demand], accepted: [Edge], number: Int) -> Bool {
   0 <= number < demands.size and match demands[number].goal {
-    :pair(_) => any edge in accepted { edge.demand == number }
+    :pair(_) => any edge in accepted { demands[number].asks_for(tree, edge.from, edge.to) }
     :end(end) => end.moves(tree, end.node)
   }
 }

@@ -11,6 +11,7 @@ pub type Ledger {
   finder: Finder,
 }
   claim holds_just(@precedence, @edges)
+  claim @finder.fits(@precedence.outgoing.size)
   // The ranking is what shows that the edges form no cycle.
   claim @ranking.fits(@precedence.outgoing.size, @edges)
 
@@ -31,6 +32,7 @@ pub fn Ledger.new(node_count: Size) -> Ledger {
 pub fn Ledger.accept_or_find_chain(edit self, edge: Edge) -> List<Edge>? {
   proved require edge.from < @precedence.outgoing.size and edge.to < @precedence.outgoing.size
   proved require edge.from != edge.to and @precedence.search_count < Size.largest()
+  proved require every each in @edges { each.demand <= edge.demand }
 
   claim never panics
   claim @precedence.outgoing.size == old @precedence.outgoing.size
@@ -47,9 +49,16 @@ pub fn Ledger.accept_or_find_chain(edit self, edge: Edge) -> List<Edge>? {
   chain
 }
 
-// A shortest path among the edges that were accepted before this turn, given that there is one.
-pub fn Ledger.chain_before(edit self, turn: Size, start: Size, goal: Size) -> List<Edge> {
-  @precedence.chain_until(turn - 1, start, goal, edit @finder)
+// Returns a shortest path between the ends of this one, among the edges of demands before this
+// turn.
+pub fn Ledger.shorten(edit self, path: [Edge], turn: Size) -> List<Edge> {
+  proved require @precedence.can_shorten(path, turn)
+
+  claim never panics
+  claim @edges == old @edges and identical(@precedence, old @precedence)
+  claim @precedence.is_shortened(path, turn, result)
+
+  @precedence.shorten(path, turn, edit @finder)
 }
 
 pub fn Ledger.into_edges(take self) -> List<Edge> { @edges }
@@ -60,7 +69,9 @@ pub spec fn Ledger.suits(self, tree: Tree, count: Int) -> Bool {
   @precedence.outgoing.size == tree.parents.size
     and @precedence.search_count <= @edges.size + count
     and count <= 1 << 48
-    and every edge in @edges { tree.are_siblings(edge.from, edge.to) }
+    and every edge in @edges {
+      tree.are_siblings(edge.from, edge.to) and edge.demand <= count
+    }
 }
 
 pub spec fn is_part_of(edges: [Edge], accepted: [Edge]) -> Bool {
@@ -70,6 +81,13 @@ pub spec fn is_part_of(edges: [Edge], accepted: [Edge]) -> Bool {
 pub spec fn holds_just(precedence: Precedence, accepted: [Edge]) -> Bool {
   (every edge in accepted { precedence.has(edge) }) and every edge: Edge {
     if precedence.has(edge) { accepted.has(edge) }
+  }
+}
+
+// The same two nodes have an accepted edge, of this demand or an earlier one.
+pub spec fn is_granted(accepted: [Edge], edge: Edge) -> Bool {
+  any own in accepted {
+    own.from == edge.from and own.to == edge.to and own.demand <= edge.demand
   }
 }
 

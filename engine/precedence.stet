@@ -56,6 +56,8 @@ pub type Precedence {
       hop.node < @outgoing.size and @outgoing[hop.node].has(Hop { node, demand: hop.demand })
     }
   }
+  claim every hops in @outgoing { are_in_turn(hops) }
+  claim every hops in @incoming { are_in_turn(hops) }
   claim every level in @levels { level <= @search_count }
   claim every search in @last_look { search <= @search_count }
 
@@ -77,8 +79,10 @@ pub fn Precedence.new(node_count: Size) -> Precedence {
 pub fn Precedence.add_or_find_chain(edit self, edge: Edge, edit finder: Finder) -> List<Edge>? {
   proved require edge.from < @outgoing.size and edge.to < @outgoing.size and edge.from != edge.to
   proved require @search_count < Size.largest()
+  proved require @has_none_after(edge.demand) and finder.fits(@outgoing.size)
 
   claim never panics
+  claim finder.fits(@outgoing.size)
   claim @outgoing.size == old @outgoing.size and @search_count == old @search_count + 1
   claim every other: Edge {
     @has(other) == ((old self).has(other) or (result is none and other == edge))
@@ -91,6 +95,8 @@ pub fn Precedence.add_or_find_chain(edit self, edge: Edge, edit finder: Finder) 
   @raised = proof_only([])
   if @is_open(edge.to, ceiling) {
     query = Query { start: edge.to, goal: edge.from, ceiling, last_demand: edge.demand }
+    proof hops_are_no_later(self, edge.demand)
+    proof paths_stay_open(self, query)
     match take finder.find(self, query) {
       :found(chain) => return chain
       :cut_off(nodes) => @raise(nodes, ceiling)
@@ -101,28 +107,38 @@ pub fn Precedence.add_or_find_chain(edit self, edge: Edge, edit finder: Finder) 
   none
 }
 
-// A shortest path among the edges of demands up to this one, given that there is one.
-pub fn Precedence.chain_until(
-  self,
-  last_demand: Size,
-  start: Size,
-  goal: Size,
-  edit finder: Finder,
-) -> List<Edge> {
-  match take finder.find(self, Query { start, goal, ceiling: @levels[goal] + 1, last_demand }) {
+// Returns a shortest path between the ends of this one, among the edges of demands before this
+// turn.
+pub fn Precedence.shorten(self, path: [Edge], turn: Size, edit finder: Finder) -> List<Edge> {
+  proved require @can_shorten(path, turn) and finder.fits(@outgoing.size)
+
+  claim never panics
+  claim finder.fits(@outgoing.size) and @is_shortened(path, turn, result)
+
+  (start, goal) = (path[0].from, path[path.size - 1].to)
+  query = Query { start, goal, ceiling: @levels[goal] + 1, last_demand: turn - 1 }
+  proof paths_stay_open(self, query)
+  prove query.allows(self, path)
+  match take finder.find(self, query) {
     :found(chain) => chain
-    :cut_off(_) => panic("no edge is ever removed")
+    :cut_off(_) => panic("the path that was given will do")
   }
 }
 
-// Whether there's an edge between the two that's among the first few of either.
-pub fn Precedence.has_at_hand(self, from: Size, to: Size) -> Bool {
-  is_among_first(@outgoing[from], to)
-    or (@outgoing[from].size > hops_at_hand and is_among_first(@incoming[to], from))
+// An edge between the two, if it's among the first few of either.
+pub fn Precedence.edge_at_hand(self, from: Size, to: Size) -> Edge? {
+  proved require from < @outgoing.size and to < @outgoing.size
+
+  claim never panics
+  claim if result is some(edge) { @has(edge) and edge.from == from and edge.to == to }
+
+  if among_first(@outgoing[from], to) is some(hop) { return edge_of(from, :later, hop) }
+  if @outgoing[from].size <= hops_at_hand { return none }
+  edge_of(to, :earlier, try among_first(@incoming[to], from))
 }
 
-fn is_among_first(hops: [Hop], node: Size) -> Bool {
-  hops.first_items(hops_at_hand).find_last_where(hop => hop.node == node) is not none
+fn among_first(hops: [Hop], node: Size) -> Hop? {
+  hops.first_items(hops_at_hand).last_where(hop => hop.node == node)
 }
 
 // The first edge that put another node on that side of this one.
@@ -270,12 +286,13 @@ fn Precedence.raise(edit self, nodes: [Size], ceiling: Size) {
 
 fn Precedence.add(edit self, edge: Edge) {
   proved require edge.from < @outgoing.size and edge.to < @outgoing.size
-  proved require @levels[edge.from] <= @levels[edge.to]
+  proved require @levels[edge.from] <= @levels[edge.to] and @has_none_after(edge.demand)
 
   claim @outgoing.size == old @outgoing.size
   claim every other: Edge { @has(other) == (other == edge or (old self).has(other)) }
 
   Edge { from, to, demand } = edge
+  proof hops_are_no_later(self, demand)
   if @outgoing[from].last()?.demand == demand { @fans[from][Int(Direction.later)] = demand }
   if @incoming[to].last()?.demand == demand { @fans[to][Int(Direction.earlier)] = demand }
   @outgoing[from].push(Hop { node: to, demand })
@@ -289,6 +306,32 @@ fn Precedence.add(edit self, edge: Edge) {
 pub spec fn Precedence.has(self, edge: Edge) -> Bool {
   edge.from < @outgoing.size
     and @outgoing[edge.from].has(Hop { node: edge.to, demand: edge.demand })
+}
+
+pub spec fn Precedence.has_none_after(self, demand: Int) -> Bool {
+  every edge: Edge {
+    if @has(edge) { edge.demand <= demand }
+  }
+}
+
+// The edges lead between two nodes, and were all there before this turn.
+pub spec fn Precedence.can_shorten(self, path: [Edge], turn: Int) -> Bool {
+  @search_count < Size.largest()
+    and path.size > 0
+    and path[0].from != path[path.size - 1].to
+    and @is_like(path, turn, path)
+}
+
+pub spec fn Precedence.is_like(self, path: [Edge], turn: Int, other: [Edge]) -> Bool {
+  path.size > 0
+    and @has_path(other, path[0].from, path[path.size - 1].to)
+    and every edge in other { edge.demand < turn }
+}
+
+pub spec fn Precedence.is_shortened(self, path: [Edge], turn: Int, chain: [Edge]) -> Bool {
+  @is_like(path, turn, chain) and every other: List<Edge> {
+    if @is_like(path, turn, other) { chain.size <= other.size }
+  }
 }
 
 pub spec fn Precedence.has_path(self, edges: [Edge], start: Int, goal: Int) -> Bool {

@@ -3,11 +3,13 @@
 // A repeat can't gain anything, since the first of its kind gained all that could be had. It's met
 // if that one was, and otherwise it's refused as well. So only the first has to be admitted.
 
-import ./admission { Goal, Pair, Refusal }
+part proofs/repeats
+
+import ./admission { Demand, Goal, Pair, Refusal, are_in_turn, is_refused }
 import ./ends { End }
 import ./ledger { Ledger }
-import ./precedence { Edge }
-import ./tree { Tree }
+import ./precedence { Edge, Precedence }
+import ./tree { Tree, lifted_nodes_are_apart, lifting_is_unique }
 
 // Lifting a pair through this many levels is about as quick as looking it up. This only affects the
 // speed.
@@ -22,6 +24,9 @@ pub type Repeats {
   ends: Map<End, Size> = Map(),
   lifts: Map<Pair, (Size, Size)?> = Map(),
 }
+  claim every turn, first in @firsts { first <= turn and @firsts[first] == first }
+  claim every _, turn in @pairs { turn < @firsts.size and @firsts[turn] == turn }
+  claim every _, turn in @ends { turn < @firsts.size and @firsts[turn] == turn }
 
 // A shortest chain as of the turn at this position among a goal's repeats.
 data Probe { at: Size, chain: List<Edge> }
@@ -31,6 +36,11 @@ pub fn Repeats.new() -> Repeats { Repeats {} }
 // Lifts a pair to two siblings, if there are any, and leaves an end as it is. A pair from deep
 // inside groups is only lifted once, however often it's asked for.
 pub fn Repeats.lift(edit self, tree: Tree, goal: Goal) -> Goal? {
+  proved require @has_lifts_in(tree) and Demand { goal, is_firm: false }.is_about(tree)
+
+  claim never panics
+  claim @has_lifts_in(tree) and is_lift_of(tree, goal, result)
+
   :pair(pair) = goal else return goal
   (first, second) = try if tree.depths[pair.first] + tree.depths[pair.second] <= few_levels {
     tree.lift(pair.first, pair.second)
@@ -57,8 +67,13 @@ pub fn Repeats.add(edit self, lifted: Goal?) -> Bool {
 // Remembers the goal of a turn that's over. Most are pairs whose edges are at hand, and hashing
 // those too would slow down a list without repeats by a third.
 pub fn Repeats.remember(edit self, lifted: Goal?, turn: Size, accepted: Ledger) {
+  proved require turn < @firsts.size and @firsts[turn] == turn
+  proved require if lifted is some(:pair(pair)) {
+    max(pair.first, pair.second) < accepted.precedence.outgoing.size
+  }
+
   match lifted {
-    some(:pair(pair)) if not accepted.precedence.has_at_hand(pair.first, pair.second) =>
+    some(:pair(pair)) if accepted.precedence.edge_at_hand(pair.first, pair.second) is none =>
       @pairs[pair] = turn
     some(:end(end)) => @ends[end] = turn
     else => {}
@@ -71,13 +86,40 @@ pub fn Repeats.refuse_again(
   take refusals: List<Refusal>,
   edit accepted: Ledger,
 ) -> List<Refusal> {
+  proved require are_in_turn(refusals) and every refusal in refusals {
+    refusal.demand < @firsts.size and can_renew(accepted.precedence, refusal)
+  }
+
+  claim never panics
+  claim accepted.edges == old accepted.edges
+    and identical(accepted.precedence, old accepted.precedence)
+  claim are_in_turn(result)
+  claim every refusal in result { is_due(@firsts, accepted.precedence, refusals, refusal) }
+  claim every turn, first in @firsts {
+    if is_refused(refusals, first) { is_refused(result, turn) }
+  }
+
+  spec once = refusals
+  spec precedence = accepted.precedence
   later_turns = @later_turns()
   if later_turns.is_empty() { return refusals }
 
   var by_turn = List<Refusal?>.filled(@firsts.size, none)
-  for refusal in take refusals {
+  for done, refusal in take refusals {
+    invariant accepted.edges == old accepted.edges and identical(accepted.precedence, precedence)
+    invariant @are_due(precedence, once, by_turn)
+    invariant every turn, first in @firsts {
+      if is_refused(once[..done], first) { by_turn[turn] is not none }
+    }
+
     if later_turns.get(refusal.demand) is some(turns) {
-      for again in take refuse_at(turns, refusal, edit accepted) {
+      spec before = by_turn
+      for at, again in take refuse_at(turns, refusal, edit accepted) {
+        invariant @are_due(precedence, once, by_turn)
+        invariant every turn, outcome in before {
+          if outcome is not none or turns[..at].has(turn) { by_turn[turn] is not none }
+        }
+
         turn = again.demand
         by_turn[turn] = again
       }
@@ -88,7 +130,17 @@ pub fn Repeats.refuse_again(
   }
 
   var all = List<Refusal>()
-  for outcome in take by_turn {
+  spec outcomes = by_turn
+  for turn, outcome in take by_turn {
+    invariant are_in_turn(all)
+    invariant every refusal in all {
+      refusal.demand < turn and is_due(@firsts, precedence, once, refusal)
+    }
+
+    invariant every done in 0..turn {
+      if outcomes[done] is not none { is_refused(all, done) }
+    }
+
     if take outcome is some(refusal) { all.push(refusal) }
   }
 
@@ -99,21 +151,45 @@ pub fn Repeats.refuse_again(
 // a shorter chain, but never a longer one. So one search at a later turn can show that a chain will
 // do for all the turns up to that one, and where it doesn't, this bisects them.
 fn refuse_at(turns: [Size], first: Refusal, edit accepted: Ledger) -> List<Refusal> {
+  proved require can_renew(accepted.precedence, first) and are_later(turns, first.demand)
+
+  claim never panics
+  claim accepted.edges == old accepted.edges
+    and identical(accepted.precedence, old accepted.precedence)
+  claim result.size == turns.size and every at, again in result {
+    again.demand == turns[at] and is_renewal(accepted.precedence, first, again)
+  }
+
+  spec precedence = accepted.precedence
   first_chain = first.chain else return turns.map(turn => Refusal { demand: turn, chain: none })
-  (start, goal) = (first_chain[0].from, first_chain[first_chain.size - 1].to)
   var chain = first_chain, refusals = List<Refusal>()
 
   // Each probe is at an earlier turn than the one under it.
   var probes = List<Probe>()
   for at, turn in turns {
+    invariant accepted.edges == old accepted.edges and identical(accepted.precedence, precedence)
+    invariant are_probes(precedence, first_chain, turns, probes, at)
+    invariant precedence.is_like(
+      first_chain,
+      if at == 0 { first.demand } else { turns[at - 1] },
+      chain,
+    )
+    invariant refusals.size == at and every done, again in refusals {
+      again.demand == turns[done] and is_renewal(precedence, first, again)
+    }
+
     loop {
+      decreases if probes.last() is some(probe) { probe.at } else { turns.size }
+      invariant accepted.edges == old accepted.edges and identical(accepted.precedence, precedence)
+      invariant are_probes(precedence, first_chain, turns, probes, at)
+
       ahead: Size = match probes.last() {
         none => turns.size - 1
         some(probe) if probe.at > at and probe.chain.size < chain.size => (at + probe.at) / 2
         some(_) => break
       }
 
-      probes.push(Probe { at: ahead, chain: accepted.chain_before(turns[ahead], start, goal) })
+      probes.push(Probe { at: ahead, chain: accepted.shorten(first_chain, turns[ahead]) })
     }
 
     if probes[probes.size - 1].at == at and probes.pop() is some(probe) {
@@ -128,8 +204,12 @@ fn refuse_at(turns: [Size], first: Refusal, edit accepted: Ledger) -> List<Refus
 
 // For each first turn that has repeats, their turns.
 fn Repeats.later_turns(self) -> Map<Size, List<Size>> {
+  claim @has_later_turns(result, @firsts.size)
+
   var turns = Map<Size, List<Size>>()
   for turn, first in @firsts {
+    invariant @has_later_turns(turns, turn)
+
     if first < turn { turns.get_or_insert(first, []).push(turn) }
   }
 

@@ -4,7 +4,9 @@
 // all. The same chain is often quick to find from its other end. So one search sets out from each
 // end, and they run by turns until either of them arrives.
 
-import ./precedence { Direction, Edge, Hop, Precedence, edge_of }
+part proofs/search
+
+import ./precedence { Direction, Edge, Hop, Precedence, edge_of, is_path }
 
 // How many edges each search may follow at a time. The backward one gets few, so that it adds
 // little where it's no help. This only affects the speed.
@@ -30,7 +32,14 @@ type Search {
   steps: List<Step> = [],
   next: Size = 0,
   followed: Size = 0,
+
+  // For each node that's been reached: the position of its step, and how far it is from the first.
+  places: ProofOnly<List<Int>>,
+  distances: ProofOnly<List<Int>>,
 }
+  claim @places.size == @is_reached.size and @distances.size == @is_reached.size
+  claim @steps.size + @is_reached.count(mark => not mark) <= @is_reached.size
+  claim has_just(@steps, @is_reached, @places)
 
 // `previous` is the position of the step that this one set out from.
 data Step { hop: Hop, previous: Size }
@@ -38,40 +47,113 @@ data Step { hop: Hop, previous: Size }
 type Progress = arrived | ran_out | paused
 
 pub fn Finder.new(node_count: Size) -> Finder {
-  Finder {
-    forward: Search { direction: :later, is_reached: List.filled(node_count, false) },
-    backward: Search { direction: :earlier, is_reached: List.filled(node_count, false) },
-  }
+  claim result.fits(node_count)
+
+  Finder { forward: Search.new(node_count, :later), backward: Search.new(node_count, :earlier) }
 }
 
 pub fn Finder.find(edit self, precedence: Precedence, query: Query) -> Outcome {
+  proved require @fits(precedence.outgoing.size) and query.is_about(precedence)
+  proved require precedence.is_open(query.start, query.ceiling)
+
+  claim never panics
+  claim @fits(precedence.outgoing.size)
+  claim if result is :found(chain) { query.is_answered_by(precedence, chain) }
+  claim every other: List<Edge> {
+    if query.allows(precedence, other) { result is :found(chain) and chain.size <= other.size }
+  }
+
+  claim if result is :cut_off(nodes) and query.counts_all(precedence) {
+    nodes.has(query.start)
+      and not nodes.has(query.goal)
+      and precedence.has_run_out(nodes, query.ceiling)
+  }
+
   @forward.begin(query.start)
   @backward.begin(query.goal)
   loop {
+    decreases (precedence.outgoing.size - @forward.next, Size.largest() - @forward.followed)
+    invariant @fits(precedence.outgoing.size)
+    invariant @forward.is_under_way(precedence, query, @forward.next, @forward.followed)
+    invariant @backward.is_under_way(precedence, query, @backward.next, @backward.followed)
+
     match @forward.advance(precedence, query, forward_share) {
-      :arrived => return :found(@forward.chain())
-      :ran_out => return :cut_off(@forward.steps.map(step => step.hop.node))
+      :arrived => {
+        chain = @forward.chain()
+        proof trail_is_chain(@forward, precedence, query, chain)
+        return :found(chain)
+      }
+      :ran_out => {
+        proof unreached_is_further(@forward, precedence, query, @forward.next, @forward.followed)
+        return :cut_off(@forward.steps.map(step => step.hop.node))
+      }
       :paused => {}
     }
 
     if @backward.advance(precedence, query, backward_share) is :arrived {
-      return :found(@backward.chain())
+      chain = @backward.chain()
+      proof trail_is_chain(@backward, precedence, query, chain)
+      return :found(chain)
     }
   }
 }
 
+fn Search.new(node_count: Size, direction: Direction) -> Search {
+  Search {
+    direction,
+    is_reached: List.filled(node_count, false),
+    places: proof_only(range_list(0, node_count)),
+    distances: proof_only(range_list(0, node_count)),
+  }
+}
+
 fn Search.begin(edit self, origin: Size) {
-  for step in @steps { @is_reached[step.hop.node] = false }
+  proved require origin < @is_reached.size
+
+  claim never panics
+  claim @direction == old @direction and @is_reached.size == old @is_reached.size
+  claim @steps.size == 1 and @steps[0].hop.node == origin and @distances[origin] == 0
+  claim @next == 0 and @followed == 0
+
+  for at, step in @steps {
+    invariant every node, mark in @is_reached {
+      if mark { (old @is_reached)[node] and @places[node] >= at }
+    }
+
+    @is_reached[step.hop.node] = false
+  }
+
   @steps.clear()
   (@next, @followed) = (0, 0)
   @reach(Hop { node: origin, demand: 0 }, 0)
 }
 
+// Follows up to `share` more edges.
 fn Search.advance(edit self, precedence: Precedence, query: Query, share: Size) -> Progress {
+  proved require @is_under_way(precedence, query, @next, @followed) and 0 < share <= forward_share
+
+  claim never panics
+  claim @direction == old @direction and @is_reached.size == old @is_reached.size
+  claim if result is :arrived {
+    @has_arrived(precedence, query)
+  } else {
+    @is_under_way(precedence, query, @next, @followed)
+  }
+
+  claim if result is :ran_out { @next == @steps.size }
+  claim if result is :paused { (@next, @followed) > (old @next, old @followed) }
+
   aim = if @direction is :later { query.goal } else { query.start }
   hops_by_node = precedence.hops(@direction)
   var next = @next, followed = @followed, hops_left = share
   while next < @steps.size {
+    decreases @is_reached.size - next
+    invariant @direction == old @direction and @is_reached.size == old @is_reached.size
+    invariant @is_under_way(precedence, query, next, followed) and hops_left <= share
+    invariant next > old @next
+      or (next == old @next and followed == old @followed and hops_left == share)
+
+    proof unreached_is_further(self, precedence, query, next, followed)
     node = @steps[next].hop.node
     hops = hops_by_node[node]
     var end = hops.size
@@ -87,6 +169,11 @@ fn Search.advance(edit self, precedence: Precedence, query: Query, share: Size) 
     }
 
     for at in followed..end {
+      invariant @direction == old @direction and @is_reached.size == old @is_reached.size
+      invariant next < @steps.size and @steps[next].hop.node == node
+      invariant @is_under_way(precedence, query, next, at)
+      invariant @is_nearer(precedence, query, node)
+
       hop = hops[at]
       if @is_reached[hop.node] or not precedence.is_open(hop.node, query.ceiling) { continue }
       if hop.demand > query.last_demand { break }
@@ -108,14 +195,29 @@ fn Search.advance(edit self, precedence: Precedence, query: Query, share: Size) 
 }
 
 inline fn Search.reach(edit self, hop: Hop, previous: Size) {
+  proved require hop.node < @is_reached.size and not @is_reached[hop.node]
+  proved require @steps.is_empty()
+    or (previous < @steps.size and @distance_at(previous) <= previous)
+
+  spec distance = if @steps.is_empty() { 0 } else { @distance_at(previous) + 1 }
+  @distances = proof_only(with_item(@distances, hop.node, distance))
+  @places = proof_only(with_item(@places, hop.node, @steps.size))
   @is_reached[hop.node] = true
   @steps.push(Step { hop, previous })
 }
 
 // The edges between where the search set out and its last step, from the earliest to the latest.
 fn Search.chain(self) -> List<Edge> {
+  proved require @steps.size > 1 and @counts_steps()
+
+  claim never panics
+  claim @is_trail(result)
+
   var at = @steps.size - 1, edges = List<Edge>()
   while at > 0 {
+    decreases at
+    invariant 0 <= at < @steps.size and @leads_back(edges, at)
+
     step = @steps[at]
     edges.push(edge_of(@steps[step.previous].hop.node, @direction, step.hop))
     at = step.previous

@@ -105,10 +105,12 @@ pub proof fn unrefused_is_met(
       }
     } by {
       edge = Edge { from, to, demand: number }
-      prove is_lifted(tree, demands, edge) and admitted.accepted.has(edge)
+      prove is_lifted(tree, demands, edge) and is_granted(admitted.accepted, edge)
     }
-  } else if admitted.accepted.first_where(each => each.demand == number) is some(edge) {
-    followed_pair_is_met(tree, demands, order, edge)
+  } else if admitted.accepted.first_where(
+    each => demands[number].asks_for(tree, each.from, each.to)
+  ) is some(edge) {
+    followed_pair_is_met(tree, demands, order, Edge { ..edge, demand: number })
   }
 }
 
@@ -159,18 +161,23 @@ proof fn defiance_asks_for_nothing(tree: Tree, demand: Demand) {
   }
 }
 
-// What's true once the first `count` demands have had their turns.
+// What's true once there have been as many turns as `firsts` has. The repeats' refusals come later.
 spec fn has_admitted(
   tree: Tree,
   demands: [Demand],
+  firsts: [Size],
   accepted: [Edge],
   refusals: [Refusal],
-  count: Int,
 ) -> Bool {
-  is_settled(tree, demands, accepted, refusals, count)
+  (every number, first in firsts {
+    if first == number { had_its_turn(tree, demands, accepted, refusals, number) }
+  })
+    and (every edge in accepted { edge.demand < firsts.size and is_lifted(tree, demands, edge) })
     and are_in_turn(refusals)
     and every refusal in refusals {
-      refusal.demand < count and is_shortest_among(tree, demands, accepted, refusal)
+      refusal.demand < firsts.size
+        and is_upheld(tree, demands, accepted, refusal)
+        and is_shortest_among(tree, demands, accepted, refusal)
     }
 }
 
@@ -189,7 +196,7 @@ spec fn is_turn(
     })
     and (every edge: Edge {
       if edge.demand == number and is_lifted(tree, demands, edge) {
-        after.has(edge) or (outcome is not none and is_blocked(before, edge))
+        is_granted(after, edge) or (outcome is not none and is_blocked(before, edge))
       }
     })
     and match outcome {
@@ -199,6 +206,18 @@ spec fn is_turn(
         and is_shortest_among(tree, demands, before, refusal)
         and if refusal.chain is some(chain) { is_part_of(chain, before) }
     }
+}
+
+proof fn pair_has_one_edge(tree: Tree, demands: [Demand], edge: Edge) {
+  require is_lifted(tree, demands, edge) and demands[edge.demand].goal is :pair(_)
+
+  claim every other: Edge {
+    if other.demand == edge.demand and is_lifted(tree, demands, other) { other == edge }
+  }
+
+  if demands[edge.demand].goal is :pair(pair) {
+    asks_for_just(tree, pair, Pair { first: edge.from, second: edge.to })
+  }
 }
 
 proof fn pair_had_its_turn(
@@ -226,14 +245,7 @@ proof fn pair_had_its_turn(
     if refusal.chain is none { none } else { refusal },
   )
 
-  prove every other: Edge {
-    if other.demand == edge.demand and is_lifted(tree, demands, other) { other == edge }
-  } by {
-    if demands[edge.demand].goal is :pair(pair) {
-      lifting_is_unique(tree, pair.first, pair.second, edge.from, edge.to, other.from, other.to)
-    }
-  }
-
+  pair_has_one_edge(tree, demands, edge)
   if refusal.chain is some(edges) {
     chain_is_shortest(tree, demands, before, after.precedence, refusal)
   }
@@ -242,18 +254,23 @@ proof fn pair_had_its_turn(
 proof fn turn_is_admitted(
   tree: Tree,
   demands: [Demand],
-  number: Size,
+  firsts: [Size],
   before: [Edge],
   after: [Edge],
   refusals: [Refusal],
   outcome: Refusal?,
 ) {
-  require has_admitted(tree, demands, before, refusals, number)
+  spec number = firsts.size
+
+  require number < demands.size <= 1 << 48 and has_admitted(tree, demands, firsts, before, refusals)
   require is_turn(tree, demands, number, before, after, outcome)
 
-  claim if outcome is none { has_admitted(tree, demands, after, refusals, number + 1) }
+  claim if outcome is none {
+    has_admitted(tree, demands, firsts + [Size(number)], after, refusals)
+  }
+
   claim if outcome is some(refusal) and not demands[number].is_firm {
-    has_admitted(tree, demands, after, refusals + [refusal], number + 1)
+    has_admitted(tree, demands, firsts + [Size(number)], after, refusals + [refusal])
   }
 
   prove every edge: Edge {
@@ -275,53 +292,185 @@ proof fn chain_is_shortest(
   refusal: Refusal,
 ) {
   require is_justified(tree, demands, refusal) and holds_just(precedence, accepted)
-  require if refusal.chain is some(chain) {
-    precedence.has_shortest_path(chain, chain[0].from, chain[chain.size - 1].to)
-  }
+  require if refusal.chain is some(chain) { precedence.is_shortened(chain, refusal.demand, chain) }
 
   claim is_shortest_among(tree, demands, accepted, refusal)
 
   if refusal.chain is some(chain) and demands[refusal.demand].goal is :pair(pair) {
     (start, goal) = (chain[0].from, chain[chain.size - 1].to)
+    asks_for_just(tree, pair, Pair { first: goal, second: start })
     prove every other: List<Edge> {
       if contradicts(tree, demands, refusal.demand, other) and is_part_of(other, accepted) {
-        precedence.has_path(other, start, goal)
+        precedence.is_like(chain, refusal.demand, other)
       }
-    } by {
-      lifting_is_unique(
-        tree,
-        pair.first,
-        pair.second,
-        goal,
-        start,
-        other[other.size - 1].to,
-        other[0].from,
-      )
     }
   }
+}
+
+// A repeat has all that the turn that it repeats has, and is kept from the rest in the same way.
+proof fn repeats_had_their_turns(
+  tree: Tree,
+  demands: [Demand],
+  firsts: [Size],
+  accepted: [Edge],
+  once: [Refusal],
+  all: [Refusal],
+) {
+  require are_repeats(tree, demands, firsts) and has_admitted(tree, demands, firsts, accepted, once)
+  require every turn, first in firsts {
+    if is_refused(once, first) { is_refused(all, turn) }
+  }
+
+  claim every number in 0..firsts.size { had_its_turn(tree, demands, accepted, all, number) } by {
+    first = firsts[number]
+    prove had_its_turn(tree, demands, accepted, once, first)
+    if first < number {
+      repeat_had_its_turn(tree, demands, accepted, once, all, first, number)
+    }
+  }
+}
+
+proof fn repeat_had_its_turn(
+  tree: Tree,
+  demands: [Demand],
+  accepted: [Edge],
+  once: [Refusal],
+  all: [Refusal],
+  first: Size,
+  number: Int,
+) {
+  require first < number < demands.size
+    and repeats.are_alike(tree, demands[first].goal, demands[number].goal)
+  require had_its_turn(tree, demands, accepted, once, first)
+  require if is_refused(once, first) { is_refused(all, number) }
+
+  claim had_its_turn(tree, demands, accepted, all, number)
+
+  alike_ask_the_same(tree, demands[first], demands[number])
+  prove every edge: Edge {
+    if edge.demand == number and is_lifted(tree, demands, edge) and not is_granted(accepted, edge) {
+      is_refused(all, number) and is_blocked(accepted, edge)
+    }
+  } by {
+    original = Edge { ..edge, demand: first }
+    prove is_lifted(tree, demands, original) and not is_granted(accepted, original)
+    prove is_blocked(accepted, original)
+  }
+}
+
+proof fn repeats_are_admitted(
+  tree: Tree,
+  demands: [Demand],
+  firsts: [Size],
+  accepted: Ledger,
+  once: [Refusal],
+  all: [Refusal],
+) {
+  require has_firm_first(demands) and are_repeats(tree, demands, firsts)
+  require has_admitted(tree, demands, firsts, accepted.edges, once)
+  require every refusal in all { is_due(firsts, accepted.precedence, once, refusal) }
+  require every turn, first in firsts {
+    if is_refused(once, first) { is_refused(all, turn) }
+  }
+
+  claim is_settled(tree, demands, accepted.edges, all, firsts.size)
+  claim every refusal in all { is_shortest_among(tree, demands, accepted.edges, refusal) }
+
+  repeats_had_their_turns(tree, demands, firsts, accepted.edges, once, all)
+  prove every again in all {
+    every first in once {
+      if firsts[again.demand] == first.demand and is_renewal(accepted.precedence, first, again) {
+        is_upheld(tree, demands, accepted.edges, again)
+          and is_shortest_among(tree, demands, accepted.edges, again)
+      }
+    }
+  } by {
+    renewal_is_upheld(tree, demands, accepted, first, again)
+  }
+}
+
+proof fn renewal_is_upheld(
+  tree: Tree,
+  demands: [Demand],
+  accepted: Ledger,
+  first: Refusal,
+  again: Refusal,
+) {
+  require has_firm_first(demands) and is_upheld(tree, demands, accepted.edges, first)
+  require again.demand < demands.size and is_renewal(accepted.precedence, first, again)
+  require repeats.are_alike(tree, demands[first.demand].goal, demands[again.demand].goal)
+  require every edge in accepted.edges { is_lifted(tree, demands, edge) }
+
+  claim is_upheld(tree, demands, accepted.edges, again)
+  claim is_shortest_among(tree, demands, accepted.edges, again)
+
+  alike_ask_the_same(tree, demands[first.demand], demands[again.demand])
+  if first.chain is some(path) { prove accepted.precedence.is_like(path, again.demand, path) }
+  chain_is_shortest(tree, demands, accepted.edges, accepted.precedence, again)
+}
+
+// A chain of edges that earlier demands ask for is no shorter if their repeats count too.
+pub proof fn granted_chain_is_no_shorter(
+  tree: Tree,
+  demands: [Demand],
+  accepted: [Edge],
+  refusal: Refusal,
+  other: [Edge],
+) {
+  require is_shortest_among(tree, demands, accepted, refusal)
+  require every edge in accepted { is_lifted(tree, demands, edge) }
+  require contradicts(tree, demands, refusal.demand, other)
+  require every edge in other { is_granted(accepted, edge) }
+
+  claim if refusal.chain is some(chain) { chain.size <= other.size }
+
+  granted = other.map(edge => grant_of(accepted, edge))
+  prove contradicts(tree, demands, refusal.demand, granted) and is_part_of(granted, accepted)
+}
+
+spec fn grant_of(accepted: [Edge], edge: Edge) -> Edge {
+  claim result.from == edge.from and result.to == edge.to and result.demand <= edge.demand
+  claim if is_granted(accepted, edge) { accepted.has(result) }
+
+  accepted.first_where(
+    own => own.from == edge.from and own.to == edge.to and own.demand <= edge.demand
+  ) else edge
 }
 
 proof fn first_refusal_is_first(
   tree: Tree,
   demands: [Demand],
+  firsts: [Size],
   accepted: [Edge],
   refusals: [Refusal],
   ranking: Ranking,
   refusal: Refusal,
 ) {
-  require is_settled(tree, demands, accepted, refusals, refusal.demand)
-    and ranking.fits(tree.parents.size, accepted)
+  require are_repeats(tree, demands, firsts)
+    and has_admitted(tree, demands, firsts, accepted, refusals)
+  require refusal.demand == firsts.size and ranking.fits(tree.parents.size, accepted)
   require is_shortest_among(tree, demands, accepted, refusal)
+  require has_firm_first(demands)
+    and refusal.demand < demands.size
+    and demands[refusal.demand].is_firm
 
-  claim if refusals.is_empty() { is_first(tree, demands, refusal) }
-  claim if refusals.is_empty() { is_shortest(tree, demands, [], refusal) }
+  claim is_first(tree, demands, refusal) and is_shortest(tree, demands, [], refusal)
 
-  if refusals.is_empty() {
-    prove every other: Refusal {
-      if other.demand < refusal.demand { not is_justified(tree, demands, other) }
-    } by {
-      accepted_has_no_refusal(tree, demands, accepted, ranking, refusal.demand, other)
+  prove refusals.first() is none
+
+  repeats_had_their_turns(tree, demands, firsts, accepted, refusals, [])
+  prove every other: Refusal {
+    if other.demand < refusal.demand { not is_justified(tree, demands, other) }
+  } by {
+    accepted_has_no_refusal(tree, demands, accepted, ranking, refusal.demand, other)
+  }
+
+  prove every other: List<Edge> {
+    if contradicts(tree, demands, refusal.demand, other) and refusal.chain is some(chain) {
+      chain.size <= other.size
     }
+  } by {
+    granted_chain_is_no_shorter(tree, demands, accepted, refusal, other)
   }
 }
 
@@ -340,14 +489,15 @@ proof fn accepted_has_no_refusal(
   claim not is_justified(tree, demands, other)
 
   if is_justified(tree, demands, other) {
-    if accepted.first_where(edge => edge.demand == other.demand) is some(own) {
+    if accepted.first_where(edge => demands[other.demand].asks_for(tree, edge.from, edge.to))
+        is some(own) {
       asking_fits_grouping(tree, demands[other.demand], own.from, own.to)
     }
 
     if other.chain is some(chain) {
       back = Edge { from: chain[chain.size - 1].to, to: chain[0].from, demand: other.demand }
-      prove is_lifted(tree, demands, back) and accepted.has(back)
-      prove every edge in chain { accepted.has(edge) }
+      prove is_lifted(tree, demands, back) and is_granted(accepted, back)
+      prove every edge in chain { is_granted(accepted, edge) }
       path_leads_upward(ranking, chain, chain.size - 1)
     }
   }

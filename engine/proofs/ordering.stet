@@ -369,7 +369,8 @@ proof fn drops_are_right(
   }
 
   prove every edge: Edge {
-    if admission.is_lifted(known.tree, known.demands, edge) and not admitted.accepted.has(edge) {
+    if admission.is_lifted(known.tree, known.demands, edge)
+        and not is_granted(admitted.accepted, edge) {
       not rules.puts_before(known.tree, full, edge.from, edge.to)
     }
   } by {
@@ -380,6 +381,20 @@ proof fn drops_are_right(
     not meets(known.tree, full, known.demands, refusal.demand)
   } by {
     admission.refusal_is_unavoidable(known.tree, known.demands, refusal, full)
+  }
+
+  prove every refusal in admitted.refusals {
+    every other: List<Edge> {
+      if admission.contradicts(known.tree, known.demands, refusal.demand, other)
+          and follows_chain(known.tree, full, other)
+          and refusal.chain is some(chain) {
+        chain.size <= other.size
+      }
+    }
+  } by {
+    admission.granted_chain_is_no_shorter(
+      known.tree, known.demands, admitted.accepted, refusal, other,
+    )
   }
 
   prove every at, refusal in admitted.refusals { explains(known, full, refusal, dropped[at]) } by {

@@ -1,5 +1,11 @@
 part of precedence
 
+spec fn are_in_turn(hops: [Hop]) -> Bool {
+  every j in 0..hops.size {
+    every i in 0..j { hops[i].demand <= hops[j].demand }
+  }
+}
+
 // The marked nodes are those that have been seen, and the first `count` have been looked behind.
 spec fn Precedence.has_looked_behind(self, seen: [Size], count: Int, level: Int) -> Bool {
   (every at, node in seen {
@@ -36,6 +42,49 @@ pub spec fn Precedence.has_run_out(self, nodes: [Size], ceiling: Size) -> Bool {
       if @is_open(hop.node, ceiling) { nodes.has(hop.node) }
     }
   }
+}
+
+proof fn hops_are_no_later(precedence: Precedence, demand: Size) {
+  require precedence.has_none_after(demand)
+
+  claim every node, hops in precedence.outgoing {
+    every hop in hops { hop.demand <= demand }
+  } by {
+    prove precedence.has(edge_of(node, :later, hop))
+  }
+
+  claim every hops in precedence.incoming {
+    every hop in hops { hop.demand <= demand }
+  }
+}
+
+// Every node on the way to an open goal is open too.
+proof fn paths_stay_open(precedence: Precedence, query: Query) {
+  require query.goal < precedence.outgoing.size and precedence.is_open(query.goal, query.ceiling)
+  require precedence.is_fenced(query.ceiling) or precedence.levels[query.goal] < query.ceiling
+
+  claim every path: List<Edge> {
+    if precedence.has_path(path, query.start, query.goal) {
+      every edge in path {
+        precedence.is_open(edge.from, query.ceiling) and precedence.is_open(edge.to, query.ceiling)
+      }
+    }
+  } by {
+    path_stays_open(precedence, query, path, 0)
+  }
+}
+
+proof fn path_stays_open(precedence: Precedence, query: Query, path: [Edge], first: Int) {
+  require query.goal < precedence.outgoing.size and precedence.is_open(query.goal, query.ceiling)
+  require precedence.has_path(path, query.start, query.goal) and 0 <= first < path.size
+  decreases path.size - first
+
+  claim every at in first..path.size {
+    precedence.levels[path[at].to] <= precedence.levels[query.goal]
+      and if precedence.is_fenced(query.ceiling) { precedence.is_open(path[at].to, query.ceiling) }
+  }
+
+  if first + 1 < path.size { path_stays_open(precedence, query, path, first + 1) }
 }
 
 proof fn neighbor_is_reached(

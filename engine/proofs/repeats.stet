@@ -1,0 +1,155 @@
+part of repeats
+
+pub spec fn is_lift_of(tree: Tree, goal: Goal, lifted: Goal?) -> Bool {
+  :pair(pair) = goal else return lifted == goal
+  match lifted {
+    none => tree.is_within(pair.first, pair.second) or tree.is_within(pair.second, pair.first)
+    some(:pair(siblings)) => tree.lifts_to(pair.first, pair.second, siblings.first, siblings.second)
+    some(:end(_)) => false
+  }
+}
+
+spec fn Repeats.has_lifts_in(self, tree: Tree) -> Bool {
+  every pair, lifted in @lifts {
+    match lifted {
+      none => tree.is_within(pair.first, pair.second) or tree.is_within(pair.second, pair.first)
+      some((left, right)) => tree.lifts_to(pair.first, pair.second, left, right)
+    }
+  }
+}
+
+// Each repeat has the same lifted goal as the turn that it repeats.
+pub spec fn are_repeats(tree: Tree, demands: [Demand], firsts: [Size]) -> Bool {
+  firsts.size <= demands.size and every turn, first in firsts {
+    first <= turn
+      and firsts[first] == first
+      and if first < turn { are_alike(tree, demands[first].goal, demands[turn].goal) }
+  }
+}
+
+pub spec fn are_alike(tree: Tree, one: Goal, other: Goal) -> Bool {
+  any lifted: Goal {
+    is_lift_of(tree, one, lifted) and is_lift_of(tree, other, lifted)
+  }
+}
+
+pub spec fn Repeats.describes(self, tree: Tree, demands: [Demand]) -> Bool {
+  are_repeats(tree, demands, @firsts)
+    and @has_lifts_in(tree)
+    and (every pair, turn in @pairs { is_lift_of(tree, demands[turn].goal, :pair(pair)) })
+    and every end, turn in @ends { demands[turn].goal == :end(end) }
+}
+
+pub proof fn alike_ask_the_same(tree: Tree, one: Demand, other: Demand) {
+  require are_alike(tree, one.goal, other.goal)
+
+  claim (one.goal is :end(_)) == (other.goal is :end(_))
+  claim one.defies_grouping(tree) == other.defies_grouping(tree)
+  claim every from: Size {
+    every to: Size {
+      one.asks_for(tree, from, to) == other.asks_for(tree, from, to)
+    }
+  }
+
+  if one.goal is :pair(a) and other.goal is :pair(b) {
+    prove every lifted: Pair {
+      if is_lift_of(tree, one.goal, :pair(lifted)) and is_lift_of(tree, other.goal, :pair(lifted)) {
+        not one.defies_grouping(tree) and not other.defies_grouping(tree) and every from: Size {
+          every to: Size {
+            one.asks_for(tree, from, to) == other.asks_for(tree, from, to)
+          }
+        }
+      }
+    } by {
+      asks_for_just(tree, a, lifted)
+      asks_for_just(tree, b, lifted)
+    }
+  }
+}
+
+pub proof fn asks_for_just(tree: Tree, pair: Pair, lifted: Pair) {
+  require tree.lifts_to(pair.first, pair.second, lifted.first, lifted.second)
+
+  claim not tree.is_within(pair.first, pair.second) and not tree.is_within(pair.second, pair.first)
+  claim every from: Size {
+    every to: Size {
+      if tree.lifts_to(pair.first, pair.second, from, to) {
+        from == lifted.first and to == lifted.second
+      }
+    }
+  } by {
+    lifting_is_unique(tree, pair.first, pair.second, lifted.first, lifted.second, from, to)
+  }
+
+  lifted_nodes_are_apart(tree, pair.first, pair.second, lifted.first, lifted.second)
+}
+
+spec fn can_renew(precedence: Precedence, refusal: Refusal) -> Bool {
+  if refusal.chain is some(chain) { precedence.can_shorten(chain, refusal.demand) } else { true }
+}
+
+// It's the same refusal at a later turn, with a chain that's as short as can be by then.
+pub spec fn is_renewal(precedence: Precedence, first: Refusal, again: Refusal) -> Bool {
+  first.demand < again.demand and match first.chain {
+    none => again.chain is none
+    some(path) => again.chain is some(chain) and precedence.is_shortened(path, again.demand, chain)
+  }
+}
+
+// The refusal is one of these, or renews one for a repeat.
+pub spec fn is_due(
+  firsts: [Size],
+  precedence: Precedence,
+  once: [Refusal],
+  refusal: Refusal,
+) -> Bool {
+  refusal.demand < firsts.size and any first in once {
+    refusal == first
+      or (firsts[refusal.demand] == first.demand and is_renewal(precedence, first, refusal))
+  }
+}
+
+spec fn Repeats.are_due(
+  self,
+  precedence: Precedence,
+  once: [Refusal],
+  by_turn: [Refusal?],
+) -> Bool {
+  by_turn.size == @firsts.size and every turn, outcome in by_turn {
+    if outcome is some(refusal) {
+      refusal.demand == turn and is_due(@firsts, precedence, once, refusal)
+    }
+  }
+}
+
+spec fn are_later(turns: [Size], first: Int) -> Bool {
+  every j in 0..turns.size {
+    first < turns[j] and every i in 0..j { turns[i] < turns[j] }
+  }
+}
+
+// The map has the repeats among the first `count` turns.
+spec fn Repeats.has_later_turns(self, later_turns: Map<Size, List<Size>>, count: Int) -> Bool {
+  (every first, turns in later_turns {
+    are_later(turns, first) and every turn in turns {
+      turn < count and turn < @firsts.size and @firsts[turn] == first
+    }
+  })
+    and every turn, first in @firsts {
+      if first < turn < count { later_turns.get(first) is some(turns) and turns.has(turn) }
+    }
+}
+
+spec fn are_probes(
+  precedence: Precedence,
+  path: [Edge],
+  turns: [Size],
+  probes: [Probe],
+  from: Int,
+) -> Bool {
+  every j, probe in probes {
+    from <= probe.at < turns.size
+      and precedence.is_shortened(path, turns[probe.at], probe.chain)
+      and every i in 0..j { probes[i].at > probe.at }
+  }
+}
