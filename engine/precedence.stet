@@ -273,13 +273,7 @@ fn Precedence.raise(edit self, nodes: [Size], ceiling: Size) {
     level == if nodes.has(node) { ceiling } else { (old @levels)[node] }
   }
 
-  for at, node in nodes {
-    invariant every each, level in @levels {
-      level == if nodes[..at].has(each) { ceiling } else { (old @levels)[each] }
-    }
-
-    @levels[node] = ceiling
-  }
+  for node in nodes { @levels[node] = ceiling }
 
   @raised = proof_only(nodes)
 }

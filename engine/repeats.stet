@@ -167,7 +167,6 @@ fn refuse_at(turns: [Size], first: Refusal, edit accepted: Ledger) -> List<Refus
   // Each probe is at an earlier turn than the one under it.
   var probes = List<Probe>()
   for at, turn in turns {
-    invariant accepted.edges == old accepted.edges and identical(accepted.precedence, precedence)
     invariant are_probes(precedence, first_chain, turns, probes, at)
     invariant precedence.is_like(
       first_chain,
@@ -180,7 +179,6 @@ fn refuse_at(turns: [Size], first: Refusal, edit accepted: Ledger) -> List<Refus
 
     loop {
       decreases if probes.last() is some(probe) { probe.at } else { turns.size }
-      invariant accepted.edges == old accepted.edges and identical(accepted.precedence, precedence)
       invariant are_probes(precedence, first_chain, turns, probes, at)
 
       ahead: Size = match probes.last() {

@@ -74,6 +74,8 @@ pub fn Finder.find(edit self, precedence: Precedence, query: Query) -> Outcome {
   loop {
     decreases (precedence.outgoing.size - @forward.next, Size.largest() - @forward.followed)
     invariant @fits(precedence.outgoing.size)
+
+    // Each search is right on its own, and takes up where it paused.
     invariant @forward.is_under_way(precedence, query, @forward.next, @forward.followed)
     invariant @backward.is_under_way(precedence, query, @backward.next, @backward.followed)
 

@@ -323,7 +323,6 @@ proof fn repeats_had_their_turns(
 
   claim every number in 0..firsts.size { had_its_turn(tree, demands, accepted, all, number) } by {
     first = firsts[number]
-    prove had_its_turn(tree, demands, accepted, once, first)
     if first < number {
       repeat_had_its_turn(tree, demands, accepted, once, all, first, number)
     }
@@ -455,8 +454,6 @@ proof fn first_refusal_is_first(
     and demands[refusal.demand].is_firm
 
   claim is_first(tree, demands, refusal) and is_shortest(tree, demands, [], refusal)
-
-  prove refusals.first() is none
 
   repeats_had_their_turns(tree, demands, firsts, accepted, refusals, [])
   prove every other: Refusal {

@@ -383,21 +383,39 @@ proof fn drops_are_right(
     admission.refusal_is_unavoidable(known.tree, known.demands, refusal, full)
   }
 
-  prove every refusal in admitted.refusals {
-    every other: List<Edge> {
-      if admission.contradicts(known.tree, known.demands, refusal.demand, other)
-          and follows_chain(known.tree, full, other)
-          and refusal.chain is some(chain) {
-        chain.size <= other.size
-      }
+  prove every at, refusal in admitted.refusals { explains(known, full, refusal, dropped[at]) } by {
+    drop_is_explained(known, admitted.accepted, full, refusal, dropped[at])
+  }
+}
+
+proof fn drop_is_explained(
+  known: Catalog,
+  accepted: [Edge],
+  full: [Size],
+  refusal: Refusal,
+  conflict: Conflict,
+) {
+  require admission.is_upheld(known.tree, known.demands, accepted, refusal)
+    and reports(known, refusal, conflict)
+  require is_shortest_among(known.tree, known.demands, accepted, refusal)
+    and follows_chain(known.tree, full, accepted)
+  require every edge in accepted { admission.is_lifted(known.tree, known.demands, edge) }
+  require every edge: Edge {
+    if admission.is_lifted(known.tree, known.demands, edge) and not is_granted(accepted, edge) {
+      not rules.puts_before(known.tree, full, edge.from, edge.to)
     }
-  } by {
-    admission.granted_chain_is_no_shorter(
-      known.tree, known.demands, admitted.accepted, refusal, other,
-    )
   }
 
-  prove every at, refusal in admitted.refusals { explains(known, full, refusal, dropped[at]) } by {
-    admission.chain_rules_out_nesting(known.tree, known.demands, refusal)
+  claim explains(known, full, refusal, conflict)
+
+  admission.chain_rules_out_nesting(known.tree, known.demands, refusal)
+  prove every other: List<Edge> {
+    if admission.contradicts(known.tree, known.demands, refusal.demand, other)
+        and follows_chain(known.tree, full, other)
+        and refusal.chain is some(chain) {
+      chain.size <= other.size
+    }
+  } by {
+    admission.granted_chain_is_no_shorter(known.tree, known.demands, accepted, refusal, other)
   }
 }

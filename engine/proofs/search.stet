@@ -197,7 +197,6 @@ proof fn near_nodes_are_reached(
   }
 
   node = edge.near_end(search.direction)
-  prove search.is_reached[node] and search.distances[node] <= last and search.places[node] < next
   prove precedence.hops(search.direction)[node]
     .has(Hop { node: edge.far_end(search.direction), demand: edge.demand })
 }
