@@ -132,8 +132,13 @@ pub fn Precedence.edge_at_hand(self, from: Size, to: Size) -> Edge? {
   claim never panics
   claim if result is some(edge) { @has(edge) and edge.from == from and edge.to == to }
 
-  if among_first(@outgoing[from], to) is some(hop) { return edge_of(from, :later, hop) }
-  if @outgoing[from].size <= hops_at_hand { return none }
+  // If either node has only a few, there's no need to read the other's.
+  (out_count, in_count) = (@outgoing[from].size, @incoming[to].size)
+  if out_count <= in_count or in_count > hops_at_hand {
+    if among_first(@outgoing[from], to) is some(hop) { return edge_of(from, :later, hop) }
+    if out_count <= hops_at_hand { return none }
+  }
+
   edge_of(to, :earlier, try among_first(@incoming[to], from))
 }
 
