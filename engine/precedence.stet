@@ -13,8 +13,9 @@ import ./search { Finder, Query }
 // A look back may follow one edge for every so many levels. This only affects the speed.
 const levels_per_edge = 16
 
-// How many of a node's edges count as at hand. This too only affects the speed.
+// How many of a node's edges count as at hand, and as many. These too only affect the speed.
 const hops_at_hand = 32
+const many_hops = 128
 
 // Says that `from` comes before `to`, because of the demand with this number.
 pub data Edge { from: Size, to: Size, demand: Size }
@@ -29,6 +30,10 @@ pub type Precedence {
   pub readonly outgoing: List<List<Hop>>,
   incoming: List<List<Hop>>,
   levels: List<Size>,
+
+  // For a node with many incoming edges, just the nodes that they come from. Each of many firsts
+  // reads most of these, and that takes as long as their bytes take to load.
+  sources: List<List<Size>>,
 
   // In each direction, the last demand that gave a node several edges in a row, as a request to be
   // first or last does.
@@ -58,6 +63,8 @@ pub type Precedence {
   }
   claim every hops in @outgoing { are_in_turn(hops) }
   claim every hops in @incoming { are_in_turn(hops) }
+  claim @sources.size == @outgoing.size
+    and every node, nodes in @sources { nodes.is_empty() or are_ends_of(nodes, @incoming[node]) }
   claim every level in @levels { level <= @search_count }
   claim every search in @last_look { search <= @search_count }
 
@@ -69,6 +76,7 @@ pub fn Precedence.new(node_count: Size) -> Precedence {
     outgoing: List.filled(node_count, []),
     incoming: List.filled(node_count, []),
     levels: List.filled(node_count, 0),
+    sources: List.filled(node_count, []),
     fans: List.filled(node_count, [none, none]),
     last_look: List.filled(node_count, 0),
   }
@@ -180,22 +188,33 @@ pub fn Precedence.walk(
     invariant seen.size + is_marked.count(mark => not mark) <= @outgoing.size
     invariant @has_walked(start, direction, seen, next, is_marked)
 
-    hops = @hops(direction)[seen[next]]
+    neighbors = @neighbors(seen[next], direction)
     spec current = seen[next]
-    for at, hop in hops {
+    spec hops = @hops(direction)[current]
+    for at, node in neighbors {
       invariant @has_walked(start, direction, seen, next, is_marked)
-      invariant every done in 0..at { is_marked[hops[done].node] }
+      invariant every done in 0..at { is_marked[neighbors[done]] }
 
-      if is_marked[hop.node] { continue }
-      proof neighbor_is_reached(self, start, direction, edge_of(current, direction, hop))
-      is_marked[hop.node] = true
-      seen.push(hop.node)
+      if is_marked[node] { continue }
+      proof neighbor_is_reached(self, start, direction, edge_of(current, direction, hops[at]))
+      is_marked[node] = true
+      seen.push(node)
     }
 
     next += 1
   }
 
   seen
+}
+
+fn Precedence.neighbors(self, node: Size, direction: Direction) -> List<Size> {
+  proved require node < @outgoing.size
+
+  claim never panics
+  claim are_ends_of(result, @hops(direction)[node])
+
+  if direction is :earlier and not @sources[node].is_empty() { return @sources[node] }
+  @hops(direction)[node].map(hop => hop.node)
 }
 
 // For each node, the edges that put others on that side of it, in the order in which they were
@@ -279,7 +298,6 @@ fn Precedence.raise(edit self, nodes: [Size], ceiling: Size) {
   }
 
   for node in nodes { @levels[node] = ceiling }
-
   @raised = proof_only(nodes)
 }
 
@@ -300,6 +318,11 @@ fn Precedence.add(edit self, edge: Edge) {
   // search misses the cache, and takes half as long again.
   if @incoming[to].is_empty() { @incoming[to].reserve_exact(5) }
   @incoming[to].push(Hop { node: from, demand })
+  if not @sources[to].is_empty() {
+    @sources[to].push(from)
+  } else if @incoming[to].size > many_hops {
+    @sources[to] = @incoming[to].map(hop => hop.node)
+  }
 }
 
 pub spec fn Precedence.has(self, edge: Edge) -> Bool {

@@ -53,6 +53,13 @@ test "a walk finds each node on one side of its start, once" {
   expect precedence.walk(1, :later, edit is_marked) == [1, 3, 4]
 }
 
+test "a walk finds all of a node's sources, however many there are" {
+  count: Size = each(many_hops, many_hops + 1, many_hops + 2)
+  precedence = with_edges(count + 1, List.filled_by(count, at => (Size(at + 1), Size(0))))
+  var is_marked = List.filled(count + 1, false)
+  expect precedence.walk(0, :earlier, edit is_marked) == List.filled_by(count + 1, at => Size(at))
+}
+
 // Only a large input climbs high enough to look back far, so these start on a higher level.
 test "on any level, an edge is refused just if a path leads back" (seed: u64, reach: u8) {
   var rng = random.new(seed), added = List<Edge>()

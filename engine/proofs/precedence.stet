@@ -1,5 +1,9 @@
 part of precedence
 
+spec fn are_ends_of(nodes: [Size], hops: [Hop]) -> Bool {
+  nodes.size == hops.size and every at, hop in hops { nodes[at] == hop.node }
+}
+
 spec fn are_in_turn(hops: [Hop]) -> Bool {
   every j in 0..hops.size {
     every i in 0..j { hops[i].demand <= hops[j].demand }
