@@ -28,4 +28,4 @@ None.
 - Every listing is checked for mistakes, and not just the main one. A loop of groups can run through any of their listings.
 - If a group's listings put it in two groups that are apart, the failure names that group, and not a member whose own listings agree. If several pairs of groups are apart, it may name any.
 - A duplicate name is reported ahead of groups that are apart.
-- A request that's made twice, in one listing or in two, is considered twice, and if it's dropped, it's reported twice.
+- A request that's made twice, in one listing or in two, is considered twice, and if it's dropped, it's reported twice, each time with a chain that's shortest at that turn.

@@ -119,15 +119,18 @@ For first or last, the chain has one link, which puts a sibling in the way, and 
 
 ## Time and memory
 
-100,000 items with 500,000 requests take about 1 s if few are dropped, or 3 s for the slowest shape that was tried. At worst, four times as many accepted requests take about eight times as long. 5,000 items with 25,000 random requests, of which 7,000 are dropped, take about 0.15 s.
+100,000 items with 500,000 requests take about 1 s if few are dropped, or 3 s for the slowest such shape that was tried. At worst, four times as many accepted requests take about ten times as long. 5,000 items with 25,000 random requests, of which 7,000 are dropped, take about 0.15 s.
 
-100,000 items with ten first or last requests take about 0.2 s and 100 MB. Ten of them can also double the time of that slowest shape. 300 items that all ask to be first take 0.02 s.
+100,000 items with ten first or last requests and no others take about 0.1 s and 100 MB. 300 items that all ask to be first take 0.01 s.
 
-Four things can grow with the square of the input, so limit its size if it comes from someone you don't trust:
-- **Many long chains.** Each drop has its own copy of its chain. 4,000 items in a firm row that each ask to be before the first give 8 million links, which take 2 s and 1.6 GB.
-- **Many drops.** Each needs a search. 50,000 that all conflict with the same item take about 7 s.
-- **Many firsts or lasts.** Each counts as a request for every sibling that it passes. 2,000 items that all ask to be first take about 3 s, and 100 that ask among 100,000 take 2 s and 750 MB.
-- **Deep nesting.** Lifting a request takes a step for each level. 50,000 requests from groups that are nested up to 50,000 deep take about 3 s. Checking a name that's listed inside several groups takes such steps too, so one item in each of those 50,000 takes about 5 s.
+A request that's made again, at any strength, costs about as much as reading it and, if it's dropped, reporting it. 100,000 plugins that each ask for a shared item to be last, or for a shared group to be before something, take about 0.1 s.
+
+**At worst, time grows with the cube of the input, and memory with its square.** So limit its size if it comes from someone you don't trust. These are the costly shapes:
+- **Many firsts or lasts** take time that grows with the cube. Each counts as a request for every sibling that it passes, and may go through all that earlier ones gained. 1,000 items that all ask to be last take 0.3 s, 2,000 take 2 s, 4,000 take 30 s and 600 MB, and 8,000 take four minutes and over 2 GB. Firsts take about as long. 100 that ask among 100,000 take 2 s and 800 MB.
+- **One first or last can cause many drops with long chains,** in a list that had none, since it goes ahead of siblings that weaker requests wanted elsewhere. Take 500 steps in a firm row, and 20,000 plugins that ask to be before the first step. If the last step asks more strongly to be first, every plugin's request is dropped with 500 links, which takes 2 s and 2 GB. 100,000 items that each ask to be before five of the 50 listed just ahead take 1 s. With ten firsts or lasts at random among them, three tries had 20,000 to 80,000 drops, and took from 15 s and 1 GB to 90 s and 8 GB.
+- **Many long chains** grow with the square, since each drop has its own copy of its chain. 4,000 items in a firm row that each ask to be before the first give 8 million links, which take 2 s and 1.6 GB.
+- **Many drops** grow with the square too. Each needs a search, which is quick only if there are few dead ends on the way from one end of its chain or the other. 25,000 items that each ask to be before five others at random have 35,000 drops and take 3 s, 50,000 take 15 s, and 100,000 take a minute. 50,000 drops whose chains all pass one item, with 50,000 requests on each side of it, take 5 s.
+- **Deep nesting** grows with the square. Lifting a request takes a step for each level. 50,000 requests from groups that are nested up to 50,000 deep take about 3 s. Checking a name that's listed inside several groups takes such steps too, so one item in each of those 50,000 takes about 3 s.
 
 ## What's proved
 
@@ -135,6 +138,7 @@ The claims are on `arrange`, in ordering.stet, and hold for every input. An empt
 
 **Whether you get an order**
 - A list with a mistake is refused, and the mistake that's reported is really there. The mistakes are a name with two unmarked listings or two kinds, an entry that's inside two groups that are apart, a missing target that isn't `if_present`, a missing group, an item used as a group, and a loop of groups.
+- `:groups_apart` names two groups that the entry's own listings name, in that order, and neither is within the other. It's never reported for a list that has a duplicate name.
 - Any other list gets an order, unless its firm requests can't all hold with the groups kept together. Then `:firm_conflict` shows the first that can't hold.
 - A call always ends, and never panics.
 
@@ -160,6 +164,6 @@ The claims are on `arrange`, in ordering.stet, and hold for every input. An empt
 - A program that says `must not panic` can't call `arrange` yet, since Stet doesn't carry the proof over to it. One that says `must only panic explicitly` can.
 - The claims don't say which mistake is reported if there are several, or which of two equally short chains. `arrange` uses no port, such as a clock or random numbers, so that depends only on the entries.
 
-**Only tested:** the wording of messages, that `item`, `group`, `shared`, `before`, `after`, `first`, `last` and `if_present` build what they say, and that marking a name that's listed once leaves the answer exactly the same. test/growth.stet limits the time for large inputs with one drop, and for some with first and last. The times above were measured by hand.
+**Only tested:** the wording of messages, that `item`, `group`, `shared`, `before`, `after`, `first`, `last` and `if_present` build what they say, and that marking a name that's listed once leaves the answer exactly the same. test/growth.stet limits the time for large inputs with one drop, and for some with first and last. test/hubs.stet limits it for many drops whose chains pass an item that many requests name, and test/repeats.stet limits the time and memory of repeated requests. The times above were measured by hand.
 
 The tests also check what's proved, without using the claims. tests/model.tests compares small inputs, some of them malformed, with a model that tries every order. tests/audit.stet checks all of a larger answer: the order, each drop and each chain. It's run on random inputs of up to 80 names, and by test/large.stet on inputs of up to 110,000.
