@@ -77,6 +77,8 @@ proof fn groups_are_not_apart(entries: [Entry], roster: Roster, nesting: Tree, n
   } else {
     // The same goes for the other way around.
     holders_nest(nesting, node, right, left)
+
+    // So the listings lead from the second group out to the first.
     listings_lead_out(entries, roster.names, nesting, right, left)
   }
 }
