@@ -1,10 +1,7 @@
+import ./tests/answers { problem_with }
+
 fn link(owner: Str, request: Request, earlier: Str, later: Str) -> Link {
   Link { owner, request, earlier, later }
-}
-
-fn problem_with(entries: [Entry]) -> Problem {
-  _ = arrange(entries) catch problem { return problem }
-  panic("the entries were accepted")
 }
 
 test "no entries give an empty order" {

@@ -2,6 +2,7 @@
 
 import ordering { Arrangement, Entry, after, before, first, group, item, last }
 import random
+import ../tests/answers { problem_with }
 import ../tests/audit
 
 fn timed(shape: Str, entries: [Entry]) -> Arrangement {
@@ -168,11 +169,6 @@ fn impossible(size: Size) {
 
   groups = List.filled_by(size, at => group("{at}", inside: "{(at + 1) % size}"))
   check(problem_with(groups) == :group_loop(groups.map(entry => entry.name)), "the whole loop")
-}
-
-fn problem_with(entries: [Entry]) -> ordering.Problem {
-  _ = ordering.arrange(entries) catch problem { return problem }
-  panic("expected a failure")
 }
 
 fn main() {

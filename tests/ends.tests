@@ -3,12 +3,7 @@
 import ordering {
   Arrangement, Conflict, Entry, Link, Strength, after, before, first, group, item, last,
 }
-
-// The order and then each drop, or else the reason that the call failed.
-fn outcome(entries: [Entry]) -> List<Text> {
-  arrangement = ordering.arrange(entries) catch problem { return ["failed: {problem}"] }
-  [arrangement.order.join(", ")] + arrangement.dropped.map(conflict => "{conflict}")
-}
+import ./answers { outcome }
 
 test "tracing goes first and errors last, without naming the others" {
   entries = [
@@ -17,7 +12,7 @@ test "tracing goes first and errors last, without naming the others" {
     item("auth"),
     item("tracing", [first(:priority(1))]),
   ]
-  expect outcome(entries) == ["tracing, router, auth, errors"]
+  expect outcome(entries) == ["tracing, router, auth, errors at [3, 1, 2, 0]"]
 }
 
 fn rivals(metrics: Strength, tracing: Strength) -> List<Entry> {
@@ -41,7 +36,7 @@ test "of two that ask to be first, the weaker comes second" {
 
 test "of two that are equally strong, the first listed wins, and two firm ones fail the call" {
   expect outcome(rivals(:priority(5), :priority(5))) == [
-    "metrics, tracing, router",
+    "metrics, tracing, router at [1, 2, 0]",
     "tracing first (priority 5) conflicts with metrics first (priority 5), which puts metrics before tracing",
   ]
 
@@ -59,7 +54,7 @@ test "what a reported request gained is a link in a later chain" {
   ]
 
   expect outcome(entries) == [
-    "config, logging, router, cache",
+    "config, logging, router, cache at [3, 2, 0, 1]",
     "logging first (priority 5) conflicts with logging after config (firm)",
     "cache before config (priority 1) conflicts with logging after config (firm); logging first (priority 5), which puts logging before cache",
   ]
@@ -67,9 +62,9 @@ test "what a reported request gained is a link in a later chain" {
 
 test "the groups around the owner move too, up to the named one" {
   cases: List<(Text?, Text)> = [
-    ("security", "router, cors, auth, session"),
-    ("web", "router, auth, session, cors"),
-    (none, "auth, session, cors, router"),
+    ("security", "router, cors, auth, session at [0, 2, 5, 4]"),
+    ("web", "router, auth, session, cors at [0, 5, 4, 2]"),
+    (none, "auth, session, cors, router at [5, 4, 2, 0]"),
   ]
 
   for (inside, order) in cases {
@@ -96,7 +91,7 @@ test "a group still goes last when its member can't be last in it" {
   ]
 
   expect outcome(entries) == [
-    "router, minify, gzip, etag",
+    "router, minify, gzip, etag at [4, 3, 1, 2]",
     "gzip last (priority 5) conflicts with etag after gzip (firm)",
   ]
 }
@@ -109,16 +104,16 @@ test "a group can only be both first and last if it has no siblings" {
     item("cors", inside: "web"),
   ]
 
-  expect outcome(web) == ["open, cors, close"]
+  expect outcome(web) == ["open, cors, close at [1, 3, 2]"]
   expect outcome(web + [item("router")]) == [
-    "open, cors, close, router",
+    "open, cors, close, router at [1, 3, 2, 4]",
     "close last (priority 5) conflicts with open first (priority 9), which puts web before router",
   ]
 }
 
 test "an empty group is a sibling like any other" {
   solo = item("solo", [first(:firm), last(:firm)])
-  expect outcome([solo]) == ["solo"]
+  expect outcome([solo]) == ["solo at [0]"]
   expect outcome([solo, group("spare")])
     == ["failed: solo last (firm) conflicts with solo first (firm), which puts solo before spare"]
 }
@@ -132,14 +127,15 @@ test "a group can ask to be first, and a request that's passed by many is report
     item("a", inside: "g"),
   ]
 
-  expect outcome(entries) == ["x, y, a, z", "g first (priority 1) conflicts with y before g (firm)"]
+  expect outcome(entries)
+    == ["x, y, a, z at [2, 1, 4, 0]", "g first (priority 1) conflicts with y before g (firm)"]
 }
 
 test "naming another group, an item or oneself conflicts with the grouping" {
   name = each("web", "router", "auth")
   entries = [item("router"), group("web"), item("auth", [first(:priority(1), inside: name)])]
   expect outcome(entries) == [
-    "router, auth",
+    "router, auth at [0, 2]",
     "auth first in {name} (priority 1) conflicts with the grouping, since {name} doesn't hold auth",
   ]
 }
@@ -154,17 +150,20 @@ test "naming a group that isn't listed fails, unless the request is marked if_pr
   request = first(:priority(1), inside: "web")
   expect outcome([item("router"), item("auth", [request])])
     == ["failed: auth first in web (priority 1) names no item or group"]
-  expect outcome([item("router"), item("auth", [request.if_present()])]) == ["router, auth"]
+  expect outcome([item("router"), item("auth", [request.if_present()])])
+    == ["router, auth at [0, 1]"]
 }
 
 test "if_present changes nothing for the whole order" {
-  expect outcome([item("router"), item("auth", [first(:firm).if_present()])]) == ["auth, router"]
+  expect outcome([item("router"), item("auth", [first(:firm).if_present()])])
+    == ["auth, router at [1, 0]"]
 }
 
 test "a group whose name is empty isn't mistaken for the whole order" {
   others = [item("x"), group(""), item("b", inside: "")]
-  expect outcome(others + [item("a", [first(:firm)], inside: "")]) == ["a, b, x"]
-  expect outcome(others + [item("a", [first(:firm, inside: "")], inside: "")]) == ["x, a, b"]
+  expect outcome(others + [item("a", [first(:firm)], inside: "")]) == ["a, b, x at [3, 2, 0]"]
+  expect outcome(others + [item("a", [first(:firm, inside: "")], inside: "")])
+    == ["x, a, b at [0, 3, 2]"]
   expect outcome([item("a", [first(:firm), last(:firm)]), item("")])
     == ["failed: a last (firm) conflicts with a first (firm), which puts a before "]
 }

@@ -1,13 +1,7 @@
 // Examples of names that are listed more than once.
 
 import ordering { Arrangement, Conflict, Entry, Link, after, before, first, group, item, last }
-
-// The order with its positions and then each drop, or else the reason that the call failed.
-fn outcome(entries: [Entry]) -> List<Text> {
-  arrangement = ordering.arrange(entries) catch problem { return ["failed: {problem}"] }
-  ["{arrangement.order.join(", ")} at {arrangement.indexes}"]
-    + arrangement.dropped.map(conflict => "{conflict}")
-}
+import ./answers { outcome }
 
 test "two plugins list the same group" {
   entries = [
