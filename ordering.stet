@@ -280,12 +280,12 @@ fn conflict_of(entries: [Entry], known: Catalog, refusal: Refusal) -> Conflict {
   claim never panics
   claim reports(known, refusal, result)
 
-  source = known.sources[refusal.demand]
+  source = known.sources[refusal.turn]
   cause: Cause = match refusal.chain {
     none => :grouping
     some(edges) => :chain(edges.map(edge => Link {
-      owner: known.roster.main(entries, known.sources[edge.demand].owner).name,
-      request: known.sources[edge.demand].request,
+      owner: known.roster.main(entries, known.sources[edge.turn].owner).name,
+      request: known.sources[edge.turn].request,
       earlier: known.roster.main(entries, edge.from).name,
       later: known.roster.main(entries, edge.to).name,
     }))

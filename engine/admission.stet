@@ -11,7 +11,7 @@ import ./repeats {
 import ./rules { keeps_groups_together, lists_every_node, one_pair_orders_siblings, puts_before }
 import ./tree { Tree, lifted_nodes_are_apart, lifting_is_unique, within_is_transitive }
 
-// A request whose names have been looked up.
+// A request whose names have been looked up. Its turn is its position in the list of demands.
 pub data Demand { goal: Goal, is_firm: Bool }
 pub type Goal = pair(Pair) | end(End)
 
@@ -20,7 +20,7 @@ pub data Pair { first: Size, second: Size }
 
 // A demand that can't be met in full. It asks for two siblings in one order, and the chain puts
 // them in the other. There's no chain if it conflicts with the grouping.
-pub data Refusal { demand: Size, chain: List<Edge>? }
+pub data Refusal { turn: Size, chain: List<Edge>? }
 
 pub data Admission { accepted: List<Edge>, refusals: List<Refusal> }
 
@@ -42,7 +42,7 @@ pub fn admit(tree: Tree, demands: [Demand]) -> Admission fails Refusal {
   }
 
   claim if fails refusal {
-    is_justified(tree, demands, refusal) and demands[refusal.demand].is_firm
+    is_justified(tree, demands, refusal) and demands[refusal.turn].is_firm
   }
 
   claim if fails refusal {
@@ -51,20 +51,20 @@ pub fn admit(tree: Tree, demands: [Demand]) -> Admission fails Refusal {
 
   var accepted = Ledger.new(tree.node_count()), mover = Mover.new(tree), refusals = List<Refusal>()
   var repeats = Repeats.new()
-  for number, demand in demands {
+  for turn, demand in demands {
     // Every earlier demand is settled, and no later edge can shorten its chain.
     invariant has_admitted(tree, demands, repeats.firsts, accepted.edges, refusals)
-    invariant accepted.suits(tree, number) and mover.is_ready(tree)
-    invariant repeats.firsts.size == number and repeats.describes(tree, demands)
+    invariant accepted.suits(tree, turn) and mover.is_ready(tree)
+    invariant repeats.firsts.size == turn and repeats.describes(tree, demands)
 
     spec firsts = repeats.firsts
     lifted = repeats.lift(tree, demand.goal)
     if repeats.add(lifted) { continue }
 
     spec before = accepted
-    outcome = take_turn(tree, demands, number, lifted, edit mover, edit accepted)
+    outcome = take_turn(tree, demands, turn, lifted, edit mover, edit accepted)
     proof turn_is_admitted(tree, demands, firsts, before.edges, accepted.edges, refusals, outcome)
-    repeats.remember(lifted, number, accepted)
+    repeats.remember(lifted, turn, accepted)
     refusal = outcome else continue
     if demand.is_firm {
       proof first_refusal_is_first(
@@ -86,37 +86,37 @@ pub fn admit(tree: Tree, demands: [Demand]) -> Admission fails Refusal {
 fn take_turn(
   tree: Tree,
   demands: [Demand],
-  number: Size,
+  turn: Size,
   lifted: Goal?,
   edit mover: Mover,
   edit accepted: Ledger,
 ) -> Refusal? {
-  proved require number < demands.size and demands[number].is_about(tree)
-  proved require is_lift_of(tree, demands[number].goal, lifted)
-  proved require mover.is_ready(tree) and accepted.suits(tree, number)
+  proved require turn < demands.size and demands[turn].is_about(tree)
+  proved require is_lift_of(tree, demands[turn].goal, lifted)
+  proved require mover.is_ready(tree) and accepted.suits(tree, turn)
   proved require every edge in accepted.edges {
-    edge.demand < number and is_lifted(tree, demands, edge)
+    edge.turn < turn and is_lifted(tree, demands, edge)
   }
 
   claim never panics
-  claim mover.is_ready(tree) and accepted.suits(tree, number + 1)
-  claim is_turn(tree, demands, number, old accepted.edges, accepted.edges, result)
+  claim mover.is_ready(tree) and accepted.suits(tree, turn + 1)
+  claim is_turn(tree, demands, turn, old accepted.edges, accepted.edges, result)
 
-  proof defiance_asks_for_nothing(tree, demands[number])
-  goal = lifted else return Refusal { demand: number, chain: none }
+  proof defiance_asks_for_nothing(tree, demands[turn])
+  goal = lifted else return Refusal { turn, chain: none }
   match goal {
     :pair(pair) => {
-      edge = Edge { from: pair.first, to: pair.second, demand: number }
+      edge = Edge { from: pair.first, to: pair.second, turn }
       proof pair_has_one_edge(tree, demands, edge)
       if accepted.precedence.edge_at_hand(pair.first, pair.second) is not none { return none }
-      refusal = Refusal { demand: number, chain: accepted.accept_or_find_chain(edge) }
+      refusal = Refusal { turn, chain: accepted.accept_or_find_chain(edge) }
       proof pair_had_its_turn(tree, demands, edge, old accepted.edges, accepted, refusal)
       if refusal.chain is none { none } else { refusal }
     }
     :end(end) => {
-      if not end.is_held(tree) { return Refusal { demand: number, chain: none } }
-      obstacle = try mover.move(tree, end, number, edit accepted)
-      Refusal { demand: number, chain: [obstacle] }
+      if not end.is_held(tree) { return Refusal { turn, chain: none } }
+      obstacle = try mover.move(tree, end, turn, edit accepted)
+      Refusal { turn, chain: [obstacle] }
     }
   }
 }
@@ -159,8 +159,8 @@ pub spec fn is_settled(
   refusals: [Refusal],
   count: Int,
 ) -> Bool {
-  (every number in 0..count { had_its_turn(tree, demands, accepted, refusals, number) })
-    and (every edge in accepted { edge.demand < count and is_lifted(tree, demands, edge) })
+  (every turn in 0..count { had_its_turn(tree, demands, accepted, refusals, turn) })
+    and (every edge in accepted { edge.turn < count and is_lifted(tree, demands, edge) })
     and every refusal in refusals { is_upheld(tree, demands, accepted, refusal) }
 }
 
@@ -169,63 +169,59 @@ pub spec fn had_its_turn(
   demands: [Demand],
   accepted: [Edge],
   refusals: [Refusal],
-  number: Int,
+  turn: Int,
 ) -> Bool {
-  (is_taken_up(tree, demands, accepted, number) or is_refused(refusals, number))
-    and every edge: Edge {
-      if edge.demand == number
-          and is_lifted(tree, demands, edge)
-          and not is_granted(accepted, edge) {
-        is_refused(refusals, number) and is_blocked(accepted, edge)
-      }
+  (is_taken_up(tree, demands, accepted, turn) or is_refused(refusals, turn)) and every edge: Edge {
+    if edge.turn == turn and is_lifted(tree, demands, edge) and not is_granted(accepted, edge) {
+      is_refused(refusals, turn) and is_blocked(accepted, edge)
     }
+  }
 }
 
 pub spec fn is_upheld(tree: Tree, demands: [Demand], accepted: [Edge], refusal: Refusal) -> Bool {
   is_justified(tree, demands, refusal)
-    and not demands[refusal.demand].is_firm
+    and not demands[refusal.turn].is_firm
     and if refusal.chain is some(chain) { is_part_of(chain, accepted) }
 }
 
 // A pair has its edge, which may be an earlier demand's. An end needs none if its node has no
 // siblings, but it has to be held.
-pub spec fn is_taken_up(tree: Tree, demands: [Demand], accepted: [Edge], number: Int) -> Bool {
-  0 <= number < demands.size and match demands[number].goal {
-    :pair(_) => any edge in accepted { demands[number].asks_for(tree, edge.from, edge.to) }
+pub spec fn is_taken_up(tree: Tree, demands: [Demand], accepted: [Edge], turn: Int) -> Bool {
+  0 <= turn < demands.size and match demands[turn].goal {
+    :pair(_) => any edge in accepted { demands[turn].asks_for(tree, edge.from, edge.to) }
     :end(end) => end.moves(tree, end.node)
   }
 }
 
 pub spec fn are_in_turn(refusals: [Refusal]) -> Bool {
   every j in 0..refusals.size {
-    every i in 0..j { refusals[i].demand < refusals[j].demand }
+    every i in 0..j { refusals[i].turn < refusals[j].turn }
   }
 }
 
-pub spec fn is_refused(refusals: [Refusal], number: Int) -> Bool {
-  any refusal in refusals { refusal.demand == number }
+pub spec fn is_refused(refusals: [Refusal], turn: Int) -> Bool {
+  any refusal in refusals { refusal.turn == turn }
 }
 
 pub spec fn is_lifted(tree: Tree, demands: [Demand], edge: Edge) -> Bool {
-  edge.demand < demands.size and demands[edge.demand].asks_for(tree, edge.from, edge.to)
+  edge.turn < demands.size and demands[edge.turn].asks_for(tree, edge.from, edge.to)
 }
 
 // The demand conflicts with the grouping, or a chain of earlier demands reverses two siblings that
 // it asks for. An end's chain has one edge.
 pub spec fn is_justified(tree: Tree, demands: [Demand], refusal: Refusal) -> Bool {
-  if refusal.demand >= demands.size { return false }
-  demand = demands[refusal.demand]
+  if refusal.turn >= demands.size { return false }
+  demand = demands[refusal.turn]
   chain = refusal.chain else return demand.defies_grouping(tree)
-  contradicts(tree, demands, refusal.demand, chain)
-    and if demand.goal is :end(_) { chain.size == 1 }
+  contradicts(tree, demands, refusal.turn, chain) and if demand.goal is :end(_) { chain.size == 1 }
 }
 
-pub spec fn contradicts(tree: Tree, demands: [Demand], number: Int, chain: [Edge]) -> Bool {
-  0 <= number < demands.size
+pub spec fn contradicts(tree: Tree, demands: [Demand], turn: Int, chain: [Edge]) -> Bool {
+  0 <= turn < demands.size
     and chain.size > 0
     and is_path(chain, chain[0].from, chain[chain.size - 1].to)
-    and demands[number].asks_for(tree, chain[chain.size - 1].to, chain[0].from)
-    and every edge in chain { edge.demand < number and is_lifted(tree, demands, edge) }
+    and demands[turn].asks_for(tree, chain[chain.size - 1].to, chain[0].from)
+    and every edge in chain { edge.turn < turn and is_lifted(tree, demands, edge) }
 }
 
 pub spec fn follows_chain(tree: Tree, order: [Size], chain: [Edge]) -> Bool {
@@ -236,7 +232,7 @@ pub spec fn follows_chain(tree: Tree, order: [Size], chain: [Edge]) -> Bool {
 pub spec fn is_shortest(tree: Tree, demands: [Demand], order: [Size], refusal: Refusal) -> Bool {
   chain = refusal.chain else return true
   every other: List<Edge> {
-    if contradicts(tree, demands, refusal.demand, other) and follows_chain(tree, order, other) {
+    if contradicts(tree, demands, refusal.turn, other) and follows_chain(tree, order, other) {
       chain.size <= other.size
     }
   }
@@ -251,7 +247,7 @@ pub spec fn is_shortest_among(
 ) -> Bool {
   chain = refusal.chain else return true
   every other: List<Edge> {
-    if contradicts(tree, demands, refusal.demand, other) and is_part_of(other, accepted) {
+    if contradicts(tree, demands, refusal.turn, other) and is_part_of(other, accepted) {
       chain.size <= other.size
     }
   }
@@ -260,12 +256,12 @@ pub spec fn is_shortest_among(
 // No demand with an earlier turn could have been refused.
 pub spec fn is_first(tree: Tree, demands: [Demand], refusal: Refusal) -> Bool {
   every other: Refusal {
-    if is_justified(tree, demands, other) { other.demand >= refusal.demand }
+    if is_justified(tree, demands, other) { other.turn >= refusal.turn }
   }
 }
 
-pub spec fn meets(tree: Tree, order: [Size], demands: [Demand], number: Int) -> Bool {
-  0 <= number < demands.size and match demands[number].goal {
+pub spec fn meets(tree: Tree, order: [Size], demands: [Demand], turn: Int) -> Bool {
+  0 <= turn < demands.size and match demands[turn].goal {
     :pair(pair) => puts_before(tree, order, pair.first, pair.second)
     :end(end) => end.is_met(tree, order)
   }

@@ -191,8 +191,8 @@ pub spec fn Catalog.describes(self, entries: [Entry]) -> Bool {
   @roster.describes(entries)
     and nests_as_listed(entries, @roster.names, @tree)
     and @demands.size == @sources.size
-    and (every number, source in @sources {
-      is_source(entries, @roster.names, source) and asks_the_same(@demands[number], source)
+    and (every turn, source in @sources {
+      is_source(entries, @roster.names, source) and asks_the_same(@demands[turn], source)
     })
     and (every listing, entry in entries {
       has_sources(entries, @sources, listing, entry.requests)

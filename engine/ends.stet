@@ -45,13 +45,13 @@ fn family_of(tree: Tree, node: Size) -> Size { tree.parents[node] else tree.node
 
 // Has the node, and each group around it inside the named one, pass all the siblings that it can.
 // If any can't be passed, it returns one of the edges that are in the way.
-pub fn Mover.move(edit self, tree: Tree, end: End, demand: Size, edit accepted: Ledger) -> Edge? {
-  proved require @is_ready(tree) and end.moves(tree, end.node) and accepted.suits(tree, demand)
-  proved require every edge in accepted.edges { edge.demand < demand }
+pub fn Mover.move(edit self, tree: Tree, end: End, turn: Size, edit accepted: Ledger) -> Edge? {
+  proved require @is_ready(tree) and end.moves(tree, end.node) and accepted.suits(tree, turn)
+  proved require every edge in accepted.edges { edge.turn < turn }
 
   claim never panics
-  claim @is_ready(tree) and accepted.suits(tree, demand)
-  claim has_moved(tree, end, demand, -1, old accepted.edges, accepted.edges, result)
+  claim @is_ready(tree) and accepted.suits(tree, turn)
+  claim has_moved(tree, end, turn, -1, old accepted.edges, accepted.edges, result)
 
   var node = end.node, obstacle: Edge? = none
   loop {
@@ -61,7 +61,7 @@ pub fn Mover.move(edit self, tree: Tree, end: End, demand: Size, edit accepted: 
     invariant has_moved(
       tree,
       end,
-      demand,
+      turn,
       tree.depths[node],
       old accepted.edges,
       accepted.edges,
@@ -69,11 +69,11 @@ pub fn Mover.move(edit self, tree: Tree, end: End, demand: Size, edit accepted: 
     )
 
     spec so_far = accepted.edges
-    found = @pass_siblings(tree, node, end.direction, demand, edit accepted)
+    found = @pass_siblings(tree, node, end.direction, turn, edit accepted)
     proof one_more_level(
       tree,
       end,
-      demand,
+      turn,
       node,
       old accepted.edges,
       so_far,
@@ -93,15 +93,15 @@ fn Mover.pass_siblings(
   tree: Tree,
   node: Size,
   direction: Direction,
-  demand: Size,
+  turn: Size,
   edit accepted: Ledger,
 ) -> Edge? {
-  proved require @is_ready(tree) and node < tree.parents.size and accepted.suits(tree, demand)
-  proved require is_untouched(tree, node, demand, accepted.edges)
+  proved require @is_ready(tree) and node < tree.parents.size and accepted.suits(tree, turn)
+  proved require is_untouched(tree, node, turn, accepted.edges)
 
   claim never panics
-  claim @is_ready(tree) and accepted.suits(tree, demand)
-  claim has_passed(tree, node, direction, demand, old accepted.edges, accepted.edges, result)
+  claim @is_ready(tree) and accepted.suits(tree, turn)
+  claim has_passed(tree, node, direction, turn, old accepted.edges, accepted.edges, result)
 
   obstacle = accepted.precedence.first_edge(node, direction)
 
@@ -109,16 +109,16 @@ fn Mover.pass_siblings(
   marked = accepted.precedence.walk(node, direction, edit @is_marked)
   spec family = @families[family_of(tree, node)]
   spec marks = @is_marked
-  proof marked_are_in_the_way(tree, node, direction, demand, accepted, marked, marks)
+  proof marked_are_in_the_way(tree, node, direction, turn, accepted, marked, marks)
   for at, sibling in @families[family_of(tree, node)] {
-    invariant accepted.suits(tree, demand) and is_closed(accepted.edges, direction, marks)
-    invariant has_gained(tree, node, direction, demand, old accepted.edges, accepted.edges)
+    invariant accepted.suits(tree, turn) and is_closed(accepted.edges, direction, marks)
+    invariant has_gained(tree, node, direction, turn, old accepted.edges, accepted.edges)
     invariant every done in 0..at {
-      marks[family[done]] or accepted.edges.has(edge_past(node, family[done], direction, demand))
+      marks[family[done]] or accepted.edges.has(edge_past(node, family[done], direction, turn))
     }
 
     if @is_marked[sibling] { continue }
-    chain = accepted.accept_or_find_chain(edge_past(node, sibling, direction, demand))
+    chain = accepted.accept_or_find_chain(edge_past(node, sibling, direction, turn))
     if chain is some(edges) {
       proof path_stays_marked(edges, direction, marks, edges.size - 1)
       panic("only a marked sibling has a chain")
@@ -136,10 +136,10 @@ fn Mover.pass_siblings(
   obstacle
 }
 
-fn edge_past(node: Size, sibling: Size, direction: Direction, demand: Size) -> Edge {
+fn edge_past(node: Size, sibling: Size, direction: Direction, turn: Size) -> Edge {
   match direction {
-    :earlier => Edge { from: node, to: sibling, demand }
-    :later => Edge { from: sibling, to: node, demand }
+    :earlier => Edge { from: node, to: sibling, turn }
+    :later => Edge { from: sibling, to: node, turn }
   }
 }
 
@@ -172,7 +172,7 @@ pub spec fn Mover.is_ready(self, tree: Tree) -> Bool {
 pub spec fn has_moved(
   tree: Tree,
   end: End,
-  demand: Size,
+  turn: Size,
   depth: Int,
   before: [Edge],
   after: [Edge],
@@ -181,12 +181,12 @@ pub spec fn has_moved(
   is_part_of(before, after)
     and (every edge in after {
       before.has(edge)
-        or (edge.demand == demand
+        or (edge.turn == turn
           and end.asks_for(tree, edge.from, edge.to)
           and tree.depths[edge.from] > depth)
     })
     and (every edge: Edge {
-      if edge.demand == demand
+      if edge.turn == turn
           and end.asks_for(tree, edge.from, edge.to)
           and tree.depths[edge.from] > depth {
         after.has(edge) or (obstacle is not none and is_blocked(before, edge))

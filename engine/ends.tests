@@ -8,13 +8,13 @@ data Outcome { gains: List<(Size, Size)>, obstacle: (Size, Size)? = none }
 fn moved(end: End, pairs: [(Size, Size)] = []) -> Outcome {
   var accepted = Ledger.new(8), mover = Mover.new(sample())
   for (from, to) in pairs {
-    expect accepted.accept_or_find_chain(Edge { from, to, demand: 0 }) is none
+    expect accepted.accept_or_find_chain(Edge { from, to, turn: 0 }) is none
   }
 
   obstacle = mover.move(sample(), end, 1, edit accepted)
   expect not mover.is_marked.has(true)
   Outcome {
-    gains: accepted.edges.filter(edge => edge.demand == 1).map(edge => (edge.from, edge.to)),
+    gains: accepted.edges.filter(edge => edge.turn == 1).map(edge => (edge.from, edge.to)),
     obstacle: obstacle.map(edge => (edge.from, edge.to)),
   }
 }

@@ -1,7 +1,7 @@
 import ./helpers { holders_of }
 
 fn edges_of(pairs: [(Size, Size)]) -> List<Edge> {
-  pairs.map(((from, to)) => Edge { from, to, demand: 0 })
+  pairs.map(((from, to)) => Edge { from, to, turn: 0 })
 }
 
 test "the lowest node that's free to go is next" {

@@ -32,7 +32,7 @@ pub fn Ledger.new(node_count: Size) -> Ledger {
 pub fn Ledger.accept_or_find_chain(edit self, edge: Edge) -> List<Edge>? {
   proved require edge.from < @precedence.outgoing.size and edge.to < @precedence.outgoing.size
   proved require edge.from != edge.to and @precedence.search_count < Size.largest()
-  proved require every each in @edges { each.demand <= edge.demand }
+  proved require every each in @edges { each.turn <= edge.turn }
 
   claim never panics
   claim @precedence.outgoing.size == old @precedence.outgoing.size
@@ -69,9 +69,7 @@ pub spec fn Ledger.suits(self, tree: Tree, count: Int) -> Bool {
   @precedence.outgoing.size == tree.parents.size
     and @precedence.search_count <= @edges.size + count
     and count <= 1 << 48
-    and every edge in @edges {
-      tree.are_siblings(edge.from, edge.to) and edge.demand <= count
-    }
+    and every edge in @edges { tree.are_siblings(edge.from, edge.to) and edge.turn <= count }
 }
 
 pub spec fn is_part_of(edges: [Edge], accepted: [Edge]) -> Bool {
@@ -87,7 +85,7 @@ pub spec fn holds_just(precedence: Precedence, accepted: [Edge]) -> Bool {
 // The same two nodes have an accepted edge, of this demand or an earlier one.
 pub spec fn is_granted(accepted: [Edge], edge: Edge) -> Bool {
   any own in accepted {
-    own.from == edge.from and own.to == edge.to and own.demand <= edge.demand
+    own.from == edge.from and own.to == edge.to and own.turn <= edge.turn
   }
 }
 
@@ -98,7 +96,7 @@ pub spec fn is_blocked(accepted: [Edge], edge: Edge) -> Bool {
 
 pub spec fn blocks(accepted: [Edge], route: Route, edge: Edge) -> Bool {
   is_path(route.edges, edge.to, edge.from)
-    and every step in route.edges { step.demand < edge.demand and accepted.has(step) }
+    and every step in route.edges { step.turn < edge.turn and accepted.has(step) }
 }
 
 // Makes room for a new edge, by raising the ranks of the nodes that its search cut off.

@@ -17,14 +17,14 @@ const levels_per_edge = 16
 const hops_at_hand = 32
 const many_hops = 128
 
-// Says that `from` comes before `to`, because of the demand with this number.
-pub data Edge { from: Size, to: Size, demand: Size }
+// Says that `from` comes before `to`, because of the demand that has this turn.
+pub data Edge { from: Size, to: Size, turn: Size }
 
 // A way to go along the order: against the edges, or with them.
 pub type Direction = earlier | later
 
 // An edge as one of its ends sees it. `node` is the other end.
-pub data Hop { node: Size, demand: Size }
+pub data Hop { node: Size, turn: Size }
 
 pub type Precedence {
   pub readonly outgoing: List<List<Hop>>,
@@ -35,7 +35,7 @@ pub type Precedence {
   // reads most of these, and that takes as long as their bytes take to load.
   sources: List<List<Size>>,
 
-  // In each direction, the last demand that gave a node several edges in a row, as a request to be
+  // In each direction, the last turn that gave a node several edges in a row, as a request to be
   // first or last does.
   fans: List<[Size?; 2]>,
 
@@ -52,13 +52,13 @@ pub type Precedence {
   claim every node, hops in @outgoing {
     every hop in hops {
       hop.node < @outgoing.size
-        and @incoming[hop.node].has(Hop { node, demand: hop.demand })
+        and @incoming[hop.node].has(Hop { node, turn: hop.turn })
         and @levels[node] <= @levels[hop.node]
     }
   }
   claim every node, hops in @incoming {
     every hop in hops {
-      hop.node < @outgoing.size and @outgoing[hop.node].has(Hop { node, demand: hop.demand })
+      hop.node < @outgoing.size and @outgoing[hop.node].has(Hop { node, turn: hop.turn })
     }
   }
   claim every hops in @outgoing { are_in_turn(hops) }
@@ -87,7 +87,7 @@ pub fn Precedence.new(node_count: Size) -> Precedence {
 pub fn Precedence.add_or_find_chain(edit self, edge: Edge, edit finder: Finder) -> List<Edge>? {
   proved require edge.from < @outgoing.size and edge.to < @outgoing.size and edge.from != edge.to
   proved require @search_count < Size.largest()
-  proved require @has_none_after(edge.demand) and finder.fits(@outgoing.size)
+  proved require @has_none_after(edge.turn) and finder.fits(@outgoing.size)
 
   claim never panics
   claim finder.fits(@outgoing.size)
@@ -102,8 +102,8 @@ pub fn Precedence.add_or_find_chain(edit self, edge: Edge, edit finder: Finder) 
   ceiling = @look_back(edge.to, edge.from)
   @raised = proof_only([])
   if @is_open(edge.to, ceiling) {
-    query = Query { start: edge.to, goal: edge.from, ceiling, last_demand: edge.demand }
-    proof hops_are_no_later(self, edge.demand)
+    query = Query { start: edge.to, goal: edge.from, ceiling, last_turn: edge.turn }
+    proof hops_are_no_later(self, edge.turn)
     proof paths_stay_open(self, query)
     match take finder.find(self, query) {
       :found(chain) => return chain
@@ -124,7 +124,7 @@ pub fn Precedence.shorten(self, path: [Edge], turn: Size, edit finder: Finder) -
   claim finder.fits(@outgoing.size) and @is_shortened(path, turn, result)
 
   (start, goal) = (path[0].from, path[path.size - 1].to)
-  query = Query { start, goal, ceiling: @levels[goal] + 1, last_demand: turn - 1 }
+  query = Query { start, goal, ceiling: @levels[goal] + 1, last_turn: turn - 1 }
   proof paths_stay_open(self, query)
   prove query.allows(self, path)
   match take finder.find(self, query) {
@@ -225,8 +225,8 @@ pub fn Precedence.hops(self, direction: Direction) -> [List<Hop>] {
 
 pub fn edge_of(node: Size, direction: Direction, hop: Hop) -> Edge {
   match direction {
-    :earlier => Edge { from: hop.node, to: node, demand: hop.demand }
-    :later => Edge { from: node, to: hop.node, demand: hop.demand }
+    :earlier => Edge { from: hop.node, to: node, turn: hop.turn }
+    :later => Edge { from: node, to: hop.node, turn: hop.turn }
   }
 }
 
@@ -284,9 +284,9 @@ pub fn Precedence.shortcut(self, node: Size, direction: Direction, other: Size) 
   claim never panics
   claim if result is some(hop) { @hops(direction)[node].has(hop) and hop.node == other }
 
-  demand = try @fans[node][Int(direction)]
+  turn = try @fans[node][Int(direction)]
   hops = @hops(direction)[node]
-  found = try hops.get(hops.partition_point(hop => (hop.demand, hop.node) < (demand, other)))
+  found = try hops.get(hops.partition_point(hop => (hop.turn, hop.node) < (turn, other)))
   if found.node == other { found } else { none }
 }
 
@@ -303,21 +303,21 @@ fn Precedence.raise(edit self, nodes: [Size], ceiling: Size) {
 
 fn Precedence.add(edit self, edge: Edge) {
   proved require edge.from < @outgoing.size and edge.to < @outgoing.size
-  proved require @levels[edge.from] <= @levels[edge.to] and @has_none_after(edge.demand)
+  proved require @levels[edge.from] <= @levels[edge.to] and @has_none_after(edge.turn)
 
   claim @outgoing.size == old @outgoing.size
   claim every other: Edge { @has(other) == (other == edge or (old self).has(other)) }
 
-  Edge { from, to, demand } = edge
-  proof hops_are_no_later(self, demand)
-  if @outgoing[from].last()?.demand == demand { @fans[from][Int(Direction.later)] = demand }
-  if @incoming[to].last()?.demand == demand { @fans[to][Int(Direction.earlier)] = demand }
-  @outgoing[from].push(Hop { node: to, demand })
+  Edge { from, to, turn } = edge
+  proof hops_are_no_later(self, turn)
+  if @outgoing[from].last()?.turn == turn { @fans[from][Int(Direction.later)] = turn }
+  if @incoming[to].last()?.turn == turn { @fans[to][Int(Direction.earlier)] = turn }
+  @outgoing[from].push(Hop { node: to, turn })
 
   // Blocks of another size are allocated apart from the outgoing ones. If the two are mixed, a long
   // search misses the cache, and takes half as long again.
   if @incoming[to].is_empty() { @incoming[to].reserve_exact(5) }
-  @incoming[to].push(Hop { node: from, demand })
+  @incoming[to].push(Hop { node: from, turn })
   if not @sources[to].is_empty() {
     @sources[to].push(from)
   } else if @incoming[to].size > many_hops {
@@ -326,13 +326,12 @@ fn Precedence.add(edit self, edge: Edge) {
 }
 
 pub spec fn Precedence.has(self, edge: Edge) -> Bool {
-  edge.from < @outgoing.size
-    and @outgoing[edge.from].has(Hop { node: edge.to, demand: edge.demand })
+  edge.from < @outgoing.size and @outgoing[edge.from].has(Hop { node: edge.to, turn: edge.turn })
 }
 
-pub spec fn Precedence.has_none_after(self, demand: Int) -> Bool {
+pub spec fn Precedence.has_none_after(self, turn: Int) -> Bool {
   every edge: Edge {
-    if @has(edge) { edge.demand <= demand }
+    if @has(edge) { edge.turn <= turn }
   }
 }
 
@@ -347,7 +346,7 @@ pub spec fn Precedence.can_shorten(self, path: [Edge], turn: Int) -> Bool {
 pub spec fn Precedence.is_like(self, path: [Edge], turn: Int, other: [Edge]) -> Bool {
   path.size > 0
     and @has_path(other, path[0].from, path[path.size - 1].to)
-    and every edge in other { edge.demand < turn }
+    and every edge in other { edge.turn < turn }
 }
 
 pub spec fn Precedence.is_shortened(self, path: [Edge], turn: Int, chain: [Edge]) -> Bool {

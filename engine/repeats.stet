@@ -87,7 +87,7 @@ pub fn Repeats.refuse_again(
   edit accepted: Ledger,
 ) -> List<Refusal> {
   proved require are_in_turn(refusals) and every refusal in refusals {
-    refusal.demand < @firsts.size and can_renew(accepted.precedence, refusal)
+    refusal.turn < @firsts.size and can_renew(accepted.precedence, refusal)
   }
 
   claim never panics
@@ -112,7 +112,7 @@ pub fn Repeats.refuse_again(
       if is_refused(once[..done], first) { by_turn[turn] is not none }
     }
 
-    if later_turns.get(refusal.demand) is some(turns) {
+    if later_turns.get(refusal.turn) is some(turns) {
       spec before = by_turn
       for at, again in take refuse_at(turns, refusal, edit accepted) {
         invariant @are_due(precedence, once, by_turn)
@@ -120,12 +120,12 @@ pub fn Repeats.refuse_again(
           if outcome is not none or turns[..at].has(turn) { by_turn[turn] is not none }
         }
 
-        turn = again.demand
+        turn = again.turn
         by_turn[turn] = again
       }
     }
 
-    turn = refusal.demand
+    turn = refusal.turn
     by_turn[turn] = refusal
   }
 
@@ -134,7 +134,7 @@ pub fn Repeats.refuse_again(
   for turn, outcome in take by_turn {
     invariant are_in_turn(all)
     invariant every refusal in all {
-      refusal.demand < turn and is_due(@firsts, precedence, once, refusal)
+      refusal.turn < turn and is_due(@firsts, precedence, once, refusal)
     }
 
     invariant every done in 0..turn {
@@ -151,17 +151,17 @@ pub fn Repeats.refuse_again(
 // a shorter chain, but never a longer one. So one search at a later turn can show that a chain will
 // do for all the turns up to that one, and where it doesn't, this bisects them.
 fn refuse_at(turns: [Size], first: Refusal, edit accepted: Ledger) -> List<Refusal> {
-  proved require can_renew(accepted.precedence, first) and are_later(turns, first.demand)
+  proved require can_renew(accepted.precedence, first) and are_later(turns, first.turn)
 
   claim never panics
   claim accepted.edges == old accepted.edges
     and identical(accepted.precedence, old accepted.precedence)
   claim result.size == turns.size and every at, again in result {
-    again.demand == turns[at] and is_renewal(accepted.precedence, first, again)
+    again.turn == turns[at] and is_renewal(accepted.precedence, first, again)
   }
 
   spec precedence = accepted.precedence
-  first_chain = first.chain else return turns.map(turn => Refusal { demand: turn, chain: none })
+  first_chain = first.chain else return turns.map(turn => Refusal { turn, chain: none })
   var chain = first_chain, refusals = List<Refusal>()
 
   // Each probe is at an earlier turn than the one under it.
@@ -170,11 +170,11 @@ fn refuse_at(turns: [Size], first: Refusal, edit accepted: Ledger) -> List<Refus
     invariant are_probes(precedence, first_chain, turns, probes, at)
     invariant precedence.is_like(
       first_chain,
-      if at == 0 { first.demand } else { turns[at - 1] },
+      if at == 0 { first.turn } else { turns[at - 1] },
       chain,
     )
     invariant refusals.size == at and every done, again in refusals {
-      again.demand == turns[done] and is_renewal(precedence, first, again)
+      again.turn == turns[done] and is_renewal(precedence, first, again)
     }
 
     loop {
@@ -194,7 +194,7 @@ fn refuse_at(turns: [Size], first: Refusal, edit accepted: Ledger) -> List<Refus
       if probe.chain.size < chain.size { chain = probe.chain }
     }
 
-    refusals.push(Refusal { demand: turn, chain })
+    refusals.push(Refusal { turn, chain })
   }
 
   refusals

@@ -1,5 +1,5 @@
 // What the claims on `arrange` say of the conflicts that it reports and the order that it chooses.
-// An entry may make the same request twice, so a request here is its turn: its number among the
+// An entry may make the same request twice, so a request here is its turn: its position among the
 // catalog's demands.
 
 import ../ordering { Conflict, Request }
@@ -38,7 +38,7 @@ pub spec fn yields_only_to_earlier(known: Catalog, full: [Size]) -> Bool {
 }
 
 pub spec fn is_in_the_way(known: Catalog, full: [Size], chain: [Edge], edge: Edge) -> Bool {
-  contradicts(known.tree, known.demands, edge.demand, chain)
+  contradicts(known.tree, known.demands, edge.turn, chain)
     and chain[0].from == edge.to
     and chain[chain.size - 1].to == edge.from
     and follows_chain(known.tree, full, chain)
@@ -63,29 +63,29 @@ pub spec fn has_right_drops(known: Catalog, full: [Size], dropped: [Conflict]) -
 pub spec fn explains(known: Catalog, order: [Size], refusal: Refusal, conflict: Conflict) -> Bool {
   is_justified(known.tree, known.demands, refusal)
     and reports(known, refusal, conflict)
-    and (conflict.cause is :grouping) == known.demands[refusal.demand].defies_grouping(known.tree)
+    and (conflict.cause is :grouping) == known.demands[refusal.turn].defies_grouping(known.tree)
     and (if refusal.chain is some(chain) { follows_chain(known.tree, order, chain) })
     and is_shortest(known.tree, known.demands, order, refusal)
 }
 
 // The conflict is the refusal, with names in place of numbers.
 pub spec fn reports(known: Catalog, refusal: Refusal, conflict: Conflict) -> Bool {
-  names_demand(known, refusal.demand, conflict.owner, conflict.request) and match refusal.chain {
+  names_demand(known, refusal.turn, conflict.owner, conflict.request) and match refusal.chain {
     none => conflict.cause is :grouping
     some(edges) => conflict.cause is :chain(links)
       and links.size == edges.size
       and every at, edge in edges {
-        names_demand(known, edge.demand, links[at].owner, links[at].request)
+        names_demand(known, edge.turn, links[at].owner, links[at].request)
           and names_node(known.roster.names, edge.from, links[at].earlier)
           and names_node(known.roster.names, edge.to, links[at].later)
       }
   }
 }
 
-spec fn names_demand(known: Catalog, number: Int, owner: Text, request: Request) -> Bool {
-  0 <= number < known.sources.size
-    and names_node(known.roster.names, known.sources[number].owner, owner)
-    and request == known.sources[number].request
+spec fn names_demand(known: Catalog, turn: Int, owner: Text, request: Request) -> Bool {
+  0 <= turn < known.sources.size
+    and names_node(known.roster.names, known.sources[turn].owner, owner)
+    and request == known.sources[turn].request
 }
 
 spec fn names_node(names: [Text], node: Int, name: Text) -> Bool {

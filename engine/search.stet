@@ -14,8 +14,8 @@ const forward_share = 256
 const backward_share = 16
 
 // Asks for a chain from `start` to `goal`, through the nodes that are open under the ceiling. The
-// edges of demands after `last_demand` don't count.
-pub data Query { start: Size, goal: Size, ceiling: Size, last_demand: Size }
+// edges of turns after `last_turn` don't count.
+pub data Query { start: Size, goal: Size, ceiling: Size, last_turn: Size }
 
 // If there's no chain, the outcome has all the open nodes that the start leads to.
 pub type Outcome = found(List<Edge>) | cut_off(List<Size>)
@@ -127,7 +127,7 @@ fn Search.begin(edit self, origin: Size) {
 
   @steps.clear()
   (@next, @followed) = (0, 0)
-  @reach(Hop { node: origin, demand: 0 }, 0)
+  @reach(Hop { node: origin, turn: 0 }, 0)
 }
 
 // Follows up to `share` more edges.
@@ -162,7 +162,7 @@ fn Search.advance(edit self, precedence: Precedence, query: Query, share: Size) 
     if end - followed > hops_left {
       if followed == 0
           and precedence.shortcut(node, @direction, aim) is some(hop)
-          and hop.demand <= query.last_demand {
+          and hop.turn <= query.last_turn {
         @reach(hop, next)
         return :arrived
       }
@@ -178,12 +178,12 @@ fn Search.advance(edit self, precedence: Precedence, query: Query, share: Size) 
 
       hop = hops[at]
       if @is_reached[hop.node] or not precedence.is_open(hop.node, query.ceiling) { continue }
-      if hop.demand > query.last_demand { break }
+      if hop.turn > query.last_turn { break }
       @reach(hop, next)
       if hop.node == aim { return :arrived }
     }
 
-    if end < hops.size and hops[end].demand <= query.last_demand {
+    if end < hops.size and hops[end].turn <= query.last_turn {
       (@next, @followed) = (next, end)
       return :paused
     }

@@ -20,7 +20,7 @@ fn random_edges(edit rng: random.Rng, size: Size, dead_end_count: Size) -> List<
   }
 
   rng.shuffle(edit pairs)
-  List.filled_by(pairs.size, demand => Edge { from: pairs[demand].0, to: pairs[demand].1, demand })
+  List.filled_by(pairs.size, turn => Edge { from: pairs[turn].0, to: pairs[turn].1, turn })
 }
 
 test "whichever search arrives, the chain is a shortest one, in order" (seed: u64) {
@@ -35,12 +35,12 @@ test "whichever search arrives, the chain is a shortest one, in order" (seed: u6
 
   for goal in 0..size {
     for start in 0..goal {
-      last_demand = if rng.below(2) == 0 { edges.size } else { rng.below(edges.size + 1) }
-      usable = edges.first_items(last_demand + 1)
-      match finder.find(precedence, Query { start, goal, ceiling: Size.largest(), last_demand }) {
+      last_turn = if rng.below(2) == 0 { edges.size } else { rng.below(edges.size + 1) }
+      usable = edges.first_items(last_turn + 1)
+      match finder.find(precedence, Query { start, goal, ceiling: Size.largest(), last_turn }) {
         :found(chain) => {
           expect distance(usable, start, goal) == Int(chain.size)
-          expect chain.all(edge => usable[edge.demand] == edge)
+          expect chain.all(edge => usable[edge.turn] == edge)
           expect [start] + chain.map(edge => edge.to) == chain.map(edge => edge.from) + [goal]
         }
         :cut_off(_) => expect distance(usable, start, goal) is none

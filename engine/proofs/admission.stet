@@ -13,9 +13,9 @@ pub proof fn refusal_is_unavoidable(
     every edge in chain { bears_out(tree, order, demands, edge) }
   }
 
-  claim not meets(tree, order, demands, refusal.demand)
+  claim not meets(tree, order, demands, refusal.turn)
 
-  if demands[refusal.demand].goal is :pair(Pair { first, second }) {
+  if demands[refusal.turn].goal is :pair(Pair { first, second }) {
     prove order[place(order, first)] == first and order[place(order, second)] == second
   }
 
@@ -30,14 +30,14 @@ pub proof fn refusal_is_unavoidable(
     edge_goes_forward(
       tree,
       demands,
-      Edge { from: chain[chain.size - 1].to, to: chain[0].from, demand: refusal.demand },
+      Edge { from: chain[chain.size - 1].to, to: chain[0].from, turn: refusal.turn },
       order,
     )
   }
 }
 
 pub spec fn bears_out(tree: Tree, order: [Size], demands: [Demand], edge: Edge) -> Bool {
-  meets(tree, order, demands, edge.demand) or puts_before(tree, order, edge.from, edge.to)
+  meets(tree, order, demands, edge.turn) or puts_before(tree, order, edge.from, edge.to)
 }
 
 spec fn place(order: [Size], node: Size) -> Int {
@@ -52,8 +52,8 @@ proof fn edge_goes_forward(tree: Tree, demands: [Demand], edge: Edge, order: [Si
 
   claim if bears_out(tree, order, demands, edge) { place(order, edge.from) < place(order, edge.to) }
 
-  if demands[edge.demand].goal is :pair(Pair { first, second })
-      and meets(tree, order, demands, edge.demand) {
+  if demands[edge.turn].goal is :pair(Pair { first, second })
+      and meets(tree, order, demands, edge.turn) {
     one_pair_orders_siblings(
       tree,
       order,
@@ -78,9 +78,9 @@ proof fn path_goes_forward(order: [Size], path: [Edge], last: Int) {
 pub proof fn followed_pair_is_met(tree: Tree, demands: [Demand], order: [Size], edge: Edge) {
   require is_lifted(tree, demands, edge) and puts_before(tree, order, edge.from, edge.to)
 
-  claim demands[edge.demand].goal is :end(_) or meets(tree, order, demands, edge.demand)
+  claim demands[edge.turn].goal is :end(_) or meets(tree, order, demands, edge.turn)
 
-  if demands[edge.demand].goal is :pair(pair) {
+  if demands[edge.turn].goal is :pair(pair) {
     rules.members_follow_their_groups(tree, order, pair.first, pair.second, edge.from, edge.to)
   }
 }
@@ -90,27 +90,26 @@ pub proof fn unrefused_is_met(
   demands: [Demand],
   admitted: Admission,
   order: [Size],
-  number: Size,
+  turn: Size,
 ) {
   require is_settled(tree, demands, admitted.accepted, admitted.refusals, demands.size)
   require follows_chain(tree, order, admitted.accepted)
-  require number < demands.size and not is_refused(admitted.refusals, number)
+  require turn < demands.size and not is_refused(admitted.refusals, turn)
 
-  claim meets(tree, order, demands, number)
+  claim meets(tree, order, demands, turn)
 
-  if demands[number].goal is :end(end) {
+  if demands[turn].goal is :end(end) {
     prove every from in 0..tree.parents.size {
       every to in 0..tree.parents.size {
         if end.asks_for(tree, from, to) { puts_before(tree, order, from, to) }
       }
     } by {
-      edge = Edge { from, to, demand: number }
+      edge = Edge { from, to, turn }
       prove is_lifted(tree, demands, edge) and is_granted(admitted.accepted, edge)
     }
-  } else if admitted.accepted.first_where(
-    each => demands[number].asks_for(tree, each.from, each.to)
-  ) is some(edge) {
-    followed_pair_is_met(tree, demands, order, Edge { ..edge, demand: number })
+  } else if admitted.accepted.first_where(each => demands[turn].asks_for(tree, each.from, each.to))
+      is some(edge) {
+    followed_pair_is_met(tree, demands, order, Edge { ..edge, turn })
   }
 }
 
@@ -132,10 +131,10 @@ pub proof fn blocked_is_not_followed(tree: Tree, accepted: [Edge], order: [Size]
 pub proof fn chain_rules_out_nesting(tree: Tree, demands: [Demand], refusal: Refusal) {
   require is_justified(tree, demands, refusal)
 
-  claim if refusal.chain is not none { not demands[refusal.demand].defies_grouping(tree) }
+  claim if refusal.chain is not none { not demands[refusal.turn].defies_grouping(tree) }
 
   if refusal.chain is some(chain) {
-    asking_fits_grouping(tree, demands[refusal.demand], chain[chain.size - 1].to, chain[0].from)
+    asking_fits_grouping(tree, demands[refusal.turn], chain[chain.size - 1].to, chain[0].from)
   }
 }
 
@@ -169,13 +168,13 @@ spec fn has_admitted(
   accepted: [Edge],
   refusals: [Refusal],
 ) -> Bool {
-  (every number, first in firsts {
-    if first == number { had_its_turn(tree, demands, accepted, refusals, number) }
+  (every turn, first in firsts {
+    if first == turn { had_its_turn(tree, demands, accepted, refusals, turn) }
   })
-    and (every edge in accepted { edge.demand < firsts.size and is_lifted(tree, demands, edge) })
+    and (every edge in accepted { edge.turn < firsts.size and is_lifted(tree, demands, edge) })
     and are_in_turn(refusals)
     and every refusal in refusals {
-      refusal.demand < firsts.size
+      refusal.turn < firsts.size
         and is_upheld(tree, demands, accepted, refusal)
         and is_shortest_among(tree, demands, accepted, refusal)
     }
@@ -185,23 +184,23 @@ spec fn has_admitted(
 spec fn is_turn(
   tree: Tree,
   demands: [Demand],
-  number: Int,
+  turn: Int,
   before: [Edge],
   after: [Edge],
   outcome: Refusal?,
 ) -> Bool {
   is_part_of(before, after)
     and (every edge in after {
-      before.has(edge) or (edge.demand == number and is_lifted(tree, demands, edge))
+      before.has(edge) or (edge.turn == turn and is_lifted(tree, demands, edge))
     })
     and (every edge: Edge {
-      if edge.demand == number and is_lifted(tree, demands, edge) {
+      if edge.turn == turn and is_lifted(tree, demands, edge) {
         is_granted(after, edge) or (outcome is not none and is_blocked(before, edge))
       }
     })
     and match outcome {
-      none => is_taken_up(tree, demands, after, number)
-      some(refusal) => refusal.demand == number
+      none => is_taken_up(tree, demands, after, turn)
+      some(refusal) => refusal.turn == turn
         and is_justified(tree, demands, refusal)
         and is_shortest_among(tree, demands, before, refusal)
         and if refusal.chain is some(chain) { is_part_of(chain, before) }
@@ -209,13 +208,13 @@ spec fn is_turn(
 }
 
 proof fn pair_has_one_edge(tree: Tree, demands: [Demand], edge: Edge) {
-  require is_lifted(tree, demands, edge) and demands[edge.demand].goal is :pair(_)
+  require is_lifted(tree, demands, edge) and demands[edge.turn].goal is :pair(_)
 
   claim every other: Edge {
-    if other.demand == edge.demand and is_lifted(tree, demands, other) { other == edge }
+    if other.turn == edge.turn and is_lifted(tree, demands, other) { other == edge }
   }
 
-  if demands[edge.demand].goal is :pair(pair) {
+  if demands[edge.turn].goal is :pair(pair) {
     asks_for_just(tree, pair, Pair { first: edge.from, second: edge.to })
   }
 }
@@ -228,9 +227,9 @@ proof fn pair_had_its_turn(
   after: Ledger,
   refusal: Refusal,
 ) {
-  require refusal.demand == edge.demand
-  require is_lifted(tree, demands, edge) and demands[edge.demand].goal is :pair(_)
-  require every each in before { each.demand < edge.demand and is_lifted(tree, demands, each) }
+  require refusal.turn == edge.turn
+  require is_lifted(tree, demands, edge) and demands[edge.turn].goal is :pair(_)
+  require every each in before { each.turn < edge.turn and is_lifted(tree, demands, each) }
   require after.edges == if refusal.chain is none { before + [edge] } else { before }
   require if refusal.chain is some(edges) {
     after.precedence.has_shortest_path(edges, edge.to, edge.from)
@@ -239,7 +238,7 @@ proof fn pair_had_its_turn(
   claim is_turn(
     tree,
     demands,
-    edge.demand,
+    edge.turn,
     before,
     after.edges,
     if refusal.chain is none { none } else { refusal },
@@ -260,17 +259,17 @@ proof fn turn_is_admitted(
   refusals: [Refusal],
   outcome: Refusal?,
 ) {
-  spec number = firsts.size
+  spec turn = firsts.size
 
-  require number < demands.size <= 1 << 48 and has_admitted(tree, demands, firsts, before, refusals)
-  require is_turn(tree, demands, number, before, after, outcome)
+  require turn < demands.size <= 1 << 48 and has_admitted(tree, demands, firsts, before, refusals)
+  require is_turn(tree, demands, turn, before, after, outcome)
 
   claim if outcome is none {
-    has_admitted(tree, demands, firsts + [Size(number)], after, refusals)
+    has_admitted(tree, demands, firsts + [Size(turn)], after, refusals)
   }
 
-  claim if outcome is some(refusal) and not demands[number].is_firm {
-    has_admitted(tree, demands, firsts + [Size(number)], after, refusals + [refusal])
+  claim if outcome is some(refusal) and not demands[turn].is_firm {
+    has_admitted(tree, demands, firsts + [Size(turn)], after, refusals + [refusal])
   }
 
   prove every edge: Edge {
@@ -278,7 +277,7 @@ proof fn turn_is_admitted(
   }
 
   prove every refusal: Refusal {
-    if refusal.demand <= number and is_shortest_among(tree, demands, before, refusal) {
+    if refusal.turn <= turn and is_shortest_among(tree, demands, before, refusal) {
       is_shortest_among(tree, demands, after, refusal)
     }
   }
@@ -292,16 +291,16 @@ proof fn chain_is_shortest(
   refusal: Refusal,
 ) {
   require is_justified(tree, demands, refusal) and holds_just(precedence, accepted)
-  require if refusal.chain is some(chain) { precedence.is_shortened(chain, refusal.demand, chain) }
+  require if refusal.chain is some(chain) { precedence.is_shortened(chain, refusal.turn, chain) }
 
   claim is_shortest_among(tree, demands, accepted, refusal)
 
-  if refusal.chain is some(chain) and demands[refusal.demand].goal is :pair(pair) {
+  if refusal.chain is some(chain) and demands[refusal.turn].goal is :pair(pair) {
     (start, goal) = (chain[0].from, chain[chain.size - 1].to)
     asks_for_just(tree, pair, Pair { first: goal, second: start })
     prove every other: List<Edge> {
-      if contradicts(tree, demands, refusal.demand, other) and is_part_of(other, accepted) {
-        precedence.is_like(chain, refusal.demand, other)
+      if contradicts(tree, demands, refusal.turn, other) and is_part_of(other, accepted) {
+        precedence.is_like(chain, refusal.turn, other)
       }
     }
   }
@@ -321,10 +320,10 @@ proof fn repeats_had_their_turns(
     if is_refused(once, first) { is_refused(all, turn) }
   }
 
-  claim every number in 0..firsts.size { had_its_turn(tree, demands, accepted, all, number) } by {
-    first = firsts[number]
-    if first < number {
-      repeat_had_its_turn(tree, demands, accepted, once, all, first, number)
+  claim every turn in 0..firsts.size { had_its_turn(tree, demands, accepted, all, turn) } by {
+    first = firsts[turn]
+    if first < turn {
+      repeat_had_its_turn(tree, demands, accepted, once, all, first, turn)
     }
   }
 }
@@ -336,22 +335,22 @@ proof fn repeat_had_its_turn(
   once: [Refusal],
   all: [Refusal],
   first: Size,
-  number: Int,
+  turn: Int,
 ) {
-  require first < number < demands.size
-    and repeats.are_alike(tree, demands[first].goal, demands[number].goal)
+  require first < turn < demands.size
+    and repeats.are_alike(tree, demands[first].goal, demands[turn].goal)
   require had_its_turn(tree, demands, accepted, once, first)
-  require if is_refused(once, first) { is_refused(all, number) }
+  require if is_refused(once, first) { is_refused(all, turn) }
 
-  claim had_its_turn(tree, demands, accepted, all, number)
+  claim had_its_turn(tree, demands, accepted, all, turn)
 
-  alike_ask_the_same(tree, demands[first], demands[number])
+  alike_ask_the_same(tree, demands[first], demands[turn])
   prove every edge: Edge {
-    if edge.demand == number and is_lifted(tree, demands, edge) and not is_granted(accepted, edge) {
-      is_refused(all, number) and is_blocked(accepted, edge)
+    if edge.turn == turn and is_lifted(tree, demands, edge) and not is_granted(accepted, edge) {
+      is_refused(all, turn) and is_blocked(accepted, edge)
     }
   } by {
-    original = Edge { ..edge, demand: first }
+    original = Edge { ..edge, turn: first }
     prove is_lifted(tree, demands, original) and not is_granted(accepted, original)
     prove is_blocked(accepted, original)
   }
@@ -378,7 +377,7 @@ proof fn repeats_are_admitted(
   repeats_had_their_turns(tree, demands, firsts, accepted.edges, once, all)
   prove every again in all {
     every first in once {
-      if firsts[again.demand] == first.demand and is_renewal(accepted.precedence, first, again) {
+      if firsts[again.turn] == first.turn and is_renewal(accepted.precedence, first, again) {
         is_upheld(tree, demands, accepted.edges, again)
           and is_shortest_among(tree, demands, accepted.edges, again)
       }
@@ -396,15 +395,15 @@ proof fn renewal_is_upheld(
   again: Refusal,
 ) {
   require has_firm_first(demands) and is_upheld(tree, demands, accepted.edges, first)
-  require again.demand < demands.size and is_renewal(accepted.precedence, first, again)
-  require repeats.are_alike(tree, demands[first.demand].goal, demands[again.demand].goal)
+  require again.turn < demands.size and is_renewal(accepted.precedence, first, again)
+  require repeats.are_alike(tree, demands[first.turn].goal, demands[again.turn].goal)
   require every edge in accepted.edges { is_lifted(tree, demands, edge) }
 
   claim is_upheld(tree, demands, accepted.edges, again)
   claim is_shortest_among(tree, demands, accepted.edges, again)
 
-  alike_ask_the_same(tree, demands[first.demand], demands[again.demand])
-  if first.chain is some(path) { prove accepted.precedence.is_like(path, again.demand, path) }
+  alike_ask_the_same(tree, demands[first.turn], demands[again.turn])
+  if first.chain is some(path) { prove accepted.precedence.is_like(path, again.turn, path) }
   chain_is_shortest(tree, demands, accepted.edges, accepted.precedence, again)
 }
 
@@ -418,22 +417,21 @@ pub proof fn granted_chain_is_no_shorter(
 ) {
   require is_shortest_among(tree, demands, accepted, refusal)
   require every edge in accepted { is_lifted(tree, demands, edge) }
-  require contradicts(tree, demands, refusal.demand, other)
+  require contradicts(tree, demands, refusal.turn, other)
   require every edge in other { is_granted(accepted, edge) }
 
   claim if refusal.chain is some(chain) { chain.size <= other.size }
 
   granted = other.map(edge => grant_of(accepted, edge))
-  prove contradicts(tree, demands, refusal.demand, granted) and is_part_of(granted, accepted)
+  prove contradicts(tree, demands, refusal.turn, granted) and is_part_of(granted, accepted)
 }
 
 spec fn grant_of(accepted: [Edge], edge: Edge) -> Edge {
-  claim result.from == edge.from and result.to == edge.to and result.demand <= edge.demand
+  claim result.from == edge.from and result.to == edge.to and result.turn <= edge.turn
   claim if is_granted(accepted, edge) { accepted.has(result) }
 
-  accepted.first_where(
-    own => own.from == edge.from and own.to == edge.to and own.demand <= edge.demand
-  ) else edge
+  accepted.first_where(own => own.from == edge.from and own.to == edge.to and own.turn <= edge.turn)
+    else edge
 }
 
 proof fn first_refusal_is_first(
@@ -447,23 +445,21 @@ proof fn first_refusal_is_first(
 ) {
   require are_repeats(tree, demands, firsts)
     and has_admitted(tree, demands, firsts, accepted, refusals)
-  require refusal.demand == firsts.size and ranking.fits(tree.parents.size, accepted)
+  require refusal.turn == firsts.size and ranking.fits(tree.parents.size, accepted)
   require is_shortest_among(tree, demands, accepted, refusal)
-  require has_firm_first(demands)
-    and refusal.demand < demands.size
-    and demands[refusal.demand].is_firm
+  require has_firm_first(demands) and refusal.turn < demands.size and demands[refusal.turn].is_firm
 
   claim is_first(tree, demands, refusal) and is_shortest(tree, demands, [], refusal)
 
   repeats_had_their_turns(tree, demands, firsts, accepted, refusals, [])
   prove every other: Refusal {
-    if other.demand < refusal.demand { not is_justified(tree, demands, other) }
+    if other.turn < refusal.turn { not is_justified(tree, demands, other) }
   } by {
-    accepted_has_no_refusal(tree, demands, accepted, ranking, refusal.demand, other)
+    accepted_has_no_refusal(tree, demands, accepted, ranking, refusal.turn, other)
   }
 
   prove every other: List<Edge> {
-    if contradicts(tree, demands, refusal.demand, other) and refusal.chain is some(chain) {
+    if contradicts(tree, demands, refusal.turn, other) and refusal.chain is some(chain) {
       chain.size <= other.size
     }
   } by {
@@ -481,18 +477,18 @@ proof fn accepted_has_no_refusal(
 ) {
   require is_settled(tree, demands, accepted, [], count)
     and ranking.fits(tree.parents.size, accepted)
-  require other.demand < count
+  require other.turn < count
 
   claim not is_justified(tree, demands, other)
 
   if is_justified(tree, demands, other) {
-    if accepted.first_where(edge => demands[other.demand].asks_for(tree, edge.from, edge.to))
+    if accepted.first_where(edge => demands[other.turn].asks_for(tree, edge.from, edge.to))
         is some(own) {
-      asking_fits_grouping(tree, demands[other.demand], own.from, own.to)
+      asking_fits_grouping(tree, demands[other.turn], own.from, own.to)
     }
 
     if other.chain is some(chain) {
-      back = Edge { from: chain[chain.size - 1].to, to: chain[0].from, demand: other.demand }
+      back = Edge { from: chain[chain.size - 1].to, to: chain[0].from, turn: other.turn }
       prove is_lifted(tree, demands, back) and is_granted(accepted, back)
       prove every edge in chain { is_granted(accepted, edge) }
       path_leads_upward(ranking, chain, chain.size - 1)

@@ -14,30 +14,28 @@ spec fn are_families(tree: Tree, families: [List<Size>], count: Int) -> Bool {
 }
 
 // The demand has no edges yet at this node's level.
-spec fn is_untouched(tree: Tree, node: Size, demand: Size, accepted: [Edge]) -> Bool {
+spec fn is_untouched(tree: Tree, node: Size, turn: Size, accepted: [Edge]) -> Bool {
   node < tree.parents.size and every edge in accepted {
     tree.are_siblings(edge.from, edge.to)
-      and (edge.demand < demand or tree.parents[edge.from] != tree.parents[node])
+      and (edge.turn < turn or tree.parents[edge.from] != tree.parents[node])
   }
 }
 
 // The edge is this demand's, and has the node pass a sibling.
-spec fn is_pass(tree: Tree, node: Size, direction: Direction, demand: Size, edge: Edge) -> Bool {
-  edge.demand == demand
-    and tree.are_siblings(edge.from, edge.to)
-    and edge.far_end(direction) == node
+spec fn is_pass(tree: Tree, node: Size, direction: Direction, turn: Size, edge: Edge) -> Bool {
+  edge.turn == turn and tree.are_siblings(edge.from, edge.to) and edge.far_end(direction) == node
 }
 
 spec fn has_gained(
   tree: Tree,
   node: Size,
   direction: Direction,
-  demand: Size,
+  turn: Size,
   before: [Edge],
   after: [Edge],
 ) -> Bool {
   is_part_of(before, after) and every edge in after {
-    before.has(edge) or is_pass(tree, node, direction, demand, edge)
+    before.has(edge) or is_pass(tree, node, direction, turn, edge)
   }
 }
 
@@ -46,14 +44,14 @@ spec fn has_passed(
   tree: Tree,
   node: Size,
   direction: Direction,
-  demand: Size,
+  turn: Size,
   before: [Edge],
   after: [Edge],
   obstacle: Edge?,
 ) -> Bool {
-  has_gained(tree, node, direction, demand, before, after)
+  has_gained(tree, node, direction, turn, before, after)
     and (every edge: Edge {
-      if is_pass(tree, node, direction, demand, edge) {
+      if is_pass(tree, node, direction, turn, edge) {
         after.has(edge) or (obstacle is not none and is_blocked(before, edge))
       }
     })
@@ -94,17 +92,17 @@ proof fn marked_are_in_the_way(
   tree: Tree,
   node: Size,
   direction: Direction,
-  demand: Size,
+  turn: Size,
   accepted: Ledger,
   marked: [Size],
   marks: [Bool],
 ) {
-  require is_untouched(tree, node, demand, accepted.edges) and marks.size == tree.parents.size
+  require is_untouched(tree, node, turn, accepted.edges) and marks.size == tree.parents.size
   require accepted.precedence.has_walked(node, direction, marked, marked.size, marks)
 
   claim is_closed(accepted.edges, direction, marks)
   claim every edge: Edge {
-    if is_pass(tree, node, direction, demand, edge) and marks[edge.near_end(direction)] {
+    if is_pass(tree, node, direction, turn, edge) and marks[edge.near_end(direction)] {
       is_blocked(accepted.edges, edge) and has_obstacle(accepted.edges, node, direction)
     }
   } by {
@@ -145,7 +143,7 @@ proof fn next_level(tree: Tree, end: End, node: Size) {
 proof fn one_more_level(
   tree: Tree,
   end: End,
-  demand: Size,
+  turn: Size,
   node: Size,
   before: [Edge],
   so_far: [Edge],
@@ -153,13 +151,13 @@ proof fn one_more_level(
   obstacle: Edge?,
   found: Edge?,
 ) {
-  require end.moves(tree, node) and is_untouched(tree, node, demand, so_far)
-  require has_moved(tree, end, demand, tree.depths[node], before, so_far, obstacle)
-  require has_passed(tree, node, end.direction, demand, so_far, after, found)
+  require end.moves(tree, node) and is_untouched(tree, node, turn, so_far)
+  require has_moved(tree, end, turn, tree.depths[node], before, so_far, obstacle)
+  require has_passed(tree, node, end.direction, turn, so_far, after, found)
 
-  claim has_moved(tree, end, demand, tree.depths[node] - 1, before, after, obstacle else found)
+  claim has_moved(tree, end, turn, tree.depths[node] - 1, before, after, obstacle else found)
   claim if tree.parents[node] == end.group {
-    has_moved(tree, end, demand, -1, before, after, obstacle else found)
+    has_moved(tree, end, turn, -1, before, after, obstacle else found)
   }
 
   next_level(tree, end, node)

@@ -2,22 +2,22 @@
 
 part of ordering
 
-spec fn honors_demand(known: Catalog, order: [Size], number: Int) -> Bool {
-  0 <= number < known.sources.size
-    and known.sources[number].owner < known.roster.names.size
+spec fn honors_demand(known: Catalog, order: [Size], turn: Int) -> Bool {
+  0 <= turn < known.sources.size
+    and known.sources[turn].owner < known.roster.names.size
     and honors(
       known.roster.names,
       known.tree,
       order,
-      known.roster.names[known.sources[number].owner],
-      known.sources[number].request,
+      known.roster.names[known.sources[turn].owner],
+      known.sources[turn].request,
     )
 }
 
-proof fn honoring_is_meeting(entries: [Entry], known: Catalog, order: [Size], number: Int) {
-  require known.describes(entries) and 0 <= number < known.demands.size
+proof fn honoring_is_meeting(entries: [Entry], known: Catalog, order: [Size], turn: Int) {
+  require known.describes(entries) and 0 <= turn < known.demands.size
 
-  claim honors_demand(known, order, number) == meets(known.tree, order, known.demands, number)
+  claim honors_demand(known, order, turn) == meets(known.tree, order, known.demands, turn)
 }
 
 // The order has some of the layout's nodes, as the layout orders them.
@@ -58,7 +58,7 @@ proof fn order_does_not_escape(
   claim not escapes(known.roster.names, known.tree, conflict, order)
 
   if escapes(known.roster.names, known.tree, conflict, order) {
-    honoring_is_meeting(entries, known, order, refusal.demand)
+    honoring_is_meeting(entries, known, order, refusal.turn)
     if refusal.chain is some(chain) {
       prove every edge in chain { admission.bears_out(known.tree, order, known.demands, edge) }
     }
@@ -185,10 +185,10 @@ proof fn no_request_is_lost(
     }
   }
 
-  prove every number in 0..known.demands.size {
-    if not is_refused(admitted.refusals, number) { honors_demand(known, order, number) }
+  prove every turn in 0..known.demands.size {
+    if not is_refused(admitted.refusals, turn) { honors_demand(known, order, turn) }
   } by {
-    admission.unrefused_is_met(known.tree, known.demands, admitted, order, number)
+    admission.unrefused_is_met(known.tree, known.demands, admitted, order, turn)
   }
 
   prove every name in known.roster.names { is_listed(entries, name) }
@@ -317,8 +317,8 @@ proof fn full_order_bears_it_out(
 
   accepted_are_followed(known.tree, placed, placed.nodes, admitted.accepted)
   prove every edge in admitted.accepted {
-    known.demands[edge.demand].goal is :end(_)
-      or meets(known.tree, placed.nodes, known.demands, edge.demand)
+    known.demands[edge.turn].goal is :end(_)
+      or meets(known.tree, placed.nodes, known.demands, edge.turn)
   } by {
     admission.followed_pair_is_met(known.tree, known.demands, placed.nodes, edge)
   }
@@ -378,7 +378,7 @@ proof fn drops_are_right(
   }
 
   prove every refusal in admitted.refusals {
-    not meets(known.tree, full, known.demands, refusal.demand)
+    not meets(known.tree, full, known.demands, refusal.turn)
   } by {
     admission.refusal_is_unavoidable(known.tree, known.demands, refusal, full)
   }
@@ -410,7 +410,7 @@ proof fn drop_is_explained(
 
   admission.chain_rules_out_nesting(known.tree, known.demands, refusal)
   prove every other: List<Edge> {
-    if admission.contradicts(known.tree, known.demands, refusal.demand, other)
+    if admission.contradicts(known.tree, known.demands, refusal.turn, other)
         and follows_chain(known.tree, full, other)
         and refusal.chain is some(chain) {
       chain.size <= other.size

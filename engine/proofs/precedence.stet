@@ -6,7 +6,7 @@ spec fn are_ends_of(nodes: [Size], hops: [Hop]) -> Bool {
 
 spec fn are_in_turn(hops: [Hop]) -> Bool {
   every j in 0..hops.size {
-    every i in 0..j { hops[i].demand <= hops[j].demand }
+    every i in 0..j { hops[i].turn <= hops[j].turn }
   }
 }
 
@@ -48,17 +48,17 @@ pub spec fn Precedence.has_run_out(self, nodes: [Size], ceiling: Size) -> Bool {
   }
 }
 
-proof fn hops_are_no_later(precedence: Precedence, demand: Size) {
-  require precedence.has_none_after(demand)
+proof fn hops_are_no_later(precedence: Precedence, turn: Size) {
+  require precedence.has_none_after(turn)
 
   claim every node, hops in precedence.outgoing {
-    every hop in hops { hop.demand <= demand }
+    every hop in hops { hop.turn <= turn }
   } by {
     prove precedence.has(edge_of(node, :later, hop))
   }
 
   claim every hops in precedence.incoming {
-    every hop in hops { hop.demand <= demand }
+    every hop in hops { hop.turn <= turn }
   }
 }
 

@@ -85,14 +85,14 @@ pub proof fn asks_for_just(tree: Tree, pair: Pair, lifted: Pair) {
 }
 
 spec fn can_renew(precedence: Precedence, refusal: Refusal) -> Bool {
-  if refusal.chain is some(chain) { precedence.can_shorten(chain, refusal.demand) } else { true }
+  if refusal.chain is some(chain) { precedence.can_shorten(chain, refusal.turn) } else { true }
 }
 
 // It's the same refusal at a later turn, with a chain that's as short as can be by then.
 pub spec fn is_renewal(precedence: Precedence, first: Refusal, again: Refusal) -> Bool {
-  first.demand < again.demand and match first.chain {
+  first.turn < again.turn and match first.chain {
     none => again.chain is none
-    some(path) => again.chain is some(chain) and precedence.is_shortened(path, again.demand, chain)
+    some(path) => again.chain is some(chain) and precedence.is_shortened(path, again.turn, chain)
   }
 }
 
@@ -103,9 +103,9 @@ pub spec fn is_due(
   once: [Refusal],
   refusal: Refusal,
 ) -> Bool {
-  refusal.demand < firsts.size and any first in once {
+  refusal.turn < firsts.size and any first in once {
     refusal == first
-      or (firsts[refusal.demand] == first.demand and is_renewal(precedence, first, refusal))
+      or (firsts[refusal.turn] == first.turn and is_renewal(precedence, first, refusal))
   }
 }
 
@@ -117,7 +117,7 @@ spec fn Repeats.are_due(
 ) -> Bool {
   by_turn.size == @firsts.size and every turn, outcome in by_turn {
     if outcome is some(refusal) {
-      refusal.demand == turn and is_due(@firsts, precedence, once, refusal)
+      refusal.turn == turn and is_due(@firsts, precedence, once, refusal)
     }
   }
 }

@@ -13,12 +13,12 @@ pub spec fn Query.is_about(self, precedence: Precedence) -> Bool {
 
 pub spec fn Query.counts_all(self, precedence: Precedence) -> Bool {
   every hops in precedence.outgoing {
-    every hop in hops { hop.demand <= @last_demand }
+    every hop in hops { hop.turn <= @last_turn }
   }
 }
 
 pub spec fn Query.is_answered_by(self, precedence: Precedence, path: [Edge]) -> Bool {
-  precedence.has_path(path, @start, @goal) and every edge in path { edge.demand <= @last_demand }
+  precedence.has_path(path, @start, @goal) and every edge in path { edge.turn <= @last_turn }
 }
 
 // The path is an answer that keeps to the open nodes.
@@ -86,7 +86,7 @@ spec fn Search.keeps_to(self, precedence: Precedence, query: Query) -> Bool {
     and @counts_steps()
     and every at, step in @steps {
       if at > 0 {
-        precedence.has(@edge_of(step)) and step.hop.demand <= query.last_demand
+        precedence.has(@edge_of(step)) and step.hop.turn <= query.last_turn
       }
     }
 }
@@ -113,7 +113,7 @@ spec fn Search.is_under_way(
     and every at, step in @steps {
       every position, hop in precedence.hops(@direction)[step.hop.node] {
         if (at < next or (at == next and position < followed))
-            and hop.demand <= query.last_demand
+            and hop.turn <= query.last_turn
             and precedence.is_open(hop.node, query.ceiling) {
           @is_reached[hop.node] and @distances[hop.node] <= @distances[step.hop.node] + 1
         }
@@ -198,7 +198,7 @@ proof fn near_nodes_are_reached(
 
   node = edge.near_end(search.direction)
   prove precedence.hops(search.direction)[node]
-    .has(Hop { node: edge.far_end(search.direction), demand: edge.demand })
+    .has(Hop { node: edge.far_end(search.direction), turn: edge.turn })
 }
 
 proof fn unreached_is_further(
