@@ -14,7 +14,7 @@ pub module
 part engine/proofs/ordering
 
 import ./engine/admission {
-  Admission, Refusal, are_in_turn, follows_chain, is_first, is_justified, is_refused, is_settled,
+  Admission, Refusal, are_in_turn, follows_chain, is_earliest, is_justified, is_refused, is_settled,
   is_shortest_among, meets,
 }
 import ./engine/catalog { Catalog }
@@ -184,7 +184,7 @@ pub fn arrange(entries: [Entry]) -> Arrangement fails Problem uses nothing {
       and result.order == result.indexes.map(index => entries[index].name)
   }
 
-  // However often a name is listed, it's never repeated, and no listing's item is left out.
+  // However often a name is listed, it's never in the order twice, and no item is left out.
   claim if succeeds {
     has_unique_names(result.order)
       and every entry in entries { result.order.has(entry.name) == (entry.kind is :item) }
@@ -241,7 +241,7 @@ pub fn arrange(entries: [Entry]) -> Arrangement fails Problem uses nothing {
   // It's the first request that can't hold, with a shortest chain of those before it.
   claim if fails :firm_conflict(conflict) {
     any refusal: Refusal {
-      explains(listed, [], refusal, conflict) and is_first(nesting, listed.demands, refusal)
+      explains(listed, [], refusal, conflict) and is_earliest(nesting, listed.demands, refusal)
     }
   }
 

@@ -6,7 +6,7 @@ import ./ends { End, Mover }
 import ./ledger { Ledger, holds_just, is_blocked, is_granted, is_part_of }
 import ./precedence { Edge, Precedence, Ranking, Route, has_no_cycle, is_path }
 import ./repeats {
-  Repeats, alike_ask_the_same, are_repeats, asks_for_just, is_due, is_lift_of, is_renewal,
+  Repeats, alike_ask_the_same, are_repeats, asks_for_just, stems_from, is_lift_of, is_renewal,
 }
 import ./rules { keeps_groups_together, lists_every_node, one_pair_orders_siblings, puts_before }
 import ./tree { Tree, lifted_nodes_are_apart, lifting_is_unique, within_is_transitive }
@@ -46,29 +46,31 @@ pub fn admit(tree: Tree, demands: [Demand]) -> Admission fails Refusal {
   }
 
   claim if fails refusal {
-    is_shortest(tree, demands, [], refusal) and is_first(tree, demands, refusal)
+    is_shortest(tree, demands, [], refusal) and is_earliest(tree, demands, refusal)
   }
 
   var accepted = Ledger.new(tree.node_count()), mover = Mover.new(tree), refusals = List<Refusal>()
   var repeats = Repeats.new()
   for turn, demand in demands {
     // Every earlier demand is settled, and no later edge can shorten its chain.
-    invariant has_admitted(tree, demands, repeats.firsts, accepted.edges, refusals)
+    invariant has_admitted(tree, demands, repeats.originals, accepted.edges, refusals)
     invariant accepted.suits(tree, turn) and mover.is_ready(tree)
-    invariant repeats.firsts.size == turn and repeats.describes(tree, demands)
+    invariant repeats.originals.size == turn and repeats.describes(tree, demands)
 
-    spec firsts = repeats.firsts
+    spec originals = repeats.originals
     lifted = repeats.lift(tree, demand.goal)
     if repeats.add(lifted) { continue }
 
     spec before = accepted
     outcome = take_turn(tree, demands, turn, lifted, edit mover, edit accepted)
-    proof turn_is_admitted(tree, demands, firsts, before.edges, accepted.edges, refusals, outcome)
+    proof turn_is_admitted(
+      tree, demands, originals, before.edges, accepted.edges, refusals, outcome,
+    )
     repeats.remember(lifted, turn, accepted)
     refusal = outcome else continue
     if demand.is_firm {
-      proof first_refusal_is_first(
-        tree, demands, firsts, before.edges, refusals, before.ranking, refusal,
+      proof firm_refusal_is_earliest(
+        tree, demands, originals, before.edges, refusals, before.ranking, refusal,
       )
       fail refusal
     }
@@ -78,7 +80,7 @@ pub fn admit(tree: Tree, demands: [Demand]) -> Admission fails Refusal {
 
   spec once = refusals
   all = repeats.refuse_again(refusals, edit accepted)
-  proof repeats_are_admitted(tree, demands, repeats.firsts, accepted, once, all)
+  proof repeats_are_admitted(tree, demands, repeats.originals, accepted, once, all)
   Admission { accepted: accepted.into_edges(), refusals: all }
 }
 
@@ -254,7 +256,7 @@ pub spec fn is_shortest_among(
 }
 
 // No demand with an earlier turn could have been refused.
-pub spec fn is_first(tree: Tree, demands: [Demand], refusal: Refusal) -> Bool {
+pub spec fn is_earliest(tree: Tree, demands: [Demand], refusal: Refusal) -> Bool {
   every other: Refusal {
     if is_justified(tree, demands, other) { other.turn >= refusal.turn }
   }

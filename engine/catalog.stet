@@ -221,7 +221,7 @@ spec fn are_as_listed(sources: [Source]) -> Bool {
 // The holders are the groups that the first `count` listings name.
 spec fn has_holders(entries: [Entry], roster: Roster, holders: Holders, count: Int) -> Bool {
   names = roster.names
-  holders.firsts.size == names.size
+  holders.primaries.size == names.size
     and (every node, name in names {
       every group in holders.of(node) { says_inside(entries, name, names[group]) }
     })

@@ -25,7 +25,7 @@ fn is_accepted(nodes: [Size], pairs: [(Size, Size)]) -> Bool {
   Layout { nodes, positions }.is_sound(Tree.of(holders_of([[], [0], []])), edges_of(pairs))
 }
 
-test "the check refuses a lost node, a repeated one, a split group and a broken edge" {
+test "the check refuses a lost node, a doubled one, a split group and a broken edge" {
   expect is_accepted([0, 1, 2], [(0, 2)]) and is_accepted([2, 0, 1], [])
   expect not is_accepted([0, 1], [])
   expect not is_accepted([0, 1, 1], [])

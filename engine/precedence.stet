@@ -33,7 +33,7 @@ pub type Precedence {
 
   // For a node with many incoming edges, just the nodes that they come from. Each of many firsts
   // reads most of these, and that takes as long as their bytes take to load.
-  sources: List<List<Size>>,
+  predecessors: List<List<Size>>,
 
   // In each direction, the last turn that gave a node several edges in a row, as a request to be
   // first or last does.
@@ -61,10 +61,11 @@ pub type Precedence {
       hop.node < @outgoing.size and @outgoing[hop.node].has(Hop { node, turn: hop.turn })
     }
   }
-  claim every hops in @outgoing { are_in_turn(hops) }
-  claim every hops in @incoming { are_in_turn(hops) }
-  claim @sources.size == @outgoing.size
-    and every node, nodes in @sources { nodes.is_empty() or are_ends_of(nodes, @incoming[node]) }
+  claim every hops in @outgoing { turns_never_fall(hops) }
+  claim every hops in @incoming { turns_never_fall(hops) }
+  claim @predecessors.size == @outgoing.size and every node, nodes in @predecessors {
+    nodes.is_empty() or are_nodes_of(nodes, @incoming[node])
+  }
   claim every level in @levels { level <= @search_count }
   claim every search in @last_look { search <= @search_count }
 
@@ -76,7 +77,7 @@ pub fn Precedence.new(node_count: Size) -> Precedence {
     outgoing: List.filled(node_count, []),
     incoming: List.filled(node_count, []),
     levels: List.filled(node_count, 0),
-    sources: List.filled(node_count, []),
+    predecessors: List.filled(node_count, []),
     fans: List.filled(node_count, [none, none]),
     last_look: List.filled(node_count, 0),
   }
@@ -211,9 +212,9 @@ fn Precedence.neighbors(self, node: Size, direction: Direction) -> List<Size> {
   proved require node < @outgoing.size
 
   claim never panics
-  claim are_ends_of(result, @hops(direction)[node])
+  claim are_nodes_of(result, @hops(direction)[node])
 
-  if direction is :earlier and not @sources[node].is_empty() { return @sources[node] }
+  if direction is :earlier and not @predecessors[node].is_empty() { return @predecessors[node] }
   @hops(direction)[node].map(hop => hop.node)
 }
 
@@ -318,10 +319,10 @@ fn Precedence.add(edit self, edge: Edge) {
   // search misses the cache, and takes half as long again.
   if @incoming[to].is_empty() { @incoming[to].reserve_exact(5) }
   @incoming[to].push(Hop { node: from, turn })
-  if not @sources[to].is_empty() {
-    @sources[to].push(from)
+  if not @predecessors[to].is_empty() {
+    @predecessors[to].push(from)
   } else if @incoming[to].size > many_hops {
-    @sources[to] = @incoming[to].map(hop => hop.node)
+    @predecessors[to] = @incoming[to].map(hop => hop.node)
   }
 }
 

@@ -53,7 +53,7 @@ test "a walk finds each node on one side of its start, once" {
   expect precedence.walk(1, :later, edit is_marked) == [1, 3, 4]
 }
 
-test "a walk finds all of a node's sources, however many there are" {
+test "a walk finds all of a node's predecessors, however many there are" {
   count: Size = each(many_hops, many_hops + 1, many_hops + 2)
   precedence = with_edges(count + 1, List.filled_by(count, at => (Size(at + 1), Size(0))))
   var is_marked = List.filled(count + 1, false)

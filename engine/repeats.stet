@@ -1,7 +1,7 @@
 // Deals with demands that ask for just what an earlier one did.
 //
-// A repeat can't gain anything, since the first of its kind gained all that could be had. It's met
-// if that one was, and otherwise it's refused as well. So only the first has to be admitted.
+// A repeat can't gain anything, since its original gained all that could be had. It's met if that
+// one was, and otherwise it's refused as well. So only the original has to be admitted.
 
 part proofs/repeats
 
@@ -17,16 +17,16 @@ const few_levels = 16
 
 pub type Repeats {
   // For each turn so far, the remembered turn that it repeats, or else itself.
-  pub readonly firsts: List<Size> = [],
+  pub readonly originals: List<Size> = [],
 
-  // The first turn of each goal that's remembered.
+  // The original turn of each goal that's remembered.
   pairs: Map<Pair, Size> = Map(),
   ends: Map<End, Size> = Map(),
   lifts: Map<Pair, (Size, Size)?> = Map(),
 }
-  claim every turn, first in @firsts { first <= turn and @firsts[first] == first }
-  claim every _, turn in @pairs { turn < @firsts.size and @firsts[turn] == turn }
-  claim every _, turn in @ends { turn < @firsts.size and @firsts[turn] == turn }
+  claim every turn, original in @originals { original <= turn and @originals[original] == original }
+  claim every _, turn in @pairs { turn < @originals.size and @originals[turn] == turn }
+  claim every _, turn in @ends { turn < @originals.size and @originals[turn] == turn }
 
 // A shortest chain as of the turn at this position among a goal's repeats.
 data Probe { at: Size, chain: List<Edge> }
@@ -53,21 +53,21 @@ pub fn Repeats.lift(edit self, tree: Tree, goal: Goal) -> Goal? {
 
 // Records the next turn, and says whether its lifted goal is one that's remembered.
 pub fn Repeats.add(edit self, lifted: Goal?) -> Bool {
-  turn = @firsts.size
-  first = match lifted {
+  turn = @originals.size
+  original = match lifted {
     some(:pair(pair)) => @pairs.get(pair) else turn
     some(:end(end)) => @ends.get(end) else turn
     none => turn
   }
 
-  @firsts.push(first)
-  first < turn
+  @originals.push(original)
+  original < turn
 }
 
 // Remembers the goal of a turn that's over. Most are pairs whose edges are at hand, and hashing
 // those too would slow down a list without repeats by a third.
 pub fn Repeats.remember(edit self, lifted: Goal?, turn: Size, accepted: Ledger) {
-  proved require turn < @firsts.size and @firsts[turn] == turn
+  proved require turn < @originals.size and @originals[turn] == turn
   proved require if lifted is some(:pair(pair)) {
     max(pair.first, pair.second) < accepted.precedence.outgoing.size
   }
@@ -80,23 +80,26 @@ pub fn Repeats.remember(edit self, lifted: Goal?, turn: Size, accepted: Ledger) 
   }
 }
 
-// Takes the refusals of first turns, and puts those of their repeats among them.
+// Takes the refusals of originals, and puts those of their repeats among them.
 pub fn Repeats.refuse_again(
   self,
   take refusals: List<Refusal>,
   edit accepted: Ledger,
 ) -> List<Refusal> {
   proved require are_in_turn(refusals) and every refusal in refusals {
-    refusal.turn < @firsts.size and can_renew(accepted.precedence, refusal)
+    refusal.turn < @originals.size and can_renew(accepted.precedence, refusal)
   }
 
   claim never panics
   claim accepted.edges == old accepted.edges
     and identical(accepted.precedence, old accepted.precedence)
   claim are_in_turn(result)
-  claim every refusal in result { is_due(@firsts, accepted.precedence, refusals, refusal) }
-  claim every turn, first in @firsts {
-    if is_refused(refusals, first) { is_refused(result, turn) }
+  claim every refusal in result {
+    stems_from(@originals, accepted.precedence, refusals, refusal)
+  }
+
+  claim every turn, original in @originals {
+    if is_refused(refusals, original) { is_refused(result, turn) }
   }
 
   spec once = refusals
@@ -104,18 +107,18 @@ pub fn Repeats.refuse_again(
   later_turns = @later_turns()
   if later_turns.is_empty() { return refusals }
 
-  var by_turn = List<Refusal?>.filled(@firsts.size, none)
+  var by_turn = List<Refusal?>.filled(@originals.size, none)
   for done, refusal in take refusals {
     invariant accepted.edges == old accepted.edges and identical(accepted.precedence, precedence)
-    invariant @are_due(precedence, once, by_turn)
-    invariant every turn, first in @firsts {
-      if is_refused(once[..done], first) { by_turn[turn] is not none }
+    invariant @all_stem_from(precedence, once, by_turn)
+    invariant every turn, original in @originals {
+      if is_refused(once[..done], original) { by_turn[turn] is not none }
     }
 
     if later_turns.get(refusal.turn) is some(turns) {
       spec before = by_turn
       for at, again in take refuse_at(turns, refusal, edit accepted) {
-        invariant @are_due(precedence, once, by_turn)
+        invariant @all_stem_from(precedence, once, by_turn)
         invariant every turn, outcome in before {
           if outcome is not none or turns[..at].has(turn) { by_turn[turn] is not none }
         }
@@ -134,7 +137,7 @@ pub fn Repeats.refuse_again(
   for turn, outcome in take by_turn {
     invariant are_in_turn(all)
     invariant every refusal in all {
-      refusal.turn < turn and is_due(@firsts, precedence, once, refusal)
+      refusal.turn < turn and stems_from(@originals, precedence, once, refusal)
     }
 
     invariant every done in 0..turn {
@@ -150,36 +153,36 @@ pub fn Repeats.refuse_again(
 // Refuses the same goal at each of these later turns. Edges that were accepted in between may give
 // a shorter chain, but never a longer one. So one search at a later turn can show that a chain will
 // do for all the turns up to that one, and where it doesn't, this bisects them.
-fn refuse_at(turns: [Size], first: Refusal, edit accepted: Ledger) -> List<Refusal> {
-  proved require can_renew(accepted.precedence, first) and are_later(turns, first.turn)
+fn refuse_at(turns: [Size], original: Refusal, edit accepted: Ledger) -> List<Refusal> {
+  proved require can_renew(accepted.precedence, original) and are_later(turns, original.turn)
 
   claim never panics
   claim accepted.edges == old accepted.edges
     and identical(accepted.precedence, old accepted.precedence)
   claim result.size == turns.size and every at, again in result {
-    again.turn == turns[at] and is_renewal(accepted.precedence, first, again)
+    again.turn == turns[at] and is_renewal(accepted.precedence, original, again)
   }
 
   spec precedence = accepted.precedence
-  first_chain = first.chain else return turns.map(turn => Refusal { turn, chain: none })
-  var chain = first_chain, refusals = List<Refusal>()
+  original_chain = original.chain else return turns.map(turn => Refusal { turn, chain: none })
+  var chain = original_chain, refusals = List<Refusal>()
 
   // Each probe is at an earlier turn than the one under it.
   var probes = List<Probe>()
   for at, turn in turns {
-    invariant are_probes(precedence, first_chain, turns, probes, at)
+    invariant are_probes(precedence, original_chain, turns, probes, at)
     invariant precedence.is_like(
-      first_chain,
-      if at == 0 { first.turn } else { turns[at - 1] },
+      original_chain,
+      if at == 0 { original.turn } else { turns[at - 1] },
       chain,
     )
     invariant refusals.size == at and every done, again in refusals {
-      again.turn == turns[done] and is_renewal(precedence, first, again)
+      again.turn == turns[done] and is_renewal(precedence, original, again)
     }
 
     loop {
       decreases if probes.last() is some(probe) { probe.at } else { turns.size }
-      invariant are_probes(precedence, first_chain, turns, probes, at)
+      invariant are_probes(precedence, original_chain, turns, probes, at)
 
       ahead: Size = match probes.last() {
         none => turns.size - 1
@@ -187,7 +190,7 @@ fn refuse_at(turns: [Size], first: Refusal, edit accepted: Ledger) -> List<Refus
         some(_) => break
       }
 
-      probes.push(Probe { at: ahead, chain: accepted.shorten(first_chain, turns[ahead]) })
+      probes.push(Probe { at: ahead, chain: accepted.shorten(original_chain, turns[ahead]) })
     }
 
     if probes[probes.size - 1].at == at and probes.pop() is some(probe) {
@@ -200,15 +203,15 @@ fn refuse_at(turns: [Size], first: Refusal, edit accepted: Ledger) -> List<Refus
   refusals
 }
 
-// For each first turn that has repeats, their turns.
+// For each original that has repeats, their turns.
 fn Repeats.later_turns(self) -> Map<Size, List<Size>> {
-  claim @has_later_turns(result, @firsts.size)
+  claim @has_later_turns(result, @originals.size)
 
   var turns = Map<Size, List<Size>>()
-  for turn, first in @firsts {
+  for turn, original in @originals {
     invariant @has_later_turns(turns, turn)
 
-    if first < turn { turns.get_or_insert(first, []).push(turn) }
+    if original < turn { turns.get_or_insert(original, []).push(turn) }
   }
 
   turns

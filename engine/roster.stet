@@ -36,8 +36,8 @@ pub fn Roster.of(entries: [Entry], by_name: Map<Text, Size>) -> Roster {
   claim never panics
   claim result.describes(entries)
 
-  // Most lists repeat no name, and needn't be read again.
-  has_repeats = by_name.size < entries.size
+  // Most lists have each name once, and needn't be read again.
+  has_relistings = by_name.size < entries.size
   var mains = List<Size>(), nodes = List<Size>.filled(entries.size, 0)
   mains.reserve(by_name.size)
   for at, entry in entries {
@@ -49,12 +49,12 @@ pub fn Roster.of(entries: [Entry], by_name: Map<Text, Size>) -> Roster {
       if is_main(entries, done) { nodes[done] < mains.size and mains[nodes[done]] == done }
     }
 
-    if has_repeats and by_name[entry.name] != at { continue }
+    if has_relistings and by_name[entry.name] != at { continue }
     nodes[at] = mains.size
     mains.push(at)
   }
 
-  if has_repeats {
+  if has_relistings {
     for at, entry in entries {
       invariant every done in 0..entries.size {
         if done < at or is_main(entries, done) {

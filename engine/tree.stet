@@ -19,14 +19,14 @@ pub fn Tree.of(holders: Holders) -> Tree fails NestingLoop {
   claim if succeeds { result.takes_deepest(holders) }
   claim if fails found { is_loop(holders, found.nodes) }
 
-  count = holders.firsts.size
+  count = holders.primaries.size
   var parents = List<Size?>.filled(count, none), depths = List<Size>.filled(count, 0)
   var visits = List.filled(count, Visit.unseen), path = List<Size>()
 
   // How many of each node's holders are known to be done.
   var done_counts = List<Size>.filled(count, 0)
   for start in 0..count {
-    invariant path.is_empty() and is_path(holders, visits, path)
+    invariant path.is_empty() and is_climb(holders, visits, path)
     invariant has_climbed(holders, parents, depths, visits, done_counts)
     invariant every earlier in 0..start { visits[earlier] is :done }
 
@@ -37,7 +37,7 @@ pub fn Tree.of(holders: Holders) -> Tree fails NestingLoop {
     // Climbs to nodes whose depths are known, and fills in the depths on the way back.
     while path.last() is some(node) {
       decreases 2 * visits.count(visit => visit is :unseen) + path.size
-      invariant is_path(holders, visits, path)
+      invariant is_climb(holders, visits, path)
       invariant has_climbed(holders, parents, depths, visits, done_counts)
       invariant every earlier in 0..start { visits[earlier] is :done }
       invariant visits[start] is not :unseen
@@ -98,7 +98,7 @@ pub fn Tree.find_stray(self, holders: Holders) -> Size? {
 
 // The first of the node's holders that it isn't within.
 pub fn Tree.missed_holder(self, holders: Holders, node: Size) -> Size? {
-  proved require node < @parents.size and @parents.size == holders.firsts.size
+  proved require node < @parents.size and @parents.size == holders.primaries.size
 
   claim never panics
   claim match result {
@@ -106,8 +106,8 @@ pub fn Tree.missed_holder(self, holders: Holders, node: Size) -> Size? {
     none => not @is_stray(holders, node)
   }
 
-  first = try holders.firsts[node]
-  if not @holds(first, node) { return first }
+  primary = try holders.primaries[node]
+  if not @holds(primary, node) { return primary }
   (try holders.others.get(node)).first_where(group => not @holds(group, node))
 }
 
@@ -210,7 +210,7 @@ pub spec fn Tree.member_around(self, node: Size, group: Size?) -> Size {
 
 // Each node is deeper than all of its holders, and its parent is one of them.
 pub spec fn Tree.takes_deepest(self, holders: Holders) -> Bool {
-  @parents.size == holders.firsts.size and every node in 0..@parents.size {
+  @parents.size == holders.primaries.size and every node in 0..@parents.size {
     (if @parents[node] is some(parent) { holders.has(node, parent) })
       and every group in holders.of(node) { @depths[group] < @depths[node] }
   }
@@ -221,8 +221,8 @@ pub spec fn Tree.is_stray(self, holders: Holders, node: Int) -> Bool {
 }
 
 // The path leads outward through the nodes that are marked as on it.
-spec fn is_path(holders: Holders, visits: [Visit], path: [Size]) -> Bool {
-  visits.size == holders.firsts.size
+spec fn is_climb(holders: Holders, visits: [Visit], path: [Size]) -> Bool {
+  visits.size == holders.primaries.size
     and (every node in path { node < visits.size and visits[node] is :on_path })
     and (every at in 1..path.size { holders.has(path[at - 1], path[at]) })
     and (every j in 0..path.size {
@@ -242,7 +242,7 @@ spec fn has_climbed(
   visits: [Visit],
   done_counts: [Size],
 ) -> Bool {
-  count = holders.firsts.size
+  count = holders.primaries.size
   parents.size == count
     and depths.size == count
     and visits.size == count

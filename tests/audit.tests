@@ -3,7 +3,7 @@ import random
 
 // Up to 80 entries. Each draw has its own share of groups, of nesting and of firm requests, so that
 // some are flat, some deep, some quiet and some tangled.
-fn random_entries(edit rng: random.Rng) -> List<Entry> {
+fn dozens_of_entries(edit rng: random.Rng) -> List<Entry> {
   (group_odds, nesting_odds, firm_odds) = (2 + rng.below(12), 1 + rng.below(4), 2 + rng.below(60))
   var entries = List<Entry>(), groups = List<Text>()
   for number in 0..8 + rng.below(73) {
@@ -43,12 +43,12 @@ fn arrange_and_check(entries: [Entry]) {
 
 test "the answers for dozens of random entries pass the audit" (seed: u64) {
   var rng = random.new(seed)
-  for _ in 0..10 { arrange_and_check(random_entries(edit rng)) }
+  for _ in 0..10 { arrange_and_check(dozens_of_entries(edit rng)) }
 }
 
 // Up to twelve requests to be first or last, in the whole order or some way out from the owner. A
 // few name any entry at all.
-fn add_ends(edit entries: List<Entry>, edit rng: random.Rng) {
+fn add_many_ends(edit entries: List<Entry>, edit rng: random.Rng) {
   holders = Map.of(entries, entry => (entry.name, entry.inside))
   for _ in 0..=rng.below(12) {
     owner = rng.below(entries.size)
@@ -70,17 +70,17 @@ fn add_ends(edit entries: List<Entry>, edit rng: random.Rng) {
   }
 }
 
-test "so do the answers when some ask to be first or last" (seed: u64) {
+test "the answers pass the audit when some entries ask to be first or last" (seed: u64) {
   var rng = random.new(seed)
   for _ in 0..10 {
-    var entries = random_entries(edit rng)
-    add_ends(edit entries, edit rng)
+    var entries = dozens_of_entries(edit rng)
+    add_many_ends(edit entries, edit rng)
     arrange_and_check(entries)
   }
 }
 
 // Spreads some entries over several listings, each in the same group, in one around it or in none.
-fn add_repeats(edit entries: List<Entry>, edit rng: random.Rng) {
+fn relist_many(edit entries: List<Entry>, edit rng: random.Rng) {
   holders = Map.of(entries, entry => (entry.name, entry.inside))
   for _ in 0..=rng.below(entries.size) {
     edit original = entries[rng.below(entries.size)]
@@ -97,19 +97,19 @@ fn add_repeats(edit entries: List<Entry>, edit rng: random.Rng) {
   rng.shuffle(edit entries)
 }
 
-test "so do the answers when some are listed several times" (seed: u64) {
+test "the answers pass the audit when some entries are listed several times" (seed: u64) {
   var rng = random.new(seed)
   for _ in 0..10 {
-    var entries = random_entries(edit rng)
-    add_ends(edit entries, edit rng)
-    add_repeats(edit entries, edit rng)
+    var entries = dozens_of_entries(edit rng)
+    add_many_ends(edit entries, edit rng)
+    relist_many(edit entries, edit rng)
     arrange_and_check(entries)
   }
 }
 
 // A few entries make their requests many times more, at any priority. So other requests take their
 // turns in between, and some of those shorten the chain of one that's dropped.
-fn add_echoes(edit entries: List<Entry>, edit rng: random.Rng) {
+fn add_repeats(edit entries: List<Entry>, edit rng: random.Rng) {
   for _ in 0..=rng.below(10) {
     edit requests = entries[rng.below(entries.size)].requests
     for _ in 0..rng.below(20) {
@@ -119,12 +119,12 @@ fn add_echoes(edit entries: List<Entry>, edit rng: random.Rng) {
   }
 }
 
-test "so do the answers when some requests are made many times" (seed: u64) {
+test "the answers pass the audit when some requests are made many times" (seed: u64) {
   var rng = random.new(seed)
   for _ in 0..10 {
-    var entries = random_entries(edit rng)
-    if rng.below(2) == 0 { add_ends(edit entries, edit rng) }
-    add_echoes(edit entries, edit rng)
+    var entries = dozens_of_entries(edit rng)
+    if rng.below(2) == 0 { add_many_ends(edit entries, edit rng) }
+    add_repeats(edit entries, edit rng)
     arrange_and_check(entries)
   }
 }

@@ -291,7 +291,8 @@ fn check_against_model(listings: [Entry]) {
 
 const priorities: List<Int> = [Int.min_value(), -1, 0, 1, Int.max_value()]
 
-fn random_entries(edit rng: random.Rng) -> List<Entry> {
+// Up to seven entries, which is as many as the model can try every order of.
+fn a_few_entries(edit rng: random.Rng) -> List<Entry> {
   var entries = List<Entry>(), groups = List<Text>()
   for number in 0..1 + rng.below(7) {
     // A sixth sibling would make the model slow.
@@ -326,7 +327,7 @@ fn random_entries(edit rng: random.Rng) -> List<Entry> {
 }
 
 // Adds a few requests to be first or last. Most are in the whole order or a group around the owner.
-fn add_ends(edit entries: List<Entry>, edit rng: random.Rng) {
+fn add_a_few_ends(edit entries: List<Entry>, edit rng: random.Rng) {
   for _ in 0..=rng.below(4) {
     owner = rng.below(entries.size)
     inside: Text? = match rng.below(10) {
@@ -358,21 +359,21 @@ fn add_ends(edit entries: List<Entry>, edit rng: random.Rng) {
 
 // Lists a few names again, in the same group, in one around it or in none. Each new listing takes
 // over some of the requests, and repeats others.
-fn add_repeats(edit entries: List<Entry>, edit rng: random.Rng) {
+fn relist_a_few(edit entries: List<Entry>, edit rng: random.Rng) {
   once = copy entries
   for _ in 0..=rng.below(6) {
     edit original = entries[rng.below(entries.size)]
-    var repeat = Entry { name: original.name, kind: original.kind, is_shared: true }
+    var relisting = Entry { name: original.name, kind: original.kind, is_shared: true }
     if rng.below(2) == 0 {
-      repeat.inside = rng.choice(lineage(once, original.name)[1..])
+      relisting.inside = rng.choice(lineage(once, original.name)[1..])
     }
 
-    if rng.below(2) == 0 { swap(edit repeat.inside, edit original.inside) }
+    if rng.below(2) == 0 { swap(edit relisting.inside, edit original.inside) }
     if rng.below(3) == 0 { original.is_shared = true }
 
-    repeat.requests = original.requests.split_off(rng.below(original.requests.size + 1))
-    if rng.below(3) == 0 { repeat.requests.extend(original.requests.first_items(1)) }
-    entries.insert(rng.below(entries.size + 1), repeat)
+    relisting.requests = original.requests.split_off(rng.below(original.requests.size + 1))
+    if rng.below(3) == 0 { relisting.requests.extend(original.requests.first_items(1)) }
+    entries.insert(rng.below(entries.size + 1), relisting)
   }
 }
 
@@ -392,14 +393,14 @@ fn damage(edit entries: List<Entry>, edit rng: random.Rng) {
 
 test "random entries get the model's answer" (seed: u64) {
   var rng = random.new(seed)
-  for _ in 0..5 { check_against_model(random_entries(edit rng)) }
+  for _ in 0..5 { check_against_model(a_few_entries(edit rng)) }
 }
 
 test "random entries that ask to be first or last get the model's answer" (seed: u64) {
   var rng = random.new(seed)
   for _ in 0..5 {
-    var entries = random_entries(edit rng)
-    add_ends(edit entries, edit rng)
+    var entries = a_few_entries(edit rng)
+    add_a_few_ends(edit entries, edit rng)
     check_against_model(entries)
   }
 }
@@ -407,7 +408,7 @@ test "random entries that ask to be first or last get the model's answer" (seed:
 test "random entries with slips in them get the model's answer" (seed: u64) {
   var rng = random.new(seed)
   for _ in 0..5 {
-    var entries = random_entries(edit rng)
+    var entries = a_few_entries(edit rng)
     for _ in 0..=rng.below(2) { damage(edit entries, edit rng) }
     check_against_model(entries)
   }
@@ -416,9 +417,9 @@ test "random entries with slips in them get the model's answer" (seed: u64) {
 test "random entries that are listed several times get the model's answer" (seed: u64) {
   var rng = random.new(seed)
   for _ in 0..3 {
-    var entries = random_entries(edit rng)
-    if rng.below(2) == 0 { add_ends(edit entries, edit rng) }
-    add_repeats(edit entries, edit rng)
+    var entries = a_few_entries(edit rng)
+    if rng.below(2) == 0 { add_a_few_ends(edit entries, edit rng) }
+    relist_a_few(edit entries, edit rng)
     check_against_model(entries)
 
     if rng.below(4) == 0 { entries[rng.below(entries.size)].is_shared = false }
@@ -434,8 +435,8 @@ fn answer_to(entries: [Entry]) -> Text {
 
 test "the mark changes nothing for a name that's listed once" (seed: u64) {
   var rng = random.new(seed)
-  var entries = random_entries(edit rng)
-  add_ends(edit entries, edit rng)
+  var entries = a_few_entries(edit rng)
+  add_a_few_ends(edit entries, edit rng)
   if rng.below(2) == 0 { damage(edit entries, edit rng) }
 
   var marked = copy entries

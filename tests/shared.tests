@@ -104,7 +104,7 @@ test "the mark changes nothing else about a listing" (entry: Entry) {
   expect marked.is_shared and Entry { ..marked, is_shared: entry.is_shared } == entry
 }
 
-test "a repeat isn't a sibling of its own entry" {
+test "a second listing isn't a sibling of its own entry" {
   entries = [item("a", [first(:firm)]).shared(), item("a", [first(:firm), last(:firm)]).shared()]
   expect outcome(entries) == ["a at [0]"]
 }

@@ -160,21 +160,24 @@ proof fn defiance_asks_for_nothing(tree: Tree, demand: Demand) {
   }
 }
 
-// What's true once there have been as many turns as `firsts` has. The repeats' refusals come later.
+// What's true once there have been as many turns as `originals` has. The repeats' refusals come
+// later.
 spec fn has_admitted(
   tree: Tree,
   demands: [Demand],
-  firsts: [Size],
+  originals: [Size],
   accepted: [Edge],
   refusals: [Refusal],
 ) -> Bool {
-  (every turn, first in firsts {
-    if first == turn { had_its_turn(tree, demands, accepted, refusals, turn) }
+  (every turn, original in originals {
+    if original == turn { had_its_turn(tree, demands, accepted, refusals, turn) }
   })
-    and (every edge in accepted { edge.turn < firsts.size and is_lifted(tree, demands, edge) })
+    and (every edge in accepted {
+      edge.turn < originals.size and is_lifted(tree, demands, edge)
+    })
     and are_in_turn(refusals)
     and every refusal in refusals {
-      refusal.turn < firsts.size
+      refusal.turn < originals.size
         and is_upheld(tree, demands, accepted, refusal)
         and is_shortest_among(tree, demands, accepted, refusal)
     }
@@ -253,23 +256,24 @@ proof fn pair_had_its_turn(
 proof fn turn_is_admitted(
   tree: Tree,
   demands: [Demand],
-  firsts: [Size],
+  originals: [Size],
   before: [Edge],
   after: [Edge],
   refusals: [Refusal],
   outcome: Refusal?,
 ) {
-  spec turn = firsts.size
+  spec turn = originals.size
 
-  require turn < demands.size <= 1 << 48 and has_admitted(tree, demands, firsts, before, refusals)
+  require turn < demands.size <= 1 << 48
+    and has_admitted(tree, demands, originals, before, refusals)
   require is_turn(tree, demands, turn, before, after, outcome)
 
   claim if outcome is none {
-    has_admitted(tree, demands, firsts + [Size(turn)], after, refusals)
+    has_admitted(tree, demands, originals + [Size(turn)], after, refusals)
   }
 
   claim if outcome is some(refusal) and not demands[turn].is_firm {
-    has_admitted(tree, demands, firsts + [Size(turn)], after, refusals + [refusal])
+    has_admitted(tree, demands, originals + [Size(turn)], after, refusals + [refusal])
   }
 
   prove every edge: Edge {
@@ -310,20 +314,21 @@ proof fn chain_is_shortest(
 proof fn repeats_had_their_turns(
   tree: Tree,
   demands: [Demand],
-  firsts: [Size],
+  originals: [Size],
   accepted: [Edge],
   once: [Refusal],
   all: [Refusal],
 ) {
-  require are_repeats(tree, demands, firsts) and has_admitted(tree, demands, firsts, accepted, once)
-  require every turn, first in firsts {
-    if is_refused(once, first) { is_refused(all, turn) }
+  require are_repeats(tree, demands, originals)
+    and has_admitted(tree, demands, originals, accepted, once)
+  require every turn, original in originals {
+    if is_refused(once, original) { is_refused(all, turn) }
   }
 
-  claim every turn in 0..firsts.size { had_its_turn(tree, demands, accepted, all, turn) } by {
-    first = firsts[turn]
-    if first < turn {
-      repeat_had_its_turn(tree, demands, accepted, once, all, first, turn)
+  claim every turn in 0..originals.size { had_its_turn(tree, demands, accepted, all, turn) } by {
+    original = originals[turn]
+    if original < turn {
+      repeat_had_its_turn(tree, demands, accepted, once, all, original, turn)
     }
   }
 }
@@ -334,56 +339,57 @@ proof fn repeat_had_its_turn(
   accepted: [Edge],
   once: [Refusal],
   all: [Refusal],
-  first: Size,
+  original: Size,
   turn: Int,
 ) {
-  require first < turn < demands.size
-    and repeats.are_alike(tree, demands[first].goal, demands[turn].goal)
-  require had_its_turn(tree, demands, accepted, once, first)
-  require if is_refused(once, first) { is_refused(all, turn) }
+  require original < turn < demands.size
+    and repeats.are_alike(tree, demands[original].goal, demands[turn].goal)
+  require had_its_turn(tree, demands, accepted, once, original)
+  require if is_refused(once, original) { is_refused(all, turn) }
 
   claim had_its_turn(tree, demands, accepted, all, turn)
 
-  alike_ask_the_same(tree, demands[first], demands[turn])
+  alike_ask_the_same(tree, demands[original], demands[turn])
   prove every edge: Edge {
     if edge.turn == turn and is_lifted(tree, demands, edge) and not is_granted(accepted, edge) {
       is_refused(all, turn) and is_blocked(accepted, edge)
     }
   } by {
-    original = Edge { ..edge, turn: first }
-    prove is_lifted(tree, demands, original) and not is_granted(accepted, original)
-    prove is_blocked(accepted, original)
+    earlier = Edge { ..edge, turn: original }
+    prove is_lifted(tree, demands, earlier) and not is_granted(accepted, earlier)
+    prove is_blocked(accepted, earlier)
   }
 }
 
 proof fn repeats_are_admitted(
   tree: Tree,
   demands: [Demand],
-  firsts: [Size],
+  originals: [Size],
   accepted: Ledger,
   once: [Refusal],
   all: [Refusal],
 ) {
-  require has_firm_first(demands) and are_repeats(tree, demands, firsts)
-  require has_admitted(tree, demands, firsts, accepted.edges, once)
-  require every refusal in all { is_due(firsts, accepted.precedence, once, refusal) }
-  require every turn, first in firsts {
-    if is_refused(once, first) { is_refused(all, turn) }
+  require has_firm_first(demands) and are_repeats(tree, demands, originals)
+  require has_admitted(tree, demands, originals, accepted.edges, once)
+  require every refusal in all { stems_from(originals, accepted.precedence, once, refusal) }
+  require every turn, original in originals {
+    if is_refused(once, original) { is_refused(all, turn) }
   }
 
-  claim is_settled(tree, demands, accepted.edges, all, firsts.size)
+  claim is_settled(tree, demands, accepted.edges, all, originals.size)
   claim every refusal in all { is_shortest_among(tree, demands, accepted.edges, refusal) }
 
-  repeats_had_their_turns(tree, demands, firsts, accepted.edges, once, all)
+  repeats_had_their_turns(tree, demands, originals, accepted.edges, once, all)
   prove every again in all {
-    every first in once {
-      if firsts[again.turn] == first.turn and is_renewal(accepted.precedence, first, again) {
+    every original in once {
+      if originals[again.turn] == original.turn
+          and is_renewal(accepted.precedence, original, again) {
         is_upheld(tree, demands, accepted.edges, again)
           and is_shortest_among(tree, demands, accepted.edges, again)
       }
     }
   } by {
-    renewal_is_upheld(tree, demands, accepted, first, again)
+    renewal_is_upheld(tree, demands, accepted, original, again)
   }
 }
 
@@ -391,19 +397,19 @@ proof fn renewal_is_upheld(
   tree: Tree,
   demands: [Demand],
   accepted: Ledger,
-  first: Refusal,
+  original: Refusal,
   again: Refusal,
 ) {
-  require has_firm_first(demands) and is_upheld(tree, demands, accepted.edges, first)
-  require again.turn < demands.size and is_renewal(accepted.precedence, first, again)
-  require repeats.are_alike(tree, demands[first.turn].goal, demands[again.turn].goal)
+  require has_firm_first(demands) and is_upheld(tree, demands, accepted.edges, original)
+  require again.turn < demands.size and is_renewal(accepted.precedence, original, again)
+  require repeats.are_alike(tree, demands[original.turn].goal, demands[again.turn].goal)
   require every edge in accepted.edges { is_lifted(tree, demands, edge) }
 
   claim is_upheld(tree, demands, accepted.edges, again)
   claim is_shortest_among(tree, demands, accepted.edges, again)
 
-  alike_ask_the_same(tree, demands[first.turn], demands[again.turn])
-  if first.chain is some(path) { prove accepted.precedence.is_like(path, again.turn, path) }
+  alike_ask_the_same(tree, demands[original.turn], demands[again.turn])
+  if original.chain is some(path) { prove accepted.precedence.is_like(path, again.turn, path) }
   chain_is_shortest(tree, demands, accepted.edges, accepted.precedence, again)
 }
 
@@ -434,24 +440,24 @@ spec fn grant_of(accepted: [Edge], edge: Edge) -> Edge {
     else edge
 }
 
-proof fn first_refusal_is_first(
+proof fn firm_refusal_is_earliest(
   tree: Tree,
   demands: [Demand],
-  firsts: [Size],
+  originals: [Size],
   accepted: [Edge],
   refusals: [Refusal],
   ranking: Ranking,
   refusal: Refusal,
 ) {
-  require are_repeats(tree, demands, firsts)
-    and has_admitted(tree, demands, firsts, accepted, refusals)
-  require refusal.turn == firsts.size and ranking.fits(tree.parents.size, accepted)
+  require are_repeats(tree, demands, originals)
+    and has_admitted(tree, demands, originals, accepted, refusals)
+  require refusal.turn == originals.size and ranking.fits(tree.parents.size, accepted)
   require is_shortest_among(tree, demands, accepted, refusal)
   require has_firm_first(demands) and refusal.turn < demands.size and demands[refusal.turn].is_firm
 
-  claim is_first(tree, demands, refusal) and is_shortest(tree, demands, [], refusal)
+  claim is_earliest(tree, demands, refusal) and is_shortest(tree, demands, [], refusal)
 
-  repeats_had_their_turns(tree, demands, firsts, accepted, refusals, [])
+  repeats_had_their_turns(tree, demands, originals, accepted, refusals, [])
   prove every other: Refusal {
     if other.turn < refusal.turn { not is_justified(tree, demands, other) }
   } by {

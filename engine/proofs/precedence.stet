@@ -1,10 +1,10 @@
 part of precedence
 
-spec fn are_ends_of(nodes: [Size], hops: [Hop]) -> Bool {
+spec fn are_nodes_of(nodes: [Size], hops: [Hop]) -> Bool {
   nodes.size == hops.size and every at, hop in hops { nodes[at] == hop.node }
 }
 
-spec fn are_in_turn(hops: [Hop]) -> Bool {
+spec fn turns_never_fall(hops: [Hop]) -> Bool {
   every j in 0..hops.size {
     every i in 0..j { hops[i].turn <= hops[j].turn }
   }

@@ -19,11 +19,11 @@ spec fn Repeats.has_lifts_in(self, tree: Tree) -> Bool {
 }
 
 // Each repeat has the same lifted goal as the turn that it repeats.
-pub spec fn are_repeats(tree: Tree, demands: [Demand], firsts: [Size]) -> Bool {
-  firsts.size <= demands.size and every turn, first in firsts {
-    first <= turn
-      and firsts[first] == first
-      and if first < turn { are_alike(tree, demands[first].goal, demands[turn].goal) }
+pub spec fn are_repeats(tree: Tree, demands: [Demand], originals: [Size]) -> Bool {
+  originals.size <= demands.size and every turn, original in originals {
+    original <= turn
+      and originals[original] == original
+      and if original < turn { are_alike(tree, demands[original].goal, demands[turn].goal) }
   }
 }
 
@@ -34,7 +34,7 @@ pub spec fn are_alike(tree: Tree, one: Goal, other: Goal) -> Bool {
 }
 
 pub spec fn Repeats.describes(self, tree: Tree, demands: [Demand]) -> Bool {
-  are_repeats(tree, demands, @firsts)
+  are_repeats(tree, demands, @originals)
     and @has_lifts_in(tree)
     and (every pair, turn in @pairs { is_lift_of(tree, demands[turn].goal, :pair(pair)) })
     and every end, turn in @ends { demands[turn].goal == :end(end) }
@@ -89,54 +89,54 @@ spec fn can_renew(precedence: Precedence, refusal: Refusal) -> Bool {
 }
 
 // It's the same refusal at a later turn, with a chain that's as short as can be by then.
-pub spec fn is_renewal(precedence: Precedence, first: Refusal, again: Refusal) -> Bool {
-  first.turn < again.turn and match first.chain {
+pub spec fn is_renewal(precedence: Precedence, original: Refusal, again: Refusal) -> Bool {
+  original.turn < again.turn and match original.chain {
     none => again.chain is none
     some(path) => again.chain is some(chain) and precedence.is_shortened(path, again.turn, chain)
   }
 }
 
 // The refusal is one of these, or renews one for a repeat.
-pub spec fn is_due(
-  firsts: [Size],
+pub spec fn stems_from(
+  originals: [Size],
   precedence: Precedence,
   once: [Refusal],
   refusal: Refusal,
 ) -> Bool {
-  refusal.turn < firsts.size and any first in once {
-    refusal == first
-      or (firsts[refusal.turn] == first.turn and is_renewal(precedence, first, refusal))
+  refusal.turn < originals.size and any original in once {
+    refusal == original
+      or (originals[refusal.turn] == original.turn and is_renewal(precedence, original, refusal))
   }
 }
 
-spec fn Repeats.are_due(
+spec fn Repeats.all_stem_from(
   self,
   precedence: Precedence,
   once: [Refusal],
   by_turn: [Refusal?],
 ) -> Bool {
-  by_turn.size == @firsts.size and every turn, outcome in by_turn {
+  by_turn.size == @originals.size and every turn, outcome in by_turn {
     if outcome is some(refusal) {
-      refusal.turn == turn and is_due(@firsts, precedence, once, refusal)
+      refusal.turn == turn and stems_from(@originals, precedence, once, refusal)
     }
   }
 }
 
-spec fn are_later(turns: [Size], first: Int) -> Bool {
+spec fn are_later(turns: [Size], original: Int) -> Bool {
   every j in 0..turns.size {
-    first < turns[j] and every i in 0..j { turns[i] < turns[j] }
+    original < turns[j] and every i in 0..j { turns[i] < turns[j] }
   }
 }
 
 // The map has the repeats among the first `count` turns.
 spec fn Repeats.has_later_turns(self, later_turns: Map<Size, List<Size>>, count: Int) -> Bool {
-  (every first, turns in later_turns {
-    are_later(turns, first) and every turn in turns {
-      turn < count and turn < @firsts.size and @firsts[turn] == first
+  (every original, turns in later_turns {
+    are_later(turns, original) and every turn in turns {
+      turn < count and turn < @originals.size and @originals[turn] == original
     }
   })
-    and every turn, first in @firsts {
-      if first < turn < count { later_turns.get(first) is some(turns) and turns.has(turn) }
+    and every turn, original in @originals {
+      if original < turn < count { later_turns.get(original) is some(turns) and turns.has(turn) }
     }
 }
 
