@@ -21,11 +21,11 @@ import ./engine/catalog { Catalog }
 import ./engine/ends { End }
 import ./engine/layout { Layout }
 import ./engine/ledger { blocks, is_granted }
-import ./engine/precedence { Edge, Route }
+import ./engine/paths { Edge, Route }
 import ./engine/promises {
   escapes, firm_requests_agree, has_mistake, has_unique_names, honors, honors_link, honors_the_rest,
-  is_end_of, is_full_order, is_item, is_listed, is_main, items_in, is_well_formed, is_real,
-  is_clear, keeps_ends_clear, links_of, lists_each_item_once, nests_as_listed, nodes_at,
+  is_clear, is_full_order, is_item, is_listed, is_main, is_real, is_well_formed, items_in,
+  keeps_ends_clear, links_of, lists_each_item_once, nests_as_listed, nodes_at,
 }
 import ./engine/reports {
   explains, follows_the_list, has_right_drops, is_in_the_way, reports, yields_only_to_earlier,

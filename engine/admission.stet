@@ -3,13 +3,14 @@
 part proofs/admission
 
 import ./ends { End, Mover }
-import ./ledger { Ledger, holds_just, is_blocked, is_granted, is_part_of }
-import ./precedence { Edge, Precedence, Ranking, Route, has_no_cycle, is_path }
+import ./ledger { Ledger, holds_just, is_blocked, is_granted }
+import ./paths { Edge, Ranking, Route, has_no_cycle, is_part_of, is_path }
+import ./precedence { Precedence }
 import ./repeats {
-  Repeats, alike_ask_the_same, are_repeats, asks_for_just, stems_from, is_lift_of, is_renewal,
+  Repeats, alike_ask_the_same, are_repeats, asks_for_just, is_lift_of, is_renewal, stems_from,
 }
 import ./rules { keeps_groups_together, lists_every_node, one_pair_orders_siblings, puts_before }
-import ./tree { Tree, lifted_nodes_are_apart, lifting_is_unique, within_is_transitive }
+import ./tree { Tree, lifted_nodes_are_apart, within_is_transitive }
 
 // A request whose names have been looked up. Its turn is its position in the list of demands.
 pub data Demand { goal: Goal, is_firm: Bool }

@@ -1,6 +1,6 @@
 import random
 import ./helpers { holders_of }
-import ./precedence { Direction }
+import ./paths { Direction }
 
 fn firm(first: Size, second: Size) -> Demand {
   Demand { goal: :pair(Pair { first, second }), is_firm: true }

@@ -3,13 +3,13 @@
 part proofs/catalog
 
 import ../ordering { Entry, GroupsApart, Membership, Problem, Request, Strength, UnknownTarget }
-import ./promises {
-  are_apart, has_mistake, is_group, leads_out, is_listed, is_well_formed, says_inside, is_at_least,
-  is_target, names_in_turn, nests_as_listed,
-}
 import ./admission { Demand, Goal, Pair }
 import ./ends { End }
 import ./holders { Holders }
+import ./promises {
+  are_apart, has_mistake, is_at_least, is_group, is_listed, is_target, is_well_formed, leads_out,
+  names_in_turn, nests_as_listed, says_inside,
+}
 import ./roster { Roster, is_index, mains_by_name }
 import ./tree { Tree, holders_nest, within_is_transitive }
 

@@ -2,8 +2,8 @@
 
 part proofs/ends
 
-import ./ledger { Ledger, is_blocked, is_part_of }
-import ./precedence { Direction, Edge, Precedence, Route, is_path }
+import ./ledger { Ledger, is_blocked }
+import ./paths { Direction, Edge, Route, is_part_of, is_path }
 import ./rules { puts_before }
 import ./tree { Tree, holders_nest, within_is_transitive }
 

@@ -1,5 +1,5 @@
 import ./holders { Holders }
-import ./precedence { Edge }
+import ./paths { Edge }
 
 pub fn holders_of(lists: [List<Size>]) -> Holders {
   var holders = Holders.new(lists.size)

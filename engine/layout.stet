@@ -2,7 +2,7 @@
 
 part proofs/layout, proofs/sort
 
-import ./precedence { Edge, Ranking, has_no_cycle }
+import ./paths { Edge, Ranking, has_no_cycle }
 import ./rules { keeps_groups_together, lists_every_node }
 import ./tree { Tree, holders_nest, within_is_transitive }
 

@@ -1,6 +1,7 @@
 // The edges that have been accepted so far.
 
-import ./precedence { Edge, Precedence, Ranking, Route, is_path }
+import ./paths { Edge, Ranking, Route, is_path }
+import ./precedence { Precedence }
 import ./search { Finder }
 import ./tree { Tree }
 
@@ -70,10 +71,6 @@ pub spec fn Ledger.suits(self, tree: Tree, count: Int) -> Bool {
     and @precedence.search_count <= @edges.size + count
     and count <= 1 << 48
     and every edge in @edges { tree.are_siblings(edge.from, edge.to) and edge.turn <= count }
-}
-
-pub spec fn is_part_of(edges: [Edge], accepted: [Edge]) -> Bool {
-  every edge in edges { accepted.has(edge) }
 }
 
 pub spec fn holds_just(precedence: Precedence, accepted: [Edge]) -> Bool {

@@ -8,6 +8,7 @@
 
 part proofs/precedence
 
+import ./paths { Direction, Edge, Route, is_path }
 import ./search { Finder, Query }
 
 // A look back may follow one edge for every so many levels. This only affects the speed.
@@ -16,12 +17,6 @@ const levels_per_edge = 16
 // How many of a node's edges count as at hand, and as many. These too only affect the speed.
 const hops_at_hand = 32
 const many_hops = 128
-
-// Says that `from` comes before `to`, because of the demand that has this turn.
-pub data Edge { from: Size, to: Size, turn: Size }
-
-// A way to go along the order: against the edges, or with them.
-pub type Direction = earlier | later
 
 // An edge as one of its ends sees it. `node` is the other end.
 pub data Hop { node: Size, turn: Size }
@@ -366,15 +361,6 @@ pub spec fn Precedence.has_shortest_path(self, edges: [Edge], start: Int, goal: 
   }
 }
 
-// Where an edge starts and ends, if it's followed in this direction.
-pub spec fn Edge.near_end(self, direction: Direction) -> Size {
-  if direction is :earlier { @to } else { @from }
-}
-
-pub spec fn Edge.far_end(self, direction: Direction) -> Size {
-  if direction is :earlier { @from } else { @to }
-}
-
 // The route puts `node` on that side of `start`.
 pub spec fn Precedence.has_route(
   self,
@@ -442,26 +428,4 @@ pub spec fn Precedence.is_beyond(self, added: Edge, node: Int) -> Bool {
     or (@levels[node] == level
       and @levels[added.to] == level
       and (@raised.has(node) or @last_look[node] != @search_count))
-}
-
-// Edges form no cycle just if the nodes can be ranked so that every edge leads upward.
-pub spec data Ranking { ranks: List<Int> }
-
-pub spec fn has_no_cycle(node_count: Int, edges: [Edge]) -> Bool {
-  any ranking: Ranking { ranking.fits(node_count, edges) }
-}
-
-pub spec fn Ranking.fits(self, node_count: Int, edges: [Edge]) -> Bool {
-  @ranks.size == node_count and (every rank in @ranks { rank >= 0 }) and every edge in edges {
-    edge.from < node_count and edge.to < node_count and @ranks[edge.from] < @ranks[edge.to]
-  }
-}
-
-pub spec data Route { edges: List<Edge> }
-
-pub spec fn is_path(edges: [Edge], start: Int, goal: Int) -> Bool {
-  edges.size > 0
-    and edges[0].from == start
-    and edges[edges.size - 1].to == goal
-    and every at in 1..edges.size { edges[at - 1].to == edges[at].from }
 }

@@ -8,7 +8,8 @@ part proofs/repeats
 import ./admission { Demand, Goal, Pair, Refusal, are_in_turn, is_refused }
 import ./ends { End }
 import ./ledger { Ledger }
-import ./precedence { Edge, Precedence }
+import ./paths { Edge }
+import ./precedence { Precedence }
 import ./tree { Tree, lifted_nodes_are_apart, lifting_is_unique }
 
 // Lifting a pair through this many levels is about as quick as looking it up. This only affects the

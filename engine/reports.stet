@@ -8,7 +8,7 @@ import ./admission {
   is_shortest, meets,
 }
 import ./catalog { Catalog }
-import ./precedence { Edge, Route }
+import ./paths { Edge, Route }
 import ./rules { puts_before }
 
 // An entry only goes ahead of a sibling that's listed before it if that sibling isn't free to go:

@@ -6,7 +6,8 @@
 
 part proofs/search
 
-import ./precedence { Direction, Edge, Hop, Precedence, edge_of, is_path }
+import ./paths { Direction, Edge, is_path }
+import ./precedence { Hop, Precedence, edge_of }
 
 // How many edges each search may follow at a time. The backward one gets few, so that it adds
 // little where it's no help. This only affects the speed.

@@ -1,0 +1,43 @@
+// Edges between nodes, and what it means for them to form a path or a cycle.
+
+// Says that `from` comes before `to`, because of the demand that has this turn.
+pub data Edge { from: Size, to: Size, turn: Size }
+
+// A way to go along the order: against the edges, or with them.
+pub type Direction = earlier | later
+
+// Where an edge starts and ends, if it's followed in this direction.
+pub spec fn Edge.near_end(self, direction: Direction) -> Size {
+  if direction is :earlier { @to } else { @from }
+}
+
+pub spec fn Edge.far_end(self, direction: Direction) -> Size {
+  if direction is :earlier { @from } else { @to }
+}
+
+// A path that a claim can say exists, however long it is.
+pub spec data Route { edges: List<Edge> }
+
+pub spec fn is_path(edges: [Edge], start: Int, goal: Int) -> Bool {
+  edges.size > 0
+    and edges[0].from == start
+    and edges[edges.size - 1].to == goal
+    and every at in 1..edges.size { edges[at - 1].to == edges[at].from }
+}
+
+// Edges form no cycle just if the nodes can be ranked so that every edge leads upward.
+pub spec data Ranking { ranks: List<Int> }
+
+pub spec fn has_no_cycle(node_count: Int, edges: [Edge]) -> Bool {
+  any ranking: Ranking { ranking.fits(node_count, edges) }
+}
+
+pub spec fn Ranking.fits(self, node_count: Int, edges: [Edge]) -> Bool {
+  @ranks.size == node_count and (every rank in @ranks { rank >= 0 }) and every edge in edges {
+    edge.from < node_count and edge.to < node_count and @ranks[edge.from] < @ranks[edge.to]
+  }
+}
+
+pub spec fn is_part_of(edges: [Edge], accepted: [Edge]) -> Bool {
+  every edge in edges { accepted.has(edge) }
+}
