@@ -3,7 +3,7 @@
 part proofs/ends
 
 import ./ledger { Ledger, is_blocked }
-import ./paths { Direction, Edge, Route, is_part_of, is_path }
+import ./paths { Direction, Edge, Route, is_closed, is_part_of, is_path }
 import ./rules { puts_before }
 import ./tree { Tree, holders_nest, within_is_transitive }
 

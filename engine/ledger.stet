@@ -1,29 +1,34 @@
-// The edges that have been accepted so far.
+// The edges that have been accepted so far, and the test of whether a new one would close a cycle.
 
-import ./paths { Edge, Ranking, Route, is_path }
-import ./precedence { Precedence }
-import ./search { Finder }
+part proofs/ledger
+
+import ./levels { Levels, paths_stay_open }
+import ./paths { Edge, Ranking, Route, is_closed, is_path }
+import ./precedence { Precedence, hops_are_no_later }
+import ./search { Finder, Query }
 import ./tree { Tree }
 
 pub type Ledger {
   pub readonly edges: List<Edge>,
   pub readonly precedence: Precedence,
   pub readonly ranking: ProofOnly<Ranking>,
+  pub readonly levels: Levels,
   finder: Finder,
 }
   claim holds_just(@precedence, @edges)
-  claim @finder.fits(@precedence.outgoing.size)
+  claim @levels.fit(@precedence) and @finder.fits(@precedence.outgoing.size)
   // The ranking is what shows that the edges form no cycle.
   claim @ranking.fits(@precedence.outgoing.size, @edges)
 
 pub fn Ledger.new(node_count: Size) -> Ledger {
   claim result.edges.is_empty()
-  claim result.precedence.outgoing.size == node_count and result.precedence.search_count == 0
+  claim result.precedence.outgoing.size == node_count and result.levels.search_count == 0
 
   Ledger {
     edges: [],
     precedence: Precedence.new(node_count),
     ranking: proof_only(Ranking { ranks: range_list(0, node_count) }),
+    levels: Levels.new(node_count),
     finder: Finder.new(node_count),
   }
 }
@@ -32,34 +37,54 @@ pub fn Ledger.new(node_count: Size) -> Ledger {
 // path, with the fewest edges.
 pub fn Ledger.accept_or_find_chain(edit self, edge: Edge) -> List<Edge>? {
   proved require edge.from < @precedence.outgoing.size and edge.to < @precedence.outgoing.size
-  proved require edge.from != edge.to and @precedence.search_count < Size.largest()
+  proved require edge.from != edge.to and @levels.search_count < Size.largest()
   proved require every each in @edges { each.turn <= edge.turn }
 
   claim never panics
   claim @precedence.outgoing.size == old @precedence.outgoing.size
-  claim @precedence.search_count == old @precedence.search_count + 1
+  claim @levels.search_count == old @levels.search_count + 1
   claim @edges == if result is none { old @edges + [edge] } else { old @edges }
   claim if result is some(chain) { @precedence.has_shortest_path(chain, edge.to, edge.from) }
 
-  chain = @precedence.add_or_find_chain(edge, edit @finder)
-  if chain is none {
-    @ranking = proof_only(ranking_with(@ranking, @precedence, @edges, edge))
-    @edges.push(edge)
+  (start, goal) = (edge.to, edge.from)
+  ceiling = @levels.look_back(@precedence, start, goal)
+  var cut_off = List<Size>()
+  if @levels.is_open(start, ceiling) {
+    query = Query { start, goal, last_turn: edge.turn, levels: @levels, ceiling }
+    proof hops_are_no_later(@precedence, edge.turn)
+    proof paths_stay_open(@levels, @precedence, start, goal, ceiling)
+    match take @finder.find(@precedence, query) {
+      :found(chain) => return chain
+      :cut_off(nodes) => cut_off = nodes
+    }
   }
 
-  chain
+  @ranking = proof_only(ranking_with(@ranking, @edges, edge, beyond(@levels, ceiling, cut_off)))
+  @levels.raise(cut_off, ceiling)
+  @precedence.add(edge)
+  @edges.push(edge)
+  none
 }
 
 // Returns a shortest path between the ends of this one, among the edges of demands before this
 // turn.
 pub fn Ledger.shorten(edit self, path: [Edge], turn: Size) -> List<Edge> {
-  proved require @precedence.can_shorten(path, turn)
+  proved require @precedence.can_shorten(path, turn) and @levels.search_count < Size.largest()
 
   claim never panics
   claim @edges == old @edges and identical(@precedence, old @precedence)
+  claim @levels.search_count == old @levels.search_count
   claim @precedence.is_shortened(path, turn, result)
 
-  @precedence.shorten(path, turn, edit @finder)
+  (start, goal) = (path[0].from, path[path.size - 1].to)
+  ceiling = @levels.by_node[goal] + 1
+  query = Query { start, goal, last_turn: turn - 1, levels: @levels, ceiling }
+  proof paths_stay_open(@levels, @precedence, start, goal, ceiling)
+  prove query.allows(@precedence, path)
+  match take @finder.find(@precedence, query) {
+    :found(chain) => chain
+    :cut_off(_) => panic("the path that was given will do")
+  }
 }
 
 pub fn Ledger.into_edges(take self) -> List<Edge> { @edges }
@@ -68,7 +93,7 @@ pub fn Ledger.into_edges(take self) -> List<Edge> { @edges }
 // `count` demands, which is why the searches can be counted without overflow.
 pub spec fn Ledger.suits(self, tree: Tree, count: Int) -> Bool {
   @precedence.outgoing.size == tree.parents.size
-    and @precedence.search_count <= @edges.size + count
+    and @levels.search_count <= @edges.size + count
     and count <= 1 << 48
     and every edge in @edges { tree.are_siblings(edge.from, edge.to) and edge.turn <= count }
 }
@@ -94,24 +119,4 @@ pub spec fn is_blocked(accepted: [Edge], edge: Edge) -> Bool {
 pub spec fn blocks(accepted: [Edge], route: Route, edge: Edge) -> Bool {
   is_path(route.edges, edge.to, edge.from)
     and every step in route.edges { step.turn < edge.turn and accepted.has(step) }
-}
-
-// Makes room for a new edge, by raising the ranks of the nodes that its search cut off.
-spec fn ranking_with(
-  ranking: Ranking,
-  precedence: Precedence,
-  accepted: [Edge],
-  edge: Edge,
-) -> Ranking {
-  require ranking.fits(precedence.outgoing.size, accepted)
-  require holds_just(precedence, accepted + [edge]) and precedence.has_cut_off(edge)
-
-  claim result.fits(precedence.outgoing.size, accepted + [edge])
-
-  rise = ranking.ranks[edge.from] + 1
-  Ranking {
-    ranks: range_list(0, ranking.ranks.size).map(node => {
-      ranking.ranks[node] + if precedence.is_beyond(edge, node) { rise } else { 0 }
-    }),
-  }
 }

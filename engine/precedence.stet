@@ -1,18 +1,8 @@
-// Accepted requests as edges between siblings, and the test of whether a new one closes a cycle.
-//
-// Each node has a level, and no edge leads down. So an edge that leads up can't close a cycle, and
-// any other needs only a search of the nodes that are low enough to lead back. If that finds no
-// chain, those nodes are raised. With m edges, levels stay near the square root of m, which limits
-// how often a node is searched in vain. This is Bender, Fineman, Gilbert and Tarjan's method, from
-// "A New Approach to Incremental Cycle Detection and Related Problems".
+// The accepted edges, kept at both of their ends.
 
 part proofs/precedence
 
 import ./paths { Direction, Edge, Route, is_path }
-import ./search { Finder, Query }
-
-// A look back may follow one edge for every so many levels. This only affects the speed.
-const levels_per_edge = 16
 
 // How many of a node's edges count as at hand, and as many. These too only affect the speed.
 const hops_at_hand = 32
@@ -23,8 +13,7 @@ pub data Hop { node: Size, turn: Size }
 
 pub type Precedence {
   pub readonly outgoing: List<List<Hop>>,
-  incoming: List<List<Hop>>,
-  levels: List<Size>,
+  pub readonly incoming: List<List<Hop>>,
 
   // For a node with many incoming edges, just the nodes that they come from. Each of many firsts
   // reads most of these, and that takes as long as their bytes take to load.
@@ -33,22 +22,12 @@ pub type Precedence {
   // In each direction, the last turn that gave a node several edges in a row, as a request to be
   // first or last does.
   fans: List<[Size?; 2]>,
-
-  // The last search that saw each node by looking back from its goal. So a search needn't clear
-  // what the last one left.
-  last_look: List<Size>,
-  pub readonly search_count: Size = 0,
-
-  // The nodes that the last search cut off.
-  raised: ProofOnly<List<Size>> = proof_only([]),
 }
-  claim @incoming.size == @outgoing.size and @levels.size == @outgoing.size
-  claim @fans.size == @outgoing.size and @last_look.size == @outgoing.size
+  claim @incoming.size == @outgoing.size
+  claim @fans.size == @outgoing.size
   claim every node, hops in @outgoing {
     every hop in hops {
-      hop.node < @outgoing.size
-        and @incoming[hop.node].has(Hop { node, turn: hop.turn })
-        and @levels[node] <= @levels[hop.node]
+      hop.node < @outgoing.size and @incoming[hop.node].has(Hop { node, turn: hop.turn })
     }
   }
   claim every node, hops in @incoming {
@@ -61,71 +40,16 @@ pub type Precedence {
   claim @predecessors.size == @outgoing.size and every node, nodes in @predecessors {
     nodes.is_empty() or are_nodes_of(nodes, @incoming[node])
   }
-  claim every level in @levels { level <= @search_count }
-  claim every search in @last_look { search <= @search_count }
 
 pub fn Precedence.new(node_count: Size) -> Precedence {
-  claim result.outgoing.size == node_count and result.search_count == 0
+  claim result.outgoing.size == node_count
   claim every edge: Edge { not result.has(edge) }
 
   Precedence {
     outgoing: List.filled(node_count, []),
     incoming: List.filled(node_count, []),
-    levels: List.filled(node_count, 0),
     predecessors: List.filled(node_count, []),
     fans: List.filled(node_count, [none, none]),
-    last_look: List.filled(node_count, 0),
-  }
-}
-
-// Adds the edge, unless a path leads back from its end to its start. Then it returns such a path,
-// with the fewest edges.
-pub fn Precedence.add_or_find_chain(edit self, edge: Edge, edit finder: Finder) -> List<Edge>? {
-  proved require edge.from < @outgoing.size and edge.to < @outgoing.size and edge.from != edge.to
-  proved require @search_count < Size.largest()
-  proved require @has_none_after(edge.turn) and finder.fits(@outgoing.size)
-
-  claim never panics
-  claim finder.fits(@outgoing.size)
-  claim @outgoing.size == old @outgoing.size and @search_count == old @search_count + 1
-  claim every other: Edge {
-    @has(other) == ((old self).has(other) or (result is none and other == edge))
-  }
-
-  claim if result is some(chain) { @has_shortest_path(chain, edge.to, edge.from) }
-  claim if result is none { @has_cut_off(edge) }
-
-  ceiling = @look_back(edge.to, edge.from)
-  @raised = proof_only([])
-  if @is_open(edge.to, ceiling) {
-    query = Query { start: edge.to, goal: edge.from, ceiling, last_turn: edge.turn }
-    proof hops_are_no_later(self, edge.turn)
-    proof paths_stay_open(self, query)
-    match take finder.find(self, query) {
-      :found(chain) => return chain
-      :cut_off(nodes) => @raise(nodes, ceiling)
-    }
-  }
-
-  @add(edge)
-  none
-}
-
-// Returns a shortest path between the ends of this one, among the edges of demands before this
-// turn.
-pub fn Precedence.shorten(self, path: [Edge], turn: Size, edit finder: Finder) -> List<Edge> {
-  proved require @can_shorten(path, turn) and finder.fits(@outgoing.size)
-
-  claim never panics
-  claim finder.fits(@outgoing.size) and @is_shortened(path, turn, result)
-
-  (start, goal) = (path[0].from, path[path.size - 1].to)
-  query = Query { start, goal, ceiling: @levels[goal] + 1, last_turn: turn - 1 }
-  proof paths_stay_open(self, query)
-  prove query.allows(self, path)
-  match take finder.find(self, query) {
-    :found(chain) => chain
-    :cut_off(_) => panic("the path that was given will do")
   }
 }
 
@@ -226,51 +150,6 @@ pub fn edge_of(node: Size, direction: Direction, hop: Hop) -> Edge {
   }
 }
 
-// Begins a search, by narrowing down which nodes could be on the way to its goal. If it can soon
-// mark all those on the goal's own level, it returns that level, and otherwise the one above.
-fn Precedence.look_back(edit self, start: Size, goal: Size) -> Size {
-  proved require start < @outgoing.size and goal < @outgoing.size
-  proved require @search_count < Size.largest()
-
-  claim never panics
-  claim @outgoing == old @outgoing and @search_count == old @search_count + 1
-  claim @levels[goal] <= result <= @levels[goal] + 1 and result <= @search_count
-  claim @is_open(goal, result) and @is_fenced(result)
-
-  @search_count += 1
-  level = @levels[goal]
-  if @levels[start] > level { return level + 1 }
-
-  @last_look[goal] = @search_count
-  var seen: List<Size> = [goal], next: Size = 0, edges_left = level / levels_per_edge
-  while next < seen.size {
-    decreases edges_left + seen.size - next
-    invariant @has_looked_behind(seen, next, level)
-
-    node = seen[next]
-    for at, hop in @incoming[node] {
-      invariant @has_looked_behind(seen, next, level)
-      invariant @has_marked(@incoming[node][..at], level)
-
-      if edges_left == 0 { return level + 1 }
-      edges_left -= 1
-      if @levels[hop.node] == level and @last_look[hop.node] != @search_count {
-        @last_look[hop.node] = @search_count
-        seen.push(hop.node)
-      }
-    }
-
-    next += 1
-  }
-
-  level
-}
-
-// Whether the latest look back leaves it open that this node leads to the goal.
-pub fn Precedence.is_open(self, node: Size, ceiling: Size) -> Bool {
-  @levels[node] < ceiling or @last_look[node] == @search_count
-}
-
 // A node that's first or last has an edge for every sibling, and each drop against it would go
 // through them all. They're in order, so this bisects them. If it misses one, that only affects the
 // speed.
@@ -286,21 +165,11 @@ pub fn Precedence.shortcut(self, node: Size, direction: Direction, other: Size) 
   if found.node == other { found } else { none }
 }
 
-fn Precedence.raise(edit self, nodes: [Size], ceiling: Size) {
-  proved require @is_fenced(ceiling) and @has_run_out(nodes, ceiling) and ceiling <= @search_count
-
-  claim every node, level in @levels {
-    level == if nodes.has(node) { ceiling } else { (old @levels)[node] }
-  }
-
-  for node in nodes { @levels[node] = ceiling }
-  @raised = proof_only(nodes)
-}
-
-fn Precedence.add(edit self, edge: Edge) {
+pub fn Precedence.add(edit self, edge: Edge) {
   proved require edge.from < @outgoing.size and edge.to < @outgoing.size
-  proved require @levels[edge.from] <= @levels[edge.to] and @has_none_after(edge.turn)
+  proved require @has_none_after(edge.turn)
 
+  claim never panics
   claim @outgoing.size == old @outgoing.size
   claim every other: Edge { @has(other) == (other == edge or (old self).has(other)) }
 
@@ -333,10 +202,7 @@ pub spec fn Precedence.has_none_after(self, turn: Int) -> Bool {
 
 // The edges lead between two nodes, and were all there before this turn.
 pub spec fn Precedence.can_shorten(self, path: [Edge], turn: Int) -> Bool {
-  @search_count < Size.largest()
-    and path.size > 0
-    and path[0].from != path[path.size - 1].to
-    and @is_like(path, turn, path)
+  path.size > 0 and path[0].from != path[path.size - 1].to and @is_like(path, turn, path)
 }
 
 pub spec fn Precedence.is_like(self, path: [Edge], turn: Int, other: [Edge]) -> Bool {
@@ -408,24 +274,4 @@ pub spec fn Precedence.has_walked(
         }
       }
     }
-}
-
-// The edge that was just added leads into a set of nodes that no edge leaves.
-pub spec fn Precedence.has_cut_off(self, added: Edge) -> Bool {
-  @is_beyond(added, added.to) and not @is_beyond(added, added.from) and every edge: Edge {
-    if @has(edge) and @is_beyond(added, edge.from) { @is_beyond(added, edge.to) }
-  }
-}
-
-// Whether the latest search showed that this node doesn't lead to the edge's start.
-pub spec fn Precedence.is_beyond(self, added: Edge, node: Int) -> Bool {
-  if not (0 <= node < @levels.size and added.from < @levels.size and added.to < @levels.size) {
-    return false
-  }
-
-  level = @levels[added.from]
-  @levels[node] > level
-    or (@levels[node] == level
-      and @levels[added.to] == level
-      and (@raised.has(node) or @last_look[node] != @search_count))
 }

@@ -87,6 +87,7 @@ pub fn Repeats.refuse_again(
   take refusals: List<Refusal>,
   edit accepted: Ledger,
 ) -> List<Refusal> {
+  proved require accepted.levels.search_count < Size.largest()
   proved require are_in_turn(refusals) and every refusal in refusals {
     refusal.turn < @originals.size and can_renew(accepted.precedence, refusal)
   }
@@ -155,11 +156,13 @@ pub fn Repeats.refuse_again(
 // a shorter chain, but never a longer one. So one search at a later turn can show that a chain will
 // do for all the turns up to that one, and where it doesn't, this bisects them.
 fn refuse_at(turns: [Size], original: Refusal, edit accepted: Ledger) -> List<Refusal> {
+  proved require accepted.levels.search_count < Size.largest()
   proved require can_renew(accepted.precedence, original) and are_later(turns, original.turn)
 
   claim never panics
   claim accepted.edges == old accepted.edges
     and identical(accepted.precedence, old accepted.precedence)
+  claim accepted.levels.search_count == old accepted.levels.search_count
   claim result.size == turns.size and every at, again in result {
     again.turn == turns[at] and is_renewal(accepted.precedence, original, again)
   }

@@ -6,6 +6,7 @@
 
 part proofs/search
 
+import ./levels { Levels }
 import ./paths { Direction, Edge, is_path }
 import ./precedence { Hop, Precedence, edge_of }
 
@@ -16,7 +17,7 @@ const backward_share = 16
 
 // Asks for a chain from `start` to `goal`, through the nodes that are open under the ceiling. The
 // edges of turns after `last_turn` don't count.
-pub data Query { start: Size, goal: Size, ceiling: Size, last_turn: Size }
+pub data Query { start: Size, goal: Size, last_turn: Size, levels: read Levels, ceiling: Size }
 
 // If there's no chain, the outcome has all the open nodes that the start leads to.
 pub type Outcome = found(List<Edge>) | cut_off(List<Size>)
@@ -47,6 +48,8 @@ data Step { hop: Hop, previous: Size }
 
 type Progress = arrived | ran_out | paused
 
+fn Query.is_open(self, node: Size) -> Bool { @levels.is_open(node, @ceiling) }
+
 pub fn Finder.new(node_count: Size) -> Finder {
   claim result.fits(node_count)
 
@@ -55,7 +58,7 @@ pub fn Finder.new(node_count: Size) -> Finder {
 
 pub fn Finder.find(edit self, precedence: Precedence, query: Query) -> Outcome {
   proved require @fits(precedence.outgoing.size) and query.is_about(precedence)
-  proved require precedence.is_open(query.start, query.ceiling)
+  proved require query.is_open(query.start)
 
   claim never panics
   claim @fits(precedence.outgoing.size)
@@ -67,7 +70,7 @@ pub fn Finder.find(edit self, precedence: Precedence, query: Query) -> Outcome {
   claim if result is :cut_off(nodes) and query.counts_all(precedence) {
     nodes.has(query.start)
       and not nodes.has(query.goal)
-      and precedence.has_run_out(nodes, query.ceiling)
+      and query.levels.has_run_out(precedence, nodes, query.ceiling)
   }
 
   @forward.begin(query.start)
@@ -178,7 +181,7 @@ fn Search.advance(edit self, precedence: Precedence, query: Query, share: Size) 
       invariant @is_nearer(precedence, query, node)
 
       hop = hops[at]
-      if @is_reached[hop.node] or not precedence.is_open(hop.node, query.ceiling) { continue }
+      if @is_reached[hop.node] or not query.is_open(hop.node) { continue }
       if hop.turn > query.last_turn { break }
       @reach(hop, next)
       if hop.node == aim { return :arrived }

@@ -1,5 +1,6 @@
 import random
 import ./helpers { distance }
+import ./ledger { Ledger }
 
 // A few nodes whose edges lead to higher ones. Some also have more dead ends, on either side, than
 // a search follows at a time.
@@ -27,17 +28,16 @@ test "whichever search arrives, the chain is a shortest one, in order" (seed: u6
   var rng = random.new(seed)
   (size, dead_end_count) = (2 + rng.below(9), forward_share + rng.below(forward_share))
   edges = random_edges(edit rng, size, dead_end_count)
-  var precedence = Precedence.new(size + 2 * dead_end_count)
+  var accepted = Ledger.new(size + 2 * dead_end_count)
   var finder = Finder.new(size + 2 * dead_end_count)
-  for edge in edges {
-    expect precedence.add_or_find_chain(edge, edit finder) is none
-  }
+  for edge in edges { expect accepted.accept_or_find_chain(edge) is none }
 
   for goal in 0..size {
     for start in 0..goal {
       last_turn = if rng.below(2) == 0 { edges.size } else { rng.below(edges.size + 1) }
       usable = edges.first_items(last_turn + 1)
-      match finder.find(precedence, Query { start, goal, ceiling: Size.largest(), last_turn }) {
+      query = Query { start, goal, last_turn, levels: accepted.levels, ceiling: Size.largest() }
+      match finder.find(accepted.precedence, query) {
         :found(chain) => {
           expect distance(usable, start, goal) == Int(chain.size)
           expect chain.all(edge => usable[edge.turn] == edge)

@@ -58,15 +58,6 @@ spec fn has_passed(
     and if obstacle is some(edge) { before.has(edge) and edge.near_end(direction) == node }
 }
 
-// No edge leads in this direction from a marked node to one that isn't.
-spec fn is_closed(edges: [Edge], direction: Direction, marks: [Bool]) -> Bool {
-  every edge in edges {
-    edge.from < marks.size
-      and edge.to < marks.size
-      and if marks[edge.near_end(direction)] { marks[edge.far_end(direction)] }
-  }
-}
-
 proof fn path_stays_marked(path: [Edge], direction: Direction, marks: [Bool], last: Int) {
   require 0 <= last < path.size and is_path(path, path[0].from, path[path.size - 1].to)
   require is_closed(path, direction, marks)

@@ -8,7 +8,10 @@ pub spec fn Finder.fits(self, node_count: Int) -> Bool {
 }
 
 pub spec fn Query.is_about(self, precedence: Precedence) -> Bool {
-  @start < precedence.outgoing.size and @goal < precedence.outgoing.size and @start != @goal
+  @levels.by_node.size == precedence.outgoing.size
+    and @start < precedence.outgoing.size
+    and @goal < precedence.outgoing.size
+    and @start != @goal
 }
 
 pub spec fn Query.counts_all(self, precedence: Precedence) -> Bool {
@@ -24,9 +27,7 @@ pub spec fn Query.is_answered_by(self, precedence: Precedence, path: [Edge]) -> 
 // The path is an answer that keeps to the open nodes.
 pub spec fn Query.allows(self, precedence: Precedence, path: [Edge]) -> Bool {
   @is_answered_by(precedence, path) and every edge in path {
-    edge.to < precedence.outgoing.size
-      and precedence.is_open(edge.from, @ceiling)
-      and precedence.is_open(edge.to, @ceiling)
+    max(edge.from, edge.to) < @levels.by_node.size and @is_open(edge.from) and @is_open(edge.to)
   }
 }
 
@@ -106,7 +107,7 @@ spec fn Search.is_under_way(
       0 <= followed <= precedence.hops(@direction)[@steps[next].hop.node].size
     })
     and (every j in 0..@steps.size {
-      (if j > 0 { precedence.is_open(@steps[j].hop.node, query.ceiling) })
+      (if j > 0 { query.is_open(@steps[j].hop.node) })
         and (if next < @steps.size { @distance_at(j) <= @distance_at(next) + 1 })
         and every i in 0..j { @distance_at(i) <= @distance_at(j) }
     })
@@ -114,7 +115,7 @@ spec fn Search.is_under_way(
       every position, hop in precedence.hops(@direction)[step.hop.node] {
         if (at < next or (at == next and position < followed))
             and hop.turn <= query.last_turn
-            and precedence.is_open(hop.node, query.ceiling) {
+            and query.is_open(hop.node) {
           @is_reached[hop.node] and @distances[hop.node] <= @distances[step.hop.node] + 1
         }
       }
