@@ -6,6 +6,7 @@ import ./ledger { Ledger, is_blocked }
 import ./paths { Direction, Edge, Route, is_closed, is_part_of, is_path }
 import ./rules { puts_before }
 import ./tree { Tree, holders_nest, within_is_transitive }
+import ./walker { has_route, has_walked }
 
 // Asks that `node` be as far in this direction as it can be within `group`, or within the whole
 // order if that's none.
@@ -106,7 +107,7 @@ fn Mover.pass_siblings(
   obstacle = accepted.precedence.first_edge(node, direction)
 
   // One walk finds all the siblings that can't be passed, which saves a search for each.
-  marked = accepted.precedence.walk(node, direction, edit @is_marked)
+  marked = accepted.walk(node, direction, edit @is_marked)
   spec family = @families[family_of(tree, node)]
   spec marks = @is_marked
   proof marked_are_in_the_way(tree, node, direction, turn, accepted, marked, marks)

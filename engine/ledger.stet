@@ -3,10 +3,11 @@
 part proofs/ledger
 
 import ./levels { Levels, paths_stay_open }
-import ./paths { Edge, Ranking, Route, is_closed, is_path }
+import ./paths { Direction, Edge, Ranking, Route, is_closed, is_path }
 import ./precedence { Precedence, hops_are_no_later }
 import ./search { Finder, Query }
 import ./tree { Tree }
+import ./walker { Walker, has_walked }
 
 pub type Ledger {
   pub readonly edges: List<Edge>,
@@ -14,9 +15,11 @@ pub type Ledger {
   pub readonly ranking: ProofOnly<Ranking>,
   pub readonly levels: Levels,
   finder: Finder,
+  walker: Walker,
 }
   claim holds_just(@precedence, @edges)
   claim @levels.fit(@precedence) and @finder.fits(@precedence.outgoing.size)
+  claim @walker.fits(@precedence)
   // The ranking is what shows that the edges form no cycle.
   claim @ranking.fits(@precedence.outgoing.size, @edges)
 
@@ -30,6 +33,7 @@ pub fn Ledger.new(node_count: Size) -> Ledger {
     ranking: proof_only(Ranking { ranks: range_list(0, node_count) }),
     levels: Levels.new(node_count),
     finder: Finder.new(node_count),
+    walker: Walker.new(node_count),
   }
 }
 
@@ -72,8 +76,7 @@ pub fn Ledger.shorten(edit self, path: [Edge], turn: Size) -> List<Edge> {
   proved require @precedence.can_shorten(path, turn) and @levels.search_count < Size.largest()
 
   claim never panics
-  claim @edges == old @edges and identical(@precedence, old @precedence)
-  claim @levels.search_count == old @levels.search_count
+  claim @is_unchanged_from(old self)
   claim @precedence.is_shortened(path, turn, result)
 
   (start, goal) = (path[0].from, path[path.size - 1].to)
@@ -87,6 +90,23 @@ pub fn Ledger.shorten(edit self, path: [Edge], turn: Size) -> List<Edge> {
   }
 }
 
+// Marks and returns `start`, and every node that a path puts on that side of it.
+pub fn Ledger.walk(
+  edit self,
+  start: Size,
+  direction: Direction,
+  edit is_marked: List<Bool>,
+) -> List<Size> {
+  proved require start < @precedence.outgoing.size and is_marked.size == @precedence.outgoing.size
+  proved require every mark in is_marked { not mark }
+
+  claim never panics
+  claim @is_unchanged_from(old self)
+  claim has_walked(@precedence, start, direction, result, result.size, is_marked)
+
+  @walker.walk(@precedence, start, direction, edit is_marked)
+}
+
 pub fn Ledger.into_edges(take self) -> List<Edge> { @edges }
 
 // The edges join siblings. Each search either added an edge or was the last of one of the first
@@ -96,6 +116,13 @@ pub spec fn Ledger.suits(self, tree: Tree, count: Int) -> Bool {
     and @levels.search_count <= @edges.size + count
     and count <= 1 << 48
     and every edge in @edges { tree.are_siblings(edge.from, edge.to) and edge.turn <= count }
+}
+
+// Only what's kept for speed may differ.
+pub spec fn Ledger.is_unchanged_from(self, before: Ledger) -> Bool {
+  @edges == before.edges
+    and identical(@precedence, before.precedence)
+    and @levels.search_count == before.levels.search_count
 }
 
 pub spec fn holds_just(precedence: Precedence, accepted: [Edge]) -> Bool {

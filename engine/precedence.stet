@@ -2,11 +2,10 @@
 
 part proofs/precedence
 
-import ./paths { Direction, Edge, Route, is_path }
+import ./paths { Direction, Edge, is_path }
 
-// How many of a node's edges count as at hand, and as many. These too only affect the speed.
+// How many of a node's edges count as at hand.
 const hops_at_hand = 32
-const many_hops = 128
 
 // An edge as one of its ends sees it. `node` is the other end.
 pub data Hop { node: Size, turn: Size }
@@ -14,10 +13,6 @@ pub data Hop { node: Size, turn: Size }
 pub type Precedence {
   pub readonly outgoing: List<List<Hop>>,
   pub readonly incoming: List<List<Hop>>,
-
-  // For a node with many incoming edges, just the nodes that they come from. Each of many firsts
-  // reads most of these, and that takes as long as their bytes take to load.
-  predecessors: List<List<Size>>,
 
   // In each direction, the last turn that gave a node several edges in a row, as a request to be
   // first or last does.
@@ -37,9 +32,6 @@ pub type Precedence {
   }
   claim every hops in @outgoing { turns_never_fall(hops) }
   claim every hops in @incoming { turns_never_fall(hops) }
-  claim @predecessors.size == @outgoing.size and every node, nodes in @predecessors {
-    nodes.is_empty() or are_nodes_of(nodes, @incoming[node])
-  }
 
 pub fn Precedence.new(node_count: Size) -> Precedence {
   claim result.outgoing.size == node_count
@@ -48,7 +40,6 @@ pub fn Precedence.new(node_count: Size) -> Precedence {
   Precedence {
     outgoing: List.filled(node_count, []),
     incoming: List.filled(node_count, []),
-    predecessors: List.filled(node_count, []),
     fans: List.filled(node_count, [none, none]),
   }
 }
@@ -87,56 +78,6 @@ pub fn Precedence.first_edge(self, node: Size, direction: Direction) -> Edge? {
   edge_of(node, direction, try @hops(direction)[node].first())
 }
 
-// Marks and returns `start`, and every node that a path puts on that side of it. The caller clears
-// the marks and keeps the list, so that a short walk is quick however many nodes there are.
-pub fn Precedence.walk(
-  self,
-  start: Size,
-  direction: Direction,
-  edit is_marked: List<Bool>,
-) -> List<Size> {
-  proved require start < @outgoing.size and is_marked.size == @outgoing.size
-  proved require every mark in is_marked { not mark }
-
-  claim never panics
-  claim @has_walked(start, direction, result, result.size, is_marked)
-
-  is_marked[start] = true
-  var seen: List<Size> = [start], next: Size = 0
-  while next < seen.size {
-    decreases @outgoing.size - next
-    invariant seen.size + is_marked.count(mark => not mark) <= @outgoing.size
-    invariant @has_walked(start, direction, seen, next, is_marked)
-
-    neighbors = @neighbors(seen[next], direction)
-    spec current = seen[next]
-    spec hops = @hops(direction)[current]
-    for at, node in neighbors {
-      invariant @has_walked(start, direction, seen, next, is_marked)
-      invariant every done in 0..at { is_marked[neighbors[done]] }
-
-      if is_marked[node] { continue }
-      proof neighbor_is_reached(self, start, direction, edge_of(current, direction, hops[at]))
-      is_marked[node] = true
-      seen.push(node)
-    }
-
-    next += 1
-  }
-
-  seen
-}
-
-fn Precedence.neighbors(self, node: Size, direction: Direction) -> List<Size> {
-  proved require node < @outgoing.size
-
-  claim never panics
-  claim are_nodes_of(result, @hops(direction)[node])
-
-  if direction is :earlier and not @predecessors[node].is_empty() { return @predecessors[node] }
-  @hops(direction)[node].map(hop => hop.node)
-}
-
 // For each node, the edges that put others on that side of it, in the order in which they were
 // added.
 pub fn Precedence.hops(self, direction: Direction) -> [List<Hop>] {
@@ -172,6 +113,7 @@ pub fn Precedence.add(edit self, edge: Edge) {
   claim never panics
   claim @outgoing.size == old @outgoing.size
   claim every other: Edge { @has(other) == (other == edge or (old self).has(other)) }
+  claim every node, hops in old @incoming { hops.is_prefix_of(@incoming[node]) }
 
   Edge { from, to, turn } = edge
   proof hops_are_no_later(self, turn)
@@ -183,11 +125,6 @@ pub fn Precedence.add(edit self, edge: Edge) {
   // search misses the cache, and takes half as long again.
   if @incoming[to].is_empty() { @incoming[to].reserve_exact(5) }
   @incoming[to].push(Hop { node: from, turn })
-  if not @predecessors[to].is_empty() {
-    @predecessors[to].push(from)
-  } else if @incoming[to].size > many_hops {
-    @predecessors[to] = @incoming[to].map(hop => hop.node)
-  }
 }
 
 pub spec fn Precedence.has(self, edge: Edge) -> Bool {
@@ -225,53 +162,4 @@ pub spec fn Precedence.has_shortest_path(self, edges: [Edge], start: Int, goal: 
   @has_path(edges, start, goal) and every other: List<Edge> {
     if @has_path(other, start, goal) { edges.size <= other.size }
   }
-}
-
-// The route puts `node` on that side of `start`.
-pub spec fn Precedence.has_route(
-  self,
-  route: Route,
-  start: Int,
-  direction: Direction,
-  node: Int,
-) -> Bool {
-  if direction is :earlier {
-    @has_path(route.edges, node, start)
-  } else {
-    @has_path(route.edges, start, node)
-  }
-}
-
-pub spec fn Precedence.reaches(self, start: Int, direction: Direction, node: Int) -> Bool {
-  any route: Route { @has_route(route, start, direction, node) }
-}
-
-// The marked nodes are those that have been seen, and the start reaches them. Every edge from the
-// first `count` of them has been followed.
-pub spec fn Precedence.has_walked(
-  self,
-  start: Size,
-  direction: Direction,
-  seen: [Size],
-  count: Int,
-  is_marked: [Bool],
-) -> Bool {
-  is_marked.size == @outgoing.size
-    and start < is_marked.size
-    and is_marked[start]
-    and (every node, mark in is_marked {
-      if mark { seen.has(node) }
-    })
-    and (every node in seen {
-      node < is_marked.size
-        and is_marked[node]
-        and (node == start or @reaches(start, direction, node))
-    })
-    and every at, node in seen {
-      every edge: Edge {
-        if at < count and @has(edge) and edge.near_end(direction) == node {
-          is_marked[edge.far_end(direction)]
-        }
-      }
-    }
 }

@@ -93,8 +93,7 @@ pub fn Repeats.refuse_again(
   }
 
   claim never panics
-  claim accepted.edges == old accepted.edges
-    and identical(accepted.precedence, old accepted.precedence)
+  claim accepted.is_unchanged_from(old accepted)
   claim are_in_turn(result)
   claim every refusal in result {
     stems_from(@originals, accepted.precedence, refusals, refusal)
@@ -111,7 +110,7 @@ pub fn Repeats.refuse_again(
 
   var by_turn = List<Refusal?>.filled(@originals.size, none)
   for done, refusal in take refusals {
-    invariant accepted.edges == old accepted.edges and identical(accepted.precedence, precedence)
+    invariant accepted.is_unchanged_from(old accepted)
     invariant @all_stem_from(precedence, once, by_turn)
     invariant every turn, original in @originals {
       if is_refused(once[..done], original) { by_turn[turn] is not none }
@@ -160,9 +159,7 @@ fn refuse_at(turns: [Size], original: Refusal, edit accepted: Ledger) -> List<Re
   proved require can_renew(accepted.precedence, original) and are_later(turns, original.turn)
 
   claim never panics
-  claim accepted.edges == old accepted.edges
-    and identical(accepted.precedence, old accepted.precedence)
-  claim accepted.levels.search_count == old accepted.levels.search_count
+  claim accepted.is_unchanged_from(old accepted)
   claim result.size == turns.size and every at, again in result {
     again.turn == turns[at] and is_renewal(accepted.precedence, original, again)
   }

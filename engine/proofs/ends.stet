@@ -89,7 +89,7 @@ proof fn marked_are_in_the_way(
   marks: [Bool],
 ) {
   require is_untouched(tree, node, turn, accepted.edges) and marks.size == tree.parents.size
-  require accepted.precedence.has_walked(node, direction, marked, marked.size, marks)
+  require has_walked(accepted.precedence, node, direction, marked, marked.size, marks)
 
   claim is_closed(accepted.edges, direction, marks)
   claim every edge: Edge {
@@ -98,7 +98,7 @@ proof fn marked_are_in_the_way(
     }
   } by {
     prove every route: Route {
-      if accepted.precedence.has_route(route, node, direction, edge.near_end(direction)) {
+      if has_route(accepted.precedence, route, node, direction, edge.near_end(direction)) {
         is_blocked(accepted.edges, edge) and has_obstacle(accepted.edges, node, direction)
       }
     } by {
