@@ -126,6 +126,7 @@ fn Mover.pass_siblings(
     }
   }
 
+  accepted.note_fan(node)
   for at, each in marked {
     invariant every other, mark in @is_marked {
       if mark { marks[other] and not marked[..at].has(other) }

@@ -107,6 +107,16 @@ pub fn Ledger.walk(
   @walker.walk(@precedence, start, direction, edit is_marked)
 }
 
+// Tells later searches that the node may have just gained many edges, by going first or last.
+pub fn Ledger.note_fan(edit self, node: Size) {
+  proved require node < @precedence.outgoing.size
+
+  claim never panics
+  claim @is_unchanged_from(old self)
+
+  @finder.fans.note(@precedence, node)
+}
+
 pub fn Ledger.into_edges(take self) -> List<Edge> { @edges }
 
 // The edges join siblings. Each search either added an edge or was the last of one of the first

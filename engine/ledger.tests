@@ -36,6 +36,7 @@ test "a chain can pass through one demand's many edges, whether or not they're i
     expect ledger.accept_or_find_chain(Edge { from: 1, to, turn: 2 }) is none
   }
 
+  ledger.note_fan(1)
   for to in ends { expect turns_between(edit ledger, 0, to) == [0, 2] }
   expect turns_between(edit ledger, 0, 6) == [0, 2, 1]
 }

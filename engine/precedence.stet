@@ -13,13 +13,8 @@ pub data Hop { node: Size, turn: Size }
 pub type Precedence {
   pub readonly outgoing: List<List<Hop>>,
   pub readonly incoming: List<List<Hop>>,
-
-  // In each direction, the last turn that gave a node several edges in a row, as a request to be
-  // first or last does.
-  fans: List<[Size?; 2]>,
 }
   claim @incoming.size == @outgoing.size
-  claim @fans.size == @outgoing.size
   claim every node, hops in @outgoing {
     every hop in hops {
       hop.node < @outgoing.size and @incoming[hop.node].has(Hop { node, turn: hop.turn })
@@ -37,11 +32,7 @@ pub fn Precedence.new(node_count: Size) -> Precedence {
   claim result.outgoing.size == node_count
   claim every edge: Edge { not result.has(edge) }
 
-  Precedence {
-    outgoing: List.filled(node_count, []),
-    incoming: List.filled(node_count, []),
-    fans: List.filled(node_count, [none, none]),
-  }
+  Precedence { outgoing: List.filled(node_count, []), incoming: List.filled(node_count, []) }
 }
 
 // An edge between the two, if it's among the first few of either.
@@ -91,21 +82,6 @@ pub fn edge_of(node: Size, direction: Direction, hop: Hop) -> Edge {
   }
 }
 
-// A node that's first or last has an edge for every sibling, and each drop against it would go
-// through them all. They're in order, so this bisects them. If it misses one, that only affects the
-// speed.
-pub fn Precedence.shortcut(self, node: Size, direction: Direction, other: Size) -> Hop? {
-  proved require node < @outgoing.size
-
-  claim never panics
-  claim if result is some(hop) { @hops(direction)[node].has(hop) and hop.node == other }
-
-  turn = try @fans[node][Int(direction)]
-  hops = @hops(direction)[node]
-  found = try hops.get(hops.partition_point(hop => (hop.turn, hop.node) < (turn, other)))
-  if found.node == other { found } else { none }
-}
-
 pub fn Precedence.add(edit self, edge: Edge) {
   proved require edge.from < @outgoing.size and edge.to < @outgoing.size
   proved require @has_none_after(edge.turn)
@@ -117,8 +93,6 @@ pub fn Precedence.add(edit self, edge: Edge) {
 
   Edge { from, to, turn } = edge
   proof hops_are_no_later(self, turn)
-  if @outgoing[from].last()?.turn == turn { @fans[from][Int(Direction.later)] = turn }
-  if @incoming[to].last()?.turn == turn { @fans[to][Int(Direction.earlier)] = turn }
   @outgoing[from].push(Hop { node: to, turn })
 
   // Blocks of another size are allocated apart from the outgoing ones. If the two are mixed, a long

@@ -3,15 +3,20 @@
 // A node can have an edge to each of its siblings, and a search that meets one goes through them
 // all. The same chain is often quick to find from its other end. So one search sets out from each
 // end, and they run by turns until either of them arrives.
+//
+// Of two chains that are equally short, it's the first to be found that's reported. So that choice
+// depends on the shares below, on which nodes are open and on the fans. Nothing else in the answer
+// does.
 
 part proofs/search
 
+import ./fans { Fans }
 import ./levels { Levels }
 import ./paths { Direction, Edge, is_path }
 import ./precedence { Hop, Precedence, edge_of }
 
 // How many edges each search may follow at a time. The backward one gets few, so that it adds
-// little where it's no help. This only affects the speed.
+// little where it's no help.
 const forward_share = 256
 const backward_share = 16
 
@@ -24,7 +29,7 @@ pub type Outcome = found(List<Edge>) | cut_off(List<Size>)
 
 // It's kept from one query to the next, so that a short search is quick however many nodes there
 // are.
-pub type Finder { forward: Search, backward: Search }
+pub type Finder { forward: Search, backward: Search, pub fans: Fans }
 
 // A breadth-first search, which can be paused. Its steps are its queue, and the first is where it
 // set out. It has followed all the edges of those before `next`, and `followed` of that one's.
@@ -53,7 +58,11 @@ fn Query.is_open(self, node: Size) -> Bool { @levels.is_open(node, @ceiling) }
 pub fn Finder.new(node_count: Size) -> Finder {
   claim result.fits(node_count)
 
-  Finder { forward: Search.new(node_count, :later), backward: Search.new(node_count, :earlier) }
+  Finder {
+    forward: Search.new(node_count, :later),
+    backward: Search.new(node_count, :earlier),
+    fans: Fans.new(node_count),
+  }
 }
 
 pub fn Finder.find(edit self, precedence: Precedence, query: Query) -> Outcome {
@@ -83,7 +92,7 @@ pub fn Finder.find(edit self, precedence: Precedence, query: Query) -> Outcome {
     invariant @forward.is_under_way(precedence, query, @forward.next, @forward.followed)
     invariant @backward.is_under_way(precedence, query, @backward.next, @backward.followed)
 
-    match @forward.advance(precedence, query, forward_share) {
+    match @forward.advance(precedence, @fans, query, forward_share) {
       :arrived => {
         chain = @forward.chain()
         proof trail_is_chain(@forward, precedence, query, chain)
@@ -96,7 +105,7 @@ pub fn Finder.find(edit self, precedence: Precedence, query: Query) -> Outcome {
       :paused => {}
     }
 
-    if @backward.advance(precedence, query, backward_share) is :arrived {
+    if @backward.advance(precedence, @fans, query, backward_share) is :arrived {
       chain = @backward.chain()
       proof trail_is_chain(@backward, precedence, query, chain)
       return :found(chain)
@@ -135,8 +144,15 @@ fn Search.begin(edit self, origin: Size) {
 }
 
 // Follows up to `share` more edges.
-fn Search.advance(edit self, precedence: Precedence, query: Query, share: Size) -> Progress {
+fn Search.advance(
+  edit self,
+  precedence: Precedence,
+  fans: Fans,
+  query: Query,
+  share: Size,
+) -> Progress {
   proved require @is_under_way(precedence, query, @next, @followed) and 0 < share <= forward_share
+  proved require fans.turns.size == precedence.outgoing.size
 
   claim never panics
   claim @direction == old @direction and @is_reached.size == old @is_reached.size
@@ -165,7 +181,7 @@ fn Search.advance(edit self, precedence: Precedence, query: Query, share: Size) 
     var end = hops.size
     if end - followed > hops_left {
       if followed == 0
-          and precedence.shortcut(node, @direction, aim) is some(hop)
+          and fans.shortcut(precedence, node, @direction, aim) is some(hop)
           and hop.turn <= query.last_turn {
         @reach(hop, next)
         return :arrived

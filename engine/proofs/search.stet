@@ -5,6 +5,7 @@ pub spec fn Finder.fits(self, node_count: Int) -> Bool {
     and @backward.direction is :earlier
     and @forward.is_reached.size == node_count
     and @backward.is_reached.size == node_count
+    and @fans.turns.size == node_count
 }
 
 pub spec fn Query.is_about(self, precedence: Precedence) -> Bool {
