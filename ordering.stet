@@ -13,11 +13,13 @@ pub module
 
 part engine/proofs/ordering
 
-import ./engine/admission {
-  Admission, Refusal, are_in_turn, follows_chain, is_earliest, is_justified, is_refused, is_settled,
-  is_shortest_among, meets,
-}
+import ./engine/admission { Admission, is_settled, is_shortest_among }
 import ./engine/catalog { Catalog }
+import ./engine/demands {
+  Refusal, are_in_turn, bears_out, blocked_is_not_followed, chain_rules_out_nesting, contradicts,
+  followed_pair_is_met, follows_chain, is_earliest, is_justified, is_lifted, is_refused, meets,
+  refusal_is_unavoidable,
+}
 import ./engine/ends { End }
 import ./engine/layout { Layout }
 import ./engine/ledger { blocks, is_granted }
@@ -249,7 +251,7 @@ pub fn arrange(entries: [Entry]) -> Arrangement fails Problem uses nothing {
   admitted = admission.admit(known.tree, known.demands) catch refusal {
     conflict = conflict_of(entries, known, refusal)
     proof reported_conflict_is_real(entries, known, refusal, conflict)
-    proof admission.chain_rules_out_nesting(known.tree, known.demands, refusal)
+    proof chain_rules_out_nesting(known.tree, known.demands, refusal)
     prove explains(known, [], refusal, conflict)
     fail :firm_conflict(conflict)
   }

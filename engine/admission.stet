@@ -2,26 +2,18 @@
 
 part proofs/admission
 
-import ./ends { End, Mover }
-import ./ledger { Ledger, holds_just, is_blocked, is_granted }
-import ./paths { Edge, Ranking, Route, has_no_cycle, is_part_of, is_path }
-import ./precedence { Precedence }
-import ./repeats {
-  Repeats, alike_ask_the_same, are_repeats, asks_for_just, is_lift_of, is_renewal, stems_from,
+import ./demands {
+  Demand, Goal, Pair, Refusal, are_in_turn, asking_fits_grouping, asks_for_just, contradicts,
+  defiance_asks_for_nothing, followed_pair_is_met, follows_chain, has_firm_first, is_earliest,
+  is_justified, is_lifted, is_refused, is_shortest, meets, pair_has_one_edge,
 }
-import ./rules { keeps_groups_together, lists_every_node, one_pair_orders_siblings, puts_before }
-import ./tree { Tree, lifted_nodes_are_apart, within_is_transitive }
-
-// A request whose names have been looked up. Its turn is its position in the list of demands.
-pub data Demand { goal: Goal, is_firm: Bool }
-pub type Goal = pair(Pair) | end(End)
-
-// Asks that `first` come before `second`.
-pub data Pair { first: Size, second: Size }
-
-// A demand that can't be met in full. It asks for two siblings in one order, and the chain puts
-// them in the other. There's no chain if it conflicts with the grouping.
-pub data Refusal { turn: Size, chain: List<Edge>? }
+import ./ends { Mover }
+import ./ledger { Ledger, holds_just, is_blocked, is_granted }
+import ./paths { Edge, Ranking, has_no_cycle, is_part_of, is_path }
+import ./precedence { Precedence }
+import ./repeats { Repeats, alike_ask_the_same, are_repeats, is_lift_of, is_renewal, stems_from }
+import ./rules { puts_before }
+import ./tree { Tree }
 
 pub data Admission { accepted: List<Edge>, refusals: List<Refusal> }
 
@@ -124,35 +116,6 @@ fn take_turn(
   }
 }
 
-pub spec fn Demand.is_about(self, tree: Tree) -> Bool {
-  match @goal {
-    :pair(pair) => pair.first < tree.parents.size and pair.second < tree.parents.size
-    :end(end) => end.node < tree.parents.size
-  }
-}
-
-// Whether the demand asks for these two siblings in this order.
-pub spec fn Demand.asks_for(self, tree: Tree, from: Int, to: Int) -> Bool {
-  match @goal {
-    :pair(pair) => tree.lifts_to(pair.first, pair.second, from, to)
-    :end(end) => end.asks_for(tree, from, to)
-  }
-}
-
-pub spec fn Demand.defies_grouping(self, tree: Tree) -> Bool {
-  match @goal {
-    :pair(pair) =>
-      tree.is_within(pair.first, pair.second) or tree.is_within(pair.second, pair.first)
-    :end(end) => not end.moves(tree, end.node)
-  }
-}
-
-pub spec fn has_firm_first(demands: [Demand]) -> Bool {
-  every j in 0..demands.size {
-    every i in 0..j { demands[i].is_firm or not demands[j].is_firm }
-  }
-}
-
 // Each of the first `count` demands has been accepted, or is optional and was refused for a reason
 // that rests on accepted edges alone. Even then it has every edge that earlier ones allow.
 pub spec fn is_settled(
@@ -196,51 +159,6 @@ pub spec fn is_taken_up(tree: Tree, demands: [Demand], accepted: [Edge], turn: I
   }
 }
 
-pub spec fn are_in_turn(refusals: [Refusal]) -> Bool {
-  every j in 0..refusals.size {
-    every i in 0..j { refusals[i].turn < refusals[j].turn }
-  }
-}
-
-pub spec fn is_refused(refusals: [Refusal], turn: Int) -> Bool {
-  any refusal in refusals { refusal.turn == turn }
-}
-
-pub spec fn is_lifted(tree: Tree, demands: [Demand], edge: Edge) -> Bool {
-  edge.turn < demands.size and demands[edge.turn].asks_for(tree, edge.from, edge.to)
-}
-
-// The demand conflicts with the grouping, or a chain of earlier demands reverses two siblings that
-// it asks for. An end's chain has one edge.
-pub spec fn is_justified(tree: Tree, demands: [Demand], refusal: Refusal) -> Bool {
-  if refusal.turn >= demands.size { return false }
-  demand = demands[refusal.turn]
-  chain = refusal.chain else return demand.defies_grouping(tree)
-  contradicts(tree, demands, refusal.turn, chain) and if demand.goal is :end(_) { chain.size == 1 }
-}
-
-pub spec fn contradicts(tree: Tree, demands: [Demand], turn: Int, chain: [Edge]) -> Bool {
-  0 <= turn < demands.size
-    and chain.size > 0
-    and is_path(chain, chain[0].from, chain[chain.size - 1].to)
-    and demands[turn].asks_for(tree, chain[chain.size - 1].to, chain[0].from)
-    and every edge in chain { edge.turn < turn and is_lifted(tree, demands, edge) }
-}
-
-pub spec fn follows_chain(tree: Tree, order: [Size], chain: [Edge]) -> Bool {
-  every edge in chain { puts_before(tree, order, edge.from, edge.to) }
-}
-
-// No shorter chain that the order follows would do. The empty order follows them all.
-pub spec fn is_shortest(tree: Tree, demands: [Demand], order: [Size], refusal: Refusal) -> Bool {
-  chain = refusal.chain else return true
-  every other: List<Edge> {
-    if contradicts(tree, demands, refusal.turn, other) and follows_chain(tree, order, other) {
-      chain.size <= other.size
-    }
-  }
-}
-
 // No shorter chain of accepted edges would do.
 pub spec fn is_shortest_among(
   tree: Tree,
@@ -253,19 +171,5 @@ pub spec fn is_shortest_among(
     if contradicts(tree, demands, refusal.turn, other) and is_part_of(other, accepted) {
       chain.size <= other.size
     }
-  }
-}
-
-// No demand with an earlier turn could have been refused.
-pub spec fn is_earliest(tree: Tree, demands: [Demand], refusal: Refusal) -> Bool {
-  every other: Refusal {
-    if is_justified(tree, demands, other) { other.turn >= refusal.turn }
-  }
-}
-
-pub spec fn meets(tree: Tree, order: [Size], demands: [Demand], turn: Int) -> Bool {
-  0 <= turn < demands.size and match demands[turn].goal {
-    :pair(pair) => puts_before(tree, order, pair.first, pair.second)
-    :end(end) => end.is_met(tree, order)
   }
 }

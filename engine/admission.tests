@@ -1,4 +1,5 @@
 import random
+import ./ends { End }
 import ./helpers { holders_of }
 import ./paths { Direction }
 

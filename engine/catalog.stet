@@ -3,7 +3,7 @@
 part proofs/catalog
 
 import ../ordering { Entry, GroupsApart, Membership, Problem, Request, Strength, UnknownTarget }
-import ./admission { Demand, Goal, Pair }
+import ./demands { Demand, Goal, Pair }
 import ./ends { End }
 import ./holders { Holders }
 import ./promises {

@@ -5,12 +5,12 @@
 
 part proofs/repeats
 
-import ./admission { Demand, Goal, Pair, Refusal, are_in_turn, is_refused }
+import ./demands { Demand, Goal, Pair, Refusal, are_in_turn, asks_for_just, is_refused }
 import ./ends { End }
 import ./ledger { Ledger }
 import ./paths { Edge }
 import ./precedence { Precedence }
-import ./tree { Tree, lifted_nodes_are_apart, lifting_is_unique }
+import ./tree { Tree }
 
 // Lifting a pair through this many levels is about as quick as looking it up. This only affects the
 // speed.

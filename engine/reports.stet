@@ -3,11 +3,11 @@
 // catalog's demands.
 
 import ../ordering { Conflict, Request }
-import ./admission {
+import ./catalog { Catalog }
+import ./demands {
   Refusal, are_in_turn, contradicts, follows_chain, is_justified, is_lifted, is_refused,
   is_shortest, meets,
 }
-import ./catalog { Catalog }
 import ./paths { Edge, Route }
 import ./rules { puts_before }
 

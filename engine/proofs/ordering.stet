@@ -60,10 +60,10 @@ proof fn order_does_not_escape(
   if escapes(known.roster.names, known.tree, conflict, order) {
     honoring_is_meeting(entries, known, order, refusal.turn)
     if refusal.chain is some(chain) {
-      prove every edge in chain { admission.bears_out(known.tree, order, known.demands, edge) }
+      prove every edge in chain { bears_out(known.tree, order, known.demands, edge) }
     }
 
-    admission.refusal_is_unavoidable(known.tree, known.demands, refusal, order)
+    refusal_is_unavoidable(known.tree, known.demands, refusal, order)
   }
 }
 
@@ -283,7 +283,7 @@ proof fn link_is_honored(
   claim honors_link(known.roster.names, known.tree, order, links_of(conflict)[step])
 
   if refusal.chain is some(chain) {
-    admission.followed_pair_is_met(known.tree, known.demands, order, chain[step])
+    followed_pair_is_met(known.tree, known.demands, order, chain[step])
   }
 }
 
@@ -320,7 +320,7 @@ proof fn full_order_bears_it_out(
     known.demands[edge.turn].goal is :end(_)
       or meets(known.tree, placed.nodes, known.demands, edge.turn)
   } by {
-    admission.followed_pair_is_met(known.tree, known.demands, placed.nodes, edge)
+    followed_pair_is_met(known.tree, known.demands, placed.nodes, edge)
   }
 
   no_request_is_lost(entries, known, admitted, placed.nodes, dropped)
@@ -339,8 +339,7 @@ proof fn gains_are_kept(known: Catalog, admitted: Admission, full: [Size]) {
 
   prove every edge: Edge {
     every route: Route {
-      if admission.is_lifted(known.tree, known.demands, edge)
-          and blocks(admitted.accepted, route, edge) {
+      if is_lifted(known.tree, known.demands, edge) and blocks(admitted.accepted, route, edge) {
         is_in_the_way(known, full, route.edges, edge)
       }
     }
@@ -369,18 +368,17 @@ proof fn drops_are_right(
   }
 
   prove every edge: Edge {
-    if admission.is_lifted(known.tree, known.demands, edge)
-        and not is_granted(admitted.accepted, edge) {
+    if is_lifted(known.tree, known.demands, edge) and not is_granted(admitted.accepted, edge) {
       not rules.puts_before(known.tree, full, edge.from, edge.to)
     }
   } by {
-    admission.blocked_is_not_followed(known.tree, admitted.accepted, full, edge)
+    blocked_is_not_followed(known.tree, admitted.accepted, full, edge)
   }
 
   prove every refusal in admitted.refusals {
     not meets(known.tree, full, known.demands, refusal.turn)
   } by {
-    admission.refusal_is_unavoidable(known.tree, known.demands, refusal, full)
+    refusal_is_unavoidable(known.tree, known.demands, refusal, full)
   }
 
   prove every at, refusal in admitted.refusals { explains(known, full, refusal, dropped[at]) } by {
@@ -399,18 +397,18 @@ proof fn drop_is_explained(
     and reports(known, refusal, conflict)
   require is_shortest_among(known.tree, known.demands, accepted, refusal)
     and follows_chain(known.tree, full, accepted)
-  require every edge in accepted { admission.is_lifted(known.tree, known.demands, edge) }
+  require every edge in accepted { is_lifted(known.tree, known.demands, edge) }
   require every edge: Edge {
-    if admission.is_lifted(known.tree, known.demands, edge) and not is_granted(accepted, edge) {
+    if is_lifted(known.tree, known.demands, edge) and not is_granted(accepted, edge) {
       not rules.puts_before(known.tree, full, edge.from, edge.to)
     }
   }
 
   claim explains(known, full, refusal, conflict)
 
-  admission.chain_rules_out_nesting(known.tree, known.demands, refusal)
+  chain_rules_out_nesting(known.tree, known.demands, refusal)
   prove every other: List<Edge> {
-    if admission.contradicts(known.tree, known.demands, refusal.turn, other)
+    if contradicts(known.tree, known.demands, refusal.turn, other)
         and follows_chain(known.tree, full, other)
         and refusal.chain is some(chain) {
       chain.size <= other.size

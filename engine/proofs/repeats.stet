@@ -67,23 +67,6 @@ pub proof fn alike_ask_the_same(tree: Tree, one: Demand, other: Demand) {
   }
 }
 
-pub proof fn asks_for_just(tree: Tree, pair: Pair, lifted: Pair) {
-  require tree.lifts_to(pair.first, pair.second, lifted.first, lifted.second)
-
-  claim not tree.is_within(pair.first, pair.second) and not tree.is_within(pair.second, pair.first)
-  claim every from: Size {
-    every to: Size {
-      if tree.lifts_to(pair.first, pair.second, from, to) {
-        from == lifted.first and to == lifted.second
-      }
-    }
-  } by {
-    lifting_is_unique(tree, pair.first, pair.second, lifted.first, lifted.second, from, to)
-  }
-
-  lifted_nodes_are_apart(tree, pair.first, pair.second, lifted.first, lifted.second)
-}
-
 spec fn can_renew(precedence: Precedence, refusal: Refusal) -> Bool {
   if refusal.chain is some(chain) { precedence.can_shorten(chain, refusal.turn) } else { true }
 }
