@@ -9,9 +9,10 @@ import ./demands {
 }
 import ./ends { Mover }
 import ./ledger { Ledger, holds_just, is_blocked, is_granted }
+import ./lifter { Lifter, is_lift_of }
 import ./paths { Edge, Ranking, has_no_cycle, is_part_of, is_path }
 import ./precedence { Precedence }
-import ./repeats { Repeats, alike_ask_the_same, are_repeats, is_lift_of, is_renewal, stems_from }
+import ./repeats { Repeats, alike_ask_the_same, are_repeats, is_renewal, stems_from }
 import ./rules { puts_before }
 import ./tree { Tree }
 
@@ -43,15 +44,15 @@ pub fn admit(tree: Tree, demands: [Demand]) -> Admission fails Refusal {
   }
 
   var accepted = Ledger.new(tree.node_count()), mover = Mover.new(tree), refusals = List<Refusal>()
-  var repeats = Repeats.new()
+  var lifter = Lifter.new(), repeats = Repeats.new()
   for turn, demand in demands {
     // Every earlier demand is settled, and no later edge can shorten its chain.
     invariant has_admitted(tree, demands, repeats.originals, accepted.edges, refusals)
-    invariant accepted.suits(tree, turn) and mover.is_ready(tree)
+    invariant accepted.suits(tree, turn) and mover.is_ready(tree) and lifter.describes(tree)
     invariant repeats.originals.size == turn and repeats.describes(tree, demands)
 
     spec originals = repeats.originals
-    lifted = repeats.lift(tree, demand.goal)
+    lifted = lifter.lift(tree, demand.goal)
     if repeats.add(lifted) { continue }
 
     spec before = accepted

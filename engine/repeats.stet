@@ -8,13 +8,10 @@ part proofs/repeats
 import ./demands { Demand, Goal, Pair, Refusal, are_in_turn, asks_for_just, is_refused }
 import ./ends { End }
 import ./ledger { Ledger }
+import ./lifter { is_lift_of }
 import ./paths { Edge }
 import ./precedence { Precedence }
 import ./tree { Tree }
-
-// Lifting a pair through this many levels is about as quick as looking it up. This only affects the
-// speed.
-const few_levels = 16
 
 pub type Repeats {
   // For each turn so far, the remembered turn that it repeats, or else itself.
@@ -23,7 +20,6 @@ pub type Repeats {
   // The original turn of each goal that's remembered.
   pairs: Map<Pair, Size> = Map(),
   ends: Map<End, Size> = Map(),
-  lifts: Map<Pair, (Size, Size)?> = Map(),
 }
   claim every turn, original in @originals { original <= turn and @originals[original] == original }
   claim every _, turn in @pairs { turn < @originals.size and @originals[turn] == turn }
@@ -33,24 +29,6 @@ pub type Repeats {
 data Probe { at: Size, chain: List<Edge> }
 
 pub fn Repeats.new() -> Repeats { Repeats {} }
-
-// Lifts a pair to two siblings, if there are any, and leaves an end as it is. A pair from deep
-// inside groups is only lifted once, however often it's asked for.
-pub fn Repeats.lift(edit self, tree: Tree, goal: Goal) -> Goal? {
-  proved require @has_lifts_in(tree) and Demand { goal, is_firm: false }.is_about(tree)
-
-  claim never panics
-  claim @has_lifts_in(tree) and is_lift_of(tree, goal, result)
-
-  :pair(pair) = goal else return goal
-  (first, second) = try if tree.depths[pair.first] + tree.depths[pair.second] <= few_levels {
-    tree.lift(pair.first, pair.second)
-  } else {
-    @lifts.get_or_insert_by(pair, () => tree.lift(pair.first, pair.second))
-  }
-
-  :pair(Pair { first, second })
-}
 
 // Records the next turn, and says whether its lifted goal is one that's remembered.
 pub fn Repeats.add(edit self, lifted: Goal?) -> Bool {

@@ -1,23 +1,5 @@
 part of repeats
 
-pub spec fn is_lift_of(tree: Tree, goal: Goal, lifted: Goal?) -> Bool {
-  :pair(pair) = goal else return lifted == goal
-  match lifted {
-    none => tree.is_within(pair.first, pair.second) or tree.is_within(pair.second, pair.first)
-    some(:pair(siblings)) => tree.lifts_to(pair.first, pair.second, siblings.first, siblings.second)
-    some(:end(_)) => false
-  }
-}
-
-spec fn Repeats.has_lifts_in(self, tree: Tree) -> Bool {
-  every pair, lifted in @lifts {
-    match lifted {
-      none => tree.is_within(pair.first, pair.second) or tree.is_within(pair.second, pair.first)
-      some((left, right)) => tree.lifts_to(pair.first, pair.second, left, right)
-    }
-  }
-}
-
 // Each repeat has the same lifted goal as the turn that it repeats.
 pub spec fn are_repeats(tree: Tree, demands: [Demand], originals: [Size]) -> Bool {
   originals.size <= demands.size and every turn, original in originals {
@@ -35,7 +17,6 @@ pub spec fn are_alike(tree: Tree, one: Goal, other: Goal) -> Bool {
 
 pub spec fn Repeats.describes(self, tree: Tree, demands: [Demand]) -> Bool {
   are_repeats(tree, demands, @originals)
-    and @has_lifts_in(tree)
     and (every pair, turn in @pairs { is_lift_of(tree, demands[turn].goal, :pair(pair)) })
     and every end, turn in @ends { demands[turn].goal == :end(end) }
 }
