@@ -53,14 +53,24 @@ pub fn admit(tree: Tree, demands: [Demand]) -> Admission fails Refusal {
 
     spec originals = repeats.originals
     lifted = lifter.lift(tree, demand.goal)
-    if repeats.add(lifted) { continue }
+    if repeats.recognize(lifted, accepted.precedence) {
+      proof repeat_needs_no_turn(
+        tree,
+        demands,
+        originals,
+        repeats.originals[turn],
+        lifted,
+        accepted,
+        refusals,
+      )
+      continue
+    }
 
     spec before = accepted
     outcome = take_turn(tree, demands, turn, lifted, edit mover, edit accepted)
     proof turn_is_admitted(
       tree, demands, originals, before.edges, accepted.edges, refusals, outcome,
     )
-    repeats.remember(lifted, turn, accepted)
     refusal = outcome else continue
     if demand.is_firm {
       proof firm_refusal_is_earliest(
@@ -104,7 +114,6 @@ fn take_turn(
     :pair(pair) => {
       edge = Edge { from: pair.first, to: pair.second, turn }
       proof pair_has_one_edge(tree, demands, edge)
-      if accepted.precedence.edge_at_hand(pair.first, pair.second) is not none { return none }
       refusal = Refusal { turn, chain: accepted.accept_or_find_chain(edge) }
       proof pair_had_its_turn(tree, demands, edge, old accepted.edges, accepted, refusal)
       if refusal.chain is none { none } else { refusal }

@@ -4,9 +4,6 @@ part proofs/precedence
 
 import ./paths { Direction, Edge, is_path }
 
-// How many of a node's edges count as at hand.
-const hops_at_hand = 32
-
 // An edge as one of its ends sees it. `node` is the other end.
 pub data Hop { node: Size, turn: Size }
 
@@ -33,27 +30,6 @@ pub fn Precedence.new(node_count: Size) -> Precedence {
   claim every edge: Edge { not result.has(edge) }
 
   Precedence { outgoing: List.filled(node_count, []), incoming: List.filled(node_count, []) }
-}
-
-// An edge between the two, if it's among the first few of either.
-pub fn Precedence.edge_at_hand(self, from: Size, to: Size) -> Edge? {
-  proved require from < @outgoing.size and to < @outgoing.size
-
-  claim never panics
-  claim if result is some(edge) { @has(edge) and edge.from == from and edge.to == to }
-
-  // If either node has only a few, there's no need to read the other's.
-  (out_count, in_count) = (@outgoing[from].size, @incoming[to].size)
-  if out_count <= in_count or in_count > hops_at_hand {
-    if among_first(@outgoing[from], to) is some(hop) { return edge_of(from, :later, hop) }
-    if out_count <= hops_at_hand { return none }
-  }
-
-  edge_of(to, :earlier, try among_first(@incoming[to], from))
-}
-
-fn among_first(hops: [Hop], node: Size) -> Hop? {
-  hops.first_items(hops_at_hand).last_where(hop => hop.node == node)
 }
 
 // The first edge that put another node on that side of this one.

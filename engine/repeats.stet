@@ -1,7 +1,8 @@
-// Deals with demands that ask for just what an earlier one did.
+// Recognizes the demands that ask for just what an earlier one did, and settles them.
 //
-// A repeat can't gain anything, since its original gained all that could be had. It's met if that
-// one was, and otherwise it's refused as well. So only the original has to be admitted.
+// A repeat can't gain anything, since its original gained all that could be had. So it's never
+// admitted. It's met if its original was, and otherwise it's refused as well. `recognize` picks the
+// repeats out as the turns go by, and `refuse_again` adds their refusals at the end.
 
 part proofs/repeats
 
@@ -10,8 +11,11 @@ import ./ends { End }
 import ./ledger { Ledger }
 import ./lifter { is_lift_of }
 import ./paths { Edge }
-import ./precedence { Precedence }
+import ./precedence { Hop, Precedence }
 import ./tree { Tree }
+
+// How many of a node's edges count as at hand.
+const hops_at_hand = 32
 
 pub type Repeats {
   // For each turn so far, the remembered turn that it repeats, or else itself.
@@ -20,43 +24,80 @@ pub type Repeats {
   // The original turn of each goal that's remembered.
   pairs: Map<Pair, Size> = Map(),
   ends: Map<End, Size> = Map(),
+
+  // The latest turn's pair, if that was new. What became of it isn't known until the next turn.
+  new_pair: Pair? = none,
 }
   claim every turn, original in @originals { original <= turn and @originals[original] == original }
   claim every _, turn in @pairs { turn < @originals.size and @originals[turn] == turn }
   claim every _, turn in @ends { turn < @originals.size and @originals[turn] == turn }
+  claim if @new_pair is not none {
+    @originals.size > 0 and @originals[@originals.size - 1] == @originals.size - 1
+  }
 
 // A shortest chain as of the turn at this position among a goal's repeats.
 data Probe { at: Size, chain: List<Edge> }
 
 pub fn Repeats.new() -> Repeats { Repeats {} }
 
-// Records the next turn, and says whether its lifted goal is one that's remembered.
-pub fn Repeats.add(edit self, lifted: Goal?) -> Bool {
+// Records the next turn, and says whether its lifted goal is a repeat. `precedence` has the edges
+// of all the turns before it.
+//
+// Most repeated pairs are known by their edge, which is at hand. Such a pair is met already, so it
+// needs no original. Only the other goals are remembered, since hashing every pair would slow down
+// a list without repeats by a third.
+pub fn Repeats.recognize(edit self, lifted: Goal?, precedence: Precedence) -> Bool {
+  proved require if @new_pair is some(pair) {
+    max(pair.first, pair.second) < precedence.outgoing.size
+  }
+
+  proved require if lifted is some(:pair(pair)) {
+    max(pair.first, pair.second) < precedence.outgoing.size
+  }
+
   turn = @originals.size
+  if @new_pair.take() is some(pair) and not has_edge_at_hand(precedence, pair) {
+    @pairs[pair] = turn - 1
+  }
+
   original = match lifted {
     some(:pair(pair)) => @pairs.get(pair) else turn
-    some(:end(end)) => @ends.get(end) else turn
+    some(:end(end)) => @ends.get_or_insert(end, turn)
     none => turn
   }
 
   @originals.push(original)
-  original < turn
+  if original < turn { return true }
+
+  some(:pair(pair)) = lifted else return false
+  if has_edge_at_hand(precedence, pair) { return true }
+  @new_pair = pair
+  false
 }
 
-// Remembers the goal of a turn that's over. Most are pairs whose edges are at hand, and hashing
-// those too would slow down a list without repeats by a third.
-pub fn Repeats.remember(edit self, lifted: Goal?, turn: Size, accepted: Ledger) {
-  proved require turn < @originals.size and @originals[turn] == turn
-  proved require if lifted is some(:pair(pair)) {
-    max(pair.first, pair.second) < accepted.precedence.outgoing.size
+// Whether the two have an edge that's among the earliest few of either.
+fn has_edge_at_hand(precedence: Precedence, pair: Pair) -> Bool {
+  proved require max(pair.first, pair.second) < precedence.outgoing.size
+
+  claim never panics
+  claim if result {
+    any edge: Edge {
+      precedence.has(edge) and edge.from == pair.first and edge.to == pair.second
+    }
   }
 
-  match lifted {
-    some(:pair(pair)) if accepted.precedence.edge_at_hand(pair.first, pair.second) is none =>
-      @pairs[pair] = turn
-    some(:end(end)) => @ends[end] = turn
-    else => {}
+  // If either node has only a few, there's no need to read the other's.
+  (outgoing, incoming) = (precedence.outgoing[pair.first], precedence.incoming[pair.second])
+  if outgoing.size <= incoming.size or incoming.size > hops_at_hand {
+    if is_at_hand(outgoing, pair.second) { return true }
+    if outgoing.size <= hops_at_hand { return false }
   }
+
+  is_at_hand(incoming, pair.first)
+}
+
+fn is_at_hand(hops: [Hop], node: Size) -> Bool {
+  hops.first_items(hops_at_hand).last_where(hop => hop.node == node) is not none
 }
 
 // Takes the refusals of originals, and puts those of their repeats among them.

@@ -143,6 +143,32 @@ proof fn turn_is_admitted(
   }
 }
 
+// Either the repeat has an original, or it's a pair whose edge is there already.
+proof fn repeat_needs_no_turn(
+  tree: Tree,
+  demands: [Demand],
+  originals: [Size],
+  original: Size,
+  lifted: Goal?,
+  accepted: Ledger,
+  refusals: [Refusal],
+) {
+  spec turn = originals.size
+
+  require turn < demands.size <= 1 << 48 and is_lift_of(tree, demands[turn].goal, lifted)
+  require has_admitted(tree, demands, originals, accepted.edges, refusals)
+  require original < turn
+    or (original == turn
+      and lifted is some(:pair(pair))
+      and any edge in accepted.edges { edge.from == pair.first and edge.to == pair.second })
+
+  claim has_admitted(tree, demands, originals + [original], accepted.edges, refusals)
+
+  if original == turn and lifted is some(:pair(pair)) {
+    pair_has_one_edge(tree, demands, Edge { from: pair.first, to: pair.second, turn })
+  }
+}
+
 proof fn chain_is_shortest(
   tree: Tree,
   demands: [Demand],

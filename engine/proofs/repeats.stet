@@ -18,6 +18,9 @@ pub spec fn are_alike(tree: Tree, one: Goal, other: Goal) -> Bool {
 pub spec fn Repeats.describes(self, tree: Tree, demands: [Demand]) -> Bool {
   are_repeats(tree, demands, @originals)
     and (every pair, turn in @pairs { is_lift_of(tree, demands[turn].goal, :pair(pair)) })
+    and (if @new_pair is some(pair) {
+      is_lift_of(tree, demands[@originals.size - 1].goal, :pair(pair))
+    })
     and every end, turn in @ends { demands[turn].goal == :end(end) }
 }
 
