@@ -13,7 +13,7 @@ pub module
 
 part engine/proofs/ordering
 
-import ./engine/admission { Admission, is_settled, is_shortest_among }
+import ./engine/admission { Admission, is_settled }
 import ./engine/catalog { Catalog }
 import ./engine/demands {
   Refusal, are_in_turn, bears_out, blocked_is_not_followed, chain_rules_out_nesting, contradicts,
@@ -22,8 +22,7 @@ import ./engine/demands {
 }
 import ./engine/ends { End }
 import ./engine/layout { Layout }
-import ./engine/ledger { blocks, is_granted }
-import ./engine/paths { Edge, Route }
+import ./engine/paths { Edge, Route, is_granted, is_path_before }
 import ./engine/promises {
   escapes, firm_requests_agree, has_mistake, has_unique_names, honors, honors_link, honors_the_rest,
   is_clear, is_full_order, is_item, is_listed, is_main, is_real, is_well_formed, items_in,

@@ -4,14 +4,16 @@ part proofs/admission
 
 import ./demands {
   Demand, Goal, Pair, Refusal, are_in_turn, asking_fits_grouping, asks_for_just, contradicts,
-  defiance_asks_for_nothing, followed_pair_is_met, follows_chain, has_firm_first, is_earliest,
-  is_justified, is_lifted, is_refused, is_shortest, meets, pair_has_one_edge,
+  defiance_asks_for_nothing, followed_pair_is_met, follows_chain, has_firm_first,
+  has_shortest_chain, is_earliest, is_justified, is_lifted, is_refused, meets, pair_has_one_edge,
 }
 import ./ends { Mover }
-import ./ledger { Ledger, holds_just, is_blocked, is_granted }
+import ./ledger { Ledger }
 import ./lifter { Lifter, is_lift_of }
-import ./paths { Edge, Ranking, has_no_cycle, is_part_of, is_path }
-import ./precedence { Precedence }
+import ./paths {
+  Edge, Ranking, finish_of, has_no_cycle, is_blocked, is_granted, is_part_of, is_path,
+  is_path_before, is_shortest_path, start_of,
+}
 import ./repeats { Repeats, alike_ask_the_same, are_repeats, is_renewal, stems_from }
 import ./rules { puts_before }
 import ./tree { Tree }
@@ -31,16 +33,13 @@ pub fn admit(tree: Tree, demands: [Demand]) -> Admission fails Refusal {
 
   claim if succeeds { has_no_cycle(tree.parents.size, result.accepted) }
   claim if succeeds { are_in_turn(result.refusals) }
-  claim if succeeds {
-    every refusal in result.refusals { is_shortest_among(tree, demands, result.accepted, refusal) }
-  }
 
   claim if fails refusal {
     is_justified(tree, demands, refusal) and demands[refusal.turn].is_firm
   }
 
   claim if fails refusal {
-    is_shortest(tree, demands, [], refusal) and is_earliest(tree, demands, refusal)
+    has_shortest_chain(tree, demands, [], refusal) and is_earliest(tree, demands, refusal)
   }
 
   var accepted = Ledger.new(tree.node_count()), mover = Mover.new(tree), refusals = List<Refusal>()
@@ -60,7 +59,7 @@ pub fn admit(tree: Tree, demands: [Demand]) -> Admission fails Refusal {
         originals,
         repeats.originals[turn],
         lifted,
-        accepted,
+        accepted.edges,
         refusals,
       )
       continue
@@ -84,7 +83,7 @@ pub fn admit(tree: Tree, demands: [Demand]) -> Admission fails Refusal {
 
   spec once = refusals
   all = repeats.refuse_again(refusals, edit accepted)
-  proof repeats_are_admitted(tree, demands, repeats.originals, accepted, once, all)
+  proof repeats_are_admitted(tree, demands, repeats.originals, accepted.edges, once, all)
   Admission { accepted: accepted.into_edges(), refusals: all }
 }
 
@@ -115,7 +114,7 @@ fn take_turn(
       edge = Edge { from: pair.first, to: pair.second, turn }
       proof pair_has_one_edge(tree, demands, edge)
       refusal = Refusal { turn, chain: accepted.accept_or_find_chain(edge) }
-      proof pair_had_its_turn(tree, demands, edge, old accepted.edges, accepted, refusal)
+      proof pair_had_its_turn(tree, demands, edge, old accepted.edges, accepted.edges, refusal)
       if refusal.chain is none { none } else { refusal }
     }
     :end(end) => {
@@ -155,9 +154,15 @@ pub spec fn had_its_turn(
 }
 
 pub spec fn is_upheld(tree: Tree, demands: [Demand], accepted: [Edge], refusal: Refusal) -> Bool {
+  rests_on(tree, demands, accepted, refusal) and not demands[refusal.turn].is_firm
+}
+
+// The refusal is justified, by a shortest path of the accepted edges if it has a chain.
+pub spec fn rests_on(tree: Tree, demands: [Demand], accepted: [Edge], refusal: Refusal) -> Bool {
   is_justified(tree, demands, refusal)
-    and not demands[refusal.turn].is_firm
-    and if refusal.chain is some(chain) { is_part_of(chain, accepted) }
+    and if refusal.chain is some(chain) {
+      is_shortest_path(accepted, refusal.turn, chain, start_of(chain), finish_of(chain))
+    }
 }
 
 // A pair has its edge, which may be an earlier demand's. An end needs none if its node has no
@@ -166,20 +171,5 @@ pub spec fn is_taken_up(tree: Tree, demands: [Demand], accepted: [Edge], turn: I
   0 <= turn < demands.size and match demands[turn].goal {
     :pair(_) => any edge in accepted { demands[turn].asks_for(tree, edge.from, edge.to) }
     :end(end) => end.moves(tree, end.node)
-  }
-}
-
-// No shorter chain of accepted edges would do.
-pub spec fn is_shortest_among(
-  tree: Tree,
-  demands: [Demand],
-  accepted: [Edge],
-  refusal: Refusal,
-) -> Bool {
-  chain = refusal.chain else return true
-  every other: List<Edge> {
-    if contradicts(tree, demands, refusal.turn, other) and is_part_of(other, accepted) {
-      chain.size <= other.size
-    }
   }
 }

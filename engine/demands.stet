@@ -3,8 +3,7 @@
 part proofs/demands
 
 import ./ends { End }
-import ./ledger { is_blocked }
-import ./paths { Edge, Route, is_path }
+import ./paths { Edge, Route, is_blocked, is_path, is_path_before }
 import ./rules { keeps_groups_together, lists_every_node, one_pair_orders_siblings, puts_before }
 import ./tree { Tree, lifted_nodes_are_apart, lifting_is_unique, within_is_transitive }
 
@@ -90,8 +89,15 @@ pub spec fn follows_chain(tree: Tree, order: [Size], chain: [Edge]) -> Bool {
   every edge in chain { puts_before(tree, order, edge.from, edge.to) }
 }
 
-// No shorter chain that the order follows would do. The empty order follows them all.
-pub spec fn is_shortest(tree: Tree, demands: [Demand], order: [Size], refusal: Refusal) -> Bool {
+// No shorter chain that the order follows would do. The empty order follows them all. This is what
+// `arrange` promises, in terms that need no accepted edges. `granted_chain_is_no_shorter` shows
+// that it follows from `is_shortest_path`.
+pub spec fn has_shortest_chain(
+  tree: Tree,
+  demands: [Demand],
+  order: [Size],
+  refusal: Refusal,
+) -> Bool {
   chain = refusal.chain else return true
   every other: List<Edge> {
     if contradicts(tree, demands, refusal.turn, other) and follows_chain(tree, order, other) {

@@ -2,8 +2,8 @@
 
 part proofs/ends
 
-import ./ledger { Ledger, is_blocked }
-import ./paths { Direction, Edge, Route, is_closed, is_part_of, is_path }
+import ./ledger { Ledger }
+import ./paths { Direction, Edge, Route, is_blocked, is_closed, is_part_of, is_path }
 import ./rules { puts_before }
 import ./tree { Tree, holders_nest, within_is_transitive }
 import ./walker { has_route, has_walked }

@@ -3,7 +3,9 @@
 part proofs/ledger
 
 import ./levels { Levels, paths_stay_open }
-import ./paths { Direction, Edge, Ranking, Route, is_closed, is_path }
+import ./paths {
+  Direction, Edge, Ranking, finish_of, is_closed, is_path_before, is_shortest_path, start_of,
+}
 import ./precedence { Precedence, hops_are_no_later }
 import ./search { Finder, Query }
 import ./tree { Tree }
@@ -48,7 +50,9 @@ pub fn Ledger.accept_or_find_chain(edit self, edge: Edge) -> List<Edge>? {
   claim @precedence.outgoing.size == old @precedence.outgoing.size
   claim @levels.search_count == old @levels.search_count + 1
   claim @edges == if result is none { old @edges + [edge] } else { old @edges }
-  claim if result is some(chain) { @precedence.has_shortest_path(chain, edge.to, edge.from) }
+  claim if result is some(chain) {
+    is_shortest_path(@edges, edge.turn + 1, chain, edge.to, edge.from)
+  }
 
   (start, goal) = (edge.to, edge.from)
   ceiling = @levels.look_back(@precedence, start, goal)
@@ -73,11 +77,12 @@ pub fn Ledger.accept_or_find_chain(edit self, edge: Edge) -> List<Edge>? {
 // Returns a shortest path between the ends of this one, among the edges of demands before this
 // turn.
 pub fn Ledger.shorten(edit self, path: [Edge], turn: Size) -> List<Edge> {
-  proved require @precedence.can_shorten(path, turn) and @levels.search_count < Size.largest()
+  proved require is_path_before(@edges, turn, path, start_of(path), finish_of(path))
+  proved require start_of(path) != finish_of(path) and @levels.search_count < Size.largest()
 
   claim never panics
   claim @is_unchanged_from(old self)
-  claim @precedence.is_shortened(path, turn, result)
+  claim is_shortest_path(@edges, turn, result, start_of(path), finish_of(path))
 
   (start, goal) = (path[0].from, path[path.size - 1].to)
   ceiling = @levels.by_node[goal] + 1
@@ -139,21 +144,4 @@ pub spec fn holds_just(precedence: Precedence, accepted: [Edge]) -> Bool {
   (every edge in accepted { precedence.has(edge) }) and every edge: Edge {
     if precedence.has(edge) { accepted.has(edge) }
   }
-}
-
-// The same two nodes have an accepted edge, of this demand or an earlier one.
-pub spec fn is_granted(accepted: [Edge], edge: Edge) -> Bool {
-  any own in accepted {
-    own.from == edge.from and own.to == edge.to and own.turn <= edge.turn
-  }
-}
-
-// Accepted edges of earlier demands lead back from the edge's end to its start.
-pub spec fn is_blocked(accepted: [Edge], edge: Edge) -> Bool {
-  any route: Route { blocks(accepted, route, edge) }
-}
-
-pub spec fn blocks(accepted: [Edge], route: Route, edge: Edge) -> Bool {
-  is_path(route.edges, edge.to, edge.from)
-    and every step in route.edges { step.turn < edge.turn and accepted.has(step) }
 }

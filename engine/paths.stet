@@ -25,6 +25,47 @@ pub spec fn is_path(edges: [Edge], start: Int, goal: Int) -> Bool {
     and every at in 1..edges.size { edges[at - 1].to == edges[at].from }
 }
 
+pub spec fn start_of(path: [Edge]) -> Size { path.first()?.from else 0 }
+pub spec fn finish_of(path: [Edge]) -> Size { path.last()?.to else 0 }
+
+// The path is made of edges that were accepted before this turn.
+pub spec fn is_path_before(
+  accepted: [Edge],
+  turn: Int,
+  path: [Edge],
+  start: Int,
+  goal: Int,
+) -> Bool {
+  is_path(path, start, goal) and every edge in path { edge.turn < turn and accepted.has(edge) }
+}
+
+// It's such a path, and none is shorter. This is all that the engine means by shortest.
+pub spec fn is_shortest_path(
+  accepted: [Edge],
+  turn: Int,
+  path: [Edge],
+  start: Int,
+  goal: Int,
+) -> Bool {
+  is_path_before(accepted, turn, path, start, goal) and every other: List<Edge> {
+    if is_path_before(accepted, turn, other, start, goal) { path.size <= other.size }
+  }
+}
+
+// The same two nodes have an accepted edge, of this demand or an earlier one.
+pub spec fn is_granted(accepted: [Edge], edge: Edge) -> Bool {
+  any own in accepted {
+    own.from == edge.from and own.to == edge.to and own.turn <= edge.turn
+  }
+}
+
+// Accepted edges of earlier demands lead back from the edge's end to its start.
+pub spec fn is_blocked(accepted: [Edge], edge: Edge) -> Bool {
+  any route: Route {
+    is_path_before(accepted, edge.turn, route.edges, edge.to, edge.from)
+  }
+}
+
 // Edges form no cycle just if the nodes can be ranked so that every edge leads upward.
 pub spec data Ranking { ranks: List<Int> }
 

@@ -87,29 +87,6 @@ pub spec fn Precedence.has_none_after(self, turn: Int) -> Bool {
   }
 }
 
-// The edges lead between two nodes, and were all there before this turn.
-pub spec fn Precedence.can_shorten(self, path: [Edge], turn: Int) -> Bool {
-  path.size > 0 and path[0].from != path[path.size - 1].to and @is_like(path, turn, path)
-}
-
-pub spec fn Precedence.is_like(self, path: [Edge], turn: Int, other: [Edge]) -> Bool {
-  path.size > 0
-    and @has_path(other, path[0].from, path[path.size - 1].to)
-    and every edge in other { edge.turn < turn }
-}
-
-pub spec fn Precedence.is_shortened(self, path: [Edge], turn: Int, chain: [Edge]) -> Bool {
-  @is_like(path, turn, chain) and every other: List<Edge> {
-    if @is_like(path, turn, other) { chain.size <= other.size }
-  }
-}
-
 pub spec fn Precedence.has_path(self, edges: [Edge], start: Int, goal: Int) -> Bool {
   is_path(edges, start, goal) and every edge in edges { @has(edge) }
-}
-
-pub spec fn Precedence.has_shortest_path(self, edges: [Edge], start: Int, goal: Int) -> Bool {
-  @has_path(edges, start, goal) and every other: List<Edge> {
-    if @has_path(other, start, goal) { edges.size <= other.size }
-  }
 }

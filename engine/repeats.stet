@@ -10,7 +10,7 @@ import ./demands { Demand, Goal, Pair, Refusal, are_in_turn, asks_for_just, is_r
 import ./ends { End }
 import ./ledger { Ledger }
 import ./lifter { is_lift_of }
-import ./paths { Edge }
+import ./paths { Edge, finish_of, is_path_before, is_shortest_path, start_of }
 import ./precedence { Hop, Precedence }
 import ./tree { Tree }
 
@@ -108,29 +108,27 @@ pub fn Repeats.refuse_again(
 ) -> List<Refusal> {
   proved require accepted.levels.search_count < Size.largest()
   proved require are_in_turn(refusals) and every refusal in refusals {
-    refusal.turn < @originals.size and can_renew(accepted.precedence, refusal)
+    refusal.turn < @originals.size and can_renew(accepted.edges, refusal)
   }
 
   claim never panics
   claim accepted.is_unchanged_from(old accepted)
   claim are_in_turn(result)
-  claim every refusal in result {
-    stems_from(@originals, accepted.precedence, refusals, refusal)
-  }
+  claim every refusal in result { stems_from(@originals, accepted.edges, refusals, refusal) }
 
   claim every turn, original in @originals {
     if is_refused(refusals, original) { is_refused(result, turn) }
   }
 
   spec once = refusals
-  spec precedence = accepted.precedence
+  spec edges = accepted.edges
   later_turns = @later_turns()
   if later_turns.is_empty() { return refusals }
 
   var by_turn = List<Refusal?>.filled(@originals.size, none)
   for done, refusal in take refusals {
     invariant accepted.is_unchanged_from(old accepted)
-    invariant @all_stem_from(precedence, once, by_turn)
+    invariant @all_stem_from(edges, once, by_turn)
     invariant every turn, original in @originals {
       if is_refused(once[..done], original) { by_turn[turn] is not none }
     }
@@ -138,7 +136,7 @@ pub fn Repeats.refuse_again(
     if later_turns.get(refusal.turn) is some(turns) {
       spec before = by_turn
       for at, again in take refuse_at(turns, refusal, edit accepted) {
-        invariant @all_stem_from(precedence, once, by_turn)
+        invariant @all_stem_from(edges, once, by_turn)
         invariant every turn, outcome in before {
           if outcome is not none or turns[..at].has(turn) { by_turn[turn] is not none }
         }
@@ -157,7 +155,7 @@ pub fn Repeats.refuse_again(
   for turn, outcome in take by_turn {
     invariant are_in_turn(all)
     invariant every refusal in all {
-      refusal.turn < turn and stems_from(@originals, precedence, once, refusal)
+      refusal.turn < turn and stems_from(@originals, edges, once, refusal)
     }
 
     invariant every done in 0..turn {
@@ -175,34 +173,36 @@ pub fn Repeats.refuse_again(
 // do for all the turns up to that one, and where it doesn't, this bisects them.
 fn refuse_at(turns: [Size], original: Refusal, edit accepted: Ledger) -> List<Refusal> {
   proved require accepted.levels.search_count < Size.largest()
-  proved require can_renew(accepted.precedence, original) and are_later(turns, original.turn)
+  proved require can_renew(accepted.edges, original) and are_later(turns, original.turn)
 
   claim never panics
   claim accepted.is_unchanged_from(old accepted)
   claim result.size == turns.size and every at, again in result {
-    again.turn == turns[at] and is_renewal(accepted.precedence, original, again)
+    again.turn == turns[at] and is_renewal(accepted.edges, original, again)
   }
 
-  spec precedence = accepted.precedence
+  spec edges = accepted.edges
   original_chain = original.chain else return turns.map(turn => Refusal { turn, chain: none })
   var chain = original_chain, refusals = List<Refusal>()
 
   // Each probe is at an earlier turn than the one under it.
   var probes = List<Probe>()
   for at, turn in turns {
-    invariant are_probes(precedence, original_chain, turns, probes, at)
-    invariant precedence.is_like(
-      original_chain,
+    invariant are_probes(edges, original_chain, turns, probes, at)
+    invariant is_path_before(
+      edges,
       if at == 0 { original.turn } else { turns[at - 1] },
       chain,
+      start_of(original_chain),
+      finish_of(original_chain),
     )
     invariant refusals.size == at and every done, again in refusals {
-      again.turn == turns[done] and is_renewal(precedence, original, again)
+      again.turn == turns[done] and is_renewal(edges, original, again)
     }
 
     loop {
       decreases if probes.last() is some(probe) { probe.at } else { turns.size }
-      invariant are_probes(precedence, original_chain, turns, probes, at)
+      invariant are_probes(edges, original_chain, turns, probes, at)
 
       ahead: Size = match probes.last() {
         none => turns.size - 1

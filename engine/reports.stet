@@ -5,8 +5,8 @@
 import ../ordering { Conflict, Request }
 import ./catalog { Catalog }
 import ./demands {
-  Refusal, are_in_turn, contradicts, follows_chain, is_justified, is_lifted, is_refused,
-  is_shortest, meets,
+  Refusal, are_in_turn, contradicts, follows_chain, has_shortest_chain, is_justified, is_lifted,
+  is_refused, meets,
 }
 import ./paths { Edge, Route }
 import ./rules { puts_before }
@@ -65,7 +65,7 @@ pub spec fn explains(known: Catalog, order: [Size], refusal: Refusal, conflict: 
     and reports(known, refusal, conflict)
     and (conflict.cause is :grouping) == known.demands[refusal.turn].defies_grouping(known.tree)
     and (if refusal.chain is some(chain) { follows_chain(known.tree, order, chain) })
-    and is_shortest(known.tree, known.demands, order, refusal)
+    and has_shortest_chain(known.tree, known.demands, order, refusal)
 }
 
 // The conflict is the refusal, with names in place of numbers.

@@ -45,9 +45,7 @@ spec fn has_admitted(
     })
     and are_in_turn(refusals)
     and every refusal in refusals {
-      refusal.turn < originals.size
-        and is_upheld(tree, demands, accepted, refusal)
-        and is_shortest_among(tree, demands, accepted, refusal)
+      refusal.turn < originals.size and is_upheld(tree, demands, accepted, refusal)
     }
 }
 
@@ -71,10 +69,7 @@ spec fn is_turn(
     })
     and match outcome {
       none => is_taken_up(tree, demands, after, turn)
-      some(refusal) => refusal.turn == turn
-        and is_justified(tree, demands, refusal)
-        and is_shortest_among(tree, demands, before, refusal)
-        and if refusal.chain is some(chain) { is_part_of(chain, before) }
+      some(refusal) => refusal.turn == turn and rests_on(tree, demands, before, refusal)
     }
 }
 
@@ -83,15 +78,15 @@ proof fn pair_had_its_turn(
   demands: [Demand],
   edge: Edge,
   before: [Edge],
-  after: Ledger,
+  after: [Edge],
   refusal: Refusal,
 ) {
   require refusal.turn == edge.turn
   require is_lifted(tree, demands, edge) and demands[edge.turn].goal is :pair(_)
   require every each in before { each.turn < edge.turn and is_lifted(tree, demands, each) }
-  require after.edges == if refusal.chain is none { before + [edge] } else { before }
+  require after == if refusal.chain is none { before + [edge] } else { before }
   require if refusal.chain is some(edges) {
-    after.precedence.has_shortest_path(edges, edge.to, edge.from)
+    is_shortest_path(before, edge.turn + 1, edges, edge.to, edge.from)
   }
 
   claim is_turn(
@@ -99,14 +94,11 @@ proof fn pair_had_its_turn(
     demands,
     edge.turn,
     before,
-    after.edges,
+    after,
     if refusal.chain is none { none } else { refusal },
   )
 
   pair_has_one_edge(tree, demands, edge)
-  if refusal.chain is some(edges) {
-    chain_is_shortest(tree, demands, before, after.precedence, refusal)
-  }
 }
 
 proof fn turn_is_admitted(
@@ -137,8 +129,8 @@ proof fn turn_is_admitted(
   }
 
   prove every refusal: Refusal {
-    if refusal.turn <= turn and is_shortest_among(tree, demands, before, refusal) {
-      is_shortest_among(tree, demands, after, refusal)
+    if refusal.turn <= turn and rests_on(tree, demands, before, refusal) {
+      rests_on(tree, demands, after, refusal)
     }
   }
 }
@@ -150,45 +142,22 @@ proof fn repeat_needs_no_turn(
   originals: [Size],
   original: Size,
   lifted: Goal?,
-  accepted: Ledger,
+  accepted: [Edge],
   refusals: [Refusal],
 ) {
   spec turn = originals.size
 
   require turn < demands.size <= 1 << 48 and is_lift_of(tree, demands[turn].goal, lifted)
-  require has_admitted(tree, demands, originals, accepted.edges, refusals)
+  require has_admitted(tree, demands, originals, accepted, refusals)
   require original < turn
     or (original == turn
       and lifted is some(:pair(pair))
-      and any edge in accepted.edges { edge.from == pair.first and edge.to == pair.second })
+      and any edge in accepted { edge.from == pair.first and edge.to == pair.second })
 
-  claim has_admitted(tree, demands, originals + [original], accepted.edges, refusals)
+  claim has_admitted(tree, demands, originals + [original], accepted, refusals)
 
   if original == turn and lifted is some(:pair(pair)) {
     pair_has_one_edge(tree, demands, Edge { from: pair.first, to: pair.second, turn })
-  }
-}
-
-proof fn chain_is_shortest(
-  tree: Tree,
-  demands: [Demand],
-  accepted: [Edge],
-  precedence: Precedence,
-  refusal: Refusal,
-) {
-  require is_justified(tree, demands, refusal) and holds_just(precedence, accepted)
-  require if refusal.chain is some(chain) { precedence.is_shortened(chain, refusal.turn, chain) }
-
-  claim is_shortest_among(tree, demands, accepted, refusal)
-
-  if refusal.chain is some(chain) and demands[refusal.turn].goal is :pair(pair) {
-    (start, goal) = (chain[0].from, chain[chain.size - 1].to)
-    asks_for_just(tree, pair, Pair { first: goal, second: start })
-    prove every other: List<Edge> {
-      if contradicts(tree, demands, refusal.turn, other) and is_part_of(other, accepted) {
-        precedence.is_like(chain, refusal.turn, other)
-      }
-    }
   }
 }
 
@@ -247,27 +216,24 @@ proof fn repeats_are_admitted(
   tree: Tree,
   demands: [Demand],
   originals: [Size],
-  accepted: Ledger,
+  accepted: [Edge],
   once: [Refusal],
   all: [Refusal],
 ) {
   require has_firm_first(demands) and are_repeats(tree, demands, originals)
-  require has_admitted(tree, demands, originals, accepted.edges, once)
-  require every refusal in all { stems_from(originals, accepted.precedence, once, refusal) }
+  require has_admitted(tree, demands, originals, accepted, once)
+  require every refusal in all { stems_from(originals, accepted, once, refusal) }
   require every turn, original in originals {
     if is_refused(once, original) { is_refused(all, turn) }
   }
 
-  claim is_settled(tree, demands, accepted.edges, all, originals.size)
-  claim every refusal in all { is_shortest_among(tree, demands, accepted.edges, refusal) }
+  claim is_settled(tree, demands, accepted, all, originals.size)
 
-  repeats_had_their_turns(tree, demands, originals, accepted.edges, once, all)
+  repeats_had_their_turns(tree, demands, originals, accepted, once, all)
   prove every again in all {
     every original in once {
-      if originals[again.turn] == original.turn
-          and is_renewal(accepted.precedence, original, again) {
-        is_upheld(tree, demands, accepted.edges, again)
-          and is_shortest_among(tree, demands, accepted.edges, again)
+      if originals[again.turn] == original.turn and is_renewal(accepted, original, again) {
+        is_upheld(tree, demands, accepted, again)
       }
     }
   } by {
@@ -278,24 +244,25 @@ proof fn repeats_are_admitted(
 proof fn renewal_is_upheld(
   tree: Tree,
   demands: [Demand],
-  accepted: Ledger,
+  accepted: [Edge],
   original: Refusal,
   again: Refusal,
 ) {
-  require has_firm_first(demands) and is_upheld(tree, demands, accepted.edges, original)
-  require again.turn < demands.size and is_renewal(accepted.precedence, original, again)
+  require has_firm_first(demands) and is_upheld(tree, demands, accepted, original)
+  require again.turn < demands.size and is_renewal(accepted, original, again)
   require repeats.are_alike(tree, demands[original.turn].goal, demands[again.turn].goal)
-  require every edge in accepted.edges { is_lifted(tree, demands, edge) }
+  require every edge in accepted { is_lifted(tree, demands, edge) }
 
-  claim is_upheld(tree, demands, accepted.edges, again)
-  claim is_shortest_among(tree, demands, accepted.edges, again)
+  claim is_upheld(tree, demands, accepted, again)
 
   alike_ask_the_same(tree, demands[original.turn], demands[again.turn])
-  if original.chain is some(path) { prove accepted.precedence.is_like(path, again.turn, path) }
-  chain_is_shortest(tree, demands, accepted.edges, accepted.precedence, again)
+  if original.chain is some(path) {
+    prove is_path_before(accepted, again.turn, path, start_of(path), finish_of(path))
+  }
 }
 
-// A chain of edges that earlier demands ask for is no shorter if their repeats count too.
+// A shortest path of accepted edges is also shortest among the chains of all that earlier demands
+// ask for, repeats included, as long as those were granted.
 pub proof fn granted_chain_is_no_shorter(
   tree: Tree,
   demands: [Demand],
@@ -303,7 +270,7 @@ pub proof fn granted_chain_is_no_shorter(
   refusal: Refusal,
   other: [Edge],
 ) {
-  require is_shortest_among(tree, demands, accepted, refusal)
+  require rests_on(tree, demands, accepted, refusal)
   require every edge in accepted { is_lifted(tree, demands, edge) }
   require contradicts(tree, demands, refusal.turn, other)
   require every edge in other { is_granted(accepted, edge) }
@@ -311,7 +278,10 @@ pub proof fn granted_chain_is_no_shorter(
   claim if refusal.chain is some(chain) { chain.size <= other.size }
 
   granted = other.map(edge => grant_of(accepted, edge))
-  prove contradicts(tree, demands, refusal.turn, granted) and is_part_of(granted, accepted)
+  if refusal.chain is some(chain) and demands[refusal.turn].goal is :pair(pair) {
+    asks_for_just(tree, pair, Pair { first: finish_of(chain), second: start_of(chain) })
+    prove is_path_before(accepted, refusal.turn, granted, start_of(chain), finish_of(chain))
+  }
 }
 
 spec fn grant_of(accepted: [Edge], edge: Edge) -> Edge {
@@ -334,10 +304,10 @@ proof fn firm_refusal_is_earliest(
   require are_repeats(tree, demands, originals)
     and has_admitted(tree, demands, originals, accepted, refusals)
   require refusal.turn == originals.size and ranking.fits(tree.parents.size, accepted)
-  require is_shortest_among(tree, demands, accepted, refusal)
+  require rests_on(tree, demands, accepted, refusal)
   require has_firm_first(demands) and refusal.turn < demands.size and demands[refusal.turn].is_firm
 
-  claim is_earliest(tree, demands, refusal) and is_shortest(tree, demands, [], refusal)
+  claim is_earliest(tree, demands, refusal) and has_shortest_chain(tree, demands, [], refusal)
 
   repeats_had_their_turns(tree, demands, originals, accepted, refusals, [])
   prove every other: Refusal {

@@ -94,7 +94,9 @@ pub proof fn blocked_is_not_followed(tree: Tree, accepted: [Edge], order: [Size]
   claim not puts_before(tree, order, edge.from, edge.to)
 
   prove every route: Route {
-    if ledger.blocks(accepted, route, edge) { place(order, edge.to) < place(order, edge.from) }
+    if is_path_before(accepted, edge.turn, route.edges, edge.to, edge.from) {
+      place(order, edge.to) < place(order, edge.from)
+    }
   } by {
     path_goes_forward(order, route.edges, route.edges.size - 1)
   }

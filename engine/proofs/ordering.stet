@@ -302,10 +302,6 @@ proof fn full_order_bears_it_out(
   require every edge in admitted.accepted { placed.follows(edge) }
   require layout.takes_lowest_first(known.tree, admitted.accepted, placed.nodes)
   require are_in_turn(admitted.refusals)
-  require every refusal in admitted.refusals {
-    is_shortest_among(known.tree, known.demands, admitted.accepted, refusal)
-  }
-
   require dropped.size == admitted.refusals.size
   require every at, refusal in admitted.refusals { reports(known, refusal, dropped[at]) }
 
@@ -339,7 +335,8 @@ proof fn gains_are_kept(known: Catalog, admitted: Admission, full: [Size]) {
 
   prove every edge: Edge {
     every route: Route {
-      if is_lifted(known.tree, known.demands, edge) and blocks(admitted.accepted, route, edge) {
+      if is_lifted(known.tree, known.demands, edge)
+          and is_path_before(admitted.accepted, edge.turn, route.edges, edge.to, edge.from) {
         is_in_the_way(known, full, route.edges, edge)
       }
     }
@@ -355,10 +352,6 @@ proof fn drops_are_right(
 ) {
   require is_outcome(entries, known, admitted, full, dropped) and is_full_order(known.tree, full)
   require are_in_turn(admitted.refusals)
-  require every refusal in admitted.refusals {
-    is_shortest_among(known.tree, known.demands, admitted.accepted, refusal)
-  }
-
   claim has_right_drops(known, full, dropped)
 
   prove every turn in 0..known.demands.size {
@@ -395,8 +388,7 @@ proof fn drop_is_explained(
 ) {
   require admission.is_upheld(known.tree, known.demands, accepted, refusal)
     and reports(known, refusal, conflict)
-  require is_shortest_among(known.tree, known.demands, accepted, refusal)
-    and follows_chain(known.tree, full, accepted)
+  require follows_chain(known.tree, full, accepted)
   require every edge in accepted { is_lifted(known.tree, known.demands, edge) }
   require every edge: Edge {
     if is_lifted(known.tree, known.demands, edge) and not is_granted(accepted, edge) {

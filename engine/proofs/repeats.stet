@@ -51,40 +51,44 @@ pub proof fn alike_ask_the_same(tree: Tree, one: Demand, other: Demand) {
   }
 }
 
-spec fn can_renew(precedence: Precedence, refusal: Refusal) -> Bool {
-  if refusal.chain is some(chain) { precedence.can_shorten(chain, refusal.turn) } else { true }
+// Its chain, if it has one, leads between two nodes by edges of earlier turns.
+spec fn can_renew(accepted: [Edge], refusal: Refusal) -> Bool {
+  chain = refusal.chain else return true
+  start_of(chain) != finish_of(chain)
+    and is_path_before(accepted, refusal.turn, chain, start_of(chain), finish_of(chain))
 }
 
 // It's the same refusal at a later turn, with a chain that's as short as can be by then.
-pub spec fn is_renewal(precedence: Precedence, original: Refusal, again: Refusal) -> Bool {
+pub spec fn is_renewal(accepted: [Edge], original: Refusal, again: Refusal) -> Bool {
   original.turn < again.turn and match original.chain {
     none => again.chain is none
-    some(path) => again.chain is some(chain) and precedence.is_shortened(path, again.turn, chain)
+    some(path) => again.chain is some(chain)
+      and is_shortest_path(accepted, again.turn, chain, start_of(path), finish_of(path))
   }
 }
 
 // The refusal is one of these, or renews one for a repeat.
 pub spec fn stems_from(
   originals: [Size],
-  precedence: Precedence,
+  accepted: [Edge],
   once: [Refusal],
   refusal: Refusal,
 ) -> Bool {
   refusal.turn < originals.size and any original in once {
     refusal == original
-      or (originals[refusal.turn] == original.turn and is_renewal(precedence, original, refusal))
+      or (originals[refusal.turn] == original.turn and is_renewal(accepted, original, refusal))
   }
 }
 
 spec fn Repeats.all_stem_from(
   self,
-  precedence: Precedence,
+  accepted: [Edge],
   once: [Refusal],
   by_turn: [Refusal?],
 ) -> Bool {
   by_turn.size == @originals.size and every turn, outcome in by_turn {
     if outcome is some(refusal) {
-      refusal.turn == turn and stems_from(@originals, precedence, once, refusal)
+      refusal.turn == turn and stems_from(@originals, accepted, once, refusal)
     }
   }
 }
@@ -108,7 +112,7 @@ spec fn Repeats.has_later_turns(self, later_turns: Map<Size, List<Size>>, count:
 }
 
 spec fn are_probes(
-  precedence: Precedence,
+  accepted: [Edge],
   path: [Edge],
   turns: [Size],
   probes: [Probe],
@@ -116,7 +120,7 @@ spec fn are_probes(
 ) -> Bool {
   every j, probe in probes {
     from <= probe.at < turns.size
-      and precedence.is_shortened(path, turns[probe.at], probe.chain)
+      and is_shortest_path(accepted, turns[probe.at], probe.chain, start_of(path), finish_of(path))
       and every i in 0..j { probes[i].at > probe.at }
   }
 }
