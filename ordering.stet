@@ -24,9 +24,9 @@ import ./engine/ends { End }
 import ./engine/layout { Layout }
 import ./engine/paths { Edge, Route, is_granted, is_path_before }
 import ./engine/promises {
-  escapes, firm_requests_agree, has_mistake, has_unique_names, honors, honors_link, honors_the_rest,
-  is_clear, is_full_order, is_item, is_listed, is_main, is_real, is_well_formed, items_in,
-  keeps_ends_clear, links_of, lists_each_item_once, nests_as_listed, nodes_at,
+  escapes, firm_requests_agree, has_mistake, has_unique_names, honors, honors_chain, honors_link,
+  honors_or_reports, is_clear, is_full_order, is_item, is_listed, is_main, is_real, is_well_formed,
+  items_in, keeps_ends_clear, links_of, lists_each_item_once, nests_as_listed, nodes_at,
 }
 import ./engine/reports {
   explains, follows_the_list, has_right_drops, is_in_the_way, reports, yields_only_to_earlier,
@@ -196,13 +196,7 @@ pub fn arrange(entries: [Entry]) -> Arrangement fails Problem uses nothing {
 
   // Every request of every listing is honored or reported as dropped.
   claim if succeeds {
-    every entry in entries {
-      every request in entry.requests {
-        honors(names, nesting, items, entry.name, request) or any conflict in result.dropped {
-          conflict.owner == entry.name and conflict.request == request
-        }
-      }
-    }
+    honors_or_reports(entries, names, nesting, items, result.dropped)
   }
 
   // Unless a first or last request is reported, no other item in its scope gets past its owner.
@@ -215,7 +209,7 @@ pub fn arrange(entries: [Entry]) -> Arrangement fails Problem uses nothing {
     every conflict in result.dropped {
       conflict.request.strength is not :firm
         and is_real(entries, names, nesting, conflict)
-        and every link in links_of(conflict) { honors_link(names, nesting, items, link) }
+        and honors_chain(names, nesting, items, conflict)
     }
   }
 
@@ -227,7 +221,8 @@ pub fn arrange(entries: [Entry]) -> Arrangement fails Problem uses nothing {
     any full: List<Size> {
       is_full_order(nesting, full)
         and items == items_in(entries, listed.roster, full)
-        and honors_the_rest(entries, names, nesting, full, result.dropped)
+        and honors_or_reports(entries, names, nesting, full, result.dropped)
+        and (every conflict in result.dropped { honors_chain(names, nesting, full, conflict) })
         and has_right_drops(listed, full, result.dropped)
         and yields_only_to_earlier(listed, full)
         and follows_the_list(listed, full)

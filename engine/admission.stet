@@ -11,8 +11,8 @@ import ./ends { Mover }
 import ./ledger { Ledger }
 import ./lifter { Lifter, is_lift_of }
 import ./paths {
-  Edge, Ranking, finish_of, has_no_cycle, is_blocked, is_granted, is_part_of, is_path,
-  is_path_before, is_shortest_path, start_of,
+  Edge, Ranking, finish_of, has_no_cycle, is_blocked, is_granted, is_part_of, is_path_before,
+  is_shortest_path, path_leads_upward, start_of,
 }
 import ./repeats { Repeats, alike_ask_the_same, are_repeats, is_renewal, stems_from }
 import ./rules { puts_before }

@@ -1,5 +1,7 @@
 // Edges between nodes, and what it means for them to form a path or a cycle.
 
+part proofs/paths
+
 // Says that `from` comes before `to`, because of the demand that has this turn.
 pub data Edge { from: Size, to: Size, turn: Size }
 

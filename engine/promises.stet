@@ -219,6 +219,10 @@ pub spec fn is_end_of(names: [Text], owner: Text, request: Request, end: End) ->
     and (end.direction is :earlier) == (request.side is :before)
 }
 
+pub spec fn honors_chain(names: [Text], tree: Tree, order: [Size], conflict: Conflict) -> Bool {
+  every link in links_of(conflict) { honors_link(names, tree, order, link) }
+}
+
 // The order honors the link's request. A first or last request that wasn't met in full can be a
 // link too, and then the order has the link's two siblings as it says.
 pub spec fn honors_link(names: [Text], tree: Tree, order: [Size], link: Link) -> Bool {
@@ -232,23 +236,23 @@ pub spec fn honors_link(names: [Text], tree: Tree, order: [Size], link: Link) ->
   }
 }
 
-// The order honors every request that isn't reported as dropped, and every link in a chain.
-pub spec fn honors_the_rest(
+// Every request of every listing is honored, or reported as dropped.
+pub spec fn honors_or_reports(
   entries: [Entry],
   names: [Text],
   tree: Tree,
   order: [Size],
   dropped: [Conflict],
 ) -> Bool {
-  (every entry in entries {
+  every entry in entries {
     every request in entry.requests {
-      honors(names, tree, order, entry.name, request)
-        or any conflict in dropped { conflict.owner == entry.name and conflict.request == request }
+      honors(names, tree, order, entry.name, request) or is_reported(dropped, entry.name, request)
     }
-  })
-    and every conflict in dropped {
-      every link in links_of(conflict) { honors_link(names, tree, order, link) }
-    }
+  }
+}
+
+pub spec fn is_reported(dropped: [Conflict], owner: Text, request: Request) -> Bool {
+  any conflict in dropped { conflict.owner == owner and conflict.request == request }
 }
 
 // This says what first and last are for, without a word about siblings or levels.
@@ -263,9 +267,7 @@ pub spec fn keeps_ends_clear(
     every request in entry.requests {
       every end: End {
         if is_end_of(names, entry.name, request, end) {
-          is_clear(tree, items, end) or any conflict in dropped {
-            conflict.owner == entry.name and conflict.request == request
-          }
+          is_clear(tree, items, end) or is_reported(dropped, entry.name, request)
         }
       }
     }
@@ -308,5 +310,5 @@ pub spec fn escapes(names: [Text], tree: Tree, conflict: Conflict, order: [Size]
   lists_every_node(tree, order)
     and keeps_groups_together(tree, order)
     and honors(names, tree, order, conflict.owner, conflict.request)
-    and every link in links_of(conflict) { honors_link(names, tree, order, link) }
+    and honors_chain(names, tree, order, conflict)
 }

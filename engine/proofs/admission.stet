@@ -349,17 +349,7 @@ proof fn accepted_has_no_refusal(
       back = Edge { from: chain[chain.size - 1].to, to: chain[0].from, turn: other.turn }
       prove is_lifted(tree, demands, back) and is_granted(accepted, back)
       prove every edge in chain { is_granted(accepted, edge) }
-      path_leads_upward(ranking, chain, chain.size - 1)
+      path_leads_upward(node => ranking.ranks.get(node) else 0, chain, chain.size - 1)
     }
   }
-}
-
-proof fn path_leads_upward(ranking: Ranking, path: [Edge], last: Int) {
-  require 0 <= last < path.size and is_path(path, path[0].from, path[path.size - 1].to)
-  require ranking.fits(ranking.ranks.size, path)
-  decreases last
-
-  claim ranking.ranks[path[0].from] < ranking.ranks[path[last].to]
-
-  if last > 0 { path_leads_upward(ranking, path, last - 1) }
 }

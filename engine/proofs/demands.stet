@@ -26,7 +26,7 @@ pub proof fn refusal_is_unavoidable(
       edge_goes_forward(tree, demands, edge, order)
     }
 
-    path_goes_forward(order, chain, chain.size - 1)
+    path_leads_upward(node => place(order, node), chain, chain.size - 1)
     edge_goes_forward(
       tree,
       demands,
@@ -65,16 +65,6 @@ proof fn edge_goes_forward(tree: Tree, demands: [Demand], edge: Edge, order: [Si
   }
 }
 
-proof fn path_goes_forward(order: [Size], path: [Edge], last: Int) {
-  require 0 <= last < path.size and is_path(path, path[0].from, path[path.size - 1].to)
-  require every edge in path { place(order, edge.from) < place(order, edge.to) }
-  decreases last
-
-  claim place(order, path[0].from) < place(order, path[last].to)
-
-  if last > 0 { path_goes_forward(order, path, last - 1) }
-}
-
 pub proof fn followed_pair_is_met(tree: Tree, demands: [Demand], order: [Size], edge: Edge) {
   require is_lifted(tree, demands, edge) and puts_before(tree, order, edge.from, edge.to)
 
@@ -98,7 +88,7 @@ pub proof fn blocked_is_not_followed(tree: Tree, accepted: [Edge], order: [Size]
       place(order, edge.to) < place(order, edge.from)
     }
   } by {
-    path_goes_forward(order, route.edges, route.edges.size - 1)
+    path_leads_upward(node => place(order, node), route.edges, route.edges.size - 1)
   }
 }
 

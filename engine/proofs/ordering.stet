@@ -178,12 +178,7 @@ proof fn no_request_is_lost(
 ) {
   require is_outcome(entries, known, admitted, order, dropped)
 
-  claim every entry in entries {
-    every request in entry.requests {
-      honors(known.roster.names, known.tree, order, entry.name, request)
-        or any conflict in dropped { conflict.owner == entry.name and conflict.request == request }
-    }
-  }
+  claim honors_or_reports(entries, known.roster.names, known.tree, order, dropped)
 
   prove every turn in 0..known.demands.size {
     if not is_refused(admitted.refusals, turn) { honors_demand(known, order, turn) }
@@ -202,12 +197,7 @@ proof fn ends_are_clear(
   dropped: [Conflict],
 ) {
   require every node in items { nesting.is_leaf(node) }
-  require every entry in entries {
-    every request in entry.requests {
-      honors(names, nesting, items, entry.name, request)
-        or any conflict in dropped { conflict.owner == entry.name and conflict.request == request }
-    }
-  }
+  require honors_or_reports(entries, names, nesting, items, dropped)
 
   claim keeps_ends_clear(entries, names, nesting, items, dropped)
 
@@ -248,9 +238,7 @@ proof fn each_drop_is_explained(
   claim every conflict in dropped {
     conflict.request.strength is not :firm
       and is_real(entries, known.roster.names, known.tree, conflict)
-      and every link in links_of(conflict) {
-        honors_link(known.roster.names, known.tree, order, link)
-      }
+      and honors_chain(known.roster.names, known.tree, order, conflict)
   }
 
   prove every at, conflict in dropped {
@@ -306,7 +294,11 @@ proof fn full_order_bears_it_out(
   require every at, refusal in admitted.refusals { reports(known, refusal, dropped[at]) }
 
   claim is_full_order(known.tree, placed.nodes)
-  claim honors_the_rest(entries, known.roster.names, known.tree, placed.nodes, dropped)
+  claim honors_or_reports(entries, known.roster.names, known.tree, placed.nodes, dropped)
+  claim every conflict in dropped {
+    honors_chain(known.roster.names, known.tree, placed.nodes, conflict)
+  }
+
   claim has_right_drops(known, placed.nodes, dropped)
   claim follows_the_list(known, placed.nodes)
   claim yields_only_to_earlier(known, placed.nodes)

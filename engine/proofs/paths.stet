@@ -1,0 +1,12 @@
+part of paths
+
+// If each edge leads to a higher rank, so does the path up to any one of them.
+pub proof fn path_leads_upward(rank_of: pure fn(Size) -> Int, path: [Edge], last: Int) {
+  require 0 <= last < path.size and is_path(path, path[0].from, path[path.size - 1].to)
+  require every edge in path { rank_of(edge.from) < rank_of(edge.to) }
+  decreases last
+
+  claim rank_of(path[0].from) < rank_of(path[last].to)
+
+  if last > 0 { path_leads_upward(rank_of, path, last - 1) }
+}
