@@ -23,16 +23,17 @@ import ./engine/demands {
 import ./engine/ends { End }
 import ./engine/layout { Layout }
 import ./engine/paths { Edge, Route, is_granted, is_path_before }
-import ./engine/promises {
-  escapes, firm_requests_agree, has_mistake, has_unique_names, honors, honors_chain, honors_link,
-  honors_or_reports, is_clear, is_full_order, is_item, is_listed, is_main, is_real, is_well_formed,
-  items_in, keeps_ends_clear, links_of, lists_each_item_once, nests_as_listed, nodes_at,
+import ./engine/roster { Roster }
+import ./engine/terms/conflicts { escapes, explains, has_right_drops, is_real, reports }
+import ./engine/terms/honoring {
+  firm_requests_agree, follows_the_list, honors, honors_chain, honors_link, honors_or_reports,
+  is_clear, is_in_the_way, keeps_ends_clear, links_of, yields_only_to_earlier,
 }
-import ./engine/reports {
-  explains, follows_the_list, has_right_drops, is_in_the_way, reports, yields_only_to_earlier,
+import ./engine/terms/items { is_item, items_in, lists_each_item_once, nodes_at }
+import ./engine/terms/listings {
+  has_mistake, has_no_clash, has_unique_names, is_listed, is_main, is_well_formed, nests_as_listed,
 }
-import ./engine/roster { Roster, has_no_clash }
-import ./engine/rules { keeps_groups_together }
+import ./engine/terms/orders { is_full_order, keeps_groups_together }
 import ./engine/tree { Tree }
 
 // A listing of an item or a group. The two share one set of names. `inside` names the group that

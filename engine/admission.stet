@@ -15,7 +15,7 @@ import ./paths {
   is_shortest_path, path_leads_upward, start_of,
 }
 import ./repeats { Repeats, alike_ask_the_same, are_repeats, is_renewal, stems_from }
-import ./rules { puts_before }
+import ./terms/orders { puts_before }
 import ./tree { Tree }
 
 pub data Admission { accepted: List<Edge>, refusals: List<Refusal> }

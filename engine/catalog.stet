@@ -6,11 +6,11 @@ import ../ordering { Entry, GroupsApart, Membership, Problem, Request, Strength,
 import ./demands { Demand, Goal, Pair }
 import ./ends { End }
 import ./holders { Holders }
-import ./promises {
+import ./roster { Roster, is_index, mains_by_name }
+import ./terms/listings {
   are_apart, has_mistake, is_at_least, is_group, is_listed, is_target, is_well_formed, leads_out,
   names_in_turn, nests_as_listed, says_inside,
 }
-import ./roster { Roster, is_index, mains_by_name }
 import ./tree { Tree, holders_nest, within_is_transitive }
 
 // The demands are in the order of admission, and each has its source at the same position.

@@ -4,7 +4,9 @@ part proofs/demands
 
 import ./ends { End }
 import ./paths { Edge, Route, is_blocked, is_path, is_path_before, path_leads_upward }
-import ./rules { keeps_groups_together, lists_every_node, one_pair_orders_siblings, puts_before }
+import ./terms/orders {
+  keeps_groups_together, lists_every_node, one_pair_orders_siblings, puts_before,
+}
 import ./tree { Tree, lifted_nodes_are_apart, lifting_is_unique, within_is_transitive }
 
 // A request whose names have been looked up. Its turn is its position in the list of demands.

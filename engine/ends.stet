@@ -4,7 +4,7 @@ part proofs/ends
 
 import ./ledger { Ledger }
 import ./paths { Direction, Edge, Route, is_blocked, is_closed, is_part_of, is_path }
-import ./rules { puts_before }
+import ./terms/orders { puts_before }
 import ./tree { Tree, holders_nest, within_is_transitive }
 import ./walker { has_route, has_walked }
 

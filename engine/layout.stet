@@ -3,7 +3,7 @@
 part proofs/layout, proofs/sort
 
 import ./paths { Edge, Ranking, has_no_cycle }
-import ./rules { keeps_groups_together, lists_every_node }
+import ./terms/orders { keeps_groups_together, lists_every_node }
 import ./tree { Tree, holders_nest, within_is_transitive }
 
 // `nodes` is the order, with each group just ahead of its members. `positions` says where each node

@@ -1,7 +1,7 @@
 // Works out which listings are one entry, and gives each entry a number, which is its node.
 
 import ../ordering { Entry, Problem }
-import ./promises { clash, has_mistake, has_unique_names, is_main }
+import ./terms/listings { has_mistake, has_no_clash, has_unique_names, is_main }
 
 // `mains` has the position of each node's main listing, and the nodes are in the order of those.
 // `nodes` has each listing's node, and `names` has each node's name.
@@ -83,12 +83,6 @@ pub spec fn is_index(entries: [Entry], by_name: Map<Text, Size>) -> Bool {
       by_name.get(entry.name) is some(main) and if by_name.size == entries.size { main == at }
     })
     and every name, main in by_name { is_main(entries, main) and entries[main].name == name }
-}
-
-pub spec fn has_no_clash(entries: [Entry]) -> Bool {
-  every j in 0..entries.size {
-    every i in 0..j { not clash(entries[i], entries[j]) }
-  }
 }
 
 // There's one node for each name, in the order of the main listings.

@@ -71,7 +71,7 @@ pub proof fn followed_pair_is_met(tree: Tree, demands: [Demand], order: [Size], 
   claim demands[edge.turn].goal is :end(_) or meets(tree, order, demands, edge.turn)
 
   if demands[edge.turn].goal is :pair(pair) {
-    rules.members_follow_their_groups(tree, order, pair.first, pair.second, edge.from, edge.to)
+    orders.members_follow_their_groups(tree, order, pair.first, pair.second, edge.from, edge.to)
   }
 }
 

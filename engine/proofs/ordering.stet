@@ -140,8 +140,8 @@ proof fn accepted_are_followed(nesting: Tree, placed: Layout, order: [Size], acc
 
   claim follows_chain(nesting, order, accepted)
 
-  prove every edge in accepted { rules.puts_before(nesting, order, edge.from, edge.to) } by {
-    rules.one_pair_orders_siblings(
+  prove every edge in accepted { orders.puts_before(nesting, order, edge.from, edge.to) } by {
+    orders.one_pair_orders_siblings(
       nesting,
       placed.nodes,
       edge.from,
@@ -354,7 +354,7 @@ proof fn drops_are_right(
 
   prove every edge: Edge {
     if is_lifted(known.tree, known.demands, edge) and not is_granted(admitted.accepted, edge) {
-      not rules.puts_before(known.tree, full, edge.from, edge.to)
+      not orders.puts_before(known.tree, full, edge.from, edge.to)
     }
   } by {
     blocked_is_not_followed(known.tree, admitted.accepted, full, edge)
@@ -384,7 +384,7 @@ proof fn drop_is_explained(
   require every edge in accepted { is_lifted(known.tree, known.demands, edge) }
   require every edge: Edge {
     if is_lifted(known.tree, known.demands, edge) and not is_granted(accepted, edge) {
-      not rules.puts_before(known.tree, full, edge.from, edge.to)
+      not orders.puts_before(known.tree, full, edge.from, edge.to)
     }
   }
 

@@ -1,47 +1,32 @@
-// What the claims on `arrange` say of the conflicts that it reports and the order that it chooses.
-// An entry may make the same request twice, so a request here is its turn: its position among the
-// catalog's demands.
+// What makes a reported conflict right. An entry may make the same request twice, so a request is
+// known here by its turn, which is its position among the catalog's demands.
 
-import ../ordering { Conflict, Request }
-import ./catalog { Catalog }
-import ./demands {
-  Refusal, are_in_turn, contradicts, follows_chain, has_shortest_chain, is_justified, is_lifted,
-  is_refused, meets,
+import ../../ordering { Conflict, Entry, Request }
+import ../catalog { Catalog }
+import ../demands {
+  Refusal, are_in_turn, follows_chain, has_shortest_chain, is_justified, is_refused, meets,
 }
-import ./paths { Edge, Route }
-import ./rules { puts_before }
+import ../tree { Tree }
+import ./honoring { honors, honors_chain, links_of }
+import ./listings { is_at_least, was_requested }
+import ./orders { keeps_groups_together, lists_every_node }
 
-// An entry only goes ahead of a sibling that's listed before it if that sibling isn't free to go:
-// an honored request, or a gain of a first or last, puts it after something that isn't placed yet.
-pub spec fn follows_the_list(known: Catalog, full: [Size]) -> Bool {
-  every j in 0..full.size {
-    every i in 0..j {
-      if known.tree.are_siblings(full[i], full[j]) and full[j] < full[i] {
-        any turn, demand in known.demands {
-          (demand.goal is :end(_) or meets(known.tree, full, known.demands, turn))
-            and any k in i..j { demand.asks_for(known.tree, full[k], full[j]) }
-        }
-      }
-    }
-  }
+// The request and those in its chain were all made, none of those is weaker than it, and no order
+// of the entries that keeps groups together honors them all.
+pub spec fn is_real(entries: [Entry], names: [Text], tree: Tree, conflict: Conflict) -> Bool {
+  was_requested(entries, conflict.owner, conflict.request)
+    and (every link in links_of(conflict) {
+      was_requested(entries, link.owner, link.request)
+        and is_at_least(link.request.strength, conflict.request.strength)
+    })
+    and every order: List<Size> { not escapes(names, tree, conflict, order) }
 }
 
-// Every two siblings that a request asks for are in that order, even if it's reported, unless
-// requests with earlier turns put them the other way around.
-pub spec fn yields_only_to_earlier(known: Catalog, full: [Size]) -> Bool {
-  every edge: Edge {
-    if is_lifted(known.tree, known.demands, edge) {
-      puts_before(known.tree, full, edge.from, edge.to)
-        or any route: Route { is_in_the_way(known, full, route.edges, edge) }
-    }
-  }
-}
-
-pub spec fn is_in_the_way(known: Catalog, full: [Size], chain: [Edge], edge: Edge) -> Bool {
-  contradicts(known.tree, known.demands, edge.turn, chain)
-    and chain[0].from == edge.to
-    and chain[chain.size - 1].to == edge.from
-    and follows_chain(known.tree, full, chain)
+pub spec fn escapes(names: [Text], tree: Tree, conflict: Conflict, order: [Size]) -> Bool {
+  lists_every_node(tree, order)
+    and keeps_groups_together(tree, order)
+    and honors(names, tree, order, conflict.owner, conflict.request)
+    and honors_chain(names, tree, order, conflict)
 }
 
 // `dropped` has just the requests that the full order doesn't honor, once each and in turn. Each is

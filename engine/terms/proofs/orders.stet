@@ -1,4 +1,4 @@
-part of rules
+part of orders
 
 // Where groups are together, one member of each of two siblings settles the order of all the rest.
 // This is why a request can be lifted.

@@ -1,8 +1,8 @@
 // What it means for an order of nodes to keep groups together, and to put one node before another.
 
-part proofs/rules
+part proofs/orders
 
-import ./tree { Tree, siblings_share_nothing, within_is_transitive }
+import ../tree { Tree, siblings_share_nothing, within_is_transitive }
 
 pub spec fn lists_every_node(tree: Tree, order: [Size]) -> Bool {
   every node in 0..tree.parents.size {
@@ -21,6 +21,14 @@ pub spec fn keeps_groups_together(tree: Tree, order: [Size]) -> Bool {
       }
     }
   }
+}
+
+// A full order has the groups in it as well as the items, so even an empty group has a place. It
+// has every entry exactly once, and keeps each group together with its members.
+pub spec fn is_full_order(tree: Tree, order: [Size]) -> Bool {
+  order.size == tree.parents.size
+    and lists_every_node(tree, order)
+    and keeps_groups_together(tree, order)
 }
 
 // All that's within `first` comes before all that's within `second`.
