@@ -212,28 +212,6 @@ spec fn is_listed_first(a: Source, b: Source) -> Bool {
   a.listing < b.listing or (a.listing == b.listing and a.position < b.position)
 }
 
-spec fn are_as_listed(sources: [Source]) -> Bool {
-  every j in 0..sources.size {
-    every i in 0..j { is_listed_first(sources[i], sources[j]) }
-  }
-}
-
-// The holders are the groups that the first `count` listings name.
-spec fn has_holders(entries: [Entry], roster: Roster, holders: Holders, count: Int) -> Bool {
-  names = roster.names
-  holders.primaries.size == names.size
-    and (every node, name in names {
-      every group in holders.of(node) { says_inside(entries, name, names[group]) }
-    })
-    and every at, entry in entries {
-      if at < count and entry.inside is some(name) {
-        is_group(entries, name)
-          and roster.nodes.get(at) is some(node)
-          and any group in holders.of(node) { names[group] == name }
-      }
-    }
-}
-
 spec fn is_source(entries: [Entry], names: [Text], source: Source) -> Bool {
   source.listing < entries.size
     and source.owner < names.size
@@ -252,14 +230,6 @@ spec fn has_sources(
   every at, request in requests {
     if request.scope is :rest_of_order or is_listed(entries, request.target) {
       any source in sources { source.listing == listing and source.position == at }
-    }
-  }
-}
-
-spec fn has_targets(entries: [Entry], requests: [Request]) -> Bool {
-  every request in requests {
-    if request.needs_target and request.scope is not :rest_of_order {
-      is_listed(entries, request.target)
     }
   }
 }

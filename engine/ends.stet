@@ -196,3 +196,16 @@ pub spec fn has_moved(
     })
     and if obstacle is some(edge) { before.has(edge) and end.asks_for(tree, edge.to, edge.from) }
 }
+
+// The families have the first `count` nodes in them.
+spec fn are_families(tree: Tree, families: [List<Size>], count: Int) -> Bool {
+  families.size == tree.parents.size + 1
+    and (every node, parent in tree.parents {
+      if node < count { families[parent else tree.parents.size].has(node) }
+    })
+    and every number, family in families {
+      every node in family {
+        node < tree.parents.size and (tree.parents[node] else tree.parents.size) == number
+      }
+    }
+}

@@ -170,23 +170,6 @@ pub spec fn takes_lowest_first(tree: Tree, edges: [Edge], nodes: [Size]) -> Bool
   }
 }
 
-spec fn is_sorted(tree: Tree, edges: [Edge], nodes: [Size]) -> Bool {
-  nodes.size == tree.parents.size
-    and lists_every_node(tree, nodes)
-    and (every j in 0..nodes.size {
-      every i in 0..j { nodes[i] != nodes[j] }
-    })
-    and is_outline(tree, nodes)
-    and takes_lowest_first(tree, edges, nodes)
-    and every edge in edges {
-      every i in 0..nodes.size {
-        every j in 0..nodes.size {
-          if nodes[i] == edge.from and nodes[j] == edge.to { i < j }
-        }
-      }
-    }
-}
-
 pub spec fn Layout.has_each_node_once(self, tree: Tree) -> Bool {
   count = tree.parents.size
   @nodes.size == count
@@ -199,13 +182,4 @@ pub spec fn Layout.follows(self, edge: Edge) -> Bool {
   edge.from < @positions.size
     and edge.to < @positions.size
     and @positions[edge.from] < @positions[edge.to]
-}
-
-// As in a table of contents, each member comes right after its group or something within that
-// group.
-spec fn is_outline(tree: Tree, nodes: [Size]) -> Bool {
-  every at, node in nodes {
-    node < tree.parents.size
-      and if tree.parents[node] is some(group) { at > 0 and tree.is_within(nodes[at - 1], group) }
-  }
 }

@@ -84,12 +84,3 @@ pub spec fn Ranking.fits(self, node_count: Int, edges: [Edge]) -> Bool {
 pub spec fn is_part_of(edges: [Edge], accepted: [Edge]) -> Bool {
   every edge in edges { accepted.has(edge) }
 }
-
-// No edge leads in this direction from a marked node to one that isn't.
-pub spec fn is_closed(edges: [Edge], direction: Direction, marks: [Bool]) -> Bool {
-  every edge in edges {
-    edge.from < marks.size
-      and edge.to < marks.size
-      and if marks[edge.near_end(direction)] { marks[edge.far_end(direction)] }
-  }
-}

@@ -90,3 +90,9 @@ pub spec fn Precedence.has_none_after(self, turn: Int) -> Bool {
 pub spec fn Precedence.has_path(self, edges: [Edge], start: Int, goal: Int) -> Bool {
   is_path(edges, start, goal) and every edge in edges { @has(edge) }
 }
+
+spec fn turns_never_fall(hops: [Hop]) -> Bool {
+  every j in 0..hops.size {
+    every i in 0..j { hops[i].turn <= hops[j].turn }
+  }
+}

@@ -1,5 +1,35 @@
 part of catalog
 
+// The holders are the groups that the first `count` listings name.
+spec fn has_holders(entries: [Entry], roster: Roster, holders: Holders, count: Int) -> Bool {
+  names = roster.names
+  holders.primaries.size == names.size
+    and (every node, name in names {
+      every group in holders.of(node) { says_inside(entries, name, names[group]) }
+    })
+    and every at, entry in entries {
+      if at < count and entry.inside is some(name) {
+        is_group(entries, name)
+          and roster.nodes.get(at) is some(node)
+          and any group in holders.of(node) { names[group] == name }
+      }
+    }
+}
+
+spec fn are_as_listed(sources: [Source]) -> Bool {
+  every j in 0..sources.size {
+    every i in 0..j { is_listed_first(sources[i], sources[j]) }
+  }
+}
+
+spec fn has_targets(entries: [Entry], requests: [Request]) -> Bool {
+  every request in requests {
+    if request.needs_target and request.scope is not :rest_of_order {
+      is_listed(entries, request.target)
+    }
+  }
+}
+
 proof fn nothing_is_wrong(entries: [Entry], roster: Roster, nesting: Tree) {
   require roster.describes(entries) and nests_as_listed(entries, roster.names, nesting)
   require every entry in entries { has_targets(entries, entry.requests) }

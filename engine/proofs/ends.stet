@@ -1,18 +1,5 @@
 part of ends
 
-// The families have the first `count` nodes in them.
-spec fn are_families(tree: Tree, families: [List<Size>], count: Int) -> Bool {
-  families.size == tree.parents.size + 1
-    and (every node, parent in tree.parents {
-      if node < count { families[parent else tree.parents.size].has(node) }
-    })
-    and every number, family in families {
-      every node in family {
-        node < tree.parents.size and (tree.parents[node] else tree.parents.size) == number
-      }
-    }
-}
-
 // The demand has no edges yet at this node's level.
 spec fn is_untouched(tree: Tree, node: Size, turn: Size, accepted: [Edge]) -> Bool {
   node < tree.parents.size and every edge in accepted {

@@ -1,5 +1,14 @@
 part of layout
 
+// As in a table of contents, each member comes right after its group or something within that
+// group.
+spec fn is_outline(tree: Tree, nodes: [Size]) -> Bool {
+  every at, node in nodes {
+    node < tree.parents.size
+      and if tree.parents[node] is some(group) { at > 0 and tree.is_within(nodes[at - 1], group) }
+  }
+}
+
 proof fn outline_keeps_groups_together(tree: Tree, layout: Layout) {
   require layout.has_each_node_once(tree) and is_outline(tree, layout.nodes)
 

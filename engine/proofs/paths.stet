@@ -1,5 +1,14 @@
 part of paths
 
+// No edge leads in this direction from a marked node to one that isn't.
+pub spec fn is_closed(edges: [Edge], direction: Direction, marks: [Bool]) -> Bool {
+  every edge in edges {
+    edge.from < marks.size
+      and edge.to < marks.size
+      and if marks[edge.near_end(direction)] { marks[edge.far_end(direction)] }
+  }
+}
+
 // If each edge leads to a higher rank, so does the path up to any one of them.
 pub proof fn path_leads_upward(rank_of: pure fn(Size) -> Int, path: [Edge], last: Int) {
   require 0 <= last < path.size and is_path(path, path[0].from, path[path.size - 1].to)

@@ -1,11 +1,5 @@
 part of precedence
 
-spec fn turns_never_fall(hops: [Hop]) -> Bool {
-  every j in 0..hops.size {
-    every i in 0..j { hops[i].turn <= hops[j].turn }
-  }
-}
-
 pub proof fn hops_are_no_later(precedence: Precedence, turn: Size) {
   require precedence.has_none_after(turn)
 

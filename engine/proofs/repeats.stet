@@ -51,35 +51,6 @@ pub proof fn alike_ask_the_same(tree: Tree, one: Demand, other: Demand) {
   }
 }
 
-// Its chain, if it has one, leads between two nodes by edges of earlier turns.
-spec fn can_renew(accepted: [Edge], refusal: Refusal) -> Bool {
-  chain = refusal.chain else return true
-  start_of(chain) != finish_of(chain)
-    and is_path_before(accepted, refusal.turn, chain, start_of(chain), finish_of(chain))
-}
-
-// It's the same refusal at a later turn, with a chain that's as short as can be by then.
-pub spec fn is_renewal(accepted: [Edge], original: Refusal, again: Refusal) -> Bool {
-  original.turn < again.turn and match original.chain {
-    none => again.chain is none
-    some(path) => again.chain is some(chain)
-      and is_shortest_path(accepted, again.turn, chain, start_of(path), finish_of(path))
-  }
-}
-
-// The refusal is one of these, or renews one for a repeat.
-pub spec fn stems_from(
-  originals: [Size],
-  accepted: [Edge],
-  once: [Refusal],
-  refusal: Refusal,
-) -> Bool {
-  refusal.turn < originals.size and any original in once {
-    refusal == original
-      or (originals[refusal.turn] == original.turn and is_renewal(accepted, original, refusal))
-  }
-}
-
 spec fn Repeats.all_stem_from(
   self,
   accepted: [Edge],

@@ -1,37 +1,5 @@
 part of search
 
-pub spec fn Finder.fits(self, node_count: Int) -> Bool {
-  @forward.direction is :later
-    and @backward.direction is :earlier
-    and @forward.is_reached.size == node_count
-    and @backward.is_reached.size == node_count
-    and @fans.turns.size == node_count
-}
-
-pub spec fn Query.is_about(self, precedence: Precedence) -> Bool {
-  @levels.by_node.size == precedence.outgoing.size
-    and @start < precedence.outgoing.size
-    and @goal < precedence.outgoing.size
-    and @start != @goal
-}
-
-pub spec fn Query.counts_all(self, precedence: Precedence) -> Bool {
-  every hops in precedence.outgoing {
-    every hop in hops { hop.turn <= @last_turn }
-  }
-}
-
-pub spec fn Query.is_answered_by(self, precedence: Precedence, path: [Edge]) -> Bool {
-  precedence.has_path(path, @start, @goal) and every edge in path { edge.turn <= @last_turn }
-}
-
-// The path is an answer that keeps to the open nodes.
-pub spec fn Query.allows(self, precedence: Precedence, path: [Edge]) -> Bool {
-  @is_answered_by(precedence, path) and every edge in path {
-    max(edge.from, edge.to) < @levels.by_node.size and @is_open(edge.from) and @is_open(edge.to)
-  }
-}
-
 // The nodes that have been reached are just those of the steps.
 spec fn has_just(steps: [Step], is_reached: [Bool], places: [Int]) -> Bool {
   places.size == is_reached.size

@@ -3,6 +3,23 @@
 
 part of layout
 
+spec fn is_sorted(tree: Tree, edges: [Edge], nodes: [Size]) -> Bool {
+  nodes.size == tree.parents.size
+    and lists_every_node(tree, nodes)
+    and (every j in 0..nodes.size {
+      every i in 0..j { nodes[i] != nodes[j] }
+    })
+    and is_outline(tree, nodes)
+    and takes_lowest_first(tree, edges, nodes)
+    and every edge in edges {
+      every i in 0..nodes.size {
+        every j in 0..nodes.size {
+          if nodes[i] == edge.from and nodes[j] == edge.to { i < j }
+        }
+      }
+    }
+}
+
 spec fn is_placed(places: [Int], node: Int) -> Bool {
   0 <= node < places.size and places[node] < places.size
 }
