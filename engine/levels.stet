@@ -75,6 +75,8 @@ pub fn Levels.look_back(edit self, precedence: Precedence, start: Size, goal: Si
 
 // Whether the latest look back leaves it open that this node leads to the goal.
 pub fn Levels.is_open(self, node: Size, ceiling: Size) -> Bool {
+  proved require node < @by_node.size
+
   @by_node[node] < ceiling or @last_look[node] == @search_count
 }
 

@@ -11,7 +11,7 @@ import ./ends { End }
 import ./ledger { Ledger }
 import ./lifter { is_lift_of }
 import ./paths { Edge, finish_of, is_path_before, is_shortest_path, start_of }
-import ./precedence { Hop, Precedence }
+import ./precedence { Hop, Precedence, edge_of }
 import ./tree { Tree }
 
 // How many of a node's edges count as at hand.
@@ -56,7 +56,7 @@ pub fn Repeats.recognize(edit self, lifted: Goal?, precedence: Precedence) -> Bo
   }
 
   turn = @originals.size
-  if @new_pair.take() is some(pair) and not has_edge_at_hand(precedence, pair) {
+  if @new_pair.take() is some(pair) and edge_at_hand(precedence, pair) is none {
     @pairs[pair] = turn - 1
   }
 
@@ -70,34 +70,32 @@ pub fn Repeats.recognize(edit self, lifted: Goal?, precedence: Precedence) -> Bo
   if original < turn { return true }
 
   some(:pair(pair)) = lifted else return false
-  if has_edge_at_hand(precedence, pair) { return true }
+  if edge_at_hand(precedence, pair) is not none { return true }
   @new_pair = pair
   false
 }
 
-// Whether the two have an edge that's among the earliest few of either.
-fn has_edge_at_hand(precedence: Precedence, pair: Pair) -> Bool {
+// An edge between the two, if it's among the earliest few of either.
+fn edge_at_hand(precedence: Precedence, pair: Pair) -> Edge? {
   proved require max(pair.first, pair.second) < precedence.outgoing.size
 
   claim never panics
-  claim if result {
-    any edge: Edge {
-      precedence.has(edge) and edge.from == pair.first and edge.to == pair.second
-    }
+  claim if result is some(edge) {
+    precedence.has(edge) and edge.from == pair.first and edge.to == pair.second
   }
 
   // If either node has only a few, there's no need to read the other's.
   (outgoing, incoming) = (precedence.outgoing[pair.first], precedence.incoming[pair.second])
   if outgoing.size <= incoming.size or incoming.size > hops_at_hand {
-    if is_at_hand(outgoing, pair.second) { return true }
-    if outgoing.size <= hops_at_hand { return false }
+    if hop_at_hand(outgoing, pair.second) is some(hop) { return edge_of(pair.first, :later, hop) }
+    if outgoing.size <= hops_at_hand { return none }
   }
 
-  is_at_hand(incoming, pair.first)
+  edge_of(pair.second, :earlier, try hop_at_hand(incoming, pair.first))
 }
 
-fn is_at_hand(hops: [Hop], node: Size) -> Bool {
-  hops.first_items(hops_at_hand).last_where(hop => hop.node == node) is not none
+fn hop_at_hand(hops: [Hop], node: Size) -> Hop? {
+  hops.first_items(hops_at_hand).last_where(hop => hop.node == node)
 }
 
 // Takes the refusals of originals, and puts those of their repeats among them.

@@ -53,7 +53,11 @@ data Step { hop: Hop, previous: Size }
 
 type Progress = arrived | ran_out | paused
 
-fn Query.is_open(self, node: Size) -> Bool { @levels.is_open(node, @ceiling) }
+fn Query.is_open(self, node: Size) -> Bool {
+  proved require node < @levels.by_node.size
+
+  @levels.is_open(node, @ceiling)
+}
 
 pub fn Finder.new(node_count: Size) -> Finder {
   claim result.fits(node_count)
