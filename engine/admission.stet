@@ -53,7 +53,7 @@ pub fn admit(tree: Tree, demands: [Demand]) -> Admission fails Refusal {
     spec originals = repeats.originals
     lifted = lifter.lift(tree, demand.goal)
     if repeats.recognize(lifted, accepted.precedence) {
-      proof repeat_needs_no_turn(
+      proof repeat_can_be_skipped(
         tree,
         demands,
         originals,

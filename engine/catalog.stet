@@ -9,7 +9,7 @@ import ./holders { Holders }
 import ./roster { Roster, is_index, mains_by_name }
 import ./terms/listings {
   are_apart, has_mistake, is_at_least, is_group, is_listed, is_target, is_well_formed, leads_out,
-  names_in_turn, nests_as_listed, says_inside,
+  names_in_order, nests_as_listed, says_inside,
 }
 import ./tree { Tree, holders_nest, within_is_transitive }
 
@@ -94,7 +94,7 @@ fn as_named(entries: [Entry], member: Text, one: Text, other: Text) -> GroupsApa
   proved require says_inside(entries, member, one) and says_inside(entries, member, other)
 
   claim never panics
-  claim names_in_turn(entries, result)
+  claim names_in_order(entries, result)
   claim (result.first, result.second) == (one, other)
     or (result.first, result.second) == (other, one)
 

@@ -3,7 +3,9 @@
 part proofs/demands
 
 import ./ends { End }
-import ./paths { Edge, Route, is_blocked, is_path, is_path_before, path_leads_upward }
+import ./paths {
+  Edge, Route, finish_of, is_blocked, is_path, is_path_before, path_leads_upward, start_of,
+}
 import ./terms/orders {
   keeps_groups_together, lists_every_node, one_pair_orders_siblings, puts_before,
 }
@@ -82,8 +84,8 @@ pub spec fn is_justified(tree: Tree, demands: [Demand], refusal: Refusal) -> Boo
 pub spec fn contradicts(tree: Tree, demands: [Demand], turn: Int, chain: [Edge]) -> Bool {
   0 <= turn < demands.size
     and chain.size > 0
-    and is_path(chain, chain[0].from, chain[chain.size - 1].to)
-    and demands[turn].asks_for(tree, chain[chain.size - 1].to, chain[0].from)
+    and is_path(chain, start_of(chain), finish_of(chain))
+    and demands[turn].asks_for(tree, finish_of(chain), start_of(chain))
     and every edge in chain { edge.turn < turn and is_lifted(tree, demands, edge) }
 }
 

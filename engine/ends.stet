@@ -3,7 +3,9 @@
 part proofs/ends
 
 import ./ledger { Ledger }
-import ./paths { Direction, Edge, Route, is_blocked, is_closed, is_part_of, is_path }
+import ./paths {
+  Direction, Edge, Route, finish_of, is_blocked, is_closed, is_part_of, is_path, start_of,
+}
 import ./terms/orders { puts_before }
 import ./tree { Tree, holders_nest, within_is_transitive }
 import ./walker { has_route, has_walked }

@@ -1,4 +1,7 @@
 // The edges that have been accepted so far, and the test of whether a new one would close a cycle.
+//
+// An edge closes a cycle just if a search finds a path back from its end to its start. The levels
+// keep that search short, and never change its verdict.
 
 part proofs/ledger
 
@@ -15,6 +18,8 @@ pub type Ledger {
   pub readonly edges: List<Edge>,
   pub readonly precedence: Precedence,
   pub readonly ranking: ProofOnly<Ranking>,
+
+  // These are kept from one search or walk to the next, to make it quick.
   pub readonly levels: Levels,
   finder: Finder,
   walker: Walker,
@@ -67,6 +72,7 @@ pub fn Ledger.accept_or_find_chain(edit self, edge: Edge) -> List<Edge>? {
     }
   }
 
+  // There's no cycle. What the search went through is raised, so the new edge won't lead down.
   @ranking = proof_only(ranking_with(@ranking, @edges, edge, beyond(@levels, ceiling, cut_off)))
   @levels.raise(cut_off, ceiling)
   @precedence.add(edge)
@@ -133,7 +139,7 @@ pub spec fn Ledger.suits(self, tree: Tree, count: Int) -> Bool {
     and every edge in @edges { tree.are_siblings(edge.from, edge.to) and edge.turn <= count }
 }
 
-// Only what's kept for speed may differ.
+// The edges are the same, and no more searches have been counted.
 pub spec fn Ledger.is_unchanged_from(self, before: Ledger) -> Bool {
   @edges == before.edges
     and identical(@precedence, before.precedence)

@@ -8,7 +8,7 @@
 
 part proofs/levels
 
-import ./paths { Edge }
+import ./paths { Edge, start_of }
 import ./precedence { Hop, Precedence }
 
 // A look back may follow one edge for every so many levels.

@@ -14,7 +14,9 @@ import ./paths { Edge, finish_of, is_path_before, is_shortest_path, start_of }
 import ./precedence { Hop, Precedence, edge_of }
 import ./tree { Tree }
 
-// How many of a node's edges count as at hand.
+// How many of a node's edges count as at hand. If a first or last gave a pair an edge that's
+// further in, the pair gets another. So this can decide between equally short chains, but nothing
+// else.
 const hops_at_hand = 32
 
 pub type Repeats {

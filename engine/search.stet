@@ -2,7 +2,7 @@
 //
 // A node can have an edge to each of its siblings, and a search that meets one goes through them
 // all. The same chain is often quick to find from its other end. So one search sets out from each
-// end, and they run by turns until either of them arrives.
+// end, and they alternate until either of them arrives.
 //
 // Of two chains that are equally short, it's the first to be found that's reported. So that choice
 // depends on the shares below, on which nodes are open and on the fans. Nothing else in the answer

@@ -136,7 +136,7 @@ proof fn turn_is_admitted(
 }
 
 // Either the repeat has an original, or it's a pair whose edge is there already.
-proof fn repeat_needs_no_turn(
+proof fn repeat_can_be_skipped(
   tree: Tree,
   demands: [Demand],
   originals: [Size],
@@ -346,7 +346,7 @@ proof fn accepted_has_no_refusal(
     }
 
     if other.chain is some(chain) {
-      back = Edge { from: chain[chain.size - 1].to, to: chain[0].from, turn: other.turn }
+      back = Edge { from: finish_of(chain), to: start_of(chain), turn: other.turn }
       prove is_lifted(tree, demands, back) and is_granted(accepted, back)
       prove every edge in chain { is_granted(accepted, edge) }
       path_leads_upward(node => ranking.ranks.get(node) else 0, chain, chain.size - 1)

@@ -47,7 +47,7 @@ proof fn is_no_mistake(entries: [Entry], roster: Roster, nesting: Tree, problem:
 
   claim not has_mistake(entries, problem)
 
-  if problem is :groups_apart(apart) and names_in_turn(entries, apart) {
+  if problem is :groups_apart(apart) and names_in_order(entries, apart) {
     groups_are_not_apart(entries, roster, nesting, apart)
   }
 

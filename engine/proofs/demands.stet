@@ -30,7 +30,7 @@ pub proof fn refusal_is_unavoidable(
     edge_goes_forward(
       tree,
       demands,
-      Edge { from: chain[chain.size - 1].to, to: chain[0].from, turn: refusal.turn },
+      Edge { from: finish_of(chain), to: start_of(chain), turn: refusal.turn },
       order,
     )
   }
@@ -98,7 +98,7 @@ pub proof fn chain_rules_out_nesting(tree: Tree, demands: [Demand], refusal: Ref
   claim if refusal.chain is not none { not demands[refusal.turn].defies_grouping(tree) }
 
   if refusal.chain is some(chain) {
-    asking_fits_grouping(tree, demands[refusal.turn], chain[chain.size - 1].to, chain[0].from)
+    asking_fits_grouping(tree, demands[refusal.turn], finish_of(chain), start_of(chain))
   }
 }
 

@@ -46,22 +46,22 @@ spec fn has_passed(
 }
 
 proof fn path_stays_marked(path: [Edge], direction: Direction, marks: [Bool], last: Int) {
-  require 0 <= last < path.size and is_path(path, path[0].from, path[path.size - 1].to)
+  require 0 <= last < path.size and is_path(path, start_of(path), finish_of(path))
   require is_closed(path, direction, marks)
   decreases last
 
-  claim if direction is :earlier and marks[path[last].to] { marks[path[0].from] }
-  claim if direction is :later and marks[path[0].from] { marks[path[last].to] }
+  claim if direction is :earlier and marks[path[last].to] { marks[start_of(path)] }
+  claim if direction is :later and marks[start_of(path)] { marks[path[last].to] }
 
   if last > 0 { path_stays_marked(path, direction, marks, last - 1) }
 }
 
 proof fn path_stays_in_family(tree: Tree, path: [Edge], last: Int) {
-  require 0 <= last < path.size and is_path(path, path[0].from, path[path.size - 1].to)
+  require 0 <= last < path.size and is_path(path, start_of(path), finish_of(path))
   require every edge in path { tree.are_siblings(edge.from, edge.to) }
   decreases last
 
-  claim every at in 0..=last { tree.parents[path[at].from] == tree.parents[path[0].from] }
+  claim every at in 0..=last { tree.parents[path[at].from] == tree.parents[start_of(path)] }
 
   if last > 0 { path_stays_in_family(tree, path, last - 1) }
 }

@@ -55,7 +55,7 @@ proof fn path_stays_open(
   from: Int,
 ) {
   require levels.fit(precedence) and goal < levels.by_node.size and levels.is_open(goal, ceiling)
-  require 0 <= from < path.size and precedence.has_path(path, path[0].from, goal)
+  require 0 <= from < path.size and precedence.has_path(path, start_of(path), goal)
   decreases path.size - from
 
   claim every at in from..path.size {

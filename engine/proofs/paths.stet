@@ -11,11 +11,11 @@ pub spec fn is_closed(edges: [Edge], direction: Direction, marks: [Bool]) -> Boo
 
 // If each edge leads to a higher rank, so does the path up to any one of them.
 pub proof fn path_leads_upward(rank_of: pure fn(Size) -> Int, path: [Edge], last: Int) {
-  require 0 <= last < path.size and is_path(path, path[0].from, path[path.size - 1].to)
+  require 0 <= last < path.size and is_path(path, start_of(path), finish_of(path))
   require every edge in path { rank_of(edge.from) < rank_of(edge.to) }
   decreases last
 
-  claim rank_of(path[0].from) < rank_of(path[last].to)
+  claim rank_of(start_of(path)) < rank_of(path[last].to)
 
   if last > 0 { path_leads_upward(rank_of, path, last - 1) }
 }

@@ -5,7 +5,7 @@ import ../../ordering { Conflict, Entry, Link, Request }
 import ../catalog { Catalog }
 import ../demands { contradicts, follows_chain, is_lifted, meets }
 import ../ends { End }
-import ../paths { Edge, Route }
+import ../paths { Edge, Route, finish_of, start_of }
 import ../tree { Tree }
 import ./listings { is_target }
 import ./orders { keeps_groups_together, lists_every_node, puts_before }
@@ -145,8 +145,8 @@ pub spec fn yields_only_to_earlier(known: Catalog, full: [Size]) -> Bool {
 
 pub spec fn is_in_the_way(known: Catalog, full: [Size], chain: [Edge], edge: Edge) -> Bool {
   contradicts(known.tree, known.demands, edge.turn, chain)
-    and chain[0].from == edge.to
-    and chain[chain.size - 1].to == edge.from
+    and start_of(chain) == edge.to
+    and finish_of(chain) == edge.from
     and follows_chain(known.tree, full, chain)
 }
 

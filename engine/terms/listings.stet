@@ -69,7 +69,7 @@ pub spec fn are_apart(entries: [Entry], one: Text, other: Text) -> Bool {
 }
 
 // One of the member's listings names the first group before any names the second.
-pub spec fn names_in_turn(entries: [Entry], apart: GroupsApart) -> Bool {
+pub spec fn names_in_order(entries: [Entry], apart: GroupsApart) -> Bool {
   says_inside(entries, apart.member, apart.second) and any at, entry in entries {
     entry.name == apart.member
       and entry.inside == apart.first
@@ -96,7 +96,7 @@ pub spec fn has_mistake(entries: [Entry], problem: Problem) -> Bool {
       and says_inside(entries, groups[groups.size - 1], groups[0])
       and every at in 1..groups.size { says_inside(entries, groups[at - 1], groups[at]) }
     :groups_apart(apart) =>
-      names_in_turn(entries, apart) and are_apart(entries, apart.first, apart.second)
+      names_in_order(entries, apart) and are_apart(entries, apart.first, apart.second)
   }
 }
 
