@@ -3,25 +3,18 @@
 
 import ordering { Entry, Request, after, before, first, item, last }
 import random
-import ../tests/audit
-import ../tests/timing { timed }
+import ../tests/lists { agreeing }
+import ../tests/timing { audited, check, timed }
 
 const request_count = 200_000
 
 fn check_is_quick(shape: Str, entries: [Entry], drop_count: Int = 1) {
-  arrangement = timed(shape, entries)
-  audit.check_arrangement(entries, arrangement) catch flaw { panic("{shape}: {flaw.what}") }
-  if arrangement.dropped.size != drop_count { panic("{shape}: expected {drop_count} dropped") }
+  check(audited(shape, entries).dropped.size == drop_count, "{drop_count} dropped in {shape}")
 }
 
-// Each item asks to be before five of those that are listed just ahead of it. The first one asks,
-// more weakly, to be before the last.
+// The requests all agree, except that the first item asks, more weakly, to be before the last.
 fn one_stray(size: Size) -> List<Entry> {
-  var rng = random.new(1)
-  var entries = List.filled_by(size, at => item("{at}", List.filled_by(min(at, 5), _ => {
-    before("{at - 1 - rng.below(min(at, 50))}", :priority(rng.below(100)))
-  })))
-
+  var entries = agreeing(size)
   entries[0].requests.push(before("{size - 1}", :priority(-1)))
   entries
 }
@@ -32,7 +25,7 @@ type Turns = forward | backward | shuffled
 // The items belong in the order of their names. Each asks to be before the next, and before others
 // that are up to `span` further on. The last asks to be before the first. If `is_firm`, that's
 // dropped ahead of all the other optional requests' turns, and otherwise after them.
-fn drawn(size: Size, span: Size, turns: Turns, is_firm: Bool) -> List<Entry> {
+fn web_of(size: Size, span: Size, turns: Turns, is_firm: Bool) -> List<Entry> {
   var rng = random.new(2)
   var entries = List.filled_by(size - 1, at => {
     item("{at}", List.filled_by(request_count / size, number => {
@@ -101,7 +94,7 @@ fn check_ends_are_quick() {
   })
 
   dropped = timed("ten ends that every item defies", with_ten_ends(rivals, 1)).dropped
-  if dropped.size != 2 * size + 8 { panic("expected every rival to be dropped") }
+  check(dropped.size == 2 * size + 8, "every rival to be dropped")
 }
 
 fn main() {
@@ -112,7 +105,7 @@ fn main() {
     for turns in Turns.all {
       for is_firm in [false, true] {
         shape = "{size} items, span {span}, {turns.name}, firm {is_firm}"
-        check_is_quick(shape, drawn(size, span, turns, is_firm))
+        check_is_quick(shape, web_of(size, span, turns, is_firm))
       }
     }
   }

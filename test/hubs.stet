@@ -53,7 +53,7 @@ type Lead = by_first | by_request | by_request_and_last
 // A firm row of hubs, each with a crowd that's after it. The last hub is also ahead of another
 // crowd, whose members all ask to be before the first hub. So each chain has very many dead ends
 // beside it one way, and few the other way.
-fn drawn(edit rng: random.Rng, lead: Lead) -> List<Entry> {
+fn row_of_hubs(edit rng: random.Rng, lead: Lead) -> List<Entry> {
   hubs = names("hub", 2 + rng.below(3))
   var entries = List<Entry>()
   for at, hub in hubs {
@@ -77,11 +77,11 @@ fn drawn(edit rng: random.Rng, lead: Lead) -> List<Entry> {
   entries
 }
 
-fn check_drawn_are_quick() {
+fn check_rows_are_quick() {
   var rng = random.new(1)
   for lead in Lead.all {
     for _ in 0..2 {
-      entries = drawn(edit rng, lead)
+      entries = row_of_hubs(edit rng, lead)
       dropped = timed("hubs, {lead.name}", entries).dropped
       check(dropped.count(conflict => conflict.owner.starts_with("b")) == 2 * crowd_size, "each b")
       mirror = timed("hubs, {lead.name}, mirrored", mirrored(entries))
@@ -91,7 +91,7 @@ fn check_drawn_are_quick() {
 }
 
 fn main() {
-  check_drawn_are_quick()
+  check_rows_are_quick()
   one_first(2 * crowd_size + 1, 9)
   one_first(2 * crowd_size + 1, 0)
   one_first(1, 9)

@@ -1,22 +1,11 @@
 // Arranges large inputs of several shapes, audits all of each answer and prints how long it took.
 
-import ordering { Arrangement, Entry, after, before, first, group, item, last }
+import ordering { Entry, after, before, first, group, item, last }
 import random
 import ../tests/answers { problem_with }
 import ../tests/audit
-
-fn timed(shape: Str, entries: [Entry]) -> Arrangement {
-  start = Clock.monotonic()
-  arrangement = ordering.arrange(entries)
-  elapsed = Clock.monotonic() - start
-  Console.print("{shape}: {entries.size} entries, {arrangement.dropped.size} dropped, {elapsed}")
-  audit.check_arrangement(entries, arrangement) catch flaw { panic("{shape}: {flaw.what}") }
-  arrangement
-}
-
-fn check(holds: Bool, what: Str) {
-  if not holds { panic("expected {what}") }
-}
+import ../tests/lists { agreeing }
+import ../tests/timing { audited, check }
 
 // Each item asks to be after the one that's listed before it, and the first after the last.
 fn ring(size: Size) {
@@ -25,7 +14,7 @@ fn ring(size: Size) {
     item("{at}", [after("{at - 1}", :firm)])
   })
 
-  arrangement = timed("one ring", entries)
+  arrangement = audited("one ring", entries)
   check(arrangement.indexes.is_sorted(), "the listed order")
   check(arrangement.dropped[0].cause is :chain(links) and links.size == size - 1, "the whole ring")
 }
@@ -37,17 +26,11 @@ fn reversed_ring(size: Size) {
     item("{at}", [before("{at - 1}", :firm)])
   })
 
-  check(timed("one ring, reversed", entries).indexes.reversed().is_sorted(), "the opposite order")
+  check(audited("one ring, reversed", entries).indexes.reversed().is_sorted(), "the opposite order")
 }
 
-// Each item asks to be before five of those that are listed just ahead of it.
-fn agreeing(size: Size) {
-  var rng = random.new(1)
-  entries = List.filled_by(size, at => item("{at}", List.filled_by(min(at, 5), _ => {
-    before("{at - 1 - rng.below(min(at, 50))}", :priority(rng.below(100)))
-  })))
-
-  check(timed("requests that all agree", entries).dropped.is_empty(), "no drops")
+fn no_conflict(size: Size) {
+  check(audited("requests that all agree", agreeing(size)).dropped.is_empty(), "no drops")
 }
 
 // Each item asks to be before five others, at random.
@@ -57,7 +40,7 @@ fn tangled(size: Size) {
     before("{rng.below(size)}", :priority(rng.below(100)))
   })))
 
-  check(timed("random requests", entries).order.size == size, "every item")
+  check(audited("random requests", entries).order.size == size, "every item")
 }
 
 // Each group is inside the one before it, and the innermost item moves them all.
@@ -65,7 +48,7 @@ fn nested(depth: Size) {
   var entries: List<Entry> = [group("0"), item("outside")]
   for at in 1..depth { entries.push(group("{at}", inside: "{at - 1}")) }
   entries.push(item("inside", [after("outside", :firm)], inside: "{depth - 1}"))
-  check(timed("deep nesting", entries).order == ["outside", "inside"], "the outsider first")
+  check(audited("deep nesting", entries).order == ["outside", "inside"], "the outsider first")
 }
 
 // The same, but each group has an item beside it, and the innermost item asks to pass them all.
@@ -75,7 +58,7 @@ fn nested_last(depth: Size) {
     entries.extend([group("{at}", inside: "{at - 1}"), item("beside {at}", inside: "{at - 1}")])
   }
 
-  check(timed("last from deep inside", entries).order.last() == "inside", "the innermost last")
+  check(audited("last from deep inside", entries).order.last() == "inside", "the innermost last")
 }
 
 // Many small groups, each with a member that asks to be first in it.
@@ -86,7 +69,7 @@ fn many_firsts(group_count: Size) {
     item("{name}.a", [first(:firm, inside: name)], inside: name),
   ])
 
-  check(timed("a first in each group", entries).order[0] == "g0.a", "the asker first")
+  check(audited("a first in each group", entries).order[0] == "g0.a", "the asker first")
 }
 
 // Each plugin lists the same group and the same helper, and an item of its own.
@@ -97,7 +80,7 @@ fn many_plugins(plugin_count: Size) {
     item(name, inside: "security"),
   ])
 
-  arrangement = timed("shared by every plugin", entries + [group("web")])
+  arrangement = audited("shared by every plugin", entries + [group("web")])
   check(arrangement.order.size == plugin_count + 1, "one helper")
 }
 
@@ -113,7 +96,7 @@ fn in_every_group(group_count: Size) {
   depth = group_count / 10
   chain = List.filled_by(depth - 1, at => group("{at + 1}", inside: "{at}"))
   entries = listings[..depth] + [group("0")] + chain
-  check(timed("inside each of many nested groups", entries).indexes == [0], "the first listing")
+  check(audited("inside each of many nested groups", entries).indexes == [0], "the first listing")
 }
 
 // Groups side by side, whose members are listed in turn. Each member asks to be before one of its
@@ -140,7 +123,7 @@ fn side_by_side(group_count: Size, member_count: Size, stray_odds: Size?) {
   }
 
   shape = if stray_odds is none { "groups that agree" } else { "groups that conflict" }
-  check(timed(shape, entries).dropped.is_empty() == (stray_odds is none), "drops only for strays")
+  check(audited(shape, entries).dropped.is_empty() == (stray_odds is none), "drops only for strays")
 }
 
 // Each group holds ten entries, a third of which are groups in turn, and some of those are empty.
@@ -158,7 +141,7 @@ fn branching(size: Size) {
   })
 
   rng.shuffle(edit entries)
-  check(not timed("groups within groups", entries).dropped.is_empty(), "some drops")
+  check(not audited("groups within groups", entries).dropped.is_empty(), "some drops")
 }
 
 // A ring of firm requests fails the call, and so does a ring of groups.
@@ -174,7 +157,7 @@ fn impossible(size: Size) {
 fn main() {
   ring(100_000)
   reversed_ring(100_000)
-  agreeing(100_000)
+  no_conflict(100_000)
   tangled(5_000)
   nested(100_000)
   nested_last(50_000)

@@ -2,14 +2,14 @@
 
 import ordering { Arrangement, Entry, Request, Strength, after, before, first, group, item, last }
 import random
-import ../tests/timing { check }
+import ../tests/timing { check, timed }
 
 const plugin_count = 100_000
 
 // This is several times what any of these inputs should take.
 const memory_limit = 500 << 20
 
-fn timed(shape: Str, entries: [Entry]) -> Arrangement { timing.timed(shape, entries, memory_limit) }
+fn bounded(shape: Str, entries: [Entry]) -> Arrangement { timed(shape, entries, memory_limit) }
 
 fn plugin_names() -> List<Text> { List.filled_by(plugin_count, at => "p{at}") }
 
@@ -21,7 +21,7 @@ fn with_errors(request_of: fn(Size) -> Request) -> List<Entry> {
 }
 
 fn check_order(shape: Str, entries: [Entry], order: [Text]) {
-  arrangement = timed(shape, entries)
+  arrangement = bounded(shape, entries)
   check(arrangement.order == order and arrangement.dropped.is_empty(), "errors at that end")
 }
 
@@ -34,7 +34,7 @@ fn shared_end() {
 
 fn dropped_end() {
   entries = with_errors(_ => last(:priority(1))) + [item("flush", [after("errors", :firm)])]
-  arrangement = timed("last, but for flush", entries)
+  arrangement = bounded("last, but for flush", entries)
   check(arrangement.order == plugin_names() + ["errors", "flush"], "errors next to last")
 
   report = "errors last (priority 1) conflicts with flush after errors (firm)"
@@ -51,7 +51,7 @@ fn shared_group() {
       item(name, [weak], inside: "security"),
     ])
 
-  arrangement = timed("a group before router", entries)
+  arrangement = bounded("a group before router", entries)
   check(arrangement.order == plugin_names() + ["router", "metrics"], "the plugins as listed")
 
   reason = "security before router (firm); router before metrics (firm)"
@@ -68,7 +68,7 @@ fn two_shared_links() {
   ])
 
   check(
-    timed("both links repeated", entries).dropped.size == plugin_count,
+    bounded("both links repeated", entries).dropped.size == plugin_count,
     "a drop for each plugin",
   )
 }
@@ -118,7 +118,7 @@ fn check_any_repeat_is_quick(edit rng: random.Rng, kind: Size) {
     entries.push(item("{name}.b", [before("row{length - 1}", strength)]))
   }
 
-  dropped = timed("repeats of {example.name} {example.requests[0]}", entries).dropped
+  dropped = bounded("repeats of {example.name} {example.requests[0]}", entries).dropped
   count = dropped.count(conflict => conflict.owner == example.name)
   check(count == if is_dropped { plugin_count } else { 0 }, "the same fate for every repeat")
 }

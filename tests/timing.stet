@@ -2,8 +2,9 @@
 
 import ordering { Arrangement, Entry }
 import tasks
+import ./audit
 
-// This is over ten times what any of their inputs should take.
+// This is about ten times what any of their inputs should take.
 const cpu_limit = 10s
 
 pub fn timed(shape: Str, entries: [Entry], memory: Int = Size.max_items()) -> Arrangement {
@@ -16,7 +17,15 @@ pub fn timed(shape: Str, entries: [Entry], memory: Int = Size.max_items()) -> Ar
     panic("{shape}: {report}")
   }
 
-  Console.print("{shape}: {Clock.monotonic() - start}")
+  elapsed = Clock.monotonic() - start
+  Console.print("{shape}: {entries.size} entries, {arrangement.dropped.size} dropped, {elapsed}")
+  arrangement
+}
+
+// The same, and then all of the answer is checked.
+pub fn audited(shape: Str, entries: [Entry]) -> Arrangement {
+  arrangement = timed(shape, entries)
+  audit.check_arrangement(entries, arrangement) catch flaw { panic("{shape}: {flaw.what}") }
   arrangement
 }
 
