@@ -1,10 +1,10 @@
 # ordering
 
-Puts plugins, middleware or startup steps in one order, when each knows only a little about where it belongs. An item asks to come before or after other items or whole groups, or to be first or last, either firmly or with a priority. Groups stay together, and each optional request that had to be dropped comes back with the reason.
+This Stet package puts plugins, middleware or startup steps in one order, when each knows only a little about where it belongs. An item asks to come before or after other items or whole groups, or to be first or last, either firmly or with a priority. Groups stay together. A firm request is honored or the call fails, and each optional request that had to be dropped comes back with the reason.
 
-Add this folder to a Stet project, where DIR is its path:
+## An example
 
-    stet add DIR local/ordering
+This program orders a web server's middleware.
 
 ```stet
 import local/ordering { after, before, group, item }
@@ -23,10 +23,20 @@ fn main() {
 }
 ```
 
-Logging can't sit between two members of `security`, so its weaker request is dropped. demo/main.stet is the same program.
+It's in demo/main.stet, which imports the package as plain `ordering`. To run it, give this command in the package's folder:
+
+    stet run demo/main.stet
+
+It prints the order, and then the one request that was dropped. Logging can't sit between two members of `security`, so its weaker request gives way.
 
     logging, session, auth, router
     dropped: logging after auth (priority 1) conflicts with logging before session (priority 10), which puts logging before security
+
+To use the package in a project of your own, give this command there, with the path of this folder in place of DIR. Then the program above runs as it's shown.
+
+    stet add DIR local/ordering
+
+This page calls an item or a group an *entry*, and the entry that makes a request its *owner*. Entries are *siblings* if they're directly inside the same group, or inside none.
 
 ## First and last
 
@@ -50,7 +60,7 @@ fn main() {
 }
 ```
 
-Only one can be first, so the weaker request is reported, and comes second. demo/first_and_last.stet is the same program.
+Only one can be first, so the weaker request is reported, and comes second. `stet run demo/first_and_last.stet` prints this:
 
     tracing, metrics, auth, router, errors
     dropped: metrics first (priority 5) conflicts with tracing first (priority 9), which puts tracing before metrics
@@ -78,11 +88,11 @@ fn main() {
 }
 ```
 
-There's one `security`, with both members. demo/shared_group.stet is the same program.
+There's one `security`, with both members. `stet run demo/shared_group.stet` prints this:
 
     auth, session, router
 
-A name may be listed any number of times, so long as at most one of its listings is unmarked. Together they're one entry:
+Each place where a name is in the list is a *listing*. A name may have any number of them, so long as at most one is unmarked. Together they're one entry:
 - Its main listing is the unmarked one, or the first if all are marked. It counts as listed there, both in the order and in `indexes`.
 - It makes the requests of all its listings.
 - It's a member of any group that a listing puts it inside, so the others needn't name the group. If they name several that are within one another, it goes directly in the innermost.
@@ -119,18 +129,15 @@ For first or last, the chain has one link, which puts a sibling in the way, and 
 
 ## Time and memory
 
-100,000 items with 500,000 requests take about 1 s if few are dropped, or 3 s for the slowest such shape that was tried. At worst, four times as many accepted requests take about ten times as long. 5,000 items with 25,000 random requests, of which 7,000 are dropped, take about 0.15 s.
+Ordinary lists cost very little. A hundred items with three requests each take under a millisecond, and a thousand take about 4 ms. Even 100,000 items with 500,000 requests take about 1 s and 150 MB, if few are dropped. A few firsts or lasts are cheap in themselves, and so is a request that many plugins repeat. With either, 100,000 items take about 0.1 s.
 
-100,000 items with ten first or last requests and no others take about 0.1 s and 100 MB. 300 items that all ask to be first take 0.01 s.
-
-A request that's made again, at any strength, costs about as much as reading it and, if it's dropped, reporting it. 100,000 plugins that each ask for a shared item to be last, or for a shared group to be before something, take about 0.1 s.
-
-**At worst, time grows with the cube of the input, and memory with its square.** So limit its size if it comes from someone you don't trust. These are the costly shapes:
-- **Many firsts or lasts** take time that grows with the cube. Each counts as a request for every sibling that it passes, and may go through all that earlier ones gained. 1,000 items that all ask to be last take 0.3 s, 2,000 take 2 s, 4,000 take 30 s and 600 MB, and 8,000 take four minutes and over 2 GB. Firsts take about as long. 100 that ask among 100,000 take 2 s and 800 MB.
-- **One first or last can cause many drops with long chains,** in a list that had none, since it goes ahead of siblings that weaker requests wanted elsewhere. Take 500 steps in a firm row, and 20,000 plugins that ask to be before the first step. If the last step asks more strongly to be first, every plugin's request is dropped with 500 links, which takes 2 s and 2 GB. 100,000 items that each ask to be before five of the 50 listed just ahead take 1 s. With ten firsts or lasts at random among them, three tries had 20,000 to 80,000 drops, and took from 15 s and 1 GB to 90 s and 8 GB.
-- **Many long chains** grow with the square, since each drop has its own copy of its chain. 4,000 items in a firm row that each ask to be before the first give 8 million links, which take 2 s and 1.6 GB.
-- **Many drops** grow with the square too. Each needs a search, which is quick only if there are few dead ends on the way from one end of its chain or the other. 25,000 items that each ask to be before five others at random have 35,000 drops and take 3 s, 50,000 take 15 s, and 100,000 take a minute. 50,000 drops whose chains all pass one item, with 50,000 requests on each side of it, take 5 s.
-- **Deep nesting** grows with the square. Lifting a request takes a step for each level. 50,000 requests from groups that are nested up to 50,000 deep take about 3 s. Checking a name that's listed inside several groups takes such steps too, so one item in each of those 50,000 takes about 3 s.
+**At worst, time grows with the cube of the input, and memory with its square.** So limit its size if it comes from someone you don't trust. These lists are the costly ones:
+- **Many firsts or lasts** take time that grows with the cube, and each takes memory for every sibling that it passes. 1,000 items that all ask to be last take 0.2 s, but 4,000 take about 30 s and 550 MB. 100 that ask among 100,000 take 800 MB.
+- **One first or last can cause many drops** in a list that had none, since it goes ahead of siblings that weaker requests wanted elsewhere. Ten of them at random, in the list above that takes 1 s, have made it take as much as 90 s and 8 GB.
+- **Many long chains** grow with the square, since each drop has its own copy of its chain. 4,000 items in a firm row that each ask to be before the first take 2 s and 1.6 GB.
+- **Many drops** grow with the square too, since each needs a search. 25,000 items that each ask to be before five others at random take 3 s, and 100,000 take a minute.
+- **Deep nesting** grows with the square, since each request, and each listing inside another group, takes a step for each level. 50,000 of either, in groups that are nested up to 50,000 deep, take about 3 s.
+- **Very many requests that agree** still grow faster than the list. At worst, four times as many take ten times as long, and the slowest 500,000 that were tried took 3 s.
 
 ## What's proved
 
@@ -164,6 +171,29 @@ The claims are on `arrange`, in ordering.stet, and hold for every input. An empt
 - A program that says `must not panic` can't call `arrange` yet, since Stet doesn't carry the proof over to it. One that says `must only panic explicitly` can.
 - The claims don't say which mistake is reported if there are several, or which of two equally short chains. `arrange` uses no port, such as a clock or random numbers, so that depends only on the entries.
 
-**Only tested:** the wording of messages, that `item`, `group`, `shared`, `before`, `after`, `first`, `last` and `if_present` build what they say, and that marking a name that's listed once leaves the answer exactly the same. test/growth.stet limits the time for large inputs with one drop, and for some with first and last. test/hubs.stet limits it for many drops whose chains pass an item that many requests name, and test/repeats.stet limits the time and memory of repeated requests. The times above were measured by hand.
+## What's only tested
+
+- The wording of the messages is only tested.
+- Tests check that `item`, `group`, `shared`, `before`, `after`, `first`, `last` and `if_present` build what they say, and that marking a name that's listed once leaves the answer exactly the same.
+- The scripts in test/ limit the time that large lists take, and the memory that repeated requests take. The figures above were measured by hand.
 
 The tests also check what's proved, without using the claims. tests/model.tests compares small inputs, some of them malformed, with a model that tries every order. tests/audit.stet checks all of a larger answer: the order, each drop and each chain. It's run on random inputs of up to 80 names, and by test/large.stet on inputs of up to 110,000.
+
+## Where things are in the code
+
+ordering.stet has all that a user imports. Its `arrange` runs three stages, which are in engine/.
+
+| Stage | What it does | Its helpers |
+|-|-|-|
+| catalog | It looks up the names and finds any mistake. Each entry becomes a numbered *node*, and each request a *demand*, whose place in the order of admission is its *turn*. | roster merges a name's listings, and holders and tree work out how the groups nest. |
+| admission | It accepts or refuses each demand in turn. What it accepts becomes *edges* between siblings. | lifter finds a demand's siblings, repeats settles those that were made before, and ends handles first and last. ledger keeps the edges. |
+| layout | It sorts the nodes by those edges. | |
+
+The ledger stores its edges in precedence, and refuses one that would close a cycle. For that, search finds a shortest chain, which levels and fans make quick. They can decide which of two equally short chains is reported, but nothing else in the answer. walker finds the siblings that a first or last can't pass. demands and paths have the types and terms that these modules share.
+
+**Claims and proofs.** A module has the terms that its public claims need, after its code. Its lemmas, and the terms that only proofs use, are in its part in the proofs/ folder beside it. `arrange` has too many terms for one file, so they're in engine/terms/, by subject. The proofs/ folder at the top is written by the prover.
+
+**Tests.** A module's own tests are beside it, and tests/ has those of the whole package, with their helpers. test/ has scripts that time large inputs. It's a separate folder because Stet builds and runs the programs in a folder of that name when it's given `--scripts`. The model, the audit and the claims' terms each state the rules in their own way. Don't merge them with the engine or with each other, even where they look alike. These two commands check everything:
+
+    stet prove --thorough
+    stet test --thorough --scripts
