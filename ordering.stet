@@ -248,6 +248,9 @@ pub fn arrange(entries: [Entry]) -> Arrangement fails Problem uses nothing {
     proof reported_conflict_is_real(entries, known, refusal, conflict)
     proof chain_rules_out_nesting(known.tree, known.demands, refusal)
     prove explains(known, [], refusal, conflict)
+
+    // An order that honored every firm request would escape this conflict, and none does.
+    proof firm_conflict_is_disagreement(entries, known.roster.names, known.tree, conflict)
     fail :firm_conflict(conflict)
   }
 

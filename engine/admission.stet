@@ -112,7 +112,6 @@ fn take_turn(
   match goal {
     :pair(pair) => {
       edge = Edge { from: pair.first, to: pair.second, turn }
-      proof pair_has_one_edge(tree, demands, edge)
       refusal = Refusal { turn, chain: accepted.accept_or_find_chain(edge) }
       proof pair_had_its_turn(tree, demands, edge, old accepted.edges, accepted.edges, refusal)
       if refusal.chain is none { none } else { refusal }

@@ -127,7 +127,6 @@ fn find_targets(entries: [Entry], by_name: Map<Text, Size>, roster: Roster) -> L
   var sources = List<Source>()
   for listing, entry in entries {
     for at, request in entry.requests {
-      invariant are_as_listed(sources)
       invariant every source in sources {
         source.listing < listing or (source.listing == listing and source.position < at)
       }

@@ -52,6 +52,8 @@ pub fn Levels.look_back(edit self, precedence: Precedence, start: Size, goal: Si
   var seen: List<Size> = [goal], next: Size = 0, edges_left = level / levels_per_edge
   while next < seen.size {
     decreases edges_left + seen.size - next
+
+    // The seen nodes are a queue, and those before `next` have been looked behind.
     invariant @has_looked_behind(precedence, seen, next, level)
 
     node = seen[next]

@@ -90,16 +90,14 @@ pub fn Finder.find(edit self, precedence: Precedence, query: Query) -> Outcome {
   @backward.begin(query.goal)
   loop {
     decreases (precedence.outgoing.size - @forward.next, Size.largest() - @forward.followed)
-    invariant @fits(precedence.outgoing.size)
 
     // Each search is right on its own, and takes up where it paused.
     invariant @forward.is_under_way(precedence, query, @forward.next, @forward.followed)
-    invariant @backward.is_under_way(precedence, query, @backward.next, @backward.followed)
+      and @backward.is_under_way(precedence, query, @backward.next, @backward.followed)
 
     match @forward.advance(precedence, @fans, query, forward_share) {
       :arrived => {
         chain = @forward.chain()
-        proof trail_is_chain(@forward, precedence, query, chain)
         return :found(chain)
       }
       :ran_out => {
@@ -111,7 +109,6 @@ pub fn Finder.find(edit self, precedence: Precedence, query: Query) -> Outcome {
 
     if @backward.advance(precedence, @fans, query, backward_share) is :arrived {
       chain = @backward.chain()
-      proof trail_is_chain(@backward, precedence, query, chain)
       return :found(chain)
     }
   }

@@ -38,7 +38,6 @@ pub fn Walker.walk(
   var seen: List<Size> = [start], next: Size = 0
   while next < seen.size {
     decreases precedence.outgoing.size - next
-    invariant @fits(precedence)
     invariant seen.size + is_marked.count(mark => not mark) <= precedence.outgoing.size
     invariant has_walked(precedence, start, direction, seen, next, is_marked)
 

@@ -256,9 +256,6 @@ proof fn renewal_is_upheld(
   claim is_upheld(tree, demands, accepted, again)
 
   alike_ask_the_same(tree, demands[original.turn], demands[again.turn])
-  if original.chain is some(path) {
-    prove is_path_before(accepted, again.turn, path, start_of(path), finish_of(path))
-  }
 }
 
 // A shortest path of accepted edges is also shortest among the chains of all that earlier demands

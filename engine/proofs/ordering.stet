@@ -67,6 +67,17 @@ proof fn order_does_not_escape(
   }
 }
 
+proof fn firm_conflict_is_disagreement(
+  entries: [Entry],
+  names: [Text],
+  nesting: Tree,
+  conflict: Conflict,
+) {
+  require conflict.request.strength is :firm and is_real(entries, names, nesting, conflict)
+
+  claim not firm_requests_agree(entries, names, nesting)
+}
+
 proof fn items_keep_their_order(entries: [Entry], known: Catalog, placed: Layout, items: [Size]) {
   require known.describes(entries)
   require placed.has_each_node_once(known.tree) and keeps_groups_together(known.tree, placed.nodes)

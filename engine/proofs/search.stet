@@ -134,15 +134,6 @@ spec fn Search.is_trail(self, edges: [Edge]) -> Bool {
     and if @direction is :later { is_path(edges, first, last) } else { is_path(edges, last, first) }
 }
 
-proof fn trail_is_chain(search: Search, precedence: Precedence, query: Query, chain: [Edge]) {
-  require search.has_arrived(precedence, query) and search.is_trail(chain)
-
-  claim query.is_answered_by(precedence, chain)
-  claim every other: List<Edge> {
-    if query.allows(precedence, other) { chain.size <= other.size }
-  }
-}
-
 // A path stays among the reached nodes, as long as it's no further out than the next step.
 proof fn near_nodes_are_reached(
   search: Search,
